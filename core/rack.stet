@@ -1,0 +1,168 @@
+// The simulated hardware: one device that's always on, and disks that sleep, on one power supply.
+//
+// It panics if its user breaks a device's rules, as by reading a disk that's asleep. So a disk
+// never wakes unless `spin_up` is called.
+import random
+import ./energy { Activity }
+
+// The disks are numbered from 1.
+pub const always_on: u8 = 0
+
+pub data PowerLost {}
+
+// What a power cut does to the writes that weren't synced.
+pub type Damage = lose_all | keep_all | tear(Int)  // The number is a seed.
+
+// The bytes that a write replaced, which a power cut may bring back.
+type Unsynced { address: Size, replaced: List<u8> }
+
+type Device {
+  capacity: Size,
+  bytes: List<u8> = [],  // This grows as it's written, so unused capacity takes no memory.
+  unsynced: List<Unsynced> = [],
+  is_awake: Bool,
+  activity: Activity = Activity {},
+}
+
+type Supply = steady | failing(Size, Damage) | off  // The number is how many steps are left.
+
+pub type Rack { devices: List<Device>, supply: Supply = :steady, pub readonly now: Duration = 0s }
+
+// The disks start asleep, and every device starts full of zeros.
+pub fn Rack.new(capacities: [Size]) -> Rack {
+  require 1 <= capacities.size <= 256
+
+  Rack {
+    devices: List.filled_by(capacities.size, device => {
+      Device { capacity: capacities[device], is_awake: device == always_on }
+    }),
+  }
+}
+
+pub fn Rack.device_count(self) -> Size { @devices.size }
+
+pub fn Rack.capacity(self, device: u8) -> Size { @devices[device].capacity }
+
+pub fn Rack.is_awake(self, device: u8) -> Bool { @devices[device].is_awake }
+
+pub fn Rack.activity(self, device: u8) -> Activity { @devices[device].activity }
+
+pub fn Rack.has_power(self) -> Bool { @supply is not :off }
+
+// Whether a power cut would leave every device's bytes as they are.
+pub fn Rack.is_synced(self) -> Bool { @devices.all(device => device.unsynced.is_empty()) }
+
+pub fn Rack.spin_up(edit self, disk: u8) {
+  require not @is_awake(disk)
+
+  @step()
+  @devices[disk].is_awake = true
+  @devices[disk].activity.spin_ups += 1
+}
+
+pub fn Rack.spin_down(edit self, disk: u8) {
+  require disk != always_on and @devices[disk].unsynced.is_empty()
+
+  @devices[disk].is_awake = false
+}
+
+// Appends the bytes to `out`.
+pub fn Rack.read(edit self, device: u8, address: Size, size: Size, edit out: List<u8>) {
+  @step()
+  edit source = @devices[device]
+  source.check_access(address, size)
+  stored = source.bytes[min(address, source.bytes.size)..].first_items(size)
+  out.extend(stored)
+  out.grow_by(size - stored.size, 0)
+  source.activity.bytes_read += size
+}
+
+// The bytes can be read at once, but aren't safe from a power cut until `sync` returns.
+pub fn Rack.write(edit self, device: u8, address: Size, bytes: [u8]) {
+  @step()
+  edit target = @devices[device]
+  target.check_access(address, bytes.size)
+  end = address + bytes.size
+  target.bytes.grow_to(end, 0)
+  target.unsynced.push(Unsynced { address, replaced: copy target.bytes[address..end] })
+  target.bytes[address..end].copy_from(bytes)
+  target.activity.bytes_written += bytes.size
+}
+
+fn Device.check_access(self, address: Size, size: Size) {
+  if not @is_awake { panic("a sleeping disk can't be read or written") }
+  if address + size > @capacity { panic("the bytes are past the end of the device") }
+}
+
+// Makes every write so far safe. The devices are synced in turn, so the power can fail between
+// them.
+pub fn Rack.sync(edit self) {
+  for device in 0..@devices.size {
+    if @devices[device].unsynced.is_empty() { continue }
+    @step()
+    @devices[device].unsynced.clear()
+  }
+}
+
+pub fn Rack.pass_time(edit self, time: Duration) {
+  require time >= 0s
+
+  @now += time
+  for edit device in @devices {
+    if device.is_awake {
+      device.activity.time_awake += time
+    } else {
+      device.activity.time_asleep += time
+    }
+  }
+}
+
+// Lets `steps` more spin-ups, reads, writes and syncs finish, and cuts the power at the next one.
+pub fn Rack.cut_power_after(edit self, steps: Size, damage: Damage) {
+  if @has_power() { @supply = :failing(steps, damage) }
+}
+
+// Cuts the power, if it's still on, and brings it back. The disks are then asleep.
+pub fn Rack.cycle_power(edit self) {
+  @lose_power(if @supply is :failing(_, damage) { damage } else { :lose_all })
+  @supply = :steady
+}
+
+fn Rack.step(edit self) {
+  match @supply {
+    :steady => {}
+    :failing(0, damage) => {
+      @lose_power(damage)
+      fail PowerLost {}
+    }
+    :failing(steps, damage) => @supply = :failing(steps - 1, damage)
+    :off => fail PowerLost {}
+  }
+}
+
+fn Rack.lose_power(edit self, damage: Damage) {
+  @supply = :off
+  for number, edit device in @devices {
+    device.is_awake = number == always_on
+    while device.unsynced.pop() is some(write) {
+      undo(edit device.bytes[write.address..write.address + write.replaced.size], write, damage)
+    }
+  }
+}
+
+// A torn write keeps some runs of its bytes and loses the others, in no order. That's harsher than
+// a real disk, which keeps or loses whole sectors.
+fn undo(edit bytes: [u8], write: Unsynced, damage: Damage) {
+  match damage {
+    :keep_all => {}
+    :lose_all => bytes.copy_from(write.replaced)
+    :tear(seed) => {
+      var rng = random.stream(seed, write.address), start = 0
+      while start < bytes.size {
+        end = start + 1 + rng.below(bytes.size - start)
+        if rng.chance(0.5) { bytes[start..end].copy_from(write.replaced[start..end]) }
+        start = end
+      }
+    }
+  }
+}
