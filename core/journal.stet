@@ -1,0 +1,106 @@
+// Keeps the catalog on the always-on device, so that it survives a power cut.
+//
+// The journal has two halves. The one in use starts with a snapshot of the catalog, and goes on
+// with a frame for each later set of changes. When it fills up, a new snapshot with the next
+// generation number starts the other half. A frame is a CRC-32 of the rest of it, its generation,
+// the size of its contents and those contents, so one that's torn or left from an older generation
+// ends the log.
+import crc
+import ./catalog { Catalog }
+import ./changes { Change, decode_all }
+import ./rack { Rack, always_on }
+
+const header_bytes = 4 + 8 + 8
+
+// The journal takes this many bytes at the start of the always-on device.
+pub type JournalSize = Int where 256 <= it <= 1 << 40
+
+pub type Journal { half_size: Size, generation: Size, used: Size = 0 }
+
+type Frame { generation: Size, contents: List<u8> }
+
+pub fn Journal.create(edit rack: Rack, size: JournalSize, catalog: Catalog) -> Journal {
+  var journal = Journal { half_size: size / 2, generation: 0 }
+  journal.start_generation(edit rack, catalog)
+  journal
+}
+
+// Reads back the catalog as it was at the last frame that was written whole.
+pub fn Journal.recover(edit rack: Rack, size: JournalSize) -> (Journal, Catalog) {
+  half_size = size / 2
+  var newest = 0
+  for start in [0, half_size] {
+    if read_frame(edit rack, start, half_size) is some(frame) {
+      newest = max(newest, frame.generation)
+    }
+  }
+
+  if newest == 0 {
+    panic("a snapshot is never overwritten until the next one is safe")
+  }
+
+  var journal = Journal { half_size, generation: newest }
+  var catalog = Catalog.new(rack.device_count())
+  while read_frame(edit rack, journal.end(), half_size - journal.used) is some(frame) {
+    if frame.generation != newest { break }
+    changes = decode_all(frame.contents) catch _ { panic("a frame that passed its CRC is sound") }
+    for change in changes { _ = catalog.apply(change) }
+    journal.used += header_bytes + frame.contents.size
+  }
+
+  // If the log went on from here, a second torn write could happen to complete the frame that was
+  // just dropped, after the space that it names had been reused.
+  journal.start_generation(edit rack, catalog)
+  (journal, catalog)
+}
+
+// The largest snapshot that a catalog may need. A quarter of each half is kept for changes, so that
+// even a full catalog isn't written out again for every one.
+pub fn Journal.snapshot_limit(self) -> Int { (@half_size - header_bytes) * 3 / 4 }
+
+// Saves some changes, all or none. The catalog has to have them already.
+pub fn Journal.save(edit self, edit rack: Rack, changes: [Change], catalog: Catalog) {
+  var frame = List.filled(header_bytes, u8(0))
+  for change in changes { change.encode(edit frame) }
+  if frame.size <= @half_size - @used {
+    @append(edit rack, frame)
+  } else {
+    @start_generation(edit rack, catalog)
+  }
+}
+
+fn Journal.start_generation(edit self, edit rack: Rack, catalog: Catalog) {
+  var frame = List.filled(header_bytes, u8(0))
+  frame.reserve(catalog.snapshot_size)
+  catalog.write_snapshot(edit frame)
+  @generation += 1
+  @used = 0
+  @append(edit rack, frame)
+}
+
+// The frame starts with room for its header, which is filled in here.
+fn Journal.append(edit self, edit rack: Rack, take frame: List<u8>) {
+  require header_bytes <= frame.size <= @half_size - @used
+
+  frame.store_le64(4, u64(@generation))
+  frame.store_le64(12, u64(frame.size - header_bytes))
+  frame.store_le32(0, crc.crc32(0, frame[4..]))
+  rack.write(always_on, @end(), frame)
+  rack.sync()
+  @used += frame.size
+}
+
+fn Journal.end(self) -> Size { @generation % 2 * @half_size + @used }
+
+// Returns none unless there's a whole frame at the address, in at most `limit` bytes.
+fn read_frame(edit rack: Rack, address: Size, limit: Size) -> Frame? {
+  if limit < header_bytes { return none }
+  var header = List<u8>(), contents = List<u8>()
+  rack.read(always_on, address, header_bytes, edit header)
+  generation = try Size.of(header.load_le64(4))
+  size = try Size.of(header.load_le64(12))
+  if size > limit - header_bytes { return none }
+  rack.read(always_on, address + header_bytes, size, edit contents)
+  if crc.crc32(crc.crc32(0, header[4..]), contents) != header.load_le32(0) { return none }
+  Frame { generation, contents }
+}

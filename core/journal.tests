@@ -1,0 +1,71 @@
+import ./catalog { root }
+import ./changes { Id, Link }
+import ./rack { Damage, PowerLost }
+
+const journal_size = 512
+const file = Id(1)
+
+type Device { rack: Rack, journal: Journal, catalog: Catalog }
+
+fn with_one_file() -> Device {
+  var rack = Rack.new([journal_size, 0]), catalog = Catalog.new(2)
+  _ = catalog.apply(:add(file, :file, Link { folder: root, name: "log" }, 1))
+  journal = Journal.create(edit rack, journal_size, catalog)
+  Device { rack, journal, catalog }
+}
+
+fn Device.resize(edit self, size: Size) {
+  _ = @catalog.apply(:resize(file, size))
+  @journal.save(edit @rack, [:resize(file, size)], @catalog)
+}
+
+// Returns the file's size.
+fn Device.restart(edit self) -> Size {
+  @rack.cycle_power()
+  (@journal, @catalog) = Journal.recover(edit @rack, journal_size)
+  @catalog.node(file).size
+}
+
+test "the last change is recovered, however many times the halves have filled up" {
+  var device = with_one_file()
+  count = each(0..30)
+  for size in 1..=count { device.resize(size) }
+  expect device.journal.generation == 1 + count / 5
+  expect device.restart() == count
+}
+
+test "a power cut leaves the catalog as it was before a change or after it" (damage: Damage) {
+  for count in 0..12 {
+    var device = with_one_file()
+    for size in 1..=count { device.resize(size) }
+    device.rack.cut_power_after(1, damage)
+    expect device.resize(99) fails PowerLost {}
+    size = device.restart()
+    expect size == count or size == 99
+    if damage == :keep_all { expect size == 99 }
+    if damage == :lose_all { expect size == count }
+  }
+}
+
+test "a power cut during recovery loses nothing" (damage: Damage) {
+  for steps in 0..14 {
+    var device = with_one_file()
+    device.resize(7)
+    device.rack.cut_power_after(steps, damage)
+    _ = Journal.recover(edit device.rack, journal_size) catch PowerLost(_) {}
+    expect device.restart() == 7
+  }
+}
+
+test "a change that was dropped never comes back" {
+  for seed in 0..400 {
+    var device = with_one_file()
+    device.rack.cut_power_after(1, :tear(seed))
+    expect device.resize(1) fails PowerLost {}
+    first = device.restart()
+    device.rack.cut_power_after(1, :tear(-seed))
+    expect device.resize(2) fails PowerLost {}
+    second = device.restart()
+    expect second == first or second == 2
+  }
+}
