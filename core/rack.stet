@@ -10,6 +10,10 @@ pub const always_on: u8 = 0
 
 pub data PowerLost {}
 
+PowerLost is Shown {
+  fn text(self) -> Text { "the power has failed" }
+}
+
 // What a power cut does to the writes that weren't synced.
 pub type Damage = lose_all | keep_all | tear(Int)  // The number is a seed.
 

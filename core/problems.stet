@@ -1,0 +1,16 @@
+// Why a call was refused. A call that's refused changes nothing.
+pub table Problem | message: Str {
+  bad_path        | "a path can't have a NUL, or a part that's \".\" or \"..\""
+  missing         | "there's no such file or folder"
+  exists          | "that name is already taken"
+  not_a_folder    | "that's a file, and a folder is needed"
+  not_a_file      | "that's a folder, and a file is needed"
+  not_empty       | "the folder isn't empty"
+  is_root         | "the top folder can't be removed or renamed"
+  inside_itself   | "a folder can't be moved into itself"
+  catalog_full    | "the catalog has filled the room that Hardware.catalog_bytes gives it"
+}
+
+Problem is Shown {
+  fn text(self) -> Text { @message }
+}
