@@ -1,0 +1,50 @@
+// Decides which devices a write goes to.
+import ./rack { always_on }
+
+pub data Availability { is_awake: Bool, room: Size }
+
+// Returns how many of a write's bytes go to each device, or none if there's no room for them all.
+//
+// They go to their home disk if that's awake, then to other disks that are awake, and last to the
+// always-on device, whose little room is all that can save a spin-up when every disk is asleep.
+pub fn share_out(devices: [Availability], home: u8, size: Size) -> List<Size>? {
+  require home < devices.size
+
+  if devices.sum(device => device.room) < size { return none }
+  var rooms = usable_rooms(devices, home, size)
+  var shares: List<Size> = List.filled(devices.size, 0), left = size
+  while left > 0 {
+    device = next_device(rooms, home)
+    share = min(left, rooms[device])
+    shares[device] += share
+    rooms[device] -= share
+    left -= share
+  }
+
+  shares
+}
+
+// Returns the room on each device that's awake or has to be woken, and 0 for the others. It wakes
+// as few disks as it can, and the home disk if that will do.
+fn usable_rooms(devices: [Availability], home: u8, size: Size) -> List<Size> {
+  require home < devices.size
+
+  var rooms: List<Size> = devices.map(device => if device.is_awake { device.room } else { 0 })
+  while rooms.sum() < size {
+    unused: List<Size> = List.filled_by(devices.size, at => devices[at].room - rooms[at])
+    disk = if rooms.sum() + unused[home] >= size { Int(home) } else { roomiest(unused) }
+    rooms[disk] = devices[disk].room
+  }
+
+  rooms
+}
+
+fn next_device(rooms: [Size], home: u8) -> Size {
+  if rooms[home] > 0 { return home }
+  disk = 1 + roomiest(rooms[1..])
+  if rooms[disk] > 0 { disk } else { always_on }
+}
+
+fn roomiest(rooms: [Size]) -> Size {
+  rooms.find_max_by(room => room) else panic("there's at least one disk")
+}
