@@ -7,8 +7,10 @@ pub module
 
 import ./core/catalog { Catalog, root }
 import ./core/changes { Change, Id }
+import ./core/extents { Extent }
 import ./core/journal
 import ./core/lookup
+import ./core/placement
 import ./core/problems
 import ./core/rack as racks { Rack }
 import ./core/volume { Volume }
@@ -23,8 +25,9 @@ pub type JournalSize = journal.JournalSize
 pub type Capacity = Int where 0 <= it <= 1 << 47
 
 pub data Hardware {
-  disk_bytes: List<Capacity>,             // The size of each disk. They're numbered from 1.
+  disk_bytes: List<Capacity>,  // The size of each disk. They're numbered from 1.
   catalog_bytes: JournalSize = 16 << 20,  // The always-on device's room for folders and ranges.
+  parking_bytes: Capacity = 48 << 20,  // Its room for writes that come when every disk is asleep.
 } where 1 <= disk_bytes.size <= 255
 
 // What's known about a file or a folder without waking a disk.
@@ -34,7 +37,7 @@ pub type FileSystem { volume: Volume }
 
 // Makes an empty file system, whose disks are all asleep.
 pub fn FileSystem.new(hardware: Hardware) -> FileSystem {
-  var capacities: List<Size> = [hardware.catalog_bytes]
+  var capacities: List<Size> = [hardware.catalog_bytes + hardware.parking_bytes]
   for size in hardware.disk_bytes { capacities.push(size) }
   volume = Volume.format(Rack.new(capacities), hardware.catalog_bytes) catch _ {
     panic("a new rack has power")
@@ -94,6 +97,100 @@ pub fn FileSystem.remove(edit self, path: Str) fails Problem | PowerLost {
   if id == root { fail Problem.is_root }
   if not @catalog().node(id).children.is_empty() { fail Problem.not_empty }
   @change(:remove(id))
+}
+
+// Returns a file's bytes from `offset` on, which are fewer than `size` if the file ends first. It
+// wakes only the disks that hold them.
+pub fn FileSystem.read(edit self, path: Str, offset: Size, size: Size) -> List<u8>
+    fails Problem | PowerLost {
+  file = @catalog().node(lookup.existing_file(@catalog(), path))
+  end = max(offset, min(offset + size, file.size))
+  extents = file.extents.within(offset, end)
+  var bytes = List<u8>()
+  bytes.reserve(end - offset)
+  for extent in extents {
+    bytes.grow_to(extent.start - offset, 0)
+    @volume.read(extent, edit bytes)
+  }
+
+  bytes.grow_to(end - offset, 0)
+  bytes
+}
+
+// Returns all of a file.
+pub fn FileSystem.load(edit self, path: Str) -> List<u8> fails Problem | PowerLost {
+  @read(path, 0, @info(path).size)
+}
+
+// Writes over a range of a file, which is created if it's missing. A gap that this leaves after the
+// file's old end reads as zeros, and takes no room.
+pub fn FileSystem.write(edit self, path: Str, offset: Size, bytes: [u8]) fails Problem | PowerLost {
+  @store(path, :at(offset), bytes)
+}
+
+// Adds to the end of a file, which is created if it's missing.
+pub fn FileSystem.append(edit self, path: Str, bytes: [u8]) fails Problem | PowerLost {
+  @store(path, :at_end, bytes)
+}
+
+// Replaces all of a file, which is created if it's missing.
+pub fn FileSystem.save(edit self, path: Str, bytes: [u8]) fails Problem | PowerLost {
+  @store(path, :whole_file, bytes)
+}
+
+// Cuts a file short, or extends it with zeros.
+pub fn FileSystem.resize(edit self, path: Str, size: Size) fails Problem | PowerLost {
+  @change(:resize(lookup.existing_file(@catalog(), path), size))
+}
+
+type Position = at(Size) | at_end | whole_file
+
+// The file that a write is for. If it's new, `changes` has the one that creates it.
+type Destination { id: Id, home: u8, size: Size, changes: List<Change> }
+
+fn FileSystem.store(edit self, path: Str, position: Position, bytes: [u8]) {
+  var file = @destination(path, bytes.size)
+  offset = match position {
+    :at(given) => given
+    :at_end => file.size
+    :whole_file => 0
+  }
+
+  if Size.of(offset + bytes.size) is none { fail Problem.too_large }
+  shares = placement.share_out(@volume.availability(), file.home, bytes.size) else fail Problem.full
+  var extents = List<Extent>(), start = offset
+  for device, share in shares {
+    @volume.allocate(u8(device), start, start + share, edit extents)
+    start += share
+  }
+
+  for extent in extents { file.changes.push(:place(file.id, extent)) }
+  if position is :whole_file { file.changes.push(:resize(file.id, bytes.size)) }
+  if not @volume.can_commit(file.changes) {
+    @volume.release(extents)
+    fail Problem.catalog_full
+  }
+
+  for extent in extents {
+    @volume.write(extent, bytes[extent.start - offset..extent.end - offset])
+  }
+
+  @volume.commit(file.changes)
+}
+
+fn FileSystem.destination(self, path: Str, size: Size) -> Destination {
+  match lookup.target(@catalog(), path) {
+    :found(id) => {
+      file = @volume.catalog.node(id)
+      if file.kind != :file { fail Problem.not_a_file }
+      Destination { id, home: file.home, size: file.size, changes: [] }
+    }
+    :vacant(link) => {
+      id = @volume.catalog.next_id
+      home = @volume.home_with_room(@volume.catalog.node(link.folder).home, size)
+      Destination { id, home, size: 0, changes: [:add(id, :file, link, home)] }
+    }
+  }
 }
 
 // Lets the devices finish `steps` more spin-ups, reads, writes and syncs, and cuts the power at the

@@ -30,6 +30,12 @@ pub fn existing(catalog: Catalog, path: Str) -> Id fails Problem {
   id
 }
 
+pub fn existing_file(catalog: Catalog, path: Str) -> Id fails Problem {
+  id = existing(catalog, path)
+  if catalog.node(id).kind != :file { fail :not_a_file }
+  id
+}
+
 pub fn vacant(catalog: Catalog, path: Str) -> Link fails Problem {
   :vacant(link) = target(catalog, path) else fail :exists
   link

@@ -1,26 +1,87 @@
 // Joins the devices, the catalog and the journal, and makes each change to them in a safe order.
+//
+// Bytes that the catalog points to are never overwritten. New ones go to free space and are synced,
+// then the journal says where they are, and only then is the space of the old ones released.
 import ./catalog { Catalog }
 import ./changes { Change }
+import ./extents { Extent }
+import ./free_space { FreeSpace, Run }
 import ./journal { Journal, JournalSize }
-import ./rack { Rack }
+import ./placement { Availability }
+import ./rack { Rack, always_on }
 
 pub type Volume {
   pub rack: Rack,
   pub readonly catalog: Catalog,
   journal: Journal,
   journal_size: JournalSize,
+  free: List<FreeSpace>,  // By device.
 }
 
 pub fn Volume.format(take rack: Rack, journal_size: JournalSize) -> Volume {
   catalog = Catalog.new(rack.device_count())
   journal = Journal.create(edit rack, journal_size, catalog)
-  Volume { rack, catalog, journal, journal_size }
+  free = unused_space(rack, journal_size, catalog)
+  Volume { rack, catalog, journal, journal_size, free }
 }
 
 // Cycles the power, and replaces all that was in memory with what the always-on device has.
 pub fn Volume.restart(edit self) {
   @rack.cycle_power()
   (@journal, @catalog) = Journal.recover(edit @rack, @journal_size)
+  @free = unused_space(@rack, @journal_size, @catalog)
+}
+
+// Free space isn't saved, so a change that was cut short can't leak any.
+fn unused_space(rack: Rack, journal_size: JournalSize, catalog: Catalog) -> List<FreeSpace> {
+  var used = List.filled(rack.device_count(), List<Run>())
+  used[always_on].push(Run { address: 0, size: journal_size })
+  for _, node in catalog.nodes {
+    for extent in node.extents.all { used[extent.device].push(run_of(extent)) }
+  }
+
+  List.filled_by(used.size, at => FreeSpace.around(0, rack.capacity(u8(at)), used[at].take()))
+}
+
+fn run_of(extent: Extent) -> Run { Run { address: extent.address, size: extent.size() } }
+
+pub fn Volume.room(self, device: u8) -> Size { @free[device].room }
+
+pub fn Volume.availability(self) -> List<Availability> {
+  List.filled_by(@rack.device_count(), at => {
+    Availability { is_awake: @rack.is_awake(u8(at)), room: @room(u8(at)) }
+  })
+}
+
+// The room that a disk would have if every parked byte went home. It can be negative.
+pub fn Volume.unclaimed_room(self, disk: u8) -> Int {
+  @rack.capacity(disk) - @catalog.bytes_homed(disk)
+}
+
+// Chooses a new file's home: `preferred` if that has room for it, or else the disk with the most.
+pub fn Volume.home_with_room(self, preferred: u8, size: Size) -> u8 {
+  if @unclaimed_room(preferred) >= max(size, 1) { return preferred }
+  var best = preferred
+  for disk in 1..@rack.device_count() {
+    if @unclaimed_room(u8(disk)) > @unclaimed_room(best) { best = u8(disk) }
+  }
+
+  best
+}
+
+// Sets space aside on a device for a range of a file, and appends it to `extents`. It has to be
+// passed on to `commit` or to `release`.
+pub fn Volume.allocate(edit self, device: u8, start: Size, end: Size, edit extents: List<Extent>) {
+  var at = start
+  while at < end {
+    run = @free[device].allocate_up_to(end - at)
+    extents.push(Extent { start: at, end: at + run.size, device, address: run.address })
+    at += run.size
+  }
+}
+
+pub fn Volume.release(edit self, extents: [Extent]) {
+  for extent in extents { @free[extent.device].release(run_of(extent)) }
 }
 
 // Whether the journal will still be able to hold the catalog after these changes.
@@ -32,6 +93,27 @@ pub fn Volume.can_commit(self, changes: [Change]) -> Bool {
 // Makes some changes that `can_commit` has allowed. After a power cut there are all of them or
 // none.
 pub fn Volume.commit(edit self, changes: [Change]) {
-  for change in changes { _ = @catalog.apply(change) }
+  @rack.sync()
+  var displaced = List<Extent>()
+  for change in changes { displaced.append(@catalog.apply(change)) }
   @journal.save(edit @rack, changes, @catalog)
+  @release(displaced)
+}
+
+// Appends an extent's bytes to `out`, waking its device if need be.
+pub fn Volume.read(edit self, extent: Extent, edit out: List<u8>) {
+  @wake(extent.device)
+  @rack.read(extent.device, extent.address, extent.size(), edit out)
+}
+
+// Fills an extent that `allocate` gave, waking its device if need be.
+pub fn Volume.write(edit self, extent: Extent, bytes: [u8]) {
+  require bytes.size == extent.size()
+
+  @wake(extent.device)
+  @rack.write(extent.device, extent.address, bytes)
+}
+
+fn Volume.wake(edit self, device: u8) {
+  if not @rack.is_awake(device) { @rack.spin_up(device) }
 }
