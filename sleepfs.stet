@@ -7,17 +7,22 @@ pub module
 
 import ./core/catalog { Catalog, root }
 import ./core/changes { Change, Id }
+import ./core/energy
 import ./core/extents { Extent }
 import ./core/journal
 import ./core/lookup
 import ./core/placement
 import ./core/problems
-import ./core/rack as racks { Rack }
+import ./core/rack as racks { Rack, always_on }
 import ./core/volume { Volume }
+
+pub type Cost = energy.Cost
 
 pub type Problem = problems.Problem
 pub type PowerLost = racks.PowerLost
 pub type Damage = racks.Damage
+pub type PowerDraw = energy.PowerDraw
+pub type Activity = energy.Activity
 pub type Kind = changes.Kind
 pub type JournalSize = journal.JournalSize
 
@@ -28,22 +33,48 @@ pub data Hardware {
   disk_bytes: List<Capacity>,  // The size of each disk. They're numbered from 1.
   catalog_bytes: JournalSize = 16 << 20,  // The always-on device's room for folders and ranges.
   parking_bytes: Capacity = 48 << 20,  // Its room for writes that come when every disk is asleep.
+  disk_power: PowerDraw = energy.hard_disk,
+  always_on_power: PowerDraw = energy.flash,
 } where 1 <= disk_bytes.size <= 255
+
+pub data Policy {
+  // A disk sleeps when it hasn't been read, or written as a file's home, for this long. Holding
+  // another disk's writes doesn't keep it awake. By default, a disk waits until it has used about
+  // as much energy as a spin-up would.
+  idle_timeout: Duration = 40s,
+} where idle_timeout >= 0s
 
 // What's known about a file or a folder without waking a disk.
 pub data Entry { name: Text, kind: Kind, size: Size, home: u8, parked_bytes: Size }
 
-pub type FileSystem { volume: Volume }
+pub data DeviceReport {
+  is_awake: Bool,
+  activity: Activity,
+  joules: F64,
+  room: Size,
+  parked_bytes: Size,  // The bytes that it holds for other disks.
+}
+
+// The counts are from when the file system was made, and go on through a restart.
+pub data Report {
+  elapsed: Duration,
+  spin_ups: Int,
+  joules: F64,
+  parked_bytes: Size,
+  devices: List<DeviceReport>,  // The always-on device is first, so a disk's number is its index.
+}
+
+pub type FileSystem { hardware: Hardware, policy: Policy, volume: Volume }
 
 // Makes an empty file system, whose disks are all asleep.
-pub fn FileSystem.new(hardware: Hardware) -> FileSystem {
+pub fn FileSystem.new(take hardware: Hardware, policy: Policy = Policy {}) -> FileSystem {
   var capacities: List<Size> = [hardware.catalog_bytes + hardware.parking_bytes]
   for size in hardware.disk_bytes { capacities.push(size) }
   volume = Volume.format(Rack.new(capacities), hardware.catalog_bytes) catch _ {
     panic("a new rack has power")
   }
 
-  FileSystem { volume }
+  FileSystem { hardware, policy, volume }
 }
 
 // Returns what's in a folder, in the order of the names' bytes.
@@ -111,6 +142,7 @@ pub fn FileSystem.read(edit self, path: Str, offset: Size, size: Size) -> List<u
   for extent in extents {
     bytes.grow_to(extent.start - offset, 0)
     @volume.read(extent, edit bytes)
+    @volume.keep_awake(extent.device)
   }
 
   bytes.grow_to(end - offset, 0)
@@ -175,6 +207,7 @@ fn FileSystem.store(edit self, path: Str, position: Position, bytes: [u8]) {
     @volume.write(extent, bytes[extent.start - offset..extent.end - offset])
   }
 
+  if shares[file.home] > 0 { @volume.keep_awake(file.home) }
   @volume.commit(file.changes)
 }
 
@@ -193,6 +226,38 @@ fn FileSystem.destination(self, path: Str, size: Size) -> Destination {
   }
 }
 
+// Lets simulated time pass, which no other call does. Idle disks go to sleep.
+pub fn FileSystem.pass_time(edit self, time: Duration) fails PowerLost {
+  require time >= 0s
+
+  @check_power()
+  @volume.idle(time, @policy.idle_timeout)
+}
+
+pub fn FileSystem.report(self) -> Report fails PowerLost {
+  @check_power()
+  rack = @volume.rack
+  devices = List.filled_by(rack.device_count(), at => {
+    device = u8(at)
+    power = if device == always_on { @hardware.always_on_power } else { @hardware.disk_power }
+    DeviceReport {
+      is_awake: rack.is_awake(device),
+      activity: rack.activity(device),
+      joules: power.joules(rack.activity(device)),
+      room: @volume.room(device),
+      parked_bytes: @volume.catalog.bytes_parked_on(device),
+    }
+  })
+
+  Report {
+    elapsed: rack.now,
+    spin_ups: devices.sum(device => device.activity.spin_ups),
+    joules: devices.sum(device => device.joules),
+    parked_bytes: devices.sum(device => device.parked_bytes),
+    devices,
+  }
+}
+
 // Lets the devices finish `steps` more spin-ups, reads, writes and syncs, and cuts the power at the
 // next one. Calls then fail with PowerLost until `restart`.
 pub fn FileSystem.cut_power_after(edit self, steps: Size, damage: Damage = :lose_all) {
@@ -206,8 +271,12 @@ pub fn FileSystem.restart(edit self) {
 
 // After a power cut, the catalog in memory may have a change that was never saved.
 fn FileSystem.catalog(self) -> read Catalog {
-  if not @volume.rack.has_power() { fail PowerLost {} }
+  @check_power()
   @volume.catalog
+}
+
+fn FileSystem.check_power(self) {
+  if not @volume.rack.has_power() { fail PowerLost {} }
 }
 
 fn FileSystem.change(edit self, change: Change) {

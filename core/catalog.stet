@@ -48,6 +48,11 @@ pub fn Catalog.bytes_on(self, home: u8, device: u8) -> Size { @households[home].
 // How many bytes belong on `home`, whether they're there or parked.
 pub fn Catalog.bytes_homed(self, home: u8) -> Size { @households[home].bytes_on.sum() }
 
+// How many of the bytes on a device belong on another.
+pub fn Catalog.bytes_parked_on(self, device: u8) -> Size {
+  @households.sum(household => household.bytes_on[device]) - @bytes_on(device, device)
+}
+
 // The files that belong on `home` and have bytes elsewhere.
 pub fn Catalog.parked_files(self, home: u8) -> read Set<Id> { @households[home].parked_files }
 

@@ -15,14 +15,16 @@ pub type Volume {
   pub readonly catalog: Catalog,
   journal: Journal,
   journal_size: JournalSize,
-  free: List<FreeSpace>,  // By device.
+  last_needed: List<Duration>,  // By device, on the rack's clock.
+  free: List<FreeSpace>,        // By device.
 }
 
 pub fn Volume.format(take rack: Rack, journal_size: JournalSize) -> Volume {
   catalog = Catalog.new(rack.device_count())
   journal = Journal.create(edit rack, journal_size, catalog)
   free = unused_space(rack, journal_size, catalog)
-  Volume { rack, catalog, journal, journal_size, free }
+  last_needed = List.filled(rack.device_count(), rack.now)
+  Volume { rack, catalog, journal, journal_size, last_needed, free }
 }
 
 // Cycles the power, and replaces all that was in memory with what the always-on device has.
@@ -115,5 +117,27 @@ pub fn Volume.write(edit self, extent: Extent, bytes: [u8]) {
 }
 
 fn Volume.wake(edit self, device: u8) {
-  if not @rack.is_awake(device) { @rack.spin_up(device) }
+  if @rack.is_awake(device) { return }
+  @rack.spin_up(device)
+  @keep_awake(device)
+}
+
+// Starts a device's idle time again.
+pub fn Volume.keep_awake(edit self, device: u8) { @last_needed[device] = @rack.now }
+
+// Moves the clock on, and stops each disk at the moment when it has been idle for `timeout`.
+pub fn Volume.idle(edit self, time: Duration, timeout: Duration) {
+  end = @rack.now + time
+  var bedtimes = List<(Duration, u8)>()
+  for disk in 1..@rack.device_count() {
+    bedtime = @last_needed[disk] + timeout
+    if @rack.is_awake(u8(disk)) and bedtime <= end { bedtimes.push((bedtime, u8(disk))) }
+  }
+
+  for (bedtime, disk) in bedtimes.sorted() {
+    @rack.pass_time(bedtime - @rack.now)
+    @rack.spin_down(disk)
+  }
+
+  @rack.pass_time(end - @rack.now)
 }

@@ -1,0 +1,74 @@
+import sleepfs { FileSystem, Hardware, Policy, PowerDraw }
+
+const free = PowerDraw {
+  spin_up_joules: 0.0,
+  awake_watts: 0.0,
+  asleep_watts: 0.0,
+  joules_per_megabyte: 0.0,
+}
+
+// "catch/log" is at home on disk 1 and "boats/list" on disk 2, which have both just been woken.
+fn office() -> FileSystem {
+  hardware = Hardware {
+    disk_bytes: [100, 100],
+    catalog_bytes: 2000,
+    parking_bytes: 4,
+    disk_power: PowerDraw { ..free, spin_up_joules: 200.0, awake_watts: 5.0, asleep_watts: 0.5 },
+    always_on_power: PowerDraw { ..free, awake_watts: 0.25 },
+  }
+
+  var fs = FileSystem.new(hardware, Policy { idle_timeout: 10s })
+  fs.make_folder("catch")
+  fs.make_folder("boats")
+  fs.save("catch/log", "wahoo")
+  fs.restart()
+  fs.save("boats/list", "canoe")
+  _ = fs.load("catch/log")
+  fs
+}
+
+fn awake(fs: FileSystem) -> List<Bool> { fs.report().devices.map(device => device.is_awake) }
+
+test "each disk sleeps at its own time, and the energy adds up" {
+  var fs = office()
+  fs.pass_time(4s)
+  _ = fs.load("catch/log")
+  fs.pass_time(96s)
+  report = fs.report()
+  expect report.devices.map(device => device.activity.time_awake) == [100s, 14s, 10s]
+  expect report.elapsed == 100s and report.spin_ups == 3
+  expect report.joules == 3.0 * 200.0 + 24.0 * 5.0 + 176.0 * 0.5 + 100.0 * 0.25
+}
+
+test "a write is parked on a disk that's spinning, but doesn't keep it awake" {
+  var fs = office()
+  fs.pass_time(5s)
+  fs.append("boats/list", "!")
+  fs.pass_time(9s)
+  expect awake(fs) == [true, false, true]
+  fs.append("catch/log", " and tuna")
+  expect fs.report().devices.map(device => device.parked_bytes) == [0, 0, 9]
+  fs.pass_time(1s)
+  expect awake(fs) == [true, false, false] and fs.report().spin_ups == 3
+}
+
+test "with every disk asleep, only a write that doesn't fit on the always-on device wakes one" {
+  var fs = office()
+  fs.pass_time(1h)
+  fs.append("catch/log", "1234")
+  expect fs.list("catch").size == 1 and fs.read("catch/log", 5, 4) == "1234".bytes
+  fs.rename("boats/list", "catch/boats")
+  fs.resize("catch/boats", 2)
+  fs.remove("catch/boats")
+  expect awake(fs) == [true, false, false]
+  fs.append("catch/log", "5")
+  expect awake(fs) == [true, true, false]
+}
+
+test "the longest wait ends" {
+  var fs = office()
+  for _ in 0..2 { fs.pass_time(Duration.from_seconds(Int.max_value())) }
+  _ = fs.load("catch/log")
+  fs.pass_time(1h)
+  expect awake(fs) == [true, false, false]
+}
