@@ -5,6 +5,7 @@
 
 pub module
 
+import ./core/batches
 import ./core/catalog { Catalog, root }
 import ./core/changes { Change, Id }
 import ./core/energy
@@ -42,7 +43,14 @@ pub data Policy {
   // another disk's writes doesn't keep it awake. By default, a disk waits until it has used about
   // as much energy as a spin-up would.
   idle_timeout: Duration = 40s,
-} where idle_timeout >= 0s
+
+  // Disks are woken to send a batch home once it would have this many bytes.
+  batch_bytes: Size = 16 << 20,
+
+  // Whenever the clock passes a multiple of this, all the parked bytes are sent home, however few
+  // they are. With none, that's left to your own calls of `send_home`.
+  upkeep_interval: Duration? = 24h,
+} where idle_timeout >= 0s and (upkeep_interval else 1s) > 0s
 
 // What's known about a file or a folder without waking a disk.
 pub data Entry { name: Text, kind: Kind, size: Size, home: u8, parked_bytes: Size }
@@ -61,10 +69,17 @@ pub data Report {
   spin_ups: Int,
   joules: F64,
   parked_bytes: Size,
+  batches_sent_home: Int,
+  bytes_sent_home: Int,
   devices: List<DeviceReport>,  // The always-on device is first, so a disk's number is its index.
 }
 
-pub type FileSystem { hardware: Hardware, policy: Policy, volume: Volume }
+pub type FileSystem {
+  hardware: Hardware,
+  policy: Policy,
+  volume: Volume,
+  sent: batches.Tally = batches.Tally {},
+}
 
 // Makes an empty file system, whose disks are all asleep.
 pub fn FileSystem.new(take hardware: Hardware, policy: Policy = Policy {}) -> FileSystem {
@@ -120,6 +135,14 @@ pub fn FileSystem.rename(edit self, from: Str, to: Str) fails Problem | PowerLos
   link = lookup.vacant(@catalog(), to)
   if lookup.is_inside(@catalog(), link.folder, id) { fail Problem.inside_itself }
   @change(:relink(id, link))
+}
+
+// Gives a file a new home disk, or sets the one that a folder's new files get. It wakes no disk,
+// since the file's bytes count as parked where they are until a batch moves them.
+pub fn FileSystem.set_home(edit self, path: Str, disk: Int) fails Problem | PowerLost {
+  id = lookup.existing(@catalog(), path)
+  if not 1 <= disk < @volume.rack.device_count() { fail Problem.no_such_disk }
+  @change(:set_home(id, u8(disk)))
 }
 
 // Removes a file or an empty folder.
@@ -226,12 +249,35 @@ fn FileSystem.destination(self, path: Str, size: Size) -> Destination {
   }
 }
 
-// Lets simulated time pass, which no other call does. Idle disks go to sleep.
+// Lets simulated time pass, which no other call does. This is when parked bytes go home to disks
+// that are awake or are worth waking, and when idle disks go to sleep.
 pub fn FileSystem.pass_time(edit self, time: Duration) fails PowerLost {
   require time >= 0s
 
   @check_power()
-  @volume.idle(time, @policy.idle_timeout)
+  end = @volume.rack.now + time
+  batches.send_home(edit @volume, @policy.batch_bytes, edit @sent)
+
+  // If several upkeeps are due, those after the first would have nothing to do.
+  if @next_upkeep() is some(due) and due <= end {
+    @volume.idle_until(due, @policy.idle_timeout)
+    @send_home()
+  }
+
+  @volume.idle_until(end, @policy.idle_timeout)
+}
+
+fn FileSystem.next_upkeep(self) -> Duration? {
+  interval = try @policy.upkeep_interval
+  @volume.rack.now.round_down(interval) + interval
+}
+
+// Sends all the parked bytes home now, waking whichever disks that takes, as you might when the sun
+// is out. Returns how many are still parked, because their home or the catalog is full.
+pub fn FileSystem.send_home(edit self) -> ignorable Size fails PowerLost {
+  @check_power()
+  batches.send_home(edit @volume, 1, edit @sent)
+  @report().parked_bytes
 }
 
 pub fn FileSystem.report(self) -> Report fails PowerLost {
@@ -254,6 +300,8 @@ pub fn FileSystem.report(self) -> Report fails PowerLost {
     spin_ups: devices.sum(device => device.activity.spin_ups),
     joules: devices.sum(device => device.joules),
     parked_bytes: devices.sum(device => device.parked_bytes),
+    batches_sent_home: @sent.batches,
+    bytes_sent_home: @sent.bytes,
     devices,
   }
 }

@@ -8,6 +8,7 @@ pub table Problem | message: Str {
   not_empty       | "the folder isn't empty"
   is_root         | "the top folder can't be removed or renamed"
   inside_itself   | "a folder can't be moved into itself"
+  no_such_disk    | "no disk has that number"
   too_large       | "a file can't be larger than 2^56 bytes"
   full            | "the devices have no room for these bytes"
   catalog_full    | "the catalog has filled the room that Hardware.catalog_bytes gives it"

@@ -86,10 +86,12 @@ pub fn Volume.release(edit self, extents: [Extent]) {
   for extent in extents { @free[extent.device].release(run_of(extent)) }
 }
 
+// How much the catalog may still grow.
+pub fn Volume.catalog_room(self) -> Int { @journal.snapshot_limit() - @catalog.snapshot_size }
+
 // Whether the journal will still be able to hold the catalog after these changes.
 pub fn Volume.can_commit(self, changes: [Change]) -> Bool {
-  growth = changes.sum(change => @catalog.growth(change))
-  @catalog.snapshot_size + growth <= @journal.snapshot_limit()
+  changes.sum(change => @catalog.growth(change)) <= @catalog_room()
 }
 
 // Makes some changes that `can_commit` has allowed. After a power cut there are all of them or
@@ -126,8 +128,7 @@ fn Volume.wake(edit self, device: u8) {
 pub fn Volume.keep_awake(edit self, device: u8) { @last_needed[device] = @rack.now }
 
 // Moves the clock on, and stops each disk at the moment when it has been idle for `timeout`.
-pub fn Volume.idle(edit self, time: Duration, timeout: Duration) {
-  end = @rack.now + time
+pub fn Volume.idle_until(edit self, end: Duration, timeout: Duration) {
   var bedtimes = List<(Duration, u8)>()
   for disk in 1..@rack.device_count() {
     bedtime = @last_needed[disk] + timeout

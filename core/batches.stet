@@ -1,0 +1,136 @@
+// Sends parked bytes home, many files at a time.
+//
+// A batch is planned in full before any disk is touched, so no disk is woken for bytes that then
+// turn out not to fit. It's copied, synced once and journaled as one change.
+import ./changes { Change, Id }
+import ./extents { Extent }
+import ./rack { always_on }
+import ./volume { Volume }
+
+// The devices that a batch may take bytes from.
+type Sources = any_device | awake_devices | always_on_device
+
+// Each move is a file, and the space that's been set aside for some of its bytes.
+type Batch { moves: List<(Id, Extent)> = [], size: Size = 0, catalog_growth: Int = 0 }
+
+// What has been sent home so far.
+pub data Tally { batches: Int = 0, bytes: Int = 0 }
+
+// Sends home all the bytes whose two devices are awake, and wakes disks only for a batch of at
+// least `worth_waking` bytes. Bytes stay parked if their home or the catalog has no room for them.
+pub fn send_home(edit volume: Volume, worth_waking: Size, edit tally: Tally) {
+  // One batch can wake a disk or free some room that another needs.
+  var has_moved = true
+  while has_moved {
+    has_moved = false
+    for disk in 1..volume.rack.device_count() {
+      batch = next_batch(edit volume, u8(disk), worth_waking)
+      if batch.size == 0 { continue }
+      carry(edit volume, batch)
+      tally.batches += 1
+      tally.bytes += batch.size
+      has_moved = true
+    }
+  }
+
+  relieve_always_on(edit volume)
+}
+
+fn next_batch(edit volume: Volume, home: u8, worth_waking: Size) -> Batch {
+  if min(bytes_to_collect(volume, home, :any_device), volume.room(home)) >= worth_waking {
+    batch = plan(edit volume, home, :any_device, home)
+    if batch.size >= worth_waking { return batch }
+    volume.release(batch.moves.map(move => move.1))
+  }
+
+  if volume.rack.is_awake(home) { plan(edit volume, home, :awake_devices, home) } else { Batch {} }
+}
+
+// While the always-on device is full, any write may cost a spin-up. So once it's over half full,
+// its bytes are parked on disks that are spinning anyway.
+fn relieve_always_on(edit volume: Volume) {
+  if volume.catalog.bytes_parked_on(always_on) <= volume.room(always_on) { return }
+  for host in 1..volume.rack.device_count() {
+    if not volume.rack.is_awake(u8(host)) { continue }
+    for home in 1..volume.rack.device_count() {
+      batch = plan(edit volume, u8(home), :always_on_device, u8(host))
+      if batch.size > 0 { carry(edit volume, batch) }
+    }
+  }
+}
+
+fn is_source(volume: Volume, home: u8, sources: Sources, device: u8) -> Bool {
+  device != home and match sources {
+    :any_device => true
+    :awake_devices => volume.rack.is_awake(device)
+    :always_on_device => device == always_on
+  }
+}
+
+fn bytes_to_collect(volume: Volume, home: u8, sources: Sources) -> Size {
+  if volume.catalog.parked_files(home).is_empty() { return 0 }
+  var total = 0
+  for device in 0..volume.rack.device_count() {
+    if is_source(volume, home, sources, u8(device)) {
+      total += volume.catalog.bytes_on(home, u8(device))
+    }
+  }
+
+  total
+}
+
+// Sets space aside on `destination` for as many as will fit of the parked bytes that belong on
+// `home`. It touches no device.
+fn plan(edit volume: Volume, home: u8, sources: Sources, destination: u8) -> Batch {
+  var batch = Batch {}
+  if volume.room(destination) == 0 or bytes_to_collect(volume, home, sources) == 0 { return batch }
+  for id in volume.catalog.parked_files(home).keys() {
+    for (start, end) in parked_ranges(volume, id, sources) {
+      var targets = List<Extent>()
+      size = min(end - start, volume.room(destination))
+      volume.allocate(destination, start, start + size, edit targets)
+      growth = targets.sum(target => volume.catalog.growth(:place(id, target)))
+      if batch.catalog_growth + growth > volume.catalog_room() {
+        volume.release(targets)
+        continue
+      }
+
+      for target in targets { batch.moves.push((id, target)) }
+      batch.size += size
+      batch.catalog_growth += growth
+    }
+  }
+
+  batch
+}
+
+// Ranges that touch are joined, so that many small writes arrive as one extent.
+fn parked_ranges(volume: Volume, id: Id, sources: Sources) -> List<(Size, Size)> {
+  file = volume.catalog.node(id)
+  var ranges = List<(Size, Size)>()
+  for extent in file.extents.all {
+    if not is_source(volume, file.home, sources, extent.device) { continue }
+    if ranges.last() is some((start, end)) and end == extent.start {
+      ranges[ranges.size - 1] = (start, extent.end)
+    } else {
+      ranges.push((extent.start, extent.end))
+    }
+  }
+
+  ranges
+}
+
+fn carry(edit volume: Volume, batch: Batch) {
+  var buffer = List<u8>(), changes = List<Change>()
+  for (id, target) in batch.moves {
+    for source in volume.catalog.node(id).extents.within(target.start, target.end) {
+      buffer.clear()
+      volume.read(source, edit buffer)
+      volume.write(target.clip(source.start, source.end), buffer)
+    }
+
+    changes.push(:place(id, target))
+  }
+
+  volume.commit(changes)
+}
