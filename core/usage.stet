@@ -1,0 +1,82 @@
+// Learns which files are used together, in a fixed amount of memory for each file.
+import ./changes { Id }
+
+// A file is only compared with this many that were used before it. A larger set is still found,
+// through the neighbors that its files share.
+const recent_limit = 6
+const companion_limit = 16
+
+// A file's counts are halved when it has had this many uses, so that old habits fade.
+const fading_uses = 64
+
+// Two files belong together if they've been used together this often, and in at least a quarter of
+// the uses of each. Without the second test, a log that's written all day would join every group.
+const min_shared_uses = 3
+
+type Use { id: Id, time: Duration }
+type Companion { id: Id, shared_uses: Size }
+type History { uses: Size = 0, companions: List<Companion> = [] }
+
+pub type Usage { recent: List<Use> = [], histories: Map<Id, History> = Map() }
+
+pub data Pair { first: Id, second: Id, shared_uses: Size }
+
+pub fn Usage.new() -> Usage { Usage {} }
+
+// Notes a read or a write. More of them in the same window are all one use.
+pub fn Usage.note(edit self, id: Id, now: Duration, window: Duration) {
+  @recent.retain(use => now - use.time <= window)
+  if @recent.any(use => use.id == id) { return }
+  edit history = @histories.get_or_insert(id, History {})
+  history.count_use()
+  for use in @recent { history.meet(use.id) }
+  for use in @recent { @histories[use.id].meet(id) }
+  if @recent.size == recent_limit { @recent.remove(0) }
+  @recent.push(Use { id, time: now })
+}
+
+pub fn Usage.forget(edit self, id: Id) {
+  @recent.retain(use => use.id != id)
+  _ = @histories.swap_remove(id)
+}
+
+// Returns the pairs of files that belong together, the most used first.
+pub fn Usage.pairs(self) -> List<Pair> {
+  var pairs = List<Pair>()
+  for id, history in @histories {
+    for companion in history.companions {
+      if companion.id < id or not history.is_close_to(companion.id) { continue }
+      if @histories.get(companion.id) is some(other) and other.is_close_to(id) {
+        pairs.push(Pair { first: id, second: companion.id, shared_uses: companion.shared_uses })
+      }
+    }
+  }
+
+  pairs.sorted_by(pair => -pair.shared_uses)
+}
+
+fn History.count_use(edit self) {
+  @uses += 1
+  if @uses < fading_uses { return }
+  @uses /= 2
+  for edit companion in @companions { companion.shared_uses /= 2 }
+  @companions.retain(companion => companion.shared_uses > 0)
+}
+
+// This is the Misra-Gries count. When the list is full, a stranger costs each companion one use, so
+// the frequent ones stay and the others drop out.
+fn History.meet(edit self, id: Id) {
+  if @companions.find_where(companion => companion.id == id) is some(at) {
+    @companions[at].shared_uses += 1
+  } else if @companions.size < companion_limit {
+    @companions.push(Companion { id, shared_uses: 1 })
+  } else {
+    for edit companion in @companions { companion.shared_uses -= 1 }
+    @companions.retain(companion => companion.shared_uses > 0)
+  }
+}
+
+fn History.is_close_to(self, id: Id) -> Bool {
+  companion = @companions.first_where(companion => companion.id == id) else return false
+  companion.shared_uses >= min_shared_uses and 4 * companion.shared_uses >= @uses
+}
