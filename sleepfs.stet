@@ -10,18 +10,19 @@ import ./core/catalog { Catalog, root }
 import ./core/changes { Change, Id }
 import ./core/energy
 import ./core/extents { Extent }
+import ./core/grouping
 import ./core/journal
 import ./core/lookup
 import ./core/placement
 import ./core/problems
 import ./core/rack as racks { Rack, always_on }
+import ./core/usage { Usage }
 import ./core/volume { Volume }
-
-pub type Cost = energy.Cost
 
 pub type Problem = problems.Problem
 pub type PowerLost = racks.PowerLost
 pub type Damage = racks.Damage
+pub type Cost = energy.Cost
 pub type PowerDraw = energy.PowerDraw
 pub type Activity = energy.Activity
 pub type Kind = changes.Kind
@@ -47,8 +48,11 @@ pub data Policy {
   // Disks are woken to send a batch home once it would have this many bytes.
   batch_bytes: Size = 16 << 20,
 
-  // Whenever the clock passes a multiple of this, all the parked bytes are sent home, however few
-  // they are. With none, that's left to your own calls of `send_home`.
+  // Files that are read or written within this time of each other are used together.
+  together_within: Duration = 1m,
+
+  // Whenever the clock passes a multiple of this, `regroup` and `send_home` are called for you.
+  // With none, they never are.
   upkeep_interval: Duration? = 24h,
 } where idle_timeout >= 0s and (upkeep_interval else 1s) > 0s
 
@@ -78,6 +82,7 @@ pub type FileSystem {
   hardware: Hardware,
   policy: Policy,
   volume: Volume,
+  usage: Usage = Usage.new(),
   sent: batches.Tally = batches.Tally {},
 }
 
@@ -151,13 +156,16 @@ pub fn FileSystem.remove(edit self, path: Str) fails Problem | PowerLost {
   if id == root { fail Problem.is_root }
   if not @catalog().node(id).children.is_empty() { fail Problem.not_empty }
   @change(:remove(id))
+  @usage.forget(id)
 }
 
 // Returns a file's bytes from `offset` on, which are fewer than `size` if the file ends first. It
 // wakes only the disks that hold them.
 pub fn FileSystem.read(edit self, path: Str, offset: Size, size: Size) -> List<u8>
     fails Problem | PowerLost {
-  file = @catalog().node(lookup.existing_file(@catalog(), path))
+  id = lookup.existing_file(@catalog(), path)
+  @note_use(id)
+  file = @volume.catalog.node(id)
   end = max(offset, min(offset + size, file.size))
   extents = file.extents.within(offset, end)
   var bytes = List<u8>()
@@ -232,6 +240,11 @@ fn FileSystem.store(edit self, path: Str, position: Position, bytes: [u8]) {
 
   if shares[file.home] > 0 { @volume.keep_awake(file.home) }
   @volume.commit(file.changes)
+  @note_use(file.id)
+}
+
+fn FileSystem.note_use(edit self, id: Id) {
+  @usage.note(id, @volume.rack.now, @policy.together_within)
 }
 
 fn FileSystem.destination(self, path: Str, size: Size) -> Destination {
@@ -261,6 +274,7 @@ pub fn FileSystem.pass_time(edit self, time: Duration) fails PowerLost {
   // If several upkeeps are due, those after the first would have nothing to do.
   if @next_upkeep() is some(due) and due <= end {
     @volume.idle_until(due, @policy.idle_timeout)
+    @regroup()
     @send_home()
   }
 
@@ -270,6 +284,14 @@ pub fn FileSystem.pass_time(edit self, time: Duration) fails PowerLost {
 fn FileSystem.next_upkeep(self) -> Duration? {
   interval = try @policy.upkeep_interval
   @volume.rack.now.round_down(interval) + interval
+}
+
+// Gives files that have been used together the same home, where there's room, and returns the paths
+// in each group. It wakes no disk. The bytes count as parked until they're sent to their new home.
+pub fn FileSystem.regroup(edit self) -> ignorable List<List<Text>> fails PowerLost {
+  @check_power()
+  groups = grouping.regroup(edit @volume, @usage.pairs())
+  groups.map(ids => ids.map(id => lookup.path_of(@volume.catalog, id)).sorted()).sorted()
 }
 
 // Sends all the parked bytes home now, waking whichever disks that takes, as you might when the sun
@@ -315,6 +337,7 @@ pub fn FileSystem.cut_power_after(edit self, steps: Size, damage: Damage = :lose
 // Cuts the power, if it's still on, and starts again from what's on the devices.
 pub fn FileSystem.restart(edit self) {
   @volume.restart() catch _ { panic("no power cut is due just after a restart") }
+  @usage = Usage.new()
 }
 
 // After a power cut, the catalog in memory may have a change that was never saved.

@@ -47,3 +47,14 @@ pub fn is_inside(catalog: Catalog, id: Id, folder: Id) -> Bool {
   while at != folder and at != root { at = catalog.node(at).link.folder }
   at == folder
 }
+
+pub fn path_of(catalog: Catalog, id: Id) -> Text {
+  var names = List<Text>(), at = id
+  while at != root {
+    link = catalog.node(at).link
+    names.push(link.name)
+    at = link.folder
+  }
+
+  "/{names.reversed().join("/")}"
+}

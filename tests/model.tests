@@ -21,6 +21,7 @@ type Call =
   | set_home(Text, Int)
   | pass_time(Duration)
   | send_home
+  | regroup
 
 fn parent_of(path: Str) -> Text {
   (before, after) = path.cut_last('/')
@@ -79,7 +80,7 @@ fn Model.apply(edit self, call: Call) -> Bool {
       return @items.swap_remove(path) is not none
     }
     :set_home(path, _) => return @items.has(path)
-    :pass_time(_) | :send_home => {}
+    :pass_time(_) | :send_home | :regroup => {}
   }
 
   true
@@ -102,6 +103,9 @@ fn perform(edit fs: FileSystem, call: Call, model: Model) {
     :set_home(path, disk) => fs.set_home(path, disk)
     :pass_time(time) => fs.pass_time(time)
     :send_home => fs.send_home()
+    :regroup => for group in fs.regroup() {
+      expect group.all(path => fs.info(path).home == fs.info(group[0]).home)
+    }
   }
 }
 
@@ -112,7 +116,7 @@ fn random_call(edit rng: Rng) -> Call {
   longest = if rng.chance(0.2) { 50 } else { 8 }
   size = rng.below(longest)
   bytes = rng.bytes(size)
-  match rng.below(24) {
+  match rng.below(25) {
     0..=5 => :write(path, rng.below(40), bytes)
     6 | 7 => :append(path, bytes)
     8 => :save(path, bytes)
@@ -123,6 +127,7 @@ fn random_call(edit rng: Rng) -> Call {
     16 | 17 => :remove(path)
     18 => :set_home(path, 1 + rng.below(3))
     19 => :send_home
+    20 => :regroup
     else => :pass_time(rng.below(60) * 1s)
   }
 }

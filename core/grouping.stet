@@ -1,0 +1,66 @@
+// Gives files that are used together one home, so that one spin-up serves them all.
+import ./changes { Change, Id }
+import ./usage { Pair }
+import ./volume { Volume }
+
+// Its files all have the same home, and store `size` bytes between them.
+type Group { files: List<Id>, home: u8, size: Size }
+
+type Plan {
+  groups: List<Group> = [],
+  group_of: Map<Id, Size> = Map(),
+  unclaimed_room: List<Int>,  // By device, as it will be when the plan is carried out.
+}
+
+// Joins the pairs in the order given, as far as the disks have room, and returns the groups. Only
+// the catalog changes, so no disk wakes. The bytes follow in later batches.
+pub fn regroup(edit volume: Volume, pairs: [Pair]) -> List<List<Id>> {
+  unclaimed_room = List.filled_by(volume.rack.device_count(), at => volume.unclaimed_room(u8(at)))
+  var plan = Plan { unclaimed_room }
+  for pair in pairs {
+    first = plan.group(volume, pair.first)
+    second = plan.group(volume, pair.second)
+    if first != second { plan.join(first, second) }
+  }
+
+  var changes = List<Change>()
+  for group in plan.groups {
+    for id in group.files {
+      if volume.catalog.node(id).home != group.home { changes.push(:set_home(id, group.home)) }
+    }
+  }
+
+  if not changes.is_empty() { volume.commit(changes) }
+  plan.groups.filter(group => group.files.size > 1).map(group => group.files)
+}
+
+// Returns the index of a file's group, which at first has only that file.
+fn Plan.group(edit self, volume: Volume, id: Id) -> Size {
+  if @group_of.get(id) is some(index) { return index }
+  file = volume.catalog.node(id)
+  size = file.extents.all.sum(extent => extent.size())
+  @groups.push(Group { files: [id], home: file.home, size })
+  @group_of[id] = @groups.size - 1
+  @groups.size - 1
+}
+
+// Moves the smaller group if it can, or else the larger. If neither fits, they stay apart.
+fn Plan.join(edit self, a: Size, b: Size) {
+  (smaller, larger) = if @groups[a].size < @groups[b].size { (a, b) } else { (b, a) }
+  if not (@move(smaller, @groups[larger].home) or @move(larger, @groups[smaller].home)) { return }
+  (fewer, more) = if @groups[a].files.size < @groups[b].files.size { (a, b) } else { (b, a) }
+  files = @groups[fewer].files.take()
+  for id in files { @group_of[id] = more }
+  @groups[more].files.append(files)
+  @groups[more].size += @groups[fewer].size
+}
+
+fn Plan.move(edit self, index: Size, home: u8) -> Bool {
+  edit group = @groups[index]
+  if group.home == home { return true }
+  if group.size > @unclaimed_room[home] { return false }
+  @unclaimed_room[group.home] += group.size
+  @unclaimed_room[home] -= group.size
+  group.home = home
+  true
+}

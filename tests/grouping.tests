@@ -1,0 +1,61 @@
+import sleepfs { FileSystem, Hardware }
+
+// There's one file of each size, at home on disks 1, 2 and 3.
+fn office(disk_bytes: [Int; 3], sizes: [Size; 3]) -> FileSystem {
+  hardware = Hardware {
+    disk_bytes: [disk_bytes[0], disk_bytes[1], disk_bytes[2]],
+    catalog_bytes: 4000,
+  }
+
+  var fs = FileSystem.new(hardware)
+  for at, folder in ["a", "b", "c"] {
+    fs.make_folder(folder)
+    fs.save("{folder}/log", folder.repeat(sizes[at]))
+    fs.send_home()
+    fs.pass_time(1h)
+  }
+
+  fs
+}
+
+// Reads some files together, and returns how many spin-ups that took.
+fn session(edit fs: FileSystem, paths: [Str]) -> Int {
+  before = fs.report().spin_ups
+  for path in paths { _ = fs.load(path) }
+  after = fs.report().spin_ups
+  fs.pass_time(1h)
+  after - before
+}
+
+fn homes(fs: FileSystem) -> List<u8> { ["a/log", "b/log", "c/log"].map(path => fs.info(path).home) }
+
+test "after the daily upkeep, files that are used together take one spin-up" {
+  var fs = office([100, 100, 100], [10, 30, 20])
+  for _ in 0..3 { expect session(edit fs, ["a/log", "b/log", "c/log"]) == 3 }
+  fs.pass_time(24h)
+  fs.restart()
+  expect homes(fs) == [2, 2, 2] and session(edit fs, ["a/log", "b/log", "c/log"]) == 1
+  expect fs.load("a/log") == "a".repeat(10).bytes
+}
+
+test "regrouping wakes no disk, leaves other files alone and then stays settled" {
+  var fs = office([100, 100, 100], [10, 30, 20])
+  for _ in 0..3 {
+    _ = session(edit fs, ["a/log", "c/log"])
+    _ = session(edit fs, ["b/log"])
+  }
+
+  spin_ups = fs.report().spin_ups
+  for _ in 0..2 {
+    expect fs.regroup() == [["/a/log", "/c/log"]]
+    expect homes(fs) == [3, 2, 3] and fs.report().spin_ups == spin_ups
+  }
+}
+
+test "the larger file moves if the smaller can't, and a disk isn't given more than it holds" {
+  var fs = office([45, 35, 20], [10, 30, 20])
+  for _ in 0..4 { _ = session(edit fs, ["a/log", "b/log"]) }
+  for _ in 0..3 { _ = session(edit fs, ["b/log", "c/log"]) }
+  expect fs.regroup() == [["/a/log", "/b/log"]]
+  expect homes(fs) == [1, 1, 3] and fs.send_home() == 0
+}
