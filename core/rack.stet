@@ -72,9 +72,10 @@ pub fn Rack.spin_down(edit self, disk: u8) {
 
 // Appends the bytes to `out`.
 pub fn Rack.read(edit self, device: u8, address: Size, size: Size, edit out: List<u8>) {
+  require @is_awake(device) and address + size <= @capacity(device)
+
   @step()
   edit source = @devices[device]
-  source.check_access(address, size)
   stored = source.bytes[min(address, source.bytes.size)..].first_items(size)
   out.extend(stored)
   out.grow_by(size - stored.size, 0)
@@ -83,19 +84,15 @@ pub fn Rack.read(edit self, device: u8, address: Size, size: Size, edit out: Lis
 
 // The bytes can be read at once, but aren't safe from a power cut until `sync` returns.
 pub fn Rack.write(edit self, device: u8, address: Size, bytes: [u8]) {
+  require @is_awake(device) and address + bytes.size <= @capacity(device)
+
   @step()
   edit target = @devices[device]
-  target.check_access(address, bytes.size)
   end = address + bytes.size
   target.bytes.grow_to(end, 0)
   target.unsynced.push(Unsynced { address, replaced: copy target.bytes[address..end] })
   target.bytes[address..end].copy_from(bytes)
   target.activity.bytes_written += bytes.size
-}
-
-fn Device.check_access(self, address: Size, size: Size) {
-  if not @is_awake { panic("a sleeping disk can't be read or written") }
-  if address + size > @capacity { panic("the bytes are past the end of the device") }
 }
 
 // Makes every write so far safe. The devices are synced in turn, so the power can fail between

@@ -48,3 +48,9 @@ test "an old habit fades" {
   for _ in 0..100 { office.session([1, 3]) }
   expect office.pairs() == [(1, 3)]
 }
+
+test "a set that's larger than the list of recent files is joined through its neighbors" {
+  var office = Office {}
+  for _ in 0..3 { office.session(List.filled_by(20, at => at + 1)) }
+  expect every file in 1..20 { office.pairs().has((file, file + 1)) }
+}

@@ -45,6 +45,13 @@ test "the daily upkeep sends home even one byte" {
   expect parked(fs) == [0, 0, 0] and fs.report().devices[1].activity.time_awake == 40s
 }
 
+test "with no upkeep, a few bytes stay parked until they're sent for" {
+  var fs = FileSystem.new(Hardware { disk_bytes: [40] }, Policy { upkeep_interval: none })
+  fs.save("a", "1")
+  fs.pass_time(1000h)
+  expect parked(fs) == [1, 0] and fs.send_home() == 0
+}
+
 test "bytes that were overwritten while they were parked never go home" {
   var fs = office()
   for text in ["1111", "2222", "3333"] { fs.write("catch/a", 0, text) }
