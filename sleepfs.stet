@@ -82,7 +82,11 @@ pub type FileSystem {
   hardware: Hardware,
   policy: Policy,
   volume: Volume,
-  usage: Usage = Usage.new(),
+
+  // Reads have their own history too, because they're what wakes disks. In the other, a file's
+  // many writes could hide the company that it's read in.
+  reads: Usage = Usage.new(),
+  reads_and_writes: Usage = Usage.new(),
   sent: batches.Tally = batches.Tally {},
 }
 
@@ -156,7 +160,8 @@ pub fn FileSystem.remove(edit self, path: Str) fails Problem | PowerLost {
   if id == root { fail Problem.is_root }
   if not @catalog().node(id).children.is_empty() { fail Problem.not_empty }
   @change(:remove(id))
-  @usage.forget(id)
+  @reads.forget(id)
+  @reads_and_writes.forget(id)
 }
 
 // Returns a file's bytes from `offset` on, which are fewer than `size` if the file ends first. It
@@ -164,7 +169,8 @@ pub fn FileSystem.remove(edit self, path: Str) fails Problem | PowerLost {
 pub fn FileSystem.read(edit self, path: Str, offset: Size, size: Size) -> List<u8>
     fails Problem | PowerLost {
   id = lookup.existing_file(@catalog(), path)
-  @note_use(id)
+  @reads.note(id, @volume.rack.now, @policy.together_within)
+  @reads_and_writes.note(id, @volume.rack.now, @policy.together_within)
   file = @volume.catalog.node(id)
   end = max(offset, min(offset + size, file.size))
   extents = file.extents.within(offset, end)
@@ -240,11 +246,7 @@ fn FileSystem.store(edit self, path: Str, position: Position, bytes: [u8]) {
 
   if shares[file.home] > 0 { @volume.keep_awake(file.home) }
   @volume.commit(file.changes)
-  @note_use(file.id)
-}
-
-fn FileSystem.note_use(edit self, id: Id) {
-  @usage.note(id, @volume.rack.now, @policy.together_within)
+  @reads_and_writes.note(file.id, @volume.rack.now, @policy.together_within)
 }
 
 fn FileSystem.destination(self, path: Str, size: Size) -> Destination {
@@ -290,7 +292,7 @@ fn FileSystem.next_upkeep(self) -> Duration? {
 // in each group. It wakes no disk. The bytes count as parked until they're sent to their new home.
 pub fn FileSystem.regroup(edit self) -> ignorable List<List<Text>> fails PowerLost {
   @check_power()
-  groups = grouping.regroup(edit @volume, @usage.pairs())
+  groups = grouping.regroup(edit @volume, @reads.pairs() + @reads_and_writes.pairs())
   groups.map(ids => ids.map(id => lookup.path_of(@volume.catalog, id)).sorted()).sorted()
 }
 
@@ -337,7 +339,8 @@ pub fn FileSystem.cut_power_after(edit self, steps: Size, damage: Damage = :lose
 // Cuts the power, if it's still on, and starts again from what's on the devices.
 pub fn FileSystem.restart(edit self) {
   @volume.restart() catch _ { panic("no power cut is due just after a restart") }
-  @usage = Usage.new()
+  @reads = Usage.new()
+  @reads_and_writes = Usage.new()
 }
 
 // After a power cut, the catalog in memory may have a change that was never saved.

@@ -59,3 +59,26 @@ test "the larger file moves if the smaller can't, and a disk isn't given more th
   expect fs.regroup() == [["/a/log", "/b/log"]]
   expect homes(fs) == [1, 1, 3] and fs.send_home() == 0
 }
+
+test "files that are written together are grouped" {
+  var fs = office([100, 100, 100], [10, 30, 20])
+  for _ in 0..3 {
+    for path in ["a/log", "b/log"] { fs.append(path, "x") }
+    fs.pass_time(10m)
+  }
+
+  expect fs.regroup() == [["/a/log", "/b/log"]]
+}
+
+test "a log that's often written alone is still grouped with what it's read with" {
+  var fs = office([100, 100, 100], [10, 30, 20])
+  for _ in 0..3 {
+    _ = session(edit fs, ["a/log", "b/log"])
+    for _ in 0..10 {
+      fs.append("a/log", "x")
+      fs.pass_time(10m)
+    }
+  }
+
+  expect fs.regroup() == [["/a/log", "/b/log"]]
+}
