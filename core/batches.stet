@@ -108,7 +108,7 @@ fn plan(edit volume: Volume, home: u8, sources: Sources, destination: u8) -> Bat
 fn parked_ranges(volume: Volume, id: Id, sources: Sources) -> List<(Size, Size)> {
   file = volume.catalog.node(id)
   var ranges = List<(Size, Size)>()
-  for extent in file.extents.all {
+  for extent in file.extents.all() {
     if not is_source(volume, file.home, sources, extent.device) { continue }
     if ranges.last() is some((start, end)) and end == extent.start {
       ranges[ranges.size - 1] = (start, extent.end)

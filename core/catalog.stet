@@ -79,7 +79,7 @@ pub fn Catalog.apply(edit self, change: Change) -> List<Extent> {
       []
     }
     :set_home(id, home) => {
-      extents = copy @node(id).extents.all
+      extents = @node(id).extents.all()
       @count(id, extents, -1)
       @nodes[id].home = home
       @count(id, extents, 1)
@@ -104,20 +104,20 @@ fn Catalog.unlink(edit self, id: Id) {
 
 fn Catalog.resize(edit self, id: Id, size: Size) -> List<Extent> {
   edit file = @nodes[id]
-  count_before = file.extents.all.size
+  count_before = file.extents.count()
   displaced = file.extents.clear(size, file.size)
   file.size = size
-  @snapshot_size += (file.extents.all.size - count_before) * place_bytes
+  @snapshot_size += (file.extents.count() - count_before) * place_bytes
   @count(id, displaced, -1)
   displaced
 }
 
 fn Catalog.place(edit self, id: Id, extent: Extent) -> List<Extent> {
   edit file = @nodes[id]
-  count_before = file.extents.all.size
+  count_before = file.extents.count()
   displaced = file.extents.put(extent)
   file.size = max(file.size, extent.end)
-  @snapshot_size += (file.extents.all.size - count_before) * place_bytes
+  @snapshot_size += (file.extents.count() - count_before) * place_bytes
   @count(id, displaced, -1)
   @count(id, [extent], 1)
   displaced
@@ -169,7 +169,7 @@ pub fn Catalog.write_snapshot(self, edit out: List<u8>) {
       node = @node(id)
       Change.add(id, node.kind, node.link, node.home).encode(edit out)
       Change.resize(id, node.size).encode(edit out)
-      for extent in node.extents.all { Change.place(id, extent).encode(edit out) }
+      for extent in node.extents.all() { Change.place(id, extent).encode(edit out) }
       if node.kind == :folder { folders.push(id) }
     }
   }

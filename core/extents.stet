@@ -1,5 +1,6 @@
 // Tracks where each range of a file's bytes is stored. A byte has one location at most, which is
 // that of its newest copy, so there are no versions to compare when it's read.
+import sorted { SortedMap }
 
 // The file's bytes from `start` up to `end` are on `device`, beginning at `address`.
 pub data Extent { start: Size, end: Size, device: u8, address: Size } where start < end
@@ -18,58 +19,70 @@ fn Extent.is_continued_by(self, next: Extent) -> Bool {
   next.start == @end and next.device == @device and next.address - @address == @size()
 }
 
-// The extents are in order and don't overlap. The gaps between them are holes, which read as zeros.
-pub type Extents { pub readonly all: List<Extent> = [] }
+// The extents don't overlap. The gaps between them are holes, which read as zeros.
+pub type Extents { by_end: SortedMap<Size, Extent> = SortedMap.new() }
 
 pub fn Extents.new() -> Extents { Extents {} }
 
-// The positions in `all` of the first extent that overlaps a range, and of the one after the last.
-fn Extents.overlap(self, start: Size, end: Size) -> (Size, Size) {
-  require start < end
+pub fn Extents.count(self) -> Size { @by_end.size }
 
-  first = @all.partition_point(extent => extent.end <= start)
-  var stop = first
-  while stop < @all.size and @all[stop].start < end { stop += 1 }
-  (first, stop)
+// Returns them in order.
+pub fn Extents.all(self) -> List<Extent> { @by_end.values() }
+
+// Returns each extent that has any of a range's bytes, whole and in order.
+fn Extents.overlapping(self, start: Size, end: Size) -> List<Extent> {
+  var found = List<Extent>()
+  if start >= end { return found }
+  for entry in @by_end.iter().greater_than(start) {
+    if entry.value.start >= end { break }
+    found.push(entry.value)
+  }
+
+  found
 }
 
 // Returns where the bytes of a range are, in order.
 pub fn Extents.within(self, start: Size, end: Size) -> List<Extent> {
-  if start >= end { return [] }
-  (first, stop) = @overlap(start, end)
-  @all[first..stop].map(extent => extent.clip(start, end))
+  var found = @overlapping(start, end)
+  for edit extent in found { extent = extent.clip(start, end) }
+  found
 }
 
 // Makes a range a hole, and returns where its bytes were.
 pub fn Extents.clear(edit self, start: Size, end: Size) -> List<Extent> {
-  if start >= end { return [] }
-  displaced = @within(start, end)
-  (first, stop) = @overlap(start, end)
-  if first == stop { return displaced }
-  var kept = List<Extent>()
-  if @all[first].start < start { kept.push(@all[first].clip(0, start)) }
-  if @all[stop - 1].end > end { kept.push(@all[stop - 1].clip(end, @all[stop - 1].end)) }
-  @all.replace_range(first, stop, kept)
+  var displaced = @overlapping(start, end)
+  for edit extent in displaced {
+    if extent.start < start { @set(extent.clip(0, start)) }
+    if extent.end > end {
+      @set(extent.clip(end, extent.end))
+    } else {
+      _ = @by_end.remove(extent.end)
+    }
+
+    extent = extent.clip(start, end)
+  }
+
   displaced
 }
 
 // Records a new location for some bytes, and returns where they were.
 pub fn Extents.put(edit self, extent: Extent) -> List<Extent> {
   displaced = @clear(extent.start, extent.end)
-  at = @all.partition_point(other => other.end <= extent.start)
-  if at > 0 and @all[at - 1].is_continued_by(extent) {
-    @all[at - 1] = Extent { ..@all[at - 1], end: extent.end }
+  if @by_end.get(extent.start) is some(previous) and previous.is_continued_by(extent) {
+    joined = Extent { ..previous, end: extent.end }
+    _ = @by_end.remove(extent.start)
+    @set(joined)
   } else {
-    @all.insert(at, extent)
+    @set(extent)
   }
 
   displaced
 }
 
+// It replaces an extent that has the same end.
+fn Extents.set(edit self, extent: Extent) { _ = @by_end.put(extent.end, extent) }
+
 // How many more extents there would be after a range was cleared. It's 1 at most.
 pub fn Extents.growth_if_cleared(self, start: Size, end: Size) -> Int {
-  if start >= end { return 0 }
-  (first, stop) = @overlap(start, end)
-  if first == stop { return 0 }
-  Int(@all[first].start < start) + Int(@all[stop - 1].end > end) - (stop - first)
+  @overlapping(start, end).sum(extent => Int(extent.start < start) + Int(extent.end > end) - 1)
 }

@@ -6,7 +6,7 @@ test "a write in the middle of an extent splits it, and displaces only what it c
   var extents = Extents.new()
   expect extents.put(extent(0, 10, 1, 100)) == []
   expect extents.put(extent(3, 5, 2, 0)) == [extent(3, 5, 1, 103)]
-  expect extents.all == [extent(0, 3, 1, 100), extent(3, 5, 2, 0), extent(5, 10, 1, 105)]
+  expect extents.all() == [extent(0, 3, 1, 100), extent(3, 5, 2, 0), extent(5, 10, 1, 105)]
   expect extents.within(4, 6) == [extent(4, 5, 2, 1), extent(5, 6, 1, 105)]
 }
 
@@ -15,7 +15,7 @@ test "an extent that continues the one before it is merged with it" {
   _ = extents.put(extent(0, 4, 1, 20))
   _ = extents.put(extent(4, 6, 1, 24))
   _ = extents.put(extent(6, 8, 2, 26))
-  expect extents.all == [extent(0, 6, 1, 20), extent(6, 8, 2, 26)]
+  expect extents.all() == [extent(0, 6, 1, 20), extent(6, 8, 2, 26)]
 }
 
 type Small = Int where 0 <= it <= 12
@@ -44,21 +44,21 @@ test "it agrees with a list that has an entry for each byte" (steps: List<Step>)
     covered = model.filter(byte => start <= byte.0 < end)
     model.retain(byte => not start <= byte.0 < end)
     expect by_byte(extents.within(start, end)) == covered
-    count_once_cleared = extents.all.size + extents.growth_if_cleared(start, end)
+    count_once_cleared = extents.count() + extents.growth_if_cleared(start, end)
     match step {
       :put(_, _, is_second, address) => {
         device: u8 = if is_second { 2 } else { 1 }
         expect by_byte(extents.put(extent(start, end, device, address))) == covered
-        expect extents.all.size <= count_once_cleared + 1
+        expect extents.count() <= count_once_cleared + 1
         for offset in start..end { model.push((offset, device, address + offset - start)) }
         model.sort()
       }
       :clear(_, _) => {
         expect by_byte(extents.clear(start, end)) == covered
-        expect extents.all.size == count_once_cleared
+        expect extents.count() == count_once_cleared
       }
     }
 
-    expect by_byte(extents.all) == model
+    expect by_byte(extents.all()) == model
   }
 }

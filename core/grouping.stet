@@ -38,7 +38,7 @@ pub fn regroup(edit volume: Volume, pairs: [Pair]) -> List<List<Id>> {
 fn Plan.group(edit self, volume: Volume, id: Id) -> Size {
   if @group_of.get(id) is some(index) { return index }
   file = volume.catalog.node(id)
-  size = file.extents.all.sum(extent => extent.size())
+  size = file.extents.all().sum(extent => extent.size())
   @groups.push(Group { files: [id], home: file.home, size })
   @group_of[id] = @groups.size - 1
   @groups.size - 1

@@ -39,7 +39,7 @@ fn unused_space(rack: Rack, journal_size: JournalSize, catalog: Catalog) -> List
   var used = List.filled(rack.device_count(), List<Run>())
   used[always_on].push(Run { address: 0, size: journal_size })
   for _, node in catalog.nodes {
-    for extent in node.extents.all { used[extent.device].push(run_of(extent)) }
+    for extent in node.extents.all() { used[extent.device].push(run_of(extent)) }
   }
 
   List.filled_by(used.size, at => FreeSpace.around(0, rack.capacity(u8(at)), used[at].take()))
