@@ -28,7 +28,7 @@ pub type Activity = energy.Activity
 pub type Kind = changes.Kind
 pub type JournalSize = journal.JournalSize
 
-// A device's contents are held in one list, which sets this limit.
+// With this limit, the bytes of all the devices can be added up in a Size.
 pub type Capacity = Int where 0 <= it <= 1 << 47
 
 pub data Hardware {
@@ -278,6 +278,7 @@ pub fn FileSystem.pass_time(edit self, time: Duration) fails PowerLost {
     @volume.idle_until(due, @policy.idle_timeout)
     @regroup()
     @send_home()
+    if @volume.catalog.snapshot_size > @volume.catalog_room() { @compact() }
   }
 
   @volume.idle_until(end, @policy.idle_timeout)
@@ -302,6 +303,13 @@ pub fn FileSystem.send_home(edit self) -> ignorable Size fails PowerLost {
   @check_power()
   batches.send_home(edit @volume, 1, edit @sent)
   @report().parked_bytes
+}
+
+// Makes room in the catalog, by rewriting files that many small writes have left in pieces. It
+// wakes their disks. The upkeep does this whenever the catalog is over half full.
+pub fn FileSystem.compact(edit self) fails PowerLost {
+  @check_power()
+  batches.compact(edit @volume)
 }
 
 pub fn FileSystem.report(self) -> Report fails PowerLost {

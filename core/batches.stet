@@ -7,6 +7,9 @@ import ./extents { Extent }
 import ./rack { always_on }
 import ./volume { Volume }
 
+// An extent of this size or more isn't worth copying to save one line of the catalog.
+const small_extent = 4 << 20
+
 // The devices that a batch may take bytes from.
 type Sources = any_device | awake_devices | always_on_device
 
@@ -85,31 +88,40 @@ fn plan(edit volume: Volume, home: u8, sources: Sources, destination: u8) -> Bat
   var batch = Batch {}
   if volume.room(destination) == 0 or bytes_to_collect(volume, home, sources) == 0 { return batch }
   for id in volume.catalog.parked_files(home).keys() {
-    for (start, end) in parked_ranges(volume, id, sources) {
-      var targets = List<Extent>()
-      size = min(end - start, volume.room(destination))
-      volume.allocate(destination, start, start + size, edit targets)
-      growth = targets.sum(target => volume.catalog.growth(:place(id, target)))
-      if batch.catalog_growth + growth > volume.catalog_room() {
-        volume.release(targets)
-        continue
-      }
-
-      for target in targets { batch.moves.push((id, target)) }
-      batch.size += size
-      batch.catalog_growth += growth
+    parked = volume.catalog.node(id).extents
+      .all()
+      .filter(extent => is_source(volume, home, sources, extent.device))
+    for (start, end) in joined_ranges(parked) {
+      max_growth = volume.catalog_room() - batch.catalog_growth
+      batch.add(edit volume, id, start, end, destination, max_growth)
     }
   }
 
   batch
 }
 
+// Rewrites each row of small extents on a file's home disk as one, to make room in the catalog. It
+// wakes only the disks where that gains something.
+pub fn compact(edit volume: Volume) {
+  var batch = Batch {}
+  for id in volume.catalog.nodes.keys() {
+    file = volume.catalog.node(id)
+    home = file.home
+    small =
+      file.extents.all().filter(extent => extent.device == home and extent.size() < small_extent)
+    if small.size < 2 { continue }
+    for (start, end) in joined_ranges(small) {
+      batch.add(edit volume, id, start, end, home, max_growth: -1)
+    }
+  }
+
+  if batch.size > 0 { carry(edit volume, batch) }
+}
+
 // Ranges that touch are joined, so that many small writes arrive as one extent.
-fn parked_ranges(volume: Volume, id: Id, sources: Sources) -> List<(Size, Size)> {
-  file = volume.catalog.node(id)
+fn joined_ranges(extents: [Extent]) -> List<(Size, Size)> {
   var ranges = List<(Size, Size)>()
-  for extent in file.extents.all() {
-    if not is_source(volume, file.home, sources, extent.device) { continue }
+  for extent in extents {
     if ranges.last() is some((start, end)) and end == extent.start {
       ranges[ranges.size - 1] = (start, extent.end)
     } else {
@@ -118,6 +130,31 @@ fn parked_ranges(volume: Volume, id: Id, sources: Sources) -> List<(Size, Size)>
   }
 
   ranges
+}
+
+// Adds as much of a file's range as `destination` has room for, unless the catalog would then grow
+// by more than `max_growth`.
+fn Batch.add(
+  edit self,
+  edit volume: Volume,
+  id: Id,
+  start: Size,
+  end: Size,
+  destination: u8,
+  max_growth: Int,
+) {
+  var targets = List<Extent>()
+  size = min(end - start, volume.room(destination))
+  volume.allocate(destination, start, start + size, edit targets)
+  growth = targets.sum(target => volume.catalog.growth(:place(id, target)))
+  if growth > max_growth {
+    volume.release(targets)
+    return
+  }
+
+  for target in targets { @moves.push((id, target)) }
+  @size += size
+  @catalog_growth += growth
 }
 
 fn carry(edit volume: Volume, batch: Batch) {

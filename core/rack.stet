@@ -4,6 +4,7 @@
 // never wakes unless `spin_up` is called.
 import random
 import ./energy { Activity }
+import ./sparse_bytes { SparseBytes }
 
 // The disks are numbered from 1.
 pub const always_on: u8 = 0
@@ -22,7 +23,7 @@ type Unsynced { address: Size, replaced: List<u8> }
 
 type Device {
   capacity: Size,
-  bytes: List<u8> = [],  // This grows as it's written, so unused capacity takes no memory.
+  bytes: SparseBytes = SparseBytes.new(),
   unsynced: List<Unsynced> = [],
   is_awake: Bool,
   activity: Activity = Activity {},
@@ -76,9 +77,7 @@ pub fn Rack.read(edit self, device: u8, address: Size, size: Size, edit out: Lis
 
   @step()
   edit source = @devices[device]
-  stored = source.bytes[min(address, source.bytes.size)..].first_items(size)
-  out.extend(stored)
-  out.grow_by(size - stored.size, 0)
+  source.bytes.read(address, size, edit out)
   source.activity.bytes_read += size
 }
 
@@ -88,10 +87,11 @@ pub fn Rack.write(edit self, device: u8, address: Size, bytes: [u8]) {
 
   @step()
   edit target = @devices[device]
-  end = address + bytes.size
-  target.bytes.grow_to(end, 0)
-  target.unsynced.push(Unsynced { address, replaced: copy target.bytes[address..end] })
-  target.bytes[address..end].copy_from(bytes)
+  var replaced = List<u8>()
+  replaced.reserve(bytes.size)
+  target.bytes.read(address, bytes.size, edit replaced)
+  target.unsynced.push(Unsynced { address, replaced })
+  target.bytes.write(address, bytes)
   target.activity.bytes_written += bytes.size
 }
 
@@ -145,23 +145,24 @@ fn Rack.lose_power(edit self, damage: Damage) {
   @supply = :off
   for number, edit device in @devices {
     device.is_awake = number == always_on
-    while device.unsynced.pop() is some(write) {
-      undo(edit device.bytes[write.address..write.address + write.replaced.size], write, damage)
-    }
+    while device.unsynced.pop() is some(write) { undo(edit device.bytes, write, damage) }
   }
 }
 
 // A torn write keeps some runs of its bytes and loses the others, in no order. That's harsher than
 // a real disk, which keeps or loses whole sectors.
-fn undo(edit bytes: [u8], write: Unsynced, damage: Damage) {
+fn undo(edit bytes: SparseBytes, write: Unsynced, damage: Damage) {
   match damage {
     :keep_all => {}
-    :lose_all => bytes.copy_from(write.replaced)
+    :lose_all => bytes.write(write.address, write.replaced)
     :tear(seed) => {
       var rng = random.stream(seed, write.address), start = 0
-      while start < bytes.size {
-        end = start + 1 + rng.below(bytes.size - start)
-        if rng.chance(0.5) { bytes[start..end].copy_from(write.replaced[start..end]) }
+      while start < write.replaced.size {
+        end = start + 1 + rng.below(write.replaced.size - start)
+        if rng.chance(0.5) {
+          bytes.write(write.address + start, write.replaced[start..end])
+        }
+
         start = end
       }
     }

@@ -22,6 +22,7 @@ type Call =
   | pass_time(Duration)
   | send_home
   | regroup
+  | compact
 
 fn parent_of(path: Str) -> Text {
   (before, after) = path.cut_last('/')
@@ -80,7 +81,7 @@ fn Model.apply(edit self, call: Call) -> Bool {
       return @items.swap_remove(path) is not none
     }
     :set_home(path, _) => return @items.has(path)
-    :pass_time(_) | :send_home | :regroup => {}
+    :pass_time(_) | :send_home | :regroup | :compact => {}
   }
 
   true
@@ -103,6 +104,7 @@ fn perform(edit fs: FileSystem, call: Call, model: Model) {
     :set_home(path, disk) => fs.set_home(path, disk)
     :pass_time(time) => fs.pass_time(time)
     :send_home => fs.send_home()
+    :compact => fs.compact()
     :regroup => for group in fs.regroup() {
       expect group.all(path => fs.info(path).home == fs.info(group[0]).home)
     }
@@ -116,7 +118,7 @@ fn random_call(edit rng: Rng) -> Call {
   longest = if rng.chance(0.2) { 50 } else { 8 }
   size = rng.below(longest)
   bytes = rng.bytes(size)
-  match rng.below(25) {
+  match rng.below(26) {
     0..=5 => :write(path, rng.below(40), bytes)
     6 | 7 => :append(path, bytes)
     8 => :save(path, bytes)
@@ -128,6 +130,7 @@ fn random_call(edit rng: Rng) -> Call {
     18 => :set_home(path, 1 + rng.below(3))
     19 => :send_home
     20 => :regroup
+    21 => :compact
     else => :pass_time(rng.below(60) * 1s)
   }
 }
@@ -172,7 +175,7 @@ fn check_spin_ups(call: Call, before: Report, after: Report) {
   if bytes_written(call) is some(size) {
     awake_room = before.devices.filter(device => device.is_awake).sum(device => device.room)
     expect (woken > 0) == (size > awake_room)
-  } else if call is not (:read(_, _, _) | :pass_time(_) | :send_home) {
+  } else if call is not (:read(_, _, _) | :pass_time(_) | :send_home | :compact) {
     expect woken == 0
   }
 

@@ -1,0 +1,36 @@
+// A device's contents. They start as zeros, and only the pages that are written take memory.
+
+const page_size = 1 << 16
+
+// A page's list stops after the last of its bytes that was written.
+pub type SparseBytes { pages: Map<Int, List<u8>> = Map() }
+
+pub fn SparseBytes.new() -> SparseBytes { SparseBytes {} }
+
+// Appends the bytes to `out`.
+pub fn SparseBytes.read(self, address: Size, size: Size, edit out: List<u8>) {
+  var done = 0
+  while done < size {
+    start = (address + done) % page_size
+    count = min(size - done, page_size - start)
+    size_after = out.size + count
+    if @pages.get((address + done) / page_size) is some(page) and start < page.size {
+      out.extend(page[start..].first_items(count))
+    }
+
+    out.grow_to(size_after, 0)
+    done += count
+  }
+}
+
+pub fn SparseBytes.write(edit self, address: Size, bytes: [u8]) {
+  var done = 0
+  while done < bytes.size {
+    start = (address + done) % page_size
+    count = min(bytes.size - done, page_size - start)
+    edit page = @pages.get_or_insert((address + done) / page_size, [])
+    page.grow_to(start + count, 0)
+    page[start..start + count].copy_from(bytes[done..done + count])
+    done += count
+  }
+}

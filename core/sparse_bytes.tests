@@ -1,0 +1,16 @@
+type Offset = Int where 0 <= it <= 40
+
+test "it reads like one list, across the edge of a page" (writes: List<(Offset, [u8; 9])>) {
+  base = (1 << 40) - 25
+  var sparse = SparseBytes.new(), plain = [u8(0); 50]
+  for (offset, bytes) in writes {
+    sparse.write(base + offset, bytes)
+    plain[offset..offset + 9].copy_from(bytes)
+  }
+
+  for start in 0..50 {
+    var out = List<u8>()
+    sparse.read(base + start, 50 - start, edit out)
+    expect out == plain[start..]
+  }
+}

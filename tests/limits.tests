@@ -1,0 +1,63 @@
+import sleepfs { FileSystem, Hardware }
+
+// Its catalog has room for about 40 extents.
+fn small_catalog(parking_bytes: Int) -> FileSystem {
+  FileSystem.new(Hardware { disk_bytes: [10_000], catalog_bytes: 4000, parking_bytes })
+}
+
+test "two logs that grow every day don't fill the catalog" {
+  var fs = small_catalog(100)
+  for _ in 0..365 {
+    fs.append("a", "a")
+    fs.append("b", "b")
+    fs.pass_time(24h)
+  }
+
+  expect fs.load("a") == "a".repeat(365).bytes and fs.load("b") == "b".repeat(365).bytes
+}
+
+test "a catalog that's full of pieces can be compacted, and then that wakes nothing more" {
+  var fs = small_catalog(0)
+  for _ in 0..20 {
+    fs.append("a", "a")
+    fs.append("b", "b")
+  }
+
+  expect fs.append("a", "a") fails :catalog_full
+  fs.compact()
+  fs.pass_time(1h)
+  fs.compact()
+  expect fs.report().spin_ups == 1
+  fs.append("a", "a")
+  expect fs.load("a") == "a".repeat(21).bytes
+}
+
+test "a file can be spread over the most disks that there can be" {
+  var fs = FileSystem.new(Hardware {
+    disk_bytes: List.filled(255, 2),
+    catalog_bytes: 40_000,
+    parking_bytes: 0,
+  })
+
+  bytes = List.filled_by(510, at => u8(at % 251))
+  fs.save("a", bytes)
+  fs.set_home("a", 255)
+  expect fs.send_home() == 508
+  fs.restart()
+  expect fs.load("a") == bytes and fs.report().spin_ups == 510
+}
+
+test "the smallest and the largest hardware both start" {
+  var tiny = FileSystem.new(Hardware { disk_bytes: [0], catalog_bytes: 256, parking_bytes: 0 })
+  tiny.save("a", "")
+  expect tiny.append("a", "x") fails :full
+  var vast = FileSystem.new(Hardware {
+    disk_bytes: List.filled(255, 1 << 47),
+    catalog_bytes: 1 << 40,
+    parking_bytes: 1 << 47,
+  })
+
+  vast.save("a", "x")
+  vast.restart()
+  expect vast.load("a") == "x".bytes
+}
