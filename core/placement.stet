@@ -3,17 +3,39 @@ import ./rack { always_on }
 
 pub data Availability { is_awake: Bool, room: Size }
 
+pub spec fn awake_room(devices: [Availability]) -> Int {
+  devices.sum(device => if device.is_awake { device.room } else { 0 })
+}
+
 // Returns how many of a write's bytes go to each device, or none if there's no room for them all.
 //
 // They go to their home disk if that's awake, then to other disks that are awake, and last to the
 // always-on device, whose little room is all that can save a spin-up when every disk is asleep.
 pub fn share_out(devices: [Availability], home: u8, size: Size) -> List<Size>? {
   require home < devices.size
+  claim (result is none) == (devices.sum(device => device.room) < size)
+
+  // Every byte goes somewhere, and no device gets more than it has room for.
+  claim if result is some(shares) {
+    shares.size == devices.size
+      and shares.sum() == size
+      and every at in 0..devices.size { shares[at] <= devices[at].room }
+  }
+
+  // A sleeping disk gets nothing if the devices that are awake have room.
+  claim if result is some(shares) and awake_room(devices) >= size {
+    every at in 0..devices.size { devices[at].is_awake or shares[at] == 0 }
+  }
 
   if devices.sum(device => device.room) < size { return none }
   var rooms = usable_rooms(devices, home, size)
   var shares: List<Size> = List.filled(devices.size, 0), left = size
+  spec usable = rooms
   while left > 0 {
+    invariant shares.size == devices.size and rooms.size == devices.size
+    invariant shares.sum() + left == size
+    invariant every at in 0..devices.size { shares[at] + rooms[at] == usable[at] }
+
     device = next_device(rooms, home)
     share = min(left, rooms[device])
     shares[device] += share
@@ -28,9 +50,19 @@ pub fn share_out(devices: [Availability], home: u8, size: Size) -> List<Size>? {
 // as few disks as it can, and the home disk if that will do.
 fn usable_rooms(devices: [Availability], home: u8, size: Size) -> List<Size> {
   require home < devices.size
+  claim result.size == devices.size
+  claim every at in 0..devices.size { result[at] <= devices[at].room }
+  claim if awake_room(devices) >= size {
+    every at in 0..devices.size { devices[at].is_awake or result[at] == 0 }
+  }
 
   var rooms: List<Size> = devices.map(device => if device.is_awake { device.room } else { 0 })
+  spec awake = rooms
   while rooms.sum() < size {
+    invariant rooms.size == devices.size
+    invariant every at in 0..devices.size { rooms[at] <= devices[at].room }
+    invariant awake_room(devices) < size or rooms == awake
+
     unused: List<Size> = List.filled_by(devices.size, at => devices[at].room - rooms[at])
     disk = if rooms.sum() + unused[home] >= size { Int(home) } else { roomiest(unused) }
     rooms[disk] = devices[disk].room
