@@ -103,12 +103,16 @@ pub fn FileSystem.new(take hardware: Hardware, policy: Policy = Policy {}) -> Fi
 
 // Returns what's in a folder, in the order of the names' bytes.
 pub fn FileSystem.list(self, path: Str) -> List<Entry> fails Problem | PowerLost {
+  claim Rack.spin_up never called
+
   folder = @catalog().node(lookup.existing(@catalog(), path))
   if folder.kind != :folder { fail Problem.not_a_folder }
   folder.children.map((_, id) => @entry(id)).sorted_by(entry => entry.name[..])
 }
 
 pub fn FileSystem.info(self, path: Str) -> Entry fails Problem | PowerLost {
+  claim Rack.spin_up never called
+
   @entry(lookup.existing(@catalog(), path))
 }
 
@@ -126,6 +130,8 @@ fn FileSystem.entry(self, id: Id) -> Entry {
 // Makes a folder in one that exists. The folders at the top are given the disks in turn as their
 // homes, and the others share their parent's.
 pub fn FileSystem.make_folder(edit self, path: Str) fails Problem | PowerLost {
+  claim Rack.spin_up never called
+
   link = lookup.vacant(@catalog(), path)
   parent = @catalog().node(link.folder)
   home = if link.folder == root {
@@ -139,6 +145,8 @@ pub fn FileSystem.make_folder(edit self, path: Str) fails Problem | PowerLost {
 
 // Renames or moves a file or a folder. It never replaces another.
 pub fn FileSystem.rename(edit self, from: Str, to: Str) fails Problem | PowerLost {
+  claim Rack.spin_up never called
+
   id = lookup.existing(@catalog(), from)
   if id == root { fail Problem.is_root }
   link = lookup.vacant(@catalog(), to)
@@ -149,6 +157,8 @@ pub fn FileSystem.rename(edit self, from: Str, to: Str) fails Problem | PowerLos
 // Gives a file a new home disk, or sets the one that a folder's new files get. It wakes no disk,
 // since the file's bytes count as parked where they are until a batch moves them.
 pub fn FileSystem.set_home(edit self, path: Str, disk: Int) fails Problem | PowerLost {
+  claim Rack.spin_up never called
+
   id = lookup.existing(@catalog(), path)
   if not 1 <= disk < @volume.rack.device_count() { fail Problem.no_such_disk }
   @change(:set_home(id, u8(disk)))
@@ -156,6 +166,8 @@ pub fn FileSystem.set_home(edit self, path: Str, disk: Int) fails Problem | Powe
 
 // Removes a file or an empty folder.
 pub fn FileSystem.remove(edit self, path: Str) fails Problem | PowerLost {
+  claim Rack.spin_up never called
+
   id = lookup.existing(@catalog(), path)
   if id == root { fail Problem.is_root }
   if not @catalog().node(id).children.is_empty() { fail Problem.not_empty }
@@ -194,21 +206,29 @@ pub fn FileSystem.load(edit self, path: Str) -> List<u8> fails Problem | PowerLo
 // Writes over a range of a file, which is created if it's missing. A gap that this leaves after the
 // file's old end reads as zeros, and takes no room.
 pub fn FileSystem.write(edit self, path: Str, offset: Size, bytes: [u8]) fails Problem | PowerLost {
+  claim before Rack.spin_up(_, _) { (old self).awake_room() < bytes.size }
+
   @store(path, :at(offset), bytes)
 }
 
 // Adds to the end of a file, which is created if it's missing.
 pub fn FileSystem.append(edit self, path: Str, bytes: [u8]) fails Problem | PowerLost {
+  claim before Rack.spin_up(_, _) { (old self).awake_room() < bytes.size }
+
   @store(path, :at_end, bytes)
 }
 
 // Replaces all of a file, which is created if it's missing.
 pub fn FileSystem.save(edit self, path: Str, bytes: [u8]) fails Problem | PowerLost {
+  claim before Rack.spin_up(_, _) { (old self).awake_room() < bytes.size }
+
   @store(path, :whole_file, bytes)
 }
 
 // Cuts a file short, or extends it with zeros.
 pub fn FileSystem.resize(edit self, path: Str, size: Size) fails Problem | PowerLost {
+  claim Rack.spin_up never called
+
   @change(:resize(lookup.existing_file(@catalog(), path), size))
 }
 
@@ -218,6 +238,9 @@ type Position = at(Size) | at_end | whole_file
 type Destination { id: Id, home: u8, size: Size, changes: List<Change> }
 
 fn FileSystem.store(edit self, path: Str, position: Position, bytes: [u8]) {
+  claim before Rack.spin_up(_, _) { (old self).awake_room() < bytes.size }
+
+  devices = @volume.availability()
   var file = @destination(path, bytes.size)
   offset = match position {
     :at(given) => given
@@ -226,7 +249,7 @@ fn FileSystem.store(edit self, path: Str, position: Position, bytes: [u8]) {
   }
 
   if Size.of(offset + bytes.size) is none { fail Problem.too_large }
-  shares = placement.share_out(@volume.availability(), file.home, bytes.size) else fail Problem.full
+  shares = placement.share_out(devices, file.home, bytes.size) else fail Problem.full
   var extents = List<Extent>(), start = offset
   for device, share in shares {
     @volume.allocate(u8(device), start, start + share, edit extents)
@@ -240,6 +263,10 @@ fn FileSystem.store(edit self, path: Str, position: Position, bytes: [u8]) {
     fail Problem.catalog_full
   }
 
+  for device, share in shares {
+    if share > 0 and not devices[device].is_awake { @volume.wake(u8(device)) }
+  }
+
   for extent in extents {
     @volume.write(extent, bytes[extent.start - offset..extent.end - offset])
   }
@@ -248,6 +275,9 @@ fn FileSystem.store(edit self, path: Str, position: Position, bytes: [u8]) {
   @volume.commit(file.changes)
   @reads_and_writes.note(file.id, @volume.rack.now, @policy.together_within)
 }
+
+// The free bytes on all the devices that are awake.
+spec fn FileSystem.awake_room(self) -> Int { placement.awake_room(@volume.availability()) }
 
 fn FileSystem.destination(self, path: Str, size: Size) -> Destination {
   match lookup.target(@catalog(), path) {
@@ -292,6 +322,8 @@ fn FileSystem.next_upkeep(self) -> Duration? {
 // Gives files that have been used together the same home, where there's room, and returns the paths
 // in each group. It wakes no disk. The bytes count as parked until they're sent to their new home.
 pub fn FileSystem.regroup(edit self) -> ignorable List<List<Text>> fails PowerLost {
+  claim Rack.spin_up never called
+
   @check_power()
   groups = grouping.regroup(edit @volume, @reads.pairs() + @reads_and_writes.pairs())
   groups.map(ids => ids.map(id => lookup.path_of(@volume.catalog, id)).sorted()).sorted()

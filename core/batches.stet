@@ -4,7 +4,9 @@
 // turn out not to fit. It's copied, synced once and journaled as one change.
 import ./changes { Change, Id }
 import ./extents { Extent }
-import ./rack { always_on }
+import ./free_space { FreeSpace }
+import ./journal { Journal }
+import ./rack { Rack, always_on }
 import ./volume { Volume }
 
 // An extent of this size or more isn't worth copying to save one line of the catalog.
@@ -158,8 +160,14 @@ fn Batch.add(
 }
 
 fn carry(edit volume: Volume, batch: Batch) {
+  // The parked copies are released only once all the copying is over and has been journaled.
+  claim before FreeSpace.release(_, _) { Journal.save returned _ }
+  claim before Volume.write(_, _, _) { Volume.commit never called }
+  claim before Volume.commit(_, _) { Rack.read never failed and Rack.write never failed }
+
   var buffer = List<u8>(), changes = List<Change>()
   for (id, target) in batch.moves {
+    volume.wake(target.device)
     for source in volume.catalog.node(id).extents.within(target.start, target.end) {
       buffer.clear()
       volume.read(source, edit buffer)

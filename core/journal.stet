@@ -60,6 +60,8 @@ pub fn Journal.snapshot_limit(self) -> Int { (@half_size - header_bytes) * 3 / 4
 
 // Saves some changes, all or none. The catalog has to have them already.
 pub fn Journal.save(edit self, edit rack: Rack, changes: [Change], catalog: Catalog) {
+  claim if succeeds { Rack.write returned _ and rack.is_synced() }
+
   var frame = List.filled(header_bytes, u8(0))
   for change in changes { change.encode(edit frame) }
   if frame.size <= @half_size - @used {

@@ -98,7 +98,12 @@ pub fn Rack.write(edit self, device: u8, address: Size, bytes: [u8]) {
 // Makes every write so far safe. The devices are synced in turn, so the power can fail between
 // them.
 pub fn Rack.sync(edit self) {
+  claim if succeeds { @is_synced() }
+
   for device in 0..@devices.size {
+    invariant @devices.size == old @devices.size
+    invariant every at in 0..device { @devices[at].unsynced.is_empty() }
+
     if @devices[device].unsynced.is_empty() { continue }
     @step()
     @devices[device].unsynced.clear()

@@ -50,6 +50,11 @@ fn run_of(extent: Extent) -> Run { Run { address: extent.address, size: extent.s
 pub fn Volume.room(self, device: u8) -> Size { @free[device].room }
 
 pub fn Volume.availability(self) -> List<Availability> {
+  claim result.size == @rack.device_count()
+  claim every at, device in result {
+    device.is_awake == @rack.is_awake(u8(at)) and device.room == @room(u8(at))
+  }
+
   List.filled_by(@rack.device_count(), at => {
     Availability { is_awake: @rack.is_awake(u8(at)), room: @room(u8(at)) }
   })
@@ -97,6 +102,14 @@ pub fn Volume.can_commit(self, changes: [Change]) -> Bool {
 // Makes some changes that `can_commit` has allowed. After a power cut there are all of them or
 // none.
 pub fn Volume.commit(edit self, changes: [Change]) {
+  // The journal never points to bytes that a power cut could take away.
+  claim before Journal.save(_, rack, _, _) { rack.is_synced() }
+
+  // No space is released until the journal has stopped pointing to it, and that too is safe.
+  claim before FreeSpace.release(_, _) { Journal.save returned _ }
+  claim before Volume.release(volume, _) { volume.rack.is_synced() }
+  claim if succeeds { Journal.save returned _ and @rack.is_synced() }
+
   @rack.sync()
   var displaced = List<Extent>()
   for change in changes { displaced.append(@catalog.apply(change)) }
@@ -110,15 +123,14 @@ pub fn Volume.read(edit self, extent: Extent, edit out: List<u8>) {
   @rack.read(extent.device, extent.address, extent.size(), edit out)
 }
 
-// Fills an extent that `allocate` gave, waking its device if need be.
+// Fills an extent that `allocate` gave. Its device has to be awake.
 pub fn Volume.write(edit self, extent: Extent, bytes: [u8]) {
   require bytes.size == extent.size()
 
-  @wake(extent.device)
   @rack.write(extent.device, extent.address, bytes)
 }
 
-fn Volume.wake(edit self, device: u8) {
+pub fn Volume.wake(edit self, device: u8) {
   if @rack.is_awake(device) { return }
   @rack.spin_up(device)
   @keep_awake(device)
