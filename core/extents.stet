@@ -10,6 +10,10 @@ pub fn Extent.size(self) -> Size { @end - @start }
 // The part of this extent that's between two offsets of the file.
 pub fn Extent.clip(self, start: Size, end: Size) -> Extent {
   require start < end and start < @end and @start < end
+  claim result.start == max(start, @start) and result.end == min(end, @end)
+
+  // Each byte that's left is still found in the same place.
+  claim result.device == @device and result.address - result.start == @address - @start
 
   from = max(start, @start)
   Extent { start: from, end: min(end, @end), device: @device, address: @address + (from - @start) }

@@ -32,6 +32,14 @@ type Device {
 type Supply = steady | failing(Size, Damage) | off  // The number is how many steps are left.
 
 pub type Rack { devices: List<Device>, supply: Supply = :steady, pub readonly now: Duration = 0s }
+  // A disk's count of spin-ups goes up by one when it wakes, and at no other time.
+  claim every pub method {
+    @devices.size == old @devices.size and every at, device in @devices {
+      was = (old @devices)[at]
+      has_woken = device.is_awake and not was.is_awake
+      at == always_on or device.activity.spin_ups == was.activity.spin_ups + Int(has_woken)
+    }
+  }
 
 // The disks start asleep, and every device starts full of zeros.
 pub fn Rack.new(capacities: [Size]) -> Rack {
@@ -112,6 +120,10 @@ pub fn Rack.sync(edit self) {
 
 pub fn Rack.pass_time(edit self, time: Duration) {
   require time >= 0s
+  claim every at, device in @devices {
+    was = (old @devices)[at]
+    device.activity.time_awake == was.activity.time_awake + if was.is_awake { time } else { 0s }
+  }
 
   @now += time
   for edit device in @devices {
