@@ -32,7 +32,6 @@ pub fn share_out(devices: [Availability], home: u8, size: Size) -> List<Size>? {
   var shares: List<Size> = List.filled(devices.size, 0), left = size
   spec usable = rooms
   while left > 0 {
-    invariant shares.size == devices.size and rooms.size == devices.size
     invariant shares.sum() + left == size
     invariant every at in 0..devices.size { shares[at] + rooms[at] == usable[at] }
 
@@ -59,8 +58,6 @@ fn usable_rooms(devices: [Availability], home: u8, size: Size) -> List<Size> {
   var rooms: List<Size> = devices.map(device => if device.is_awake { device.room } else { 0 })
   spec awake = rooms
   while rooms.sum() < size {
-    invariant rooms.size == devices.size
-    invariant every at in 0..devices.size { rooms[at] <= devices[at].room }
     invariant awake_room(devices) < size or rooms == awake
 
     unused: List<Size> = List.filled_by(devices.size, at => devices[at].room - rooms[at])

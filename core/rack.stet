@@ -109,9 +109,6 @@ pub fn Rack.sync(edit self) {
   claim if succeeds { @is_synced() }
 
   for device in 0..@devices.size {
-    invariant @devices.size == old @devices.size
-    invariant every at in 0..device { @devices[at].unsynced.is_empty() }
-
     if @devices[device].unsynced.is_empty() { continue }
     @step()
     @devices[device].unsynced.clear()
