@@ -17,3 +17,28 @@
 5. A power cut loses nothing that I was told is written, and never leaves half a change.
 6. A change that's refused changes nothing, and I can always remove a file to make room.
 7. The report counts every spin-up, and all the time that a disk spends spinning.
+
+## Other rules
+- A path starts at the top folder, and extra slashes are ignored. A NUL, `.` or `..` is refused.
+  Names are compared byte for byte.
+- A write goes to its home disk if that's awake, then to the awake disk with the most room, and last
+  to the always-on device. It may be split among them. If a disk has to wake, it's the home disk if
+  that's enough, or else the fewest that will do.
+- New bytes are stored before the old ones are released, so even overwriting needs free room.
+- Writing no bytes creates a missing file, and doesn't extend one.
+- A read that wakes a disk leaves it spinning. Its parked bytes go home at the next `pass_time`.
+- Folders at the top take the disks in turn as their homes, and others share their parent's. A new
+  file takes its folder's home, or the disk with the most room if it wouldn't fit there.
+- Bytes whose home is full stay parked, and can still be read and written. A file isn't given a new
+  home just because it has outgrown its own.
+- When the always-on device's parking is over half full, it's emptied onto disks that are spinning.
+- Two files belong together once they've been used within `together_within` of each other three
+  times, in at least a quarter of each one's reads, or of its reads and writes. The smaller moves, if
+  there's room. That can undo a `set_home`.
+- A restart forgets which files were used together, and keeps the homes that they were given. It
+  leaves every disk asleep, and calls off a power cut that was still to come.
+- The catalog can fill three eighths of `catalog_bytes`. A file or a folder takes 44 bytes and its
+  name, and each separate range of a file takes 34. A change that might not fit is refused.
+- Reads and writes take no simulated time, and nor does a spin-up, whose cost is all in its energy.
+- There can be up to 255 disks of up to 2^47 bytes, and a file can be up to 2^56 bytes long. `read` and
+  `load` return their bytes in memory, holes included, so read a very large file in ranges.
