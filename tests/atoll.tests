@@ -1,0 +1,16 @@
+// The office's real hardware, for the tests that need its real size.
+import sleepfs { FileSystem, Hardware, Policy }
+
+pub fn four_disks() -> Hardware { Hardware { disk_bytes: List.filled(4, 500_000_000_000) } }
+
+// The folders belong on disks 1 to 4, in this order.
+pub const folders: List<Text> = ["catch", "boats", "permits", "lagoon"]
+
+pub fn open(hardware: Hardware = four_disks(), policy: Policy = Policy {}) -> FileSystem {
+  var fs = FileSystem.new(hardware, policy)
+  for folder in folders { fs.make_folder(folder) }
+  fs
+}
+
+// Returns 20 bytes, which differ for each number.
+pub fn reading(number: Int) -> Text { "{number.zero_pad(19)}\n" }
