@@ -1,13 +1,7 @@
 # Notes
 
 ## Open questions
-- **Does anything have to outlive the program?** The spec says that the disks are simulated, so all
-  the devices, the always-on one too, are in memory. They survive a simulated power cut, and not the
-  end of the process.
-- **Which faults matter?** A solar supply fails, so power cuts are simulated, with torn writes.
-  Dead disks and bad sectors aren't, and there's only one copy of each byte.
-- **May file contents go on the always-on device?** The spec says that a write wakes a disk "only
-  when no awake *device* has room", so it has a small parking area. Give that no bytes to turn it off.
+None.
 
 ## Rules that must always hold
 1. I always read the newest bytes that I wrote, wherever they're parked.
@@ -17,8 +11,11 @@
 5. A power cut loses nothing that I was told is written, and never leaves half a change.
 6. A change that's refused changes nothing, and I can always remove a file to make room.
 7. The report counts every spin-up, and all the time that a disk spends spinning.
+8. A trickle of writes that there's room to park never keeps a disk from sleeping.
 
 ## Other rules
+- Power cuts, with torn writes, are the only fault that's simulated. There's one copy of each byte.
+- The always-on device has a small parking area for file contents. Give it no bytes to turn it off.
 - A path starts at the top folder, and extra slashes are ignored. A NUL, `.` or `..` is refused.
   Names are compared byte for byte.
 - A write goes to its home disk if that's awake, then to the awake disk with the most room, and last
@@ -26,6 +23,9 @@
   that's enough, or else the fewest that will do.
 - New bytes are stored before the old ones are released, so even overwriting needs free room.
 - Writing no bytes creates a missing file, and doesn't extend one.
+- A disk's idle time begins afresh when it's woken or read, and when the bytes written to it as their
+  home since that time began reach `batch_bytes`, or are more than the always-on device's free parking
+  after the write. Bytes that a batch copies don't count.
 - A read that wakes a disk leaves it spinning. Its parked bytes go home at the next `pass_time`.
 - Folders at the top take the disks in turn as their homes, and others share their parent's. A new
   file takes its folder's home, or the disk with the most room if it wouldn't fit there.

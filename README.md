@@ -49,6 +49,8 @@ too: **call `pass_time`**, or no disk ever sleeps and nothing goes home by itsel
 
 `Hardware` sets the devices' sizes and what they draw. `Policy` sets the idle timeout (40 s), the
 batch that's worth a spin-up (16 MiB) and the time between upkeeps (a day). Both are in sleepfs.stet.
+While a disk spins, its writes go straight home, but they keep it spinning only if they add up to a
+batch or there's no room to park them.
 
 A call that fails with a `Problem`, such as `:missing` or `:full`, has changed nothing. One that
 fails with `PowerLost` has made all of its change to your files or none, as you'll see after
@@ -81,6 +83,9 @@ write takes about 5 µs of real time, its share of the batches included, and a r
 - A batch releases parked space only after its copying has ended with no failure, every device has
   been synced, and the journal has been written and synced. That it copies the right bytes, and that
   the journal records them correctly, is only tested.
+- Counting a write begins a disk's idle time afresh exactly when the count reaches the batch size or
+  is more than the free parking. Which bytes are counted, and that the disk then sleeps on time, are
+  only tested.
 - A simulated disk's count of spin-ups goes up by one exactly when it wakes, and the time that passes
   while it's awake is added to its spinning time. The report's totals and energy are only tested.
 
@@ -90,6 +95,8 @@ write takes about 5 µs of real time, its share of the batches included, and a r
   histories of the calls are compared with a plain map of paths after each step. They include full
   disks, a full catalog, and power cuts that lose, keep or tear unsynced writes. They also check that
   no space leaks, and that a refused call changes nothing.
+- **A trickle of writes lets a disk sleep.** Random trickles never make a spin outlast the timeout,
+  and the time when a disk sleeps is compared with a plain count.
 - The range map, the allocator and the devices' bytes are each compared with a plain list.
 - Grouping, batch sizes, sleep times and energy have worked examples.
 - The simulated devices panic on a read or a write of a sleeping disk, and the allocator does if

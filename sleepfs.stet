@@ -40,9 +40,10 @@ pub data Hardware {
 } where 1 <= disk_bytes.size <= 255
 
 pub data Policy {
-  // A disk sleeps when it hasn't been read, or written as a file's home, for this long. Holding
-  // another disk's writes doesn't keep it awake. By default, a disk waits until it has used about
-  // as much energy as a spin-up would.
+  // A disk sleeps this long after it was last woken or read. Writes to it begin that time afresh
+  // only when they add up to `batch_bytes`, or to more than the always-on device has room to park.
+  // Holding another disk's writes never does. By default, a disk waits until it has used about as
+  // much energy as a spin-up would.
   idle_timeout: Duration = 40s,
 
   // Disks are woken to send a batch home once it would have this many bytes.
@@ -271,8 +272,12 @@ fn FileSystem.store(edit self, path: Str, position: Position, bytes: [u8]) {
     @volume.write(extent, bytes[extent.start - offset..extent.end - offset])
   }
 
-  if shares[file.home] > 0 { @volume.keep_awake(file.home) }
   @volume.commit(file.changes)
+  home_share = shares[file.home]
+  if home_share > 0 {
+    @volume.count_write(file.home, home_share, @policy.batch_bytes)
+  }
+
   @reads_and_writes.note(file.id, @volume.rack.now, @policy.together_within)
 }
 

@@ -10,21 +10,25 @@ import ./journal { Journal, JournalSize }
 import ./placement { Availability }
 import ./rack { Rack, always_on }
 
+// When a device's idle time began, on the rack's clock, and how many bytes have been written to it
+// as their home since then.
+type Idle { since: Duration, bytes_written: Int = 0 }
+
 pub type Volume {
   pub rack: Rack,
   pub readonly catalog: Catalog,
   journal: Journal,
   journal_size: JournalSize,
-  last_needed: List<Duration>,  // By device, on the rack's clock.
-  free: List<FreeSpace>,        // By device.
+  idle: List<Idle>,       // By device.
+  free: List<FreeSpace>,  // By device.
 }
 
 pub fn Volume.format(take rack: Rack, journal_size: JournalSize) -> Volume {
   catalog = Catalog.new(rack.device_count())
   journal = Journal.create(edit rack, journal_size, catalog)
   free = unused_space(rack, journal_size, catalog)
-  last_needed = List.filled(rack.device_count(), rack.now)
-  Volume { rack, catalog, journal, journal_size, last_needed, free }
+  idle = List.filled(rack.device_count(), Idle { since: rack.now })
+  Volume { rack, catalog, journal, journal_size, idle, free }
 }
 
 // Cycles the power, and replaces all that was in memory with what the always-on device has.
@@ -137,13 +141,27 @@ pub fn Volume.wake(edit self, device: u8) {
 }
 
 // Starts a device's idle time again.
-pub fn Volume.keep_awake(edit self, device: u8) { @last_needed[device] = @rack.now }
+pub fn Volume.keep_awake(edit self, device: u8) { @idle[device] = Idle { since: @rack.now } }
+
+// Counts bytes that were written straight to their home. They keep it awake only if parking them
+// would soon have woken it again, for a batch or for lack of room.
+pub fn Volume.count_write(edit self, home: u8, size: Size, batch_bytes: Size) {
+  spec count = (old @idle)[home].bytes_written + size
+  spec could_park = count < batch_bytes and count <= (old self).room(always_on)
+
+  claim @idle[home].since == if could_park { (old @idle)[home].since } else { @rack.now }
+  claim @idle[home].bytes_written == if could_park { count } else { 0 }
+
+  @idle[home].bytes_written += size
+  written = @idle[home].bytes_written
+  if written >= batch_bytes or written > @room(always_on) { @keep_awake(home) }
+}
 
 // Moves the clock on, and stops each disk at the moment when it has been idle for `timeout`.
 pub fn Volume.idle_until(edit self, end: Duration, timeout: Duration) {
   var bedtimes = List<(Duration, u8)>()
   for disk in 1..@rack.device_count() {
-    bedtime = @last_needed[disk] + timeout
+    bedtime = @idle[disk].since + timeout
     if @rack.is_awake(u8(disk)) and bedtime <= end { bedtimes.push((bedtime, u8(disk))) }
   }
 

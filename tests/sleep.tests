@@ -43,7 +43,7 @@ test "each disk sleeps at its own time, and the energy adds up" {
 test "a write is parked on a disk that's spinning, but doesn't keep it awake" {
   var fs = office()
   fs.pass_time(5s)
-  fs.append("boats/list", "!")
+  fs.append("boats/list", " list")  // This is too much to park, so it keeps disk 2 awake.
   fs.pass_time(9s)
   expect awake(fs) == [true, false, true]
   fs.append("catch/log", " and tuna")
