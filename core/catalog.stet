@@ -25,6 +25,8 @@ pub type Catalog {
   pub readonly nodes: Map<Id, Node>,
   pub readonly next_id: Id = Id(1),
   pub readonly snapshot_size: Size = empty_snapshot_size,
+  pub readonly seams: Size = 0,  // Each is a line of the snapshot that joining could save.
+  pub readonly files_with_seams: Set<Id> = Set(),
   households: List<Household>,  // By device. The always-on device's has no files.
 }
 
@@ -104,23 +106,31 @@ fn Catalog.unlink(edit self, id: Id) {
 
 fn Catalog.resize(edit self, id: Id, size: Size) -> List<Extent> {
   edit file = @nodes[id]
-  count_before = file.extents.count()
+  (count_before, seams_before) = (file.extents.count(), file.extents.seams)
   displaced = file.extents.clear(size, file.size)
   file.size = size
   @snapshot_size += (file.extents.count() - count_before) * place_bytes
+  @count_seams(id, seams_before, file.extents.seams)
   @count(id, displaced, -1)
   displaced
 }
 
 fn Catalog.place(edit self, id: Id, extent: Extent) -> List<Extent> {
   edit file = @nodes[id]
-  count_before = file.extents.count()
+  (count_before, seams_before) = (file.extents.count(), file.extents.seams)
   displaced = file.extents.put(extent)
   file.size = max(file.size, extent.end)
   @snapshot_size += (file.extents.count() - count_before) * place_bytes
+  @count_seams(id, seams_before, file.extents.seams)
   @count(id, displaced, -1)
   @count(id, [extent], 1)
   displaced
+}
+
+fn Catalog.count_seams(edit self, id: Id, before: Size, after: Size) {
+  @seams += after - before
+  if before == 0 and after > 0 { _ = @files_with_seams.add(id) }
+  if before > 0 and after == 0 { _ = @files_with_seams.swap_remove(id) }
 }
 
 // Adds some of a file's extents to the totals, or with a sign of -1 takes them out.

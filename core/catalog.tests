@@ -22,7 +22,9 @@ test "parked bytes are counted by their home and by where they are" {
   _ = catalog.apply(:set_home(log, 2))
   expect catalog.bytes_homed(1) == 0 and catalog.bytes_homed(2) == 12
   expect catalog.node(log).parked_bytes == 7 and catalog.parked_files(1).is_empty()
+  expect catalog.seams == 1 and catalog.files_with_seams.has(log)
   expect catalog.apply(:remove(log)).sum(extent => extent.size()) == 12
+  expect catalog.seams == 0 and catalog.files_with_seams.is_empty()
   expect catalog.bytes_homed(2) == 0 and catalog.parked_files(2).is_empty()
   expect catalog.node(folder).children.is_empty()
 }
@@ -50,5 +52,7 @@ test "a snapshot rebuilds the catalog, and its size is known in advance" (steps:
     expect snapshot.size == catalog.snapshot_size and snapshot.size <= limit
     for saved in decode_all(snapshot) { _ = rebuilt.apply(saved) }
     expect rebuilt == catalog
+    expect catalog.seams == catalog.node(log).extents.seams
+    expect catalog.files_with_seams.has(log) == (catalog.seams > 0)
   }
 }

@@ -24,7 +24,12 @@ fn Extent.is_continued_by(self, next: Extent) -> Bool {
 }
 
 // The extents don't overlap. The gaps between them are holes, which read as zeros.
-pub type Extents { by_end: SortedMap<Size, Extent> = SortedMap.new() }
+pub type Extents {
+  by_end: SortedMap<Size, Extent> = SortedMap.new(),
+
+  // A seam is an offset where one extent ends and the next starts, so the two could be joined.
+  pub readonly seams: Size = 0,
+}
 
 pub fn Extents.new() -> Extents { Extents {} }
 
@@ -45,6 +50,10 @@ fn Extents.overlapping(self, start: Size, end: Size) -> List<Extent> {
   found
 }
 
+fn Extents.has_byte(self, offset: Size) -> Bool {
+  @by_end.iter().greater_than(offset).first() is some(entry) and entry.value.start <= offset
+}
+
 // Returns where the bytes of a range are, in order.
 pub fn Extents.within(self, start: Size, end: Size) -> List<Extent> {
   var found = @overlapping(start, end)
@@ -55,6 +64,8 @@ pub fn Extents.within(self, start: Size, end: Size) -> List<Extent> {
 // Makes a range a hole, and returns where its bytes were.
 pub fn Extents.clear(edit self, start: Size, end: Size) -> List<Extent> {
   var displaced = @overlapping(start, end)
+  @seams -= displaced.count(extent => extent.start >= start and @by_end.has(extent.start))
+  if displaced.last() is some(last) and last.end == end and @has_byte(end) { @seams -= 1 }
   for edit extent in displaced {
     if extent.start < start { @set(extent.clip(0, start)) }
     if extent.end > end {
@@ -72,11 +83,13 @@ pub fn Extents.clear(edit self, start: Size, end: Size) -> List<Extent> {
 // Records a new location for some bytes, and returns where they were.
 pub fn Extents.put(edit self, extent: Extent) -> List<Extent> {
   displaced = @clear(extent.start, extent.end)
+  if @has_byte(extent.end) { @seams += 1 }
   if @by_end.get(extent.start) is some(previous) and previous.is_continued_by(extent) {
     joined = Extent { ..previous, end: extent.end }
     _ = @by_end.remove(extent.start)
     @set(joined)
   } else {
+    if @by_end.has(extent.start) { @seams += 1 }
     @set(extent)
   }
 

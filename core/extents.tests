@@ -59,6 +59,8 @@ test "it agrees with a list that has an entry for each byte" (steps: List<Step>)
       }
     }
 
-    expect by_byte(extents.all()) == model
+    all = extents.all()
+    expect by_byte(all) == model
+    expect extents.seams == all.count(left => all.any(right => right.start == left.end))
   }
 }
