@@ -11,6 +11,7 @@ import ./core/changes { Change, Id }
 import ./core/energy
 import ./core/extents { Extent }
 import ./core/grouping
+import ./core/joining
 import ./core/journal
 import ./core/lookup
 import ./core/placement
@@ -342,11 +343,11 @@ pub fn FileSystem.send_home(edit self) -> ignorable Size fails PowerLost {
   @report().parked_bytes
 }
 
-// Makes room in the catalog, by rewriting files that many small writes have left in pieces. It
-// wakes their disks. The upkeep does this whenever the catalog is over half full.
+// Makes room in the catalog, by rewriting files that many small writes have left in pieces,
+// whether those are parked or at home. It wakes only the disks where that gains something.
 pub fn FileSystem.compact(edit self) fails PowerLost {
   @check_power()
-  batches.compact(edit @volume)
+  joining.compact(edit @volume, edit @sent)
 }
 
 pub fn FileSystem.report(self) -> Report fails PowerLost {

@@ -9,9 +9,6 @@ import ./journal { Journal }
 import ./rack { Rack, always_on }
 import ./volume { Volume }
 
-// An extent of this size or more isn't worth copying to save one line of the catalog.
-const small_extent = 4 << 20
-
 // The devices that a batch may take bytes from.
 type Sources = any_device | awake_devices | always_on_device
 
@@ -20,6 +17,11 @@ type Batch { moves: List<(Id, Extent)> = [], size: Size = 0, catalog_growth: Int
 
 // What has been sent home so far.
 pub data Tally { batches: Int = 0, bytes: Int = 0 }
+
+pub fn Tally.add(edit self, batch_size: Size) {
+  @batches += 1
+  @bytes += batch_size
+}
 
 // Sends home all the bytes whose two devices are awake, and wakes disks only for a batch of at
 // least `worth_waking` bytes. Bytes stay parked if their home or the catalog has no room for them.
@@ -31,9 +33,8 @@ pub fn send_home(edit volume: Volume, worth_waking: Size, edit tally: Tally) {
     for disk in 1..volume.rack.device_count() {
       batch = next_batch(edit volume, u8(disk), worth_waking)
       if batch.size == 0 { continue }
-      carry(edit volume, batch)
-      tally.batches += 1
-      tally.bytes += batch.size
+      carry(edit volume, batch.moves)
+      tally.add(batch.size)
       has_moved = true
     }
   }
@@ -59,7 +60,7 @@ fn relieve_always_on(edit volume: Volume) {
     if not volume.rack.is_awake(u8(host)) { continue }
     for home in 1..volume.rack.device_count() {
       batch = plan(edit volume, u8(home), :always_on_device, u8(host))
-      if batch.size > 0 { carry(edit volume, batch) }
+      if batch.size > 0 { carry(edit volume, batch.moves) }
     }
   }
 }
@@ -102,24 +103,6 @@ fn plan(edit volume: Volume, home: u8, sources: Sources, destination: u8) -> Bat
   batch
 }
 
-// Rewrites each row of small extents on a file's home disk as one, to make room in the catalog. It
-// wakes only the disks where that gains something.
-pub fn compact(edit volume: Volume) {
-  var batch = Batch {}
-  for id in volume.catalog.nodes.keys() {
-    file = volume.catalog.node(id)
-    home = file.home
-    small =
-      file.extents.all().filter(extent => extent.device == home and extent.size() < small_extent)
-    if small.size < 2 { continue }
-    for (start, end) in joined_ranges(small) {
-      batch.add(edit volume, id, start, end, home, max_growth: -1)
-    }
-  }
-
-  if batch.size > 0 { carry(edit volume, batch) }
-}
-
 // Ranges that touch are joined, so that many small writes arrive as one extent.
 fn joined_ranges(extents: [Extent]) -> List<(Size, Size)> {
   var ranges = List<(Size, Size)>()
@@ -159,14 +142,15 @@ fn Batch.add(
   @catalog_growth += growth
 }
 
-fn carry(edit volume: Volume, batch: Batch) {
+// Copies each file's bytes to the space that's been set aside, and wakes the devices that it needs.
+pub fn carry(edit volume: Volume, moves: [(Id, Extent)]) {
   // The parked copies are released only once all the copying is over and has been journaled.
   claim before FreeSpace.release(_, _) { Journal.save returned _ }
   claim before Volume.write(_, _, _) { Volume.commit never called }
   claim before Volume.commit(_, _) { Rack.read never failed and Rack.write never failed }
 
   var buffer = List<u8>(), changes = List<Change>()
-  for (id, target) in batch.moves {
+  for (id, target) in moves {
     volume.wake(target.device)
     for source in volume.catalog.node(id).extents.within(target.start, target.end) {
       buffer.clear()

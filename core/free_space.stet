@@ -24,6 +24,8 @@ pub fn FreeSpace.around(start: Size, end: Size, take used: List<Run>) -> FreeSpa
   space
 }
 
+pub fn FreeSpace.longest_run(self) -> Size { @by_size.last()?.value.size else 0 }
+
 // Takes `size` bytes from the smallest run that has as many. If there's none, it takes all of the
 // largest, and the caller has to ask again for the rest.
 pub fn FreeSpace.allocate_up_to(edit self, size: Size) -> Run {

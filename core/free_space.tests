@@ -31,6 +31,7 @@ test "no byte is handed out twice, and released bytes join up again" (steps: Lis
     }
 
     expect space.room == is_used.count(used => not used)
+    expect space.longest_run() == is_used.split_where(used => used).map(free => free.size).max()
     expect space.by_size.values() == FreeSpace.around(0, 40, held).by_size.values()
   }
 

@@ -53,6 +53,8 @@ fn run_of(extent: Extent) -> Run { Run { address: extent.address, size: extent.s
 
 pub fn Volume.room(self, device: u8) -> Size { @free[device].room }
 
+pub fn Volume.longest_run(self, device: u8) -> Size { @free[device].longest_run() }
+
 pub fn Volume.availability(self) -> List<Availability> {
   claim result.size == @rack.device_count()
   claim every at, device in result {
@@ -89,6 +91,13 @@ pub fn Volume.allocate(edit self, device: u8, start: Size, end: Size, edit exten
     extents.push(Extent { start: at, end: at + run.size, device, address: run.address })
     at += run.size
   }
+}
+
+// Does the same for a range that fits in one of the device's free runs.
+pub fn Volume.allocate_whole(edit self, device: u8, start: Size, end: Size) -> Extent {
+  require end - start <= @longest_run(device)
+
+  Extent { start, end, device, address: @free[device].allocate_up_to(end - start).address }
 }
 
 pub fn Volume.release(edit self, extents: [Extent]) {

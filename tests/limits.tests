@@ -32,6 +32,50 @@ test "a catalog that's full of pieces can be compacted, and then that wakes noth
   expect fs.load("a") == "a".repeat(21).bytes
 }
 
+test "parked pieces are joined where they are, and go home to join the rest of their file" {
+  var fs = small_catalog(100)
+  for (spin_ups, bytes_sent_home) in [(0, 0), (2, 40)] {
+    for _ in 0..10 {
+      fs.append("a", "a")
+      fs.append("b", "b")
+    }
+
+    fs.compact()
+    expect fs.report().spin_ups == spin_ups and fs.report().bytes_sent_home == bytes_sent_home
+    fs.send_home()
+    fs.pass_time(1h)
+  }
+}
+
+test "pieces leave a full home only when the catalog needs the room" {
+  (rounds, parked_bytes) = each((2, 0), (20, 40))
+  var fs = FileSystem.new(Hardware {
+    disk_bytes: [2 * rounds, 100],
+    catalog_bytes: 4000,
+    parking_bytes: 0,
+  })
+
+  for _ in 0..rounds {
+    fs.append("a", "a")
+    fs.append("b", "b")
+  }
+
+  fs.restart()
+  fs.compact()
+  expect fs.report().parked_bytes == parked_bytes
+  expect fs.report().spin_ups == if parked_bytes == 0 { 1 } else { 3 }
+  expect fs.load("a") == "a".repeat(rounds).bytes
+}
+
+test "large pieces are copied only when the catalog needs the room" {
+  (catalog_bytes, bytes_read) = each((4000, 0), (800, 16 << 20))
+  var fs = FileSystem.new(Hardware { disk_bytes: [1 << 30], catalog_bytes, parking_bytes: 0 })
+  for path in ["a", "b", "a", "b"] { fs.append(path, List.filled(4 << 20, path[0])) }
+  fs.compact()
+  expect fs.report().devices[1].activity.bytes_read == bytes_read
+  expect fs.load("b") == List.filled(8 << 20, u8('b'))
+}
+
 test "a file can be spread over the most disks that there can be" {
   var fs = FileSystem.new(Hardware {
     disk_bytes: List.filled(255, 2),
