@@ -90,6 +90,7 @@ pub type FileSystem {
   reads: Usage = Usage.new(),
   reads_and_writes: Usage = Usage.new(),
   sent: batches.Tally = batches.Tally {},
+  stuck: joining.Stuck = joining.Stuck {},
 }
 
 // Makes an empty file system, whose disks are all asleep.
@@ -301,20 +302,24 @@ fn FileSystem.destination(self, path: Str, size: Size) -> Destination {
 }
 
 // Lets simulated time pass, which no other call does. This is when parked bytes go home to disks
-// that are awake or are worth waking, and when idle disks go to sleep.
+// that are awake or are worth waking, when the pieces of files are joined before they can fill the
+// catalog, and when idle disks go to sleep.
 pub fn FileSystem.pass_time(edit self, time: Duration) fails PowerLost {
   require time >= 0s
 
   @check_power()
   end = @volume.rack.now + time
   batches.send_home(edit @volume, @policy.batch_bytes, edit @sent)
+  joining.relieve_catalog(edit @volume, edit @stuck, edit @sent)
 
   // If several upkeeps are due, those after the first would have nothing to do.
   if @next_upkeep() is some(due) and due <= end {
     @volume.idle_until(due, @policy.idle_timeout)
     @regroup()
     @send_home()
-    if @volume.catalog.snapshot_size > @volume.catalog_room() { @compact() }
+    if @volume.catalog.snapshot_size > @volume.catalog_room() {
+      joining.compact_while_awake(edit @volume, edit @sent)
+    }
   }
 
   @volume.idle_until(end, @policy.idle_timeout)

@@ -26,6 +26,7 @@ fn draw_office(seed: Int) -> Office {
 
   var fs = atoll.open(hardware, policy), logs = List<(Text, List<u8>)>()
   fs.make_folder("ruler")
+  fs.save("catch/backward", "")
   for number in 0..rng.below(60) { fs.save("{folders[rng.below(4)]}/{number}", "small") }
   for number in 0..2 + rng.below(3) {
     path = "{folders[rng.below(4)]}/log{number}"
@@ -64,15 +65,21 @@ fn Office.run(edit self, rounds: Int) {
   }
 }
 
+// Logs that each have a disk to themselves stay in one piece, so a file is also written backward.
 fn Office.fill_catalog(edit self) {
-  loop {
-    @append_to_each() catch Problem(problem) {
+  for offset in reverse 0..1000 {
+    {
+      @fs.write("catch/backward", offset, "x")
+      @append_to_each()
+    } catch Problem(problem) {
       expect problem == :catalog_full
       return
     }
 
     @maybe_read()
   }
+
+  panic("the catalog has room for fewer pieces than that")
 }
 
 fn Office.expect_logs(edit self) {
@@ -98,11 +105,14 @@ test "logs are never refused while time passes and a disk has room" (seed: Int) 
 
 test "a catalog that's full of pieces gets room, by hand or as time passes" (seed: Int) {
   var office = draw_office(seed)
+  room_at_first = catalog_room(office.fs)
   office.run(office.rng.below(100))
   office.fill_catalog()
   if office.rng.chance(0.5) { office.fs.restart() }
   if office.rng.chance(0.5) { office.fs.compact() } else { office.fs.pass_time(1s) }
-  expect catalog_room(office.fs) >= 20
+
+  // Each file needs a line of its own. The pieces may keep half of the rest.
+  expect catalog_room(office.fs) >= (room_at_first - office.logs.size - 1) / 2
   office.expect_logs()
 }
 
