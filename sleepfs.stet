@@ -53,8 +53,8 @@ pub data Policy {
   // Files that are read or written within this time of each other are used together.
   together_within: Duration = 1m,
 
-  // Whenever the clock passes a multiple of this, `regroup` and `send_home` are called for you.
-  // With none, they never are.
+  // Whenever the clock passes a multiple of this, files are regrouped and parked bytes are sent
+  // home. With none, there's no such upkeep.
   upkeep_interval: Duration? = 24h,
 } where idle_timeout >= 0s and (upkeep_interval else 1s) > 0s
 
@@ -309,14 +309,14 @@ pub fn FileSystem.pass_time(edit self, time: Duration) fails PowerLost {
 
   @check_power()
   end = @volume.rack.now + time
-  batches.send_home(edit @volume, @policy.batch_bytes, edit @sent)
+  batches.send_home(edit @volume, @policy.batch_bytes, :spare_room, edit @sent)
   joining.relieve_catalog(edit @volume, edit @stuck, edit @sent)
 
   // If several upkeeps are due, those after the first would have nothing to do.
   if @next_upkeep() is some(due) and due <= end {
     @volume.idle_until(due, @policy.idle_timeout)
     @regroup()
-    @send_home()
+    batches.send_home(edit @volume, 1, :spare_room, edit @sent)
     if @volume.catalog.snapshot_size > @volume.catalog_room() {
       joining.compact_while_awake(edit @volume, edit @sent)
     }
@@ -344,7 +344,7 @@ pub fn FileSystem.regroup(edit self) -> ignorable List<List<Text>> fails PowerLo
 // is out. Returns how many are still parked, because their home or the catalog is full.
 pub fn FileSystem.send_home(edit self) -> ignorable Size fails PowerLost {
   @check_power()
-  batches.send_home(edit @volume, 1, edit @sent)
+  batches.send_home(edit @volume, 1, :all_room, edit @sent)
   @report().parked_bytes
 }
 

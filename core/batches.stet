@@ -2,7 +2,7 @@
 //
 // A batch is planned in full before any disk is touched, so no disk is woken for bytes that then
 // turn out not to fit. It's copied, synced once and journaled as one change.
-import ./changes { Change, Id }
+import ./changes { Change, Id, place_bytes }
 import ./extents { Extent }
 import ./free_space { FreeSpace }
 import ./journal { Journal }
@@ -11,6 +11,17 @@ import ./volume { Volume }
 
 // The devices that a batch may take bytes from.
 type Sources = any_device | awake_devices | always_on_device
+
+// How much of the catalog's room a batch may use, when it has to split a range to fit it in. With
+// `spare_room` it never makes a join needed, which could park the bytes again, and so on for ever.
+pub type Budget = all_room | spare_room
+
+fn Budget.max_growth(self, volume: Volume) -> Int {
+  match self {
+    :all_room => volume.catalog_room()
+    :spare_room => max(0, volume.catalog_room() - volume.catalog.seams * place_bytes) / 2
+  }
+}
 
 // Each move is a file, and the space that's been set aside for some of its bytes.
 type Batch { moves: List<(Id, Extent)> = [], size: Size = 0, catalog_growth: Int = 0 }
@@ -25,13 +36,13 @@ pub fn Tally.add(edit self, batch_size: Size) {
 
 // Sends home all the bytes whose two devices are awake, and wakes disks only for a batch of at
 // least `worth_waking` bytes. Bytes stay parked if their home or the catalog has no room for them.
-pub fn send_home(edit volume: Volume, worth_waking: Size, edit tally: Tally) {
+pub fn send_home(edit volume: Volume, worth_waking: Size, budget: Budget, edit tally: Tally) {
   // One batch can wake a disk or free some room that another needs.
   var has_moved = true
   while has_moved {
     has_moved = false
     for disk in 1..volume.rack.device_count() {
-      batch = next_batch(edit volume, u8(disk), worth_waking)
+      batch = next_batch(edit volume, u8(disk), worth_waking, budget)
       if batch.size == 0 { continue }
       carry(edit volume, batch.moves)
       tally.add(batch.size)
@@ -39,27 +50,28 @@ pub fn send_home(edit volume: Volume, worth_waking: Size, edit tally: Tally) {
     }
   }
 
-  relieve_always_on(edit volume)
+  relieve_always_on(edit volume, budget)
 }
 
-fn next_batch(edit volume: Volume, home: u8, worth_waking: Size) -> Batch {
+fn next_batch(edit volume: Volume, home: u8, worth_waking: Size, budget: Budget) -> Batch {
   if min(bytes_to_collect(volume, home, :any_device), volume.room(home)) >= worth_waking {
-    batch = plan(edit volume, home, :any_device, home)
+    batch = plan(edit volume, home, :any_device, home, budget)
     if batch.size >= worth_waking { return batch }
     volume.release(batch.moves.map(move => move.1))
   }
 
-  if volume.rack.is_awake(home) { plan(edit volume, home, :awake_devices, home) } else { Batch {} }
+  if not volume.rack.is_awake(home) { return Batch {} }
+  plan(edit volume, home, :awake_devices, home, budget)
 }
 
 // While the always-on device is full, any write may cost a spin-up. So once it's over half full,
 // its bytes are parked on disks that are spinning anyway.
-fn relieve_always_on(edit volume: Volume) {
+fn relieve_always_on(edit volume: Volume, budget: Budget) {
   if volume.catalog.bytes_parked_on(always_on) <= volume.room(always_on) { return }
   for host in 1..volume.rack.device_count() {
     if not volume.rack.is_awake(u8(host)) { continue }
     for home in 1..volume.rack.device_count() {
-      batch = plan(edit volume, u8(home), :always_on_device, u8(host))
+      batch = plan(edit volume, u8(home), :always_on_device, u8(host), budget)
       if batch.size > 0 { carry(edit volume, batch.moves) }
     }
   }
@@ -87,7 +99,7 @@ fn bytes_to_collect(volume: Volume, home: u8, sources: Sources) -> Size {
 
 // Sets space aside on `destination` for as many as will fit of the parked bytes that belong on
 // `home`. It touches no device.
-fn plan(edit volume: Volume, home: u8, sources: Sources, destination: u8) -> Batch {
+fn plan(edit volume: Volume, home: u8, sources: Sources, destination: u8, budget: Budget) -> Batch {
   var batch = Batch {}
   if volume.room(destination) == 0 or bytes_to_collect(volume, home, sources) == 0 { return batch }
   for id in volume.catalog.parked_files(home).keys() {
@@ -95,7 +107,7 @@ fn plan(edit volume: Volume, home: u8, sources: Sources, destination: u8) -> Bat
       .all()
       .filter(extent => is_source(volume, home, sources, extent.device))
     for (start, end) in joined_ranges(parked) {
-      max_growth = volume.catalog_room() - batch.catalog_growth
+      max_growth = budget.max_growth(volume) - batch.catalog_growth
       batch.add(edit volume, id, start, end, destination, max_growth)
     }
   }

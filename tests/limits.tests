@@ -1,4 +1,4 @@
-import sleepfs { FileSystem, Hardware }
+import sleepfs { FileSystem, Hardware, Policy }
 
 // Its catalog has room for about 40 extents.
 fn small_catalog(parking_bytes: Int) -> FileSystem {
@@ -104,4 +104,32 @@ test "the smallest and the largest hardware both start" {
   vast.save("a", "x")
   vast.restart()
   expect vast.load("a") == "x".bytes
+}
+
+// Disk 1's free space is all in gaps of one byte, and 20 files of 4 bytes are parked for it.
+fn home_full_of_gaps(policy: Policy) -> FileSystem {
+  hardware = Hardware { disk_bytes: [160, 100], catalog_bytes: 36_000, parking_bytes: 0 }
+  var fs = FileSystem.new(hardware, policy)
+  for number in 0..160 { fs.save("{number}", "x") }
+  for number in 0..160 by 2 { fs.remove("{number}") }
+  fs.restart()
+  fs.set_home("", 2)
+  for number in 0..20 {
+    fs.save("parked{number}", "1234")
+    fs.set_home("parked{number}", 1)
+  }
+
+  fs.make_folder("f".repeat(3000))
+  fs
+}
+
+test "a batch doesn't split files so far that they'd have to be joined again" {
+  var fs = home_full_of_gaps(each(Policy { batch_bytes: 4 }, Policy { upkeep_interval: 1h }))
+  for _ in 0..10 { fs.pass_time(1h) }
+  spin_ups = fs.report().spin_ups
+  for _ in 0..10 { fs.pass_time(1h) }
+  expect fs.report().spin_ups == spin_ups and fs.report().parked_bytes > 0
+
+  // By hand, it may use all of the catalog's room.
+  expect fs.send_home() == 0
 }
