@@ -11,7 +11,7 @@ import ./core/changes { Change, Id }
 import ./core/energy
 import ./core/extents { Extent }
 import ./core/grouping
-import ./core/joining
+import ./core/joining { Joiner }
 import ./core/journal
 import ./core/lookup
 import ./core/placement
@@ -90,7 +90,7 @@ pub type FileSystem {
   reads: Usage = Usage.new(),
   reads_and_writes: Usage = Usage.new(),
   sent: batches.Tally = batches.Tally {},
-  stuck: joining.Stuck = joining.Stuck {},
+  joiner: Joiner = Joiner.new(),
 }
 
 // Makes an empty file system, whose disks are all asleep.
@@ -310,16 +310,21 @@ pub fn FileSystem.pass_time(edit self, time: Duration) fails PowerLost {
   @check_power()
   end = @volume.rack.now + time
   batches.send_home(edit @volume, @policy.batch_bytes, :spare_room, edit @sent)
-  joining.relieve_catalog(edit @volume, edit @stuck, edit @sent)
+  @joiner.relieve_catalog(edit @volume, edit @sent)
 
   // If several upkeeps are due, those after the first would have nothing to do.
   if @next_upkeep() is some(due) and due <= end {
-    @volume.idle_until(due, @policy.idle_timeout)
+    @idle_until(due)
     @regroup()
     batches.send_home(edit @volume, 1, :spare_room, edit @sent)
-    if @volume.catalog.snapshot_size > @volume.catalog_room() {
-      joining.compact_while_awake(edit @volume, edit @sent)
-    }
+  }
+
+  @idle_until(end)
+}
+
+fn FileSystem.idle_until(edit self, end: Duration) {
+  if not @volume.bedtimes(end, @policy.idle_timeout).is_empty() {
+    @joiner.tidy_before_sleep(edit @volume, edit @sent)
   }
 
   @volume.idle_until(end, @policy.idle_timeout)
@@ -352,7 +357,7 @@ pub fn FileSystem.send_home(edit self) -> ignorable Size fails PowerLost {
 // whether those are parked or at home. It wakes only the disks where that gains something.
 pub fn FileSystem.compact(edit self) fails PowerLost {
   @check_power()
-  joining.compact(edit @volume, edit @sent)
+  @joiner.compact(edit @volume, edit @sent)
 }
 
 pub fn FileSystem.report(self) -> Report fails PowerLost {

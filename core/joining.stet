@@ -10,8 +10,8 @@ import ./volume { Volume }
 // The ways to join, from the cheapest on, so that a long log isn't copied for every few readings.
 // - `piece_limit`: it takes only pieces that are smaller than this.
 // - `may_park`: it may take pieces from their home, when that has no room to join them.
-// - `margin`: it's needed once the catalog's room is less than this many times what the seams take.
-//   Later ones aim lower, so that the next join is a long way off.
+// - `margin`: it's needed while the catalog is crowded by this margin. Later ones ask for more
+//   room, so that the next join is a long way off.
 table Effort   | piece_limit: Size | may_wake: Bool | may_park: Bool | margin: Int {
   tiny_pieces  | 1 << 10           | false          | false          | 1
   small_pieces | 64 << 10          | false          | false          | 2
@@ -21,37 +21,53 @@ table Effort   | piece_limit: Size | may_wake: Bool | may_park: Bool | margin: I
   large_pieces | 1 << 56           | true           | true           | 8
 }
 
-// The seams that were left after every effort, and the longest free run that any device had then.
-// Until there's a longer one they're ignored, or each step of time would try them again.
-pub data Stuck { seams: Size = 0, longest_run: Size = 0 }
+// What earlier joins couldn't do, so that it isn't tried again at each step of time.
+pub type Joiner {
+  seams_left: Size = 0,  // By the latest `tidy_before_sleep`.
+
+  // The seams that were left after every effort, and the longest free run that any device had then.
+  // They're ignored until there's a longer one.
+  stuck_seams: Size = 0,
+  stuck_run: Size = 0,
+}
+
+pub fn Joiner.new() -> Joiner { Joiner {} }
 
 // Joins pieces once they take more of the catalog than is left, and does no more than it has to.
-pub fn relieve_catalog(edit volume: Volume, edit stuck: Stuck, edit tally: Tally) {
-  if stuck.seams > 0 and longest_run(volume) > stuck.longest_run { stuck = Stuck {} }
-  stuck.seams = min(stuck.seams, volume.catalog.seams)
+pub fn Joiner.relieve_catalog(edit self, edit volume: Volume, edit tally: Tally) {
+  @seams_left = min(@seams_left, volume.catalog.seams)
+  @stuck_seams = min(@stuck_seams, volume.catalog.seams)
+  if @stuck_seams > 0 and longest_run(volume) > @stuck_run { @stuck_seams = 0 }
   for effort in Effort.all {
-    if not effort.is_needed(volume, stuck) { return }
+    if not is_crowded(volume, effort.margin, @stuck_seams) { return }
     join(edit volume, effort, edit tally)
   }
 
-  stuck = Stuck { seams: volume.catalog.seams, longest_run: longest_run(volume) }
+  @stuck_seams = volume.catalog.seams
+  @stuck_run = longest_run(volume)
+}
+
+// Joins what it can before a disk sleeps, if many pieces are new. Otherwise those that one spin
+// leaves could be enough to wake the disk again, for a spin that leaves as many.
+pub fn Joiner.tidy_before_sleep(edit self, edit volume: Volume, edit tally: Tally) {
+  if not is_crowded(volume, 16, @seams_left) { return }
+  join(edit volume, :while_awake, edit tally)
+  @seams_left = volume.catalog.seams
 }
 
 // Joins all the pieces that it can, but leaves the last resorts for when they're needed.
-pub fn compact(edit volume: Volume, edit tally: Tally) {
+pub fn Joiner.compact(edit self, edit volume: Volume, edit tally: Tally) {
+  @stuck_seams = 0
   for effort in Effort.all {
-    if effort.may_park and not effort.is_needed(volume, Stuck {}) { return }
+    if effort.may_park and not is_crowded(volume, effort.margin, 0) { return }
     join(edit volume, effort, edit tally)
   }
 }
 
-// Joins what it can with no spin-up.
-pub fn compact_while_awake(edit volume: Volume, edit tally: Tally) {
-  join(edit volume, :while_awake, edit tally)
-}
-
-fn Effort.is_needed(self, volume: Volume, stuck: Stuck) -> Bool {
-  volume.catalog_room() < @margin * (volume.catalog.seams - stuck.seams) * place_bytes
+// Whether the catalog's room is less than `margin` times what the seams take. Files don't count, as
+// no join could help with them.
+fn is_crowded(volume: Volume, margin: Int, ignored_seams: Size) -> Bool {
+  volume.catalog_room() < margin * (volume.catalog.seams - ignored_seams) * place_bytes
 }
 
 fn longest_run(volume: Volume) -> Size {

@@ -166,15 +166,21 @@ pub fn Volume.count_write(edit self, home: u8, size: Size, batch_bytes: Size) {
   if written >= batch_bytes or written > @room(always_on) { @keep_awake(home) }
 }
 
-// Moves the clock on, and stops each disk at the moment when it has been idle for `timeout`.
-pub fn Volume.idle_until(edit self, end: Duration, timeout: Duration) {
+// Returns the disks that will have been idle for `timeout` by `end`, each with the time when it
+// has.
+pub fn Volume.bedtimes(self, end: Duration, timeout: Duration) -> List<(Duration, u8)> {
   var bedtimes = List<(Duration, u8)>()
   for disk in 1..@rack.device_count() {
     bedtime = @idle[disk].since + timeout
     if @rack.is_awake(u8(disk)) and bedtime <= end { bedtimes.push((bedtime, u8(disk))) }
   }
 
-  for (bedtime, disk) in bedtimes.sorted() {
+  bedtimes
+}
+
+// Moves the clock on, and stops each disk at the moment when it has been idle for `timeout`.
+pub fn Volume.idle_until(edit self, end: Duration, timeout: Duration) {
+  for (bedtime, disk) in @bedtimes(end, timeout).sorted() {
     @rack.pass_time(bedtime - @rack.now)
     @rack.spin_down(disk)
   }

@@ -1,6 +1,6 @@
 // Logs that are written a little at a time, on the office's real hardware.
-import sleepfs { FileSystem, Policy, Problem }
-import ./atoll { reading }
+import sleepfs { FileSystem, Hardware, Policy, Problem }
+import ./atoll { four_disks, reading }
 
 const logs: List<Text> = ["lagoon/a", "lagoon/b", "lagoon/c"]
 const day = 24 * 60 * 60
@@ -87,4 +87,25 @@ test "compacting makes room after a burst has filled the catalog with parked pie
   fs.compact()
   append_reading(edit fs, count)
   expect_readings(edit fs, count + 1)
+}
+
+// Each upkeep's spin leaves 120 pieces at home, which is much of what these catalogs have room for.
+test "a catalog that's nearly full of files costs steady logs no extra spin-ups" {
+  hardware = Hardware { ..four_disks(), catalog_bytes: 100_000 }
+  var fs = atoll.open(hardware, Policy { upkeep_interval: 1h }), files = 0
+  loop {
+    fs.save("catch/landing-{files.zero_pad(7)}.txt", "x") catch Problem(_) { break }
+    files += 1
+  }
+
+  for number in 0..each(10, 30, 100, 200) { fs.remove("catch/landing-{number.zero_pad(7)}.txt") }
+  fs.pass_time(90m)
+  before = fs.report().spin_ups
+  for number in 0..3 * 3 * 3600 {
+    append_reading(edit fs, number)
+    if number % 3 == 2 { fs.pass_time(1s) }
+  }
+
+  expect fs.report().spin_ups == before + 3
+  expect_readings(edit fs, 3 * 3 * 3600)
 }
