@@ -50,10 +50,6 @@ fn Extents.overlapping(self, start: Size, end: Size) -> List<Extent> {
   found
 }
 
-fn Extents.has_byte(self, offset: Size) -> Bool {
-  @by_end.iter().greater_than(offset).first() is some(entry) and entry.value.start <= offset
-}
-
 // Returns where the bytes of a range are, in order.
 pub fn Extents.within(self, start: Size, end: Size) -> List<Extent> {
   var found = @overlapping(start, end)
@@ -63,9 +59,29 @@ pub fn Extents.within(self, start: Size, end: Size) -> List<Extent> {
 
 // Makes a range a hole, and returns where its bytes were.
 pub fn Extents.clear(edit self, start: Size, end: Size) -> List<Extent> {
-  var displaced = @overlapping(start, end)
-  @seams -= displaced.count(extent => extent.start >= start and @by_end.has(extent.start))
-  if displaced.last() is some(last) and last.end == end and @has_byte(end) { @seams -= 1 }
+  if start >= end { return [] }
+  @cut(@touching(start, end), start, end)
+}
+
+// Returns the extents that overlap a range, and those that end or start right beside it.
+fn Extents.touching(self, start: Size, end: Size) -> List<Extent> {
+  var found = List<Extent>()
+  for entry in @by_end.iter().at_least(start) {
+    if entry.value.start > end { break }
+    found.push(entry.value)
+  }
+
+  found
+}
+
+// Clears a range, given the extents that touch it. Every seam between those goes.
+fn Extents.cut(edit self, take touching: List<Extent>, start: Size, end: Size) -> List<Extent> {
+  for at in 1..touching.size {
+    if touching[at - 1].end == touching[at].start { @seams -= 1 }
+  }
+
+  var displaced = touching
+  displaced.retain(extent => extent.end > start and extent.start < end)
   for edit extent in displaced {
     if extent.start < start { @set(extent.clip(0, start)) }
     if extent.end > end {
@@ -82,14 +98,17 @@ pub fn Extents.clear(edit self, start: Size, end: Size) -> List<Extent> {
 
 // Records a new location for some bytes, and returns where they were.
 pub fn Extents.put(edit self, extent: Extent) -> List<Extent> {
-  displaced = @clear(extent.start, extent.end)
-  if @has_byte(extent.end) { @seams += 1 }
+  touching = @touching(extent.start, extent.end)
+  has_left = touching.first() is some(first) and first.start < extent.start
+  has_right = touching.last() is some(last) and last.end > extent.end
+  displaced = @cut(touching, extent.start, extent.end)
+  @seams += Int(has_left) + Int(has_right)
   if @by_end.get(extent.start) is some(previous) and previous.is_continued_by(extent) {
     joined = Extent { ..previous, end: extent.end }
     _ = @by_end.remove(extent.start)
     @set(joined)
+    @seams -= 1
   } else {
-    if @by_end.has(extent.start) { @seams += 1 }
     @set(extent)
   }
 

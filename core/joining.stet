@@ -47,10 +47,11 @@ pub fn Joiner.relieve_catalog(edit self, edit volume: Volume, edit tally: Tally)
   @stuck_run = longest_run(volume)
 }
 
-// Joins what it can before a disk sleeps, if many pieces are new. Otherwise those that one spin
-// leaves could be enough to wake the disk again, for a spin that leaves as many.
+// Joins what it can before a disk sleeps, if the catalog is getting crowded and many of the pieces
+// are new. Otherwise those that one spin leaves could be enough to wake the disk again, for a spin
+// that leaves as many.
 pub fn Joiner.tidy_before_sleep(edit self, edit volume: Volume, edit tally: Tally) {
-  if not is_crowded(volume, 16, @seams_left) { return }
+  if not (is_crowded(volume, 4, 0) and is_crowded(volume, 16, @seams_left)) { return }
   join(edit volume, :while_awake, edit tally)
   @seams_left = volume.catalog.seams
 }
