@@ -5,6 +5,9 @@
 import ./batches { Tally }
 import ./changes { Id, place_bytes }
 import ./extents { Extent }
+import ./free_space { FreeSpace }
+import ./journal { Journal }
+import ./rack { Rack }
 import ./volume { Volume }
 
 // The ways to join, from the cheapest on, so that a long log isn't copied for every few readings.
@@ -35,6 +38,10 @@ pub fn Joiner.new() -> Joiner { Joiner {} }
 
 // Joins pieces once they take more of the catalog than is left, and does no more than it has to.
 pub fn Joiner.relieve_catalog(edit self, edit volume: Volume, edit tally: Tally) {
+  claim before Rack.spin_up(_, _) {
+    (old volume).catalog.seams * place_bytes > (old volume).catalog_room()
+  }
+
   @seams_left = min(@seams_left, volume.catalog.seams)
   @stuck_seams = min(@stuck_seams, volume.catalog.seams)
   if @stuck_seams > 0 and longest_run(volume) > @stuck_run { @stuck_seams = 0 }
@@ -81,6 +88,9 @@ fn longest_run(volume: Volume) -> Size {
 }
 
 fn join(edit volume: Volume, effort: Effort, edit tally: Tally) {
+  // The old pieces are kept until the journal points to the new one.
+  claim before FreeSpace.release(_, _) { Journal.save returned _ }
+
   var moves = List<(Id, Extent)>(), bytes_sent_home = 0
   for id in volume.catalog.files_with_seams.keys() {
     home = volume.catalog.node(id).home
@@ -123,6 +133,11 @@ fn best_join(volume: Volume, effort: Effort, home: u8, pieces: [Extent]) -> (u8,
 
 // How many of the first pieces could be rewritten as one on `device`.
 fn joinable_count(volume: Volume, effort: Effort, home: u8, pieces: [Extent], device: u8) -> Size {
+  claim result <= pieces.size
+
+  // A hole is never bridged, as the joined piece would have stale bytes there in place of zeros.
+  claim every at in 1..result { pieces[at - 1].end == pieces[at].start }
+
   if not effort.can_use(volume, device) { return 0 }
   room = volume.longest_run(device)
   for at, piece in pieces {

@@ -76,6 +76,16 @@ test "large pieces are copied only when the catalog needs the room" {
   expect fs.load("b") == List.filled(8 << 20, u8('b'))
 }
 
+test "a catalog that's full of ranges with holes between them wakes no disk" {
+  var fs = small_catalog(0)
+  for offset in 0..42 { fs.write("a", 2 * offset, "a") }
+  expect fs.write("a", 100, "a") fails :catalog_full
+  fs.restart()
+  fs.pass_time(100h)
+  fs.compact()
+  expect fs.report().spin_ups == 1
+}
+
 test "a file can be spread over the most disks that there can be" {
   var fs = FileSystem.new(Hardware {
     disk_bytes: List.filled(255, 2),

@@ -109,3 +109,30 @@ test "a catalog that's nearly full of files costs steady logs no extra spin-ups"
   expect fs.report().spin_ups == before + 3
   expect_readings(edit fs, 3 * 3 * 3600)
 }
+
+// If each step planned a join of all these pieces, this would take hours.
+test "pieces with no room to be joined wake nothing, and are joined once there's room" {
+  set_time_limit(120s)
+  var fs = atoll.open(Hardware { disk_bytes: [4_000_000], parking_bytes: 0 }), count = 0
+  fs.save("catch/survey", List.filled(1_000_000, u8(0)))
+  while fs.report().devices[1].room > 0 {
+    append_reading(edit fs, count)
+    count += 1
+  }
+
+  for _ in 0..2 * day { fs.pass_time(1s) }
+  fs.compact()
+  expect fs.report().spin_ups == 1
+  fs.pass_time(1s)
+  fs.remove("catch/survey")
+  fs.pass_time(1s)
+  expect fs.report().spin_ups == 2
+
+  // Without a join, the catalog would have room for only 35,000 of these.
+  for _ in 0..45_000 {
+    append_reading(edit fs, count)
+    count += 1
+  }
+
+  expect_readings(edit fs, count)
+}
