@@ -12,6 +12,10 @@ None.
 6. A change that's refused changes nothing, and I can always remove a file to make room.
 7. The report counts every spin-up, and all the time that a disk spends spinning.
 8. A trickle of writes that there's room to park never keeps a disk from sleeping.
+9. While time passes and the disks have room, my logs aren't refused just because they were written
+   a little at a time.
+10. Joining pieces never changes a byte that I read, even if the power is cut in the middle of it.
+11. A disk never wakes for a join that makes no room, or just because there are many files.
 
 ## Other rules
 - Power cuts, with torn writes, are the only fault that's simulated. There's one copy of each byte.
@@ -39,6 +43,14 @@ None.
   leaves every disk asleep, and calls off a power cut that was still to come.
 - The catalog can fill three eighths of `catalog_bytes`. A file or a folder takes 44 bytes and its
   name, and each separate range of a file takes 34. A change that might not fit is refused.
+- `pass_time` joins pieces once that could free more of the catalog than is left. It starts on the
+  devices that are awake, and wakes disks only if it could then still free over half of what's left.
+  If the catalog is getting crowded, it also joins what it can just before a disk sleeps.
+- Pieces are joined at home if that may be used and has the room, and otherwise stay parked. Those
+  that reach home count as a batch in the report. As a last resort, when the catalog is still short
+  of room, pieces leave a full home, and those of 4 MiB or more are copied. `compact` does the same.
+- The batches that `pass_time` sends leave bytes parked if splitting them to fit at home would crowd
+  the catalog. `send_home` may use all of the catalog's room.
 - Reads and writes take no simulated time, and nor does a spin-up, whose cost is all in its energy.
 - There can be up to 255 disks of up to 2^47 bytes, and a file can be up to 2^56 bytes long. `read` and
   `load` return their bytes in memory, holes included, so read a very large file in ranges.

@@ -30,7 +30,7 @@ skipjack,42
 ```
 
 The devices are in memory, so they last as long as the `FileSystem` value does. Time is simulated
-too: **call `pass_time`**, or no disk ever sleeps and nothing goes home by itself.
+too: **call `pass_time`**, or no disk ever sleeps, and nothing goes home or is joined by itself.
 
 ## Calls
 
@@ -42,8 +42,8 @@ too: **call `pass_time`**, or no disk ever sleeps and nothing goes home by itsel
 | `read`, `load` | Return a range, or a whole file | The disks that hold those bytes |
 | `regroup`, `set_home` | Choose home disks, by how files are used or by hand | Nothing |
 | `send_home` | Sends parked bytes home now, as when the sun is out | Their homes and hosts |
-| `compact` | Joins the pieces of files, to make room in the catalog | Those files' homes |
-| `pass_time` | Moves the clock, sends batches, does the upkeep and lets disks sleep | Disks, for a large batch or the upkeep |
+| `compact` | Joins the pieces of files, parked or at home, to make room in the catalog | Disks, only where that makes room |
+| `pass_time` | Moves the clock, sends batches, joins pieces, does the upkeep and lets disks sleep | Disks, for a large batch or the upkeep, and seldom for a join |
 | `report` | Gives spin-ups, time, energy and room, for each device | Nothing |
 | `cut_power_after`, `restart` | Simulate a power cut, and recover from it | Nothing |
 
@@ -55,6 +55,20 @@ batch or there's no room to park them.
 A call that fails with a `Problem`, such as `:missing` or `:full`, has changed nothing. One that
 fails with `PowerLost` has made all of its change to your files or none, as you'll see after
 `restart`. NOTES.md has the finer rules.
+
+## When the catalog is full
+
+Each piece of a file takes a line of the catalog, and logs that are written in turn gain a piece with
+every append. `pass_time` joins the pieces before they can fill it, with or without the upkeep. A
+write never does, so there are two ways to be refused with `:catalog_full`:
+
+- **A long burst of writes with no time passing.** By default, about 185,000 pieces fit, and fewer
+  beside many files. Count on half of that between two calls of `pass_time`. Call it during the
+  burst, even with `0s`, or call `compact` and make the refused write again.
+- **A catalog that's full of what can't be joined:** files, folders, ranges with holes between them,
+  or pieces that no device has a long enough free run for. Remove files, or `save` a file with holes
+  whole, or make the file system with a larger `Hardware.catalog_bytes`. Do that before it's quite
+  full, since with fewer than about ten lines left for each busy log, joins are frequent and costly.
 
 ## Demo and speed
 
@@ -83,6 +97,10 @@ write takes about 5 µs of real time, its share of the batches included, and a r
 - A batch releases parked space only after its copying has ended with no failure, every device has
   been synced, and the journal has been written and synced. That it copies the right bytes, and that
   the journal records them correctly, is only tested.
+- A join releases the old pieces only after the journal has been written, and is copied as a batch
+  is. The step of `pass_time` that relieves the catalog wakes a disk only if joining could free more
+  than is left, by the catalog's own counts. Those counts, and that the join before a disk sleeps
+  wakes no other, are only tested.
 - Counting a write begins a disk's idle time afresh exactly when the count reaches the batch size or
   is more than the free parking. Which bytes are counted, and that the disk then sleeps on time, are
   only tested.
@@ -97,6 +115,9 @@ write takes about 5 µs of real time, its share of the batches included, and a r
   no space leaks, and that a refused call changes nothing.
 - **A trickle of writes lets a disk sleep.** Random trickles never make a spin outlast the timeout,
   and the time when a disk sleeps is compared with a plain count.
+- **Steady logs aren't refused, and joining changes no byte.** Logs are run for days at real size, and
+  in random small offices with full disks, little parking and power cuts during joins. Those also
+  check that compacting wakes a disk only to make room, and that spin-ups stop once the writes do.
 - The range map, the allocator and the devices' bytes are each compared with a plain list.
 - Grouping, batch sizes, sleep times and energy have worked examples.
 - The simulated devices panic on a read or a write of a sleeping disk, and the allocator does if
