@@ -113,7 +113,7 @@ fn perform(edit fs: FileSystem, call: Call, model: Model) {
 
 const paths: List<Text> = ["a", "b", "c", "d", "a/a", "a/b", "b/a", "a/a/a"]
 
-fn random_call(edit rng: Rng) -> Call {
+fn random_call(edit rng: Rng, disk_count: Size) -> Call {
   path = paths[rng.below(paths.size)]
   longest = if rng.chance(0.2) { 50 } else { 8 }
   size = rng.below(longest)
@@ -127,7 +127,7 @@ fn random_call(edit rng: Rng) -> Call {
     13 | 14 => :make_folder(path)
     15 => :rename(path, paths[rng.below(paths.size)])
     16 | 17 => :remove(path)
-    18 => :set_home(path, 1 + rng.below(3))
+    18 => :set_home(path, 1 + rng.below(disk_count))
     19 => :send_home
     20 => :regroup
     21 => :compact
@@ -136,7 +136,7 @@ fn random_call(edit rng: Rng) -> Call {
 }
 
 // This reads a copy, so that looking doesn't wake the real disks.
-fn agrees(fs: FileSystem, model: Model) -> Bool {
+fn agrees(fs: FileSystem, hardware: Hardware, model: Model) -> Bool {
   var probe = copy fs, stored = 0
   probe.cut_power_after(1 << 40)
   for path, item in model.items {
@@ -154,10 +154,8 @@ fn agrees(fs: FileSystem, model: Model) -> Bool {
     }
   }
 
-  room(fs.report()) == total_bytes - stored
+  room(fs.report()) == hardware.parking_bytes + hardware.disk_bytes.sum() - stored
 }
-
-const total_bytes = 16 + 60 + 40 + 30
 
 fn room(report: Report) -> Int { report.devices.sum(device => device.room) }
 
@@ -169,8 +167,11 @@ fn bytes_written(call: Call) -> Size? {
 }
 
 fn check_spin_ups(call: Call, before: Report, after: Report) {
-  woken =
-    [1, 2, 3].count(disk => after.devices[disk].is_awake and not before.devices[disk].is_awake)
+  var woken = 0
+  for at, device in after.devices {
+    if device.is_awake and not before.devices[at].is_awake { woken += 1 }
+  }
+
   if call is not :pass_time(_) { expect after.spin_ups == before.spin_ups + woken }
   if bytes_written(call) is some(size) {
     awake_room = before.devices.filter(device => device.is_awake).sum(device => device.room)
@@ -184,18 +185,16 @@ fn check_spin_ups(call: Call, before: Report, after: Report) {
   }
 }
 
-fn run_history(seed: Int, catalog_bytes: Int, step_count: Int) {
-  hardware = Hardware { disk_bytes: [60, 40, 30], catalog_bytes, parking_bytes: 16 }
-  policy = Policy { idle_timeout: 20s, batch_bytes: 20, upkeep_interval: 10m }
-  var fs = FileSystem.new(hardware, policy), rng = random.new(seed)
+fn run_history(take rng: Rng, hardware: Hardware, policy: Policy) {
+  var fs = FileSystem.new(hardware, policy)
   var model = Model { items: Map.of_pairs([("", Item.folder)]) }
-  for _ in 0..step_count {
+  for _ in 0..200 {
     if rng.chance(0.08) {
       damages: List<Damage> = [:lose_all, :keep_all, :tear(rng.below(1 << 30))]
       fs.cut_power_after(rng.below(12), damages[rng.below(3)])
     }
 
-    call = random_call(edit rng)
+    call = random_call(edit rng, hardware.disk_bytes.size)
     before = fs.report()
     var changed = model
     makes_sense = changed.apply(call)
@@ -203,30 +202,65 @@ fn run_history(seed: Int, catalog_bytes: Int, step_count: Int) {
       match e {
         PowerLost(_) => {
           fs.restart()
-          if agrees(fs, changed) { model = changed }
+          if agrees(fs, hardware, changed) { model = changed }
         }
         Problem(problem) => {
           expect fs.report() == before
           match problem {
             :full => { expect (bytes_written(call) else 0) > room(before) }
-            :catalog_full => { expect catalog_bytes < 10_000 and call is not :remove(_) }
+            :catalog_full => {
+              expect hardware.catalog_bytes < 10_000 and call is not :remove(_)
+            }
             else => { expect not makes_sense }
           }
         }
       }
 
-      expect agrees(fs, model)
+      expect agrees(fs, hardware, model)
       continue
     }
 
     model = changed
-    expect makes_sense and agrees(fs, model)
+    expect makes_sense and agrees(fs, hardware, model)
     check_spin_ups(call, before, fs.report())
   }
 }
 
-test "it behaves like a map of paths, through power cuts and full disks" (seed: Int) {
-  run_history(seed, 10_000, 200)
+fn run_on_three_disks(seed: Int, catalog_bytes: Int) {
+  hardware = Hardware { disk_bytes: [60, 40, 30], catalog_bytes, parking_bytes: 16 }
+  policy = Policy { idle_timeout: 20s, batch_bytes: 20, upkeep_interval: 10m }
+  run_history(random.new(seed), hardware, policy)
 }
 
-test "it does so with a catalog that's often full" (seed: Int) { run_history(seed, 1400, 200) }
+test "it behaves like a map of paths, through power cuts and full disks" (seed: Int) {
+  run_on_three_disks(seed, 10_000)
+}
+
+test "it does so with a catalog that's often full" (seed: Int) { run_on_three_disks(seed, 1400) }
+
+// Returns a number from `low` up to a limit that's drawn too, so that it's often `low` or near it.
+fn draw(edit rng: Rng, low: Int, limits: [Int]) -> Int {
+  limit = limits[rng.below(limits.size)]
+  low + rng.below(limit - low + 1)
+}
+
+test "it does so on any hardware, with any policy" (seed: Int) {
+  var rng = random.new(seed)
+  for _ in 0..4 {
+    disk_count = 1 + rng.below(5)
+    hardware = Hardware {
+      disk_bytes: List.filled_by(disk_count, _ => draw(edit rng, 0, [0, 10, 60, 60, 200, 1 << 47])),
+      catalog_bytes: draw(edit rng, 256, [256, 1000, 2000, 2000, 4000, 20_000]),
+      parking_bytes: draw(edit rng, 0, [0, 10, 30, 200]),
+    }
+
+    policy = Policy {
+      idle_timeout: draw(edit rng, 0, [0, 30, 60, 1000]) * 1s,
+      batch_bytes: draw(edit rng, 0, [1, 10, 50, 1 << 20]),
+      together_within: draw(edit rng, 0, [0, 60, 1000]) * 1s,
+      upkeep_interval: if rng.chance(0.3) { none } else { draw(edit rng, 1, [30, 1000]) * 1s },
+    }
+
+    run_history(random.new(rng.below(1 << 40)), hardware, policy)
+  }
+}
