@@ -1,0 +1,248 @@
+// Runs long random histories, with power cuts, on the file system and on a plain map of paths. The
+// devices are tiny, so that they and the catalog are often full.
+//
+// They're beside sleepfs.stet so that they can see a file's pieces, which no public call shows.
+import random { Rng }
+import ./tests/model { Call, Item, Model, parent_of }
+
+fn perform(edit fs: FileSystem, call: Call, model: Model) {
+  match call {
+    :write(path, offset, bytes) => fs.write(path, offset, bytes)
+    :append(path, bytes) => fs.append(path, bytes)
+    :save(path, bytes) => fs.save(path, bytes)
+    :resize(path, size) => fs.resize(path, size)
+    :read(path, offset, size) => {
+      found = fs.read(path, offset, size)
+      whole = model.read(path)
+      expect found == whole[min(offset, whole.size)..].first_items(size)
+    }
+    :make_folder(path) => fs.make_folder(path)
+    :rename(from, to) => fs.rename(from, to)
+    :remove(path) => fs.remove(path)
+    :set_home(path, disk) => fs.set_home(path, disk)
+    :pass_time(time) => fs.pass_time(time)
+    :send_home => fs.send_home()
+    :compact => fs.compact()
+    :regroup => for group in fs.regroup() {
+      expect group.all(path => fs.info(path).home == fs.info(group[0]).home)
+    }
+  }
+}
+
+const paths: List<Text> = ["a", "b", "c", "d", "a/a", "a/b", "b/a", "a/a/a"]
+
+fn random_call(edit rng: Rng, disk_count: Size) -> Call {
+  path = paths[rng.below(paths.size)]
+  longest = if rng.chance(0.2) { 50 } else { 8 }
+  size = rng.below(longest)
+  bytes = rng.bytes(size)
+  match rng.below(26) {
+    0..=5 => :write(path, rng.below(40), bytes)
+    6 | 7 => :append(path, bytes)
+    8 => :save(path, bytes)
+    9 => :resize(path, rng.below(40))
+    10..=12 => :read(path, rng.below(30), rng.below(40))
+    13 | 14 => :make_folder(path)
+    15 => :rename(path, paths[rng.below(paths.size)])
+    16 | 17 => :remove(path)
+    18 => :set_home(path, 1 + rng.below(disk_count))
+    19 => :send_home
+    20 => :regroup
+    21 => :compact
+    else => :pass_time(rng.below(60) * 1s)
+  }
+}
+
+// This reads a copy, so that looking doesn't wake the real disks.
+fn agrees(fs: FileSystem, model: Model) -> Bool {
+  var probe = copy fs, stored = 0
+  probe.cut_power_after(1 << 40)
+  for path, item in model.items {
+    entry = probe.info(path) catch Problem(_) { return false }
+    match item {
+      :folder => {
+        if entry.kind != :folder { return false }
+        count = model.items.count((other, _) => other != "" and parent_of(other) == path)
+        if probe.list(path).size != count { return false }
+      }
+      :file(contents) => {
+        if entry.kind != :file or probe.load(path) != model.read(path) { return false }
+        stored += contents.count(byte => byte is not none)
+      }
+    }
+  }
+
+  expect fs.volume.catalog_room() == catalog_room(fs) and catalog_room(fs) >= 0
+  room(fs.report()) == fs.hardware.parking_bytes + fs.hardware.disk_bytes.sum() - stored
+}
+
+fn room(report: Report) -> Int { report.devices.sum(device => device.room) }
+
+fn bytes_written(call: Call) -> Size? {
+  match call {
+    :write(_, _, bytes) | :append(_, bytes) | :save(_, bytes) => bytes.size
+    else => none
+  }
+}
+
+// What NOTES.md says that a file or a folder takes of the catalog beside its name, and a range.
+const entry_bytes = 44
+const range_bytes = 34
+
+// Works out the catalog's room from what's in it, and not from its own counts. It may fill three
+// quarters of each half of the journal, less a frame's header and the top folder.
+fn catalog_room(fs: FileSystem) -> Int {
+  var left = (fs.hardware.catalog_bytes / 2 - 20) * 3 / 4 - 10
+  for id, node in fs.volume.catalog.nodes {
+    if id == root { continue }
+    left -= entry_bytes + node.link.name.size + range_bytes * node.extents.all().size
+  }
+
+  left
+}
+
+// Returns no pieces if the file is missing.
+fn pieces_of(fs: FileSystem, path: Str) -> List<Extent> {
+  id = lookup.existing(fs.volume.catalog, path) catch _ { return [] }
+  fs.volume.catalog.node(id).extents.all()
+}
+
+fn name_size(path: Str) -> Int { path.size - (path.find_last('/') else -1) - 1 }
+
+// Whether a call that makes sense might need more of the catalog than is left.
+fn might_overflow(fs: FileSystem, call: Call) -> Bool {
+  need = match call {
+    :make_folder(path) => entry_bytes + name_size(path)
+    :rename(from, to) => name_size(to) - name_size(from)
+    :write(path, offset, bytes) => write_need(fs, path, offset, bytes.size)
+    :append(path, bytes) => write_need(fs, path, fs.destination(path, 0).size, bytes.size)
+    :save(path, bytes) => {
+      cut_off = pieces_of(fs, path).count(piece => piece.start >= bytes.size)
+      write_need(fs, path, 0, bytes.size) - range_bytes * cut_off
+    }
+    else => 0
+  }
+
+  need > catalog_room(fs)
+}
+
+// Each new piece takes a line, and another if it lands inside an old piece. It saves those of the
+// old pieces that it covers. The allocator is tried on a copy, to learn what the new pieces are.
+fn write_need(fs: FileSystem, path: Str, offset: Size, size: Size) -> Int {
+  var volume = copy fs.volume, added = List<Extent>(), start = offset
+  file = fs.destination(path, size)
+  shares = placement.share_out(volume.availability(), file.home, size) else panic("it isn't :full")
+  for device, share in shares {
+    volume.allocate(u8(device), start, start + share, edit added)
+    start += share
+  }
+
+  pieces = pieces_of(fs, path)
+  lines = added.sum(range => {
+    split = pieces.count(piece => piece.start < range.start and range.end < piece.end)
+    covered = pieces.count(piece => range.start <= piece.start and piece.end <= range.end)
+    1 + split - covered
+  })
+
+  is_new = not volume.catalog.nodes.has(file.id)
+  range_bytes * lines + if is_new { entry_bytes + name_size(path) } else { 0 }
+}
+
+fn check_spin_ups(call: Call, before: Report, after: Report) {
+  var woken = 0
+  for at, device in after.devices {
+    if device.is_awake and not before.devices[at].is_awake { woken += 1 }
+  }
+
+  if call is not :pass_time(_) { expect after.spin_ups == before.spin_ups + woken }
+  if bytes_written(call) is some(size) {
+    awake_room = before.devices.filter(device => device.is_awake).sum(device => device.room)
+    expect (woken > 0) == (size > awake_room)
+  } else if call is not (:read(_, _, _) | :pass_time(_) | :send_home | :compact) {
+    expect woken == 0
+  }
+
+  for device in after.devices {
+    expect device.activity.time_awake + device.activity.time_asleep == after.elapsed
+  }
+}
+
+fn run_history(take rng: Rng, hardware: Hardware, policy: Policy) {
+  var fs = FileSystem.new(hardware, policy)
+  var model = Model { items: Map.of_pairs([("", Item.folder)]) }
+  for _ in 0..200 {
+    if rng.chance(0.08) {
+      damages: List<Damage> = [:lose_all, :keep_all, :tear(rng.below(1 << 30))]
+      fs.cut_power_after(rng.below(12), damages[rng.below(3)])
+    }
+
+    call = random_call(edit rng, hardware.disk_bytes.size)
+    earlier = copy fs
+    before = fs.report()
+    var changed = model
+    makes_sense = changed.apply(call)
+    perform(edit fs, call, model) catch e {
+      match e {
+        PowerLost(_) => {
+          fs.restart()
+          if agrees(fs, changed) { model = changed }
+        }
+        Problem(problem) => {
+          expect fs.report() == before
+          match problem {
+            :full => { expect (bytes_written(call) else 0) > room(before) }
+            :catalog_full => { expect makes_sense and might_overflow(earlier, call) }
+            else => { expect not makes_sense }
+          }
+        }
+      }
+
+      expect agrees(fs, model)
+      continue
+    }
+
+    model = changed
+    expect makes_sense and agrees(fs, model)
+    expect not might_overflow(earlier, call)
+    check_spin_ups(call, before, fs.report())
+  }
+}
+
+fn run_on_three_disks(seed: Int, catalog_bytes: Int) {
+  hardware = Hardware { disk_bytes: [60, 40, 30], catalog_bytes, parking_bytes: 16 }
+  policy = Policy { idle_timeout: 20s, batch_bytes: 20, upkeep_interval: 10m }
+  run_history(random.new(seed), hardware, policy)
+}
+
+test "it behaves like a map of paths, through power cuts and full disks" (seed: Int) {
+  run_on_three_disks(seed, 10_000)
+}
+
+test "it does so with a catalog that's often full" (seed: Int) { run_on_three_disks(seed, 1400) }
+
+// Returns a number from `low` up to a limit that's drawn too, so that it's often `low` or near it.
+fn draw(edit rng: Rng, low: Int, limits: [Int]) -> Int {
+  limit = limits[rng.below(limits.size)]
+  low + rng.below(limit - low + 1)
+}
+
+test "it does so on any hardware, with any policy" (seed: Int) {
+  var rng = random.new(seed)
+  for _ in 0..4 {
+    disk_count = 1 + rng.below(5)
+    hardware = Hardware {
+      disk_bytes: List.filled_by(disk_count, _ => draw(edit rng, 0, [0, 10, 60, 60, 200, 1 << 47])),
+      catalog_bytes: draw(edit rng, 256, [256, 1000, 2000, 2000, 4000, 20_000]),
+      parking_bytes: draw(edit rng, 0, [0, 10, 30, 200]),
+    }
+
+    policy = Policy {
+      idle_timeout: draw(edit rng, 0, [0, 30, 60, 1000]) * 1s,
+      batch_bytes: draw(edit rng, 0, [1, 10, 50, 1 << 20]),
+      together_within: draw(edit rng, 0, [0, 60, 1000]) * 1s,
+      upkeep_interval: if rng.chance(0.3) { none } else { draw(edit rng, 1, [30, 1000]) * 1s },
+    }
+
+    run_history(random.new(rng.below(1 << 40)), hardware, policy)
+  }
+}
