@@ -167,6 +167,22 @@ fn check_spin_ups(call: Call, before: Report, after: Report) {
   }
 }
 
+// Each device is read for just the bytes that it holds, and one that holds none is left asleep.
+fn check_read(pieces: [Extent], offset: Size, size: Size, before: Report, after: Report) {
+  var held = List.filled(before.devices.size, 0)
+  for at in offset..offset + size {
+    if pieces.first_where(piece => piece.start <= at < piece.end) is some(piece) {
+      held[piece.device] += 1
+    }
+  }
+
+  for number, device in after.devices {
+    was = before.devices[number]
+    expect device.is_awake == (was.is_awake or held[number] > 0)
+    expect device.activity.bytes_read == was.activity.bytes_read + held[number]
+  }
+}
+
 fn run_history(take rng: Rng, hardware: Hardware, policy: Policy) {
   var fs = FileSystem.new(hardware, policy)
   var model = Model { items: Map.of_pairs([("", Item.folder)]) }
@@ -205,6 +221,9 @@ fn run_history(take rng: Rng, hardware: Hardware, policy: Policy) {
     expect makes_sense and agrees(fs, model)
     expect not might_overflow(earlier, call)
     check_spin_ups(call, before, fs.report())
+    if call is :read(path, offset, size) {
+      check_read(pieces_of(earlier, path), offset, size, before, fs.report())
+    }
   }
 }
 

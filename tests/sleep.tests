@@ -1,3 +1,4 @@
+import random
 import sleepfs { FileSystem, Hardware, Policy, PowerDraw }
 
 const free = PowerDraw {
@@ -71,4 +72,29 @@ test "the longest wait ends" {
   _ = fs.load("catch/log")
   fs.pass_time(1h)
   expect awake(fs) == [true, false, false]
+}
+
+// The file's bytes are put on the disks by hand, so this knows where each is without looking.
+test "a read of a file that's spread over the disks wakes just those that hold its range" (
+  seed: Int,
+) {
+  var rng = random.new(seed), holders: List<Int?> = List.filled(40, none)
+  var fs = FileSystem.new(Hardware { disk_bytes: List.filled(5, 1000), parking_bytes: 0 })
+  fs.save("chart", "")
+  for _ in 0..rng.below(12) {
+    (disk, start, size) = (1 + rng.below(5), rng.below(30), rng.below(10))
+    fs.restart()
+    fs.set_home("chart", disk)
+    fs.write("chart", start, "x".repeat(size))
+    holders[start..start + size].fill(disk)
+  }
+
+  for _ in 0..20 {
+    (start, size) = (rng.below(40), rng.below(15))
+    fs.restart()
+    _ = fs.read("chart", start, size)
+    for disk in 1..=5 {
+      expect awake(fs)[disk] == holders[start..].first_items(size).has(disk)
+    }
+  }
 }
