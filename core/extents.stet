@@ -1,11 +1,22 @@
 // Tracks where each range of a file's bytes is stored. A byte has one location at most, which is
 // that of its newest copy, so there are no versions to compare when it's read.
+part proofs/extents
+
 import sorted { SortedMap }
 
 // The file's bytes from `start` up to `end` are on `device`, beginning at `address`.
 pub data Extent { start: Size, end: Size, device: u8, address: Size } where start < end
 
+// The place of one byte on one device.
+pub spec data Spot { device: u8, address: Int }
+
 pub fn Extent.size(self) -> Size { @end - @start }
+
+pub spec fn Extent.has(self, offset: Int) -> Bool { @start <= offset < @end }
+
+pub spec fn Extent.spot(self, offset: Int) -> Spot {
+  Spot { device: @device, address: @address + offset - @start }
+}
 
 // The part of this extent that's between two offsets of the file.
 pub fn Extent.clip(self, start: Size, end: Size) -> Extent {
@@ -23,23 +34,82 @@ fn Extent.is_continued_by(self, next: Extent) -> Bool {
   next.start == @end and next.device == @device and next.address - @address == @size()
 }
 
-// The extents don't overlap. The gaps between them are holes, which read as zeros.
+pub spec fn are_in_order(extents: [Extent]) -> Bool {
+  every j in 0..extents.size {
+    every i in 0..j { extents[i].end <= extents[j].start }
+  }
+}
+
+type ByEnd = SortedMap<Size, Extent>
+
+// The gaps between the extents are holes, which read as zeros.
 pub type Extents {
-  by_end: SortedMap<Size, Extent> = SortedMap.new(),
+  by_end: ByEnd = SortedMap.new(),
 
   // A seam is an offset where one extent ends and the next starts, so the two could be joined.
   pub readonly seams: Size = 0,
 }
+  claim has_no_overlaps(@by_end)
 
-pub fn Extents.new() -> Extents { Extents {} }
+spec fn has_no_overlaps(by_end: ByEnd) -> Bool {
+  by_end.is_valid()
+    and (every entry in by_end.entries() { entry.key == entry.value.end })
+    and every a in by_end.entries() {
+      every b in by_end.entries() {
+        if a.key < b.key { a.value.end <= b.value.start }
+      }
+    }
+}
+
+// Where the byte at an offset of the file is, or none if it's in a hole.
+pub spec fn Extents.spot(self, offset: Int) -> Spot? { spot_in(@by_end, offset) }
+
+spec fn spot_in(by_end: ByEnd, offset: Int) -> Spot? {
+  opaque
+  entry = try by_end.entries().first_where(entry => entry.value.has(offset))
+  entry.value.spot(offset)
+}
+
+// Whether a list says where all the stored bytes of a range are, in order, and says nothing else.
+pub spec fn Extents.is_listed(self, start: Int, end: Int, list: [Extent]) -> Bool {
+  are_in_order(list)
+    and (every extent in list {
+      start <= extent.start and extent.end <= end and @agrees_with(extent)
+    })
+    and every offset in start..end {
+      if @spot(offset) is not none {
+        any extent in list { extent.has(offset) }
+      }
+    }
+}
+
+pub spec fn Extents.agrees_with(self, extent: Extent) -> Bool {
+  every offset in extent.start..extent.end { @spot(offset) == extent.spot(offset) }
+}
+
+pub fn Extents.new() -> Extents {
+  claim every offset: Int { result.spot(offset) is none }
+
+  Extents {}
+}
 
 pub fn Extents.count(self) -> Size { @by_end.size }
 
 // Returns them in order.
-pub fn Extents.all(self) -> List<Extent> { @by_end.values() }
+pub fn Extents.all(self) -> List<Extent> {
+  claim @is_listed(0, 1 << 56, result) and result.size == @count()
+
+  @by_end.values()
+}
 
 // Returns each extent that has any of a range's bytes, whole and in order.
 fn Extents.overlapping(self, start: Size, end: Size) -> List<Extent> {
+  claim if start < end {
+    are_all_between(@by_end, start + 1, end - 1, result)
+  } else {
+    result.is_empty()
+  }
+
   var found = List<Extent>()
   if start >= end { return found }
   for entry in @by_end.iter().greater_than(start) {
@@ -52,6 +122,8 @@ fn Extents.overlapping(self, start: Size, end: Size) -> List<Extent> {
 
 // Returns where the bytes of a range are, in order.
 pub fn Extents.within(self, start: Size, end: Size) -> List<Extent> {
+  claim @is_listed(start, end, result)
+
   var found = @overlapping(start, end)
   for edit extent in found { extent = extent.clip(start, end) }
   found
@@ -59,12 +131,20 @@ pub fn Extents.within(self, start: Size, end: Size) -> List<Extent> {
 
 // Makes a range a hole, and returns where its bytes were.
 pub fn Extents.clear(edit self, start: Size, end: Size) -> List<Extent> {
+  claim every offset: Int {
+    @spot(offset) == if start <= offset < end { none } else { (old self).spot(offset) }
+  }
+
+  claim (old self).is_listed(start, end, result)
+
   if start >= end { return [] }
   @cut(@touching(start, end), start, end)
 }
 
 // Returns the extents that overlap a range, and those that end or start right beside it.
 fn Extents.touching(self, start: Size, end: Size) -> List<Extent> {
+  claim are_all_between(@by_end, start, end, result)
+
   var found = List<Extent>()
   for entry in @by_end.iter().at_least(start) {
     if entry.value.start > end { break }
@@ -76,47 +156,103 @@ fn Extents.touching(self, start: Size, end: Size) -> List<Extent> {
 
 // Clears a range, given the extents that touch it. Every seam between those goes.
 fn Extents.cut(edit self, take touching: List<Extent>, start: Size, end: Size) -> List<Extent> {
+  proved require start < end and are_all_between(@by_end, start, end, touching)
+  claim every offset: Int {
+    @spot(offset) == if start <= offset < end { none } else { (old self).spot(offset) }
+  }
+
+  claim (old self).is_listed(start, end, result)
+
   for at in 1..touching.size {
     if touching[at - 1].end == touching[at].start { @seams -= 1 }
   }
 
   var displaced = touching
   displaced.retain(extent => extent.end > start and extent.start < end)
-  for edit extent in displaced {
-    if extent.start < start { @set(extent.clip(0, start)) }
-    if extent.end > end {
-      @set(extent.clip(end, extent.end))
-    } else {
-      _ = @by_end.remove(extent.end)
+  spec whole = displaced
+  prove are_all_between(@by_end, start + 1, end - 1, whole)
+  for at, edit extent in displaced {
+    invariant every i in at..whole.size { @by_end.get(whole[i].end) == whole[i] }
+    invariant every offset: Int {
+      spot_in(@by_end, offset)
+        == if at > 0 and start <= offset < min(end, whole[at - 1].end) {
+          none
+        } else {
+          (old self).spot(offset)
+        }
     }
 
+    trim(edit @by_end, extent, start, end)
     extent = extent.clip(start, end)
   }
 
   displaced
 }
 
+// Takes a range's bytes out of one of the extents.
+fn trim(edit by_end: ByEnd, extent: Extent, start: Size, end: Size) {
+  proved require has_no_overlaps(by_end) and by_end.get(extent.end) == extent
+  proved require start < end and extent.start < end and start < extent.end
+  claim has_no_overlaps(by_end)
+  claim every key: Size {
+    if not extent.start < key <= extent.end { by_end.get(key) == (old by_end).get(key) }
+  }
+
+  claim every offset: Int {
+    spot_in(by_end, offset)
+      == if extent.has(offset) and start <= offset < end {
+        none
+      } else {
+        spot_in(old by_end, offset)
+      }
+  }
+
+  if extent.start < start { _ = by_end.put(start, extent.clip(0, start)) }
+  if extent.end > end {
+    _ = by_end.put(extent.end, extent.clip(end, extent.end))
+  } else {
+    _ = by_end.remove(extent.end)
+  }
+}
+
 // Records a new location for some bytes, and returns where they were.
 pub fn Extents.put(edit self, extent: Extent) -> List<Extent> {
+  claim every offset: Int {
+    @spot(offset) == if extent.has(offset) { extent.spot(offset) } else { (old self).spot(offset) }
+  }
+
+  claim (old self).is_listed(extent.start, extent.end, result)
+
   touching = @touching(extent.start, extent.end)
   has_left = touching.first() is some(first) and first.start < extent.start
   has_right = touching.last() is some(last) and last.end > extent.end
   displaced = @cut(touching, extent.start, extent.end)
-  @seams += Int(has_left) + Int(has_right)
-  if @by_end.get(extent.start) is some(previous) and previous.is_continued_by(extent) {
-    joined = Extent { ..previous, end: extent.end }
-    _ = @by_end.remove(extent.start)
-    @set(joined)
-    @seams -= 1
-  } else {
-    @set(extent)
-  }
-
+  is_merged = fill(edit @by_end, extent)
+  @seams += Int(has_left and not is_merged) + Int(has_right)
   displaced
 }
 
-// It replaces an extent that has the same end.
-fn Extents.set(edit self, extent: Extent) { _ = @by_end.put(extent.end, extent) }
+// Puts an extent in a hole, and returns whether it was merged with the one before it.
+fn fill(edit by_end: ByEnd, extent: Extent) -> Bool {
+  proved require has_no_overlaps(by_end)
+  proved require every offset in extent.start..extent.end { spot_in(by_end, offset) is none }
+  claim has_no_overlaps(by_end)
+  claim every offset: Int {
+    spot_in(by_end, offset)
+      == if extent.has(offset) { extent.spot(offset) } else { spot_in(old by_end, offset) }
+  }
+
+  proof hole_is_clear(by_end, extent.start, extent.end)
+  if by_end.get(extent.start) is some(previous) and previous.is_continued_by(extent) {
+    joined = Extent { ..previous, end: extent.end }
+    _ = by_end.remove(extent.start)
+    _ = by_end.put(extent.end, joined)
+    return true
+  }
+
+  _ = by_end.put(extent.end, extent)
+  false
+}
 
 // How many more extents there would be after a range was cleared. It's 1 at most.
 pub fn Extents.growth_if_cleared(self, start: Size, end: Size) -> Int {
