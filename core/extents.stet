@@ -50,6 +50,18 @@ pub type Extents {
   pub readonly seams: Size = 0,
 }
   claim has_no_overlaps(@by_end)
+  claim @seams == seams_in(@by_end, 0, (1 << 56) + 1)
+
+spec fn is_seam(by_end: ByEnd, offset: Int) -> Bool {
+  opaque
+  (any entry in by_end.entries() { entry.value.end == offset })
+    and any entry in by_end.entries() { entry.value.start == offset }
+}
+
+spec fn seams_in(by_end: ByEnd, start: Int, end: Int) -> Int {
+  opaque
+  range_list(start, end).count(offset => is_seam(by_end, offset))
+}
 
 spec fn has_no_overlaps(by_end: ByEnd) -> Bool {
   by_end.is_valid()
@@ -163,10 +175,8 @@ fn Extents.cut(edit self, take touching: List<Extent>, start: Size, end: Size) -
 
   claim (old self).is_listed(start, end, result)
 
-  for at in 1..touching.size {
-    if touching[at - 1].end == touching[at].start { @seams -= 1 }
-  }
-
+  @seams -= seams_between(touching)
+  proof seams_of_touching(@by_end, start, end, touching)
   var displaced = touching
   displaced.retain(extent => extent.end > start and extent.start < end)
   spec whole = displaced
@@ -186,7 +196,19 @@ fn Extents.cut(edit self, take touching: List<Extent>, start: Size, end: Size) -
     extent = extent.clip(start, end)
   }
 
+  proof seams_after_clearing(old @by_end, @by_end, start, end)
   displaced
+}
+
+fn seams_between(extents: [Extent]) -> Size {
+  claim result == joints(extents, extents.size)
+
+  var seams = 0
+  for at in 1..extents.size {
+    if extents[at - 1].end == extents[at].start { seams += 1 }
+  }
+
+  seams
 }
 
 // Takes a range's bytes out of one of the extents.
@@ -194,6 +216,10 @@ fn trim(edit by_end: ByEnd, extent: Extent, start: Size, end: Size) {
   proved require has_no_overlaps(by_end) and by_end.get(extent.end) == extent
   proved require start < end and extent.start < end and start < extent.end
   claim has_no_overlaps(by_end)
+  claim every key: Size {
+    if not start <= key <= end { by_end.has(key) == (old by_end).has(key) }
+  }
+
   claim every key: Size {
     if not extent.start < key <= extent.end { by_end.get(key) == (old by_end).get(key) }
   }
@@ -227,7 +253,11 @@ pub fn Extents.put(edit self, extent: Extent) -> List<Extent> {
   has_left = touching.first() is some(first) and first.start < extent.start
   has_right = touching.last() is some(last) and last.end > extent.end
   displaced = @cut(touching, extent.start, extent.end)
+  prove has_left == ((old self).spot(extent.start - 1) is not none)
+  prove has_right == ((old self).spot(extent.end) is not none)
+  spec cleared = @by_end
   is_merged = fill(edit @by_end, extent)
+  proof seams_after_filling(cleared, @by_end, extent, is_merged)
   @seams += Int(has_left and not is_merged) + Int(has_right)
   displaced
 }
@@ -240,6 +270,11 @@ fn fill(edit by_end: ByEnd, extent: Extent) -> Bool {
   claim every offset: Int {
     spot_in(by_end, offset)
       == if extent.has(offset) { extent.spot(offset) } else { spot_in(old by_end, offset) }
+  }
+
+  claim every key: Size {
+    by_end.has(key)
+      == (key == extent.end or ((old by_end).has(key) and not (result and key == extent.start)))
   }
 
   proof hole_is_clear(by_end, extent.start, extent.end)
