@@ -29,8 +29,24 @@ pub type Catalog {
   pub readonly files_with_seams: Set<Id> = Set(),
   households: List<Household>,  // By device. The always-on device's has no files.
 }
+  claim every _, node in @nodes {
+    every offset: Size { offset < node.size or node.extents.spot(offset) is none }
+  }
+  // The counts that decide when pieces are joined are right.
+  claim @seams == @nodes.values().sum(node => node.extents.seams)
+  claim every id: Id {
+    @files_with_seams.has(id) == (@nodes.get(id) is some(node) and node.extents.seams > 0)
+  }
+  // The top folder is in the sum, but a snapshot doesn't have to add it.
+  claim @snapshot_size
+    == empty_snapshot_size - node_bytes + @nodes.values().sum(node => {
+      node_bytes + node.link.name.size + node.extents.count() * place_bytes
+    })
 
 pub const empty_snapshot_size = set_home_bytes
+
+// What a file or a folder takes in a snapshot, apart from its name and its extents.
+const node_bytes = add_bytes + resize_bytes
 
 pub fn Catalog.new(device_count: Size) -> Catalog {
   top = Node { kind: :folder, link: Link { folder: root, name: "" }, home: 1 }
@@ -62,22 +78,25 @@ pub fn Catalog.parked_files(self, home: u8) -> read Set<Id> { @households[home].
 pub fn Catalog.apply(edit self, change: Change) -> List<Extent> {
   match change {
     :add(id, kind, link, home) => {
-      @nodes[id] = Node { kind, link, home }
+      if @nodes.put(id, Node { kind, link, home }) is not none { panic("an id is added only once") }
       @next_id = Id(max(Int(@next_id), Int(id) + 1))
-      @snapshot_size += add_bytes + resize_bytes
-      @link(id, link)
+      @snapshot_size += node_bytes + link.name.size
+      @link(id)
       []
     }
     :remove(id) => {
       displaced = @resize(id, 0)
       @unlink(id)
+      proof @nodes[id].extents.is_empty_if_all_holes()
+      @snapshot_size -= node_bytes + @node(id).link.name.size
       _ = @nodes.swap_remove(id)
-      @snapshot_size -= add_bytes + resize_bytes
       displaced
     }
     :relink(id, link) => {
       @unlink(id)
-      @link(id, link)
+      @snapshot_size += link.name.size - @node(id).link.name.size
+      @nodes[id].link = link
+      @link(id)
       []
     }
     :set_home(id, home) => {
@@ -92,25 +111,42 @@ pub fn Catalog.apply(edit self, change: Change) -> List<Extent> {
   }
 }
 
-fn Catalog.link(edit self, id: Id, link: Link) {
-  @nodes[id].link = link
+// Whether the two have the same files, with the same sizes and extents.
+spec fn Catalog.has_extents_of(self, other: Catalog) -> Bool {
+  every id: Id {
+    @nodes.has(id) == other.nodes.has(id)
+      and if @nodes.has(id) {
+        @nodes[id].size == other.nodes[id].size
+          and identical(@nodes[id].extents, other.nodes[id].extents)
+      }
+  }
+}
+
+// Lists a file or a folder where its link says.
+fn Catalog.link(edit self, id: Id) {
+  claim @has_extents_of(old self)
+
+  link = copy @node(id).link
   @nodes[link.folder].children[link.name] = id
-  @snapshot_size += link.name.size
 }
 
 fn Catalog.unlink(edit self, id: Id) {
+  claim @has_extents_of(old self)
+
   link = copy @node(id).link
   _ = @nodes[link.folder].children.swap_remove(link.name)
-  @snapshot_size -= link.name.size
 }
 
 fn Catalog.resize(edit self, id: Id, size: Size) -> List<Extent> {
+  claim @nodes.has(id) and @nodes[id].size == size
+
   edit file = @nodes[id]
   (count_before, seams_before) = (file.extents.count(), file.extents.seams)
   displaced = file.extents.clear(size, file.size)
   file.size = size
   @snapshot_size += (file.extents.count() - count_before) * place_bytes
-  @count_seams(id, seams_before, file.extents.seams)
+  @seams += file.extents.seams - seams_before
+  note_seams(edit @files_with_seams, id, seams_before, file.extents.seams)
   @count(id, displaced, -1)
   displaced
 }
@@ -121,20 +157,22 @@ fn Catalog.place(edit self, id: Id, extent: Extent) -> List<Extent> {
   displaced = file.extents.put(extent)
   file.size = max(file.size, extent.end)
   @snapshot_size += (file.extents.count() - count_before) * place_bytes
-  @count_seams(id, seams_before, file.extents.seams)
+  @seams += file.extents.seams - seams_before
+  note_seams(edit @files_with_seams, id, seams_before, file.extents.seams)
   @count(id, displaced, -1)
   @count(id, [extent], 1)
   displaced
 }
 
-fn Catalog.count_seams(edit self, id: Id, before: Size, after: Size) {
-  @seams += after - before
-  if before == 0 and after > 0 { _ = @files_with_seams.add(id) }
-  if before > 0 and after == 0 { _ = @files_with_seams.swap_remove(id) }
+fn note_seams(edit files_with_seams: Set<Id>, id: Id, before: Size, after: Size) {
+  if before == 0 and after > 0 { _ = files_with_seams.add(id) }
+  if before > 0 and after == 0 { _ = files_with_seams.swap_remove(id) }
 }
 
 // Adds some of a file's extents to the totals, or with a sign of -1 takes them out.
 fn Catalog.count(edit self, id: Id, extents: [Extent], sign: Int) {
+  claim @has_extents_of(old self)
+
   if extents.is_empty() { return }
   edit file = @nodes[id]
   edit household = @households[file.home]
@@ -154,7 +192,7 @@ fn Catalog.count(edit self, id: Id, extents: [Extent], sign: Int) {
 // long as no two of them cover the same byte of a file.
 pub fn Catalog.growth(self, change: Change) -> Int {
   match change {
-    :add(_, _, link, _) => add_bytes + resize_bytes + link.name.size
+    :add(_, _, link, _) => node_bytes + link.name.size
     :relink(id, link) => link.name.size - @node(id).link.name.size
     :remove(_) | :set_home(_, _) => 0
     :resize(id, size) => {

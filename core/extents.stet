@@ -74,7 +74,11 @@ spec fn has_no_overlaps(by_end: ByEnd) -> Bool {
 }
 
 // Where the byte at an offset of the file is, or none if it's in a hole.
-pub spec fn Extents.spot(self, offset: Int) -> Spot? { spot_in(@by_end, offset) }
+pub spec fn Extents.spot(self, offset: Int) -> Spot? {
+  claim result is none or 0 <= offset < 1 << 56
+
+  spot_in(@by_end, offset)
+}
 
 spec fn spot_in(by_end: ByEnd, offset: Int) -> Spot? {
   opaque
@@ -101,11 +105,19 @@ pub spec fn Extents.agrees_with(self, extent: Extent) -> Bool {
 
 pub fn Extents.new() -> Extents {
   claim every offset: Int { result.spot(offset) is none }
+  claim result.count() == 0 and result.seams == 0
 
   Extents {}
 }
 
 pub fn Extents.count(self) -> Size { @by_end.size }
+
+pub proof fn Extents.is_empty_if_all_holes(self) {
+  require every offset: Size { @spot(offset) is none }
+  claim @count() == 0 and @seams == 0
+
+  prove every entry in @by_end.entries() { @spot(entry.value.start) is not none }
+}
 
 // Returns them in order.
 pub fn Extents.all(self) -> List<Extent> {
