@@ -1,8 +1,10 @@
 // The folders, the files and the location of every byte, as they're kept in memory.
 //
 // It changes only by `apply`, so replaying the same changes after a power cut rebuilds it.
+part proofs/catalog
+
 import ./changes { Change, Id, Kind, Link, add_bytes, place_bytes, resize_bytes, set_home_bytes }
-import ./extents { Extent, Extents }
+import ./extents { Extent, Extents, Spot, any_occupies }
 
 pub const root = Id(0)
 
@@ -43,12 +45,69 @@ pub type Catalog {
       node_bytes + node.link.name.size + node.extents.count() * place_bytes
     })
 
+// Where the byte at an offset of a file is, or none if it's in a hole or there's no such byte.
+pub spec fn Catalog.spot(self, id: Id, offset: Int) -> Spot? {
+  opaque
+
+  claim result is none or 0 <= offset < @size_of(id)
+
+  node = try @nodes.get(id)
+  node.extents.spot(offset)
+}
+
+// It's 0 if there's no such file.
+pub spec fn Catalog.size_of(self, id: Id) -> Int { @nodes.get(id)?.size else 0 }
+
+// Whether a byte of any file is at a spot.
+pub spec fn Catalog.uses(self, spot: Spot) -> Bool {
+  opaque
+  any id: Id {
+    any offset: Int { @spot(id, offset) == spot }
+  }
+}
+
+// Whether each byte of each file has its spot to itself.
+pub spec fn Catalog.shares_no_spot(self) -> Bool {
+  opaque
+  every id: Id {
+    every offset: Int {
+      every other_id: Id {
+        every other_offset: Int {
+          if @spot(id, offset) is some(spot) and @spot(other_id, other_offset) == spot {
+            id == other_id and offset == other_offset
+          }
+        }
+      }
+    }
+  }
+}
+
+// Whether this is what a change makes of an earlier catalog's files.
+pub spec fn Catalog.follows(self, was: Catalog, change: Change) -> Bool {
+  (every id: Id { @size_of(id) == change.size_after(id, was.size_of(id)) }) and every id: Id {
+    every offset: Int {
+      @spot(id, offset) == change.spot_after(id, offset, was.spot(id, offset))
+    }
+  }
+}
+
+// Whether some extents occupy just the spots of the bytes that a change would displace.
+pub spec fn Catalog.would_displace(self, change: Change, extents: [Extent]) -> Bool {
+  every spot: Spot {
+    any_occupies(extents, spot) == any id: Id {
+      any offset: Int { change.displaces(id, offset) and @spot(id, offset) == spot }
+    }
+  }
+}
+
 pub const empty_snapshot_size = set_home_bytes
 
 // What a file or a folder takes in a snapshot, apart from its name and its extents.
 const node_bytes = add_bytes + resize_bytes
 
 pub fn Catalog.new(device_count: Size) -> Catalog {
+  claim every id: Id { result.size_of(id) == 0 }
+
   top = Node { kind: :folder, link: Link { folder: root, name: "" }, home: 1 }
   Catalog {
     nodes: Map.of_pairs([(root, top)]),
@@ -76,6 +135,9 @@ pub fn Catalog.parked_files(self, home: u8) -> read Set<Id> { @households[home].
 
 // Returns the extents that the change displaced, whose space is no longer needed.
 pub fn Catalog.apply(edit self, change: Change) -> List<Extent> {
+  claim @follows(old self, change)
+  claim (old self).would_displace(change, result)
+
   match change {
     :add(id, kind, link, home) => {
       if @nodes.put(id, Node { kind, link, home }) is not none { panic("an id is added only once") }
@@ -138,11 +200,13 @@ fn Catalog.unlink(edit self, id: Id) {
 }
 
 fn Catalog.resize(edit self, id: Id, size: Size) -> List<Extent> {
-  claim @nodes.has(id) and @nodes[id].size == size
+  claim @nodes.has(id) and @follows(old self, :resize(id, size))
+  claim (old self).would_displace(:resize(id, size), result)
 
   edit file = @nodes[id]
   (count_before, seams_before) = (file.extents.count(), file.extents.seams)
   displaced = file.extents.clear(size, file.size)
+  proof displaces_a_range(old self, :resize(id, size), id, size, file.size, displaced)
   file.size = size
   @snapshot_size += (file.extents.count() - count_before) * place_bytes
   @seams += file.extents.seams - seams_before
@@ -152,9 +216,13 @@ fn Catalog.resize(edit self, id: Id, size: Size) -> List<Extent> {
 }
 
 fn Catalog.place(edit self, id: Id, extent: Extent) -> List<Extent> {
+  claim @follows(old self, :place(id, extent))
+  claim (old self).would_displace(:place(id, extent), result)
+
   edit file = @nodes[id]
   (count_before, seams_before) = (file.extents.count(), file.extents.seams)
   displaced = file.extents.put(extent)
+  proof displaces_a_range(old self, :place(id, extent), id, extent.start, extent.end, displaced)
   file.size = max(file.size, extent.end)
   @snapshot_size += (file.extents.count() - count_before) * place_bytes
   @seams += file.extents.seams - seams_before

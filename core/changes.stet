@@ -3,7 +3,7 @@
 // A change is a tag, an id and its own fields. Numbers are little-endian and have fixed widths, so
 // the catalog can know how many bytes it needs without being written out.
 import cursor { Cursor }
-import ./extents { Extent }
+import ./extents { Extent, Spot }
 
 // Names a file or a folder, and stays the same when that's renamed.
 pub type Id = distinct Int where 0 <= Int(it) <= 1 << 56
@@ -20,6 +20,37 @@ pub type Change =
   | set_home(Id, u8)
   | resize(Id, Size)
   | place(Id, Extent)  // The file grows if the extent is past its end.
+
+// Whether the change drops the byte at an offset of a file, or gives it a new place.
+pub spec fn Change.displaces(self, id: Id, offset: Int) -> Bool {
+  match self {
+    :remove(file) => file == id
+    :resize(file, size) => file == id and offset >= size
+    :place(file, extent) => file == id and extent.has(offset)
+    :add(_, _, _, _) | :relink(_, _) | :set_home(_, _) => false
+  }
+}
+
+// Where that byte is after the change, given where it was.
+pub spec fn Change.spot_after(self, id: Id, offset: Int, was: Spot?) -> Spot? {
+  if not @displaces(id, offset) { return was }
+  if self is :place(_, extent) { extent.spot(offset) } else { none }
+}
+
+// A file's size after the change, given what it was.
+pub spec fn Change.size_after(self, id: Id, was: Int) -> Int {
+  match self {
+    :remove(file) if file == id => 0
+    :resize(file, size) if file == id => size
+    :place(file, extent) if file == id => max(was, extent.end)
+    else => was
+  }
+}
+
+// Whether the change puts a byte at a spot.
+pub spec fn Change.fills(self, spot: Spot) -> Bool {
+  self is :place(_, extent) and extent.occupies(spot)
+}
 
 const head_bytes = 1 + 8
 

@@ -18,6 +18,17 @@ pub spec fn Extent.spot(self, offset: Int) -> Spot {
   Spot { device: @device, address: @address + offset - @start }
 }
 
+pub spec fn Extent.occupies(self, spot: Spot) -> Bool {
+  spot.device == @device and @address <= spot.address < @address + @end - @start
+}
+
+// The offset of the byte that's at a spot which this extent occupies.
+pub spec fn Extent.offset_at(self, spot: Spot) -> Int { @start + spot.address - @address }
+
+pub spec fn any_occupies(extents: [Extent], spot: Spot) -> Bool {
+  any extent in extents { extent.occupies(spot) }
+}
+
 // The part of this extent that's between two offsets of the file.
 pub fn Extent.clip(self, start: Size, end: Size) -> Extent {
   require start < end and start < @end and @start < end
