@@ -40,6 +40,29 @@ pub type Rack { devices: List<Device>, supply: Supply = :steady, pub readonly no
       at == always_on or device.activity.spin_ups == was.activity.spin_ups + Int(has_woken)
     }
   }
+  claim every pub method {
+    @devices.size == old @devices.size
+      and every at, device in @devices { device.capacity == (old @devices)[at].capacity }
+  }
+  // Only a write or a power cut changes a byte.
+  claim every pub method except [write, cycle_power] {
+    if succeeds { @has_bytes_of(old self) }
+  }
+  // A call fails only if the power does, and that stays off until it's cycled.
+  claim every pub method except [cycle_power] {
+    @has_power() == (succeeds and (old self).has_power())
+  }
+
+pub spec fn Rack.byte(self, device: u8, address: Int) -> u8 {
+  opaque
+  @devices.get(device)?.bytes.byte(address) else 0
+}
+
+pub spec fn Rack.has_bytes_of(self, other: Rack) -> Bool {
+  every device: u8 {
+    every address: Int { @byte(device, address) == other.byte(device, address) }
+  }
+}
 
 // The disks start asleep, and every device starts full of zeros.
 pub fn Rack.new(capacities: [Size]) -> Rack {
@@ -82,6 +105,13 @@ pub fn Rack.spin_down(edit self, disk: u8) {
 // Appends the bytes to `out`.
 pub fn Rack.read(edit self, device: u8, address: Size, size: Size, edit out: List<u8>) {
   require @is_awake(device) and address + size <= @capacity(device)
+  claim if succeeds {
+    out.size == old out.size + size
+      and (old out).is_prefix_of(out)
+      and every at in old out.size..out.size {
+        out[at] == @byte(device, address + at - old out.size)
+      }
+  }
 
   @step()
   edit source = @devices[device]
@@ -92,6 +122,15 @@ pub fn Rack.read(edit self, device: u8, address: Size, size: Size, edit out: Lis
 // The bytes can be read at once, but aren't safe from a power cut until `sync` returns.
 pub fn Rack.write(edit self, device: u8, address: Size, bytes: [u8]) {
   require @is_awake(device) and address + bytes.size <= @capacity(device)
+  claim if succeeds {
+    every other: u8 {
+      every at: Int {
+        is_written = other == device and address <= at < address + bytes.size
+        @byte(other, at)
+          == if is_written { bytes[at - address] } else { (old self).byte(other, at) }
+      }
+    }
+  }
 
   @step()
   edit target = @devices[device]
