@@ -9,7 +9,7 @@ import ./core/batches
 import ./core/catalog { Catalog, root }
 import ./core/changes { Change, Id }
 import ./core/energy
-import ./core/extents { Extent }
+import ./core/extents { Extent, Spot, occupants }
 import ./core/grouping
 import ./core/joining { Joiner }
 import ./core/journal
@@ -92,6 +92,8 @@ pub type FileSystem {
   sent: batches.Tally = batches.Tally {},
   joiner: Joiner = Joiner.new(),
 }
+  // No space leaks, so a device's room is all of its storage that no file uses.
+  claim if @volume.rack.has_power() { @volume.is_settled() }
 
 // Makes an empty file system, whose disks are all asleep.
 pub fn FileSystem.new(take hardware: Hardware, policy: Policy = Policy {}) -> FileSystem {
@@ -255,11 +257,20 @@ fn FileSystem.store(edit self, path: Str, position: Position, bytes: [u8]) {
   shares = placement.share_out(devices, file.home, bytes.size) else fail Problem.full
   var extents = List<Extent>(), start = offset
   for device, share in shares {
+    invariant every spot: Spot { occupants(extents, spot) == Int(@volume.is_set_aside(spot)) }
+
     @volume.allocate(u8(device), start, start + share, edit extents)
     start += share
   }
 
-  for extent in extents { file.changes.push(:place(file.id, extent)) }
+  for at, extent in extents {
+    invariant every spot: Spot {
+      file.changes.count(change => change.fills(spot)) == occupants(extents[..at], spot)
+    }
+
+    file.changes.push(:place(file.id, extent))
+  }
+
   if position is :whole_file { file.changes.push(:resize(file.id, bytes.size)) }
   if not @volume.can_commit(file.changes) {
     @volume.release(extents)
@@ -267,10 +278,14 @@ fn FileSystem.store(edit self, path: Str, position: Position, bytes: [u8]) {
   }
 
   for device, share in shares {
+    invariant every spot: Spot { occupants(extents, spot) == Int(@volume.is_set_aside(spot)) }
+
     if share > 0 and not devices[device].is_awake { @volume.wake(u8(device)) }
   }
 
   for extent in extents {
+    invariant every spot: Spot { occupants(extents, spot) == Int(@volume.is_set_aside(spot)) }
+
     @volume.write(extent, bytes[extent.start - offset..extent.end - offset])
   }
 
@@ -323,6 +338,9 @@ pub fn FileSystem.pass_time(edit self, time: Duration) fails PowerLost {
 }
 
 fn FileSystem.idle_until(edit self, end: Duration) {
+  proved require @volume.is_ready()
+  claim if succeeds { @volume.is_ready() }
+
   if not @volume.bedtimes(end, @policy.idle_timeout).is_empty() {
     @joiner.tidy_before_sleep(edit @volume, edit @sent)
   }
@@ -389,7 +407,7 @@ pub fn FileSystem.report(self) -> Report fails PowerLost {
 // Lets the devices finish `steps` more spin-ups, reads, writes and syncs, and cuts the power at the
 // next one. Calls then fail with PowerLost until `restart`.
 pub fn FileSystem.cut_power_after(edit self, steps: Size, damage: Damage = :lose_all) {
-  @volume.rack.cut_power_after(steps, damage)
+  @volume.cut_power_after(steps, damage)
 }
 
 // Cuts the power, if it's still on, and starts again from what's on the devices.
@@ -410,6 +428,8 @@ fn FileSystem.check_power(self) {
 }
 
 fn FileSystem.change(edit self, change: Change) {
+  proved require @volume.is_ready() and change is not :place(_, _)
+
   if not @volume.can_commit([change]) { fail Problem.catalog_full }
   @volume.commit([change])
 }

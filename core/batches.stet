@@ -3,7 +3,7 @@
 // A batch is planned in full before any disk is touched, so no disk is woken for bytes that then
 // turn out not to fit. It's copied, synced once and journaled as one change.
 import ./changes { Change, Id, place_bytes }
-import ./extents { Extent }
+import ./extents { Extent, Spot, occupants }
 import ./free_space { FreeSpace }
 import ./journal { Journal }
 import ./rack { Rack, always_on }
@@ -26,6 +26,17 @@ fn Budget.max_growth(self, volume: Volume) -> Int {
 // Each move is a file, and the space that's been set aside for some of its bytes.
 type Batch { moves: List<(Id, Extent)> = [], size: Size = 0, catalog_growth: Int = 0 }
 
+// How many of the moves have a spot as their target.
+pub spec fn claimants(moves: [(Id, Extent)], spot: Spot) -> Int {
+  moves.count(move => move.1.occupies(spot))
+}
+
+// Whether the moves have all the space that's set aside, each a part of its own.
+pub spec fn is_planned(volume: Volume, moves: [(Id, Extent)]) -> Bool {
+  volume.rack.has_power()
+    and every spot: Spot { claimants(moves, spot) == Int(volume.is_set_aside(spot)) }
+}
+
 // What has been sent home so far.
 pub data Tally { batches: Int = 0, bytes: Int = 0 }
 
@@ -37,6 +48,9 @@ pub fn Tally.add(edit self, batch_size: Size) {
 // Sends home all the bytes whose two devices are awake, and wakes disks only for a batch of at
 // least `worth_waking` bytes. Bytes stay parked if their home or the catalog has no room for them.
 pub fn send_home(edit volume: Volume, worth_waking: Size, budget: Budget, edit tally: Tally) {
+  proved require volume.is_ready()
+  claim if succeeds { volume.is_ready() } else { not volume.rack.has_power() }
+
   // One batch can wake a disk or free some room that another needs.
   var has_moved = true
   while has_moved {
@@ -54,6 +68,9 @@ pub fn send_home(edit volume: Volume, worth_waking: Size, budget: Budget, edit t
 }
 
 fn next_batch(edit volume: Volume, home: u8, worth_waking: Size, budget: Budget) -> Batch {
+  proved require volume.is_ready()
+  claim is_planned(volume, result.moves) and (result.size > 0 or result.moves.is_empty())
+
   if min(bytes_to_collect(volume, home, :any_device), volume.room(home)) >= worth_waking {
     batch = plan(edit volume, home, :any_device, home, budget)
     if batch.size >= worth_waking { return batch }
@@ -67,8 +84,13 @@ fn next_batch(edit volume: Volume, home: u8, worth_waking: Size, budget: Budget)
 // While the always-on device is full, any write may cost a spin-up. So once it's over half full,
 // its bytes are parked on disks that are spinning anyway.
 fn relieve_always_on(edit volume: Volume, budget: Budget) {
+  proved require volume.is_ready()
+  claim if succeeds { volume.is_ready() } else { not volume.rack.has_power() }
+
   if volume.catalog.bytes_parked_on(always_on) <= volume.room(always_on) { return }
   for host in 1..volume.rack.device_count() {
+    invariant volume.is_ready()
+
     if not volume.rack.is_awake(u8(host)) { continue }
     for home in 1..volume.rack.device_count() {
       batch = plan(edit volume, u8(home), :always_on_device, u8(host), budget)
@@ -100,6 +122,9 @@ fn bytes_to_collect(volume: Volume, home: u8, sources: Sources) -> Size {
 // Sets space aside on `destination` for as many as will fit of the parked bytes that belong on
 // `home`. It touches no device.
 fn plan(edit volume: Volume, home: u8, sources: Sources, destination: u8, budget: Budget) -> Batch {
+  proved require volume.is_ready()
+  claim is_planned(volume, result.moves) and (result.size > 0 or result.moves.is_empty())
+
   var batch = Batch {}
   if volume.room(destination) == 0 or bytes_to_collect(volume, home, sources) == 0 { return batch }
   for id in volume.catalog.parked_files(home).keys() {
@@ -117,6 +142,8 @@ fn plan(edit volume: Volume, home: u8, sources: Sources, destination: u8, budget
 
 // Ranges that touch are joined, so that many small writes arrive as one extent.
 fn joined_ranges(extents: [Extent]) -> List<(Size, Size)> {
+  claim every range in result { range.0 < range.1 }
+
   var ranges = List<(Size, Size)>()
   for extent in extents {
     if ranges.last() is some((start, end)) and end == extent.start {
@@ -140,6 +167,10 @@ fn Batch.add(
   destination: u8,
   max_growth: Int,
 ) {
+  proved require start < end
+  proved require is_planned(volume, @moves) and (@size > 0 or @moves.is_empty())
+  claim is_planned(volume, @moves) and (@size > 0 or @moves.is_empty())
+
   var targets = List<Extent>()
   size = min(end - start, volume.room(destination))
   volume.allocate(destination, start, start + size, edit targets)
@@ -149,22 +180,41 @@ fn Batch.add(
     return
   }
 
-  for target in targets { @moves.push((id, target)) }
+  for at, target in targets {
+    invariant every spot: Spot {
+      claimants(@moves, spot) == claimants(old @moves, spot) + occupants(targets[..at], spot)
+    }
+
+    invariant @moves.size == old @moves.size + at
+
+    @moves.push((id, target))
+  }
+
   @size += size
   @catalog_growth += growth
 }
 
 // Copies each file's bytes to the space that's been set aside, and wakes the devices that it needs.
 pub fn carry(edit volume: Volume, moves: [(Id, Extent)]) {
+  proved require is_planned(volume, moves)
+  claim if succeeds { volume.is_ready() } else { not volume.rack.has_power() }
+
   // The parked copies are released only once all the copying is over and has been journaled.
   claim before FreeSpace.release(_, _) { Journal.save returned _ }
   claim before Volume.write(_, _, _) { Volume.commit never called }
   claim before Volume.commit(_, _) { Rack.read never failed and Rack.write never failed }
 
   var buffer = List<u8>(), changes = List<Change>()
-  for (id, target) in moves {
+  for done, (id, target) in moves {
+    invariant is_planned(volume, moves)
+    invariant every spot: Spot {
+      changes.count(change => change.fills(spot)) == claimants(moves[..done], spot)
+    }
+
     volume.wake(target.device)
     for source in volume.catalog.node(id).extents.within(target.start, target.end) {
+      invariant is_planned(volume, moves)
+
       buffer.clear()
       volume.read(source, edit buffer)
       volume.write(target.clip(source.start, source.end), buffer)

@@ -133,6 +133,38 @@ pub fn Catalog.bytes_parked_on(self, device: u8) -> Size {
 // The files that belong on `home` and have bytes elsewhere.
 pub fn Catalog.parked_files(self, home: u8) -> read Set<Id> { @households[home].parked_files }
 
+// Makes some changes in turn, and returns all that they displaced.
+pub fn Catalog.apply_all(edit self, changes: [Change]) -> List<Extent> {
+  proved require @shares_no_spot()
+  proved require every spot: Spot {
+    changes.count(change => change.fills(spot)) <= Int(not @uses(spot))
+  }
+
+  claim @shares_no_spot()
+
+  // A spot that was in use, or has been filled, is either still in use or displaced.
+  claim every spot: Spot {
+    Int(@uses(spot)) + Int(any_occupies(result, spot))
+      == Int((old self).uses(spot)) + changes.count(change => change.fills(spot))
+  }
+
+  var displaced = List<Extent>()
+  for at, change in changes {
+    invariant every spot: Spot {
+      Int(@uses(spot)) + Int(any_occupies(displaced, spot))
+        == Int((old self).uses(spot)) + changes[..at].count(done => done.fills(spot))
+    }
+
+    spec was = self
+
+    extents = @apply(change)
+    proof @keeps_spots_apart(was, change, extents)
+    displaced.append(extents)
+  }
+
+  displaced
+}
+
 // Returns the extents that the change displaced, whose space is no longer needed.
 pub fn Catalog.apply(edit self, change: Change) -> List<Extent> {
   claim @follows(old self, change)

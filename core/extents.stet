@@ -29,6 +29,10 @@ pub spec fn any_occupies(extents: [Extent], spot: Spot) -> Bool {
   any extent in extents { extent.occupies(spot) }
 }
 
+pub spec fn occupants(extents: [Extent], spot: Spot) -> Int {
+  extents.count(extent => extent.occupies(spot))
+}
+
 // The part of this extent that's between two offsets of the file.
 pub fn Extent.clip(self, start: Size, end: Size) -> Extent {
   require start < end and start < @end and @start < end
@@ -114,6 +118,30 @@ pub spec fn Extents.agrees_with(self, extent: Extent) -> Bool {
   every offset in extent.start..extent.end { @spot(offset) == extent.spot(offset) }
 }
 
+// How many of the file's bytes are at a spot.
+pub spec fn Extents.occupants(self, spot: Spot) -> Int {
+  opaque
+
+  claim result >= 0
+
+  occupants(@by_end.entries().map(entry => entry.value), spot)
+}
+
+pub proof fn Extents.occupants_are_bytes(self, spot: Spot) {
+  claim (@occupants(spot) > 0) == any offset: Int { @spot(offset) == spot }
+  claim if @occupants(spot) <= 1 {
+    every a: Int {
+      every b: Int {
+        if @spot(a) == spot and @spot(b) == spot { a == b }
+      }
+    }
+  }
+
+  if @by_end.entries().first_where(entry => entry.value.occupies(spot)) is some(entry) {
+    prove @spot(entry.value.offset_at(spot)) == spot
+  }
+}
+
 pub fn Extents.new() -> Extents {
   claim every offset: Int { result.spot(offset) is none }
   claim result.count() == 0 and result.seams == 0
@@ -133,6 +161,7 @@ pub proof fn Extents.is_empty_if_all_holes(self) {
 // Returns them in order.
 pub fn Extents.all(self) -> List<Extent> {
   claim @is_listed(0, 1 << 56, result) and result.size == @count()
+  claim every spot: Spot { occupants(result, spot) == @occupants(spot) }
 
   @by_end.values()
 }

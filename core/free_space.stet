@@ -30,6 +30,9 @@ pub type FreeSpace {
 
 pub spec fn FreeSpace.is_free(self, address: Int) -> Bool {
   opaque
+
+  claim if result { 0 <= address < 1 << 57 }
+
   any run in @size_by_address.entries() { run.key <= address < run.key + run.value }
 }
 
@@ -38,6 +41,11 @@ pub fn FreeSpace.around(start: Size, end: Size, take used: List<Run>) -> FreeSpa
   proved require every run in used { run.size > 0 }
   claim every at: Int {
     result.is_free(at) == (start <= at < end and not (old used).any(run => run.has(at)))
+  }
+
+  // Otherwise it panics.
+  claim every at: Int {
+    (old used).count(run => run.has(at)) <= Int(start <= at < end)
   }
 
   var space = FreeSpace {}, address = start
@@ -49,6 +57,10 @@ pub fn FreeSpace.around(start: Size, end: Size, take used: List<Run>) -> FreeSpa
     invariant if done == runs.size { address == end }
     invariant every at: Int {
       space.is_free(at) == (start <= at < address and not (any i in 0..done { runs[i].has(at) }))
+    }
+
+    invariant every at: Int {
+      runs[..done].count(earlier => earlier.has(at)) <= Int(start <= at < address)
     }
 
     if run.address < address { panic("two runs that are in use overlap") }

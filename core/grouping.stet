@@ -15,6 +15,9 @@ type Plan {
 // Joins the pairs in the order given, as far as the disks have room, and returns the groups. Only
 // the catalog changes, so no disk wakes. The bytes follow in later batches.
 pub fn regroup(edit volume: Volume, pairs: [Pair]) -> List<List<Id>> {
+  proved require volume.is_ready()
+  claim if succeeds { volume.is_ready() } else { not volume.rack.has_power() }
+
   unclaimed_room = List.filled_by(volume.rack.device_count(), at => volume.unclaimed_room(u8(at)))
   var plan = Plan { unclaimed_room }
   for pair in pairs {
@@ -25,6 +28,8 @@ pub fn regroup(edit volume: Volume, pairs: [Pair]) -> List<List<Id>> {
 
   var changes = List<Change>()
   for group in plan.groups {
+    invariant every change in changes { change is :set_home(_, _) }
+
     for id in group.files {
       if volume.catalog.node(id).home != group.home { changes.push(:set_home(id, group.home)) }
     }

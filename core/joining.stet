@@ -38,6 +38,9 @@ pub fn Joiner.new() -> Joiner { Joiner {} }
 
 // Joins pieces once they take more of the catalog than is left, and does no more than it has to.
 pub fn Joiner.relieve_catalog(edit self, edit volume: Volume, edit tally: Tally) {
+  proved require volume.is_ready()
+  claim if succeeds { volume.is_ready() } else { not volume.rack.has_power() }
+
   claim before Rack.spin_up(_, _) {
     (old volume).catalog.seams * place_bytes > (old volume).catalog_room()
   }
@@ -58,6 +61,9 @@ pub fn Joiner.relieve_catalog(edit self, edit volume: Volume, edit tally: Tally)
 // are new. Otherwise those that one spin leaves could be enough to wake the disk again, for a spin
 // that leaves as many.
 pub fn Joiner.tidy_before_sleep(edit self, edit volume: Volume, edit tally: Tally) {
+  proved require volume.is_ready()
+  claim if succeeds { volume.is_ready() } else { not volume.rack.has_power() }
+
   if not (is_crowded(volume, 4, 0) and is_crowded(volume, 16, @seams_left)) { return }
   join(edit volume, :while_awake, edit tally)
   @seams_left = volume.catalog.seams
@@ -65,6 +71,9 @@ pub fn Joiner.tidy_before_sleep(edit self, edit volume: Volume, edit tally: Tall
 
 // Joins all the pieces that it can, but leaves the last resorts for when they're needed.
 pub fn Joiner.compact(edit self, edit volume: Volume, edit tally: Tally) {
+  proved require volume.is_ready()
+  claim if succeeds { volume.is_ready() } else { not volume.rack.has_power() }
+
   @stuck_seams = 0
   for effort in Effort.all {
     if effort.may_park and not is_crowded(volume, effort.margin, 0) { return }
@@ -88,11 +97,16 @@ fn longest_run(volume: Volume) -> Size {
 }
 
 fn join(edit volume: Volume, effort: Effort, edit tally: Tally) {
+  proved require volume.is_ready()
+  claim if succeeds { volume.is_ready() } else { not volume.rack.has_power() }
+
   // The old pieces are kept until the journal points to the new one.
   claim before FreeSpace.release(_, _) { Journal.save returned _ }
 
   var moves = List<(Id, Extent)>(), bytes_sent_home = 0
   for id in volume.catalog.files_with_seams.keys() {
+    invariant batches.is_planned(volume, moves)
+
     home = volume.catalog.node(id).home
     pieces = volume.catalog.node(id).extents.all()
     var at = 0

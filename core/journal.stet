@@ -17,9 +17,14 @@ pub type JournalSize = Int where 256 <= it <= 1 << 40
 
 pub type Journal { half_size: Size, generation: Size, used: Size = 0 }
 
+// It keeps to the addresses below this.
+pub spec fn Journal.limit(self) -> Int { 2 * @half_size }
+
 type Frame { generation: Size, contents: List<u8> }
 
 pub fn Journal.create(edit rack: Rack, size: JournalSize, catalog: Catalog) -> Journal {
+  claim if succeeds { result.limit() <= size }
+
   var journal = Journal { half_size: size / 2, generation: 0 }
   journal.start_generation(edit rack, catalog)
   journal
@@ -27,6 +32,9 @@ pub fn Journal.create(edit rack: Rack, size: JournalSize, catalog: Catalog) -> J
 
 // Reads back the catalog as it was at the last frame that was written whole.
 pub fn Journal.recover(edit rack: Rack, size: JournalSize) -> (Journal, Catalog) {
+  claim if succeeds { result.0.limit() <= size }
+  claim rack.has_sizes_of(old rack)
+
   half_size = size / 2
   var newest = 0
   for start in [0, half_size] {
@@ -61,6 +69,18 @@ pub fn Journal.snapshot_limit(self) -> Int { (@half_size - header_bytes) * 3 / 4
 // Saves some changes, all or none. The catalog has to have them already.
 pub fn Journal.save(edit self, edit rack: Rack, changes: [Change], catalog: Catalog) {
   claim if succeeds { Rack.write returned _ and rack.is_synced() }
+  claim @limit() == (old self).limit() and rack.has_sizes_of(old rack)
+  claim rack.has_power() == (succeeds and (old rack).has_power())
+
+  // It writes over no file's bytes.
+  claim if succeeds {
+    every device: u8 {
+      every at: Int {
+        (device == always_on and at < @limit())
+          or rack.byte(device, at) == (old rack).byte(device, at)
+      }
+    }
+  }
 
   var frame = List.filled(header_bytes, u8(0))
   for change in changes { change.encode(edit frame) }

@@ -40,10 +40,7 @@ pub type Rack { devices: List<Device>, supply: Supply = :steady, pub readonly no
       at == always_on or device.activity.spin_ups == was.activity.spin_ups + Int(has_woken)
     }
   }
-  claim every pub method {
-    @devices.size == old @devices.size
-      and every at, device in @devices { device.capacity == (old @devices)[at].capacity }
-  }
+  claim every pub method { @has_sizes_of(old self) }
   // Only a write or a power cut changes a byte.
   claim every pub method except [write, cycle_power] {
     if succeeds { @has_bytes_of(old self) }
@@ -56,6 +53,11 @@ pub type Rack { devices: List<Device>, supply: Supply = :steady, pub readonly no
 pub spec fn Rack.byte(self, device: u8, address: Int) -> u8 {
   opaque
   @devices.get(device)?.bytes.byte(address) else 0
+}
+
+pub spec fn Rack.has_sizes_of(self, other: Rack) -> Bool {
+  @devices.size == other.devices.size
+    and every at, device in @devices { device.capacity == other.devices[at].capacity }
 }
 
 pub spec fn Rack.has_bytes_of(self, other: Rack) -> Bool {

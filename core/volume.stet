@@ -2,28 +2,74 @@
 //
 // Bytes that the catalog points to are never overwritten. New ones go to free space and are synced,
 // then the journal says where they are, and only then is the space of the old ones released.
+part proofs/volume
+
 import ./catalog { Catalog }
-import ./changes { Change }
-import ./extents { Extent }
+import ./changes { Change, Id }
+import ./extents { Extent, Spot, any_occupies, occupants }
 import ./free_space { FreeSpace, Run }
 import ./journal { Journal, JournalSize }
 import ./placement { Availability }
-import ./rack { Rack, always_on }
+import ./rack { Damage, Rack, always_on }
 
 // When a device's idle time began, on the rack's clock, and how many bytes have been written to it
 // as their home since then.
 type Idle { since: Duration, bytes_written: Int = 0 }
 
 pub type Volume {
-  pub rack: Rack,
+  pub readonly rack: Rack,
   pub readonly catalog: Catalog,
   journal: Journal,
   journal_size: JournalSize,
   idle: List<Idle>,       // By device.
   free: List<FreeSpace>,  // By device.
 }
+  claim @free.size == @rack.device_count() and @journal.limit() <= @journal_size
+  // No byte of a file can be written over for another file's sake, or for the journal's.
+  claim @catalog.shares_no_spot()
+  claim every spot: Spot {
+    if @catalog.uses(spot) { @can_store(spot) and not @is_free(spot) }
+  }
+  claim every spot: Spot {
+    if @is_free(spot) { @can_store(spot) }
+  }
+  claim every pub method except [allocate, allocate_whole, release, commit, restart] {
+    every spot: Spot { @is_set_aside(spot) == (old self).is_set_aside(spot) }
+  }
+  claim every pub method except [restart] {
+    @rack.has_power() == (succeeds and (old @rack).has_power())
+  }
+
+// Whether a spot is on a device, and outside the journal.
+pub spec fn Volume.can_store(self, spot: Spot) -> Bool { is_storage(@rack, @journal_size, spot) }
+
+spec fn is_storage(rack: Rack, journal_size: JournalSize, spot: Spot) -> Bool {
+  first = if spot.device == always_on { journal_size } else { 0 }
+  spot.device < rack.device_count() and first <= spot.address < rack.capacity(spot.device)
+}
+
+pub spec fn Volume.is_free(self, spot: Spot) -> Bool { is_free_in(@free, spot) }
+
+spec fn is_free_in(free: [FreeSpace], spot: Spot) -> Bool {
+  spot.device < free.size and free[spot.device].is_free(spot.address)
+}
+
+// Whether a spot has been allocated, and is yet to be committed or released.
+pub spec fn Volume.is_set_aside(self, spot: Spot) -> Bool {
+  opaque
+  @can_store(spot) and not @is_free(spot) and not @catalog.uses(spot)
+}
+
+// Whether all the space that no file uses is free.
+pub spec fn Volume.is_settled(self) -> Bool {
+  every spot: Spot { not @is_set_aside(spot) }
+}
+
+pub spec fn Volume.is_ready(self) -> Bool { @rack.has_power() and @is_settled() }
 
 pub fn Volume.format(take rack: Rack, journal_size: JournalSize) -> Volume {
+  claim if succeeds { result.is_settled() }
+
   catalog = Catalog.new(rack.device_count())
   journal = Journal.create(edit rack, journal_size, catalog)
   free = unused_space(rack, journal_size, catalog)
@@ -31,8 +77,14 @@ pub fn Volume.format(take rack: Rack, journal_size: JournalSize) -> Volume {
   Volume { rack, catalog, journal, journal_size, idle, free }
 }
 
+pub fn Volume.cut_power_after(edit self, steps: Size, damage: Damage) {
+  @rack.cut_power_after(steps, damage)
+}
+
 // Cycles the power, and replaces all that was in memory with what the always-on device has.
 pub fn Volume.restart(edit self) {
+  claim if succeeds { @is_settled() }
+
   @rack.cycle_power()
   (@journal, @catalog) = Journal.recover(edit @rack, @journal_size)
   @free = unused_space(@rack, @journal_size, @catalog)
@@ -40,13 +92,66 @@ pub fn Volume.restart(edit self) {
 
 // Free space isn't saved, so a change that was cut short can't leak any.
 fn unused_space(rack: Rack, journal_size: JournalSize, catalog: Catalog) -> List<FreeSpace> {
-  var used = List.filled(rack.device_count(), List<Run>())
-  used[always_on].push(Run { address: 0, size: journal_size })
-  for _, node in catalog.nodes {
-    for extent in node.extents.all() { used[extent.device].push(run_of(extent)) }
+  claim result.size == rack.device_count()
+  claim every spot: Spot {
+    is_free_in(result, spot) == (is_storage(rack, journal_size, spot) and not catalog.uses(spot))
   }
 
-  List.filled_by(used.size, at => FreeSpace.around(0, rack.capacity(u8(at)), used[at].take()))
+  // Otherwise it panics.
+  claim catalog.shares_no_spot()
+  claim every spot: Spot {
+    if catalog.uses(spot) { is_storage(rack, journal_size, spot) }
+  }
+
+  var used = used_runs(catalog, rack.device_count())
+  spec runs = used
+  used[always_on].push(Run { address: 0, size: journal_size })
+  spec all = used
+  var free = List<FreeSpace>()
+  for device in 0..used.size {
+    invariant free.size == device and used.size == all.size
+    invariant every later in device..used.size { used[later] == all[later] }
+    invariant every spot: Spot {
+      if spot.device < device {
+        is_free_in(free, spot)
+            == (is_storage(rack, journal_size, spot) and run_count(runs, spot) == 0)
+          and run_count(runs, spot) <= Int(is_storage(rack, journal_size, spot))
+      }
+    }
+
+    free.push(FreeSpace.around(0, rack.capacity(u8(device)), used[device].take()))
+  }
+
+  proof catalog.occupants_are_bytes()
+  free
+}
+
+// Returns the runs that the files use on each device.
+fn used_runs(catalog: Catalog, device_count: Size) -> List<List<Run>> {
+  claim result.size == device_count and every runs in result {
+    every run in runs { run.size > 0 }
+  }
+
+  claim every spot: Spot { run_count(result, spot) == catalog.occupants(spot) }
+
+  var used = List.filled(device_count, List<Run>())
+  for _, node in catalog.nodes {
+    extents = node.extents.all()
+    spec earlier = used
+    for at, extent in extents {
+      invariant used.size == device_count and every runs in used {
+        every run in runs { run.size > 0 }
+      }
+
+      invariant every spot: Spot {
+        run_count(used, spot) == run_count(earlier, spot) + occupants(extents[..at], spot)
+      }
+
+      used[extent.device].push(run_of(extent))
+    }
+  }
+
+  used
 }
 
 fn run_of(extent: Extent) -> Run { Run { address: extent.address, size: extent.size() } }
@@ -85,23 +190,60 @@ pub fn Volume.home_with_room(self, preferred: u8, size: Size) -> u8 {
 // Sets space aside on a device for a range of a file, and appends it to `extents`. It has to be
 // passed on to `commit` or to `release`.
 pub fn Volume.allocate(edit self, device: u8, start: Size, end: Size, edit extents: List<Extent>) {
+  claim start < end or extents == old extents
+  claim every spot: Spot {
+    Int(@is_set_aside(spot)) - occupants(extents, spot)
+      == Int((old self).is_set_aside(spot)) - occupants(old extents, spot)
+  }
+
   var at = start
   while at < end {
-    run = @free[device].allocate_up_to(end - at)
-    extents.push(Extent { start: at, end: at + run.size, device, address: run.address })
-    at += run.size
+    extent = @allocate_first(device, at, end)
+    extents.push(extent)
+    at = extent.end
   }
+}
+
+// Sets aside one free run, for as much of a range as it can take.
+fn Volume.allocate_first(edit self, device: u8, start: Size, end: Size) -> Extent {
+  claim result.device == device and result.start == start
+  claim result.end == min(end, start + (old self).longest_run(device))
+  claim every spot: Spot {
+    Int(@is_set_aside(spot)) == Int((old self).is_set_aside(spot)) + Int(result.occupies(spot))
+  }
+
+  run = @free[device].allocate_up_to(end - start)
+  Extent { start, end: start + run.size, device, address: run.address }
 }
 
 // Does the same for a range that fits in one of the device's free runs.
 pub fn Volume.allocate_whole(edit self, device: u8, start: Size, end: Size) -> Extent {
   require end - start <= @longest_run(device)
+  claim result.device == device and result.start == start and result.end == end
+  claim every spot: Spot {
+    Int(@is_set_aside(spot)) == Int((old self).is_set_aside(spot)) + Int(result.occupies(spot))
+  }
 
-  Extent { start, end, device, address: @free[device].allocate_up_to(end - start).address }
+  @allocate_first(device, start, end)
 }
 
 pub fn Volume.release(edit self, extents: [Extent]) {
-  for extent in extents { @free[extent.device].release(run_of(extent)) }
+  // So a byte that a file uses is never released.
+  proved require every spot: Spot {
+    if any_occupies(extents, spot) { @is_set_aside(spot) }
+  }
+
+  claim every spot: Spot {
+    @is_set_aside(spot) == ((old self).is_set_aside(spot) and not any_occupies(extents, spot))
+  }
+
+  for at, extent in extents {
+    invariant every spot: Spot {
+      @is_free(spot) == ((old self).is_free(spot) or any_occupies(extents[..at], spot))
+    }
+
+    @free[extent.device].release(run_of(extent))
+  }
 }
 
 // How much the catalog may still grow.
@@ -115,6 +257,13 @@ pub fn Volume.can_commit(self, changes: [Change]) -> Bool {
 // Makes some changes that `can_commit` has allowed. After a power cut there are all of them or
 // none.
 pub fn Volume.commit(edit self, changes: [Change]) {
+  // The changes take up just the space that was set aside, each a part of its own.
+  proved require every spot: Spot {
+    changes.count(change => change.fills(spot)) == Int(@is_set_aside(spot))
+  }
+
+  claim if succeeds { @is_settled() }
+
   // The journal never points to bytes that a power cut could take away.
   claim before Journal.save(_, rack, _, _) { rack.is_synced() }
 
@@ -124,8 +273,7 @@ pub fn Volume.commit(edit self, changes: [Change]) {
   claim if succeeds { Journal.save returned _ and @rack.is_synced() }
 
   @rack.sync()
-  var displaced = List<Extent>()
-  for change in changes { displaced.append(@catalog.apply(change)) }
+  displaced = @catalog.apply_all(changes)
   @journal.save(edit @rack, changes, @catalog)
   @release(displaced)
 }

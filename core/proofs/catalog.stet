@@ -60,3 +60,71 @@ proof fn displaces_a_range(
     if catalog.spot(file, offset) is some(spot) { any_occupies(list, spot) }
   }
 }
+
+// How many bytes of files are at a spot.
+pub spec fn Catalog.occupants(self, spot: Spot) -> Int {
+  @nodes.values().sum(node => node.extents.occupants(spot))
+}
+
+pub proof fn Catalog.occupants_are_bytes(self) {
+  require every spot: Spot { @occupants(spot) <= 1 }
+  claim every spot: Spot { @uses(spot) == (@occupants(spot) > 0) } by {
+    prove every id, node in @nodes {
+      (node.extents.occupants(spot) > 0) == any offset: Int { @spot(id, offset) == spot }
+    } by {
+      node.extents.occupants_are_bytes(spot)
+    }
+  }
+
+  claim @shares_no_spot()
+
+  prove every spot: Spot {
+    every id: Id {
+      every a: Int {
+        every other: Id {
+          every b: Int {
+            if @spot(id, a) == spot and @spot(other, b) == spot { id == other and a == b }
+          }
+        }
+      }
+    }
+  } by {
+    one_occupant(self, spot)
+  }
+}
+
+proof fn one_occupant(catalog: Catalog, spot: Spot) {
+  require catalog.occupants(spot) <= 1
+  claim every id: Id {
+    every a: Int {
+      every other: Id {
+        every b: Int {
+          if catalog.spot(id, a) == spot and catalog.spot(other, b) == spot {
+            id == other and a == b
+          }
+        }
+      }
+    }
+  }
+
+  prove every id, node in catalog.nodes {
+    (every offset: Int {
+      if catalog.spot(id, offset) == spot { node.extents.occupants(spot) == 1 }
+    })
+      and every a: Int {
+        every b: Int {
+          if catalog.spot(id, a) == spot and catalog.spot(id, b) == spot { a == b }
+        }
+      }
+  } by {
+    node.extents.occupants_are_bytes(spot)
+  }
+
+  prove every id, node in catalog.nodes {
+    every other, other_node in catalog.nodes {
+      id == other
+        or node.extents.occupants(spot) + other_node.extents.occupants(spot)
+          <= catalog.occupants(spot)
+    }
+  }
+}
