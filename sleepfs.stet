@@ -95,6 +95,15 @@ pub type FileSystem {
   // No space leaks, so a device's room is all of its storage that no file uses.
   claim if @volume.rack.has_power() { @volume.is_settled() }
 
+// The claims speak of a file by its id, which stays the same when it's renamed.
+spec fn FileSystem.find(self, path: Str) -> Id? {
+  if lookup.target(@volume.catalog, path) returns :found(id) { id } else { none }
+}
+
+spec fn FileSystem.size_of(self, id: Id) -> Int { @volume.catalog.size_of(id) }
+
+spec fn FileSystem.byte(self, id: Id, offset: Int) -> u8 { @volume.byte(id, offset) }
+
 // Makes an empty file system, whose disks are all asleep.
 pub fn FileSystem.new(take hardware: Hardware, policy: Policy = Policy {}) -> FileSystem {
   var capacities: List<Size> = [hardware.catalog_bytes + hardware.parking_bytes]
@@ -185,7 +194,23 @@ pub fn FileSystem.remove(edit self, path: Str) fails Problem | PowerLost {
 // wakes only the disks that hold them.
 pub fn FileSystem.read(edit self, path: Str, offset: Size, size: Size) -> List<u8>
     fails Problem | PowerLost {
+  claim if succeeds and (old self).find(path) is some(id) {
+    result.size == max(0, min(size, @size_of(id) - offset))
+      and every at, byte in result { byte == @byte(id, offset + at) }
+  }
+
+  claim if succeeds {
+    (old self).find(path) is not none and @volume.has_files_of(old @volume)
+  }
+
+  claim before Rack.spin_up(_, disk) {
+    (old self).find(path) is some(id) and any at in offset..offset + size {
+      (old @volume).catalog.spot(id, at) is some(spot) and spot.device == disk
+    }
+  }
+
   id = lookup.existing_file(@catalog(), path)
+  prove (old self).find(path) == id
   @reads.note(id, @volume.rack.now, @policy.together_within)
   @reads_and_writes.note(id, @volume.rack.now, @policy.together_within)
   file = @volume.catalog.node(id)
@@ -193,18 +218,33 @@ pub fn FileSystem.read(edit self, path: Str, offset: Size, size: Size) -> List<u
   extents = file.extents.within(offset, end)
   var bytes = List<u8>()
   bytes.reserve(end - offset)
-  for extent in extents {
+  for done, extent in extents {
+    invariant @volume.is_ready() and @volume.has_files_of(old @volume)
+    invariant identical(@volume.catalog, old @volume.catalog)
+    invariant offset + bytes.size == if done == 0 { offset } else { extents[done - 1].end }
+    invariant every at, byte in bytes { byte == (old self).byte(id, offset + at) }
+
+    prove every at in offset + bytes.size..extent.start { @volume.catalog.spot(id, at) is none }
+    prove every at in extent.start..extent.end { @volume.catalog.spot(id, at) == extent.spot(at) }
+    prove @volume.catalog.spot(id, extent.start) == extent.spot(extent.start)
     bytes.grow_to(extent.start - offset, 0)
     @volume.read(extent, edit bytes)
     @volume.keep_awake(extent.device)
   }
 
+  prove every at in offset + bytes.size..end { @volume.catalog.spot(id, at) is none }
   bytes.grow_to(end - offset, 0)
   bytes
 }
 
 // Returns all of a file.
 pub fn FileSystem.load(edit self, path: Str) -> List<u8> fails Problem | PowerLost {
+  claim if succeeds {
+    (old self).find(path) is some(id)
+      and result.size == @size_of(id)
+      and every at, byte in result { byte == @byte(id, at) }
+  }
+
   @read(path, 0, @info(path).size)
 }
 

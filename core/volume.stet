@@ -39,6 +39,27 @@ pub type Volume {
   claim every pub method except [restart] {
     @rack.has_power() == (succeeds and (old @rack).has_power())
   }
+  // No other method changes what a file holds.
+  claim every pub method except [write, commit, restart] {
+    identical(@catalog, old @catalog) and if succeeds { @has_files_of(old self) }
+  }
+
+// What a file holds at an offset: the byte that's on the device where the catalog says that it is,
+// or else 0.
+pub spec fn Volume.byte(self, id: Id, offset: Int) -> u8 {
+  opaque
+  if @catalog.spot(id, offset) is some(spot) { @byte_at(spot) } else { 0 }
+}
+
+pub spec fn Volume.byte_at(self, spot: Spot) -> u8 { @rack.byte(spot.device, spot.address) }
+
+// Whether every file has the same size and the same bytes in both.
+pub spec fn Volume.has_files_of(self, other: Volume) -> Bool {
+  every id: Id {
+    @catalog.size_of(id) == other.catalog.size_of(id)
+      and every offset: Int { @byte(id, offset) == other.byte(id, offset) }
+  }
+}
 
 // Whether a spot is on a device, and outside the journal.
 pub spec fn Volume.can_store(self, spot: Spot) -> Bool { is_storage(@rack, @journal_size, spot) }
@@ -280,6 +301,16 @@ pub fn Volume.commit(edit self, changes: [Change]) {
 
 // Appends an extent's bytes to `out`, waking its device if need be.
 pub fn Volume.read(edit self, extent: Extent, edit out: List<u8>) {
+  claim if succeeds {
+    out.size == old out.size + extent.size()
+      and (old out).is_prefix_of(out)
+      and every at in old out.size..out.size {
+        out[at] == @byte_at(extent.spot(extent.start + at - old out.size))
+      }
+  }
+
+  claim if succeeds { @rack.has_bytes_of(old @rack) }
+
   @wake(extent.device)
   @rack.read(extent.device, extent.address, extent.size(), edit out)
 }
