@@ -7,9 +7,9 @@ pub module
 
 import ./core/batches
 import ./core/catalog { Catalog, root }
-import ./core/changes { Change, Id }
+import ./core/changes { Change, Id, size_after_all, size_after_places }
 import ./core/energy
-import ./core/extents { Extent, Spot, occupants }
+import ./core/extents { Extent, Spot, covers_just, occupants }
 import ./core/grouping
 import ./core/joining { Joiner }
 import ./core/journal
@@ -18,7 +18,7 @@ import ./core/placement
 import ./core/problems
 import ./core/rack as racks { Rack, always_on }
 import ./core/usage { Usage }
-import ./core/volume { Volume }
+import ./core/volume as volumes { Volume }
 
 pub type Problem = problems.Problem
 pub type PowerLost = racks.PowerLost
@@ -103,6 +103,9 @@ spec fn FileSystem.find(self, path: Str) -> Id? {
 spec fn FileSystem.size_of(self, id: Id) -> Int { @volume.catalog.size_of(id) }
 
 spec fn FileSystem.byte(self, id: Id, offset: Int) -> u8 { @volume.byte(id, offset) }
+
+// The file that a write to a path changes or creates.
+spec fn FileSystem.file_for(self, path: Str) -> Id { @find(path) else @volume.catalog.next_id }
 
 // Makes an empty file system, whose disks are all asleep.
 pub fn FileSystem.new(take hardware: Hardware, policy: Policy = Policy {}) -> FileSystem {
@@ -251,6 +254,11 @@ pub fn FileSystem.load(edit self, path: Str) -> List<u8> fails Problem | PowerLo
 // Writes over a range of a file, which is created if it's missing. A gap that this leaves after the
 // file's old end reads as zeros, and takes no room.
 pub fn FileSystem.write(edit self, path: Str, offset: Size, bytes: [u8]) fails Problem | PowerLost {
+  spec id = (old self).file_for(path)
+  spec old_size = (old self).size_of(id)
+  spec size = if bytes.is_empty() { old_size } else { max(old_size, offset + bytes.size) }
+
+  claim if succeeds { @volume.has_written(old @volume, id, offset, bytes, size) }
   claim before Rack.spin_up(_, _) { (old self).awake_room() < bytes.size }
 
   @store(path, :at(offset), bytes)
@@ -258,6 +266,13 @@ pub fn FileSystem.write(edit self, path: Str, offset: Size, bytes: [u8]) fails P
 
 // Adds to the end of a file, which is created if it's missing.
 pub fn FileSystem.append(edit self, path: Str, bytes: [u8]) fails Problem | PowerLost {
+  spec id = (old self).file_for(path)
+  spec old_size = (old self).size_of(id)
+
+  claim if succeeds {
+    @volume.has_written(old @volume, id, old_size, bytes, old_size + bytes.size)
+  }
+
   claim before Rack.spin_up(_, _) { (old self).awake_room() < bytes.size }
 
   @store(path, :at_end, bytes)
@@ -265,6 +280,10 @@ pub fn FileSystem.append(edit self, path: Str, bytes: [u8]) fails Problem | Powe
 
 // Replaces all of a file, which is created if it's missing.
 pub fn FileSystem.save(edit self, path: Str, bytes: [u8]) fails Problem | PowerLost {
+  claim if succeeds {
+    @volume.has_written(old @volume, (old self).file_for(path), 0, bytes, bytes.size)
+  }
+
   claim before Rack.spin_up(_, _) { (old self).awake_room() < bytes.size }
 
   @store(path, :whole_file, bytes)
@@ -273,63 +292,139 @@ pub fn FileSystem.save(edit self, path: Str, bytes: [u8]) fails Problem | PowerL
 // Cuts a file short, or extends it with zeros.
 pub fn FileSystem.resize(edit self, path: Str, size: Size) fails Problem | PowerLost {
   claim Rack.spin_up never called
+  claim if succeeds {
+    (old self).find(path) is some(file) and @volume.has_written(old @volume, file, 0, [], size)
+  }
 
-  @change(:resize(lookup.existing_file(@catalog(), path), size))
+  id = lookup.existing_file(@catalog(), path)
+  @change(:resize(id, size))
+  proof volumes.commit_writes(old @volume, @volume, [:resize(id, size)], id, 0, [], size)
 }
 
 type Position = at(Size) | at_end | whole_file
 
+fn Position.offset(self, file_size: Size) -> Size {
+  match self {
+    :at(given) => given
+    :at_end => file_size
+    :whole_file => 0
+  }
+}
+
+spec fn Position.size_after(self, file_size: Size, count: Int) -> Int {
+  if self is :whole_file { return count }
+  if count == 0 { file_size } else { max(file_size, @offset(file_size) + count) }
+}
+
 // The file that a write is for. If it's new, `changes` has the one that creates it.
 type Destination { id: Id, home: u8, size: Size, changes: List<Change> }
 
+// The changes that give the file the extents of a write, which is of `size` bytes.
+fn Destination.changes_for(
+  self,
+  extents: [Extent],
+  position: Position,
+  size: Size,
+) -> List<Change> {
+  spec offset = position.offset(@size)
+
+  proved require covers_just(extents, offset, offset + size)
+  proved require @changes.is_empty() or @changes is [:add(_, _, _, _)]
+  claim every spot: Spot {
+    result.count(change => change.fills(spot)) == occupants(extents, spot)
+  }
+
+  claim size_after_all(result, @id, @size) == position.size_after(@size, size)
+  claim every other: Id {
+    every was: Int { other == @id or size_after_all(result, other, was) == was }
+  }
+
+  claim every at in offset..offset + size {
+    any change in result { change.displaces(@id, at) }
+  }
+
+  claim every change in result {
+    match change {
+      :add(_, _, _, _) => true
+      :resize(id, end) => id == @id and end == size and position is :whole_file
+      :place(id, extent) => id == @id and extents.has(extent)
+      else => false
+    }
+  }
+
+  var changes = @changes + extents.map(extent => Change.place(@id, extent))
+  prove every id: Id {
+    every was: Int { size_after_all(@changes, id, was) == was }
+  }
+
+  prove every id: Id {
+    every was: Int {
+      size_after_all(changes, id, was)
+        == if id == @id and size > 0 { max(was, offset + size) } else { was }
+    }
+  } by {
+    size_after_places(@changes, @id, extents, id, was)
+    prove size == 0 or any extent in extents { extent.has(offset + size - 1) }
+  }
+
+  if position is :whole_file { changes.push(:resize(@id, size)) }
+  changes
+}
+
+spec fn FileSystem.has_stored(
+  self,
+  was: FileSystem,
+  path: Str,
+  position: Position,
+  bytes: [u8],
+) -> Bool {
+  id = was.file_for(path)
+  size = was.size_of(id)
+  @volume.has_written(
+    was.volume,
+    id,
+    position.offset(size),
+    bytes,
+    position.size_after(size, bytes.size),
+  )
+}
+
 fn FileSystem.store(edit self, path: Str, position: Position, bytes: [u8]) {
+  claim if succeeds { @has_stored(old self, path, position, bytes) }
   claim before Rack.spin_up(_, _) { (old self).awake_room() < bytes.size }
 
   devices = @volume.availability()
-  var file = @destination(path, bytes.size)
-  offset = match position {
-    :at(given) => given
-    :at_end => file.size
-    :whole_file => 0
-  }
-
+  file = @destination(path, bytes.size)
+  offset = position.offset(file.size)
   if Size.of(offset + bytes.size) is none { fail Problem.too_large }
   shares = placement.share_out(devices, file.home, bytes.size) else fail Problem.full
-  var extents = List<Extent>(), start = offset
-  for device, share in shares {
-    invariant every spot: Spot { occupants(extents, spot) == Int(@volume.is_set_aside(spot)) }
-
-    @volume.allocate(u8(device), start, start + share, edit extents)
-    start += share
-  }
-
-  for at, extent in extents {
-    invariant every spot: Spot {
-      file.changes.count(change => change.fills(spot)) == occupants(extents[..at], spot)
-    }
-
-    file.changes.push(:place(file.id, extent))
-  }
-
-  if position is :whole_file { file.changes.push(:resize(file.id, bytes.size)) }
-  if not @volume.can_commit(file.changes) {
+  extents = @volume.allocate_shares(shares, offset)
+  changes = file.changes_for(extents, position, bytes.size)
+  if not @volume.can_commit(changes) {
     @volume.release(extents)
     fail Problem.catalog_full
   }
 
   for device, share in shares {
-    invariant every spot: Spot { occupants(extents, spot) == Int(@volume.is_set_aside(spot)) }
+    invariant @volume.is_planned(extents)
+      and @volume.has_files_of(old @volume)
+      and identical(@volume.catalog, old @volume.catalog)
 
     if share > 0 and not devices[device].is_awake { @volume.wake(u8(device)) }
   }
 
-  for extent in extents {
-    invariant every spot: Spot { occupants(extents, spot) == Int(@volume.is_set_aside(spot)) }
-
-    @volume.write(extent, bytes[extent.start - offset..extent.end - offset])
-  }
-
-  @volume.commit(file.changes)
+  @volume.write_all(extents, offset, bytes)
+  spec written = @volume
+  @volume.commit(changes)
+  proof volumes.commit_writes(
+    written,
+    @volume,
+    changes,
+    file.id,
+    offset,
+    bytes,
+    position.size_after(file.size, bytes.size),
+  )
   home_share = shares[file.home]
   if home_share > 0 {
     @volume.count_write(file.home, home_share, @policy.batch_bytes)
@@ -342,6 +437,14 @@ fn FileSystem.store(edit self, path: Str, position: Position, bytes: [u8]) {
 spec fn FileSystem.awake_room(self) -> Int { placement.awake_room(@volume.availability()) }
 
 fn FileSystem.destination(self, path: Str, size: Size) -> Destination {
+  claim if succeeds {
+    @volume.rack.has_power() and result.id == @file_for(path) and result.size == @size_of(result.id)
+  }
+
+  claim if succeeds {
+    result.changes.is_empty() or result.changes is [:add(_, _, _, _)]
+  }
+
   match lookup.target(@catalog(), path) {
     :found(id) => {
       file = @volume.catalog.node(id)

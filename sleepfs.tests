@@ -129,14 +129,10 @@ fn might_overflow(fs: FileSystem, call: Call) -> Bool {
 // Each new piece takes a line, and another if it lands inside an old piece. It saves those of the
 // old pieces that it covers. The allocator is tried on a copy, to learn what the new pieces are.
 fn write_need(fs: FileSystem, path: Str, offset: Size, size: Size) -> Int {
-  var volume = copy fs.volume, added = List<Extent>(), start = offset
+  var volume = copy fs.volume
   file = fs.destination(path, size)
   shares = placement.share_out(volume.availability(), file.home, size) else panic("it isn't :full")
-  for device, share in shares {
-    volume.allocate(u8(device), start, start + share, edit added)
-    start += share
-  }
-
+  added = volume.allocate_shares(shares, offset)
   pieces = pieces_of(fs, path)
   lines = added.sum(range => {
     split = pieces.count(piece => piece.start < range.start and range.end < piece.end)

@@ -215,6 +215,7 @@ pub fn carry(edit volume: Volume, moves: [(Id, Extent)]) {
     for source in volume.catalog.node(id).extents.within(target.start, target.end) {
       invariant is_planned(volume, moves)
 
+      prove source.start >= target.start and source.end <= target.end
       buffer.clear()
       volume.read(source, edit buffer)
       volume.write(target.clip(source.start, source.end), buffer)

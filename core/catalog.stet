@@ -3,7 +3,9 @@
 // It changes only by `apply`, so replaying the same changes after a power cut rebuilds it.
 part proofs/catalog
 
-import ./changes { Change, Id, Kind, Link, add_bytes, place_bytes, resize_bytes, set_home_bytes }
+import ./changes {
+  size_after_all, Change, Id, Kind, Link, add_bytes, place_bytes, resize_bytes, set_home_bytes,
+}
 import ./extents { Extent, Extents, Spot, any_occupies }
 
 pub const root = Id(0)
@@ -31,6 +33,7 @@ pub type Catalog {
   pub readonly files_with_seams: Set<Id> = Set(),
   households: List<Household>,  // By device. The always-on device's has no files.
 }
+  claim every id, _ in @nodes { id < @next_id }
   claim every _, node in @nodes {
     every offset: Size { offset < node.size or node.extents.spot(offset) is none }
   }
@@ -91,6 +94,21 @@ pub spec fn Catalog.follows(self, was: Catalog, change: Change) -> Bool {
   }
 }
 
+// The same for several changes. If more than one displaces a byte, this doesn't say which wins.
+pub spec fn Catalog.follows_all(self, was: Catalog, changes: [Change]) -> Bool {
+  (every id: Id { @size_of(id) == size_after_all(changes, id, was.size_of(id)) }) and every id: Id {
+    every offset: Int {
+      if changes.any(change => change.displaces(id, offset)) {
+        any change in changes {
+          change.displaces(id, offset) and @spot(id, offset) == change.spot_after(id, offset, none)
+        }
+      } else {
+        @spot(id, offset) == was.spot(id, offset)
+      }
+    }
+  }
+}
+
 // Whether some extents occupy just the spots of the bytes that a change would displace.
 pub spec fn Catalog.would_displace(self, change: Change, extents: [Extent]) -> Bool {
   every spot: Spot {
@@ -140,7 +158,7 @@ pub fn Catalog.apply_all(edit self, changes: [Change]) -> List<Extent> {
     changes.count(change => change.fills(spot)) <= Int(not @uses(spot))
   }
 
-  claim @shares_no_spot()
+  claim @shares_no_spot() and @follows_all(old self, changes)
 
   // A spot that was in use, or has been filled, is either still in use or displaced.
   claim every spot: Spot {
@@ -159,6 +177,7 @@ pub fn Catalog.apply_all(edit self, changes: [Change]) -> List<Extent> {
 
     extents = @apply(change)
     proof @keeps_spots_apart(was, change, extents)
+    proof follows_one_more(old self, was, self, changes, at)
     displaced.append(extents)
   }
 

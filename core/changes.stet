@@ -47,9 +47,29 @@ pub spec fn Change.size_after(self, id: Id, was: Int) -> Int {
   }
 }
 
+pub spec fn size_after_all(changes: [Change], id: Id, was: Int) -> Int {
+  last = changes.last() else return was
+  last.size_after(id, size_after_all(changes[..changes.size - 1], id, was))
+}
+
 // Whether the change puts a byte at a spot.
 pub spec fn Change.fills(self, spot: Spot) -> Bool {
   self is :place(_, extent) and extent.occupies(spot)
+}
+
+// Giving a file some extents makes it reach to the end of the last, and changes no other's size.
+pub proof fn size_after_places(changes: [Change], file: Id, extents: [Extent], id: Id, was: Int) {
+  spec before = size_after_all(changes, id, was)
+  spec after = size_after_all(changes + extents.map(extent => Change.place(file, extent)), id, was)
+
+  decreases extents.size
+
+  claim after >= before and (id != file or every extent in extents { extent.end <= after })
+  claim after == before or (id == file and any extent in extents { extent.end == after })
+
+  if extents.size > 0 {
+    size_after_places(changes, file, extents[..extents.size - 1], id, was)
+  }
 }
 
 const head_bytes = 1 + 8

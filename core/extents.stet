@@ -49,6 +49,14 @@ fn Extent.is_continued_by(self, next: Extent) -> Bool {
   next.start == @end and next.device == @device and next.address - @address == @size()
 }
 
+// Whether the extents have every offset of a range, and no other.
+pub spec fn covers_just(extents: [Extent], start: Int, end: Int) -> Bool {
+  (every extent in extents { start <= extent.start and extent.end <= end })
+    and every offset in start..end {
+      any extent in extents { extent.has(offset) }
+    }
+}
+
 pub spec fn are_in_order(extents: [Extent]) -> Bool {
   every j in 0..extents.size {
     every i in 0..j { extents[i].end <= extents[j].start }

@@ -5,8 +5,8 @@
 part proofs/volume
 
 import ./catalog { Catalog }
-import ./changes { Change, Id }
-import ./extents { Extent, Spot, any_occupies, occupants }
+import ./changes { Change, Id, size_after_all }
+import ./extents { Extent, Spot, any_occupies, covers_just, occupants }
 import ./free_space { FreeSpace, Run }
 import ./journal { Journal, JournalSize }
 import ./placement { Availability }
@@ -33,14 +33,21 @@ pub type Volume {
   claim every spot: Spot {
     if @is_free(spot) { @can_store(spot) }
   }
-  claim every pub method except [allocate, allocate_whole, release, commit, restart] {
+  claim every pub method except [
+    allocate,
+    allocate_shares,
+    allocate_whole,
+    release,
+    commit,
+    restart,
+  ] {
     every spot: Spot { @is_set_aside(spot) == (old self).is_set_aside(spot) }
   }
   claim every pub method except [restart] {
     @rack.has_power() == (succeeds and (old @rack).has_power())
   }
-  // No other method changes what a file holds.
-  claim every pub method except [write, commit, restart] {
+  // Only a commit or a restart changes what a file holds.
+  claim every pub method except [commit, restart] {
     identical(@catalog, old @catalog) and if succeeds { @has_files_of(old self) }
   }
 
@@ -58,6 +65,62 @@ pub spec fn Volume.has_files_of(self, other: Volume) -> Bool {
   every id: Id {
     @catalog.size_of(id) == other.catalog.size_of(id)
       and every offset: Int { @byte(id, offset) == other.byte(id, offset) }
+  }
+}
+
+// Whether an extent holds its part of some bytes, which are for a file's range from `offset` on.
+pub spec fn Volume.holds(self, extent: Extent, offset: Int, bytes: [u8]) -> Bool {
+  offset <= extent.start
+    and extent.end <= offset + bytes.size
+    and every at in extent.start..extent.end { @byte_at(extent.spot(at)) == bytes[at - offset] }
+}
+
+// What a change leaves at an offset that it displaces.
+pub spec fn Volume.byte_after(self, change: Change, offset: Int) -> u8 {
+  if change is :place(_, extent) { @byte_at(extent.spot(offset)) } else { 0 }
+}
+
+// Whether the files are what some changes make of an earlier volume's.
+pub spec fn Volume.follows(self, was: Volume, changes: [Change]) -> Bool {
+  opaque
+  (every id: Id {
+    @catalog.size_of(id) == size_after_all(changes, id, was.catalog.size_of(id))
+  })
+    and every id: Id {
+      every offset: Int {
+        if changes.any(change => change.displaces(id, offset)) {
+          any change in changes {
+            change.displaces(id, offset) and @byte(id, offset) == was.byte_after(change, offset)
+          }
+        } else {
+          @byte(id, offset) == was.byte(id, offset)
+        }
+      }
+    }
+}
+
+// Whether a file now has `bytes` at `offset` and is `size` long, and nothing else has changed.
+pub spec fn Volume.has_written(
+  self,
+  was: Volume,
+  file: Id,
+  offset: Int,
+  bytes: [u8],
+  size: Int,
+) -> Bool {
+  opaque
+  every id: Id {
+    @catalog.size_of(id) == (if id == file { size } else { was.catalog.size_of(id) })
+      and every at: Int {
+        @byte(id, at)
+          == if id == file and offset <= at < offset + bytes.size {
+            bytes[at - offset]
+          } else if id == file and at >= size {
+            0
+          } else {
+            was.byte(id, at)
+          }
+      }
   }
 }
 
@@ -87,6 +150,11 @@ pub spec fn Volume.is_settled(self) -> Bool {
 }
 
 pub spec fn Volume.is_ready(self) -> Bool { @rack.has_power() and @is_settled() }
+
+// Whether some extents have all the space that's set aside, each a part of its own.
+pub spec fn Volume.is_planned(self, extents: [Extent]) -> Bool {
+  @rack.has_power() and every spot: Spot { occupants(extents, spot) == Int(@is_set_aside(spot)) }
+}
 
 pub fn Volume.format(take rack: Rack, journal_size: JournalSize) -> Volume {
   claim if succeeds { result.is_settled() }
@@ -211,7 +279,15 @@ pub fn Volume.home_with_room(self, preferred: u8, size: Size) -> u8 {
 // Sets space aside on a device for a range of a file, and appends it to `extents`. It has to be
 // passed on to `commit` or to `release`.
 pub fn Volume.allocate(edit self, device: u8, start: Size, end: Size, edit extents: List<Extent>) {
-  claim start < end or extents == old extents
+  claim (old extents).is_prefix_of(extents)
+  claim every at in old extents.size..extents.size {
+    start <= extents[at].start and extents[at].end <= end and extents[at].device == device
+  }
+
+  claim every offset in start..end {
+    any extent in extents { extent.has(offset) }
+  }
+
   claim every spot: Spot {
     Int(@is_set_aside(spot)) - occupants(extents, spot)
       == Int((old self).is_set_aside(spot)) - occupants(old extents, spot)
@@ -219,10 +295,38 @@ pub fn Volume.allocate(edit self, device: u8, start: Size, end: Size, edit exten
 
   var at = start
   while at < end {
+    invariant (old extents).is_prefix_of(extents) and start <= at and (at == start or at <= end)
+    invariant every i in old extents.size..extents.size {
+      start <= extents[i].start and extents[i].end <= end and extents[i].device == device
+    }
+
+    invariant every offset in start..at {
+      any extent in extents { extent.has(offset) }
+    }
+
     extent = @allocate_first(device, at, end)
     extents.push(extent)
     at = extent.end
   }
+}
+
+// Sets space aside for a range that begins at `offset`, with each device taking its share in turn.
+pub fn Volume.allocate_shares(edit self, shares: [Size], offset: Size) -> List<Extent> {
+  proved require @is_ready()
+  claim @is_planned(result) and covers_just(result, offset, offset + shares.sum())
+  claim identical(@rack, old @rack)
+
+  var extents = List<Extent>(), start = offset
+  for device, share in shares {
+    invariant start == offset + shares[..device].sum() and start >= offset
+    invariant @is_planned(extents) and covers_just(extents, offset, start)
+    invariant identical(@rack, old @rack) and identical(@catalog, old @catalog)
+
+    @allocate(u8(device), start, start + share, edit extents)
+    start += share
+  }
+
+  extents
 }
 
 // Sets aside one free run, for as much of a range as it can take.
@@ -283,7 +387,7 @@ pub fn Volume.commit(edit self, changes: [Change]) {
     changes.count(change => change.fills(spot)) == Int(@is_set_aside(spot))
   }
 
-  claim if succeeds { @is_settled() }
+  claim if succeeds { @is_settled() and @follows(old self, changes) }
 
   // The journal never points to bytes that a power cut could take away.
   claim before Journal.save(_, rack, _, _) { rack.is_synced() }
@@ -297,6 +401,7 @@ pub fn Volume.commit(edit self, changes: [Change]) {
   displaced = @catalog.apply_all(changes)
   @journal.save(edit @rack, changes, @catalog)
   @release(displaced)
+  proof bytes_follow(old self, self, changes)
 }
 
 // Appends an extent's bytes to `out`, waking its device if need be.
@@ -319,10 +424,47 @@ pub fn Volume.read(edit self, extent: Extent, edit out: List<u8>) {
 pub fn Volume.write(edit self, extent: Extent, bytes: [u8]) {
   require bytes.size == extent.size()
 
+  // So no byte that's in use is ever written over.
+  proved require every spot: Spot {
+    if extent.occupies(spot) { @is_set_aside(spot) }
+  }
+
+  claim if succeeds {
+    every spot: Spot {
+      @byte_at(spot)
+        == if extent.occupies(spot) {
+          bytes[spot.address - extent.address]
+        } else {
+          (old self).byte_at(spot)
+        }
+    }
+  }
+
   @rack.write(extent.device, extent.address, bytes)
 }
 
+// Fills extents with their parts of some bytes, which are for a file's range from `offset` on.
+pub fn Volume.write_all(edit self, extents: [Extent], offset: Size, bytes: [u8]) {
+  proved require @is_planned(extents) and covers_just(extents, offset, offset + bytes.size)
+  claim if succeeds {
+    every extent in extents { @holds(extent, offset, bytes) }
+  }
+
+  for done, extent in extents {
+    invariant @is_planned(extents) and @has_files_of(old self) and identical(@catalog, old @catalog)
+    invariant every i in 0..done { @holds(extents[i], offset, bytes) }
+
+    prove every i in 0..done {
+      every spot: Spot { not (extents[i].occupies(spot) and extent.occupies(spot)) }
+    }
+
+    @write(extent, bytes[extent.start - offset..extent.end - offset])
+  }
+}
+
 pub fn Volume.wake(edit self, device: u8) {
+  claim if succeeds { @rack.has_bytes_of(old @rack) }
+
   if @rack.is_awake(device) { return }
   @rack.spin_up(device)
   @keep_awake(device)

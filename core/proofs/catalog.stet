@@ -128,3 +128,10 @@ proof fn one_occupant(catalog: Catalog, spot: Spot) {
     }
   }
 }
+
+proof fn follows_one_more(first: Catalog, was: Catalog, now: Catalog, changes: [Change], at: Int) {
+  require 0 <= at < changes.size
+    and was.follows_all(first, changes[..at])
+    and now.follows(was, changes[at])
+  claim now.follows_all(first, changes[..at + 1])
+}
