@@ -94,6 +94,13 @@ pub type FileSystem {
 }
   // No space leaks, so a device's room is all of its storage that no file uses.
   claim if @volume.rack.has_power() { @volume.is_settled() }
+  // No other call changes any file's bytes or its size, and nor does a call that's refused.
+  claim every pub method except [write, append, save, resize, remove, restart] {
+    if succeeds { @volume.has_files_of(old @volume) }
+  }
+  claim every pub method except [restart] {
+    if fails and @volume.rack.has_power() { @volume.has_files_of(old @volume) }
+  }
 
 // The claims speak of a file by its id, which stays the same when it's renamed.
 spec fn FileSystem.find(self, path: Str) -> Id? {
@@ -184,11 +191,15 @@ pub fn FileSystem.set_home(edit self, path: Str, disk: Int) fails Problem | Powe
 // Removes a file or an empty folder.
 pub fn FileSystem.remove(edit self, path: Str) fails Problem | PowerLost {
   claim Rack.spin_up never called
+  claim if succeeds {
+    (old self).find(path) is some(file) and @volume.has_written(old @volume, file, 0, [], 0)
+  }
 
   id = lookup.existing(@catalog(), path)
   if id == root { fail Problem.is_root }
   if not @catalog().node(id).children.is_empty() { fail Problem.not_empty }
   @change(:remove(id))
+  proof volumes.commit_writes(old @volume, @volume, [:remove(id)], id, 0, [], 0)
   @reads.forget(id)
   @reads_and_writes.forget(id)
 }
@@ -202,9 +213,7 @@ pub fn FileSystem.read(edit self, path: Str, offset: Size, size: Size) -> List<u
       and every at, byte in result { byte == @byte(id, offset + at) }
   }
 
-  claim if succeeds {
-    (old self).find(path) is not none and @volume.has_files_of(old @volume)
-  }
+  claim if succeeds { (old self).find(path) is not none }
 
   claim before Rack.spin_up(_, disk) {
     (old self).find(path) is some(id) and any at in offset..offset + size {
@@ -391,6 +400,7 @@ spec fn FileSystem.has_stored(
 
 fn FileSystem.store(edit self, path: Str, position: Position, bytes: [u8]) {
   claim if succeeds { @has_stored(old self, path, position, bytes) }
+  claim if fails and @volume.rack.has_power() { @volume.has_files_of(old @volume) }
   claim before Rack.spin_up(_, _) { (old self).awake_room() < bytes.size }
 
   devices = @volume.availability()
@@ -482,7 +492,7 @@ pub fn FileSystem.pass_time(edit self, time: Duration) fails PowerLost {
 
 fn FileSystem.idle_until(edit self, end: Duration) {
   proved require @volume.is_ready()
-  claim if succeeds { @volume.is_ready() }
+  claim @volume.is_rearranged(old @volume, succeeds)
 
   if not @volume.bedtimes(end, @policy.idle_timeout).is_empty() {
     @joiner.tidy_before_sleep(edit @volume, edit @sent)

@@ -7,7 +7,7 @@ import ./extents { Extent, Spot, occupants }
 import ./free_space { FreeSpace }
 import ./journal { Journal }
 import ./rack { Rack, always_on }
-import ./volume { Volume }
+import ./volume as volumes { Volume }
 
 // The devices that a batch may take bytes from.
 type Sources = any_device | awake_devices | always_on_device
@@ -31,10 +31,12 @@ pub spec fn claimants(moves: [(Id, Extent)], spot: Spot) -> Int {
   moves.count(move => move.1.occupies(spot))
 }
 
-// Whether the moves have all the space that's set aside, each a part of its own.
+// Whether the moves have all the space that's set aside, each a part of its own. None may cover a
+// hole, which would then read as whatever that space last held.
 pub spec fn is_planned(volume: Volume, moves: [(Id, Extent)]) -> Bool {
   volume.rack.has_power()
-    and every spot: Spot { claimants(moves, spot) == Int(volume.is_set_aside(spot)) }
+    and (every spot: Spot { claimants(moves, spot) == Int(volume.is_set_aside(spot)) })
+    and every move in moves { volume.catalog.stores(move.0, move.1.start, move.1.end) }
 }
 
 // What has been sent home so far.
@@ -49,7 +51,7 @@ pub fn Tally.add(edit self, batch_size: Size) {
 // least `worth_waking` bytes. Bytes stay parked if their home or the catalog has no room for them.
 pub fn send_home(edit volume: Volume, worth_waking: Size, budget: Budget, edit tally: Tally) {
   proved require volume.is_ready()
-  claim if succeeds { volume.is_ready() } else { not volume.rack.has_power() }
+  claim volume.is_rearranged(old volume, succeeds)
 
   // One batch can wake a disk or free some room that another needs.
   var has_moved = true
@@ -70,6 +72,7 @@ pub fn send_home(edit volume: Volume, worth_waking: Size, budget: Budget, edit t
 fn next_batch(edit volume: Volume, home: u8, worth_waking: Size, budget: Budget) -> Batch {
   proved require volume.is_ready()
   claim is_planned(volume, result.moves) and (result.size > 0 or result.moves.is_empty())
+  claim volume.is_untouched_since(old volume)
 
   if min(bytes_to_collect(volume, home, :any_device), volume.room(home)) >= worth_waking {
     batch = plan(edit volume, home, :any_device, home, budget)
@@ -85,7 +88,7 @@ fn next_batch(edit volume: Volume, home: u8, worth_waking: Size, budget: Budget)
 // its bytes are parked on disks that are spinning anyway.
 fn relieve_always_on(edit volume: Volume, budget: Budget) {
   proved require volume.is_ready()
-  claim if succeeds { volume.is_ready() } else { not volume.rack.has_power() }
+  claim volume.is_rearranged(old volume, succeeds)
 
   if volume.catalog.bytes_parked_on(always_on) <= volume.room(always_on) { return }
   for host in 1..volume.rack.device_count() {
@@ -124,6 +127,7 @@ fn bytes_to_collect(volume: Volume, home: u8, sources: Sources) -> Size {
 fn plan(edit volume: Volume, home: u8, sources: Sources, destination: u8, budget: Budget) -> Batch {
   proved require volume.is_ready()
   claim is_planned(volume, result.moves) and (result.size > 0 or result.moves.is_empty())
+  claim volume.is_untouched_since(old volume)
 
   var batch = Batch {}
   if volume.room(destination) == 0 or bytes_to_collect(volume, home, sources) == 0 { return batch }
@@ -142,10 +146,12 @@ fn plan(edit volume: Volume, home: u8, sources: Sources, destination: u8, budget
 
 // Ranges that touch are joined, so that many small writes arrive as one extent.
 fn joined_ranges(extents: [Extent]) -> List<(Size, Size)> {
-  claim every range in result { range.0 < range.1 }
+  claim every range in result { is_covered(range, extents) }
 
   var ranges = List<(Size, Size)>()
   for extent in extents {
+    invariant every range in ranges { is_covered(range, extents) }
+
     if ranges.last() is some((start, end)) and end == extent.start {
       ranges[ranges.size - 1] = (start, extent.end)
     } else {
@@ -154,6 +160,12 @@ fn joined_ranges(extents: [Extent]) -> List<(Size, Size)> {
   }
 
   ranges
+}
+
+spec fn is_covered(range: (Size, Size), extents: [Extent]) -> Bool {
+  range.0 < range.1 and every offset in range.0..range.1 {
+    any extent in extents { extent.has(offset) }
+  }
 }
 
 // Adds as much of a file's range as `destination` has room for, unless the catalog would then grow
@@ -167,9 +179,10 @@ fn Batch.add(
   destination: u8,
   max_growth: Int,
 ) {
-  proved require start < end
+  proved require start < end and volume.catalog.stores(id, start, end)
   proved require is_planned(volume, @moves) and (@size > 0 or @moves.is_empty())
   claim is_planned(volume, @moves) and (@size > 0 or @moves.is_empty())
+  claim volume.is_untouched_since(old volume)
 
   var targets = List<Extent>()
   size = min(end - start, volume.room(destination))
@@ -197,32 +210,95 @@ fn Batch.add(
 // Copies each file's bytes to the space that's been set aside, and wakes the devices that it needs.
 pub fn carry(edit volume: Volume, moves: [(Id, Extent)]) {
   proved require is_planned(volume, moves)
-  claim if succeeds { volume.is_ready() } else { not volume.rack.has_power() }
+  claim volume.is_rearranged(old volume, succeeds)
 
   // The parked copies are released only once all the copying is over and has been journaled.
   claim before FreeSpace.release(_, _) { Journal.save returned _ }
   claim before Volume.write(_, _, _) { Volume.commit never called }
   claim before Volume.commit(_, _) { Rack.read never failed and Rack.write never failed }
 
-  var buffer = List<u8>(), changes = List<Change>()
+  // The journal is given just the moves, once each one's target safely holds its file's own bytes.
+  claim before Journal.save(_, rack, saved, _) {
+    rack.is_synced()
+      and saved == moves.map(move => Change.place(move.0, move.1))
+      and every move in moves {
+        every at in move.1.start..move.1.end {
+          rack.byte(move.1.device, move.1.spot(at).address) == (old volume).byte(move.0, at)
+        }
+      }
+  }
+
+  var buffer = List<u8>()
   for done, (id, target) in moves {
     invariant is_planned(volume, moves)
-    invariant every spot: Spot {
-      changes.count(change => change.fills(spot)) == claimants(moves[..done], spot)
+      and volume.has_files_of(old volume)
+      and identical(volume.catalog, old volume.catalog)
+    invariant every i in 0..done { volume.holds_copy(moves[i].0, moves[i].1) }
+
+    prove every i in 0..done {
+      every spot: Spot { not (moves[i].1.occupies(spot) and target.occupies(spot)) }
     }
 
-    volume.wake(target.device)
-    for source in volume.catalog.node(id).extents.within(target.start, target.end) {
-      invariant is_planned(volume, moves)
+    copy_to(edit volume, id, target, edit buffer)
+  }
 
-      prove source.start >= target.start and source.end <= target.end
-      buffer.clear()
-      volume.read(source, edit buffer)
-      volume.write(target.clip(source.start, source.end), buffer)
-    }
-
-    changes.push(:place(id, target))
+  changes = moves.map(move => Change.place(move.0, move.1))
+  spec copied = volume
+  prove every move in moves { move.1.end <= volume.catalog.size_of(move.0) } by {
+    prove volume.catalog.spot(move.0, move.1.end - 1) is not none
   }
 
   volume.commit(changes)
+  proof volumes.commit_moves(copied, volume, changes)
+}
+
+// Copies the bytes that a file has in the target's range, from wherever they are.
+fn copy_to(edit volume: Volume, id: Id, target: Extent, edit buffer: List<u8>) {
+  proved require volume.rack.has_power() and volume.catalog.stores(id, target.start, target.end)
+  proved require every spot: Spot {
+    if target.occupies(spot) { volume.is_set_aside(spot) }
+  }
+
+  claim volume.rack.has_power() == succeeds and identical(volume.catalog, old volume.catalog)
+  claim every spot: Spot { volume.is_set_aside(spot) == (old volume).is_set_aside(spot) }
+  claim if succeeds {
+    volume.holds_copy(id, target) and volume.has_files_of(old volume)
+  }
+
+  claim if succeeds {
+    every spot: Spot {
+      target.occupies(spot) or volume.byte_at(spot) == (old volume).byte_at(spot)
+    }
+  }
+
+  volume.wake(target.device)
+  sources = volume.catalog.node(id).extents.within(target.start, target.end)
+  for done, source in sources {
+    invariant volume.rack.has_power()
+      and identical(volume.catalog, old volume.catalog)
+      and volume.has_files_of(old volume)
+    invariant every spot: Spot { volume.is_set_aside(spot) == (old volume).is_set_aside(spot) }
+    invariant every spot: Spot {
+      target.occupies(spot) or volume.byte_at(spot) == (old volume).byte_at(spot)
+    }
+
+    invariant every i in 0..done {
+      every at in sources[i].start..sources[i].end {
+        volume.byte_at(target.spot(at)) == (old volume).byte(id, at)
+      }
+    }
+
+    buffer.clear()
+    prove every at in source.start..source.end { volume.catalog.spot(id, at) == source.spot(at) }
+    volume.read(source, edit buffer)
+    prove every at in source.start..source.end {
+      buffer[at - source.start] == (old volume).byte(id, at)
+    }
+
+    volume.write(target.clip(source.start, source.end), buffer)
+  }
+
+  prove every at in target.start..target.end {
+    any source in sources { source.has(at) }
+  }
 }

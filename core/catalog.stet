@@ -61,6 +61,11 @@ pub spec fn Catalog.spot(self, id: Id, offset: Int) -> Spot? {
 // It's 0 if there's no such file.
 pub spec fn Catalog.size_of(self, id: Id) -> Int { @nodes.get(id)?.size else 0 }
 
+// Whether a file has no hole in a range.
+pub spec fn Catalog.stores(self, id: Id, start: Int, end: Int) -> Bool {
+  every offset in start..end { @spot(id, offset) is not none }
+}
+
 // Whether a byte of any file is at a spot.
 pub spec fn Catalog.uses(self, spot: Spot) -> Bool {
   opaque

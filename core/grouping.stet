@@ -1,7 +1,7 @@
 // Gives files that are used together one home, so that one spin-up serves them all.
 import ./changes { Change, Id }
 import ./usage { Pair }
-import ./volume { Volume }
+import ./volume as volumes { Volume }
 
 // Its files all have the same home, and store `size` bytes between them.
 type Group { files: List<Id>, home: u8, size: Size }
@@ -16,7 +16,7 @@ type Plan {
 // the catalog changes, so no disk wakes. The bytes follow in later batches.
 pub fn regroup(edit volume: Volume, pairs: [Pair]) -> List<List<Id>> {
   proved require volume.is_ready()
-  claim if succeeds { volume.is_ready() } else { not volume.rack.has_power() }
+  claim volume.is_rearranged(old volume, succeeds)
 
   unclaimed_room = List.filled_by(volume.rack.device_count(), at => volume.unclaimed_room(u8(at)))
   var plan = Plan { unclaimed_room }
@@ -35,7 +35,11 @@ pub fn regroup(edit volume: Volume, pairs: [Pair]) -> List<List<Id>> {
     }
   }
 
-  if not changes.is_empty() { volume.commit(changes) }
+  if not changes.is_empty() {
+    volume.commit(changes)
+    proof volumes.commit_moves(old volume, volume, changes)
+  }
+
   plan.groups.filter(group => group.files.size > 1).map(group => group.files)
 }
 

@@ -39,7 +39,7 @@ pub fn Joiner.new() -> Joiner { Joiner {} }
 // Joins pieces once they take more of the catalog than is left, and does no more than it has to.
 pub fn Joiner.relieve_catalog(edit self, edit volume: Volume, edit tally: Tally) {
   proved require volume.is_ready()
-  claim if succeeds { volume.is_ready() } else { not volume.rack.has_power() }
+  claim volume.is_rearranged(old volume, succeeds)
 
   claim before Rack.spin_up(_, _) {
     (old volume).catalog.seams * place_bytes > (old volume).catalog_room()
@@ -62,7 +62,7 @@ pub fn Joiner.relieve_catalog(edit self, edit volume: Volume, edit tally: Tally)
 // that leaves as many.
 pub fn Joiner.tidy_before_sleep(edit self, edit volume: Volume, edit tally: Tally) {
   proved require volume.is_ready()
-  claim if succeeds { volume.is_ready() } else { not volume.rack.has_power() }
+  claim volume.is_rearranged(old volume, succeeds)
 
   if not (is_crowded(volume, 4, 0) and is_crowded(volume, 16, @seams_left)) { return }
   join(edit volume, :while_awake, edit tally)
@@ -72,7 +72,7 @@ pub fn Joiner.tidy_before_sleep(edit self, edit volume: Volume, edit tally: Tall
 // Joins all the pieces that it can, but leaves the last resorts for when they're needed.
 pub fn Joiner.compact(edit self, edit volume: Volume, edit tally: Tally) {
   proved require volume.is_ready()
-  claim if succeeds { volume.is_ready() } else { not volume.rack.has_power() }
+  claim volume.is_rearranged(old volume, succeeds)
 
   @stuck_seams = 0
   for effort in Effort.all {
@@ -98,19 +98,21 @@ fn longest_run(volume: Volume) -> Size {
 
 fn join(edit volume: Volume, effort: Effort, edit tally: Tally) {
   proved require volume.is_ready()
-  claim if succeeds { volume.is_ready() } else { not volume.rack.has_power() }
+  claim volume.is_rearranged(old volume, succeeds)
 
   // The old pieces are kept until the journal points to the new one.
   claim before FreeSpace.release(_, _) { Journal.save returned _ }
 
   var moves = List<(Id, Extent)>(), bytes_sent_home = 0
   for id in volume.catalog.files_with_seams.keys() {
-    invariant batches.is_planned(volume, moves)
+    invariant batches.is_planned(volume, moves) and volume.is_untouched_since(old volume)
 
     home = volume.catalog.node(id).home
     pieces = volume.catalog.node(id).extents.all()
     var at = 0
     while at < pieces.size {
+      invariant batches.is_planned(volume, moves) and volume.is_untouched_since(old volume)
+
       (device, count) = best_join(volume, effort, home, pieces[at..])
       if count < 2 {
         at += 1
@@ -118,6 +120,7 @@ fn join(edit volume: Volume, effort: Effort, edit tally: Tally) {
       }
 
       row = pieces[at..at + count]
+      proof row_is_stored(volume, id, row)
       moves.push((id, volume.allocate_whole(device, row[0].start, row[count - 1].end)))
       if device == home {
         bytes_sent_home += row.sum(piece => if piece.device == home { 0 } else { piece.size() })
@@ -131,9 +134,22 @@ fn join(edit volume: Volume, effort: Effort, edit tally: Tally) {
   if bytes_sent_home > 0 { tally.add(bytes_sent_home) }
 }
 
+// Pieces of a file that touch have no hole among them.
+proof fn row_is_stored(volume: Volume, id: Id, row: [Extent]) {
+  require row.size > 0 and every at in 1..row.size { row[at - 1].end == row[at].start }
+  require every piece in row { volume.catalog.stores(id, piece.start, piece.end) }
+  decreases row.size
+  claim volume.catalog.stores(id, row[0].start, row[row.size - 1].end)
+
+  if row.size > 1 { row_is_stored(volume, id, row[..row.size - 1]) }
+}
+
 // Returns the device that can join the most of the first pieces, and how many. Their home is
 // preferred, then the device that they start on, and then one that's awake.
 fn best_join(volume: Volume, effort: Effort, home: u8, pieces: [Extent]) -> (u8, Size) {
+  claim result.1 <= pieces.size
+    and every at in 1..result.1 { pieces[at - 1].end == pieces[at].start }
+
   choices = List.filled_by(volume.rack.device_count(), at => {
     (u8(at), joinable_count(volume, effort, home, pieces, u8(at)))
   })

@@ -75,6 +75,11 @@ pub spec fn Volume.holds(self, extent: Extent, offset: Int, bytes: [u8]) -> Bool
     and every at in extent.start..extent.end { @byte_at(extent.spot(at)) == bytes[at - offset] }
 }
 
+// Whether an extent holds a copy of the bytes that a file has in its range.
+pub spec fn Volume.holds_copy(self, id: Id, extent: Extent) -> Bool {
+  every at in extent.start..extent.end { @byte_at(extent.spot(at)) == @byte(id, at) }
+}
+
 // What a change leaves at an offset that it displaces.
 pub spec fn Volume.byte_after(self, change: Change, offset: Int) -> u8 {
   if change is :place(_, extent) { @byte_at(extent.spot(offset)) } else { 0 }
@@ -150,6 +155,16 @@ pub spec fn Volume.is_settled(self) -> Bool {
 }
 
 pub spec fn Volume.is_ready(self) -> Bool { @rack.has_power() and @is_settled() }
+
+// Whether no device has been used, and the catalog is the same.
+pub spec fn Volume.is_untouched_since(self, was: Volume) -> Bool {
+  identical(@rack, was.rack) and identical(@catalog, was.catalog)
+}
+
+// What a step that only moves bytes leaves: the same files if it finishes, and otherwise no power.
+pub spec fn Volume.is_rearranged(self, was: Volume, has_finished: Bool) -> Bool {
+  if has_finished { @is_ready() and @has_files_of(was) } else { not @rack.has_power() }
+}
 
 // Whether some extents have all the space that's set aside, each a part of its own.
 pub spec fn Volume.is_planned(self, extents: [Extent]) -> Bool {
@@ -390,7 +405,12 @@ pub fn Volume.commit(edit self, changes: [Change]) {
   claim if succeeds { @is_settled() and @follows(old self, changes) }
 
   // The journal never points to bytes that a power cut could take away.
-  claim before Journal.save(_, rack, _, _) { rack.is_synced() }
+  claim before Journal.save(_, rack, _, _) { rack.is_synced() and rack.has_bytes_of(old @rack) }
+
+  // It's given these changes, and the catalog that they make.
+  claim before Journal.save(_, _, saved, catalog) {
+    saved == changes and catalog.follows_all(old @catalog, changes)
+  }
 
   // No space is released until the journal has stopped pointing to it, and that too is safe.
   claim before FreeSpace.release(_, _) { Journal.save returned _ }

@@ -24,7 +24,7 @@ proof fn bytes_follow(was: Volume, now: Volume, changes: [Change]) {
 }
 
 // Committing extents that hold some bytes writes those bytes. The other changes may only create the
-// file or set its size.
+// file, set its size or remove it.
 pub proof fn commit_writes(
   was: Volume,
   now: Volume,
@@ -48,6 +48,7 @@ pub proof fn commit_writes(
     match change {
       :add(_, _, _, _) => true
       :resize(id, end) => id == file and end == size and offset + bytes.size <= size
+      :remove(id) => id == file and size == 0 and bytes.is_empty()
       :place(id, extent) => id == file and was.holds(extent, offset, bytes)
       else => false
     }
@@ -62,4 +63,32 @@ pub proof fn commit_writes(
         or now.byte(id, at) == was.byte(id, at)
     }
   }
+}
+
+// Committing extents that hold copies changes no file.
+pub proof fn commit_moves(was: Volume, now: Volume, changes: [Change]) {
+  require now.follows(was, changes)
+  require every change in changes {
+    change is :set_home(_, _)
+      or (change is :place(id, extent)
+        and was.holds_copy(id, extent)
+        and extent.end <= was.catalog.size_of(id))
+  }
+
+  claim now.has_files_of(was)
+
+  prove every id: Id { now.catalog.size_of(id) == was.catalog.size_of(id) } by {
+    sizes_stay(was.catalog, changes, id)
+  }
+}
+
+proof fn sizes_stay(catalog: Catalog, changes: [Change], id: Id) {
+  require every change in changes {
+    change.size_after(id, catalog.size_of(id)) == catalog.size_of(id)
+  }
+
+  decreases changes.size
+  claim size_after_all(changes, id, catalog.size_of(id)) == catalog.size_of(id)
+
+  if changes.size > 0 { sizes_stay(catalog, changes[..changes.size - 1], id) }
 }
