@@ -2,6 +2,8 @@
 //
 // A change is a tag, an id and its own fields. Numbers are little-endian and have fixed widths, so
 // the catalog can know how many bytes it needs without being written out.
+part proofs/changes
+
 import cursor { Cursor }
 import ./extents { Extent, Spot }
 
@@ -57,21 +59,6 @@ pub spec fn Change.fills(self, spot: Spot) -> Bool {
   self is :place(_, extent) and extent.occupies(spot)
 }
 
-// Giving a file some extents makes it reach to the end of the last, and changes no other's size.
-pub proof fn size_after_places(changes: [Change], file: Id, extents: [Extent], id: Id, was: Int) {
-  spec before = size_after_all(changes, id, was)
-  spec after = size_after_all(changes + extents.map(extent => Change.place(file, extent)), id, was)
-
-  decreases extents.size
-
-  claim after >= before and (id != file or every extent in extents { extent.end <= after })
-  claim after == before or (id == file and any extent in extents { extent.end == after })
-
-  if extents.size > 0 {
-    size_after_places(changes, file, extents[..extents.size - 1], id, was)
-  }
-}
-
 const head_bytes = 1 + 8
 
 // The sizes of the changes that describe a catalog. An `add` also has the bytes of its name.
@@ -82,7 +69,23 @@ pub const place_bytes = head_bytes + 8 + 8 + 1 + 8
 
 pub data Malformed {}
 
+// The bytes that stand for some changes.
+pub spec fn encoding(changes: [Change]) -> [u8] { changes.flat_map(change_bytes) }
+
+// Appends their bytes to `out`.
+pub fn encode_all(changes: [Change], edit out: List<u8>) {
+  claim out == old out + encoding(changes)
+
+  for at, change in changes {
+    invariant out == old out + encoding(changes[..at])
+
+    change.encode(edit out)
+  }
+}
+
 pub fn Change.encode(self, edit out: List<u8>) {
+  claim out == old out + change_bytes(self)
+
   match self {
     :add(id, kind, link, home) => {
       put_head(edit out, 'a', id)
@@ -101,32 +104,59 @@ pub fn Change.encode(self, edit out: List<u8>) {
     }
     :resize(id, size) => {
       put_head(edit out, 's', id)
-      out.put_le_i64(size)
+      put_size(edit out, size)
     }
     :place(id, extent) => {
       put_head(edit out, 'p', id)
-      out.put_le_i64(extent.start)
-      out.put_le_i64(extent.end)
+      put_size(edit out, extent.start)
+      put_size(edit out, extent.end)
       out.push(extent.device)
-      out.put_le_i64(extent.address)
+      put_size(edit out, extent.address)
     }
   }
 }
 
 fn put_head(edit out: List<u8>, tag: u8, id: Id) {
+  claim out == old out + head(tag, id)
+
   out.push(tag)
-  out.put_le_i64(Int(id))
+  put_size(edit out, Int(id))
 }
 
 fn put_link(edit out: List<u8>, link: Link) {
-  out.put_le_i64(Int(link.folder))
-  out.put_le_i64(link.name.size)
+  claim out == old out + link_bytes(link)
+
+  put_size(edit out, Int(link.folder))
+  put_size(edit out, link.name.size)
   out.extend(link.name)
 }
 
+fn put_size(edit out: List<u8>, size: Size) {
+  claim out == old out + size_bytes(size)
+
+  out.put_le64(u64(size))
+}
+
 pub fn decode_all(bytes: [u8]) -> List<Change> fails Malformed {
+  claim every saved: List<Change> {
+    if bytes == encoding(saved) { succeeds and result == saved }
+  }
+
   var input = cursor.new(bytes), changes = List<Change>()
   while not input.is_at_end() {
+    invariant every saved: List<Change> {
+      if bytes == encoding(saved) {
+        changes.is_prefix_of(saved) and input.rest == encoding(saved[changes.size..])
+      }
+    }
+
+    prove every saved: List<Change> {
+      if bytes == encoding(saved) {
+        changes.size < saved.size
+          and input.rest == change_bytes(saved[changes.size]) + encoding(saved[changes.size + 1..])
+      }
+    }
+
     changes.push(get_change(edit input) catch cursor.Error(_) { fail Malformed {} })
   }
 
@@ -134,6 +164,12 @@ pub fn decode_all(bytes: [u8]) -> List<Change> fails Malformed {
 }
 
 fn get_change(edit input: Cursor) -> Change {
+  claim every change: Change {
+    if (old input.rest).starts_with(change_bytes(change)) {
+      succeeds and result == change and old input.rest == change_bytes(change) + input.rest
+    }
+  }
+
   tag = input.u8()
   id = Id(get_size(edit input))
   match tag {
@@ -158,9 +194,23 @@ fn get_change(edit input: Cursor) -> Change {
 }
 
 fn get_link(edit input: Cursor) -> Link {
+  claim every link: Link {
+    if (old input.rest).starts_with(link_bytes(link)) {
+      succeeds and result == link and old input.rest == link_bytes(link) + input.rest
+    }
+  }
+
   folder = Id(get_size(edit input))
   size = get_size(edit input)
   Link { folder, name: input.bytes(size).utf8() else fail Malformed {} }
 }
 
-fn get_size(edit input: Cursor) -> Size { Size.of(input.le64()) else fail Malformed {} }
+fn get_size(edit input: Cursor) -> Size {
+  claim every size: Size {
+    if (old input.rest).starts_with(size_bytes(size)) {
+      succeeds and result == size and old input.rest == size_bytes(size) + input.rest
+    }
+  }
+
+  Size.of(input.le64()) else fail Malformed {}
+}

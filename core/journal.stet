@@ -7,7 +7,7 @@
 // ends the log.
 import crc
 import ./catalog { Catalog }
-import ./changes { Change, decode_all }
+import ./changes { Change, decode_all, encode_all, encoding }
 import ./rack { Rack, always_on }
 
 const header_bytes = 4 + 8 + 8
@@ -72,6 +72,15 @@ pub fn Journal.save(edit self, edit rack: Rack, changes: [Change], catalog: Cata
   claim @limit() == (old self).limit() and rack.has_sizes_of(old rack)
   claim rack.has_power() == (succeeds and (old rack).has_power())
 
+  // Unless it has to start the other half, the log now ends with these changes.
+  spec contents = encoding(changes)
+  spec start = (old self).end() + header_bytes
+
+  claim if succeeds and header_bytes + contents.size <= @half_size - old @used {
+    @end() == start + contents.size
+      and every at, byte in contents { rack.byte(always_on, start + at) == byte }
+  }
+
   // It writes over no file's bytes.
   claim if succeeds {
     every device: u8 {
@@ -83,7 +92,7 @@ pub fn Journal.save(edit self, edit rack: Rack, changes: [Change], catalog: Cata
   }
 
   var frame = List.filled(header_bytes, u8(0))
-  for change in changes { change.encode(edit frame) }
+  encode_all(changes, edit frame)
   if frame.size <= @half_size - @used {
     @append(edit rack, frame)
   } else {
@@ -103,6 +112,11 @@ fn Journal.start_generation(edit self, edit rack: Rack, catalog: Catalog) {
 // The frame starts with room for its header, which is filled in here.
 fn Journal.append(edit self, edit rack: Rack, take frame: List<u8>) {
   require header_bytes <= frame.size <= @half_size - @used
+  claim if succeeds {
+    every at in header_bytes..(old frame).size {
+      rack.byte(always_on, (old self).end() + at) == (old frame)[at]
+    }
+  }
 
   frame.store_le64(4, u64(@generation))
   frame.store_le64(12, u64(frame.size - header_bytes))
