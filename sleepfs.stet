@@ -405,6 +405,7 @@ fn FileSystem.store(edit self, path: Str, position: Position, bytes: [u8]) {
 
   devices = @volume.availability()
   file = @destination(path, bytes.size)
+  prove placement.awake_room(devices) == @awake_room()
   offset = position.offset(file.size)
   if Size.of(offset + bytes.size) is none { fail Problem.too_large }
   shares = placement.share_out(devices, file.home, bytes.size) else fail Problem.full
@@ -443,8 +444,11 @@ fn FileSystem.store(edit self, path: Str, position: Position, bytes: [u8]) {
   @reads_and_writes.note(file.id, @volume.rack.now, @policy.together_within)
 }
 
-// The free bytes on all the devices that are awake.
-spec fn FileSystem.awake_room(self) -> Int { placement.awake_room(@volume.availability()) }
+// The bytes that no file uses, on all the devices that are awake.
+spec fn FileSystem.awake_room(self) -> Int {
+  range_list(0, @volume.rack.device_count())
+    .sum(at => if @volume.rack.is_awake(u8(at)) { @volume.unused_bytes(u8(at)) } else { 0 })
+}
 
 fn FileSystem.destination(self, path: Str, size: Size) -> Destination {
   claim if succeeds {

@@ -1,4 +1,6 @@
 // Keeps track of the bytes of one device that hold nothing.
+part proofs/free_space
+
 import sorted { SortedMap }
 
 // Some bytes that are side by side on a device.
@@ -20,20 +22,30 @@ pub type FreeSpace {
     entry.key == (entry.value.size, entry.value.address)
       and @size_by_address.get(entry.value.address) == entry.value.size
   }
-  // No two of them overlap or touch, so the room counts each free byte once.
+  // No two of them overlap or touch.
   claim every a in @size_by_address.entries() {
     every b in @size_by_address.entries() {
       if a.key < b.key { a.key + a.value < b.key }
     }
   }
-  claim @room == @size_by_address.entries().sum(run => run.value)
+  claim @room == free_bytes(@size_by_address)
 
-pub spec fn FreeSpace.is_free(self, address: Int) -> Bool {
+// Every address is below this.
+pub const address_limit = 1 << 57
+
+pub spec fn FreeSpace.is_free(self, address: Int) -> Bool { is_in_a_run(@size_by_address, address) }
+
+spec fn is_in_a_run(runs: SortedMap<Size, Size>, address: Int) -> Bool {
   opaque
 
-  claim if result { 0 <= address < 1 << 57 }
+  claim if result { 0 <= address < address_limit }
 
-  any run in @size_by_address.entries() { run.key <= address < run.key + run.value }
+  any run in runs.entries() { run.key <= address < run.key + run.value }
+}
+
+spec fn free_bytes(runs: SortedMap<Size, Size>) -> Int {
+  opaque
+  range_list(0, address_limit).count(at => is_in_a_run(runs, at))
 }
 
 // Everything from `start` up to `end` is free, apart from the runs in `used`.
@@ -148,6 +160,7 @@ fn FreeSpace.add(edit self, run: Run) {
   _ = @size_by_address.put(run.address, run.size)
   _ = @by_size.put((run.size, run.address), run)
   @room += run.size
+  proof run_is_counted(old @size_by_address, @size_by_address, run)
 }
 
 fn FreeSpace.remove(edit self, run: Run) {
@@ -158,4 +171,5 @@ fn FreeSpace.remove(edit self, run: Run) {
   _ = @size_by_address.remove(run.address)
   _ = @by_size.remove((run.size, run.address))
   @room -= run.size
+  proof run_is_counted(@size_by_address, old @size_by_address, run)
 }

@@ -7,7 +7,7 @@ part proofs/volume
 import ./catalog { Catalog }
 import ./changes { Change, Id, size_after_all }
 import ./extents { Extent, Spot, any_occupies, covers_just, occupants }
-import ./free_space { FreeSpace, Run }
+import ./free_space { FreeSpace, Run, address_limit }
 import ./journal { Journal, JournalSize }
 import ./placement { Availability }
 import ./rack { Damage, Rack, always_on }
@@ -166,6 +166,14 @@ pub spec fn Volume.is_rearranged(self, was: Volume, has_finished: Bool) -> Bool 
   if has_finished { @is_ready() and @has_files_of(was) } else { not @rack.has_power() }
 }
 
+// How many of a device's bytes could hold a file's, and don't.
+pub spec fn Volume.unused_bytes(self, device: u8) -> Int {
+  opaque
+  range_list(0, address_limit).count(
+    address => @can_store(Spot { device, address }) and not @catalog.uses(Spot { device, address })
+  )
+}
+
 // Whether some extents have all the space that's set aside, each a part of its own.
 pub spec fn Volume.is_planned(self, extents: [Extent]) -> Bool {
   @rack.has_power() and every spot: Spot { occupants(extents, spot) == Int(@is_set_aside(spot)) }
@@ -260,7 +268,12 @@ fn used_runs(catalog: Catalog, device_count: Size) -> List<List<Run>> {
 
 fn run_of(extent: Extent) -> Run { Run { address: extent.address, size: extent.size() } }
 
-pub fn Volume.room(self, device: u8) -> Size { @free[device].room }
+pub fn Volume.room(self, device: u8) -> Size {
+  require device < @free.size
+  claim if @is_settled() { result == @unused_bytes(device) } by { room_is_unused(self, device) }
+
+  @free[device].room
+}
 
 pub fn Volume.longest_run(self, device: u8) -> Size { @free[device].longest_run() }
 

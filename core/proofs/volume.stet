@@ -92,3 +92,17 @@ proof fn sizes_stay(catalog: Catalog, changes: [Change], id: Id) {
 
   if changes.size > 0 { sizes_stay(catalog, changes[..changes.size - 1], id) }
 }
+
+proof fn room_is_unused(volume: Volume, device: u8) {
+  require device < volume.free.size and volume.is_settled()
+  claim volume.free[device].room == volume.unused_bytes(device)
+
+  volume.free[device].room_is_free_bytes()
+  prove every address: Int {
+    spec spot = Spot { device, address }
+    volume.free[device].is_free(address)
+      == (volume.can_store(spot) and not volume.catalog.uses(spot))
+  } by {
+    prove not volume.is_set_aside(Spot { device, address })
+  }
+}
