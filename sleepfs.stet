@@ -101,11 +101,12 @@ pub type FileSystem {
   claim every pub method except [restart] {
     if fails and @volume.rack.has_power() { @volume.has_files_of(old @volume) }
   }
+  claim every pub method except [rename, remove, restart] {
+    if @volume.rack.has_power() { lookup.keeps_paths(old @volume.catalog, @volume.catalog) }
+  }
 
 // The claims speak of a file by its id, which stays the same when it's renamed.
-spec fn FileSystem.find(self, path: Str) -> Id? {
-  if lookup.target(@volume.catalog, path) returns :found(id) { id } else { none }
-}
+spec fn FileSystem.find(self, path: Str) -> Id? { lookup.find(@volume.catalog, path) }
 
 spec fn FileSystem.size_of(self, id: Id) -> Int { @volume.catalog.size_of(id) }
 
@@ -164,6 +165,7 @@ pub fn FileSystem.make_folder(edit self, path: Str) fails Problem | PowerLost {
     parent.home
   }
 
+  proof lookup.vacancy_is_filled(@volume.catalog, @volume.catalog, path, link)
   @change(:add(@volume.catalog.next_id, :folder, link, home))
 }
 
@@ -267,7 +269,10 @@ pub fn FileSystem.write(edit self, path: Str, offset: Size, bytes: [u8]) fails P
   spec old_size = (old self).size_of(id)
   spec size = if bytes.is_empty() { old_size } else { max(old_size, offset + bytes.size) }
 
-  claim if succeeds { @volume.has_written(old @volume, id, offset, bytes, size) }
+  claim if succeeds {
+    @find(path) == id and @volume.has_written(old @volume, id, offset, bytes, size)
+  }
+
   claim before Rack.spin_up(_, _) { (old self).awake_room() < bytes.size }
 
   @store(path, :at(offset), bytes)
@@ -279,7 +284,8 @@ pub fn FileSystem.append(edit self, path: Str, bytes: [u8]) fails Problem | Powe
   spec old_size = (old self).size_of(id)
 
   claim if succeeds {
-    @volume.has_written(old @volume, id, old_size, bytes, old_size + bytes.size)
+    @find(path) == id
+      and @volume.has_written(old @volume, id, old_size, bytes, old_size + bytes.size)
   }
 
   claim before Rack.spin_up(_, _) { (old self).awake_room() < bytes.size }
@@ -289,8 +295,10 @@ pub fn FileSystem.append(edit self, path: Str, bytes: [u8]) fails Problem | Powe
 
 // Replaces all of a file, which is created if it's missing.
 pub fn FileSystem.save(edit self, path: Str, bytes: [u8]) fails Problem | PowerLost {
+  spec id = (old self).file_for(path)
+
   claim if succeeds {
-    @volume.has_written(old @volume, (old self).file_for(path), 0, bytes, bytes.size)
+    @find(path) == id and @volume.has_written(old @volume, id, 0, bytes, bytes.size)
   }
 
   claim before Rack.spin_up(_, _) { (old self).awake_room() < bytes.size }
@@ -343,6 +351,8 @@ fn Destination.changes_for(
     result.count(change => change.fills(spot)) == occupants(extents, spot)
   }
 
+  claim @changes.is_prefix_of(result)
+    and every at in @changes.size..result.size { result[at].leaves_names() }
   claim size_after_all(result, @id, @size) == position.size_after(@size, size)
   claim every other: Id {
     every was: Int { other == @id or size_after_all(result, other, was) == was }
@@ -399,7 +409,11 @@ spec fn FileSystem.has_stored(
 }
 
 fn FileSystem.store(edit self, path: Str, position: Position, bytes: [u8]) {
-  claim if succeeds { @has_stored(old self, path, position, bytes) }
+  claim if succeeds {
+    @has_stored(old self, path, position, bytes) and @find(path) == (old self).file_for(path)
+  }
+
+  claim if @volume.rack.has_power() { @volume.catalog.keeps_names_of(old @volume.catalog) }
   claim if fails and @volume.rack.has_power() { @volume.has_files_of(old @volume) }
   claim before Rack.spin_up(_, _) { (old self).awake_room() < bytes.size }
 
@@ -436,6 +450,15 @@ fn FileSystem.store(edit self, path: Str, position: Position, bytes: [u8]) {
     bytes,
     position.size_after(file.size, bytes.size),
   )
+  proof {
+    if file.changes is [:add(_, _, link, _)] {
+      lookup.vacancy_is_filled(written.catalog, @volume.catalog, path, link)
+    }
+
+    prove @volume.catalog.keeps_names_of(written.catalog)
+    lookup.paths_are_kept(written.catalog, @volume.catalog)
+  }
+
   home_share = shares[file.home]
   if home_share > 0 {
     @volume.count_write(file.home, home_share, @policy.batch_bytes)
@@ -456,7 +479,11 @@ fn FileSystem.destination(self, path: Str, size: Size) -> Destination {
   }
 
   claim if succeeds {
-    result.changes.is_empty() or result.changes is [:add(_, _, _, _)]
+    match result.changes {
+      [] => @find(path) is not none
+      [:add(id, _, link, _)] => id == result.id and lookup.is_vacancy(@volume.catalog, path, link)
+      else => false
+    }
   }
 
   match lookup.target(@catalog(), path) {
@@ -478,11 +505,14 @@ fn FileSystem.destination(self, path: Str, size: Size) -> Destination {
 // catalog, and when idle disks go to sleep.
 pub fn FileSystem.pass_time(edit self, time: Duration) fails PowerLost {
   require time >= 0s
+  claim @volume.is_rearranged(old @volume, succeeds)
 
   @check_power()
   end = @volume.rack.now + time
   batches.send_home(edit @volume, @policy.batch_bytes, :spare_room, edit @sent)
   @joiner.relieve_catalog(edit @volume, edit @sent)
+
+  prove @volume.is_rearranged(old @volume, true)
 
   // If several upkeeps are due, those after the first would have nothing to do.
   if @next_upkeep() is some(due) and due <= end {
@@ -491,6 +521,7 @@ pub fn FileSystem.pass_time(edit self, time: Duration) fails PowerLost {
     batches.send_home(edit @volume, 1, :spare_room, edit @sent)
   }
 
+  prove @volume.is_rearranged(old @volume, true)
   @idle_until(end)
 }
 
@@ -514,6 +545,7 @@ fn FileSystem.next_upkeep(self) -> Duration? {
 // in each group. It wakes no disk. The bytes count as parked until they're sent to their new home.
 pub fn FileSystem.regroup(edit self) -> ignorable List<List<Text>> fails PowerLost {
   claim Rack.spin_up never called
+  claim @volume.is_rearranged(old @volume, succeeds)
 
   @check_power()
   groups = grouping.regroup(edit @volume, @reads.pairs() + @reads_and_writes.pairs())

@@ -90,6 +90,37 @@ pub spec fn Catalog.shares_no_spot(self) -> Bool {
   }
 }
 
+pub spec fn Catalog.is_folder(self, id: Id) -> Bool { @nodes.get(id)?.kind == :folder }
+
+// What a folder lists under a name.
+pub spec fn Catalog.child(self, folder: Id, name: Str) -> Id? {
+  opaque
+  if @is_folder(folder) { @nodes[folder].children.get(name) } else { none }
+}
+
+// Whether each folder still lists all that it did in an earlier catalog.
+pub spec fn Catalog.keeps_names_of(self, was: Catalog) -> Bool {
+  every folder: Id {
+    (@is_folder(folder) or not was.is_folder(folder)) and every name: Text {
+      if was.child(folder, name) is some(id) { @child(folder, name) == id }
+    }
+  }
+}
+
+// Changes that take no name away keep them all, and the first of them may add one that was vacant.
+pub spec fn Catalog.follows_names(self, was: Catalog, changes: [Change]) -> Bool {
+  if changes.first() is some(:add(id, _, link, _)) {
+    is_vacant = was.is_folder(link.folder) and was.child(link.folder, link.name) is none
+    if is_vacant and changes[1..].all(change => change.leaves_names()) {
+      @keeps_names_of(was) and @child(link.folder, link.name) == id
+    } else {
+      true
+    }
+  } else {
+    not changes.all(change => change.leaves_names()) or @keeps_names_of(was)
+  }
+}
+
 // Whether this is what a change makes of an earlier catalog's files.
 pub spec fn Catalog.follows(self, was: Catalog, change: Change) -> Bool {
   (every id: Id { @size_of(id) == change.size_after(id, was.size_of(id)) }) and every id: Id {
@@ -163,7 +194,7 @@ pub fn Catalog.apply_all(edit self, changes: [Change]) -> List<Extent> {
     changes.count(change => change.fills(spot)) <= Int(not @uses(spot))
   }
 
-  claim @shares_no_spot() and @follows_all(old self, changes)
+  claim @shares_no_spot() and @follows_all(old self, changes) and @follows_names(old self, changes)
 
   // A spot that was in use, or has been filled, is either still in use or displaced.
   claim every spot: Spot {
@@ -173,6 +204,7 @@ pub fn Catalog.apply_all(edit self, changes: [Change]) -> List<Extent> {
 
   var displaced = List<Extent>()
   for at, change in changes {
+    invariant @follows_names(old self, changes[..at])
     invariant every spot: Spot {
       Int(@uses(spot)) + Int(any_occupies(displaced, spot))
         == Int((old self).uses(spot)) + changes[..at].count(done => done.fills(spot))
@@ -183,6 +215,7 @@ pub fn Catalog.apply_all(edit self, changes: [Change]) -> List<Extent> {
     extents = @apply(change)
     proof @keeps_spots_apart(was, change, extents)
     proof follows_one_more(old self, was, self, changes, at)
+    proof names_follow_one_more(old self, was, self, changes, at)
     displaced.append(extents)
   }
 
@@ -191,7 +224,7 @@ pub fn Catalog.apply_all(edit self, changes: [Change]) -> List<Extent> {
 
 // Returns the extents that the change displaced, whose space is no longer needed.
 pub fn Catalog.apply(edit self, change: Change) -> List<Extent> {
-  claim @follows(old self, change)
+  claim @follows(old self, change) and @follows_names(old self, [change])
   claim (old self).would_displace(change, result)
 
   match change {
@@ -256,7 +289,7 @@ fn Catalog.unlink(edit self, id: Id) {
 }
 
 fn Catalog.resize(edit self, id: Id, size: Size) -> List<Extent> {
-  claim @nodes.has(id) and @follows(old self, :resize(id, size))
+  claim @nodes.has(id) and @follows(old self, :resize(id, size)) and @keeps_names_of(old self)
   claim (old self).would_displace(:resize(id, size), result)
 
   edit file = @nodes[id]
@@ -272,7 +305,7 @@ fn Catalog.resize(edit self, id: Id, size: Size) -> List<Extent> {
 }
 
 fn Catalog.place(edit self, id: Id, extent: Extent) -> List<Extent> {
-  claim @follows(old self, :place(id, extent))
+  claim @follows(old self, :place(id, extent)) and @keeps_names_of(old self)
   claim (old self).would_displace(:place(id, extent), result)
 
   edit file = @nodes[id]
@@ -295,7 +328,7 @@ fn note_seams(edit files_with_seams: Set<Id>, id: Id, before: Size, after: Size)
 
 // Adds some of a file's extents to the totals, or with a sign of -1 takes them out.
 fn Catalog.count(edit self, id: Id, extents: [Extent], sign: Int) {
-  claim @has_extents_of(old self)
+  claim @has_extents_of(old self) and @keeps_names_of(old self)
 
   if extents.is_empty() { return }
   edit file = @nodes[id]

@@ -54,6 +54,11 @@ pub spec fn size_after_all(changes: [Change], id: Id, was: Int) -> Int {
   last.size_after(id, size_after_all(changes[..changes.size - 1], id, was))
 }
 
+// Whether the change leaves what every folder lists as it is.
+pub spec fn Change.leaves_names(self) -> Bool {
+  self is :set_home(_, _) | :resize(_, _) | :place(_, _)
+}
+
 // Whether the change puts a byte at a spot.
 pub spec fn Change.fills(self, spot: Spot) -> Bool {
   self is :place(_, extent) and extent.occupies(spot)

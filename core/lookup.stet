@@ -1,4 +1,6 @@
 // Finds files and folders by path. It only reads the catalog.
+part proofs/lookup
+
 import ./catalog { Catalog, root }
 import ./changes { Id, Link }
 import ./problems { Problem }
@@ -6,11 +8,56 @@ import ./problems { Problem }
 // Where a path leads: to something that's there, or to an unused name in a folder that's there.
 pub type Target = found(Id) | vacant(Link)
 
+// The file or folder that a path leads to.
+pub spec fn find(catalog: Catalog, path: Str) -> Id? {
+  opaque
+  if walk(catalog, path.parts('/')) is :found(id) { id } else { none }
+}
+
+// Whether every path that led somewhere still leads there.
+pub spec fn keeps_paths(was: Catalog, now: Catalog) -> Bool {
+  every path: Text {
+    if find(was, path) is some(id) { find(now, path) == id }
+  }
+}
+
+spec type Walk = found(Id) | vacant(Id, List<u8>) | lost
+
+spec fn walk(catalog: Catalog, names: [List<u8>]) -> Walk {
+  name = names.last() else return :found(root)
+  so_far = walk(catalog, names[..names.size - 1])
+  if name.is_empty() { return so_far }
+  :found(folder) = so_far else return :lost
+  if not is_utf8(name) { return :lost }
+  if catalog.child(folder, name) is some(id) { return :found(id) }
+  if catalog.is_folder(folder) { :vacant(folder, name) } else { :lost }
+}
+
+// Whether a path leads to the unused name of a link.
+pub spec fn is_vacancy(catalog: Catalog, path: Str, link: Link) -> Bool {
+  walk(catalog, path.parts('/')) == :vacant(link.folder, link.name.bytes)
+}
+
 // Every path starts at the top folder, and extra slashes are ignored.
 pub fn target(catalog: Catalog, path: Str) -> Target fails Problem {
+  claim if succeeds {
+    match result {
+      :found(id) => find(catalog, path) == id
+      :vacant(link) => is_vacancy(catalog, path, link)
+    }
+  }
+
   if path.has(0) or path.split('/').any(name => name == "." or name == "..") { fail :bad_path }
   var so_far = Target.found(root)
+  spec names = path.parts('/')
   for name in path.split('/') {
+    invariant _rest.remaining().size <= names.size
+      and _rest.remaining() == names[names.size - _rest.remaining().size..]
+    invariant walk(catalog, names[..names.size - _rest.remaining().size]) == match so_far {
+      :found(id) => Walk.found(id)
+      :vacant(link) => Walk.vacant(link.folder, link.name.bytes)
+    }
+
     if name.is_empty() { continue }
     :found(folder) = so_far else fail :missing
     node = catalog.node(folder)

@@ -163,7 +163,11 @@ pub spec fn Volume.is_untouched_since(self, was: Volume) -> Bool {
 
 // What a step that only moves bytes leaves: the same files if it finishes, and otherwise no power.
 pub spec fn Volume.is_rearranged(self, was: Volume, has_finished: Bool) -> Bool {
-  if has_finished { @is_ready() and @has_files_of(was) } else { not @rack.has_power() }
+  if has_finished {
+    @is_ready() and @has_files_of(was) and @catalog.keeps_names_of(was.catalog)
+  } else {
+    not @rack.has_power()
+  }
 }
 
 // How many of a device's bytes could hold a file's, and don't.
@@ -416,6 +420,7 @@ pub fn Volume.commit(edit self, changes: [Change]) {
   }
 
   claim if succeeds { @is_settled() and @follows(old self, changes) }
+  claim if succeeds { @catalog.follows_names(old @catalog, changes) }
 
   // The journal never points to bytes that a power cut could take away.
   claim before Journal.save(_, rack, _, _) { rack.is_synced() and rack.has_bytes_of(old @rack) }
