@@ -39,6 +39,13 @@ pub spec fn is_planned(volume: Volume, moves: [(Id, Extent)]) -> Bool {
     and every move in moves { volume.catalog.stores(move.0, move.1.start, move.1.end) }
 }
 
+// Whether a move's target is on a device that's awake, and so are all the bytes that it copies.
+pub spec fn needs_no_wake(volume: Volume, id: Id, target: Extent) -> Bool {
+  volume.is_awake(target.device) and every at in target.start..target.end {
+    if volume.catalog.spot(id, at) is some(spot) { volume.is_awake(spot.device) }
+  }
+}
+
 // What has been sent home so far.
 pub data Tally { batches: Int = 0, bytes: Int = 0 }
 
@@ -212,6 +219,10 @@ pub fn carry(edit volume: Volume, moves: [(Id, Extent)]) {
   proved require is_planned(volume, moves)
   claim volume.is_rearranged(old volume, succeeds)
 
+  claim before Rack.spin_up(_, _) {
+    any move in moves { not needs_no_wake(old volume, move.0, move.1) }
+  }
+
   // The parked copies are released only once all the copying is over and has been journaled.
   claim before FreeSpace.release(_, _) { Journal.save returned _ }
   claim before Volume.write(_, _, _) { Volume.commit never called }
@@ -233,6 +244,10 @@ pub fn carry(edit volume: Volume, moves: [(Id, Extent)]) {
     invariant is_planned(volume, moves)
       and volume.has_files_of(old volume)
       and identical(volume.catalog, old volume.catalog)
+    invariant every device: u8 {
+      if (old volume).is_awake(device) { volume.is_awake(device) }
+    }
+
     invariant every i in 0..done { volume.holds_copy(moves[i].0, moves[i].1) }
 
     prove every i in 0..done {
@@ -271,6 +286,14 @@ fn copy_to(edit volume: Volume, id: Id, target: Extent, edit buffer: List<u8>) {
     }
   }
 
+  claim if succeeds {
+    every device: u8 {
+      if (old volume).is_awake(device) { volume.is_awake(device) }
+    }
+  }
+
+  claim before Rack.spin_up(_, _) { not needs_no_wake(old volume, id, target) }
+
   volume.wake(target.device)
   sources = volume.catalog.node(id).extents.within(target.start, target.end)
   for done, source in sources {
@@ -288,6 +311,11 @@ fn copy_to(edit volume: Volume, id: Id, target: Extent, edit buffer: List<u8>) {
       }
     }
 
+    invariant every device: u8 {
+      if (old volume).is_awake(device) { volume.is_awake(device) }
+    }
+
+    prove volume.catalog.spot(id, source.start) == source.spot(source.start)
     buffer.clear()
     prove every at in source.start..source.end { volume.catalog.spot(id, at) == source.spot(at) }
     volume.read(source, edit buffer)

@@ -64,6 +64,8 @@ pub fn Joiner.tidy_before_sleep(edit self, edit volume: Volume, edit tally: Tall
   proved require volume.is_ready()
   claim volume.is_rearranged(old volume, succeeds)
 
+  claim Rack.spin_up never called
+
   if not (is_crowded(volume, 4, 0) and is_crowded(volume, 16, @seams_left)) { return }
   join(edit volume, :while_awake, edit tally)
   @seams_left = volume.catalog.seams
@@ -100,18 +102,24 @@ fn join(edit volume: Volume, effort: Effort, edit tally: Tally) {
   proved require volume.is_ready()
   claim volume.is_rearranged(old volume, succeeds)
 
+  claim before Rack.spin_up(_, _) { effort.may_wake }
+
   // The old pieces are kept until the journal points to the new one.
   claim before FreeSpace.release(_, _) { Journal.save returned _ }
 
   var moves = List<(Id, Extent)>(), bytes_sent_home = 0
   for id in volume.catalog.files_with_seams.keys() {
     invariant batches.is_planned(volume, moves) and volume.is_untouched_since(old volume)
+    invariant effort.may_wake
+      or every move in moves { batches.needs_no_wake(old volume, move.0, move.1) }
 
     home = volume.catalog.node(id).home
     pieces = volume.catalog.node(id).extents.all()
     var at = 0
     while at < pieces.size {
       invariant batches.is_planned(volume, moves) and volume.is_untouched_since(old volume)
+      invariant effort.may_wake
+        or every move in moves { batches.needs_no_wake(old volume, move.0, move.1) }
 
       (device, count) = best_join(volume, effort, home, pieces[at..])
       if count < 2 {
@@ -120,7 +128,12 @@ fn join(edit volume: Volume, effort: Effort, edit tally: Tally) {
       }
 
       row = pieces[at..at + count]
-      proof row_is_stored(volume, id, row)
+      proof row_has_no_hole(row)
+      prove every offset in row[0].start..row[count - 1].end {
+        volume.catalog.spot(id, offset) is some(spot)
+          and (effort.may_wake or volume.is_awake(spot.device))
+      }
+
       moves.push((id, volume.allocate_whole(device, row[0].start, row[count - 1].end)))
       if device == home {
         bytes_sent_home += row.sum(piece => if piece.device == home { 0 } else { piece.size() })
@@ -134,14 +147,15 @@ fn join(edit volume: Volume, effort: Effort, edit tally: Tally) {
   if bytes_sent_home > 0 { tally.add(bytes_sent_home) }
 }
 
-// Pieces of a file that touch have no hole among them.
-proof fn row_is_stored(volume: Volume, id: Id, row: [Extent]) {
+// Pieces that touch have no hole among them.
+proof fn row_has_no_hole(row: [Extent]) {
   require row.size > 0 and every at in 1..row.size { row[at - 1].end == row[at].start }
-  require every piece in row { volume.catalog.stores(id, piece.start, piece.end) }
   decreases row.size
-  claim volume.catalog.stores(id, row[0].start, row[row.size - 1].end)
+  claim every offset in row[0].start..row[row.size - 1].end {
+    any piece in row { piece.has(offset) }
+  }
 
-  if row.size > 1 { row_is_stored(volume, id, row[..row.size - 1]) }
+  if row.size > 1 { row_has_no_hole(row[..row.size - 1]) }
 }
 
 // Returns the device that can join the most of the first pieces, and how many. Their home is
@@ -149,6 +163,7 @@ proof fn row_is_stored(volume: Volume, id: Id, row: [Extent]) {
 fn best_join(volume: Volume, effort: Effort, home: u8, pieces: [Extent]) -> (u8, Size) {
   claim result.1 <= pieces.size
     and every at in 1..result.1 { pieces[at - 1].end == pieces[at].start }
+  claim effort.may_wake or result.1 == 0 or are_awake(volume, result.0, pieces[..result.1])
 
   choices = List.filled_by(volume.rack.device_count(), at => {
     (u8(at), joinable_count(volume, effort, home, pieces, u8(at)))
@@ -165,6 +180,8 @@ fn best_join(volume: Volume, effort: Effort, home: u8, pieces: [Extent]) -> (u8,
 fn joinable_count(volume: Volume, effort: Effort, home: u8, pieces: [Extent], device: u8) -> Size {
   claim result <= pieces.size
 
+  claim effort.may_wake or result == 0 or are_awake(volume, device, pieces[..result])
+
   // A hole is never bridged, as the joined piece would have stale bytes there in place of zeros.
   claim every at in 1..result { pieces[at - 1].end == pieces[at].start }
 
@@ -179,6 +196,10 @@ fn joinable_count(volume: Volume, effort: Effort, home: u8, pieces: [Extent], de
   }
 
   pieces.size
+}
+
+spec fn are_awake(volume: Volume, device: u8, pieces: [Extent]) -> Bool {
+  volume.is_awake(device) and every piece in pieces { volume.is_awake(piece.device) }
 }
 
 fn Effort.can_use(self, volume: Volume, device: u8) -> Bool {

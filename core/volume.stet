@@ -154,6 +154,10 @@ pub spec fn Volume.is_settled(self) -> Bool {
   every spot: Spot { not @is_set_aside(spot) }
 }
 
+pub spec fn Volume.is_awake(self, device: u8) -> Bool {
+  device < @rack.device_count() and @rack.is_awake(device)
+}
+
 pub spec fn Volume.is_ready(self) -> Bool { @rack.has_power() and @is_settled() }
 
 // Whether no device has been used, and the catalog is the same.
