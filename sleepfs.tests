@@ -72,8 +72,27 @@ fn agrees(fs: FileSystem, model: Model) -> Bool {
     }
   }
 
+  check_parked_bytes(fs)
   expect fs.volume.catalog_room() == catalog_room(fs) and catalog_room(fs) >= 0
   room(fs.report()) == fs.hardware.parking_bytes + fs.hardware.disk_bytes.sum() - stored
+}
+
+// Batches are chosen by the catalog's totals, so a wrong one could leave bytes parked for good.
+fn check_parked_bytes(fs: FileSystem) {
+  catalog = fs.volume.catalog
+  devices = fs.report().devices
+  var bytes_on = List.filled(devices.size, List.filled(devices.size, 0))
+  for id, node in catalog.nodes {
+    pieces = node.extents.all()
+    for piece in pieces { bytes_on[node.home][piece.device] += piece.size() }
+    parked = pieces.filter(piece => piece.device != node.home).sum(piece => piece.size())
+    expect node.parked_bytes == parked and catalog.parked_files(node.home).has(id) == (parked > 0)
+  }
+
+  for at, device in devices {
+    expect device.parked_bytes == bytes_on.sum(totals => totals[at]) - bytes_on[at][at]
+    for home, totals in bytes_on { expect catalog.bytes_on(u8(home), u8(at)) == totals[at] }
+  }
 }
 
 fn room(report: Report) -> Int { report.devices.sum(device => device.room) }
@@ -200,7 +219,7 @@ fn run_history(take rng: Rng, hardware: Hardware, policy: Policy) {
           if agrees(fs, changed) { model = changed }
         }
         Problem(problem) => {
-          expect fs.report() == before
+          expect fs.report() == before and fs.volume.catalog == earlier.volume.catalog
           match problem {
             :full => { expect (bytes_written(call) else 0) > room(before) }
             :catalog_full => { expect makes_sense and might_overflow(earlier, call) }
