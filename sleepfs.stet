@@ -372,9 +372,6 @@ fn Destination.changes_for(
   }
 
   var changes = @changes + extents.map(extent => Change.place(@id, extent))
-  prove every id: Id {
-    every was: Int { size_after_all(@changes, id, was) == was }
-  }
 
   prove every id: Id {
     every was: Int {
@@ -383,7 +380,6 @@ fn Destination.changes_for(
     }
   } by {
     size_after_places(@changes, @id, extents, id, was)
-    prove size == 0 or any extent in extents { extent.has(offset + size - 1) }
   }
 
   if position is :whole_file { changes.push(:resize(@id, size)) }

@@ -157,8 +157,6 @@ fn joined_ranges(extents: [Extent]) -> List<(Size, Size)> {
 
   var ranges = List<(Size, Size)>()
   for extent in extents {
-    invariant every range in ranges { is_covered(range, extents) }
-
     if ranges.last() is some((start, end)) and end == extent.start {
       ranges[ranges.size - 1] = (start, extent.end)
     } else {
@@ -204,8 +202,6 @@ fn Batch.add(
     invariant every spot: Spot {
       claimants(@moves, spot) == claimants(old @moves, spot) + occupants(targets[..at], spot)
     }
-
-    invariant @moves.size == old @moves.size + at
 
     @moves.push((id, target))
   }

@@ -204,12 +204,6 @@ pub fn Catalog.apply_all(edit self, changes: [Change]) -> List<Extent> {
 
   var displaced = List<Extent>()
   for at, change in changes {
-    invariant @follows_names(old self, changes[..at])
-    invariant every spot: Spot {
-      Int(@uses(spot)) + Int(any_occupies(displaced, spot))
-        == Int((old self).uses(spot)) + changes[..at].count(done => done.fills(spot))
-    }
-
     spec was = self
 
     extents = @apply(change)

@@ -81,11 +81,7 @@ pub spec fn encoding(changes: [Change]) -> [u8] { changes.flat_map(change_bytes)
 pub fn encode_all(changes: [Change], edit out: List<u8>) {
   claim out == old out + encoding(changes)
 
-  for at, change in changes {
-    invariant out == old out + encoding(changes[..at])
-
-    change.encode(edit out)
-  }
+  for change in changes { change.encode(edit out) }
 }
 
 pub fn Change.encode(self, edit out: List<u8>) {

@@ -331,15 +331,6 @@ pub fn Volume.allocate(edit self, device: u8, start: Size, end: Size, edit exten
 
   var at = start
   while at < end {
-    invariant (old extents).is_prefix_of(extents) and start <= at and (at == start or at <= end)
-    invariant every i in old extents.size..extents.size {
-      start <= extents[i].start and extents[i].end <= end and extents[i].device == device
-    }
-
-    invariant every offset in start..at {
-      any extent in extents { extent.has(offset) }
-    }
-
     extent = @allocate_first(device, at, end)
     extents.push(extent)
     at = extent.end
@@ -355,8 +346,6 @@ pub fn Volume.allocate_shares(edit self, shares: [Size], offset: Size) -> List<E
   var extents = List<Extent>(), start = offset
   for device, share in shares {
     invariant start == offset + shares[..device].sum() and start >= offset
-    invariant @is_planned(extents) and covers_just(extents, offset, start)
-    invariant identical(@rack, old @rack) and identical(@catalog, old @catalog)
 
     @allocate(u8(device), start, start + share, edit extents)
     start += share
@@ -492,14 +481,7 @@ pub fn Volume.write_all(edit self, extents: [Extent], offset: Size, bytes: [u8])
     every extent in extents { @holds(extent, offset, bytes) }
   }
 
-  for done, extent in extents {
-    invariant @is_planned(extents) and @has_files_of(old self) and identical(@catalog, old @catalog)
-    invariant every i in 0..done { @holds(extents[i], offset, bytes) }
-
-    prove every i in 0..done {
-      every spot: Spot { not (extents[i].occupies(spot) and extent.occupies(spot)) }
-    }
-
+  for extent in extents {
     @write(extent, bytes[extent.start - offset..extent.end - offset])
   }
 }

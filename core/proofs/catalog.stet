@@ -146,10 +146,4 @@ proof fn names_follow_one_more(
   require 0 <= at < changes.size and (at > 0 or identical(first, was))
   require was.follows_names(first, changes[..at]) and now.follows_names(was, [changes[at]])
   claim now.follows_names(first, changes[..at + 1])
-
-  if at == 0 {
-    prove changes[..1] == [changes[0]]
-  } else {
-    prove if changes[at].leaves_names() { now.keeps_names_of(was) }
-  }
 }

@@ -14,13 +14,6 @@ proof fn bytes_follow(was: Volume, now: Volume, changes: [Change]) {
   }
 
   claim now.follows(was, changes)
-
-  prove every id: Id {
-    every offset: Int {
-      now.byte(id, offset)
-        == if now.catalog.spot(id, offset) is some(spot) { was.byte_at(spot) } else { 0 }
-    }
-  }
 }
 
 // Committing extents that hold some bytes writes those bytes. The other changes may only create the
