@@ -94,13 +94,16 @@ pub type FileSystem {
 }
   // No space leaks, so a device's room is all of its storage that no file uses.
   claim if @volume.rack.has_power() { @volume.is_settled() }
-  // No other call changes any file's bytes or its size, and nor does a call that's refused.
+  // A file's bytes and its size are changed only by the calls that are meant to, which each say
+  // how.
   claim every pub method except [write, append, save, resize, remove, restart] {
     if succeeds { @volume.has_files_of(old @volume) }
   }
+  // A call that's refused changes no file.
   claim every pub method except [restart] {
     if fails and @volume.rack.has_power() { @volume.has_files_of(old @volume) }
   }
+  // A path goes on leading to the same file.
   claim every pub method except [rename, remove, restart] {
     if @volume.rack.has_power() { lookup.keeps_paths(old @volume.catalog, @volume.catalog) }
   }
@@ -210,12 +213,11 @@ pub fn FileSystem.remove(edit self, path: Str) fails Problem | PowerLost {
 // wakes only the disks that hold them.
 pub fn FileSystem.read(edit self, path: Str, offset: Size, size: Size) -> List<u8>
     fails Problem | PowerLost {
-  claim if succeeds and (old self).find(path) is some(id) {
-    result.size == max(0, min(size, @size_of(id) - offset))
+  claim if succeeds {
+    (old self).find(path) is some(id)
+      and result.size == max(0, min(size, @size_of(id) - offset))
       and every at, byte in result { byte == @byte(id, offset + at) }
   }
-
-  claim if succeeds { (old self).find(path) is not none }
 
   claim before Rack.spin_up(_, disk) {
     (old self).find(path) is some(id) and any at in offset..offset + size {
@@ -507,7 +509,6 @@ pub fn FileSystem.pass_time(edit self, time: Duration) fails PowerLost {
   end = @volume.rack.now + time
   batches.send_home(edit @volume, @policy.batch_bytes, :spare_room, edit @sent)
   @joiner.relieve_catalog(edit @volume, edit @sent)
-
   prove @volume.is_rearranged(old @volume, true)
 
   // If several upkeeps are due, those after the first would have nothing to do.
