@@ -16,6 +16,8 @@ None.
    a little at a time.
 10. Joining pieces never changes a byte that I read, even if the power is cut in the middle of it.
 11. A disk never wakes for a join that makes no room, or just because there are many files.
+12. A read wakes only the disks that hold the bytes that I asked for.
+13. No two files share a byte of storage, and all the storage that no file uses is free.
 
 ## Other rules
 - Power cuts, with torn writes, are the only fault that's simulated. There's one copy of each byte.
@@ -43,6 +45,8 @@ None.
   leaves every disk asleep, and calls off a power cut that was still to come.
 - The catalog can fill three eighths of `catalog_bytes`. A file or a folder takes 44 bytes and its
   name, and each separate range of a file takes 34. A change that might not fit is refused.
+  Each range that a write adds is judged by itself, as if it joined no neighbor, so a write can be
+  refused that would just have fitted.
 - `pass_time` joins pieces once that could free more of the catalog than is left. It starts on the
   devices that are awake, and wakes disks only if it could then still free over half of what's left.
   If the catalog is getting crowded, it also joins what it can just before a disk sleeps.

@@ -88,31 +88,65 @@ write takes about 5 µs of real time, its share of the batches included, and a r
 
 ## What's proved
 
+The proofs are about calls that return, from one power cut to the next. They don't rule out a panic,
+and they stop at `restart`: that it brings your files back is only tested.
+
+**Reads return the newest bytes.**
+- `write`, `append` and `save` leave just their bytes in the file at that path, and give it the right
+  size. `resize` cuts it short or adds zeros. None of them, nor `remove`, changes another file.
+- `read` and `load` return what the file holds, wherever that's parked, with zeros for its holes.
+- No other call changes a file's bytes or its size, whatever batches and joins it makes, and nor does
+  a call that's refused. A path goes on leading to the same file until a `rename` or a `remove`.
+- proved.stet puts those together for a write, the passing of time and a read.
+- Only tested: that a call which makes sense isn't refused, where paths lead after a `rename` or a
+  `remove`, and what `list` and `info` say.
+
+**Space is never lost, or used twice.**
+- After each call, every byte of storage is either free or holds one byte of one file. The allocator
+  never hands out a byte that's in use, and nothing writes over one or releases it.
+- `restart` checks as it runs that no two of the files' bytes share a place, and panics if they do.
+
+**Parked data is released only after its home copy is safe.**
+- A batch or a join releases the old space only after its copying has ended with no failure, every
+  device has been synced, and the journal has been written and synced.
+- By the time that the journal is written, each new place holds the file's own bytes, and the journal
+  is given just those places.
+- When the journal appends to its log, it writes the encoding of the changes that it's given, and
+  that decodes to the same changes. The frames' headers and checksums, the snapshot that's written in
+  their place when the log is full, and reading them back after a power cut, are only tested.
+- That a batch takes bytes to their home, and leaves none that it could take, is only tested.
+
+**Disks wake only when they have to.**
 - Listing a folder never wakes a disk. Nor do `info`, `make_folder`, `rename`, `remove`, `resize`,
   `set_home` and `regroup`.
-- A write wakes a disk only if it's larger than the free room of all the awake devices together.
-  That each device's count of its free room is right is only tested.
+- A read wakes only disks that hold some of the bytes that it asks for.
+- A write wakes a disk only if it's larger than all the storage that no file uses on the awake
+  devices.
 - When a write is shared among devices, the shares add up and each one fits. That fails only if all
   the devices together have too little room.
-- A batch releases parked space only after its copying has ended with no failure, every device has
-  been synced, and the journal has been written and synced. That it copies the right bytes, and that
-  the journal records them correctly, is only tested.
-- A join releases the old pieces only after the journal has been written, and is copied as a batch
-  is. The step of `pass_time` that relieves the catalog wakes a disk only if joining could free more
-  than is left, by the catalog's own counts. Those counts, and that the join before a disk sleeps
-  wakes no other, are only tested.
+- The step of `pass_time` that relieves the catalog wakes a disk only if the lines that joining could
+  save take more of it than is left. The counts behind that are proved too: of the places where two
+  pieces touch, and of what the files, folders and pieces take. That a snapshot is really that size,
+  and that a wake does make room, are only tested.
+- The join before a disk sleeps wakes no other.
 - Counting a write begins a disk's idle time afresh exactly when the count reaches the batch size or
   is more than the free parking. Which bytes are counted, and that the disk then sleeps on time, are
   only tested.
 - A simulated disk's count of spin-ups goes up by one exactly when it wakes, and the time that passes
   while it's awake is added to its spinning time. The report's totals and energy are only tested.
 
+The claims are beside the code. Most of the terms that they use are in core/terms/, and the lemmas
+are in core/proofs/.
+
 ## What's tested, or checked as it runs
 
-- **Reads return the newest bytes, and a power cut loses nothing that was acknowledged.** Random
-  histories of the calls are compared with a plain map of paths after each step. They include full
-  disks, a full catalog, and power cuts that lose, keep or tear unsynced writes. They also check that
-  no space leaks, and that a refused call changes nothing.
+- **A power cut loses nothing that was acknowledged, and leaves no half of a change.** Random
+  histories of the calls are compared with a plain map of paths after each step, on drawn disks and
+  policies. They include full disks, a full catalog, and power cuts that lose, keep or tear unsynced
+  writes.
+- **A call is refused only for a reason, and then changes nothing.** The histories work out the
+  catalog's room from what's in it, and expect `:catalog_full` just when the change might not fit.
+  They also recount the parked bytes, and check which disks each read wakes and how much it reads.
 - **A trickle of writes lets a disk sleep.** Random trickles never make a spin outlast the timeout,
   and the time when a disk sleeps is compared with a plain count.
 - **Steady logs aren't refused, and joining changes no byte.** Logs are run for days at real size, and
