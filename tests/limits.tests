@@ -143,3 +143,29 @@ test "a batch doesn't split files so far that they'd have to be joined again" {
   // By hand, it may use all of the catalog's room.
   expect fs.send_home() == 0
 }
+
+// Lengthens a folder's name until the catalog has no byte to spare.
+fn fill_catalog(edit fs: FileSystem) {
+  var name = "f"
+  fs.make_folder(name)
+  loop {
+    fs.rename(name, "{name}f") catch _ { return }
+    name.add("f")
+  }
+}
+
+test "pieces that were too large to join are joined once they've been cut short" {
+  var fs = FileSystem.new(Hardware { disk_bytes: [200], catalog_bytes: 4000, parking_bytes: 0 })
+  for (path, size) in [("chart", 30), ("log", 1), ("chart", 30), ("survey", 99)] {
+    fs.append(path, "x".repeat(size))
+  }
+
+  // The disk's one free run has 40 bytes, and the cut leaves no longer one.
+  fill_catalog(edit fs)
+  fs.pass_time(1h)
+  expect fs.append("log", "y") fails :catalog_full
+  fs.resize("chart", 35)
+  fs.pass_time(1h)
+  fs.append("log", "y")
+  expect fs.load("log") == "xy".bytes and fs.load("chart") == "x".repeat(35).bytes
+}
