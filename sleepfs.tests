@@ -280,3 +280,36 @@ test "it does so on any hardware, with any policy" (seed: Int) {
     run_history(random.new(rng.below(1 << 40)), hardware, policy)
   }
 }
+
+// The files are as large as the disks' free runs, so some of their pieces can't be joined, and
+// which those are keeps changing. A folder's name takes up whatever room the catalog gains.
+test "time leaves the catalog full only if compacting would too" (seed: Int) {
+  var rng = random.new(seed)
+  disk_bytes: List<Capacity> = List.filled_by(1 + rng.below(3), _ => 40 + rng.below(100))
+  hardware = Hardware { disk_bytes, catalog_bytes: 4000, parking_bytes: rng.below(20) }
+  var fs = FileSystem.new(hardware, Policy { upkeep_interval: 10m }), name = "f"
+  fs.make_folder(name)
+  for _ in 0..300 {
+    path = paths[rng.below(4)]
+    bytes = List.filled(1 + rng.below(30), u8(1))
+    match rng.below(8) {
+      0..=2 => fs.append(path, bytes)
+      3 => fs.write(path, rng.below(60), bytes)
+      4 => fs.resize(path, rng.below(60))
+      5 => fs.pass_time(rng.below(600) * 1s)
+      else => {
+        size = max(1, name.size + catalog_room(fs) - rng.below(3) * rng.below(100))
+        other = "f".repeat(size)
+        fs.rename(name, other)
+        name = other
+      }
+    } catch Problem(_) {}
+
+    fs.pass_time(0s)
+    if catalog_room(fs) < range_bytes {
+      var compacted = copy fs
+      compacted.compact()
+      expect catalog_room(compacted) == catalog_room(fs)
+    }
+  }
+}
