@@ -28,10 +28,11 @@ table Effort   | piece_limit: Size | may_wake: Bool | may_park: Bool | margin: I
 pub type Joiner {
   seams_left: Size = 0,  // By the latest `tidy_before_sleep`.
 
-  // The seams that were left after every effort, and the longest free run that any device had then.
-  // They're ignored until there's a longer one.
+  // The seams that were left after every effort, the longest free run that any device had then, and
+  // the volume's count of commits before those efforts.
   stuck_seams: Size = 0,
   stuck_run: Size = 0,
+  stuck_commits: Int = 0,
 }
 
 pub fn Joiner.new() -> Joiner { Joiner {} }
@@ -47,7 +48,8 @@ pub fn Joiner.relieve_catalog(edit self, edit volume: Volume, edit tally: Tally)
 
   @seams_left = min(@seams_left, volume.catalog.seams)
   @stuck_seams = min(@stuck_seams, volume.catalog.seams)
-  if @stuck_seams > 0 and longest_run(volume) > @stuck_run { @stuck_seams = 0 }
+  if @stuck_seams > 0 and @should_retry(volume) { @stuck_seams = 0 }
+  commits = volume.commits
   for effort in Effort.all {
     if not is_crowded(volume, effort.margin, @stuck_seams) { return }
     join(edit volume, effort, edit tally)
@@ -55,6 +57,14 @@ pub fn Joiner.relieve_catalog(edit self, edit volume: Volume, edit tally: Tally)
 
   @stuck_seams = volume.catalog.seams
   @stuck_run = longest_run(volume)
+  @stuck_commits = commits
+}
+
+// A longer free run may take the stuck pieces. Any change may also have cut them short or replaced
+// them, but that's only worth finding out once writes are being refused, which may need two lines.
+fn Joiner.should_retry(self, volume: Volume) -> Bool {
+  is_full = volume.catalog_room() < 2 * place_bytes
+  longest_run(volume) > @stuck_run or (is_full and volume.commits != @stuck_commits)
 }
 
 // Joins what it can before a disk sleeps, if the catalog is getting crowded and many of the pieces

@@ -19,6 +19,7 @@ type Idle { since: Duration, bytes_written: Int = 0 }
 pub type Volume {
   pub readonly rack: Rack,
   pub readonly catalog: Catalog,
+  pub readonly commits: Int = 0,
   journal: Journal,
   journal_size: JournalSize,
   idle: List<Idle>,       // By device.
@@ -294,6 +295,7 @@ pub fn Volume.commit(edit self, changes: [Change]) {
   claim before Volume.release(volume, _) { volume.rack.is_synced() }
   claim if succeeds { Journal.save returned _ and @rack.is_synced() }
 
+  @commits += 1
   @rack.sync()
   displaced = @catalog.apply_all(changes)
   @journal.save(edit @rack, changes, @catalog)

@@ -148,9 +148,10 @@ test "a batch doesn't split files so far that they'd have to be joined again" {
 fn fill_catalog(edit fs: FileSystem) {
   var name = "f"
   fs.make_folder(name)
-  loop {
-    fs.rename(name, "{name}f") catch _ { return }
-    name.add("f")
+  for bit in reverse 0..20 {
+    longer = name + "f".repeat(1 << bit)
+    fs.rename(name, longer) catch _ { continue }
+    name = longer
   }
 }
 
@@ -168,4 +169,14 @@ test "pieces that were too large to join are joined once they've been cut short"
   fs.pass_time(1h)
   fs.append("log", "y")
   expect fs.load("log") == "xy".bytes and fs.load("chart") == "x".repeat(35).bytes
+}
+
+// If each step planned a join of all these pieces, this would take hours.
+test "a full catalog of pieces that can't be joined doesn't make time slow" {
+  hardware = Hardware { disk_bytes: [20_000], catalog_bytes: 2_000_000, parking_bytes: 0 }
+  var fs = FileSystem.new(hardware)
+  for number in 0..20_000 { fs.append("{number % 2}", "x") }
+  fill_catalog(edit fs)
+  for _ in 0..200_000 { fs.pass_time(1s) }
+  expect fs.report().spin_ups == 1
 }
