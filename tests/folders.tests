@@ -18,6 +18,16 @@ test "top folders take the disks in turn, and the others share their parent's" {
   expect ["permits", "catch", "catch/2027", "boats"].map(path => fs.info(path).home) == [1, 2, 2, 1]
 }
 
+test "a file at the top doesn't take a folder's turn" {
+  var fs = FileSystem.new(Hardware { disk_bytes: [1000, 1000] })
+  for folder in ["catch", "boats"] {
+    fs.make_folder(folder)
+    fs.save("{folder}.txt", "what's in {folder}")
+  }
+
+  expect fs.info("catch").home == 1 and fs.info("boats").home == 2
+}
+
 test "a folder moves with all that's in it, and stays moved after a restart" {
   var fs = office()
   fs.rename("catch", "boats/landed")
