@@ -1,4 +1,5 @@
-import sleepfs { FileSystem, Hardware, PowerLost }
+import random
+import sleepfs { FileSystem, Hardware, PowerLost, Problem }
 
 fn office() -> FileSystem {
   var fs = FileSystem.new(Hardware { disk_bytes: [1000, 1000], catalog_bytes: 1000 })
@@ -26,6 +27,28 @@ test "a file at the top doesn't take a folder's turn" {
   }
 
   expect fs.info("catch").home == 1 and fs.info("boats").home == 2
+}
+
+test "top folders take the disks in turn, whatever else is made, removed or refused" (seed: Int) {
+  var rng = random.new(seed), made = 0, newest = "none yet"
+  disk_count = 1 + rng.below(4)
+  var fs = FileSystem.new(Hardware { disk_bytes: List.filled(disk_count, 9), catalog_bytes: 1200 })
+  for _ in 0..60 {
+    name = "{rng.below(8)}"
+    match rng.below(7) {
+      0 | 1 => {
+        fs.make_folder(name)
+        expect fs.info(name).home == 1 + made % disk_count
+        made += 1
+        newest = name
+      }
+      2 => fs.save(name, "")
+      3 => fs.make_folder("{name}/inner")
+      4 => fs.remove("{name}/inner")
+      5 => if name != newest { fs.remove(name) }
+      else => fs.restart()
+    } catch Problem(_) {}
+  }
 }
 
 test "a folder moves with all that's in it, and stays moved after a restart" {
