@@ -42,7 +42,8 @@ None.
   times, in at least a quarter of each one's reads, or of its reads and writes. The smaller moves, if
   there's room. That can undo a `set_home`.
 - A restart forgets which files were used together, and keeps the homes that they were given. It
-  leaves every disk asleep, and calls off a power cut that was still to come.
+  leaves every disk asleep, and calls off a power cut that was still to come. The top folders' turns
+  go on from the home of the newest one that's there.
 - The catalog can fill three eighths of `catalog_bytes`. A file or a folder takes 44 bytes and its
   name, and each separate range of a file takes 34. A change that might not fit is refused.
   Each range that a write adds is judged by itself, as if it joined no neighbor, so a write can be

@@ -6,7 +6,7 @@
 pub module
 
 import ./core/batches
-import ./core/catalog { Catalog, root }
+import ./core/catalog { Catalog, Node, root }
 import ./core/changes { Change, Id, size_after_all, size_after_places }
 import ./core/energy
 import ./core/extents { Extent, Spot, covers_just, occupants }
@@ -91,6 +91,7 @@ pub type FileSystem {
   reads_and_writes: Usage = Usage.new(),
   sent: batches.Tally = batches.Tally {},
   joiner: Joiner = Joiner.new(),
+  last_turn: u8 = 0,  // The home that the newest top folder was given, or 0 if there's been none.
 }
   // No space leaks, so a device's room is all of its storage that no file uses.
   claim if @volume.rack.has_power() { @volume.is_settled() }
@@ -161,15 +162,15 @@ pub fn FileSystem.make_folder(edit self, path: Str) fails Problem | PowerLost {
   claim Rack.spin_up never called
 
   link = lookup.vacant(@catalog(), path)
-  parent = @catalog().node(link.folder)
   home = if link.folder == root {
-    u8(1 + parent.children.size % (@volume.rack.device_count() - 1))
+    u8(1 + Int(@last_turn) % @hardware.disk_bytes.size)
   } else {
-    parent.home
+    @catalog().node(link.folder).home
   }
 
   proof lookup.vacancy_is_filled(@volume.catalog, @volume.catalog, path, link)
   @change(:add(@volume.catalog.next_id, :folder, link, home))
+  if link.folder == root { @last_turn = home }
 }
 
 // Renames or moves a file or a folder. It never replaces another.
@@ -601,6 +602,12 @@ pub fn FileSystem.restart(edit self) {
   @volume.restart() catch _ { panic("no power cut is due just after a restart") }
   @reads = Usage.new()
   @reads_and_writes = Usage.new()
+  @last_turn = newest_top_folder(@volume.catalog)?.home else 0
+}
+
+fn newest_top_folder(catalog: Catalog) -> read Node? {
+  folders = catalog.node(root).children.values().filter(id => catalog.node(id).kind == :folder)
+  catalog.node(try folders.max())
 }
 
 // After a power cut, the catalog in memory may have a change that was never saved.
