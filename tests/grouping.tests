@@ -82,3 +82,17 @@ test "a log that's often written alone is still grouped with what it's read with
 
   expect fs.regroup() == [["/a/log", "/b/log"]]
 }
+
+test "a file that has been worked on for a while is grouped with the one that's opened next" {
+  var fs = office([100, 100, 100], [10, 30, 20])
+  for _ in 0..10 {
+    for gap in [50s, 20s] {
+      _ = fs.load("a/log")
+      fs.pass_time(gap)
+    }
+
+    _ = session(edit fs, ["b/log"])
+  }
+
+  expect fs.regroup() == [["/a/log", "/b/log"]]
+}
