@@ -1,3 +1,5 @@
+import random
+
 type Office { usage: Usage = Usage.new(), now: Duration = 0s }
 
 // Uses some files together, an hour after the last ones.
@@ -53,4 +55,22 @@ test "a set that's larger than the list of recent files is joined through its ne
   var office = Office {}
   for _ in 0..3 { office.session(List.filled_by(20, at => at + 1)) }
   expect every file in 1..20 { office.pairs().has((file, file + 1)) }
+}
+
+// A session is under four minutes, so one meeting in each is a quarter of any file's uses.
+test "a habit pairs just the files that it uses within the window of each other" (seed: Int) {
+  var rng = random.new(seed), usage = Usage.new()
+  habit = List.filled_by(rng.below(12), _ => (rng.below(24) * 10s, Id(1 + rng.below(recent_limit))))
+  for hour in 0..min_shared_uses {
+    for (time, id) in habit.sorted() { usage.note(id, hour * 1h + time, 1m) }
+  }
+
+  var expected = Set<(Id, Id)>()
+  for (time, id) in habit {
+    for (other_time, other) in habit {
+      if id < other and (time - other_time).abs() <= 1m { _ = expected.add((id, other)) }
+    }
+  }
+
+  expect Set.of(usage.pairs().map(pair => (pair.first, pair.second))) == expected
 }
