@@ -40,7 +40,8 @@ None.
 - When the always-on device's parking is over half full, it's emptied onto disks that are spinning.
 - Two files belong together once they've been used within `together_within` of each other three
   times, in at least a quarter of each one's reads, or of its reads and writes. The smaller moves, if
-  there's room. That can undo a `set_home`.
+  there's room. That can undo a `set_home`. A file is compared only with the six that were used just
+  before it, so two with six others between them aren't paired directly.
 - A restart forgets which files were used together, and keeps the homes that they were given. It
   leaves every disk asleep, and calls off a power cut that was still to come. The top folders' turns
   go on from the home of the newest one that's there.

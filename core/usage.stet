@@ -13,7 +13,8 @@ const fading_uses = 64
 // the uses of each. Without the second test, a log that's written all day would join every group.
 const min_shared_uses = 3
 
-type Use { id: Id, time: Duration }
+// The times of a use's first and latest read or write.
+type Use { id: Id, first: Duration, latest: Duration }
 type Companion { id: Id, shared_uses: Size }
 type History { uses: Size = 0, companions: List<Companion> = [] }
 
@@ -23,16 +24,20 @@ pub data Pair { first: Id, second: Id, shared_uses: Size }
 
 pub fn Usage.new() -> Usage { Usage {} }
 
-// Notes a read or a write. More of them in the same window are all one use.
+// Notes a read or a write. Those within the window of a use's first are part of that use.
 pub fn Usage.note(edit self, id: Id, now: Duration, window: Duration) {
-  @recent.retain(use => now - use.time <= window)
-  if @recent.any(use => use.id == id) { return }
+  @recent.retain(use => now - (if use.id == id { use.first } else { use.latest }) <= window)
+  if @recent.find_where(use => use.id == id) is some(at) {
+    @recent[at].latest = now
+    return
+  }
+
   edit history = @histories.get_or_insert(id, History {})
   history.count_use()
   for use in @recent { history.meet(use.id) }
   for use in @recent { @histories[use.id].meet(id) }
   if @recent.size == recent_limit { @recent.remove(0) }
-  @recent.push(Use { id, time: now })
+  @recent.push(Use { id, first: now, latest: now })
 }
 
 pub fn Usage.forget(edit self, id: Id) {
