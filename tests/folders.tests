@@ -90,3 +90,16 @@ test "nothing answers between a power cut and a restart" {
   fs.restart()
   expect names(fs, "/") == ["boats", "catch", "permits"]
 }
+
+// In the third folder, this name has the checksum that makes the journal's record of it look like a
+// whole frame of the third generation. One of the lengths makes that generation end just before it.
+test "a restart doesn't mistake the name of a removed file for a change" {
+  var fs = FileSystem.new(Hardware { disk_bytes: [1000] })
+  for folder in ["a", "b", "c"] { fs.make_folder(folder) }
+  fs.save("c/report-ohdofhibjn.txt", "")
+  fs.remove("c/report-ohdofhibjn.txt")
+  long_name = "a".repeat(each(2..60))
+  fs.rename("a", long_name)
+  for _ in 0..3 { fs.restart() }
+  expect names(fs, "/") == [long_name, "b", "c"]
+}
