@@ -69,3 +69,34 @@ test "a change that was dropped never comes back" {
     expect second == first or second == 2
   }
 }
+
+// Returns a sound frame that resizes the file.
+fn frame_of(generation: Size, size: Size) -> List<u8> {
+  var device = with_one_file(), frame = List<u8>()
+  device.journal.generation = generation
+  start = device.journal.end()
+  device.resize(size)
+  device.rack.read(always_on, start, device.journal.end() - start, edit frame)
+  frame
+}
+
+// Older generations leave names and numbers that users chose, anywhere but where a header is due.
+test "recovery finds just what was saved, whatever the rest of the journal holds" {
+  var device = with_one_file()
+  count = each(0..12)
+  for size in 1..=count { device.resize(size) }
+  stale = frame_of(device.journal.generation + each(0, 1), 99)
+  half_size = device.journal.half_size
+  for address in 0..=journal_size - stale.size {
+    is_current = address / half_size == device.journal.generation % 2
+    first = header_bytes + if is_current { device.journal.used } else { 0 }
+    if not first <= address % half_size <= half_size - stale.size { continue }
+    for more in 0..6 {
+      var trial = copy device
+      trial.rack.write(always_on, address, stale)
+      trial.rack.sync()
+      for size in count + 1..=count + more { trial.resize(size) }
+      expect trial.restart() == count + more and trial.restart() == count + more
+    }
+  }
+}
