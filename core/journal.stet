@@ -102,7 +102,7 @@ pub fn Journal.save(edit self, edit rack: Rack, changes: [Change], catalog: Cata
 
 fn Journal.start_generation(edit self, edit rack: Rack, catalog: Catalog) {
   var frame = List.filled(header_bytes, u8(0))
-  frame.reserve(catalog.snapshot_size)
+  frame.reserve(catalog.snapshot_size + header_bytes)
   catalog.write_snapshot(edit frame)
   @generation += 1
   @used = 0
@@ -118,12 +118,17 @@ fn Journal.append(edit self, edit rack: Rack, take frame: List<u8>) {
     }
   }
 
+  size = frame.size
   frame.store_le64(4, u64(@generation))
-  frame.store_le64(12, u64(frame.size - header_bytes))
+  frame.store_le64(12, u64(size - header_bytes))
   frame.store_le32(0, crc.crc32(0, frame[4..]))
+
+  // The next header is blanked. What an older generation left there has names and numbers that
+  // users chose, which could be made to pass for a frame.
+  frame.grow_to(min(size + header_bytes, @half_size - @used), 0)
   rack.write(always_on, @end(), frame)
   rack.sync()
-  @used += frame.size
+  @used += size
 }
 
 fn Journal.end(self) -> Size { @generation % 2 * @half_size + @used }
