@@ -14,3 +14,14 @@ pub fn open(hardware: Hardware = four_disks(), policy: Policy = Policy {}) -> Fi
 
 // Returns 20 bytes, which differ for each number.
 pub fn reading(number: Int) -> Text { "{number.zero_pad(19)}\n" }
+
+// Lengthens a folder's name until the catalog has no byte to spare.
+pub fn fill_catalog(edit fs: FileSystem) {
+  var name = "f"
+  fs.make_folder(name)
+  for bit in reverse 0..20 {
+    longer = name + "f".repeat(1 << bit)
+    fs.rename(name, longer) catch _ { continue }
+    name = longer
+  }
+}

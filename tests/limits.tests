@@ -1,4 +1,5 @@
 import sleepfs { FileSystem, Hardware, Policy }
+import ./atoll { fill_catalog }
 
 // Its catalog has room for about 40 extents.
 fn small_catalog(parking_bytes: Int) -> FileSystem {
@@ -142,17 +143,6 @@ test "a batch doesn't split files so far that they'd have to be joined again" {
 
   // By hand, it may use all of the catalog's room.
   expect fs.send_home() == 0
-}
-
-// Lengthens a folder's name until the catalog has no byte to spare.
-fn fill_catalog(edit fs: FileSystem) {
-  var name = "f"
-  fs.make_folder(name)
-  for bit in reverse 0..20 {
-    longer = name + "f".repeat(1 << bit)
-    fs.rename(name, longer) catch _ { continue }
-    name = longer
-  }
 }
 
 test "pieces that were too large to join are joined once they've been cut short" {

@@ -1,0 +1,34 @@
+// Many parked bytes wait for a home that can't take them. If each step of time planned a batch of
+// them all, these tests would run past their time limits.
+import sleepfs { FileSystem, Hardware, Policy }
+import ./atoll { fill_catalog }
+
+const count = 10_000
+
+// Disk 1 is full of "chart" and "old", whose bytes take turns.
+fn full_disk(parking_bytes: Int) -> FileSystem {
+  hardware = Hardware { disk_bytes: [2 * count, 1 << 20], catalog_bytes: 6_000_000, parking_bytes }
+  var fs = FileSystem.new(hardware, Policy { batch_bytes: 1000 })
+  fs.save("chart", "x")
+  fs.send_home()
+  for at in 1..2 * count {
+    fs.write(if at % 2 == 0 { "chart" } else { "old" }, at, "x")
+  }
+
+  fs.restart()
+  fs
+}
+
+fn park(edit fs: FileSystem, path: Str, size: Size) {
+  fs.save(path, "x".repeat(size))
+  fs.set_home(path, 1)
+}
+
+test "a file that the catalog has no room to split doesn't make time slow" {
+  var fs = full_disk(1 << 20)
+  park(edit fs, "survey", count)
+  fs.remove("old")
+  fill_catalog(edit fs)
+  for _ in 0..100_000 { fs.pass_time(1s) }
+  expect fs.report().parked_bytes == count
+}
