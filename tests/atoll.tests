@@ -19,7 +19,7 @@ pub fn reading(number: Int) -> Text { "{number.zero_pad(19)}\n" }
 pub fn fill_catalog(edit fs: FileSystem) {
   var name = "f"
   fs.make_folder(name)
-  for bit in reverse 0..20 {
+  for bit in reverse 0..23 {
     longer = name + "f".repeat(1 << bit)
     fs.rename(name, longer) catch _ { continue }
     name = longer

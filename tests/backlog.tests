@@ -7,7 +7,7 @@ const count = 10_000
 
 // Disk 1 is full of "chart" and "old", whose bytes take turns.
 fn full_disk(parking_bytes: Int) -> FileSystem {
-  hardware = Hardware { disk_bytes: [2 * count, 1 << 20], catalog_bytes: 6_000_000, parking_bytes }
+  hardware = Hardware { disk_bytes: [2 * count, 1 << 20], parking_bytes }
   var fs = FileSystem.new(hardware, Policy { batch_bytes: 1000 })
   fs.save("chart", "x")
   fs.send_home()
@@ -31,4 +31,36 @@ test "a file that the catalog has no room to split doesn't make time slow" {
   fill_catalog(edit fs)
   for _ in 0..100_000 { fs.pass_time(1s) }
   expect fs.report().parked_bytes == count
+}
+
+// Parks bytes for disk 1 in small files, on the always-on device or on disk 2.
+fn with_backlog(files: Size) -> FileSystem {
+  var fs = full_disk(each(1 << 20, 3 * files, 0))
+  for number in 0..files { park(edit fs, "{number}", 2) }
+  fs.restart()
+  fs
+}
+
+fn read_and_wait(edit fs: FileSystem, paths: [Text]) {
+  for path in paths { _ = fs.read(path, 0, 1) }
+  fs.pass_time(1s)
+}
+
+test "nor do many small ones, wherever they're parked and whichever disks spin" {
+  var fs = with_backlog(count)
+  fs.remove("old")
+  fill_catalog(edit fs)
+  paths: List<Text> = each([], ["chart"], ["chart", "0"])
+  for _ in 0..20_000 { read_and_wait(edit fs, paths) }
+  expect fs.report().parked_bytes == 2 * count
+}
+
+test "nor does a backlog that goes home a byte at a time" {
+  var fs = with_backlog(5 * count)
+  for size in reverse 0..2 * count by 2 {
+    fs.resize("old", size)
+    read_and_wait(edit fs, ["chart", "{count / 2}"])
+  }
+
+  expect fs.report().parked_bytes == 9 * count
 }
