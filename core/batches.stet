@@ -137,8 +137,10 @@ fn plan(edit volume: Volume, home: u8, sources: Sources, destination: u8, budget
   claim volume.is_untouched_since(old volume)
 
   var batch = Batch {}
-  if volume.room(destination) == 0 or bytes_to_collect(volume, home, sources) == 0 { return batch }
-  for id in volume.catalog.parked_files(home).keys() {
+  if bytes_to_collect(volume, home, sources) == 0 { return batch }
+  for at in 0..volume.catalog.parked_files(home).size {
+    if volume.room(destination) == 0 { break }
+    id = volume.catalog.parked_files(home).key_at(at)
     parked = volume.catalog.node(id).extents
       .all()
       .filter(extent => is_source(volume, home, sources, extent.device))
