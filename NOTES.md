@@ -56,7 +56,9 @@ None.
   that reach home count as a batch in the report. As a last resort, when the catalog is still short
   of room, pieces leave a full home, and those of 4 MiB or more are copied. `compact` does the same.
 - The batches that `pass_time` sends leave bytes parked if splitting them to fit at home would crowd
-  the catalog. `send_home` may use all of the catalog's room.
+  the catalog. `send_home` may use all of the catalog's room. A range that would take too many lines
+  stays parked whole. If that leaves no batch to send, it isn't tried again for ten minutes, except by
+  the upkeep, by `send_home` or after another batch has gone home.
 - Reads and writes take no simulated time, and nor does a spin-up, whose cost is all in its energy.
 - There can be up to 255 disks of up to 2^47 bytes, and a file can be up to 2^56 bytes long. `read` and
   `load` return their bytes in memory, holes included, so read a very large file in ranges.

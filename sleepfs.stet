@@ -5,7 +5,7 @@
 
 pub module
 
-import ./core/batches
+import ./core/batches { Budget, Delays }
 import ./core/catalog { Catalog, Node, root }
 import ./core/changes { Change, Id, size_after_all, size_after_places }
 import ./core/energy
@@ -90,6 +90,7 @@ pub type FileSystem {
   reads: Usage = Usage.new(),
   reads_and_writes: Usage = Usage.new(),
   sent: batches.Tally = batches.Tally {},
+  delays: Delays = Delays.new(),
   joiner: Joiner = Joiner.new(),
   last_turn: u8 = 0,  // The home that the newest top folder was given, or 0 if there's been none.
 }
@@ -508,7 +509,7 @@ pub fn FileSystem.pass_time(edit self, time: Duration) fails PowerLost {
 
   @check_power()
   end = @volume.rack.now + time
-  batches.send_home(edit @volume, @policy.batch_bytes, :spare_room, edit @sent)
+  batches.send_home(edit @volume, @policy.batch_bytes, :spare_room, edit @delays, edit @sent)
   @joiner.relieve_catalog(edit @volume, edit @sent)
   prove @volume.is_rearranged(old @volume, true)
 
@@ -516,7 +517,7 @@ pub fn FileSystem.pass_time(edit self, time: Duration) fails PowerLost {
   if @next_upkeep() is some(due) and due <= end {
     @idle_until(due)
     @regroup()
-    batches.send_home(edit @volume, 1, :spare_room, edit @sent)
+    @send_all_home(:spare_room)
   }
 
   prove @volume.is_rearranged(old @volume, true)
@@ -554,8 +555,16 @@ pub fn FileSystem.regroup(edit self) -> ignorable List<List<Text>> fails PowerLo
 // is out. Returns how many are still parked, because their home or the catalog is full.
 pub fn FileSystem.send_home(edit self) -> ignorable Size fails PowerLost {
   @check_power()
-  batches.send_home(edit @volume, 1, :all_room, edit @sent)
+  @send_all_home(:all_room)
   @report().parked_bytes
+}
+
+fn FileSystem.send_all_home(edit self, budget: Budget) {
+  proved require @volume.is_ready()
+  claim @volume.is_rearranged(old @volume, succeeds)
+
+  @delays = Delays.new()
+  batches.send_home(edit @volume, 1, budget, edit @delays, edit @sent)
 }
 
 // Makes room in the catalog, by rewriting files that many small writes have left in pieces,
@@ -602,6 +611,7 @@ pub fn FileSystem.restart(edit self) {
   @volume.restart() catch _ { panic("no power cut is due just after a restart") }
   @reads = Usage.new()
   @reads_and_writes = Usage.new()
+  @delays = Delays.new()
   @last_turn = newest_top_folder(@volume.catalog)?.home else 0
 }
 

@@ -12,6 +12,17 @@ import ./volume as volumes { Volume }
 // The devices that a batch may take bytes from.
 type Sources = any_device | awake_devices | always_on_device
 
+// A batch takes bytes that belong on `home` from its sources to `destination`.
+type Route { home: u8, sources: Sources, destination: u8 }
+
+// The routes whose batches the catalog had no room for, and when each may be planned again. That's
+// slow work, which would otherwise be done for nothing at every step of time.
+pub type Delays { until: Map<Route, Duration> = Map() }
+
+pub fn Delays.new() -> Delays { Delays {} }
+
+const retry_delay = 10m
+
 // How much of the catalog's room a batch may use, when it has to split a range to fit it in. With
 // `spare_room` it never makes a join needed, which could park the bytes again, and so on for ever.
 pub type Budget = all_room | spare_room
@@ -24,7 +35,12 @@ fn Budget.max_growth(self, volume: Volume) -> Int {
 }
 
 // Each move is a file, and the space that's been set aside for some of its bytes.
-type Batch { moves: List<(Id, Extent)> = [], size: Size = 0, catalog_growth: Int = 0 }
+type Batch {
+  moves: List<(Id, Extent)> = [],
+  size: Size = 0,
+  catalog_growth: Int = 0,
+  is_over_budget: Bool = false,  // Whether a range was left out for the catalog's sake.
+}
 
 // How many of the moves have a spot as their target.
 pub spec fn claimants(moves: [(Id, Extent)], spot: Spot) -> Int {
@@ -56,7 +72,13 @@ pub fn Tally.add(edit self, batch_size: Size) {
 
 // Sends home all the bytes whose two devices are awake, and wakes disks only for a batch of at
 // least `worth_waking` bytes. Bytes stay parked if their home or the catalog has no room for them.
-pub fn send_home(edit volume: Volume, worth_waking: Size, budget: Budget, edit tally: Tally) {
+pub fn send_home(
+  edit volume: Volume,
+  worth_waking: Size,
+  budget: Budget,
+  edit delays: Delays,
+  edit tally: Tally,
+) {
   proved require volume.is_ready()
   claim volume.is_rearranged(old volume, succeeds)
 
@@ -65,35 +87,43 @@ pub fn send_home(edit volume: Volume, worth_waking: Size, budget: Budget, edit t
   while has_moved {
     has_moved = false
     for disk in 1..volume.rack.device_count() {
-      batch = next_batch(edit volume, u8(disk), worth_waking, budget)
+      batch = next_batch(edit volume, u8(disk), worth_waking, budget, edit delays)
       if batch.size == 0 { continue }
       carry(edit volume, batch.moves)
       tally.add(batch.size)
+      delays.until.clear()
       has_moved = true
     }
   }
 
-  relieve_always_on(edit volume, budget)
+  relieve_always_on(edit volume, budget, edit delays)
 }
 
-fn next_batch(edit volume: Volume, home: u8, worth_waking: Size, budget: Budget) -> Batch {
+fn next_batch(
+  edit volume: Volume,
+  home: u8,
+  worth_waking: Size,
+  budget: Budget,
+  edit delays: Delays,
+) -> Batch {
   proved require volume.is_ready()
   claim is_planned(volume, result.moves) and (result.size > 0 or result.moves.is_empty())
   claim volume.is_untouched_since(old volume)
 
   if min(bytes_to_collect(volume, home, :any_device), volume.room(home)) >= worth_waking {
-    batch = plan(edit volume, home, :any_device, home, budget)
-    if batch.size >= worth_waking { return batch }
-    volume.release(batch.moves.map(move => move.1))
+    route = Route { home, sources: :any_device, destination: home }
+    batch = plan_at_least(edit volume, worth_waking, route, budget, edit delays)
+    if batch.size > 0 { return batch }
   }
 
   if not volume.rack.is_awake(home) { return Batch {} }
-  plan(edit volume, home, :awake_devices, home, budget)
+  route = Route { home, sources: :awake_devices, destination: home }
+  plan_at_least(edit volume, 1, route, budget, edit delays)
 }
 
 // While the always-on device is full, any write may cost a spin-up. So once it's over half full,
 // its bytes are parked on disks that are spinning anyway.
-fn relieve_always_on(edit volume: Volume, budget: Budget) {
+fn relieve_always_on(edit volume: Volume, budget: Budget, edit delays: Delays) {
   proved require volume.is_ready()
   claim volume.is_rearranged(old volume, succeeds)
 
@@ -103,7 +133,8 @@ fn relieve_always_on(edit volume: Volume, budget: Budget) {
 
     if not volume.rack.is_awake(u8(host)) { continue }
     for home in 1..volume.rack.device_count() {
-      batch = plan(edit volume, u8(home), :always_on_device, u8(host), budget)
+      route = Route { home: u8(home), sources: :always_on_device, destination: u8(host) }
+      batch = plan_at_least(edit volume, 1, route, budget, edit delays)
       if batch.size > 0 { carry(edit volume, batch.moves) }
     }
   }
@@ -129,13 +160,33 @@ fn bytes_to_collect(volume: Volume, home: u8, sources: Sources) -> Size {
   total
 }
 
-// Sets space aside on `destination` for as many as will fit of the parked bytes that belong on
-// `home`. It touches no device.
-fn plan(edit volume: Volume, home: u8, sources: Sources, destination: u8, budget: Budget) -> Batch {
+// Returns an empty batch unless there's one of at least `size` bytes.
+fn plan_at_least(
+  edit volume: Volume,
+  size: Size,
+  route: Route,
+  budget: Budget,
+  edit delays: Delays,
+) -> Batch {
   proved require volume.is_ready()
   claim is_planned(volume, result.moves) and (result.size > 0 or result.moves.is_empty())
   claim volume.is_untouched_since(old volume)
 
+  if delays.until.get(route) is some(time) and volume.rack.now < time { return Batch {} }
+  batch = plan(edit volume, route, budget)
+  if batch.size >= max(size, 1) { return batch }
+  volume.release(batch.moves.map(move => move.1))
+  if batch.is_over_budget { delays.until[route] = volume.rack.now + retry_delay }
+  Batch {}
+}
+
+// Sets space aside for as many of a route's bytes as will fit. It touches no device.
+fn plan(edit volume: Volume, route: Route, budget: Budget) -> Batch {
+  proved require volume.is_ready()
+  claim is_planned(volume, result.moves) and (result.size > 0 or result.moves.is_empty())
+  claim volume.is_untouched_since(old volume)
+
+  Route { home, sources, destination } = route
   var batch = Batch {}
   if bytes_to_collect(volume, home, sources) == 0 { return batch }
   for at in 0..volume.catalog.parked_files(home).size {
@@ -197,6 +248,7 @@ fn Batch.add(
   growth = targets.sum(target => volume.catalog.growth(:place(id, target)))
   if growth > max_growth {
     volume.release(targets)
+    @is_over_budget = true
     return
   }
 

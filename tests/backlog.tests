@@ -64,3 +64,23 @@ test "nor does a backlog that goes home a byte at a time" {
 
   expect fs.report().parked_bytes == 9 * count
 }
+
+test "a batch that was put off goes in ten minutes, or at once if it's sent for" {
+  var fs = full_disk(1 << 20)
+  park(edit fs, "survey", count)
+  fs.remove("old")
+  long_name = "n".repeat(2 << 20)
+  fs.make_folder(long_name)
+  fill_catalog(edit fs)
+  fs.pass_time(1m)
+  fs.remove(long_name)
+  fs.pass_time(8m)
+  expect fs.report().parked_bytes == count
+  if each(true, false) {
+    fs.send_home()
+  } else {
+    for time in [1m, 0s] { fs.pass_time(time) }
+  }
+
+  expect fs.report().parked_bytes == 0
+}
