@@ -84,3 +84,16 @@ test "a batch that was put off goes in ten minutes, or at once if it's sent for"
 
   expect fs.report().parked_bytes == 0
 }
+
+test "a file is split among gaps if the catalog has just the room for its pieces" {
+  var fs = full_disk(each(0, count))
+  park(edit fs, "survey", count)
+  fs.remove("old")
+
+  // This frees a line of 34 bytes for each piece but the first. A folder takes 44 and its name.
+  long_name = "n".repeat(34 * (count - 1) - 44)
+  fs.make_folder(long_name)
+  fill_catalog(edit fs)
+  fs.remove(long_name)
+  expect fs.send_home() == 0
+}

@@ -170,3 +170,12 @@ test "a full catalog of pieces that can't be joined doesn't make time slow" {
   for _ in 0..200_000 { fs.pass_time(1s) }
   expect fs.report().spin_ups == 1
 }
+
+test "a full catalog takes a write that needs no new line" {
+  var fs = small_catalog(0)
+  fs.save("log", "ono")
+  fill_catalog(edit fs)
+  fs.append("log", ", opah")
+  fs.save("log", "ahi")
+  expect fs.load("log") == "ahi".bytes
+}
