@@ -128,39 +128,51 @@ fn pieces_of(fs: FileSystem, path: Str) -> List<Extent> {
 
 fn name_size(path: Str) -> Int { path.size - (path.find_last('/') else -1) - 1 }
 
-// Whether a call that makes sense might need more of the catalog than is left.
-fn might_overflow(fs: FileSystem, call: Call) -> Bool {
+// Whether a call that makes sense would need more of the catalog than is left.
+fn would_overflow(fs: FileSystem, call: Call) -> Bool {
   need = match call {
     :make_folder(path) => entry_bytes + name_size(path)
     :rename(from, to) => name_size(to) - name_size(from)
-    :write(path, offset, bytes) => write_need(fs, path, offset, bytes.size)
-    :append(path, bytes) => write_need(fs, path, fs.destination(path, 0).size, bytes.size)
-    :save(path, bytes) => {
-      cut_off = pieces_of(fs, path).count(piece => piece.start >= bytes.size)
-      write_need(fs, path, 0, bytes.size) - range_bytes * cut_off
-    }
+    :write(path, offset, bytes) => write_need(fs, path, :at(offset), bytes.size)
+    :append(path, bytes) => write_need(fs, path, :at_end, bytes.size)
+    :save(path, bytes) => write_need(fs, path, :whole_file, bytes.size)
     else => 0
   }
 
   need > catalog_room(fs)
 }
 
-// Each new piece takes a line, and another if it lands inside an old piece. It saves those of the
-// old pieces that it covers. The allocator is tried on a copy, to learn what the new pieces are.
-fn write_need(fs: FileSystem, path: Str, offset: Size, size: Size) -> Int {
-  var volume = copy fs.volume
+// Makes the write's changes to a copy of the catalog, which has no limit, and sees what they take.
+fn write_need(fs: FileSystem, path: Str, position: Position, size: Size) -> Int {
+  var volume = copy fs.volume, catalog = copy fs.volume.catalog
   file = fs.destination(path, size)
   shares = placement.share_out(volume.availability(), file.home, size) else panic("it isn't :full")
-  added = volume.allocate_shares(shares, offset)
-  pieces = pieces_of(fs, path)
-  lines = added.sum(range => {
-    split = pieces.count(piece => piece.start < range.start and range.end < piece.end)
-    covered = pieces.count(piece => range.start <= piece.start and piece.end <= range.end)
-    1 + split - covered
-  })
+  added = volume.allocate_shares(shares, position.offset(file.size))
+  _ = catalog.apply_all(file.changes_for(added, position, size))
+  catalog.snapshot_size - fs.volume.catalog.snapshot_size
+}
 
-  is_new = not volume.catalog.nodes.has(file.id)
-  range_bytes * lines + if is_new { entry_bytes + name_size(path) } else { 0 }
+// Tries each range that send_home has left parked, on copies, to see that it really can't go.
+fn check_nothing_can_go_home(fs: FileSystem) {
+  for id, node in fs.volume.catalog.nodes {
+    room_at_home = fs.volume.room(node.home)
+    if room_at_home == 0 { continue }
+    var ranges = List<(Size, Size)>()
+    for piece in node.extents.all().filter(piece => piece.device != node.home) {
+      if ranges.last() is some((start, end)) and end == piece.start {
+        ranges[ranges.size - 1] = (start, piece.end)
+      } else {
+        ranges.push((piece.start, piece.end))
+      }
+    }
+
+    for (start, end) in ranges {
+      var volume = copy fs.volume, catalog = copy fs.volume.catalog, targets = List<Extent>()
+      volume.allocate(node.home, start, min(end, start + room_at_home), edit targets)
+      _ = catalog.apply_all(targets.map(target => Change.place(id, target)))
+      expect catalog.snapshot_size - fs.volume.catalog.snapshot_size > catalog_room(fs)
+    }
+  }
 }
 
 fn check_spin_ups(call: Call, before: Report, after: Report) {
@@ -222,7 +234,7 @@ fn run_history(take rng: Rng, hardware: Hardware, policy: Policy) {
           expect fs.report() == before and fs.volume.catalog == earlier.volume.catalog
           match problem {
             :full => { expect (bytes_written(call) else 0) > room(before) }
-            :catalog_full => { expect makes_sense and might_overflow(earlier, call) }
+            :catalog_full => { expect makes_sense and would_overflow(earlier, call) }
             else => { expect not makes_sense }
           }
         }
@@ -234,8 +246,9 @@ fn run_history(take rng: Rng, hardware: Hardware, policy: Policy) {
 
     model = changed
     expect makes_sense and agrees(fs, model)
-    expect not might_overflow(earlier, call)
+    expect not would_overflow(earlier, call)
     check_spin_ups(call, before, fs.report())
+    if call is :send_home { check_nothing_can_go_home(fs) }
     if call is :read(path, offset, size) {
       check_read(pieces_of(earlier, path), offset, size, before, fs.report())
     }
