@@ -46,9 +46,7 @@ None.
   leaves every disk asleep, and calls off a power cut that was still to come. The top folders' turns
   go on from the home of the newest one that's there.
 - The catalog can fill three eighths of `catalog_bytes`. A file or a folder takes 44 bytes and its
-  name, and each separate range of a file takes 34. A change that might not fit is refused.
-  Each range that a write adds is judged by itself, as if it joined no neighbor, so a write can be
-  refused that would just have fitted.
+  name, and each separate range of a file takes 34. A change that wouldn't fit is refused.
 - `pass_time` joins pieces once that could free more of the catalog than is left. It starts on the
   devices that are awake, and wakes disks only if it could then still free over half of what's left.
   If the catalog is getting crowded, it also joins what it can just before a disk sleeps.
@@ -58,7 +56,7 @@ None.
 - The batches that `pass_time` sends leave bytes parked if splitting them to fit at home would crowd
   the catalog. `send_home` may use all of the catalog's room. A range that would take too many lines
   stays parked whole. If that leaves no batch to send, it isn't tried again for ten minutes, except by
-  the upkeep, by `send_home` or after another batch has gone home.
+  the upkeep, by `send_home` or after another batch has been sent.
 - Reads and writes take no simulated time, and nor does a spin-up, whose cost is all in its energy.
 - There can be up to 255 disks of up to 2^47 bytes, and a file can be up to 2^56 bytes long. `read` and
   `load` return their bytes in memory, holes included, so read a very large file in ranges.

@@ -91,12 +91,15 @@ pub fn send_home(
       if batch.size == 0 { continue }
       carry(edit volume, batch.moves)
       tally.add(batch.size)
-      delays.until.clear()
       has_moved = true
     }
-  }
 
-  relieve_always_on(edit volume, budget, edit delays)
+    if not has_moved {
+      has_moved = relieve_always_on(edit volume, budget, edit delays)
+    }
+
+    if has_moved { delays.until.clear() }
+  }
 }
 
 fn next_batch(
@@ -122,12 +125,13 @@ fn next_batch(
 }
 
 // While the always-on device is full, any write may cost a spin-up. So once it's over half full,
-// its bytes are parked on disks that are spinning anyway.
-fn relieve_always_on(edit volume: Volume, budget: Budget, edit delays: Delays) {
+// its bytes are parked on disks that are spinning anyway. Returns whether any were.
+fn relieve_always_on(edit volume: Volume, budget: Budget, edit delays: Delays) -> Bool {
   proved require volume.is_ready()
   claim volume.is_rearranged(old volume, succeeds)
 
-  if volume.catalog.bytes_parked_on(always_on) <= volume.room(always_on) { return }
+  if volume.catalog.bytes_parked_on(always_on) <= volume.room(always_on) { return false }
+  var has_moved = false
   for host in 1..volume.rack.device_count() {
     invariant volume.is_ready()
 
@@ -135,9 +139,13 @@ fn relieve_always_on(edit volume: Volume, budget: Budget, edit delays: Delays) {
     for home in 1..volume.rack.device_count() {
       route = Route { home: u8(home), sources: :always_on_device, destination: u8(host) }
       batch = plan_at_least(edit volume, 1, route, budget, edit delays)
-      if batch.size > 0 { carry(edit volume, batch.moves) }
+      if batch.size == 0 { continue }
+      carry(edit volume, batch.moves)
+      has_moved = true
     }
   }
+
+  has_moved
 }
 
 fn is_source(volume: Volume, home: u8, sources: Sources, device: u8) -> Bool {
@@ -245,7 +253,7 @@ fn Batch.add(
   var targets = List<Extent>()
   size = min(end - start, volume.room(destination))
   volume.allocate(destination, start, start + size, edit targets)
-  growth = targets.sum(target => volume.catalog.growth(:place(id, target)))
+  growth = volume.catalog.growth(targets.map(target => Change.place(id, target)))
   if growth > max_growth {
     volume.release(targets)
     @is_over_budget = true

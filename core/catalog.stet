@@ -239,20 +239,32 @@ fn Catalog.count(edit self, id: Id, extents: [Extent], sign: Int) {
   }
 }
 
-// The most that a change can add to `snapshot_size`. These can be added up for several changes, as
-// long as no two of them cover the same byte of a file.
-pub fn Catalog.growth(self, change: Change) -> Int {
+// What some changes to one file or folder would add to `snapshot_size`, or 0 for a removal. Those
+// to its bytes each have to begin where the one before ends, but not at the next address of its
+// device.
+pub fn Catalog.growth(self, changes: [Change]) -> Int {
+  var total = 0, is_cut = false
+  for change in changes {
+    total += @growth_by(change, is_cut)
+    is_cut = change is :place(_, _)
+  }
+
+  total
+}
+
+// `is_cut` says that the file's bytes just before the change's have been replaced already.
+fn Catalog.growth_by(self, change: Change, is_cut: Bool) -> Int {
   match change {
     :add(_, _, link, _) => node_bytes + link.name.size
     :relink(id, link) => link.name.size - @node(id).link.name.size
     :remove(_) | :set_home(_, _) => 0
     :resize(id, size) => {
       file = @nodes.get(id) else return 0
-      file.extents.growth_if_cleared(size, file.size) * place_bytes
+      file.extents.growth_if_cleared(size, file.size, is_cut) * place_bytes
     }
     :place(id, extent) => {
       file = @nodes.get(id) else return place_bytes
-      (file.extents.growth_if_cleared(extent.start, extent.end) + 1) * place_bytes
+      file.extents.growth_if_put(extent, is_cut) * place_bytes
     }
   }
 }

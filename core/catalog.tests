@@ -45,11 +45,11 @@ test "a snapshot rebuilds the catalog, and its size is known in advance" (steps:
       :move_home(is_second) => :set_home(log, if is_second { 2 } else { 1 })
     }
 
-    limit = catalog.snapshot_size + catalog.growth(change)
+    expected = catalog.snapshot_size + catalog.growth([change])
     _ = catalog.apply(change)
     var snapshot = List<u8>(), rebuilt = Catalog.new(3)
     catalog.write_snapshot(edit snapshot)
-    expect snapshot.size == catalog.snapshot_size and snapshot.size <= limit
+    expect snapshot.size == catalog.snapshot_size and snapshot.size == expected
     for saved in decode_all(snapshot) { _ = rebuilt.apply(saved) }
     expect rebuilt == catalog
     expect catalog.seams == catalog.node(log).extents.seams

@@ -349,7 +349,17 @@ fn fill(edit by_end: ByEnd, extent: Extent) -> Bool {
   false
 }
 
-// How many more extents there would be after a range was cleared. It's 1 at most.
-pub fn Extents.growth_if_cleared(self, start: Size, end: Size) -> Int {
-  @overlapping(start, end).sum(extent => Int(extent.start < start) + Int(extent.end > end) - 1)
+// How many more extents there would be after a range was cleared. With `is_cut`, the bytes just
+// before it count as cleared already.
+pub fn Extents.growth_if_cleared(self, start: Size, end: Size, is_cut: Bool = false) -> Int {
+  @overlapping(start, end).sum(extent => {
+    Int(extent.start < start and not is_cut) + Int(extent.end > end) - 1
+  })
+}
+
+// The same for putting an extent in a range, at an address that the file isn't using.
+pub fn Extents.growth_if_put(self, extent: Extent, is_cut: Bool) -> Int {
+  is_merged =
+    not is_cut and @by_end.get(extent.start) is some(previous) and previous.is_continued_by(extent)
+  @growth_if_cleared(extent.start, extent.end, is_cut) + Int(not is_merged)
 }

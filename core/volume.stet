@@ -268,7 +268,7 @@ pub fn Volume.catalog_room(self) -> Int { @journal.snapshot_limit() - @catalog.s
 
 // Whether the journal will still be able to hold the catalog after these changes.
 pub fn Volume.can_commit(self, changes: [Change]) -> Bool {
-  changes.sum(change => @catalog.growth(change)) <= @catalog_room()
+  @catalog.growth(changes) <= @catalog_room()
 }
 
 // Makes some changes that `can_commit` has allowed. After a power cut there are all of them or
