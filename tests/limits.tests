@@ -179,3 +179,28 @@ test "a full catalog takes a write that needs no new line" {
   fs.save("log", "ahi")
   expect fs.load("log") == "ahi".bytes
 }
+
+test "bytes that reach home while the always-on device is emptied are reported" {
+  var fs = FileSystem.new(Hardware { disk_bytes: [20, 4], catalog_bytes: 4000, parking_bytes: 10 })
+  fs.save("old", "x".repeat(20))
+  fs.send_home()
+  fs.resize("old", 0)
+
+  // Disk 1 is left with a free run of 10 bytes, and five gaps of one.
+  for at in 0..10 {
+    fs.write(if at % 2 == 0 { "old" } else { "chart" }, at, "x")
+  }
+
+  fs.remove("old")
+  fs.restart()
+  fs.save("log", "0123456789")
+  fs.set_home("log", 2)
+  fs.append("log", "abcd")
+  fs.set_home("log", 1)
+  fill_catalog(edit fs)
+  _ = fs.load("chart")
+  before = fs.report()
+  expect fs.send_home() == 4
+  expect fs.report().bytes_sent_home == before.bytes_sent_home + 10
+  expect fs.report().batches_sent_home == before.batches_sent_home + 1
+}
