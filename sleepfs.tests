@@ -152,8 +152,13 @@ fn write_need(fs: FileSystem, path: Str, position: Position, size: Size) -> Int 
   catalog.snapshot_size - fs.volume.catalog.snapshot_size
 }
 
-// Tries each range that send_home has left parked, on copies, to see that it really can't go.
-fn check_nothing_can_go_home(fs: FileSystem) {
+// All that went home is reported. Each range that's left is tried on copies, to see that it can't
+// go.
+fn check_sent_home(before: Report, fs: FileSystem) {
+  after = fs.report()
+  sent = before.parked_bytes - after.parked_bytes
+  expect after.bytes_sent_home == before.bytes_sent_home + sent
+  expect (after.batches_sent_home > before.batches_sent_home) == (sent > 0)
   for id, node in fs.volume.catalog.nodes {
     room_at_home = fs.volume.room(node.home)
     if room_at_home == 0 { continue }
@@ -248,7 +253,7 @@ fn run_history(take rng: Rng, hardware: Hardware, policy: Policy) {
     expect makes_sense and agrees(fs, model)
     expect not would_overflow(earlier, call)
     check_spin_ups(call, before, fs.report())
-    if call is :send_home { check_nothing_can_go_home(fs) }
+    if call is :send_home { check_sent_home(before, fs) }
     if call is :read(path, offset, size) {
       check_read(pieces_of(earlier, path), offset, size, before, fs.report())
     }
@@ -296,7 +301,7 @@ test "it does so on any hardware, with any policy" (seed: Int) {
 
 // The files are as large as the disks' free runs, so some of their pieces can't be joined, and
 // which those are keeps changing. A folder's name takes up whatever room the catalog gains.
-test "time leaves the catalog full only if compacting would too" (seed: Int) {
+test "a crowded catalog holds back no join or batch that it has room for" (seed: Int) {
   var rng = random.new(seed)
   disk_bytes: List<Capacity> = List.filled_by(1 + rng.below(3), _ => 40 + rng.below(100))
   hardware = Hardware { disk_bytes, catalog_bytes: 4000, parking_bytes: rng.below(20) }
@@ -305,11 +310,12 @@ test "time leaves the catalog full only if compacting would too" (seed: Int) {
   for _ in 0..300 {
     path = paths[rng.below(4)]
     bytes = List.filled(1 + rng.below(30), u8(1))
-    match rng.below(8) {
+    match rng.below(10) {
       0..=2 => fs.append(path, bytes)
       3 => fs.write(path, rng.below(60), bytes)
       4 => fs.resize(path, rng.below(60))
       5 => fs.pass_time(rng.below(600) * 1s)
+      6 => fs.set_home(path, 1 + rng.below(disk_bytes.size))
       else => {
         size = max(1, name.size + catalog_room(fs) - rng.below(3) * rng.below(100))
         other = "f".repeat(size)
@@ -318,6 +324,9 @@ test "time leaves the catalog full only if compacting would too" (seed: Int) {
       }
     } catch Problem(_) {}
 
+    var sent = copy fs
+    sent.send_home()
+    check_sent_home(fs.report(), sent)
     fs.pass_time(0s)
     if catalog_room(fs) < range_bytes {
       var compacted = copy fs
