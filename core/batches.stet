@@ -65,11 +65,6 @@ pub spec fn needs_no_wake(volume: Volume, id: Id, target: Extent) -> Bool {
 // What has been sent home so far.
 pub data Tally { batches: Int = 0, bytes: Int = 0 }
 
-pub fn Tally.add(edit self, batch_size: Size) {
-  @batches += 1
-  @bytes += batch_size
-}
-
 // Sends home all the bytes whose two devices are awake, and wakes disks only for a batch of at
 // least `worth_waking` bytes. Bytes stay parked if their home or the catalog has no room for them.
 pub fn send_home(
@@ -89,13 +84,12 @@ pub fn send_home(
     for disk in 1..volume.rack.device_count() {
       batch = next_batch(edit volume, u8(disk), worth_waking, budget, edit delays)
       if batch.size == 0 { continue }
-      carry(edit volume, batch.moves)
-      tally.add(batch.size)
+      carry(edit volume, batch.moves, edit tally)
       has_moved = true
     }
 
     if not has_moved {
-      has_moved = relieve_always_on(edit volume, budget, edit delays)
+      has_moved = relieve_always_on(edit volume, budget, edit delays, edit tally)
     }
 
     if has_moved { delays.until.clear() }
@@ -126,7 +120,12 @@ fn next_batch(
 
 // While the always-on device is full, any write may cost a spin-up. So once it's over half full,
 // its bytes are parked on disks that are spinning anyway. Returns whether any were.
-fn relieve_always_on(edit volume: Volume, budget: Budget, edit delays: Delays) -> Bool {
+fn relieve_always_on(
+  edit volume: Volume,
+  budget: Budget,
+  edit delays: Delays,
+  edit tally: Tally,
+) -> Bool {
   proved require volume.is_ready()
   claim volume.is_rearranged(old volume, succeeds)
 
@@ -140,7 +139,7 @@ fn relieve_always_on(edit volume: Volume, budget: Budget, edit delays: Delays) -
       route = Route { home: u8(home), sources: :always_on_device, destination: u8(host) }
       batch = plan_at_least(edit volume, 1, route, budget, edit delays)
       if batch.size == 0 { continue }
-      carry(edit volume, batch.moves)
+      carry(edit volume, batch.moves, edit tally)
       has_moved = true
     }
   }
@@ -273,7 +272,7 @@ fn Batch.add(
 }
 
 // Copies each file's bytes to the space that's been set aside, and wakes the devices that it needs.
-pub fn carry(edit volume: Volume, moves: [(Id, Extent)]) {
+pub fn carry(edit volume: Volume, moves: [(Id, Extent)], edit tally: Tally) {
   proved require is_planned(volume, moves)
   claim volume.is_rearranged(old volume, succeeds)
 
@@ -297,6 +296,7 @@ pub fn carry(edit volume: Volume, moves: [(Id, Extent)]) {
       }
   }
 
+  homeward = moves.sum(move => homeward_bytes(volume, move.0, move.1))
   var buffer = List<u8>()
   for done, (id, target) in moves {
     invariant is_planned(volume, moves)
@@ -323,6 +323,17 @@ pub fn carry(edit volume: Volume, moves: [(Id, Extent)]) {
 
   volume.commit(changes)
   proof volumes.commit_moves(copied, volume, changes)
+  if homeward > 0 {
+    tally = Tally { batches: tally.batches + 1, bytes: tally.bytes + homeward }
+  }
+}
+
+// How many parked bytes a move takes home.
+fn homeward_bytes(volume: Volume, id: Id, target: Extent) -> Int {
+  file = volume.catalog.node(id)
+  if target.device != file.home { return 0 }
+  sources = file.extents.within(target.start, target.end)
+  sources.sum(source => if source.device == file.home { 0 } else { source.size() })
 }
 
 // Copies the bytes that a file has in the target's range, from wherever they are.

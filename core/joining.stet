@@ -117,7 +117,7 @@ fn join(edit volume: Volume, effort: Effort, edit tally: Tally) {
   // The old pieces are kept until the journal points to the new one.
   claim before FreeSpace.release(_, _) { Journal.save returned _ }
 
-  var moves = List<(Id, Extent)>(), bytes_sent_home = 0
+  var moves = List<(Id, Extent)>()
   for id in volume.catalog.files_with_seams.keys() {
     invariant batches.is_planned(volume, moves) and volume.is_untouched_since(old volume)
     invariant effort.may_wake
@@ -145,16 +145,11 @@ fn join(edit volume: Volume, effort: Effort, edit tally: Tally) {
       }
 
       moves.push((id, volume.allocate_whole(device, row[0].start, row[count - 1].end)))
-      if device == home {
-        bytes_sent_home += row.sum(piece => if piece.device == home { 0 } else { piece.size() })
-      }
-
       at += count
     }
   }
 
-  if not moves.is_empty() { batches.carry(edit volume, moves) }
-  if bytes_sent_home > 0 { tally.add(bytes_sent_home) }
+  if not moves.is_empty() { batches.carry(edit volume, moves, edit tally) }
 }
 
 // Pieces that touch have no hole among them.
