@@ -117,6 +117,13 @@ spec fn FileSystem.size_of(self, id: Id) -> Int { @volume.catalog.size_of(id) }
 
 spec fn FileSystem.byte(self, id: Id, offset: Int) -> u8 { @volume.byte(id, offset) }
 
+// Whether a device holds any of a range of the file at a path.
+spec fn FileSystem.has_bytes_on(self, device: u8, path: Str, start: Int, end: Int) -> Bool {
+  @find(path) is some(id) and any at in start..end {
+    @volume.catalog.spot(id, at) is some(spot) and spot.device == device
+  }
+}
+
 // The file that a write to a path changes or creates.
 spec fn FileSystem.file_for(self, path: Str) -> Id { @find(path) else @volume.catalog.next_id }
 
@@ -221,11 +228,7 @@ pub fn FileSystem.read(edit self, path: Str, offset: Size, size: Size) -> List<u
       and every at, byte in result { byte == @byte(id, offset + at) }
   }
 
-  claim before Rack.spin_up(_, disk) {
-    (old self).find(path) is some(id) and any at in offset..offset + size {
-      (old @volume).catalog.spot(id, at) is some(spot) and spot.device == disk
-    }
-  }
+  claim before Rack.spin_up(_, disk) { (old self).has_bytes_on(disk, path, offset, offset + size) }
 
   id = lookup.existing_file(@catalog(), path)
   prove (old self).find(path) == id
@@ -263,6 +266,8 @@ pub fn FileSystem.load(edit self, path: Str) -> List<u8> fails Problem | PowerLo
       and every at, byte in result { byte == @byte(id, at) }
   }
 
+  claim before Rack.spin_up(_, disk) { (old self).has_bytes_on(disk, path, 0, 1 << 56) }
+
   @read(path, 0, @info(path).size)
 }
 
@@ -278,6 +283,7 @@ pub fn FileSystem.write(edit self, path: Str, offset: Size, bytes: [u8]) fails P
   }
 
   claim before Rack.spin_up(_, _) { (old self).awake_room() < bytes.size }
+  claim if fails Problem { Rack.spin_up never called }
 
   @store(path, :at(offset), bytes)
 }
@@ -293,6 +299,7 @@ pub fn FileSystem.append(edit self, path: Str, bytes: [u8]) fails Problem | Powe
   }
 
   claim before Rack.spin_up(_, _) { (old self).awake_room() < bytes.size }
+  claim if fails Problem { Rack.spin_up never called }
 
   @store(path, :at_end, bytes)
 }
@@ -306,6 +313,7 @@ pub fn FileSystem.save(edit self, path: Str, bytes: [u8]) fails Problem | PowerL
   }
 
   claim before Rack.spin_up(_, _) { (old self).awake_room() < bytes.size }
+  claim if fails Problem { Rack.spin_up never called }
 
   @store(path, :whole_file, bytes)
 }
@@ -416,6 +424,7 @@ fn FileSystem.store(edit self, path: Str, position: Position, bytes: [u8]) {
   claim if @volume.rack.has_power() { @volume.catalog.keeps_names_of(old @volume.catalog) }
   claim if fails and @volume.rack.has_power() { @volume.has_files_of(old @volume) }
   claim before Rack.spin_up(_, _) { (old self).awake_room() < bytes.size }
+  claim if fails Problem { Rack.spin_up never called }
 
   devices = @volume.availability()
   file = @destination(path, bytes.size)
@@ -608,6 +617,8 @@ pub fn FileSystem.cut_power_after(edit self, steps: Size, damage: Damage = :lose
 
 // Cuts the power, if it's still on, and starts again from what's on the devices.
 pub fn FileSystem.restart(edit self) {
+  claim Rack.spin_up never called
+
   @volume.restart() catch _ { panic("no power cut is due just after a restart") }
   @reads = Usage.new()
   @reads_and_writes = Usage.new()

@@ -16,6 +16,7 @@ const header_bytes = 4 + 8 + 8
 pub type JournalSize = Int where 256 <= it <= 1 << 40
 
 pub type Journal { half_size: Size, generation: Size, used: Size = 0 }
+  claim @used <= @half_size
 
 // It keeps to the addresses below this.
 pub spec fn Journal.limit(self) -> Int { 2 * @half_size }
@@ -79,6 +80,13 @@ pub fn Journal.save(edit self, edit rack: Rack, changes: [Change], catalog: Cata
   claim if succeeds and header_bytes + contents.size <= @half_size - old @used {
     @end() == start + contents.size
       and every at, byte in contents { rack.byte(always_on, start + at) == byte }
+  }
+
+  // Either way, it leaves the log that recovery would fall back on as it is.
+  claim if succeeds {
+    every at in (old self).end() - old @used..(old self).end() {
+      rack.byte(always_on, at) == (old rack).byte(always_on, at)
+    }
   }
 
   // It writes over no file's bytes.

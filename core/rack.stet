@@ -40,7 +40,17 @@ pub type Rack { devices: List<Device>, supply: Supply = :steady, pub readonly no
       at == always_on or device.activity.spin_ups == was.activity.spin_ups + Int(has_woken)
     }
   }
+  // Only `pass_time` moves the clock or a device's spinning time.
+  claim every pub method except [pass_time] {
+    @now == old @now and every at, device in @devices {
+      device.activity.time_awake == (old @devices)[at].activity.time_awake
+    }
+  }
   claim every pub method { @has_sizes_of(old self) }
+  // A power cut takes nothing that has been synced.
+  claim every pub method except [write] {
+    if (old self).is_synced() { @is_synced() and @has_bytes_of(old self) }
+  }
   // Only a write or a power cut changes a byte.
   claim every pub method except [write, cycle_power] {
     if succeeds { @has_bytes_of(old self) }
@@ -158,6 +168,7 @@ pub fn Rack.sync(edit self) {
 
 pub fn Rack.pass_time(edit self, time: Duration) {
   require time >= 0s
+  claim @now == old @now + time
   claim every at, device in @devices {
     was = (old @devices)[at]
     device.activity.time_awake == was.activity.time_awake + if was.is_awake { time } else { 0s }
