@@ -62,11 +62,17 @@ fn agrees(fs: FileSystem, model: Model) -> Bool {
     match item {
       :folder => {
         if entry.kind != :folder { return false }
-        count = model.items.count((other, _) => other != "" and parent_of(other) == path)
-        if probe.list(path).size != count { return false }
+        inside = model.items.keys().filter(other => other != "" and parent_of(other) == path)
+        names = inside.map(other => copy other[other.size - name_size(other)..]).sorted()
+        entries = probe.list(path)
+        if entries.map(listed => listed.name) != names { return false }
+        expect entries == names.map(name => probe.info("{path}/{name}"))
       }
       :file(contents) => {
         if entry.kind != :file or probe.load(path) != model.read(path) { return false }
+        parked = pieces_of(fs, path).filter(piece => piece.device != entry.home)
+        expect entry.size == contents.size
+          and entry.parked_bytes == parked.sum(piece => piece.size())
         stored += contents.count(byte => byte is not none)
       }
     }
