@@ -97,3 +97,16 @@ test "a file is split among gaps if the catalog has just the room for its pieces
   fs.remove(long_name)
   expect fs.send_home() == 0
 }
+
+// Each overwrite is parked, and frees the room at home that it then goes to.
+test "a backlog on a sleeping disk doesn't slow the batches that pass it by" {
+  var fs = full_disk(100)
+  for number in 0..5 * count { park(edit fs, "{number}", 2) }
+  fs.pass_time(1h)
+  for at in 0..2 * count {
+    fs.write(if at % 2 == 0 { "chart" } else { "old" }, at, "y")
+    read_and_wait(edit fs, ["chart"])
+  }
+
+  expect fs.report().parked_bytes == 10 * count and not fs.report().devices[2].is_awake
+}
