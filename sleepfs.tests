@@ -92,11 +92,17 @@ fn check_parked_bytes(fs: FileSystem) {
     pieces = node.extents.all()
     for piece in pieces { bytes_on[node.home][piece.device] += piece.size() }
     parked = pieces.filter(piece => piece.device != node.home).sum(piece => piece.size())
-    expect node.parked_bytes == parked and catalog.parked_files(node.home).has(id) == (parked > 0)
+    expect node.parked_bytes == parked
+    for at in 0..devices.size {
+      held = pieces.filter(piece => piece.device == at).sum(piece => piece.size())
+      expected: Size? = if at == node.home or held == 0 { none } else { held }
+      expect catalog.parked_files(node.home, u8(at)).get(id) == expected
+    }
   }
 
   for at, device in devices {
     expect device.parked_bytes == bytes_on.sum(totals => totals[at]) - bytes_on[at][at]
+    expect catalog.bytes_parked_for(u8(at)) == bytes_on[at].sum() - bytes_on[at][at]
     for home, totals in bytes_on { expect catalog.bytes_on(u8(home), u8(at)) == totals[at] }
   }
 }

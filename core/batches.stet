@@ -156,7 +156,7 @@ fn is_source(volume: Volume, home: u8, sources: Sources, device: u8) -> Bool {
 }
 
 fn bytes_to_collect(volume: Volume, home: u8, sources: Sources) -> Size {
-  if volume.catalog.parked_files(home).is_empty() { return 0 }
+  if volume.catalog.bytes_parked_for(home) == 0 { return 0 }
   var total = 0
   for device in 0..volume.rack.device_count() {
     if is_source(volume, home, sources, u8(device)) {
@@ -194,21 +194,32 @@ fn plan(edit volume: Volume, route: Route, budget: Budget) -> Batch {
   claim volume.is_untouched_since(old volume)
 
   Route { home, sources, destination } = route
-  var batch = Batch {}
+  var batch = Batch {}, seen = Set<Id>()
   if bytes_to_collect(volume, home, sources) == 0 { return batch }
-  for at in 0..volume.catalog.parked_files(home).size {
-    if volume.room(destination) == 0 { break }
-    id = volume.catalog.parked_files(home).key_at(at)
-    parked = volume.catalog.node(id).extents
-      .all()
-      .filter(extent => is_source(volume, home, sources, extent.device))
-    for (start, end) in joined_ranges(parked) {
-      max_growth = budget.max_growth(volume) - batch.catalog_growth
-      batch.add(edit volume, id, start, end, destination, max_growth)
+  for device in 0..volume.rack.device_count() {
+    if not is_source(volume, home, sources, u8(device)) { continue }
+    for at in 0..volume.catalog.parked_files(home, u8(device)).size {
+      if volume.room(destination) == 0 { return batch }
+      id = volume.catalog.parked_files(home, u8(device)).key_at(at)
+      if seen.add(id) { batch.add_file(edit volume, id, route, budget) }
     }
   }
 
   batch
+}
+
+fn Batch.add_file(edit self, edit volume: Volume, id: Id, route: Route, budget: Budget) {
+  proved require is_planned(volume, @moves) and (@size > 0 or @moves.is_empty())
+  claim is_planned(volume, @moves) and (@size > 0 or @moves.is_empty())
+  claim volume.is_untouched_since(old volume)
+
+  parked = volume.catalog.node(id).extents
+    .all()
+    .filter(extent => is_source(volume, route.home, route.sources, extent.device))
+  for (start, end) in joined_ranges(parked) {
+    max_growth = budget.max_growth(volume) - @catalog_growth
+    @add(edit volume, id, start, end, route.destination, max_growth)
+  }
 }
 
 // Ranges that touch are joined, so that many small writes arrive as one extent.

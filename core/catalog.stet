@@ -23,7 +23,11 @@ pub data Node {
 }
 
 // The totals for all the files that have one disk as their home.
-type Household { bytes_on: List<Size>, parked_files: Set<Id> = Set() }
+type Household {
+  bytes_on: List<Size>,            // By device.
+  parked_on: List<Map<Id, Size>>,  // By device, each file's parked bytes, if it has any there.
+  parked_bytes: Size = 0,
+}
 
 pub type Catalog {
   pub readonly nodes: Map<Id, Node>,
@@ -57,10 +61,12 @@ pub fn Catalog.new(device_count: Size) -> Catalog {
   claim every id: Id { result.size_of(id) == 0 }
 
   top = Node { kind: :folder, link: Link { folder: root, name: "" }, home: 1 }
-  Catalog {
-    nodes: Map.of_pairs([(root, top)]),
-    households: List.filled(device_count, Household { bytes_on: List.filled(device_count, 0) }),
+  empty = Household {
+    bytes_on: List.filled(device_count, 0),
+    parked_on: List.filled(device_count, Map<Id, Size>()),
   }
+
+  Catalog { nodes: Map.of_pairs([(root, top)]), households: List.filled(device_count, empty) }
 }
 
 pub fn Catalog.node(self, id: Id) -> read Node {
@@ -78,8 +84,13 @@ pub fn Catalog.bytes_parked_on(self, device: u8) -> Size {
   @households.sum(household => household.bytes_on[device]) - @bytes_on(device, device)
 }
 
-// The files that belong on `home` and have bytes elsewhere.
-pub fn Catalog.parked_files(self, home: u8) -> read Set<Id> { @households[home].parked_files }
+// How many of the bytes that belong on `home` are elsewhere.
+pub fn Catalog.bytes_parked_for(self, home: u8) -> Size { @households[home].parked_bytes }
+
+// The files that belong on `home` and have bytes parked on `device`, with how many.
+pub fn Catalog.parked_files(self, home: u8, device: u8) -> read Map<Id, Size> {
+  @households[home].parked_on[device]
+}
 
 // Makes some changes in turn, and returns all that they displaced.
 pub fn Catalog.apply_all(edit self, changes: [Change]) -> List<Extent> {
@@ -229,14 +240,17 @@ fn Catalog.count(edit self, id: Id, extents: [Extent], sign: Int) {
   edit household = @households[file.home]
   for extent in extents {
     household.bytes_on[extent.device] += sign * extent.size()
-    if extent.device != file.home { file.parked_bytes += sign * extent.size() }
+    if extent.device == file.home { continue }
+    file.parked_bytes += sign * extent.size()
+    household.count_parked(id, extent.device, sign * extent.size())
   }
+}
 
-  if file.parked_bytes > 0 {
-    _ = household.parked_files.add(id)
-  } else {
-    _ = household.parked_files.swap_remove(id)
-  }
+fn Household.count_parked(edit self, id: Id, device: u8, more: Int) {
+  @parked_bytes += more
+  edit files = @parked_on[device]
+  size = (files.get(id) else 0) + more
+  if size == 0 { _ = files.swap_remove(id) } else { files[id] = size }
 }
 
 // What some changes to one file or folder would add to `snapshot_size`, or 0 for a removal. Those
