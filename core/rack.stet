@@ -134,6 +134,7 @@ pub fn Rack.read(edit self, device: u8, address: Size, size: Size, edit out: Lis
 // The bytes can be read at once, but aren't safe from a power cut until `sync` returns.
 pub fn Rack.write(edit self, device: u8, address: Size, bytes: [u8]) {
   require @is_awake(device) and address + bytes.size <= @capacity(device)
+  claim if fails and (old self).is_synced() { @has_bytes_of(old self) }
   claim if succeeds {
     every other: u8 {
       every at: Int {
