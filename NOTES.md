@@ -1,13 +1,28 @@
 # Notes
 
 ## Open questions
-None.
+1. **May parked bytes be released once another parked copy is safe?** The spec says "only after its
+   home copy is safe". Joining pieces and emptying the always-on device both move bytes from one
+   parked place to another, and release the first once the second is safe. To keep the spec to the
+   letter, they'd have to wake the home disk, and couldn't be done while it's full.
+2. **Should a restart remember which files are used together?** It forgets, so an office that loses
+   power each evening, before the upkeep, never has its files grouped. Two files that were read
+   together four times a day took 240 spin-ups in a month, in place of 125. The counts could be
+   journaled, which takes room in the catalog, or the office can call `regroup` before dusk.
+3. **Should `set_home` pin a file?** Regrouping may move it again. A pinned file would stay, and its
+   companions would move to it or stay apart.
+4. **Should a file that has outgrown its disk get a new home?** Its extra bytes stay parked, and two
+   full disks that hold each other's bytes never trade them, even beside an empty third. Moving them
+   would cost spin-ups, and could part files that were grouped.
+5. **Should a read have a size limit?** `load` of a huge file that's all holes ends the program for
+   lack of memory. It could fail with a `Problem` above a limit in `Policy`, which would refuse some
+   reads that work today.
 
 ## Rules that must always hold
 1. I always read the newest bytes that I wrote, wherever they're parked.
 2. Listing a folder never wakes a disk.
 3. A write wakes a disk only when the devices that are awake have no room for it.
-4. Parked data is released only after its home copy is safe.
+4. Parked data is released only after its home copy is safe, or another parked copy (question 1).
 5. A power cut loses nothing that I was told is written, and never leaves half a change.
 6. A change that's refused changes nothing, and I can always remove a file to make room.
 7. The report counts every spin-up, and all the time that a disk spends spinning.
@@ -57,6 +72,8 @@ None.
   the catalog. `send_home` may use all of the catalog's room. A range that would take too many lines
   stays parked whole. If that leaves no batch to send, it isn't tried again for ten minutes, except by
   the upkeep, by `send_home` or after another batch has been sent.
+- One call of `pass_time` does the upkeep once, however many are due. One that a power cut stops isn't
+  made up.
 - Reads and writes take no simulated time, and nor does a spin-up, whose cost is all in its energy.
 - There can be up to 255 disks of up to 2^47 bytes, and a file can be up to 2^56 bytes long. `read` and
   `load` return their bytes in memory, holes included, so read a very large file in ranges.

@@ -69,6 +69,8 @@ write never does, so there are two ways to be refused with `:catalog_full`:
   or pieces that no device has a long enough free run for. Remove files, or `save` a file with holes
   whole, or make the file system with a larger `Hardware.catalog_bytes`. Do that before it's quite
   full, since with fewer than about ten lines left for each busy log, joins are frequent and costly.
+  A write that's split among devices, or among the gaps of a nearly full disk, needs a line for each
+  part.
 
 ## Demo and speed
 
@@ -106,34 +108,39 @@ and they stop at `restart`: that it brings your files back is only tested.
   never hands out a byte that's in use, and nothing writes over one or releases it.
 - `restart` checks as it runs that no two of the files' bytes share a place, and panics if they do.
 
-**Parked data is released only after its home copy is safe.**
+**Parked data is released only after its new copy is safe.** That's its home copy, unless a join or
+the emptying of the always-on device has parked it somewhere else.
 - A batch or a join releases the old space only after its copying has ended with no failure, every
   device has been synced, and the journal has been written and synced.
+- Once every device has been synced, a power cut changes no byte of any.
 - By the time that the journal is written, each new place holds the file's own bytes, and the journal
   is given just those places.
 - When the journal appends to its log, it writes the encoding of the changes that it's given, and
-  that decodes to the same changes. The frames' headers and checksums, the snapshot that's written in
-  their place when the log is full, and reading them back after a power cut, are only tested.
-- That a batch takes bytes to their home, and leaves none that it could take, is only tested.
+  that decodes to the same changes. A save that finishes leaves the log that it follows as it was.
+  The frames' headers and checksums, the snapshot that's written in their place when the log is full,
+  and reading them back after a power cut, are only tested.
+- That a batch takes bytes to their home, and that `send_home` leaves no range that would fit there,
+  is only tested.
 
 **Disks wake only when they have to.**
 - Listing a folder never wakes a disk. Nor do `info`, `make_folder`, `rename`, `remove`, `resize`,
-  `set_home` and `regroup`.
-- A read wakes only disks that hold some of the bytes that it asks for.
+  `set_home`, `regroup` and `restart`.
+- `read` and `load` wake only disks that hold some of the bytes that they ask for.
 - A write wakes a disk only if it's larger than all the storage that no file uses on the awake
-  devices.
+  devices, and never if it's refused. That it wakes no more of them than it needs is only tested.
 - When a write is shared among devices, the shares add up and each one fits. That fails only if all
   the devices together have too little room.
 - The step of `pass_time` that relieves the catalog wakes a disk only if the lines that joining could
   save take more of it than is left. The counts behind that are proved too: of the places where two
   pieces touch, and of what the files, folders and pieces take. That a snapshot is really that size,
-  and that a wake does make room, are only tested.
+  that a wake does make room, and that the step joins anything at all, are only tested.
 - The join before a disk sleeps wakes no other.
 - Counting a write begins a disk's idle time afresh exactly when the count reaches the batch size or
   is more than the free parking. Which bytes are counted, and that the disk then sleeps on time, are
   only tested.
 - A simulated disk's count of spin-ups goes up by one exactly when it wakes, and the time that passes
-  while it's awake is added to its spinning time. The report's totals and energy are only tested.
+  while it's awake is added to its spinning time, which nothing else changes. The report's totals and
+  energy are only tested.
 
 The claims are beside the code. Most of the terms that they use are in core/terms/, and the lemmas
 are in core/proofs/.
@@ -143,16 +150,21 @@ are in core/proofs/.
 - **A power cut loses nothing that was acknowledged, and leaves no half of a change.** Random
   histories of the calls are compared with a plain map of paths after each step, on drawn disks and
   policies. They include full disks, a full catalog, and power cuts that lose, keep or tear unsynced
-  writes.
+  writes. Recovery is also tried with sound frames planted in the journal's unused bytes. A torn write
+  is told by a CRC-32, which someone who picks both the file names and the tear could fool.
 - **A call is refused only for a reason, and then changes nothing.** The histories work out the
-  catalog's room from what's in it, and expect `:catalog_full` just when the change might not fit.
-  They also recount the parked bytes, and check which disks each read wakes and how much it reads.
+  catalog's room from what's in it, and expect `:catalog_full` just when the change wouldn't fit.
+  They also recount the parked bytes, compare each listing with the map, and check which disks each
+  read wakes and how much it reads, and what `send_home` reports and leaves.
 - **A trickle of writes lets a disk sleep.** Random trickles never make a spin outlast the timeout,
   and the time when a disk sleeps is compared with a plain count.
 - **Steady logs aren't refused, and joining changes no byte.** Logs are run for days at real size, and
   in random small offices with full disks, little parking and power cuts during joins. Those also
   check that compacting wakes a disk only to make room, and that spin-ups stop once the writes do.
+  Time leaves the catalog with no line to spare only if compacting would too.
+- **Steps of time stay quick** beside tens of thousands of parked files that their home can't take.
 - The range map, the allocator and the devices' bytes are each compared with a plain list.
-- Grouping, batch sizes, sleep times and energy have worked examples.
+- The pairs of files that are used together, and the top folders' turns, are compared with plain
+  counts. Grouping, batch sizes, sleep times and energy have worked examples.
 - The simulated devices panic on a read or a write of a sleeping disk, and the allocator does if
   space is released twice.

@@ -522,7 +522,7 @@ pub fn FileSystem.pass_time(edit self, time: Duration) fails PowerLost {
   @joiner.relieve_catalog(edit @volume, edit @sent)
   prove @volume.is_rearranged(old @volume, true)
 
-  // If several upkeeps are due, those after the first would have nothing to do.
+  // If several upkeeps are due, no file is used between them, so only the first is done.
   if @next_upkeep() is some(due) and due <= end {
     @idle_until(due)
     @regroup()

@@ -81,7 +81,8 @@ pub fn Joiner.tidy_before_sleep(edit self, edit volume: Volume, edit tally: Tall
   @seams_left = volume.catalog.seams
 }
 
-// Joins all the pieces that it can, but leaves the last resorts for when they're needed.
+// Joins all the pieces that there's room to, but leaves the last resorts for when they're needed.
+// The room that this frees may let a second call join more.
 pub fn Joiner.compact(edit self, edit volume: Volume, edit tally: Tally) {
   proved require volume.is_ready()
   claim volume.is_rearranged(old volume, succeeds)
