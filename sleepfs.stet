@@ -56,6 +56,9 @@ pub data Policy {
   // Whenever the clock passes a multiple of this, files are regrouped and parked bytes are sent
   // home. With none, there's no such upkeep.
   upkeep_interval: Duration? = 24h,
+
+  // The most that one `read` or `load` may return, holes included, since it's all held in memory.
+  max_read_bytes: Size = 1 << 30,
 } where idle_timeout >= 0s and (upkeep_interval else 1s) > 0s
 
 // What's known about a file or a folder without waking a disk.
@@ -228,6 +231,13 @@ pub fn FileSystem.read(edit self, path: Str, offset: Size, size: Size) -> List<u
       and every at, byte in result { byte == @byte(id, offset + at) }
   }
 
+  claim if succeeds { result.size <= @policy.max_read_bytes }
+  claim if fails Problem.read_too_large {
+    @find(path) is some(id) and min(size, @size_of(id) - offset) > @policy.max_read_bytes
+  }
+
+  // So a read that's refused wakes no disk, and isn't a use of the file.
+  claim if fails Problem(_) { identical(self, old self) }
   claim before Rack.spin_up(_, disk) { (old self).has_bytes_on(disk, path, offset, offset + size) }
 
   id = lookup.existing_file(@catalog(), path)
@@ -266,6 +276,12 @@ pub fn FileSystem.load(edit self, path: Str) -> List<u8> fails Problem | PowerLo
       and every at, byte in result { byte == @byte(id, at) }
   }
 
+  claim if succeeds { result.size <= @policy.max_read_bytes }
+  claim if fails Problem.read_too_large {
+    @find(path) is some(id) and @size_of(id) > @policy.max_read_bytes
+  }
+
+  claim if fails Problem(_) { identical(self, old self) }
   claim before Rack.spin_up(_, disk) { (old self).has_bytes_on(disk, path, 0, 1 << 56) }
 
   @read(path, 0, @info(path).size)

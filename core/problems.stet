@@ -12,6 +12,7 @@ pub table Problem | message: Str {
   too_large       | "a file can't be larger than 2^56 bytes"
   full            | "the devices have no room for these bytes"
   catalog_full    | "the catalog has filled the room that Hardware.catalog_bytes gives it"
+  read_too_large  | "that's more bytes than Policy.max_read_bytes allows, so read in ranges"
 }
 
 Problem is Shown {
