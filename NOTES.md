@@ -14,9 +14,6 @@
 4. **Should a file that has outgrown its disk get a new home?** Its extra bytes stay parked, and two
    full disks that hold each other's bytes never trade them, even beside an empty third. Moving them
    would cost spin-ups, and could part files that were grouped.
-5. **Should a read have a size limit?** `load` of a huge file that's all holes ends the program for
-   lack of memory. It could fail with a `Problem` above a limit in `Policy`, which would refuse some
-   reads that work today.
 
 ## Rules that must always hold
 1. I always read the newest bytes that I wrote, wherever they're parked.
@@ -75,5 +72,5 @@
 - One call of `pass_time` does the upkeep once, however many are due. One that a power cut stops isn't
   made up.
 - Reads and writes take no simulated time, and nor does a spin-up, whose cost is all in its energy.
-- There can be up to 255 disks of up to 2^47 bytes, and a file can be up to 2^56 bytes long. `read` and
-  `load` return their bytes in memory, holes included, so read a very large file in ranges.
+- There can be up to 255 disks of up to 2^47 bytes, and a file can be up to 2^56 bytes long.
+- A read that's refused isn't a use of the file.

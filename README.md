@@ -39,7 +39,7 @@ too: **call `pass_time`**, or no disk ever sleeps, and nothing goes home or is j
 | `list`, `info` | Give names, sizes, home disks and parked bytes | Nothing |
 | `make_folder`, `rename`, `remove`, `resize` | Change folders and files. `rename` never replaces | Nothing |
 | `write`, `append`, `save` | Write at an offset, at the end or over a whole file, and create it if need be | A disk, only if the awake devices together have no room |
-| `read`, `load` | Return a range, or a whole file | The disks that hold those bytes |
+| `read`, `load` | Return a range, or a whole file, up to a limit | The disks that hold those bytes |
 | `regroup`, `set_home` | Choose home disks, by how files are used or by hand | Nothing |
 | `send_home` | Sends parked bytes home now, as when the sun is out | Their homes and hosts |
 | `compact` | Joins the pieces of files, parked or at home, to make room in the catalog | Disks, only where that makes room |
@@ -48,7 +48,10 @@ too: **call `pass_time`**, or no disk ever sleeps, and nothing goes home or is j
 | `cut_power_after`, `restart` | Simulate a power cut, and recover from it | Nothing |
 
 `Hardware` sets the devices' sizes and what they draw. `Policy` sets the idle timeout (40 s), the
-batch that's worth a spin-up (16 MiB) and the time between upkeeps (a day). Both are in sleepfs.stet.
+batch that's worth a spin-up (16 MiB), the time between upkeeps (a day) and the most that one read may
+return (1 GiB). Both are in sleepfs.stet. A `read` or a `load` that would return more, holes included,
+fails with `:read_too_large`, so read a very large file in ranges.
+
 While a disk spins, its writes go straight home, but they keep it spinning only if they add up to a
 batch or there's no room to park them.
 
@@ -97,6 +100,8 @@ and they stop at `restart`: that it brings your files back is only tested.
 - `write`, `append` and `save` leave just their bytes in the file at that path, and give it the right
   size. `resize` cuts it short or adds zeros. None of them, nor `remove`, changes another file.
 - `read` and `load` return what the file holds, wherever that's parked, with zeros for its holes.
+  They never return more than the limit, and fail with `:read_too_large` only if they would. One that's
+  refused changes nothing at all, so it wakes no disk and isn't a use of the file.
 - No other call changes a file's bytes or its size, whatever batches and joins it makes, and nor does
   a call that's refused. A path goes on leading to the same file until a `rename` or a `remove`.
 - proved.stet puts those together for a write, the passing of time and a read.

@@ -222,7 +222,7 @@ pub fn FileSystem.remove(edit self, path: Str) fails Problem | PowerLost {
 }
 
 // Returns a file's bytes from `offset` on, which are fewer than `size` if the file ends first. It
-// wakes only the disks that hold them.
+// wakes only the disks that hold them, and is refused if they're more than `Policy.max_read_bytes`.
 pub fn FileSystem.read(edit self, path: Str, offset: Size, size: Size) -> List<u8>
     fails Problem | PowerLost {
   claim if succeeds {
@@ -242,11 +242,11 @@ pub fn FileSystem.read(edit self, path: Str, offset: Size, size: Size) -> List<u
 
   id = lookup.existing_file(@catalog(), path)
   prove (old self).find(path) == id
+  end = max(offset, min(offset + size, @volume.catalog.node(id).size))
+  if end - offset > @policy.max_read_bytes { fail Problem.read_too_large }
   @reads.note(id, @volume.rack.now, @policy.together_within)
   @reads_and_writes.note(id, @volume.rack.now, @policy.together_within)
-  file = @volume.catalog.node(id)
-  end = max(offset, min(offset + size, file.size))
-  extents = file.extents.within(offset, end)
+  extents = @volume.catalog.node(id).extents.within(offset, end)
   var bytes = List<u8>()
   bytes.reserve(end - offset)
   for done, extent in extents {
@@ -268,7 +268,7 @@ pub fn FileSystem.read(edit self, path: Str, offset: Size, size: Size) -> List<u
   bytes
 }
 
-// Returns all of a file.
+// Returns all of a file, unless it's larger than `Policy.max_read_bytes`.
 pub fn FileSystem.load(edit self, path: Str) -> List<u8> fails Problem | PowerLost {
   claim if succeeds {
     (old self).find(path) is some(id)

@@ -47,6 +47,8 @@ pub fn target(catalog: Catalog, path: Str) -> Target fails Problem {
     }
   }
 
+  claim if fails { fails :bad_path | :missing | :not_a_folder }
+
   if path.has(0) or path.split('/').any(name => name == "." or name == "..") { fail :bad_path }
   var so_far = Target.found(root)
   spec names = path.parts('/')
