@@ -1,5 +1,6 @@
 // What a restart remembers of how files are used.
-import sleepfs { FileSystem, Problem }
+import random { Rng }
+import sleepfs { Damage, FileSystem, Hardware, Policy, PowerLost }
 import ./atoll
 
 const both: List<Text> = ["/boats/b", "/catch/a"]
@@ -71,4 +72,79 @@ test "remembering takes none of the catalog's room from files" {
   fs.restart()
   expect fs.list("catch").size == 64_858
   expect every number in 0..64_858 { fs.load(landing(number)) == record.bytes }
+}
+
+// `fs` loses power and `steady` never does. `lately` has `steady` as it was an hour ago, and after
+// each use since, but without the files that have been removed.
+type Twins { fs: FileSystem, steady: FileSystem, lately: List<FileSystem> }
+
+fn Twins.use(edit self, path: Str, is_read: Bool) {
+  use(edit @fs, path, is_read)
+  use(edit @steady, path, is_read)
+  @lately.push(@steady)
+}
+
+fn use(edit fs: FileSystem, path: Str, is_read: Bool) {
+  if is_read and has(fs, path) { _ = fs.load(path) } else { fs.save(path, "x") }
+}
+
+fn has(fs: FileSystem, path: Str) -> Bool { fs.list("").any(entry => entry.name == path) }
+
+fn Twins.remove(edit self, path: Str) {
+  if not has(@fs, path) { return }
+  @fs.remove(path)
+  @steady.remove(path)
+  for edit earlier in @lately {
+    if has(earlier, path) { earlier.remove(path) }
+  }
+}
+
+fn Twins.pass_time(edit self, time: Duration) {
+  @fs.pass_time(time)
+  @steady.pass_time(time)
+  now = @steady.report().elapsed
+  while @lately.size > 1 and @lately[1].report().elapsed + 1h <= now { @lately.remove(0) }
+}
+
+fn groups(take fs: FileSystem) -> List<List<Text>> { fs.regroup() }
+
+// The power is cut, in a copy, at one of the steps that the next hour takes.
+fn Twins.check_cut(self, steps: Size, damage: Damage) {
+  var cut = copy @fs
+  cut.cut_power_after(steps, damage)
+  cut.pass_time(1h) catch PowerLost(_) {}
+  cut.restart()
+  found = groups(cut)
+  is_an_hour_later = cut.report().elapsed > @fs.report().elapsed
+  allowed = @lately.last_items(if is_an_hour_later { 1 } else { @lately.size })
+  expect allowed.any(earlier => groups(earlier) == found)
+}
+
+fn pick<T: Copy>(edit rng: Rng, choices: [T]) -> T { choices[rng.below(choices.size)] }
+
+// A restart frees the places that removed files still hold among others' companions. So that the
+// twins stay alike, files are removed only where there are too few to fill those.
+test "a restart forgets the last hour's uses at most, whatever they were" (seed: Int) {
+  var rng = random.new(seed)
+  var (file_count, removals) = pick(edit rng, [(4, 12), (10, 6), (30, 0)])
+  hardware = Hardware { disk_bytes: [1000], catalog_bytes: 600 * (file_count + 2) }
+  policy = Policy { together_within: pick(edit rng, [1m, 1m, 150m]), upkeep_interval: none }
+  fs = FileSystem.new(hardware, policy)
+  var twins = Twins { fs, steady: fs, lately: [fs] }
+  for _ in 0..200 {
+    first = rng.below(file_count)
+    for number in first..min(first + 1 + rng.below(3), file_count) {
+      twins.use("{number}", rng.chance(0.7))
+    }
+
+    twins.pass_time(pick(edit rng, [0s, 30s, 10m, 10m, 50m, 1h]))
+    if removals > 0 and rng.chance(0.04) {
+      twins.remove("{rng.below(file_count)}")
+      removals -= 1
+    }
+
+    steps = rng.below(3)
+    twins.check_cut(steps, pick<Damage>(edit rng, [:lose_all, :keep_all, :tear(seed)]))
+    if twins.lately.size == 1 and rng.chance(0.5) { twins.fs.restart() }
+  }
 }
