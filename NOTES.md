@@ -5,13 +5,9 @@
    home copy is safe". Joining pieces and emptying the always-on device both move bytes from one
    parked place to another, and release the first once the second is safe. To keep the spec to the
    letter, they'd have to wake the home disk, and couldn't be done while it's full.
-2. **Should a restart remember which files are used together?** It forgets, so an office that loses
-   power each evening, before the upkeep, never has its files grouped. Two files that were read
-   together four times a day took 240 spin-ups in a month, in place of 125. The counts could be
-   journaled, which takes room in the catalog, or the office can call `regroup` before dusk.
-3. **Should `set_home` pin a file?** Regrouping may move it again. A pinned file would stay, and its
+2. **Should `set_home` pin a file?** Regrouping may move it again. A pinned file would stay, and its
    companions would move to it or stay apart.
-4. **Should a file that has outgrown its disk get a new home?** Its extra bytes stay parked, and two
+3. **Should a file that has outgrown its disk get a new home?** Its extra bytes stay parked, and two
    full disks that hold each other's bytes never trade them, even beside an empty third. Moving them
    would cost spin-ups, and could part files that were grouped.
 
@@ -30,6 +26,7 @@
 11. A disk never wakes for a join that makes no room, or just because there are many files.
 12. A read wakes only the disks that hold the bytes that I asked for.
 13. No two files share a byte of storage, and all the storage that no file uses is free.
+14. Remembering how files are used never costs me a file, a write or a spin-up.
 
 ## Other rules
 - Power cuts, with torn writes, are the only fault that's simulated. There's one copy of each byte.
@@ -54,9 +51,8 @@
   times, in at least a quarter of each one's reads, or of its reads and writes. The smaller moves, if
   there's room. That can undo a `set_home`. A file is compared only with the six that were used just
   before it, so two with six others between them aren't paired directly.
-- A restart forgets which files were used together, and keeps the homes that they were given. It
-  leaves every disk asleep, and calls off a power cut that was still to come. The top folders' turns
-  go on from the home of the newest one that's there.
+- A restart leaves every disk asleep, and calls off a power cut that was still to come. The top
+  folders' turns go on from the home of the newest one that's there.
 - The catalog can fill three eighths of `catalog_bytes`. A file or a folder takes 44 bytes and its
   name, and each separate range of a file takes 34. A change that wouldn't fit is refused.
 - `pass_time` joins pieces once that could free more of the catalog than is left. It starts on the

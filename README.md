@@ -59,6 +59,18 @@ A call that fails with a `Problem`, such as `:missing` or `:full`, has changed n
 fails with `PowerLost` has made all of its change to your files or none, as you'll see after
 `restart`. NOTES.md has the finer rules.
 
+## What a restart remembers
+
+Besides your files and their homes, a restart keeps the counts of which files are used together.
+`pass_time` saves them on the always-on device, so a power cut loses the last hour's uses at most. A
+file that was removed is forgotten, and a new one starts with no companions.
+
+The counts give way to files. They have whatever room the catalog isn't using, and a sixteenth of
+`Hardware.catalog_bytes` that it can't use. A file's counts take from 4 to about 130 bytes, so by
+default even a full catalog keeps those of several thousand files. When they don't all fit, companions
+that have met only once are left out, and then the files that have been used with another least often.
+The rest are saved by the first `pass_time` that finds room for them, unless a restart comes first.
+
 ## When the catalog is full
 
 Each piece of a file takes a line of the catalog, and logs that are written in turn gain a piece with
@@ -130,6 +142,7 @@ the emptying of the always-on device has parked it somewhere else.
 **Disks wake only when they have to.**
 - Listing a folder never wakes a disk. Nor do `info`, `make_folder`, `rename`, `remove`, `resize`,
   `set_home`, `regroup` and `restart`.
+- Nor does saving the counts of how files are used, which also leaves the catalog's room as it was.
 - `read` and `load` wake only disks that hold some of the bytes that they ask for.
 - A write wakes a disk only if it's larger than all the storage that no file uses on the awake
   devices, and never if it's refused. That it wakes no more of them than it needs is only tested.
@@ -161,6 +174,8 @@ are in core/proofs/.
   catalog's room from what's in it, and expect `:catalog_full` just when the change wouldn't fit.
   They also recount the parked bytes, compare each listing with the map, and check which disks each
   read wakes and how much it reads, and what `send_home` reports and leaves.
+- **A restart forgets the last hour's uses at most.** An office with drawn uses, removals and power
+  cuts is compared with a twin that never loses power. The catalog takes as many files as ever.
 - **A trickle of writes lets a disk sleep.** Random trickles never make a spin outlast the timeout,
   and the time when a disk sleeps is compared with a plain count.
 - **Steady logs aren't refused, and joining changes no byte.** Logs are run for days at real size, and

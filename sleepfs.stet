@@ -17,7 +17,6 @@ import ./core/lookup
 import ./core/placement
 import ./core/problems
 import ./core/rack as racks { Rack, always_on }
-import ./core/usage { Usage }
 import ./core/volume as volumes { Volume }
 
 pub type Problem = problems.Problem
@@ -87,11 +86,6 @@ pub type FileSystem {
   hardware: Hardware,
   policy: Policy,
   volume: Volume,
-
-  // Reads have their own history too, because they're what wakes disks. In the other, a file's
-  // many writes could hide the company that it's read in.
-  reads: Usage = Usage.new(),
-  reads_and_writes: Usage = Usage.new(),
   sent: batches.Tally = batches.Tally {},
   delays: Delays = Delays.new(),
   joiner: Joiner = Joiner.new(),
@@ -217,8 +211,7 @@ pub fn FileSystem.remove(edit self, path: Str) fails Problem | PowerLost {
   if not @catalog().node(id).children.is_empty() { fail Problem.not_empty }
   @change(:remove(id))
   proof volumes.commit_writes(old @volume, @volume, [:remove(id)], id, 0, [], 0)
-  @reads.forget(id)
-  @reads_and_writes.forget(id)
+  @volume.forget_uses(id)
 }
 
 // Returns a file's bytes from `offset` on, which are fewer than `size` if the file ends first. It
@@ -244,8 +237,7 @@ pub fn FileSystem.read(edit self, path: Str, offset: Size, size: Size) -> List<u
   prove (old self).find(path) == id
   end = max(offset, min(offset + size, @volume.catalog.node(id).size))
   if end - offset > @policy.max_read_bytes { fail Problem.read_too_large }
-  @reads.note(id, @volume.rack.now, @policy.together_within)
-  @reads_and_writes.note(id, @volume.rack.now, @policy.together_within)
+  @volume.note_use(id, :reading, @policy.together_within)
   extents = @volume.catalog.node(id).extents.within(offset, end)
   var bytes = List<u8>()
   bytes.reserve(end - offset)
@@ -489,7 +481,7 @@ fn FileSystem.store(edit self, path: Str, position: Position, bytes: [u8]) {
     @volume.count_write(file.home, home_share, @policy.batch_bytes)
   }
 
-  @reads_and_writes.note(file.id, @volume.rack.now, @policy.together_within)
+  @volume.note_use(file.id, :writing, @policy.together_within)
 }
 
 // The bytes that no file uses, on all the devices that are awake.
@@ -534,6 +526,7 @@ pub fn FileSystem.pass_time(edit self, time: Duration) fails PowerLost {
 
   @check_power()
   end = @volume.rack.now + time
+  @volume.remember_uses(end)
   batches.send_home(edit @volume, @policy.batch_bytes, :spare_room, edit @delays, edit @sent)
   @joiner.relieve_catalog(edit @volume, edit @sent)
   prove @volume.is_rearranged(old @volume, true)
@@ -572,7 +565,7 @@ pub fn FileSystem.regroup(edit self) -> ignorable List<List<Text>> fails PowerLo
   claim @volume.is_rearranged(old @volume, succeeds)
 
   @check_power()
-  groups = grouping.regroup(edit @volume, @reads.pairs() + @reads_and_writes.pairs())
+  groups = grouping.regroup(edit @volume, @volume.habits.pairs())
   groups.map(ids => ids.map(id => lookup.path_of(@volume.catalog, id)).sorted()).sorted()
 }
 
@@ -636,8 +629,6 @@ pub fn FileSystem.restart(edit self) {
   claim Rack.spin_up never called
 
   @volume.restart() catch _ { panic("no power cut is due just after a restart") }
-  @reads = Usage.new()
-  @reads_and_writes = Usage.new()
   @delays = Delays.new()
   @last_turn = newest_top_folder(@volume.catalog)?.home else 0
 }

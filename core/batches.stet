@@ -297,7 +297,7 @@ pub fn carry(edit volume: Volume, moves: [(Id, Extent)], edit tally: Tally) {
   claim before Volume.commit(_, _) { Rack.read never failed and Rack.write never failed }
 
   // The journal is given just the moves, once each one's target safely holds its file's own bytes.
-  claim before Journal.save(_, rack, saved, _) {
+  claim before Journal.save(_, rack, saved, _, _) {
     rack.is_synced()
       and saved == moves.map(move => Change.place(move.0, move.1))
       and every move in moves {

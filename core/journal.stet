@@ -5,17 +5,31 @@
 // generation number starts the other half. A frame is a CRC-32 of the rest of it, its generation,
 // the size of its contents and those contents, so one that's torn or left from an older generation
 // ends the log.
+//
+// The habits are kept here too, at the start of a frame's contents. A snapshot has as many of them
+// as the catalog leaves room for, and a later frame may have those that have changed.
 import crc
+import cursor
 import ./catalog { Catalog }
 import ./changes { Change, decode_all, encode_all, encoding }
+import ./habits { Habits }
 import ./rack { Rack, always_on }
 
 const header_bytes = 4 + 8 + 8
 
+// Habits come after this tag, which no change has, and their size.
+const habits_tag = 'u'
+const habits_head_bytes = 1 + 8
+
 // The journal takes this many bytes at the start of the always-on device.
 pub type JournalSize = Int where 256 <= it <= 1 << 40
 
-pub type Journal { half_size: Size, generation: Size, used: Size = 0 }
+pub type Journal {
+  half_size: Size,
+  generation: Size,
+  used: Size = 0,
+  room_wanted: Size? = none,  // What all the habits took, if the snapshot had no room for them.
+}
   claim @used <= @half_size
 
 // It keeps to the addresses below this.
@@ -27,12 +41,12 @@ pub fn Journal.create(edit rack: Rack, size: JournalSize, catalog: Catalog) -> J
   claim if succeeds { result.limit() <= size }
 
   var journal = Journal { half_size: size / 2, generation: 0 }
-  journal.start_generation(edit rack, catalog)
+  journal.start_generation(edit rack, catalog, Habits.new())
   journal
 }
 
-// Reads back the catalog as it was at the last frame that was written whole.
-pub fn Journal.recover(edit rack: Rack, size: JournalSize) -> (Journal, Catalog) {
+// Reads back the catalog and the habits as they were at the last frame that was written whole.
+pub fn Journal.recover(edit rack: Rack, size: JournalSize) -> (Journal, Catalog, Habits) {
   claim if succeeds { result.0.limit() <= size }
   claim rack.has_sizes_of(old rack)
 
@@ -49,26 +63,53 @@ pub fn Journal.recover(edit rack: Rack, size: JournalSize) -> (Journal, Catalog)
   }
 
   var journal = Journal { half_size, generation: newest }
-  var catalog = Catalog.new(rack.device_count())
+  var catalog = Catalog.new(rack.device_count()), habits = Habits.new()
   while read_frame(edit rack, journal.end(), half_size - journal.used) is some(frame) {
     if frame.generation != newest { break }
-    changes = decode_all(frame.contents) catch _ { panic("a frame that passed its CRC is sound") }
-    for change in changes { _ = catalog.apply(change) }
+    replay(frame.contents, edit catalog, edit habits) catch _ {
+      panic("a frame that passed its CRC is sound")
+    }
+
     journal.used += header_bytes + frame.contents.size
   }
 
+  // From here on, a new file may be given the id of one that was removed.
+  habits.keep_only(id => catalog.nodes.has(id))
+
   // If the log went on from here, a second torn write could happen to complete the frame that was
   // just dropped, after the space that it names had been reused.
-  journal.start_generation(edit rack, catalog)
-  (journal, catalog)
+  journal.start_generation(edit rack, catalog, habits)
+  (journal, catalog, habits)
+}
+
+fn replay(contents: [u8], edit catalog: Catalog, edit habits: Habits) {
+  var input = cursor.new(contents)
+  if contents.first() == habits_tag {
+    _ = input.u8()
+    size = Int(input.le64())
+    habits.recall(input.bytes(size))
+  }
+
+  for change in decode_all(input.rest) { _ = catalog.apply(change) }
 }
 
 // The largest snapshot that a catalog may need. A quarter of each half is kept for changes, so that
 // even a full catalog isn't written out again for every one.
 pub fn Journal.snapshot_limit(self) -> Int { (@half_size - header_bytes) * 3 / 4 }
 
+// The habits may have whatever the catalog leaves, and half of what's kept for changes.
+fn Journal.room_for_habits(self, catalog: Catalog) -> Int {
+  (@half_size - header_bytes) * 7 / 8 - catalog.snapshot_size - habits_head_bytes
+}
+
 // Saves some changes, all or none. The catalog has to have them already.
-pub fn Journal.save(edit self, edit rack: Rack, changes: [Change], catalog: Catalog) {
+pub fn Journal.save(
+  edit self,
+  edit rack: Rack,
+  changes: [Change],
+  catalog: Catalog,
+  habits: Habits,
+) {
   claim if succeeds { Rack.write returned _ and rack.is_synced() }
   claim @limit() == (old self).limit() and rack.has_sizes_of(old rack)
   claim rack.has_power() == (succeeds and (old rack).has_power())
@@ -82,34 +123,73 @@ pub fn Journal.save(edit self, edit rack: Rack, changes: [Change], catalog: Cata
       and every at, byte in contents { rack.byte(always_on, start + at) == byte }
   }
 
-  // Either way, it leaves the log that recovery would fall back on as it is.
-  claim if succeeds {
-    every at in (old self).end() - old @used..(old self).end() {
-      rack.byte(always_on, at) == (old rack).byte(always_on, at)
-    }
-  }
-
-  // It writes over no file's bytes.
-  claim if succeeds {
-    every device: u8 {
-      every at: Int {
-        (device == always_on and at < @limit())
-          or rack.byte(device, at) == (old rack).byte(device, at)
-      }
-    }
-  }
+  claim if succeeds { (old self).is_spared(old rack, rack) }
 
   var frame = List.filled(header_bytes, u8(0))
   encode_all(changes, edit frame)
   if frame.size <= @half_size - @used {
     @append(edit rack, frame)
   } else {
-    @start_generation(edit rack, catalog)
+    @start_generation(edit rack, catalog, habits)
   }
 }
 
-fn Journal.start_generation(edit self, edit rack: Rack, catalog: Catalog) {
+// Whether a save has left the log that recovery would fall back on as it is, and all the storage
+// that's outside the journal.
+pub spec fn Journal.is_spared(self, was: Rack, now: Rack) -> Bool {
+  (every at in @end() - @used..@end() { now.byte(always_on, at) == was.byte(always_on, at) })
+    and every device: u8 {
+      every at: Int {
+        (device == always_on and at < @limit()) or now.byte(device, at) == was.byte(device, at)
+      }
+    }
+}
+
+// Saves the habits that can't wait until `time`, and any that were left out for lack of room.
+pub fn Journal.remember(
+  edit self,
+  edit rack: Rack,
+  catalog: Catalog,
+  edit habits: Habits,
+  time: Duration,
+) {
+  claim @limit() == (old self).limit() and rack.has_sizes_of(old rack)
+  claim if (old rack).has_power() { rack.has_power() == succeeds }
+  claim if succeeds { (old self).is_spared(old rack, rack) }
+
+  if @room_wanted is some(size) and size <= @room_for_habits(catalog) {
+    return @start_generation(edit rack, catalog, habits)
+  }
+
+  if not habits.is_saving_due(time) { return }
+  frame = frame_with(habits.take_unsaved())
+  if frame.size <= @half_size - @used {
+    @append(edit rack, frame)
+  } else {
+    @start_generation(edit rack, catalog, habits)
+  }
+}
+
+// Returns room for a frame's header, and then some habits.
+fn frame_with(habits: [u8]) -> List<u8> {
   var frame = List.filled(header_bytes, u8(0))
+  if habits.is_empty() { return frame }
+  frame.push(habits_tag)
+  frame.put_le64(u64(habits.size))
+  frame.extend(habits)
+  frame
+}
+
+fn Journal.start_generation(edit self, edit rack: Rack, catalog: Catalog, habits: Habits) {
+  all = habits.encode_all()
+  room = @room_for_habits(catalog)
+  @room_wanted = if all.size > room { all.size } else { none }
+  var frame = if all.size > room {
+    frame_with(habits.encode_closest(room))
+  } else {
+    frame_with(all)
+  }
+
   frame.reserve(catalog.snapshot_size + header_bytes)
   catalog.write_snapshot(edit frame)
   @generation += 1

@@ -16,13 +16,13 @@ fn with_one_file() -> Device {
 
 fn Device.resize(edit self, size: Size) {
   _ = @catalog.apply(:resize(file, size))
-  @journal.save(edit @rack, [:resize(file, size)], @catalog)
+  @journal.save(edit @rack, [:resize(file, size)], @catalog, Habits.new())
 }
 
 // Returns the file's size.
 fn Device.restart(edit self) -> Size {
   @rack.cycle_power()
-  (@journal, @catalog) = Journal.recover(edit @rack, journal_size)
+  (@journal, @catalog, _) = Journal.recover(edit @rack, journal_size)
   @catalog.node(file).size
 }
 

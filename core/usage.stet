@@ -1,4 +1,6 @@
 // Learns which files are used together, in a fixed amount of memory for each file.
+import cursor { Cursor }
+import leb128
 import ./changes { Id }
 
 // A file is only compared with this many that were used before it. A larger set is still found,
@@ -45,6 +47,23 @@ pub fn Usage.forget(edit self, id: Id) {
   _ = @histories.swap_remove(id)
 }
 
+pub fn Usage.keep_only(edit self, is_kept: fn(Id) -> Bool) {
+  @histories.retain((id, _) => is_kept(id))
+  @recent.retain(use => @histories.has(use.id))
+  for _, edit history in @histories {
+    history.companions.retain(companion => is_kept(companion.id))
+  }
+}
+
+pub fn Usage.files(self) -> List<Id> { @histories.keys() }
+
+pub fn Usage.recent_files(self) -> List<Id> { @recent.map(use => use.id) }
+
+pub fn Usage.most_shared_uses(self, id: Id) -> Size {
+  history = @histories.get(id) else return 0
+  history.companions.max_by(companion => companion.shared_uses)?.shared_uses else 0
+}
+
 // Returns the pairs of files that belong together, the most used first.
 pub fn Usage.pairs(self) -> List<Pair> {
   var pairs = List<Pair>()
@@ -84,4 +103,46 @@ fn History.meet(edit self, id: Id) {
 fn History.is_close_to(self, id: Id) -> Bool {
   companion = @companions.first_where(companion => companion.id == id) else return false
   companion.shared_uses >= min_shared_uses and 4 * companion.shared_uses >= @uses
+}
+
+pub fn Usage.put_recent(self, edit out: List<u8>) {
+  put_numbers(edit out, [@recent.size])
+  for use in @recent {
+    put_numbers(edit out, [Int(use.id), use.first.micros(), use.latest.micros()])
+  }
+}
+
+pub fn Usage.get_recent(edit self, edit input: Cursor) {
+  @recent.clear()
+  for _ in 0..input.varint_size() {
+    id = Id(input.varint_size())
+    first = Int(input.varint()) * 1us
+    @recent.push(Use { id, first, latest: Int(input.varint()) * 1us })
+  }
+}
+
+// A file that has no history here is written as one with no uses.
+pub fn Usage.put_history(self, edit out: List<u8>, id: Id, least_shared_uses: Size) {
+  history = @histories.get(id) else return put_numbers(edit out, [0])
+  count = history.companions.count(companion => companion.shared_uses >= least_shared_uses)
+  put_numbers(edit out, [history.uses, count])
+  for companion in history.companions {
+    if companion.shared_uses < least_shared_uses { continue }
+    put_numbers(edit out, [Int(companion.id), companion.shared_uses])
+  }
+}
+
+pub fn Usage.get_history(edit self, edit input: Cursor, id: Id) {
+  var history = History { uses: input.varint_size() }
+  if history.uses == 0 { return }
+  for _ in 0..input.varint_size() {
+    other = Id(input.varint_size())
+    history.companions.push(Companion { id: other, shared_uses: input.varint_size() })
+  }
+
+  @histories[id] = history
+}
+
+fn put_numbers(edit out: List<u8>, numbers: [Int]) {
+  for number in numbers { leb128.put(edit out, u64(number)) }
 }

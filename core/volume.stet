@@ -8,6 +8,7 @@ import ./catalog { Catalog }
 import ./changes { Change, Id, size_after_all }
 import ./extents { Extent, Spot, any_occupies, covers_just, occupants }
 import ./free_space { FreeSpace, Run, address_limit }
+import ./habits { Access, Habits }
 import ./journal { Journal, JournalSize }
 import ./placement { Availability }
 import ./rack { Damage, Rack, always_on }
@@ -19,6 +20,7 @@ type Idle { since: Duration, bytes_written: Int = 0 }
 pub type Volume {
   pub readonly rack: Rack,
   pub readonly catalog: Catalog,
+  pub readonly habits: Habits = Habits.new(),
   pub readonly commits: Int = 0,
   journal: Journal,
   journal_size: JournalSize,
@@ -73,7 +75,7 @@ pub fn Volume.restart(edit self) {
   claim if succeeds { @is_settled() }
 
   @rack.cycle_power()
-  (@journal, @catalog) = Journal.recover(edit @rack, @journal_size)
+  (@journal, @catalog, @habits) = Journal.recover(edit @rack, @journal_size)
   @free = unused_space(@rack, @journal_size, @catalog)
 }
 
@@ -283,10 +285,10 @@ pub fn Volume.commit(edit self, changes: [Change]) {
   claim if succeeds { @catalog.follows_names(old @catalog, changes) }
 
   // The journal never points to bytes that a power cut could take away.
-  claim before Journal.save(_, rack, _, _) { rack.is_synced() and rack.has_bytes_of(old @rack) }
+  claim before Journal.save(_, rack, _, _, _) { rack.is_synced() and rack.has_bytes_of(old @rack) }
 
   // It's given these changes, and the catalog that they make.
-  claim before Journal.save(_, _, saved, catalog) {
+  claim before Journal.save(_, _, saved, catalog, _) {
     saved == changes and catalog.follows_all(old @catalog, changes)
   }
 
@@ -298,9 +300,23 @@ pub fn Volume.commit(edit self, changes: [Change]) {
   @commits += 1
   @rack.sync()
   displaced = @catalog.apply_all(changes)
-  @journal.save(edit @rack, changes, @catalog)
+  @journal.save(edit @rack, changes, @catalog, @habits)
   @release(displaced)
   proof bytes_follow(old self, self, changes)
+}
+
+pub fn Volume.note_use(edit self, id: Id, access: Access, window: Duration) {
+  @habits.note(id, access, @rack.now, window)
+}
+
+pub fn Volume.forget_uses(edit self, id: Id) { @habits.forget(id) }
+
+// Makes safe the uses that a power cut at `time` mustn't lose.
+pub fn Volume.remember_uses(edit self, time: Duration) {
+  claim Rack.spin_up never called
+  claim @commits == old @commits and @catalog_room() == (old self).catalog_room()
+
+  @journal.remember(edit @rack, @catalog, edit @habits, time)
 }
 
 // Appends an extent's bytes to `out`, waking its device if need be.

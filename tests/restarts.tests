@@ -1,7 +1,7 @@
 // What a restart remembers of how files are used.
 import random { Rng }
 import sleepfs { Damage, FileSystem, Hardware, Policy, PowerLost }
-import ./atoll
+import ./atoll { fill_catalog, four_disks }
 
 const both: List<Text> = ["/boats/b", "/catch/a"]
 
@@ -54,6 +54,60 @@ test "a new file doesn't inherit the companions of one that was removed" {
   fs.save("boats/b", "new")
   if each(false, true) { fs.restart() }
   expect fs.regroup() == []
+}
+
+// Saves numbered files in one burst, and loads them in pairs, each `times` times.
+fn with_pairs(hardware: Hardware, count: Int, times: Int) -> FileSystem {
+  var fs = atoll.open(hardware)
+  for number in 0..2 * count { fs.save("catch/{number}", "x") }
+  for _ in 0..times { load_pairs(edit fs, 0, count) }
+  fs.pass_time(1h)
+  fs
+}
+
+fn load_pairs(edit fs: FileSystem, first: Int, end: Int) {
+  for pair in first..end {
+    fs.pass_time(2m)
+    load_all(edit fs, ["catch/{2 * pair}", "catch/{2 * pair + 1}"])
+  }
+}
+
+test "by default, even a full catalog keeps all the counts of 1,000 files" {
+  var fs = with_pairs(four_disks(), 500, 1)
+  fill_catalog(edit fs)
+  for _ in 0..2 {
+    for _ in 0..2 { fs.restart() }
+    load_pairs(edit fs, 0, 500)
+    fs.pass_time(1h)
+  }
+
+  fs.restart()
+  expect fs.regroup().size == 500
+}
+
+// Beside this catalog, the counts of 120 files don't all fit.
+fn crowded_out(times: Int) -> FileSystem {
+  var fs = with_pairs(Hardware { ..four_disks(), catalog_bytes: 36_000 }, 60, times)
+  fill_catalog(edit fs)
+  for _ in 0..1000 { fs.set_home("catch", 1) }  // This fills the journal, so it starts afresh.
+  fs
+}
+
+test "a small catalog that's full keeps the files that are used together" {
+  var fs = crowded_out(3)
+  fs.restart()
+  expect fs.regroup().size == 60
+}
+
+// Each pair has met once, when it was saved, so it takes two more uses.
+test "what was left out is saved once the catalog has room again" {
+  (has_waited, group_count) = each((false, 0), (true, 60))
+  var fs = crowded_out(0)
+  for entry in fs.list("").filter(entry => entry.name.starts_with("f")) { fs.remove(entry.name) }
+  if has_waited { fs.pass_time(0s) }
+  fs.restart()
+  for _ in 0..2 { load_pairs(edit fs, 0, 60) }
+  expect fs.regroup().size == group_count
 }
 
 fn landing(number: Int) -> Text { "catch/landing-{number.zero_pad(7)}.txt" }
