@@ -1,21 +1,20 @@
 # Notes
 
 ## Open questions
-1. **May parked bytes be released once another parked copy is safe?** The spec says "only after its
-   home copy is safe". Joining pieces and emptying the always-on device both move bytes from one
-   parked place to another, and release the first once the second is safe. To keep the spec to the
-   letter, they'd have to wake the home disk, and couldn't be done while it's full.
-2. **Should `set_home` pin a file?** Regrouping may move it again. A pinned file would stay, and its
-   companions would move to it or stay apart.
-3. **Should a file that has outgrown its disk get a new home?** Its extra bytes stay parked, and two
-   full disks that hold each other's bytes never trade them, even beside an empty third. Moving them
-   would cost spin-ups, and could part files that were grouped.
+1. **Should a file that no disk has room for still fill its home?** It does: it keeps its home, and as
+   many of its parked bytes as fit are sent there, which can wake that disk once. The ticket's "no disk
+   wakes for it" could also mean that they should all stay parked.
+2. **Should a file get a new home when its own has room, but the catalog can't take the pieces?** It
+   does, as "no file is left parked" asks, though its home isn't full. It could wait for the catalog.
+3. **May the upkeep use all of the catalog's room for a move?** It uses no more than its other batches
+   do, and only `send_home` uses it all. Otherwise a join could park the file again every day, and the
+   disks would never stop waking.
 
 ## Rules that must always hold
 1. I always read the newest bytes that I wrote, wherever they're parked.
 2. Listing a folder never wakes a disk.
 3. A write wakes a disk only when the devices that are awake have no room for it.
-4. Parked data is released only after its home copy is safe, or another parked copy (question 1).
+4. Parked data is released only after its home copy is safe, or another parked copy is.
 5. A power cut loses nothing that I was told is written, and never leaves half a change.
 6. A change that's refused changes nothing, and I can always remove a file to make room.
 7. The report counts every spin-up, and all the time that a disk spends spinning.
@@ -27,6 +26,9 @@
 12. A read wakes only the disks that hold the bytes that I asked for.
 13. No two files share a byte of storage, and all the storage that no file uses is free.
 14. Remembering how files are used never costs me a file, a write or a spin-up.
+15. After the upkeep or `send_home`, no file is left parked while one disk has room for all of it and
+    the catalog has room for the move (question 3).
+16. Once reads and writes stop, files stop moving and disks stop waking.
 
 ## Other rules
 - Power cuts, with torn writes, are the only fault that's simulated. There's one copy of each byte.
@@ -44,13 +46,18 @@
 - A read that wakes a disk leaves it spinning. Its parked bytes go home at the next `pass_time`.
 - Folders at the top take the disks in turn as their homes, and others share their parent's. A new
   file takes its folder's home, or the disk with the most room if it wouldn't fit there.
-- Bytes whose home is full stay parked, and can still be read and written. A file isn't given a new
-  home just because it has outgrown its own.
+- Where files compete for room in the upkeep or `send_home`, those that fit at home go first, from the
+  fewest parked bytes up. Then the others get new homes, from the most parked bytes down, and the
+  oldest first in a tie. Last, those that fit nowhere send home what they can. A file keeps its home
+  if there will be room once other parked bytes have left it, as when two disks trade their files.
+- If the catalog has no room for a file's move to the best disk, the next best is tried. A file that's
+  copied to a new home counts as a batch in the report, with the bytes that were copied.
 - When the always-on device's parking is over half full, it's emptied onto disks that are spinning.
 - Two files belong together once they've been used within `together_within` of each other three
   times, in at least a quarter of each one's reads, or of its reads and writes. The smaller moves, if
-  there's room. That can undo a `set_home`. A file is compared only with the six that were used just
-  before it, so two with six others between them aren't paired directly.
+  there's room beside the bytes that are stuck on that disk. That can undo a `set_home`. A file is
+  compared only with the six that were used just before it, so two with six others between them aren't
+  paired directly.
 - A restart leaves every disk asleep, and calls off a power cut that was still to come. The top
   folders' turns go on from the home of the newest one that's there.
 - The catalog can fill three eighths of `catalog_bytes`. A file or a folder takes 44 bytes and its

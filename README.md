@@ -41,7 +41,7 @@ too: **call `pass_time`**, or no disk ever sleeps, and nothing goes home or is j
 | `write`, `append`, `save` | Write at an offset, at the end or over a whole file, and create it if need be | A disk, only if the awake devices together have no room |
 | `read`, `load` | Return a range, or a whole file, up to a limit | The disks that hold those bytes |
 | `regroup`, `set_home` | Choose home disks, by how files are used or by hand | Nothing |
-| `send_home` | Sends parked bytes home now, as when the sun is out | Their homes and hosts |
+| `send_home` | Sends parked bytes home now, as when the sun is out | Their homes, old or new, and hosts |
 | `compact` | Joins the pieces of files, parked or at home, to make room in the catalog | Disks, only where that makes room |
 | `pass_time` | Moves the clock, sends batches, joins pieces, does the upkeep and lets disks sleep | Disks, for a large batch or the upkeep, and seldom for a join |
 | `report` | Gives spin-ups, time, energy and room, for each device | Nothing |
@@ -58,6 +58,17 @@ batch or there's no room to park them.
 A call that fails with a `Problem`, such as `:missing` or `:full`, has changed nothing. One that
 fails with `PowerLost` has made all of its change to your files or none, as you'll see after
 `restart`. NOTES.md has the finer rules.
+
+## When a disk is full
+
+The upkeep and `send_home` give a new home to a file that would be left parked, and send it there. A
+disk has room for a file if its free bytes and those of the file that it holds come to all that the
+file stores, holes apart. If the file lies whole on one disk, that becomes its home and nothing is
+copied. Otherwise it goes to the disk with the most room for it, or the lowest number in a tie.
+
+If no disk has room for it, or the catalog has none for the move, it keeps its home, and its parked
+bytes can still be read and written. Folders keep their homes. Files that are used together may be
+parted by a move, and are grouped again where there's room. `set_home` doesn't pin a file.
 
 ## What a restart remembers
 
@@ -114,7 +125,7 @@ and they stop at `restart`: that it brings your files back is only tested.
 - `read` and `load` return what the file holds, wherever that's parked, with zeros for its holes.
   They never return more than the limit, and fail with `:read_too_large` only if they would. One that's
   refused changes nothing at all, so it wakes no disk and isn't a use of the file.
-- No other call changes a file's bytes or its size, whatever batches and joins it makes, and nor does
+- No other call changes a file's bytes or its size, whatever batches, joins and new homes it makes, and nor does
   a call that's refused. A path goes on leading to the same file until a `rename` or a `remove`.
 - proved.stet puts those together for a write, the passing of time and a read.
 - Only tested: that a call which makes sense isn't refused, where paths lead after a `rename` or a
@@ -176,6 +187,10 @@ are in core/proofs/.
   read wakes and how much it reads, and what `send_home` reports and leaves.
 - **A restart forgets the last hour's uses at most.** An office with drawn uses, removals and power
   cuts is compared with a twin that never loses power. The catalog takes as many files as ever.
+- **No file is left parked beside a disk with room for it, and files come to rest.** In drawn offices
+  with crowded disks and catalogs, each file that the upkeep or `send_home` leaves is tried on every
+  disk, and a lone file's new home is compared with the rule. With no more reads or writes, homes stop
+  changing and disks stop waking.
 - **A trickle of writes lets a disk sleep.** Random trickles never make a spin outlast the timeout,
   and the time when a disk sleeps is compared with a plain count.
 - **Steady logs aren't refused, and joining changes no byte.** Logs are run for days at real size, and

@@ -5,7 +5,7 @@
 
 pub module
 
-import ./core/batches { Budget, Delays }
+import ./core/batches { Delays }
 import ./core/catalog { Catalog, Node, root }
 import ./core/changes { Change, Id, size_after_all, size_after_places }
 import ./core/energy
@@ -17,6 +17,7 @@ import ./core/lookup
 import ./core/placement
 import ./core/problems
 import ./core/rack as racks { Rack, always_on }
+import ./core/rehoming
 import ./core/volume as volumes { Volume }
 
 pub type Problem = problems.Problem
@@ -53,7 +54,7 @@ pub data Policy {
   together_within: Duration = 1m,
 
   // Whenever the clock passes a multiple of this, files are regrouped and parked bytes are sent
-  // home. With none, there's no such upkeep.
+  // home, to a new one if their file has outgrown its own. With none, there's no such upkeep.
   upkeep_interval: Duration? = 24h,
 
   // The most that one `read` or `load` may return, holes included, since it's all held in memory.
@@ -535,7 +536,7 @@ pub fn FileSystem.pass_time(edit self, time: Duration) fails PowerLost {
   if @next_upkeep() is some(due) and due <= end {
     @idle_until(due)
     @regroup()
-    @send_all_home(:spare_room)
+    rehoming.send_all_home(edit @volume, :spare_room, edit @delays, edit @sent)
   }
 
   prove @volume.is_rearranged(old @volume, true)
@@ -570,19 +571,12 @@ pub fn FileSystem.regroup(edit self) -> ignorable List<List<Text>> fails PowerLo
 }
 
 // Sends all the parked bytes home now, waking whichever disks that takes, as you might when the sun
-// is out. Returns how many are still parked, because their home or the catalog is full.
+// is out. A file that would be left parked gets a new home. Returns how many bytes are still
+// parked, because no disk has room for their file or the catalog has none for its move.
 pub fn FileSystem.send_home(edit self) -> ignorable Size fails PowerLost {
   @check_power()
-  @send_all_home(:all_room)
+  rehoming.send_all_home(edit @volume, :all_room, edit @delays, edit @sent)
   @report().parked_bytes
-}
-
-fn FileSystem.send_all_home(edit self, budget: Budget) {
-  proved require @volume.is_ready()
-  claim @volume.is_rearranged(old @volume, succeeds)
-
-  @delays = Delays.new()
-  batches.send_home(edit @volume, 1, budget, edit @delays, edit @sent)
 }
 
 // Makes room in the catalog, by rewriting files that many small writes have left in pieces,

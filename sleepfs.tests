@@ -166,10 +166,15 @@ fn write_need(fs: FileSystem, path: Str, position: Position, size: Size) -> Int 
 
 // All that went home is reported. Each range that's left is tried on copies, to see that it can't
 // go.
-fn check_sent_home(before: Report, fs: FileSystem) {
-  after = fs.report()
-  sent = before.parked_bytes - after.parked_bytes
-  expect after.bytes_sent_home == before.bytes_sent_home + sent
+fn check_sent_home(earlier: FileSystem, fs: FileSystem) {
+  (before, after) = (earlier.report(), fs.report())
+  sent = after.bytes_sent_home - before.bytes_sent_home
+  if homes(fs) == homes(earlier) { expect sent == before.parked_bytes - after.parked_bytes }
+
+  // All else that the disks were given is from an always-on device that was over half full.
+  written = disk_work(fs).sum(work => work.1) - disk_work(earlier).sum(work => work.1)
+  flash = before.devices[0]
+  expect 0 <= written - sent <= if flash.parked_bytes > flash.room { flash.parked_bytes } else { 0 }
   expect (after.batches_sent_home > before.batches_sent_home) == (sent > 0)
   for id, node in fs.volume.catalog.nodes {
     room_at_home = fs.volume.room(node.home)
@@ -255,7 +260,7 @@ fn run_history(take rng: Rng, hardware: Hardware, policy: Policy) {
     expect not would_overflow(earlier, call)
     check_spin_ups(call, before, fs.report())
     if call is :send_home {
-      check_sent_home(before, fs)
+      check_sent_home(earlier, fs)
       check_none_left_parked(fs, catalog_room(fs))
     }
 
@@ -331,7 +336,7 @@ test "a crowded catalog holds back no join or batch that it has room for" (seed:
 
     var sent = copy fs
     sent.send_home()
-    check_sent_home(fs.report(), sent)
+    check_sent_home(fs, sent)
     fs.pass_time(0s)
     if catalog_room(fs) < range_bytes {
       var compacted = copy fs
@@ -476,6 +481,7 @@ fn run_crowded_office(seed: Int) {
 
     var sent = copy fs
     sent.send_home()
+    check_sent_home(fs, sent)
     check_none_left_parked(sent, catalog_room(sent))
     check_new_homes(fs, sent, not is_catalog_full)
     if step % 20 == 0 { check_comes_to_rest(fs, rng.chance(0.5)) }

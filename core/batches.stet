@@ -222,6 +222,54 @@ fn Batch.add_file(edit self, edit volume: Volume, id: Id, route: Route, budget: 
   }
 }
 
+// Sends files home as one batch. Each goes whole, or not at all.
+pub fn send_whole(edit volume: Volume, files: [Id], budget: Budget, edit tally: Tally) {
+  proved require volume.is_ready()
+  claim volume.is_rearranged(old volume, succeeds)
+
+  var batch = Batch {}
+  for id in files {
+    invariant is_planned(volume, batch.moves) and (batch.size > 0 or batch.moves.is_empty())
+    invariant volume.is_untouched_since(old volume)
+
+    _ = batch.add_whole(edit volume, id, volume.catalog.node(id).home, budget)
+  }
+
+  if batch.size > 0 { carry(edit volume, batch.moves, edit tally) }
+}
+
+// Whether `send_whole` would send a file if `disk` were its home.
+pub fn can_move_whole(edit volume: Volume, id: Id, disk: u8, budget: Budget) -> Bool {
+  proved require volume.is_ready()
+  claim volume.is_ready() and volume.is_untouched_since(old volume)
+
+  var batch = Batch {}
+  fits = batch.add_whole(edit volume, id, disk, budget)
+  volume.release(batch.moves.map(move => move.1))
+  fits
+}
+
+// Adds all of a file's bytes that aren't on `disk`, if that and the catalog have room for them.
+fn Batch.add_whole(edit self, edit volume: Volume, id: Id, disk: u8, budget: Budget) -> Bool {
+  proved require is_planned(volume, @moves) and (@size > 0 or @moves.is_empty())
+  claim is_planned(volume, @moves) and (@size > 0 or @moves.is_empty())
+  claim volume.is_untouched_since(old volume)
+
+  elsewhere = volume.catalog.node(id).extents.all().filter(extent => extent.device != disk)
+  if elsewhere.sum(extent => extent.size()) > volume.room(disk) { return false }
+  (count, size, growth) = (@moves.size, @size, @catalog_growth)
+  for (start, end) in joined_ranges(elsewhere) {
+    invariant (old @moves).is_prefix_of(@moves)
+
+    @add(edit volume, id, start, end, disk, Int.max_value())
+  }
+
+  if @catalog_growth <= budget.max_growth(volume) { return true }
+  volume.release(@moves.split_off(count).map(move => move.1))
+  (@size, @catalog_growth) = (size, growth)
+  false
+}
+
 // Ranges that touch are joined, so that many small writes arrive as one extent.
 fn joined_ranges(extents: [Extent]) -> List<(Size, Size)> {
   claim every range in result { is_covered(range, extents) }
@@ -258,7 +306,7 @@ fn Batch.add(
   proved require start < end and volume.catalog.stores(id, start, end)
   proved require is_planned(volume, @moves) and (@size > 0 or @moves.is_empty())
   claim is_planned(volume, @moves) and (@size > 0 or @moves.is_empty())
-  claim volume.is_untouched_since(old volume)
+  claim volume.is_untouched_since(old volume) and (old @moves).is_prefix_of(@moves)
 
   var targets = List<Extent>()
   size = min(end - start, volume.room(destination))

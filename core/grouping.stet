@@ -9,7 +9,7 @@ type Group { files: List<Id>, home: u8, size: Size }
 type Plan {
   groups: List<Group> = [],
   group_of: Map<Id, Size> = Map(),
-  unclaimed_room: List<Int>,  // By device, as it will be when the plan is carried out.
+  rooms: List<Int>,  // By device, as it will be when the plan is carried out.
 }
 
 // Joins the pairs in the order given, as far as the disks have room, and returns the groups. Only
@@ -18,8 +18,7 @@ pub fn regroup(edit volume: Volume, pairs: [Pair]) -> List<List<Id>> {
   proved require volume.is_ready()
   claim volume.is_rearranged(old volume, succeeds)
 
-  unclaimed_room = List.filled_by(volume.rack.device_count(), at => volume.unclaimed_room(u8(at)))
-  var plan = Plan { unclaimed_room }
+  var plan = Plan { rooms: volume.rooms_after_batches() }
   for pair in pairs {
     first = plan.group(volume, pair.first)
     second = plan.group(volume, pair.second)
@@ -67,9 +66,9 @@ fn Plan.join(edit self, a: Size, b: Size) {
 fn Plan.move(edit self, index: Size, home: u8) -> Bool {
   edit group = @groups[index]
   if group.home == home { return true }
-  if group.size > @unclaimed_room[home] { return false }
-  @unclaimed_room[group.home] += group.size
-  @unclaimed_room[home] -= group.size
+  if group.size > @rooms[home] { return false }
+  @rooms[group.home] += group.size
+  @rooms[home] -= group.size
   group.home = home
   true
 }

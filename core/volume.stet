@@ -170,6 +170,21 @@ pub fn Volume.unclaimed_room(self, disk: u8) -> Int {
   @rack.capacity(disk) - @catalog.bytes_homed(disk)
 }
 
+// The same for every device, less the bytes that will stay parked on it as their own home is full.
+pub fn Volume.rooms_after_batches(self) -> List<Int> {
+  var rooms = List.filled_by(@rack.device_count(), at => @unclaimed_room(u8(at)))
+  var open_homes = List.filled_by(rooms.size - 1, at => u8(at + 1))
+  while open_homes.find_where(home => rooms[home] < 0) is some(at) {
+    full = open_homes.swap_remove(at)
+    excess = @catalog.bytes_parked_for(full) - @room(full)
+    for device, edit room in rooms {
+      if device != full { room -= min(excess, @catalog.bytes_on(full, u8(device))) }
+    }
+  }
+
+  rooms
+}
+
 // Chooses a new file's home: `preferred` if that has room for it, or else the disk with the most.
 pub fn Volume.home_with_room(self, preferred: u8, size: Size) -> u8 {
   if @unclaimed_room(preferred) >= max(size, 1) { return preferred }

@@ -29,8 +29,14 @@ test "a file that the catalog has no room to split doesn't make time slow" {
   park(edit fs, "survey", count)
   fs.remove("old")
   fill_catalog(edit fs)
-  for _ in 0..100_000 { fs.pass_time(1s) }
-  expect fs.report().parked_bytes == count
+  for second in 1..=100_000 {
+    fs.pass_time(1s)
+
+    // The upkeep finds it a home that can take it in one piece.
+    if second == 24 * 60 * 60 - 1 { expect fs.report().parked_bytes == count }
+  }
+
+  expect fs.report().parked_bytes == 0 and fs.info("survey").home == 2
 }
 
 // Parks bytes for disk 1 in small files, on the always-on device or on disk 2.

@@ -117,11 +117,17 @@ test "the smallest and the largest hardware both start" {
   expect vast.load("a") == "x".bytes
 }
 
-// Disk 1's free space is all in gaps of one byte, and 20 files of 4 bytes are parked for it.
-fn home_full_of_gaps(policy: Policy) -> FileSystem {
-  hardware = Hardware { disk_bytes: [160, 100], catalog_bytes: 36_000, parking_bytes: 0 }
+// Disk 1's free space is all in gaps of one byte, and 20 files of 4 bytes are parked for it, on
+// disk 2 or on the always-on device.
+fn home_full_of_gaps(policy: Policy, is_on_disk: Bool) -> FileSystem {
+  (disk_size, parking_bytes) = if is_on_disk { (100, 0) } else { (0, 100) }
+  hardware = Hardware { disk_bytes: [160, disk_size], catalog_bytes: 36_000, parking_bytes }
   var fs = FileSystem.new(hardware, policy)
-  for number in 0..160 { fs.save("{number}", "x") }
+  for number in 0..160 {
+    fs.save("{number}", "x")
+    fs.send_home()
+  }
+
   for number in 0..160 by 2 { fs.remove("{number}") }
   fs.restart()
   fs.set_home("", 2)
@@ -135,11 +141,18 @@ fn home_full_of_gaps(policy: Policy) -> FileSystem {
 }
 
 test "a batch doesn't split files so far that they'd have to be joined again" {
-  var fs = home_full_of_gaps(each(Policy { batch_bytes: 4 }, Policy { upkeep_interval: 1h }))
+  policy = each(Policy { batch_bytes: 4 }, Policy { upkeep_interval: 1h })
+  is_on_disk = each(true, false)
+  var fs = home_full_of_gaps(policy, is_on_disk)
   for _ in 0..10 { fs.pass_time(1h) }
   spin_ups = fs.report().spin_ups
   for _ in 0..10 { fs.pass_time(1h) }
-  expect fs.report().spin_ups == spin_ups and fs.report().parked_bytes > 0
+  expect fs.report().spin_ups == spin_ups
+
+  // The upkeep lets a file stay on a disk that it lies whole on.
+  is_rehomed = is_on_disk and policy.upkeep_interval == 1h
+  expect (fs.report().parked_bytes == 0) == is_rehomed
+  expect fs.list("").any(entry => entry.home == 2 and entry.kind == :file) == is_rehomed
 
   // By hand, it may use all of the catalog's room.
   expect fs.send_home() == 0

@@ -1,6 +1,6 @@
 // Files that would be left parked are given new homes.
 import sleepfs { Capacity, Damage, FileSystem, Hardware, PowerLost }
-import ./atoll
+import ./atoll { fill_catalog }
 
 const log_bytes = "a".repeat(900) + "b".repeat(300)
 
@@ -24,7 +24,7 @@ test "a log that outgrows its disk goes to the one with the most room" {
   var fs = with_long_log([1000, 5000, 3000])
   if each(true, false) { expect fs.send_home() == 0 } else { fs.pass_time(24h) }
   expect fs.report().parked_bytes == 0 and homes(fs, ["catch/log", "catch"]) == [2, 1]
-  expect rooms(fs) == [1000, 3800, 3000]
+  expect rooms(fs) == [1000, 3800, 3000] and fs.report().bytes_sent_home == 900 + 1200
   fs.pass_time(1h)
   expect fs.load("catch/log") == log_bytes.bytes and awake(fs) == [false, true, false]
 }
@@ -72,6 +72,83 @@ test "a file that lies whole on one disk stays there, and nothing is copied" {
   fs.set_home("b", 1)
   expect fs.send_home() == 0 and homes(fs, ["a", "b"]) == [1, 2]
   expect fs.report().spin_ups == before.spin_ups
+}
+
+test "nor is any of it copied to a home that has a little room" {
+  var fs = with_files([1000, 1000, 5000], [("a", 1, 900), ("b", 2, 1000)])
+  before = fs.report()
+  fs.set_home("b", 1)
+  if each(true, false) { fs.send_home() } else { fs.pass_time(24h) }
+  expect homes(fs, ["a", "b"]) == [1, 2] and rooms(fs) == [100, 0, 5000]
+  expect fs.report().spin_ups == before.spin_ups
+}
+
+test "holes take no room, and the lowest disk wins a tie" {
+  var fs = with_files([10, 12, 15, 15], [("a", 1, 10)])
+  fs.write("a", 1 << 40, "bc")
+  expect fs.send_home() == 0 and homes(fs, ["a"]) == [3]
+}
+
+test "a file keeps its home if other files' moves will make room there" {
+  (size, other_home) = each((100, 3), (99, 1))
+  var fs = with_files([100, 100, 500], [("a", 1, size), ("b", 2, size)])
+  fs.set_home("a", 2)
+  fs.set_home("b", other_home)
+  expect fs.send_home() == 0 and homes(fs, ["a", "b"]) == [2, u8(other_home)]
+}
+
+test "the file with the most parked bytes moves first, which may let the others stay" {
+  var fs = with_files([100, 500], [("a", 1, 50), ("b", 1, 50)])
+  fs.append("a", "a")
+  fs.append("b", "bb")
+  expect fs.send_home() == 0 and homes(fs, ["a", "b"]) == [1, 2]
+}
+
+test "a move that the catalog has no room for is made to the next disk, or not at all" {
+  (third_size, home, parked_bytes) = each((0, 1, 1), (11, 3, 0))
+  var fs = with_files([10, 40, third_size], [("a", 1, 10), ("b", 2, 1)])
+
+  // Disk 2 is left with the most room, all in gaps of one byte.
+  _ = fs.load("b")
+  fs.save("c", "")
+  fs.set_home("c", 2)
+  for at in 1..40 {
+    fs.write(if at % 2 == 0 { "b" } else { "c" }, at, "x")
+  }
+
+  fs.remove("c")
+  fs.restart()
+  fs.append("a", "a")
+  fill_catalog(edit fs)
+  before = fs.report()
+  expect fs.send_home() == parked_bytes and homes(fs, ["a"]) == [u8(home)]
+  if parked_bytes > 0 { expect fs.report() == before }
+}
+
+fn use_together(edit fs: FileSystem, paths: [Str]) {
+  for _ in 0..3 {
+    for path in paths { _ = fs.load(path) }
+    fs.pass_time(1h)
+  }
+}
+
+test "files that are parted are grouped again where there's room" {
+  (second_size, other_home) = each((95, 1), (105, 2))
+  var fs = with_files([90, second_size], [("a", 1, 80), ("b", 1, 10)])
+  use_together(edit fs, ["a", "b"])
+  fs.append("a", "a".repeat(15))
+  expect fs.send_home() == 0 and homes(fs, ["a", "b"]) == [2, 1]
+  fs.pass_time(24h)
+  expect fs.report().parked_bytes == 0 and homes(fs, ["a", "b"]) == [2, u8(other_home)]
+}
+
+test "regrouping doesn't count on room that holds bytes which can't go home" {
+  var fs = with_files([100, 100, 110], [("a", 1, 20), ("b", 2, 40), ("c", 3, 110)])
+  _ = fs.load("b")
+  fs.append("c", "c".repeat(50))
+  use_together(edit fs, ["a", "b"])
+  fs.pass_time(24h)
+  expect homes(fs, ["a", "b", "c"]) == [1, 1, 3] and fs.report().parked_bytes == 50
 }
 
 test "a growing log costs a month few spin-ups" {

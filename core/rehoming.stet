@@ -1,0 +1,134 @@
+// Sends every parked byte home, and gives a new home to each file that would be left parked.
+import ./batches { Budget, Delays, Tally }
+import ./changes { Change, Id }
+import ./volume as volumes { Volume }
+
+// Files move whole for as long as any can, so that none is split between a full home and the disk
+// that it's about to be given.
+pub fn send_all_home(edit volume: Volume, budget: Budget, edit delays: Delays, edit tally: Tally) {
+  proved require volume.is_ready()
+  claim volume.is_rearranged(old volume, succeeds)
+
+  loop {
+    invariant volume.is_rearranged(old volume, true)
+
+    send_whole_files(edit volume, budget, edit tally)
+    if rehome(edit volume, files_left_behind(volume), budget, edit tally) { continue }
+    delays = Delays.new()
+    batches.send_home(edit volume, 1, budget, edit delays, edit tally)
+    if not rehome(edit volume, parked_files(volume), budget, edit tally) { return }
+  }
+}
+
+// Sends home the files that fit there, those with the fewest parked bytes first.
+fn send_whole_files(edit volume: Volume, budget: Budget, edit tally: Tally) {
+  proved require volume.is_ready()
+  claim volume.is_rearranged(old volume, succeeds)
+
+  var queues = List.filled(volume.rack.device_count(), List<Id>())
+  for id in parked_files(volume) { queues[volume.catalog.node(id).home].push(id) }
+
+  // One batch can free some room that another needs.
+  var has_tried = true
+  while has_tried {
+    invariant volume.is_rearranged(old volume, true)
+
+    has_tried = false
+    for home, edit queue in queues {
+      invariant volume.is_rearranged(old volume, true)
+
+      files = pop_fitting(edit queue, volume, volume.room(u8(home)))
+      if files.is_empty() { continue }
+      batches.send_whole(edit volume, files, budget, edit tally)
+      has_tried = true
+    }
+  }
+}
+
+fn pop_fitting(edit queue: List<Id>, volume: Volume, room: Size) -> List<Id> {
+  var files = List<Id>(), left: Int = room
+  while queue.last() is some(id) and volume.catalog.node(id).parked_bytes <= left {
+    left -= volume.catalog.node(id).parked_bytes
+    files.push(id)
+    _ = queue.pop()
+  }
+
+  files
+}
+
+// Returns those with the most parked bytes first, and the oldest in a tie.
+fn parked_files(volume: Volume) -> List<Id> {
+  var ids = Set<Id>()
+  for home in 1..volume.rack.device_count() {
+    if volume.catalog.bytes_parked_for(u8(home)) == 0 { continue }
+    for device in 0..volume.rack.device_count() {
+      ids.extend(volume.catalog.parked_files(u8(home), u8(device)).keys())
+    }
+  }
+
+  ids.map(id => (-volume.catalog.node(id).parked_bytes, id)).sorted().map(entry => entry.1)
+}
+
+// The parked files, but for those whose home will have room once batches have taken other bytes off
+// it a part at a time, as when two nearly full disks trade their files.
+fn files_left_behind(volume: Volume) -> List<Id> {
+  rooms = volume.rooms_after_batches()
+  parked_files(volume).filter(id => {
+    file = volume.catalog.node(id)
+    rooms[file.home] < 0 or file.parked_bytes <= volume.room(file.home)
+  })
+}
+
+// Moves each file in turn, as the room that one leaves may let the next stay. Returns whether any
+// has moved.
+fn rehome(edit volume: Volume, files: [Id], budget: Budget, edit tally: Tally) -> Bool {
+  proved require volume.is_ready()
+  claim volume.is_rearranged(old volume, succeeds)
+
+  var has_moved = false
+  for id in files {
+    invariant volume.is_rearranged(old volume, true)
+
+    home = choose_home(edit volume, id, budget) else continue
+    if home != volume.catalog.node(id).home { set_home(edit volume, id, home) }
+    batches.send_whole(edit volume, [id], budget, edit tally)
+    has_moved = true
+  }
+
+  has_moved
+}
+
+fn set_home(edit volume: Volume, id: Id, home: u8) {
+  proved require volume.is_ready()
+  claim volume.is_rearranged(old volume, succeeds)
+
+  volume.commit([:set_home(id, home)])
+  proof volumes.commit_moves(old volume, volume, [:set_home(id, home)])
+}
+
+// Returns the best disk that has room for a file, and that the catalog has room to move it to.
+fn choose_home(edit volume: Volume, id: Id, budget: Budget) -> u8? {
+  proved require volume.is_ready()
+  claim volume.is_ready() and volume.is_untouched_since(old volume)
+
+  for disk in disks_with_room(volume, id) {
+    invariant volume.is_ready() and volume.is_untouched_since(old volume)
+
+    if batches.can_move_whole(edit volume, id, disk, budget) { return disk }
+  }
+
+  none
+}
+
+// A file's own home comes first, then a disk that it lies whole on, and then those with most room.
+fn disks_with_room(volume: Volume, id: Id) -> List<u8> {
+  file = volume.catalog.node(id)
+  var held = List.filled(volume.rack.device_count(), 0)
+  for extent in file.extents.all() { held[extent.device] += extent.size() }
+  stored = held.sum()
+  rooms = List.filled_by(held.size, device => volume.room(u8(device)) + held[device])
+  disks = List.filled_by(held.size - 1, at => u8(at + 1))
+  disks
+    .filter(disk => rooms[disk] >= stored)
+    .sorted_by(disk => (disk != file.home, held[disk] < stored, -rooms[disk]))
+}
