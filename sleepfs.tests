@@ -491,3 +491,8 @@ fn run_crowded_office(seed: Int) {
 test "no file is left parked beside a disk with room for it, and files come to rest" (seed: Int) {
   run_crowded_office(seed)
 }
+
+// In these, the catalog has room for only a part of what regrouping asks for.
+test "files come to rest though they can't be grouped" {
+  run_crowded_office(each(89, 2157, 4339, 6035, 6574, 6756, 8470, 8740, 10_334, 10_523))
+}
