@@ -58,6 +58,8 @@
   there's room beside the bytes that are stuck on that disk. That can undo a `set_home`. A file is
   compared only with the six that were used just before it, so two with six others between them aren't
   paired directly.
+- If three upkeeps have copied bytes, but failed to get a file to the home that they chose for its
+  group, that file is left out of regrouping until it's next read or written.
 - A restart leaves every disk asleep, and calls off a power cut that was still to come. The top
   folders' turns go on from the home of the newest one that's there.
 - The catalog can fill three eighths of `catalog_bytes`. A file or a folder takes 44 bytes and its

@@ -535,12 +535,30 @@ pub fn FileSystem.pass_time(edit self, time: Duration) fails PowerLost {
   // If several upkeeps are due, no file is used between them, so only the first is done.
   if @next_upkeep() is some(due) and due <= end {
     @idle_until(due)
-    @regroup()
-    rehoming.send_all_home(edit @volume, :spare_room, edit @delays, edit @sent)
+    @do_upkeep()
   }
 
   prove @volume.is_rearranged(old @volume, true)
   @idle_until(end)
+}
+
+fn FileSystem.do_upkeep(edit self) {
+  proved require @volume.is_ready()
+  claim @volume.is_rearranged(old @volume, succeeds)
+
+  moves = grouping.regroup(edit @volume).moves
+  batches_before = @sent.batches
+  rehoming.send_all_home(edit @volume, :spare_room, edit @delays, edit @sent)
+
+  // Regrouping can ask for a move that turns out not to fit. Trying again costs nothing if nothing
+  // was copied. Otherwise the same bytes could go to and fro at every upkeep, so it's counted.
+  if @sent.batches == batches_before { return }
+  failed = moves.filter(((id, home)) => {
+    file = @volume.catalog.node(id)
+    file.home != home or file.parked_bytes > 0
+  })
+
+  @volume.note_failed_moves(failed.map(move => move.0))
 }
 
 fn FileSystem.idle_until(edit self, end: Duration) {
@@ -566,7 +584,7 @@ pub fn FileSystem.regroup(edit self) -> ignorable List<List<Text>> fails PowerLo
   claim @volume.is_rearranged(old @volume, succeeds)
 
   @check_power()
-  groups = grouping.regroup(edit @volume, @volume.habits.pairs())
+  groups = grouping.regroup(edit @volume).groups
   groups.map(ids => ids.map(id => lookup.path_of(@volume.catalog, id)).sorted()).sorted()
 }
 

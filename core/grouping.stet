@@ -1,6 +1,5 @@
 // Gives files that are used together one home, so that one spin-up serves them all.
 import ./changes { Change, Id }
-import ./usage { Pair }
 import ./volume as volumes { Volume }
 
 // Its files all have the same home, and store `size` bytes between them.
@@ -12,34 +11,37 @@ type Plan {
   rooms: List<Int>,  // By device, as it will be when the plan is carried out.
 }
 
-// Joins the pairs in the order given, as far as the disks have room, and returns the groups. Only
+// Each move is a file and its new home.
+pub data Outcome { groups: List<List<Id>>, moves: List<(Id, u8)> }
+
+// Joins the pairs of files that are used together, in order, as far as the disks have room. Only
 // the catalog changes, so no disk wakes. The bytes follow in later batches.
-pub fn regroup(edit volume: Volume, pairs: [Pair]) -> List<List<Id>> {
+pub fn regroup(edit volume: Volume) -> Outcome {
   proved require volume.is_ready()
   claim volume.is_rearranged(old volume, succeeds)
 
   var plan = Plan { rooms: volume.rooms_after_batches() }
-  for pair in pairs {
+  for pair in volume.habits.pairs() {
     first = plan.group(volume, pair.first)
     second = plan.group(volume, pair.second)
     if first != second { plan.join(first, second) }
   }
 
-  var changes = List<Change>()
+  var moves = List<(Id, u8)>()
   for group in plan.groups {
-    invariant every change in changes { change is :set_home(_, _) }
-
     for id in group.files {
-      if volume.catalog.node(id).home != group.home { changes.push(:set_home(id, group.home)) }
+      if volume.catalog.node(id).home != group.home { moves.push((id, group.home)) }
     }
   }
 
-  if not changes.is_empty() {
+  if not moves.is_empty() {
+    changes = moves.map(((id, home)) => Change.set_home(id, home))
     volume.commit(changes)
     proof volumes.commit_moves(old volume, volume, changes)
   }
 
-  plan.groups.filter(group => group.files.size > 1).map(group => group.files)
+  groups = plan.groups.filter(group => group.files.size > 1).map(group => group.files)
+  Outcome { groups, moves }
 }
 
 // Returns the index of a file's group, which at first has only that file.

@@ -1,7 +1,8 @@
 // How the files are used, in a form that the journal can keep through a power cut.
 //
 // Each saving has both lists of recent uses, and then some files' ids and counts, which replace any
-// that were saved before. Its numbers are varints, as it has to fit in what the catalog leaves.
+// that were saved before. Its numbers are varints, as it has to fit in what the catalog leaves. An
+// id shares its number with the file's count of failed moves.
 import cursor
 import leb128
 import ./changes { Id }
@@ -10,14 +11,18 @@ import ./usage { Pair, Usage }
 // A power cut may lose the uses of this much time.
 const saving_delay = 1h
 
+// A file is in no pair once this many moves to its group have failed since it was last used.
+const failed_move_limit = 3
+
 pub type Habits {
   // Reads have their own history too, because they're what wakes disks. In the other, a file's
   // many writes could hide the company that it's read in.
   reads: Usage = Usage.new(),
   reads_and_writes: Usage = Usage.new(),
+  failed_moves: Map<Id, Size> = Map(),
 
-  // The time of the first use since the last saving, and the files whose counts may have changed.
-  unsaved_since: Duration? = none,
+  // The files that may have changed since the last saving, and when the next is due.
+  saving_due: Duration? = none,
   unsaved: Set<Id> = Set(),
 }
 
@@ -26,19 +31,34 @@ pub type Access = reading | writing
 pub fn Habits.new() -> Habits { Habits {} }
 
 pub fn Habits.note(edit self, id: Id, access: Access, now: Duration, window: Duration) {
-  if @unsaved_since is none {
-    @unsaved_since = now
-
-    // A use also changes the counts of the files that were used just before it.
-    @unsaved.extend(@reads.recent_files() + @reads_and_writes.recent_files())
-  }
-
-  _ = @unsaved.add(id)
+  @save_by(id, now + saving_delay)
+  _ = @failed_moves.swap_remove(id)
   if access is :reading { @reads.note(id, now, window) }
   @reads_and_writes.note(id, now, window)
 }
 
+// A saving is then due at once.
+pub fn Habits.note_failed_move(edit self, id: Id, now: Duration) {
+  require @failed_move_count(id) < failed_move_limit
+
+  @failed_moves.get_or_insert(id, 0) += 1
+  @save_by(id, now)
+}
+
+fn Habits.failed_move_count(self, id: Id) -> Size { @failed_moves.get(id) else 0 }
+
+fn Habits.save_by(edit self, id: Id, time: Duration) {
+  // A use also changes the counts of the files that were used just before it.
+  if @saving_due is none {
+    @unsaved.extend(@reads.recent_files() + @reads_and_writes.recent_files())
+  }
+
+  _ = @unsaved.add(id)
+  @saving_due = min(time, @saving_due else time)
+}
+
 pub fn Habits.forget(edit self, id: Id) {
+  _ = @failed_moves.swap_remove(id)
   _ = @unsaved.swap_remove(id)
   @reads.forget(id)
   @reads_and_writes.forget(id)
@@ -46,23 +66,31 @@ pub fn Habits.forget(edit self, id: Id) {
 
 // Forgets all the other files, even as companions, so that their ids can be given to new ones.
 pub fn Habits.keep_only(edit self, is_kept: fn(Id) -> Bool) {
+  @failed_moves.retain((id, _) => is_kept(id))
   @reads.keep_only(is_kept)
   @reads_and_writes.keep_only(is_kept)
 }
 
 // Returns the pairs of files that belong together, those that are read together first.
-pub fn Habits.pairs(self) -> List<Pair> { @reads.pairs() + @reads_and_writes.pairs() }
+pub fn Habits.pairs(self) -> List<Pair> {
+  var pairs = @reads.pairs() + @reads_and_writes.pairs()
+  pairs.retain(pair => {
+    max(@failed_move_count(pair.first), @failed_move_count(pair.second)) < failed_move_limit
+  })
+
+  pairs
+}
 
 // Whether some uses have to be saved before the clock reaches `time`.
 pub fn Habits.is_saving_due(self, time: Duration) -> Bool {
-  @unsaved_since is some(since) and time - since >= saving_delay
+  @saving_due is some(due) and due <= time
 }
 
 // Returns the encoding of what has changed since this was last called.
 pub fn Habits.take_unsaved(edit self) -> List<u8> {
   bytes = @encode(@unsaved.keys())
   @unsaved = Set()
-  @unsaved_since = none
+  @saving_due = none
   bytes
 }
 
@@ -108,7 +136,7 @@ fn Habits.encode_recent(self) -> List<u8> {
 }
 
 fn Habits.put_file(self, edit out: List<u8>, id: Id, least_shared_uses: Size) {
-  leb128.put(edit out, u64(Int(id)))
+  leb128.put(edit out, u64(Int(id) * (failed_move_limit + 1) + @failed_move_count(id)))
   @reads.put_history(edit out, id, least_shared_uses)
   @reads_and_writes.put_history(edit out, id, least_shared_uses)
 }
@@ -120,7 +148,9 @@ pub fn Habits.recall(edit self, bytes: [u8]) fails cursor.Error {
   @reads.get_recent(edit input)
   @reads_and_writes.get_recent(edit input)
   while not input.is_at_end() {
-    id = Id(input.varint_size())
+    number = Int(input.varint())
+    (id, count) = (Id(number / (failed_move_limit + 1)), number % (failed_move_limit + 1))
+    if count > 0 { @failed_moves[id] = count } else { _ = @failed_moves.swap_remove(id) }
     @reads.get_history(edit input, id)
     @reads_and_writes.get_history(edit input, id)
   }

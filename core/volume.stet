@@ -326,6 +326,14 @@ pub fn Volume.note_use(edit self, id: Id, access: Access, window: Duration) {
 
 pub fn Volume.forget_uses(edit self, id: Id) { @habits.forget(id) }
 
+// They're saved at once, or a power cut after each upkeep would have them tried for ever.
+pub fn Volume.note_failed_moves(edit self, files: [Id]) {
+  claim Rack.spin_up never called
+
+  for id in files { @habits.note_failed_move(id, @rack.now) }
+  @remember_uses(@rack.now)
+}
+
 // Makes safe the uses that a power cut at `time` mustn't lose.
 pub fn Volume.remember_uses(edit self, time: Duration) {
   claim Rack.spin_up never called
