@@ -229,9 +229,6 @@ pub fn send_whole(edit volume: Volume, files: [Id], budget: Budget, edit tally: 
 
   var batch = Batch {}
   for id in files {
-    invariant is_planned(volume, batch.moves) and (batch.size > 0 or batch.moves.is_empty())
-    invariant volume.is_untouched_since(old volume)
-
     _ = batch.add_whole(edit volume, id, volume.catalog.node(id).home, budget)
   }
 

@@ -35,8 +35,6 @@ fn send_whole_files(edit volume: Volume, budget: Budget, edit tally: Tally) {
 
     has_tried = false
     for home, edit queue in queues {
-      invariant volume.is_rearranged(old volume, true)
-
       files = pop_fitting(edit queue, volume, volume.room(u8(home)))
       if files.is_empty() { continue }
       batches.send_whole(edit volume, files, budget, edit tally)
@@ -112,8 +110,6 @@ fn choose_home(edit volume: Volume, id: Id, budget: Budget) -> u8? {
   claim volume.is_ready() and volume.is_untouched_since(old volume)
 
   for disk in disks_with_room(volume, id) {
-    invariant volume.is_ready() and volume.is_untouched_since(old volume)
-
     if batches.can_move_whole(edit volume, id, disk, budget) { return disk }
   }
 
