@@ -50,8 +50,8 @@
   fewest parked bytes up. Then the others get new homes, from the most parked bytes down, and the
   oldest first in a tie. Last, those that fit nowhere send home what they can. A file keeps its home
   if there will be room once other parked bytes have left it, as when two disks trade their files.
-- If the catalog has no room for a file's move to the best disk, the next best is tried. A file that's
-  copied to a new home counts as a batch in the report, with the bytes that were copied.
+- If the catalog has no room for a file's move to the best disk, the next best is tried. Files that didn't
+  fit at home at first move one at a time, so each that's copied counts as a batch in the report.
 - When the always-on device's parking is over half full, it's emptied onto disks that are spinning.
 - Two files belong together once they've been used within `together_within` of each other three
   times, in at least a quarter of each one's reads, or of its reads and writes. The smaller moves, if
@@ -78,4 +78,3 @@
   made up.
 - Reads and writes take no simulated time, and nor does a spin-up, whose cost is all in its energy.
 - There can be up to 255 disks of up to 2^47 bytes, and a file can be up to 2^56 bytes long.
-- A read that's refused isn't a use of the file.

@@ -112,7 +112,8 @@ Kept together: /boats/register.txt, /catch/landings.csv, /permits/issued.txt
 ```
 
 `stet build bench/main.stet -o tmp/bench && tmp/bench` times large loads. With 200,000 files, a small
-write takes about 5 µs of real time, its share of the batches included, and a restart under 2 s.
+write takes about 5 µs of real time, its share of the batches included, and a restart under 2 s. The
+upkeep and `send_home` look at every file that's left parked, which takes about 25 ms for 50,000.
 
 ## What's proved
 
@@ -147,8 +148,8 @@ the emptying of the always-on device has parked it somewhere else.
   that decodes to the same changes. A save that finishes leaves the log that it follows as it was.
   The frames' headers and checksums, the snapshot that's written in their place when the log is full,
   and reading them back after a power cut, are only tested.
-- That a batch takes bytes to their home, and that `send_home` leaves no range that would fit there,
-  is only tested.
+- That a batch takes bytes to their home, that `send_home` leaves no range that would fit there, and
+  which files get new homes, are only tested.
 
 **Disks wake only when they have to.**
 - Listing a folder never wakes a disk. Nor do `info`, `make_folder`, `rename`, `remove`, `resize`,
