@@ -1,14 +1,10 @@
 # Notes
 
 ## Open questions
-1. **Should a file that no disk has room for still fill its home?** It does: it keeps its home, and as
-   many of its parked bytes as fit are sent there, which can wake that disk once. The ticket's "no disk
-   wakes for it" could also mean that they should all stay parked.
-2. **Should a file get a new home when its own has room, but the catalog can't take the pieces?** It
-   does, as "no file is left parked" asks, though its home isn't full. It could wait for the catalog.
-3. **May the upkeep use all of the catalog's room for a move?** It uses no more than its other batches
-   do, and only `send_home` uses it all. Otherwise a join could park the file again every day, and the
-   disks would never stop waking.
+1. **Is a read "from copies alone" if it also crosses a block that's all holes?** It isn't counted,
+   since that block has no copy, though the read wakes no disk.
+2. **Does a block keep its copy when a cut leaves it all holes?** It does, as the file still reaches it.
+   It could give up its slot, since such a block wouldn't be given one.
 
 ## Rules that must always hold
 1. I always read the newest bytes that I wrote, wherever they're parked.
@@ -27,11 +23,16 @@
 13. No two files share a byte of storage, and all the storage that no file uses is free.
 14. Remembering how files are used never costs me a file, a write or a spin-up.
 15. After the upkeep or `send_home`, no file is left parked while one disk has room for all of it and
-    the catalog has room for the move (question 3).
+    the catalog has room for the move. The upkeep may use only as much of that room as its other
+    batches do, and `send_home` may use it all.
 16. Once reads and writes stop, files stop moving and disks stop waking.
+17. A read gives the same bytes with copies as without, whatever was written, moved or removed before it.
+18. A read whose bytes all have copies wakes no disk, and keeps none spinning.
+19. Making or updating a copy never wakes a disk, or causes a call to be refused.
+20. A copy is never the only place where a byte is kept.
 
 ## Other rules
-- Power cuts, with torn writes, are the only fault that's simulated. There's one copy of each byte.
+- Power cuts, with torn writes, are the only fault that's simulated. No byte is kept twice for safety.
 - The always-on device has a small parking area for file contents. Give it no bytes to turn it off.
 - A path starts at the top folder, and extra slashes are ignored. A NUL, `.` or `..` is refused.
   Names are compared byte for byte.
@@ -40,16 +41,33 @@
   that's enough, or else the fewest that will do.
 - New bytes are stored before the old ones are released, so even overwriting needs free room.
 - Writing no bytes creates a missing file, and doesn't extend one.
-- A disk's idle time begins afresh when it's woken or read, and when the bytes written to it as their
-  home since that time began reach `batch_bytes`, or are more than the always-on device's free parking
-  after the write. Bytes that a batch copies don't count.
+- A disk's idle time begins afresh when it's woken or a read takes bytes from it, and when the bytes
+  written to it as their home since that time began reach `batch_bytes`, or are more than the always-on
+  device's free parking after the write. Bytes that a batch moves don't count, nor do those that are
+  read to make a copy.
 - A read that wakes a disk leaves it spinning. Its parked bytes go home at the next `pass_time`.
+- A read takes each block that has a copy from that copy. Then each other block that it touched is
+  copied whole, in order, unless it's all holes or has bytes on a disk that's still asleep. A read that
+  touches more blocks than there are slots makes no copies.
+- A read touches only the blocks whose bytes it returns, and those that are all holes count. One that
+  returns nothing touches none, and isn't counted as a read from copies.
+- A copy becomes a favorite when it's read a minute or more after it was made. When the slots are all
+  taken, a new copy replaces the favorite that was read longest ago if favorites have more than three
+  quarters of them, and otherwise the other copy that was. Making a copy counts as reading it, after the
+  copies that the same call reads. So a call may replace a copy that it has just read or made.
+- Writes and resizes keep copies up to date, but make none and don't count as reading one. A block loses
+  its copy when the file no longer reaches it or is removed, and at a restart. Moving bytes or renaming
+  a file changes no copy, and nor does a call that's refused.
+- The always-on device's counts have every byte that's read from a copy, and every byte that's written
+  to one, which holes aren't. Those reads and writes are steps at which the power can be cut.
 - Folders at the top take the disks in turn as their homes, and others share their parent's. A new
   file takes its folder's home, or the disk with the most room if it wouldn't fit there.
 - Where files compete for room in the upkeep or `send_home`, those that fit at home go first, from the
   fewest parked bytes up. Then the others get new homes, from the most parked bytes down, and the
   oldest first in a tie. Last, those that fit nowhere send home what they can. A file keeps its home
   if there will be room once other parked bytes have left it, as when two disks trade their files.
+- A file that no disk has room for sends as much as fits to its home, which can wake that disk once. One
+  whose home has room, but whose pieces there the catalog can't take, gets a new home.
 - If the catalog has no room for a file's move to the best disk, the next best is tried. Files that didn't
   fit at home at first move one at a time, so each that's copied counts as a batch in the report.
 - When the always-on device's parking is over half full, it's emptied onto disks that are spinning.
