@@ -117,9 +117,7 @@ spec fn FileSystem.byte(self, id: Id, offset: Int) -> u8 { @volume.byte(id, offs
 
 // Whether a device holds any of a range of the file at a path.
 spec fn FileSystem.has_bytes_on(self, device: u8, path: Str, start: Int, end: Int) -> Bool {
-  @find(path) is some(id) and any at in start..end {
-    @volume.catalog.spot(id, at) is some(spot) and spot.device == device
-  }
+  @find(path) is some(id) and any at in start..end { @volume.catalog.is_on(device, id, at) }
 }
 
 // The file that a write to a path changes or creates.
@@ -239,25 +237,9 @@ pub fn FileSystem.read(edit self, path: Str, offset: Size, size: Size) -> List<u
   end = max(offset, min(offset + size, @volume.catalog.node(id).size))
   if end - offset > @policy.max_read_bytes { fail Problem.read_too_large }
   @volume.note_use(id, :reading, @policy.together_within)
-  extents = @volume.catalog.node(id).extents.within(offset, end)
   var bytes = List<u8>()
   bytes.reserve(end - offset)
-  for done, extent in extents {
-    invariant @volume.is_ready() and @volume.has_files_of(old @volume)
-    invariant identical(@volume.catalog, old @volume.catalog)
-    invariant offset + bytes.size == if done == 0 { offset } else { extents[done - 1].end }
-    invariant every at, byte in bytes { byte == (old self).byte(id, offset + at) }
-
-    prove every at in offset + bytes.size..extent.start { @volume.catalog.spot(id, at) is none }
-    prove every at in extent.start..extent.end { @volume.catalog.spot(id, at) == extent.spot(at) }
-    prove @volume.catalog.spot(id, extent.start) == extent.spot(extent.start)
-    bytes.grow_to(extent.start - offset, 0)
-    @volume.read(extent, edit bytes)
-    @volume.keep_awake(extent.device)
-  }
-
-  prove every at in offset + bytes.size..end { @volume.catalog.spot(id, at) is none }
-  bytes.grow_to(end - offset, 0)
+  @volume.read_range(id, offset, end, edit bytes)
   bytes
 }
 

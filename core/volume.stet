@@ -342,6 +342,43 @@ pub fn Volume.remember_uses(edit self, time: Duration) {
   @journal.remember(edit @rack, @catalog, edit @habits, time)
 }
 
+// Appends a range of a file to `out`, with zeros for its holes. The devices that hold its bytes are
+// woken, and their idle times begin afresh.
+pub fn Volume.read_range(edit self, id: Id, start: Size, end: Size, edit out: List<u8>) {
+  require start <= end
+
+  spec first = old out.size
+
+  claim if succeeds {
+    out.size == first + end - start
+      and (old out).is_prefix_of(out)
+      and every at in first..out.size { out[at] == (old self).byte(id, start + at - first) }
+  }
+
+  claim before Rack.spin_up(_, disk) {
+    any at in start..end { (old @catalog).is_on(disk, id, at) }
+  }
+
+  size_before = out.size
+  extents = @catalog.node(id).extents.within(start, end)
+  for done, extent in extents {
+    invariant @has_files_of(old self) and identical(@catalog, old @catalog)
+    invariant start + out.size - first == if done == 0 { start } else { extents[done - 1].end }
+    invariant (old out).is_prefix_of(out)
+    invariant every at in first..out.size { out[at] == (old self).byte(id, start + at - first) }
+
+    prove every at in start + out.size - first..extent.start { @catalog.spot(id, at) is none }
+    prove every at in extent.start..extent.end { @catalog.spot(id, at) == extent.spot(at) }
+    prove @catalog.spot(id, extent.start) == extent.spot(extent.start)
+    out.grow_to(size_before + extent.start - start, 0)
+    @read(extent, edit out)
+    @keep_awake(extent.device)
+  }
+
+  prove every at in start + out.size - first..end { @catalog.spot(id, at) is none }
+  out.grow_to(size_before + end - start, 0)
+}
+
 // Appends an extent's bytes to `out`, waking its device if need be.
 pub fn Volume.read(edit self, extent: Extent, edit out: List<u8>) {
   claim if succeeds {

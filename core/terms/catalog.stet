@@ -11,6 +11,11 @@ pub spec fn Catalog.spot(self, id: Id, offset: Int) -> Spot? {
   node.extents.spot(offset)
 }
 
+// Whether a device holds the byte at an offset of a file.
+pub spec fn Catalog.is_on(self, device: u8, id: Id, offset: Int) -> Bool {
+  @spot(id, offset) is some(spot) and spot.device == device
+}
+
 // It's 0 if there's no such file.
 pub spec fn Catalog.size_of(self, id: Id) -> Int { @nodes.get(id)?.size else 0 }
 
