@@ -58,3 +58,14 @@ pub fn SparseBytes.write(edit self, address: Size, bytes: [u8]) {
     done += count
   }
 }
+
+// Turns every byte from `end` on back to zero.
+pub fn SparseBytes.truncate(edit self, end: Size) {
+  claim every at: Int {
+    @byte(at) == if at < end { (old self).byte(at) } else { 0 }
+  }
+
+  last = end / page_size
+  @pages.retain((number, _) => number <= last)
+  if edit @pages.get(last) is some(page) { page.truncate(end % page_size) }
+}

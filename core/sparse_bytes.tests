@@ -14,3 +14,12 @@ test "it reads like one list, across the edge of a page" (writes: List<(Offset, 
     expect out == plain[start..]
   }
 }
+
+test "truncating leaves zeros, in that page and in later ones" (end: Offset) {
+  base = (1 << 40) - 25
+  var sparse = SparseBytes.new(), out = List<u8>()
+  sparse.write(base, [u8(7); 50])
+  sparse.truncate(base + end)
+  sparse.read(base, 50, edit out)
+  expect out == List.filled_by(50, at => u8(if at < end { 7 } else { 0 }))
+}
