@@ -8,6 +8,7 @@ pub module
 import ./core/batches { Delays }
 import ./core/catalog { Catalog, Node, root }
 import ./core/changes { Change, Id, size_after_all, size_after_places }
+import ./core/copies { Copies }
 import ./core/energy
 import ./core/extents { Extent, Spot, covers_just, occupants }
 import ./core/grouping
@@ -28,6 +29,7 @@ pub type PowerDraw = energy.PowerDraw
 pub type Activity = energy.Activity
 pub type Kind = changes.Kind
 pub type JournalSize = journal.JournalSize
+pub type BlockSize = copies.BlockSize
 
 // With this limit, the bytes of all the devices can be added up in a Size.
 pub type Capacity = Int where 0 <= it <= 1 << 47
@@ -38,6 +40,11 @@ pub data Hardware {
   parking_bytes: Capacity = 48 << 20,  // Its room for writes that come when every disk is asleep.
   disk_power: PowerDraw = energy.hard_disk,
   always_on_power: PowerDraw = energy.flash,
+
+  // The always-on device also has slots, which each hold a copy of one block of a file that has
+  // been read. With none, no copies are kept.
+  block_bytes: BlockSize = 64 << 10,
+  slots: Size = 1024,
 } where 1 <= disk_bytes.size <= 255
 
 pub data Policy {
@@ -87,6 +94,7 @@ pub type FileSystem {
   hardware: Hardware,
   policy: Policy,
   volume: Volume,
+  copies: Copies,
   sent: batches.Tally = batches.Tally {},
   delays: Delays = Delays.new(),
   joiner: Joiner = Joiner.new(),
@@ -131,7 +139,8 @@ pub fn FileSystem.new(take hardware: Hardware, policy: Policy = Policy {}) -> Fi
     panic("a new rack has power")
   }
 
-  FileSystem { hardware, policy, volume }
+  copies = Copies.new(hardware.block_bytes, hardware.slots)
+  FileSystem { hardware, policy, volume, copies }
 }
 
 // Returns what's in a folder, in the order of the names' bytes.
@@ -213,8 +222,9 @@ pub fn FileSystem.remove(edit self, path: Str) fails Problem | PowerLost {
   @volume.forget_uses(id)
 }
 
-// Returns a file's bytes from `offset` on, which are fewer than `size` if the file ends first. It
-// wakes only the disks that hold them, and is refused if they're more than `Policy.max_read_bytes`.
+// Returns a file's bytes from `offset` on, which are fewer than `size` if the file ends first, and
+// is refused if they're more than `Policy.max_read_bytes`. It wakes only the disks that hold those
+// that have no copy, and then copies the blocks that it touched, where that takes no more spin-ups.
 pub fn FileSystem.read(edit self, path: Str, offset: Size, size: Size) -> List<u8>
     fails Problem | PowerLost {
   claim if succeeds {
@@ -237,10 +247,7 @@ pub fn FileSystem.read(edit self, path: Str, offset: Size, size: Size) -> List<u
   end = max(offset, min(offset + size, @volume.catalog.node(id).size))
   if end - offset > @policy.max_read_bytes { fail Problem.read_too_large }
   @volume.note_use(id, :reading, @policy.together_within)
-  var bytes = List<u8>()
-  bytes.reserve(end - offset)
-  @volume.read_range(id, offset, end, edit bytes)
-  bytes
+  @copies.read(edit @volume, id, offset, end)
 }
 
 // Returns all of a file, unless it's larger than `Policy.max_read_bytes`.
@@ -459,6 +466,8 @@ fn FileSystem.store(edit self, path: Str, position: Position, bytes: [u8]) {
     lookup.paths_are_kept(written.catalog, @volume.catalog)
   }
 
+  if position is :whole_file { @copies.cut(file.id, bytes.size) }
+  @copies.write(edit @volume, file.id, offset, bytes)
   home_share = shares[file.home]
   if home_share > 0 {
     @volume.count_write(file.home, home_share, @policy.batch_bytes)
@@ -618,11 +627,12 @@ pub fn FileSystem.cut_power_after(edit self, steps: Size, damage: Damage = :lose
   @volume.cut_power_after(steps, damage)
 }
 
-// Cuts the power, if it's still on, and starts again from what's on the devices.
+// Cuts the power, if it's still on, and starts again from what's on the devices, with no copies.
 pub fn FileSystem.restart(edit self) {
   claim Rack.spin_up never called
 
   @volume.restart() catch _ { panic("no power cut is due just after a restart") }
+  @copies.drop_all()
   @delays = Delays.new()
   @last_turn = newest_top_folder(@volume.catalog)?.home else 0
 }
@@ -647,4 +657,9 @@ fn FileSystem.change(edit self, change: Change) {
 
   if not @volume.can_commit([change]) { fail Problem.catalog_full }
   @volume.commit([change])
+  match change {
+    :resize(id, size) => @copies.cut(id, size)
+    :remove(id) => @copies.cut(id, 0)
+    else => {}
+  }
 }

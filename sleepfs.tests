@@ -271,7 +271,7 @@ fn run_history(take rng: Rng, hardware: Hardware, policy: Policy) {
 }
 
 fn run_on_three_disks(seed: Int, catalog_bytes: Int) {
-  hardware = Hardware { disk_bytes: [60, 40, 30], catalog_bytes, parking_bytes: 16 }
+  hardware = Hardware { disk_bytes: [60, 40, 30], catalog_bytes, parking_bytes: 16, slots: 0 }
   policy = Policy { idle_timeout: 20s, batch_bytes: 20, upkeep_interval: 10m }
   run_history(random.new(seed), hardware, policy)
 }
@@ -296,6 +296,7 @@ test "it does so on any hardware, with any policy" (seed: Int) {
       disk_bytes: List.filled_by(disk_count, _ => draw(edit rng, 0, [0, 10, 60, 60, 200, 1 << 47])),
       catalog_bytes: draw(edit rng, 256, [256, 1000, 2000, 2000, 4000, 20_000]),
       parking_bytes: draw(edit rng, 0, [0, 10, 30, 200]),
+      slots: 0,
     }
 
     policy = Policy {

@@ -155,6 +155,13 @@ pub fn Rack.write(edit self, device: u8, address: Size, bytes: [u8]) {
   target.activity.bytes_written += bytes.size
 }
 
+// Counts a read or a write of the always-on device's slots, which have no addresses here.
+pub fn Rack.count_slot_use(edit self, bytes_read: Size, bytes_written: Size) {
+  @step()
+  @devices[always_on].activity.bytes_read += bytes_read
+  @devices[always_on].activity.bytes_written += bytes_written
+}
+
 // Makes every write so far safe. The devices are synced in turn, so the power can fail between
 // them.
 pub fn Rack.sync(edit self) {

@@ -430,6 +430,10 @@ pub fn Volume.write_all(edit self, extents: [Extent], offset: Size, bytes: [u8])
   }
 }
 
+pub fn Volume.count_slot_use(edit self, bytes_read: Size = 0, bytes_written: Size = 0) {
+  @rack.count_slot_use(bytes_read, bytes_written)
+}
+
 pub fn Volume.wake(edit self, device: u8) {
   claim if succeeds { @rack.has_bytes_of(old @rack) }
 

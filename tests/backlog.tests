@@ -5,9 +5,9 @@ import ./atoll { fill_catalog }
 
 const count = 10_000
 
-// Disk 1 is full of "chart" and "old", whose bytes take turns.
+// Disk 1 is full of "chart" and "old", whose bytes take turns. With no copies, reads keep it awake.
 fn full_disk(parking_bytes: Int) -> FileSystem {
-  hardware = Hardware { disk_bytes: [2 * count, 1 << 20], parking_bytes }
+  hardware = Hardware { disk_bytes: [2 * count, 1 << 20], parking_bytes, slots: 0 }
   var fs = FileSystem.new(hardware, Policy { batch_bytes: 1000 })
   fs.save("chart", "x")
   fs.send_home()

@@ -2,7 +2,7 @@ import sleepfs { FileSystem, Hardware, Policy, PowerLost }
 
 // "catch" belongs on disk 1, and "boats" on disk 2.
 fn office(batch_bytes: Size = 100) -> FileSystem {
-  hardware = Hardware { disk_bytes: [40, 40], catalog_bytes: 2000, parking_bytes: 10 }
+  hardware = Hardware { disk_bytes: [40, 40], catalog_bytes: 2000, parking_bytes: 10, slots: 0 }
   var fs = FileSystem.new(hardware, Policy { batch_bytes })
   fs.make_folder("catch")
   fs.make_folder("boats")

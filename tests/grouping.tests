@@ -5,6 +5,7 @@ fn office(disk_bytes: [Int; 3], sizes: [Size; 3]) -> FileSystem {
   hardware = Hardware {
     disk_bytes: [disk_bytes[0], disk_bytes[1], disk_bytes[2]],
     catalog_bytes: 4000,
+    slots: 0,
   }
 
   var fs = FileSystem.new(hardware)

@@ -17,6 +17,7 @@ fn draw_office(seed: Int) -> Office {
     disk_bytes: List.filled_by(4, at => if at == 0 { 1 << 20 } else { pick(edit rng, sizes) }),
     catalog_bytes: 16_000,
     parking_bytes: pick(edit rng, sizes),
+    slots: 0,  // A copy could hide a byte that a join had changed.
   }
 
   policy = Policy {

@@ -6,7 +6,7 @@ const log_bytes = "a".repeat(900) + "b".repeat(300)
 
 // The log has 1,000 of its bytes on disk 1, and 200 on the always-on device.
 fn with_long_log(disk_bytes: List<Capacity>) -> FileSystem {
-  var fs = FileSystem.new(Hardware { disk_bytes })
+  var fs = FileSystem.new(Hardware { disk_bytes, slots: 0 })
   fs.make_folder("catch")
   fs.save("catch/log", log_bytes[..900])
   fs.send_home()
@@ -152,7 +152,8 @@ test "regrouping doesn't count on room that holds bytes which can't go home" {
 }
 
 test "a growing log costs a month few spin-ups" {
-  var fs = atoll.open(Hardware { disk_bytes: [1_000_000] + atoll.four_disks().disk_bytes[1..] })
+  disk_bytes: List<Capacity> = [1_000_000] + atoll.four_disks().disk_bytes[1..]
+  var fs = atoll.open(Hardware { disk_bytes, slots: each(0, 1024) })
   files = atoll.folders[1..].map(folder => "{folder}/file")
   for path in files { fs.save(path, "f".repeat(1000)) }
   fs.save("catch/log", "l".repeat(999_000))

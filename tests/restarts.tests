@@ -5,8 +5,8 @@ import ./atoll { fill_catalog, four_disks }
 
 const both: List<Text> = ["/boats/b", "/catch/a"]
 
-fn with_two_files() -> FileSystem {
-  var fs = atoll.open()
+fn with_two_files(hardware: Hardware = four_disks()) -> FileSystem {
+  var fs = atoll.open(hardware)
   fs.save("catch/a", "a".repeat(2000))
   fs.save("boats/b", "b".repeat(1000))
   fs.send_home()
@@ -19,7 +19,7 @@ fn load_all(edit fs: FileSystem, paths: [Text]) {
 
 test "files are grouped in an office that loses power each evening" {
   (last_hour, spin_ups) = each((11, 128), (9, 66))
-  var fs = with_two_files()
+  var fs = with_two_files(Hardware { ..four_disks(), slots: 0 })
   for hour in 0..30 * 24 {
     if 8 <= hour % 24 <= last_hour { load_all(edit fs, both) }
     if hour % 24 == 18 { fs.restart() }

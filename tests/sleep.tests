@@ -16,6 +16,7 @@ fn office() -> FileSystem {
     parking_bytes: 4,
     disk_power: PowerDraw { ..free, spin_up_joules: 200.0, awake_watts: 5.0, asleep_watts: 0.5 },
     always_on_power: PowerDraw { ..free, awake_watts: 0.25 },
+    slots: 0,
   }
 
   var fs = FileSystem.new(hardware, Policy { idle_timeout: 10s })

@@ -80,7 +80,7 @@ test "no trickle that there's room to park keeps a disk awake past its timeout" 
 // Disk 1 is followed second by second. Disk 2's writes are parked on it, and mustn't count.
 test "a disk sleeps just when the count of its own writes says so" (seed: Int) {
   var rng = random.new(seed)
-  hardware = Hardware { ..four_disks(), parking_bytes: rng.below(80) }
+  hardware = Hardware { ..four_disks(), parking_bytes: rng.below(80), slots: 0 }
   policy = Policy { idle_timeout: 10s, batch_bytes: rng.below(80), upkeep_interval: none }
   var fs = atoll.open(hardware, policy)
   fs.save("catch/manual", "a")

@@ -1,0 +1,157 @@
+// Copies of what's read, on the always-on device.
+import sleepfs { Damage, FileSystem, Hardware, Policy, PowerLost }
+import ./atoll { four_disks, reading }
+
+fn small_office() -> Hardware { Hardware { ..four_disks(), block_bytes: 100, slots: 4 } }
+
+// No two bytes of a file of up to 250 are alike, and none is zero.
+fn contents(size: Size) -> List<u8> { List.filled_by(size, at => u8(1 + at % 250)) }
+
+// Each file is given as its path and its size. They're all at home, and the disks are asleep.
+fn with_files(hardware: Hardware, files: [(Str, Size)], policy: Policy = Policy {}) -> FileSystem {
+  var fs = atoll.open(hardware, policy)
+  for (path, size) in files { fs.save(path, contents(size)) }
+  fs.send_home()
+  fs.pass_time(1h)
+  fs
+}
+
+fn awake_disks(fs: FileSystem) -> List<Int> {
+  devices = fs.report().devices
+  List.filled_by(4, at => at + 1).filter(disk => devices[disk].is_awake)
+}
+
+// Checks a read and the disks that it wakes, and then lets them sleep.
+fn expect_read(edit fs: FileSystem, path: Str, offset: Size, bytes: [u8], woken: [Int]) {
+  expect fs.read(path, offset, bytes.size) == bytes and awake_disks(fs) == woken
+  fs.pass_time(1h)
+}
+
+test "a register that's read all day takes one spin-up a month, or one for each restart" {
+  (slots, has_restarts, spin_ups) = each((1024, false, 1), (1024, true, 30), (0, false, 1200))
+  var fs = with_files(Hardware { ..four_disks(), slots }, [("boats/register", 16_000)])
+  (before, register) = (fs.report(), contents(16_000))
+  for _ in 0..30 {
+    for _ in 0..40 {
+      expect fs.load("boats/register") == register
+      fs.pass_time(15m)
+    }
+
+    fs.pass_time(14h)
+    if has_restarts { fs.restart() }
+  }
+
+  expect fs.report().spin_ups - before.spin_ups == spin_ups
+  if spin_ups == 1 { expect fs.report().joules - before.joules < 325.0 * 3600.0 }
+}
+
+test "the end of a growing log is read without a spin-up" {
+  (slots, spin_ups) = each((1024, 31), (0, 300))
+  var fs = with_files(Hardware { ..four_disks(), slots }, [("catch/log", 10_000_000)])
+  var log = contents(10_000_000)
+  before = fs.report()
+  for day in 0..30 {
+    for hour in 0..10 {
+      fs.append("catch/log", reading(10 * day + hour))
+      log.extend(reading(10 * day + hour))
+      expect fs.read("catch/log", log.size - 1000, 1000) == log.last_items(1000)
+      fs.pass_time(1h)
+    }
+
+    fs.pass_time(14h)
+  }
+
+  expect fs.report().spin_ups - before.spin_ups == spin_ups
+}
+
+test "copies follow a file that's written, cut, extended and renamed" {
+  var fs = with_files(small_office(), [("catch/a", 250)])
+  was = contents(250)
+  expect_read(edit fs, "catch/a", 120, was[120..121], [1])
+  expect_read(edit fs, "catch/a", 100, was[100..200], [])
+  expect_read(edit fs, "catch/a", 190, was[190..210], [1])
+  fs.write("catch/a", 190, "n".repeat(20))
+  for size in [205, 300] { fs.resize("catch/a", size) }
+  fs.rename("catch/a", "boats/b")
+  expected = concat([was[100..190], "n".repeat(15), List.filled(95, u8(0))])
+  expect_read(edit fs, "boats/b", 100, expected, [])
+}
+
+test "a block isn't copied while some of its bytes are on a sleeping disk" {
+  var fs = with_files(small_office(), [("catch/a", 50), ("boats/b", 10)])
+  whole = contents(80)
+  _ = fs.load("boats/b")
+  fs.append("catch/a", whole[50..])
+  fs.pass_time(1h)
+  expect fs.report().devices[2].parked_bytes == 30
+  expect fs.read("catch/a", 0, 10) == whole[..10] and awake_disks(fs) == [1]
+  expect_read(edit fs, "catch/a", 0, whole, [1, 2])
+  expect_read(edit fs, "catch/a", 0, whole, [])
+}
+
+test "a read from a copy doesn't keep a disk spinning" {
+  (slots, spin) = each((4, 40s), (0, 70s))
+  var fs = with_files(Hardware { ..small_office(), slots }, [("catch/a", 100), ("boats/b", 401)])
+  before = fs.report().devices[1].activity.time_awake
+  for time in [30s, 1h] {
+    _ = fs.load("catch/a")
+    fs.pass_time(time)
+  }
+
+  expect fs.report().devices[1].activity.time_awake - before == spin
+}
+
+test "nor does making one" {
+  var fs = with_files(small_office(), [("catch/a", 50), ("catch/b", 1)])
+  before = fs.report().devices[1].activity.time_awake
+  _ = fs.load("catch/b")
+  fs.resize("catch/a", 100)
+  fs.pass_time(30s)
+  expect_read(edit fs, "catch/a", 99, [0], [1])
+  expect fs.report().devices[1].activity.time_awake - before == 40s
+  expect_read(edit fs, "catch/a", 0, contents(50), [])
+}
+
+test "a power cut while a copied file is saved leaves all of the old bytes or all of the new" {
+  var office = with_files(small_office(), [("catch/a", 150)])
+  expect_read(edit office, "catch/a", 0, contents(150), [1])
+  damage = each<Damage>(:lose_all, :keep_all, :tear(1), :tear(2))
+  other = "n".repeat(180).bytes
+  var has_returned = false, steps = 0
+  while not has_returned {
+    var fs = copy office
+    fs.cut_power_after(steps, damage)
+    has_returned = true
+    fs.save("catch/a", other) catch PowerLost(_) { has_returned = false }
+    fs.restart()
+    found = fs.load("catch/a")
+    expect found == other or (found == contents(150) and not has_returned)
+    steps += 1
+  }
+
+  office.save("catch/a", other)
+  office.send_home()
+  office.pass_time(1h)
+  expect_read(edit office, "catch/a", 0, other, [])
+}
+
+test "files that are read from copies are still grouped, and keep their copies as they move" {
+  var fs = with_files(four_disks(), [("catch/a", 2000), ("boats/b", 1000)])
+  before = fs.report()
+  for _ in 0..3 {
+    for path in ["catch/a", "boats/b"] { _ = fs.load(path) }
+    fs.pass_time(1h)
+  }
+
+  expect fs.report().spin_ups - before.spin_ups == 2
+  expect fs.regroup() == [["/boats/b", "/catch/a"]]
+  fs.send_home()
+  fs.pass_time(1h)
+  for (path, size) in [("catch/a", 2000), ("boats/b", 1000)] {
+    expect fs.info(path).home == 1
+    expect_read(edit fs, path, 0, contents(size), [])
+  }
+
+  flash = fs.report().devices[0]
+  expect flash.room == 50_331_648 and flash.parked_bytes == 0
+}
