@@ -69,7 +69,14 @@ pub data Policy {
 } where idle_timeout >= 0s and (upkeep_interval else 1s) > 0s
 
 // What's known about a file or a folder without waking a disk.
-pub data Entry { name: Text, kind: Kind, size: Size, home: u8, parked_bytes: Size }
+pub data Entry {
+  name: Text,
+  kind: Kind,
+  size: Size,
+  home: u8,
+  parked_bytes: Size,
+  copied_bytes: Size,  // The bytes of its blocks that have a copy, holes included.
+}
 
 pub data DeviceReport {
   is_awake: Bool,
@@ -87,6 +94,8 @@ pub data Report {
   parked_bytes: Size,
   batches_sent_home: Int,
   bytes_sent_home: Int,
+  slots_in_use: Size,
+  reads_from_copies: Int,       // The reads that returned some bytes, which all had a copy.
   devices: List<DeviceReport>,  // The always-on device is first, so a disk's number is its index.
 }
 
@@ -166,6 +175,7 @@ fn FileSystem.entry(self, id: Id) -> Entry {
     size: node.size,
     home: node.home,
     parked_bytes: node.parked_bytes,
+    copied_bytes: @copies.copied_bytes(id, node.size),
   }
 }
 
@@ -617,6 +627,8 @@ pub fn FileSystem.report(self) -> Report fails PowerLost {
     parked_bytes: devices.sum(device => device.parked_bytes),
     batches_sent_home: @sent.batches,
     bytes_sent_home: @sent.bytes,
+    slots_in_use: @copies.slots_in_use(),
+    reads_from_copies: @copies.reads_served,
     devices,
   }
 }

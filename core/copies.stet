@@ -20,9 +20,17 @@ pub type Copies {
   // zeros that take no memory.
   contents: SortedMap<Block, SparseBytes> = SortedMap.new(),
   ranking: Ranking = Ranking.new(),
+  pub readonly reads_served: Int = 0,  // The reads that returned bytes from copies alone.
 }
 
 pub fn Copies.new(block_bytes: BlockSize, slots: Size) -> Copies { Copies { block_bytes, slots } }
+
+pub fn Copies.slots_in_use(self) -> Size { @contents.size }
+
+// How many of a file's bytes have a copy, holes included.
+pub fn Copies.copied_bytes(self, id: Id, file_size: Size) -> Size {
+  @copied_blocks(id, 0, file_size).sum(block => min(@block_bytes, file_size - block))
+}
 
 pub fn Copies.drop_all(edit self) {
   @contents = SortedMap.new()
@@ -55,6 +63,7 @@ pub fn Copies.read(edit self, edit volume: Volume, id: Id, start: Size, end: Siz
   // These are listed first, as a new copy may replace one that this call has just read.
   touched = List<Size>.filled_by(count, at => (first + at) * @block_bytes)
   missing = touched.filter(block => not @contents.has((id, block)))
+  if missing.is_empty() { @reads_served += 1 }
   for block in missing { @make(edit volume, id, block, start, bytes) }
   bytes
 }
