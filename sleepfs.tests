@@ -4,6 +4,7 @@
 // They're beside sleepfs.stet so that they can see a file's pieces, which no public call shows.
 import random { Rng }
 import ./tests/model { Call, Item, Model, parent_of }
+import ./tests/slot_model { SlotModel }
 
 fn perform(edit fs: FileSystem, call: Call, model: Model) {
   match call {
@@ -53,6 +54,14 @@ fn random_call(edit rng: Rng, disk_count: Size) -> Call {
   }
 }
 
+// Copies take many reads of the same files to fill their slots and to become favorites.
+fn random_read(edit rng: Rng, model: Model) -> Call {
+  files = paths.filter(path => not model.read(path).is_empty())
+  if files.is_empty() { return :pass_time(30s) }
+  path = files[rng.below(files.size)]
+  :read(path, rng.below(model.read(path).size), 1 + draw(edit rng, 0, [0, 10, 40]))
+}
+
 // This reads a copy, so that looking doesn't wake the real disks.
 fn agrees(fs: FileSystem, model: Model) -> Bool {
   var probe = copy fs, stored = 0
@@ -75,6 +84,14 @@ fn agrees(fs: FileSystem, model: Model) -> Bool {
           and entry.parked_bytes == parked.sum(piece => piece.size())
         stored += contents.count(byte => byte is not none)
       }
+    }
+  }
+
+  // Copies mustn't hide a fault in what's stored.
+  if fs.hardware.slots > 0 {
+    probe.copies.drop_all()
+    for path, item in model.items {
+      if item is :file(_) { expect probe.load(path) == model.read(path) }
     }
   }
 
@@ -205,32 +222,89 @@ fn check_spin_ups(call: Call, before: Report, after: Report) {
   }
 }
 
-// Each device is read for just the bytes that it holds, and one that holds none is left asleep.
-fn check_read(pieces: [Extent], offset: Size, size: Size, before: Report, after: Report) {
-  var held = List.filled(before.devices.size, 0)
-  for at in offset..offset + size {
-    if pieces.first_where(piece => piece.start <= at < piece.end) is some(piece) {
-      held[piece.device] += 1
+// How many of a range's bytes each device holds, of those that count.
+fn held_bytes(
+  fs: FileSystem,
+  path: Str,
+  start: Size,
+  end: Size,
+  counts: fn(Size) -> Bool,
+) -> List<Int> {
+  var held = List.filled(1 + fs.hardware.disk_bytes.size, 0)
+  for piece in pieces_of(fs, path) {
+    for at in max(start, piece.start)..min(end, piece.end) {
+      if counts(at) { held[piece.device] += 1 }
     }
   }
 
+  held
+}
+
+fn idle_since(fs: FileSystem, disk: Int) -> Duration? {
+  fs.volume.bedtimes(fs.volume.rack.now, 0s).first_where(bedtime => bedtime.1 == disk)?.0
+}
+
+// Each device is read for just the bytes that it holds and that have no copy, and one that holds
+// none is left as it was. Making a copy may read the rest of its block.
+fn check_read(
+  earlier: FileSystem,
+  fs: FileSystem,
+  edit slots: SlotModel,
+  path: Str,
+  offset: Size,
+  size: Size,
+) {
+  (before, after) = (earlier.report(), fs.report())
+  end = max(offset, min(offset + size, fs.info(path).size))
+  held = held_bytes(earlier, path, offset, end, at => not slots.has_copy(path, at))
+  from_copies = copied_bytes(slots, path, offset, end)
+  made = slots.read(path, offset, end, after.elapsed, (from, to) => {
+    block = held_bytes(earlier, path, from, to, _ => true)
+    block.sum() > 0 and every at, count in block { count == 0 or after.devices[at].is_awake }
+  })
+
+  copied = held_bytes(earlier, path, 0, 1 << 56, at => made.any(((from, to)) => from <= at < to))
   for number, device in after.devices {
     was = before.devices[number]
     expect device.is_awake == (was.is_awake or held[number] > 0)
-    expect device.activity.bytes_read == was.activity.bytes_read + held[number]
+    asked = held[number] + if number == 0 { from_copies } else { 0 }
+    expect 0 <= device.activity.bytes_read - was.activity.bytes_read - asked <= copied[number]
+    written = device.activity.bytes_written - was.activity.bytes_written
+    expect written == if number == 0 { copied.sum() } else { 0 }
+    since: Duration? = if held[number] > 0 { after.elapsed } else { idle_since(earlier, number) }
+    expect number == 0 or idle_since(fs, number) == since
+  }
+}
+
+fn copied_bytes(slots: SlotModel, path: Str, start: Size, end: Size) -> Int {
+  List.filled_by(end - start, at => start + at).count(at => slots.has_copy(path, at))
+}
+
+fn check_copies(fs: FileSystem, model: Model, slots: SlotModel) {
+  report = fs.report()
+  expect report.slots_in_use == slots.copies.size and report.reads_from_copies == slots.reads
+  for path, _ in model.items {
+    expect fs.info(path).copied_bytes == copied_bytes(slots, path, 0, model.read(path).size)
   }
 }
 
 fn run_history(take rng: Rng, hardware: Hardware, policy: Policy) {
   var fs = FileSystem.new(hardware, policy)
   var model = Model { items: Map.of_pairs([("", Item.folder)]) }
+  var slots = SlotModel { block_bytes: hardware.block_bytes, slots: hardware.slots }
   for _ in 0..200 {
-    if rng.chance(0.08) {
+    check_copies(fs, model, slots)
+    if rng.chance(if hardware.slots > 0 { 0.02 } else { 0.08 }) {
       damages: List<Damage> = [:lose_all, :keep_all, :tear(rng.below(1 << 30))]
       fs.cut_power_after(rng.below(12), damages[rng.below(3)])
     }
 
-    call = random_call(edit rng, hardware.disk_bytes.size)
+    call = if hardware.slots > 0 and rng.chance(0.4) {
+      random_read(edit rng, model)
+    } else {
+      random_call(edit rng, hardware.disk_bytes.size)
+    }
+
     earlier = copy fs
     before = fs.report()
     var changed = model
@@ -239,6 +313,7 @@ fn run_history(take rng: Rng, hardware: Hardware, policy: Policy) {
       match e {
         PowerLost(_) => {
           fs.restart()
+          slots.copies.clear()
           if agrees(fs, changed) { model = changed }
         }
         Problem(problem) => {
@@ -265,7 +340,9 @@ fn run_history(take rng: Rng, hardware: Hardware, policy: Policy) {
     }
 
     if call is :read(path, offset, size) {
-      check_read(pieces_of(earlier, path), offset, size, before, fs.report())
+      check_read(earlier, fs, edit slots, path, offset, size)
+    } else {
+      slots.follow(call, model)
     }
   }
 }
@@ -288,7 +365,8 @@ fn draw(edit rng: Rng, low: Int, limits: [Int]) -> Int {
   low + rng.below(limit - low + 1)
 }
 
-test "it does so on any hardware, with any policy" (seed: Int) {
+// With `has_slots`, the copies are also compared with a plain list.
+fn run_on_any_hardware(seed: Int, has_slots: Bool) {
   var rng = random.new(seed)
   for _ in 0..4 {
     disk_count = 1 + rng.below(5)
@@ -296,7 +374,8 @@ test "it does so on any hardware, with any policy" (seed: Int) {
       disk_bytes: List.filled_by(disk_count, _ => draw(edit rng, 0, [0, 10, 60, 60, 200, 1 << 47])),
       catalog_bytes: draw(edit rng, 256, [256, 1000, 2000, 2000, 4000, 20_000]),
       parking_bytes: draw(edit rng, 0, [0, 10, 30, 200]),
-      slots: 0,
+      block_bytes: if has_slots { draw(edit rng, 1, [1, 5, 12, 12, 100]) } else { 1 },
+      slots: if has_slots { draw(edit rng, 1, [1, 4, 9, 9, 100]) } else { 0 },
     }
 
     policy = Policy {
@@ -308,6 +387,17 @@ test "it does so on any hardware, with any policy" (seed: Int) {
 
     run_history(random.new(rng.below(1 << 40)), hardware, policy)
   }
+}
+
+test "it does so on any hardware, with any policy" (seed: Int) { run_on_any_hardware(seed, false) }
+
+test "it does so with any slots and blocks" (seed: Int) { run_on_any_hardware(seed, true) }
+
+test "it does so with copies that compete for a few slots" (seed: Int) {
+  var rng = random.new(seed)
+  (block_bytes, slots) = (2 + rng.below(10), 1 + rng.below(8))
+  hardware = Hardware { disk_bytes: [200, 100, 60], parking_bytes: 16, block_bytes, slots }
+  run_history(rng, hardware, Policy { idle_timeout: 20s, batch_bytes: 50, upkeep_interval: 10m })
 }
 
 // The files are as large as the disks' free runs, so some of their pieces can't be joined, and
