@@ -111,6 +111,8 @@ pub type FileSystem {
 }
   // No space leaks, so a device's room is all of its storage that no file uses.
   claim if @volume.rack.has_power() { @volume.is_settled() }
+  // No copy is out of date, or outlives its block, so none is the only place where a byte is kept.
+  claim if @volume.rack.has_power() { @copies.agrees_with(@volume) }
   // A file's bytes and its size are changed only by the calls that are meant to, which each say
   // how.
   claim every pub method except [write, append, save, resize, remove, restart] {
@@ -119,6 +121,14 @@ pub type FileSystem {
   // A call that's refused changes no file.
   claim every pub method except [restart] {
     if fails and @volume.rack.has_power() { @volume.has_files_of(old @volume) }
+  }
+  // Nor does it change a copy, or count as reading one.
+  claim every pub method except [restart] {
+    if fails and @volume.rack.has_power() { identical(@copies, old @copies) }
+  }
+  // Renaming, batches, joins, regrouping and new homes leave the copies as they are.
+  claim every pub method except [read, load, write, append, save, resize, remove, restart] {
+    identical(@copies, old @copies)
   }
   // A path goes on leading to the same file.
   claim every pub method except [rename, remove, restart] {
@@ -132,9 +142,15 @@ spec fn FileSystem.size_of(self, id: Id) -> Int { @volume.catalog.size_of(id) }
 
 spec fn FileSystem.byte(self, id: Id, offset: Int) -> u8 { @volume.byte(id, offset) }
 
-// Whether a device holds any of a range of the file at a path.
-spec fn FileSystem.has_bytes_on(self, device: u8, path: Str, start: Int, end: Int) -> Bool {
-  @find(path) is some(id) and any at in start..end { @volume.catalog.is_on(device, id, at) }
+// Whether a device holds any byte that has no copy, in a range of the file at a path.
+spec fn FileSystem.has_uncopied_bytes_on(
+  self,
+  device: u8,
+  path: Str,
+  start: Int,
+  end: Int,
+) -> Bool {
+  @find(path) is some(id) and @copies.needs(@volume.catalog, device, id, start, end)
 }
 
 // The file that a write to a path changes or creates.
@@ -250,7 +266,17 @@ pub fn FileSystem.read(edit self, path: Str, offset: Size, size: Size) -> List<u
 
   // So a read that's refused wakes no disk, and isn't a use of the file.
   claim if fails Problem(_) { identical(self, old self) }
-  claim before Rack.spin_up(_, disk) { (old self).has_bytes_on(disk, path, offset, offset + size) }
+  claim before Rack.spin_up(_, disk) {
+    (old self).has_uncopied_bytes_on(disk, path, offset, offset + size)
+  }
+
+  // So neither reading a copy nor making one keeps a disk spinning.
+  claim if succeeds {
+    every disk: u8 {
+      @volume.leaves_alone(old @volume, disk)
+        or (old self).has_uncopied_bytes_on(disk, path, offset, offset + size)
+    }
+  }
 
   id = lookup.existing_file(@catalog(), path)
   prove (old self).find(path) == id
@@ -274,7 +300,13 @@ pub fn FileSystem.load(edit self, path: Str) -> List<u8> fails Problem | PowerLo
   }
 
   claim if fails Problem(_) { identical(self, old self) }
-  claim before Rack.spin_up(_, disk) { (old self).has_bytes_on(disk, path, 0, 1 << 56) }
+  claim before Rack.spin_up(_, disk) { (old self).has_uncopied_bytes_on(disk, path, 0, 1 << 56) }
+  claim if succeeds {
+    every disk: u8 {
+      @volume.leaves_alone(old @volume, disk)
+        or (old self).has_uncopied_bytes_on(disk, path, 0, 1 << 56)
+    }
+  }
 
   @read(path, 0, @info(path).size)
 }
@@ -430,7 +462,10 @@ fn FileSystem.store(edit self, path: Str, position: Position, bytes: [u8]) {
   }
 
   claim if @volume.rack.has_power() { @volume.catalog.keeps_names_of(old @volume.catalog) }
-  claim if fails and @volume.rack.has_power() { @volume.has_files_of(old @volume) }
+  claim if fails and @volume.rack.has_power() {
+    @volume.has_files_of(old @volume) and identical(@copies, old @copies)
+  }
+
   claim before Rack.spin_up(_, _) { (old self).awake_room() < bytes.size }
   claim if fails Problem { Rack.spin_up never called }
 
@@ -477,7 +512,19 @@ fn FileSystem.store(edit self, path: Str, position: Position, bytes: [u8]) {
   }
 
   if position is :whole_file { @copies.cut(file.id, bytes.size) }
+  spec cut = @copies
   @copies.write(edit @volume, file.id, offset, bytes)
+  proof copies.follow_a_write(
+    old @copies,
+    cut,
+    @copies,
+    old @volume,
+    @volume,
+    file.id,
+    offset,
+    bytes,
+    position.size_after(file.size, bytes.size),
+  )
   home_share = shares[file.home]
   if home_share > 0 {
     @volume.count_write(file.home, home_share, @policy.batch_bytes)

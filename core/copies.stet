@@ -3,9 +3,12 @@
 // A copy is found by its file and its offset, and not by where the file's bytes are, so moving
 // those leaves it as it is. The slots are extra storage on the always-on device. Nothing in them
 // outlasts a power cut, so their contents are simulated here, and the rack just counts their use.
+part terms/copies, proofs/copies
+
 import sorted { SortedMap }
+import ./catalog { Catalog }
 import ./changes { Id }
-import ./rack { PowerLost }
+import ./rack { PowerLost, Rack }
 import ./ranking { Block, Ranking }
 import ./sparse_bytes { SparseBytes }
 import ./volume { Volume }
@@ -22,8 +25,13 @@ pub type Copies {
   ranking: Ranking = Ranking.new(),
   pub readonly reads_served: Int = 0,  // The reads that returned bytes from copies alone.
 }
+  claim @contents.is_valid() and @contents.size <= @slots
 
-pub fn Copies.new(block_bytes: BlockSize, slots: Size) -> Copies { Copies { block_bytes, slots } }
+pub fn Copies.new(block_bytes: BlockSize, slots: Size) -> Copies {
+  claim every volume: Volume { result.agrees_with(volume) }
+
+  Copies { block_bytes, slots }
+}
 
 pub fn Copies.slots_in_use(self) -> Size { @contents.size }
 
@@ -33,12 +41,30 @@ pub fn Copies.copied_bytes(self, id: Id, file_size: Size) -> Size {
 }
 
 pub fn Copies.drop_all(edit self) {
+  claim every id: Id {
+    every block: Size { not @has_block(id, block) }
+  }
+
   @contents = SortedMap.new()
   @ranking = Ranking.new()
 }
 
 // Returns where the blocks that have a copy start, for those that overlap a file's range, in order.
-fn Copies.copied_blocks(self, id: Id, start: Size, end: Size) -> List<Size> {
+fn Copies.copied_blocks(self, id: Id, start: Size, end: Int) -> List<Size> {
+  claim every j in 0..result.size {
+    every i in 0..j { result[i] < result[j] }
+  }
+
+  claim every block in result {
+    @has_block(id, block) and start < end and start < block + @block_bytes and block < end
+  }
+
+  claim every block: Size {
+    if @has_block(id, block) and start < end and start < block + @block_bytes and block < end {
+      result.has(block)
+    }
+  }
+
   var found = List<Size>()
   if start >= end { return found }
   for entry in @contents.iter().at_least((id, max(0, start - @block_bytes + 1))) {
@@ -53,6 +79,25 @@ fn Copies.copied_blocks(self, id: Id, start: Size, end: Size) -> List<Size> {
 pub fn Copies.read(edit self, edit volume: Volume, id: Id, start: Size, end: Size) -> List<u8>
     fails PowerLost {
   require start <= end
+  proved require volume.is_ready() and @agrees_with(volume)
+  proved require start == end or end <= volume.catalog.size_of(id)
+  claim if succeeds {
+    result.size == end - start
+      and every at, byte in result { byte == (old volume).byte(id, start + at) }
+  }
+
+  claim if succeeds {
+    volume.is_only_read_since(old volume) and @agrees_with(volume)
+  }
+
+  claim if fails { not volume.rack.has_power() }
+  claim before Rack.spin_up(_, disk) { (old self).needs(old volume.catalog, disk, id, start, end) }
+  claim if succeeds {
+    every disk: u8 {
+      volume.leaves_alone(old volume, disk)
+        or (old self).needs(volume.catalog, disk, id, start, end)
+    }
+  }
 
   if start == end { return [] }
   bytes = @gather(edit volume, id, start, end)
@@ -64,15 +109,52 @@ pub fn Copies.read(edit self, edit volume: Volume, id: Id, start: Size, end: Siz
   touched = List<Size>.filled_by(count, at => (first + at) * @block_bytes)
   missing = touched.filter(block => not @contents.has((id, block)))
   if missing.is_empty() { @reads_served += 1 }
-  for block in missing { @make(edit volume, id, block, start, bytes) }
+  spec gathered = volume
+  for block in missing {
+    invariant volume.is_only_read_since(gathered) and @agrees_with(volume)
+    invariant every disk: u8 { volume.leaves_alone(gathered, disk) }
+
+    @make(edit volume, id, block, start, bytes)
+  }
+
   bytes
 }
 
 // Takes each block that has a copy from that, and the rest from wherever they're stored.
 fn Copies.gather(edit self, edit volume: Volume, id: Id, start: Size, end: Size) -> List<u8> {
+  proved require start < end and volume.is_ready() and @agrees_with(volume)
+  claim if succeeds {
+    result.size == end - start
+      and every at, byte in result { byte == (old volume).byte(id, start + at) }
+  }
+
+  claim if succeeds {
+    volume.is_only_read_since(old volume) and @agrees_with(volume)
+  }
+
+  claim if fails { not volume.rack.has_power() }
+  claim before Rack.spin_up(_, disk) { (old self).needs(old volume.catalog, disk, id, start, end) }
+  claim if succeeds {
+    every disk: u8 {
+      volume.leaves_alone(old volume, disk)
+        or (old self).needs(volume.catalog, disk, id, start, end)
+    }
+  }
+
   var bytes = List<u8>()
   bytes.reserve(end - start)
-  for block in @copied_blocks(id, start, end) {
+  blocks = @copied_blocks(id, start, end)
+  for done, block in blocks {
+    invariant volume.is_only_read_since(old volume)
+    invariant start + bytes.size
+      == if done == 0 { start } else { min(end, blocks[done - 1] + @block_bytes) }
+    invariant every at, byte in bytes { byte == (old volume).byte(id, start + at) }
+    invariant every disk: u8 {
+      volume.leaves_alone(old volume, disk)
+        or (old self).needs(volume.catalog, disk, id, start, end)
+    }
+
+    prove every at in start + bytes.size..block { not (old self).has_byte(id, at) }
     from = max(block, start + bytes.size)
     volume.read_range(id, start + bytes.size, from, edit bytes)
     size = min(end, block + @block_bytes) - from
@@ -82,6 +164,7 @@ fn Copies.gather(edit self, edit volume: Volume, id: Id, start: Size, end: Size)
     @ranking.note_read((id, block), volume.rack.now)
   }
 
+  prove every at in start + bytes.size..end { not (old self).has_byte(id, at) }
   volume.read_range(id, start + bytes.size, end, edit bytes)
   bytes
 }
@@ -89,11 +172,31 @@ fn Copies.gather(edit self, edit volume: Volume, id: Id, start: Size, end: Size)
 // Copies a block, unless it's all holes or that would wake a disk. The file's bytes from `offset`
 // on are `known`, so those needn't be read twice.
 fn Copies.make(edit self, edit volume: Volume, id: Id, block: Size, offset: Size, known: [u8]) {
+  proved require volume.is_ready() and @agrees_with(volume)
+  proved require every at, byte in known { byte == volume.byte(id, offset + at) }
+  claim if succeeds {
+    volume.is_only_read_since(old volume) and @agrees_with(volume)
+  }
+
+  claim if fails { not volume.rack.has_power() }
+  claim Rack.spin_up never called
+  claim if succeeds {
+    every disk: u8 { volume.leaves_alone(old volume, disk) }
+  }
+
   file = volume.catalog.node(id)
   extents = file.extents.within(block, min(block + @block_bytes, file.size))
   if extents.is_empty() or extents.any(extent => not volume.rack.is_awake(extent.device)) { return }
   var held = SparseBytes.new()
-  for extent in extents {
+  for done, extent in extents {
+    invariant volume.is_only_read_since(old volume)
+    invariant every disk: u8 { volume.leaves_alone(old volume, disk) }
+    invariant every at in block..block + @block_bytes {
+      held.byte(at - block)
+        == if done > 0 and at < extents[done - 1].end { (old volume).byte(id, at) } else { 0 }
+    }
+
+    prove every at in extent.start..extent.end { volume.catalog.spot(id, at) == extent.spot(at) }
     if offset <= extent.start and extent.end <= offset + known.size {
       held.write(extent.start - block, known[extent.start - offset..extent.end - offset])
     } else {
@@ -104,32 +207,112 @@ fn Copies.make(edit self, edit volume: Volume, id: Id, block: Size, offset: Size
   }
 
   volume.count_slot_use(bytes_written: extents.sum(extent => extent.size()))
-  if @contents.size == @slots { _ = @contents.remove(@ranking.pop_next_to_go()) }
+  prove every at in block..block + @block_bytes { held.byte(at - block) == volume.byte(id, at) }
+  if @contents.size == @slots { @drop(@ranking.pop_next_to_go()) }
+  @put(id, block, held, volume.rack.now)
+}
+
+fn Copies.put(edit self, id: Id, block: Size, take held: SparseBytes, now: Duration) {
+  require @contents.size < @slots
+  claim @differs_only_in(old self, id, block) and @has_block(id, block)
+  claim every at: Int { @byte(id, block, at) == (old held).byte(at - block) }
+
   _ = @contents.put((id, block), held)
-  @ranking.note_made((id, block), volume.rack.now)
+  @ranking.note_made((id, block), now)
+}
+
+fn Copies.drop(edit self, block: Block) {
+  claim @differs_only_in(old self, block.0, block.1) and not @has_block(block.0, block.1)
+
+  _ = @contents.remove(block)
+  @ranking.forget(block)
 }
 
 // Puts bytes that a file has been given in those of its blocks that have a copy.
 pub fn Copies.write(edit self, edit volume: Volume, id: Id, offset: Size, bytes: [u8])
     fails PowerLost {
+  proved require volume.is_ready()
+  claim if succeeds {
+    volume.is_only_read_since(old volume) and @is_written(old self, id, offset, bytes)
+  }
+
+  claim if fails { not volume.rack.has_power() }
+  claim Rack.spin_up never called
+
   end = offset + bytes.size
-  for block in @copied_blocks(id, offset, end) {
+  blocks = @copied_blocks(id, offset, end)
+  for done, block in blocks {
+    invariant volume.is_only_read_since(old volume)
+    invariant @contents.is_valid() and @contents.size <= @slots
+    invariant every file: Id {
+      every other: Size {
+        is_done = file == id and done > 0 and other <= blocks[done - 1]
+        @has_block(file, other) == (old self).has_block(file, other)
+          and if @has_block(file, other) {
+            every at in other..other + @block_bytes {
+              @byte(file, other, at)
+                == if is_done and offset <= at < end {
+                  bytes[at - offset]
+                } else {
+                  (old self).byte(file, other, at)
+                }
+            }
+          }
+      }
+    }
+
     (from, to) = (max(offset, block), min(end, block + @block_bytes))
     volume.count_slot_use(bytes_written: to - from)
-    edit held = @contents.get((id, block)) else panic("it was just listed")
-    held.write(from - block, bytes[from - offset..to - offset])
+    @write_block(id, block, from, bytes[from - offset..to - offset])
   }
+}
+
+fn Copies.write_block(edit self, id: Id, block: Size, offset: Size, bytes: [u8]) {
+  claim @differs_only_in(old self, id, block) and @has_block(id, block)
+  claim every at: Int {
+    @byte(id, block, at)
+      == if offset <= at < offset + bytes.size {
+        bytes[at - offset]
+      } else {
+        (old self).byte(id, block, at)
+      }
+  }
+
+  edit held = @contents.get((id, block)) else panic("the block has a copy")
+  held.write(offset - block, bytes)
 }
 
 // Drops what a file's copies have from `size` on, so that it's zeros if the file grows again.
 pub fn Copies.cut(edit self, id: Id, size: Size) {
-  for block in @copied_blocks(id, size, 1 << 56) {
-    if block >= size {
-      _ = @contents.remove((id, block))
-      @ranking.forget((id, block))
-    } else {
-      edit held = @contents.get((id, block)) else panic("it was just listed")
-      held.truncate(size - block)
+  claim @is_cut(old self, id, size)
+
+  blocks = @copied_blocks(id, size, Int.max_value())
+  for done, block in blocks {
+    invariant @contents.is_valid() and @contents.size <= @slots
+    invariant every file: Id {
+      every other: Size {
+        is_done = file == id and done > 0 and other <= blocks[done - 1]
+        @has_block(file, other)
+            == ((old self).has_block(file, other) and not (is_done and other >= size))
+          and if @has_block(file, other) {
+            every at in other..other + @block_bytes {
+              @byte(file, other, at)
+                == if is_done and at >= size { 0 } else { (old self).byte(file, other, at) }
+            }
+          }
+      }
     }
+
+    if block >= size { @drop((id, block)) } else { @cut_block(id, block, size) }
   }
+}
+
+fn Copies.cut_block(edit self, id: Id, block: Size, size: Size) {
+  claim @differs_only_in(old self, id, block) and @has_block(id, block)
+  claim every at: Int {
+    @byte(id, block, at) == if at < size { (old self).byte(id, block, at) } else { 0 }
+  }
+
+  edit held = @contents.get((id, block)) else panic("the block has a copy")
+  held.truncate(size - block)
 }

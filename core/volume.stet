@@ -359,12 +359,22 @@ pub fn Volume.read_range(edit self, id: Id, start: Size, end: Size, edit out: Li
     any at in start..end { (old @catalog).is_on(disk, id, at) }
   }
 
+  claim if succeeds {
+    every device: u8 {
+      @leaves_alone(old self, device) or any at in start..end { @catalog.is_on(device, id, at) }
+    }
+  }
+
   size_before = out.size
   extents = @catalog.node(id).extents.within(start, end)
   for done, extent in extents {
     invariant @has_files_of(old self) and identical(@catalog, old @catalog)
     invariant start + out.size - first == if done == 0 { start } else { extents[done - 1].end }
     invariant (old out).is_prefix_of(out)
+    invariant every device: u8 {
+      @leaves_alone(old self, device) or any at in start..end { @catalog.is_on(device, id, at) }
+    }
+
     invariant every at in first..out.size { out[at] == (old self).byte(id, start + at - first) }
 
     prove every at in start + out.size - first..extent.start { @catalog.spot(id, at) is none }
@@ -390,6 +400,12 @@ pub fn Volume.read(edit self, extent: Extent, edit out: List<u8>) {
   }
 
   claim if succeeds { @rack.has_bytes_of(old @rack) }
+  claim if succeeds {
+    every device: u8 {
+      @leaves_alone(old self, device)
+        or (device == extent.device and not (old self).is_awake(device))
+    }
+  }
 
   @wake(extent.device)
   @rack.read(extent.device, extent.address, extent.size(), edit out)
@@ -431,6 +447,10 @@ pub fn Volume.write_all(edit self, extents: [Extent], offset: Size, bytes: [u8])
 }
 
 pub fn Volume.count_slot_use(edit self, bytes_read: Size = 0, bytes_written: Size = 0) {
+  claim if succeeds {
+    every device: u8 { @leaves_alone(old self, device) }
+  }
+
   @rack.count_slot_use(bytes_read, bytes_written)
 }
 

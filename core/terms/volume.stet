@@ -108,6 +108,17 @@ pub spec fn Volume.is_awake(self, device: u8) -> Bool {
   device < @rack.device_count() and @rack.is_awake(device)
 }
 
+// Whether a device is awake or asleep as it was, and its idle time hasn't begun afresh.
+pub spec fn Volume.leaves_alone(self, was: Volume, device: u8) -> Bool {
+  @is_awake(device) == was.is_awake(device) and @idle.get(device) == was.idle.get(device)
+}
+
+// Whether the files and their places are as they were, and all the space that they don't use is
+// free.
+pub spec fn Volume.is_only_read_since(self, was: Volume) -> Bool {
+  @is_ready() and @has_files_of(was) and identical(@catalog, was.catalog)
+}
+
 // How each of the file system's calls finds the volume, unless the power is off.
 pub spec fn Volume.is_ready(self) -> Bool { @rack.has_power() and @is_settled() }
 
