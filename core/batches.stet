@@ -363,6 +363,7 @@ pub fn carry(edit volume: Volume, moves: [(Id, Extent)], edit tally: Tally) {
     }
 
     invariant every i in 0..done { volume.holds_copy(moves[i].0, moves[i].1) }
+    invariant Rack.read never failed and Rack.write never failed
 
     prove every i in 0..done {
       every spot: Spot { not (moves[i].1.occupies(spot) and target.occupies(spot)) }
@@ -418,6 +419,7 @@ fn copy_to(edit volume: Volume, id: Id, target: Extent, edit buffer: List<u8>) {
   }
 
   claim before Rack.spin_up(_, _) { not needs_no_wake(old volume, id, target) }
+  claim if succeeds { Rack.read never failed and Rack.write never failed }
 
   volume.wake(target.device)
   sources = volume.catalog.node(id).extents.within(target.start, target.end)

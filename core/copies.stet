@@ -160,6 +160,10 @@ fn Copies.gather(edit self, edit volume: Volume, id: Id, start: Size, end: Size)
     size = min(end, block + @block_bytes) - from
     volume.count_slot_use(bytes_read: size)
     held = @contents.get((id, block)) else panic("it was just listed")
+    prove every at in from..from + size { held.byte(at - block) == (old volume).byte(id, at) } by {
+      prove @has_block(id, block) and @byte(id, block, at) == (old volume).byte(id, at)
+    }
+
     held.read(from - block, size, edit bytes)
     @ranking.note_read((id, block), volume.rack.now)
   }
