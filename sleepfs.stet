@@ -279,7 +279,6 @@ pub fn FileSystem.read(edit self, path: Str, offset: Size, size: Size) -> List<u
   }
 
   id = lookup.existing_file(@catalog(), path)
-  prove (old self).find(path) == id
   end = max(offset, min(offset + size, @volume.catalog.node(id).size))
   if end - offset > @policy.max_read_bytes { fail Problem.read_too_large }
   @volume.note_use(id, :reading, @policy.together_within)

@@ -112,7 +112,6 @@ pub fn Copies.read(edit self, edit volume: Volume, id: Id, start: Size, end: Siz
   spec gathered = volume
   for block in missing {
     invariant volume.is_only_read_since(gathered) and @agrees_with(volume)
-    invariant every disk: u8 { volume.leaves_alone(gathered, disk) }
 
     @make(edit volume, id, block, start, bytes)
   }
@@ -148,11 +147,6 @@ fn Copies.gather(edit self, edit volume: Volume, id: Id, start: Size, end: Size)
     invariant volume.is_only_read_since(old volume)
     invariant start + bytes.size
       == if done == 0 { start } else { min(end, blocks[done - 1] + @block_bytes) }
-    invariant every at, byte in bytes { byte == (old volume).byte(id, start + at) }
-    invariant every disk: u8 {
-      volume.leaves_alone(old volume, disk)
-        or (old self).needs(volume.catalog, disk, id, start, end)
-    }
 
     prove every at in start + bytes.size..block { not (old self).has_byte(id, at) }
     from = max(block, start + bytes.size)
@@ -246,8 +240,6 @@ pub fn Copies.write(edit self, edit volume: Volume, id: Id, offset: Size, bytes:
   end = offset + bytes.size
   blocks = @copied_blocks(id, offset, end)
   for done, block in blocks {
-    invariant volume.is_only_read_since(old volume)
-    invariant @contents.is_valid() and @contents.size <= @slots
     invariant every file: Id {
       every other: Size {
         is_done = file == id and done > 0 and other <= blocks[done - 1]
@@ -292,7 +284,6 @@ pub fn Copies.cut(edit self, id: Id, size: Size) {
 
   blocks = @copied_blocks(id, size, Int.max_value())
   for done, block in blocks {
-    invariant @contents.is_valid() and @contents.size <= @slots
     invariant every file: Id {
       every other: Size {
         is_done = file == id and done > 0 and other <= blocks[done - 1]
