@@ -107,6 +107,7 @@ write never does, so there are two ways to be refused with `:catalog_full`:
 disks never sleep                 4       14436
 each write wakes its disk     5,453         924
 writes are parked               180         344
+and reads are copied             70         332
 
 Kept together: /boats/register.txt, /catch/landings.csv, /permits/issued.txt
 ```

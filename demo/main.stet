@@ -1,4 +1,4 @@
-// Runs a month at the fisheries office in three ways, and compares the energy that each one takes.
+// Runs a month at the fisheries office in four ways, and compares the energy that each one takes.
 import random
 import sleepfs { FileSystem, Hardware, Policy }
 import unicode
@@ -9,16 +9,19 @@ table Way       | title: Str {
   never_sleep   | "disks never sleep"
   write_through | "each write wakes its disk"
   park_writes   | "writes are parked"
+  keep_copies   | "and reads are copied"
 }
 
 fn open_office(way: Way) -> FileSystem {
   policy = match way {
     :never_sleep => Policy { idle_timeout: 24h * 365, upkeep_interval: none }
     :write_through => Policy { upkeep_interval: none }
-    :park_writes => Policy {}
+    :park_writes | :keep_copies => Policy {}
   }
 
-  var fs = FileSystem.new(Hardware { disk_bytes: List.filled(4, 500_000_000_000) }, policy)
+  var hardware = Hardware { disk_bytes: List.filled(4, 500_000_000_000) }
+  if way != :keep_copies { hardware.slots = 0 }
+  var fs = FileSystem.new(hardware, policy)
   for folder in ["catch", "boats", "permits", "lagoon"] { fs.make_folder(folder) }
   fs.save("catch/landings.csv", "day,boat,kilograms\n")
   fs.save("boats/register.txt", "a canoe\n".repeat(2000))
@@ -47,7 +50,7 @@ fn run_month(edit fs: FileSystem, way: Way) {
         fs.write("permits/issued.txt", 9 * rng.below(5000), "renewed!\n")
       }
 
-      if way != :park_writes { fs.send_home() }
+      if way is :never_sleep | :write_through { fs.send_home() }
       fs.pass_time(10m)
     }
   }
@@ -61,7 +64,7 @@ fn main() {
     run_month(edit fs, way)
     report = fs.report()
     rows.push([way.title, report.spin_ups.with_commas(), (report.joules / 3600.0).to_fixed(0)])
-    if way == :park_writes { groups = fs.regroup() }
+    if way == :keep_copies { groups = fs.regroup() }
   }
 
   Console.print(unicode.format_table(rows, [:left, :right, :right]))
