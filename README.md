@@ -2,7 +2,8 @@
 
 A file system for simulated disks that sleep, as a Stet package. Folders are kept on a small device
 that's always on. A write for a sleeping disk is parked on a device that's already awake, and goes
-home later in a batch. Files that are used together are moved to one disk.
+home later in a batch. What's read is copied to the always-on device, so that reading it again wakes
+no disk. Files that are used together are moved to one disk.
 
 Add it to a program with `stet add PATH/TO/THIS/FOLDER office/sleepfs`, and then:
 
@@ -36,15 +37,15 @@ too: **call `pass_time`**, or no disk ever sleeps, and nothing goes home or is j
 
 | Call | What it does | Wakes |
 |-|-|-|
-| `list`, `info` | Give names, sizes, home disks and parked bytes | Nothing |
+| `list`, `info` | Give names, sizes, home disks, and parked and copied bytes | Nothing |
 | `make_folder`, `rename`, `remove`, `resize` | Change folders and files. `rename` never replaces | Nothing |
 | `write`, `append`, `save` | Write at an offset, at the end or over a whole file, and create it if need be | A disk, only if the awake devices together have no room |
-| `read`, `load` | Return a range, or a whole file, up to a limit | The disks that hold those bytes |
+| `read`, `load` | Return a range, or a whole file, up to a limit | The disks that hold those of the bytes that have no copy |
 | `regroup`, `set_home` | Choose home disks, by how files are used or by hand | Nothing |
 | `send_home` | Sends parked bytes home now, as when the sun is out | Their homes, old or new, and hosts |
 | `compact` | Joins the pieces of files, parked or at home, to make room in the catalog | Disks, only where that makes room |
 | `pass_time` | Moves the clock, sends batches, joins pieces, does the upkeep and lets disks sleep | Disks, for a large batch or the upkeep, and seldom for a join |
-| `report` | Gives spin-ups, time, energy and room, for each device | Nothing |
+| `report` | Gives spin-ups, time, energy and room for each device, and the use of copies | Nothing |
 | `cut_power_after`, `restart` | Simulate a power cut, and recover from it | Nothing |
 
 `Hardware` sets the devices' sizes and what they draw. `Policy` sets the idle timeout (40 s), the
@@ -58,6 +59,24 @@ batch or there's no room to park them.
 A call that fails with a `Problem`, such as `:missing` or `:full`, has changed nothing. One that
 fails with `PowerLost` has made all of its change to your files or none, as you'll see after
 `restart`. NOTES.md has the finer rules.
+
+## Copies of what's read
+
+A file is divided into blocks of `Hardware.block_bytes` (64 KiB), and the always-on device has
+`Hardware.slots` (1,024) that each hold a copy of one. The slots are extra storage, which takes nothing
+from the catalog or the parking. With `slots: 0`, no copies are kept.
+
+A read takes what it can from copies, which neither wakes a disk nor keeps one spinning. It then copies
+the other blocks that it touched, where that wakes no disk, unless it touched more than there are slots.
+Writing and resizing keep copies up to date, so the end of a growing log can be read without a spin-up.
+A restart drops them all.
+
+A copy that's read a minute or more after it was made is a favorite. New copies replace favorites only
+while those have more than three quarters of the slots, so reading through the archive once leaves most
+of what you use all day.
+
+`Entry.copied_bytes` says how much of a file has a copy. The report has `slots_in_use`, and
+`reads_from_copies` for the reads that returned bytes from copies alone.
 
 ## When a disk is full
 
@@ -115,6 +134,8 @@ Kept together: /boats/register.txt, /catch/landings.csv, /permits/issued.txt
 `stet build bench/main.stet -o tmp/bench && tmp/bench` times large loads. With 200,000 files, a small
 write takes about 5 µs of real time, its share of the batches included, and a restart under 2 s. The
 upkeep and `send_home` look at every file that's left parked, which takes about 25 ms for 50,000.
+A large read that makes copies takes about twice the real time of one that doesn't, and full slots take
+up to 64 MiB of memory by default.
 
 ## What's proved
 
@@ -124,18 +145,26 @@ and they stop at `restart`: that it brings your files back is only tested.
 **Reads return the newest bytes.**
 - `write`, `append` and `save` leave just their bytes in the file at that path, and give it the right
   size. `resize` cuts it short or adds zeros. None of them, nor `remove`, changes another file.
-- `read` and `load` return what the file holds, wherever that's parked, with zeros for its holes.
-  They never return more than the limit, and fail with `:read_too_large` only if they would. One that's
-  refused changes nothing at all, so it wakes no disk and isn't a use of the file.
+- `read` and `load` return what the file holds, wherever that's parked or copied, with zeros for its
+  holes. They never return more than the limit, and fail with `:read_too_large` only if they would. One
+  that's refused changes nothing at all, so it wakes no disk and isn't a use of the file.
 - No other call changes a file's bytes or its size, whatever batches, joins and new homes it makes, and nor does
   a call that's refused. A path goes on leading to the same file until a `rename` or a `remove`.
 - proved.stet puts those together for a write, the passing of time and a read.
 - Only tested: that a call which makes sense isn't refused, where paths lead after a `rename` or a
   `remove`, and what `list` and `info` say.
 
+**A copy is never out of date, or the only place where a byte is kept.**
+- After each call, every copy is of a block that its file still reaches, and has just the bytes that are
+  stored for that block, with zeros for its holes.
+- Only reading, writing, resizing, removing and restarting change the copies, or which is next to go. A
+  call that's refused doesn't.
+- Only tested: that copies are made at all, which blocks get them and keep them, which is replaced, that
+  a restart drops them, and what `info` and `report` say of them.
+
 **Space is never lost, or used twice.**
-- After each call, every byte of storage is either free or holds one byte of one file. The allocator
-  never hands out a byte that's in use, and nothing writes over one or releases it.
+- After each call, every byte of storage outside the slots is either free or holds one byte of one file.
+  The allocator never hands out a byte that's in use, and nothing writes over one or releases it.
 - `restart` checks as it runs that no two of the files' bytes share a place, and panics if they do.
 
 **Parked data is released only after its new copy is safe.** That's its home copy, unless a join or
@@ -156,7 +185,9 @@ the emptying of the always-on device has parked it somewhere else.
 - Listing a folder never wakes a disk. Nor do `info`, `make_folder`, `rename`, `remove`, `resize`,
   `set_home`, `regroup` and `restart`.
 - Nor does saving the counts of how files are used, which also leaves the catalog's room as it was.
-- `read` and `load` wake only disks that hold some of the bytes that they ask for.
+- `read` and `load` wake a disk, or begin its idle time afresh, only if it holds a byte that they ask
+  for and that has no copy. So a read whose bytes all have copies does neither.
+- Making or updating a copy wakes no disk, and fails only if the power does.
 - A write wakes a disk only if it's larger than all the storage that no file uses on the awake
   devices, and never if it's refused. That it wakes no more of them than it needs is only tested.
 - When a write is shared among devices, the shares add up and each one fits. That fails only if all
@@ -187,6 +218,8 @@ are in core/proofs/.
   catalog's room from what's in it, and expect `:catalog_full` just when the change wouldn't fit.
   They also recount the parked bytes, compare each listing with the map, and check which disks each
   read wakes and how much it reads, and what `send_home` reports and leaves.
+- **Copies are made and replaced by the rules.** Histories with drawn slots and blocks compare them with
+  a plain list after each step, and read each file back both with its copies and without.
 - **A restart forgets the last hour's uses at most.** An office with drawn uses, removals and power
   cuts is compared with a twin that never loses power. The catalog takes as many files as ever.
 - **No file is left parked beside a disk with room for it, and files come to rest.** In drawn offices
