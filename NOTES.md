@@ -1,10 +1,15 @@
 # Notes
 
 ## Open questions
-1. **Is a read "from copies alone" if it also crosses a block that's all holes?** It isn't counted,
-   since that block has no copy, though the read wakes no disk.
-2. **Does a block keep its copy when a cut leaves it all holes?** It does, as the file still reaches it.
-   It could give up its slot, since such a block wouldn't be given one.
+1. **May a save wake a disk just to compare?** The ticket skips every save that changes nothing, but
+   rule 3 lets a write wake a disk only when the awake devices have no room for it, and rule 3 wins. So
+   if a file has bytes with no copy on a sleeping disk, and there's room for the save without waking
+   that disk, it's stored and not skipped. That's so after a restart, for one, until the file is read.
+2. **May it do so when it couldn't be stored?** If the bytes turned out to differ, a refused call would
+   have woken a disk, against rule 6. So it's refused as before, even if its bytes are the same. It's
+   skipped once those disks are awake, or the bytes have copies.
+3. **Does rule 6 cover the report's bytes read?** I take it that it doesn't. A save that's compared and
+   then refused has looked at those bytes, so they count, with their energy. Nothing else changes.
 
 ## Rules that must always hold
 1. I always read the newest bytes that I wrote, wherever they're parked.
@@ -30,6 +35,9 @@
 18. A read whose bytes all have copies wakes no disk, and keeps none spinning.
 19. Making or updating a copy never wakes a disk, or causes a call to be refused.
 20. A copy is never the only place where a byte is kept.
+21. Once a save returns, the file has exactly the bytes that I gave it, and a power cut won't lose them,
+    whether or not it was skipped.
+22. A skipped save writes nothing to any device.
 
 ## Other rules
 - Power cuts, with torn writes, are the only fault that's simulated. No byte is kept twice for safety.
@@ -39,25 +47,33 @@
 - A write goes to its home disk if that's awake, then to the awake disk with the most room, and last
   to the always-on device. It may be split among them. If a disk has to wake, it's the home disk if
   that's enough, or else the fewest that will do.
-- New bytes are stored before the old ones are released, so even overwriting needs free room.
+- New bytes are stored before the old ones are released, so even overwriting needs free room, unless
+  it's a save that's skipped.
+- A save is compared only with a file of its size that has no holes, and only if all of that file can be
+  looked at. It looks at the copies first, a block at a time, and then at the other bytes, up to 64 KiB at
+  a time, and stops at the first part that differs.
+- To compare, a save wakes the disks that it needs, from the least room up, provided that the devices
+  awake before each have no room for the save, and that it could be stored afterward. Otherwise it wakes
+  none of them. If the bytes then differ, they're placed as for any write with those disks awake.
 - Writing no bytes creates a missing file, and doesn't extend one.
 - A disk's idle time begins afresh when it's woken or a read takes bytes from it, and when the bytes
   written to it as their home since that time began reach `batch_bytes`, or are more than the always-on
   device's free parking after the write. Bytes that a batch moves don't count, nor do those that are
-  read to make a copy.
+  read to make a copy or to compare a save, nor those of a save that's skipped.
 - A read that wakes a disk leaves it spinning. Its parked bytes go home at the next `pass_time`.
 - A read takes each block that has a copy from that copy. Then each other block that it touched is
   copied whole, in order, unless it's all holes or has bytes on a disk that's still asleep. A read that
   touches more blocks than there are slots makes no copies.
 - A read touches only the blocks whose bytes it returns, and those that are all holes count. One that
-  returns nothing touches none, and isn't counted as a read from copies.
+  returns nothing touches none, and isn't counted as a read from copies. Nor is one that crosses a block
+  that's all holes and has no copy, though it wakes no disk for that.
 - A copy becomes a favorite when it's read a minute or more after it was made. When the slots are all
   taken, a new copy replaces the favorite that was read longest ago if favorites have more than three
   quarters of them, and otherwise the other copy that was. Making a copy counts as reading it, after the
   copies that the same call reads. So a call may replace a copy that it has just read or made.
 - Writes and resizes keep copies up to date, but make none and don't count as reading one. A block loses
-  its copy when the file no longer reaches it or is removed, and at a restart. Moving bytes or renaming
-  a file changes no copy, and nor does a call that's refused.
+  its copy when the file no longer reaches it or is removed, and at a restart, but not when a cut leaves
+  it all holes. Moving bytes or renaming a file changes no copy, and nor does a call that's refused.
 - The always-on device's counts have every byte that's read from a copy, and every byte that's written
   to one, which holes aren't. Those reads and writes are steps at which the power can be cut.
 - Folders at the top take the disks in turn as their homes, and others share their parent's. A new
@@ -76,6 +92,7 @@
   there's room beside the bytes that are stuck on that disk. That can undo a `set_home`. A file is
   compared only with the six that were used just before it, so two with six others between them aren't
   paired directly.
+- A skipped save counts as a write for grouping. Like any use, it's saved by a later `pass_time`.
 - If three upkeeps have copied bytes, but failed to get a file to the home that they chose for its
   group, that file is left out of regrouping until it's next read or written.
 - A restart leaves every disk asleep, and calls off a power cut that was still to come. The top
