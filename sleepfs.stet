@@ -95,7 +95,8 @@ pub data Report {
   batches_sent_home: Int,
   bytes_sent_home: Int,
   slots_in_use: Size,
-  reads_from_copies: Int,       // The reads that returned some bytes, which all had a copy.
+  reads_from_copies: Int,  // The reads that returned some bytes, which all had a copy.
+  saves_skipped: Int,
   devices: List<DeviceReport>,  // The always-on device is first, so a disk's number is its index.
 }
 
@@ -105,6 +106,7 @@ pub type FileSystem {
   volume: Volume,
   copies: Copies,
   sent: batches.Tally = batches.Tally {},
+  saves_skipped: Int = 0,
   delays: Delays = Delays.new(),
   joiner: Joiner = Joiner.new(),
   last_turn: u8 = 0,  // The home that the newest top folder was given, or 0 if there's been none.
@@ -343,7 +345,8 @@ pub fn FileSystem.append(edit self, path: Str, bytes: [u8]) fails Problem | Powe
   @store(path, :at_end, bytes)
 }
 
-// Replaces all of a file, which is created if it's missing.
+// Replaces all of a file, which is created if it's missing. If the file has just these bytes and no
+// holes, nothing is stored, provided that they can be compared without waking a disk.
 pub fn FileSystem.save(edit self, path: Str, bytes: [u8]) fails Problem | PowerLost {
   spec id = (old self).file_for(path)
 
@@ -354,7 +357,37 @@ pub fn FileSystem.save(edit self, path: Str, bytes: [u8]) fails Problem | PowerL
   claim before Rack.spin_up(_, _) { (old self).awake_room() < bytes.size }
   claim if fails Problem { Rack.spin_up never called }
 
+  file = @destination(path, bytes.size)
+  if @could_be_unchanged(file, bytes.size) {
+    uncopied = @copies.uncopied(@volume.catalog, file.id)
+    is_in_reach = uncopied.all(extent => @volume.rack.is_awake(extent.device))
+    if is_in_reach and @matches(file.id, uncopied, bytes) { return @skip_save(file.id) }
+  }
+
   @store(path, :whole_file, bytes)
+}
+
+// Whether the file exists, has this size and has no hole for a save to fill.
+fn FileSystem.could_be_unchanged(self, file: Destination, size: Size) -> Bool {
+  file.changes.is_empty()
+    and file.size == size
+    and not @volume.catalog.node(file.id).extents.has_hole(size)
+}
+
+// Compares some bytes with a file's copies, and then with the rest of it, which is on awake
+// devices.
+fn FileSystem.matches(edit self, id: Id, uncopied: [Extent], bytes: [u8]) -> Bool {
+  if not @copies.matches(edit @volume, id, bytes) { return false }
+  for extent in uncopied {
+    if not @volume.matches(extent, bytes) { return false }
+  }
+
+  true
+}
+
+fn FileSystem.skip_save(edit self, id: Id) {
+  @saves_skipped += 1
+  @volume.note_use(id, :writing, @policy.together_within)
 }
 
 // Cuts a file short, or extends it with zeros.
@@ -675,6 +708,7 @@ pub fn FileSystem.report(self) -> Report fails PowerLost {
     bytes_sent_home: @sent.bytes,
     slots_in_use: @copies.slots_in_use(),
     reads_from_copies: @copies.reads_served,
+    saves_skipped: @saves_skipped,
     devices,
   }
 }

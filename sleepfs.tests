@@ -288,6 +288,44 @@ fn check_copies(fs: FileSystem, model: Model, slots: SlotModel) {
   }
 }
 
+// Whether a save is over a file of its size with no holes, and no sleeping disk has to be looked
+// at.
+fn can_compare(fs: FileSystem, model: Model, slots: SlotModel, path: Str, bytes: [u8]) -> Bool {
+  contents = model.contents(path) else return false
+  if contents.size != bytes.size or contents.has(none) { return false }
+  held = held_bytes(fs, path, 0, bytes.size, at => not slots.has_copy(path, at))
+  every at, device in fs.report().devices { device.is_awake or held[at] == 0 }
+}
+
+// Returns an earlier report, with the bytes that have been read since and their energy.
+fn with_reads_of(take report: Report, fs: FileSystem, most_bytes: Size) -> Report {
+  now = fs.report()
+  var total = 0
+  for at, edit device in report.devices {
+    total += now.devices[at].activity.bytes_read - device.activity.bytes_read
+    device.activity.bytes_read = now.devices[at].activity.bytes_read
+    power = if at == 0 { fs.hardware.always_on_power } else { fs.hardware.disk_power }
+    device.joules = power.joules(device.activity)
+  }
+
+  expect 0 < total <= most_bytes
+  Report { ..report, joules: report.devices.sum(device => device.joules) }
+}
+
+// Each byte is read once, from its copy if it has one, and nothing else happens to any device.
+fn check_skipped(earlier: FileSystem, fs: FileSystem, slots: SlotModel, path: Str, size: Size) {
+  expect fs.volume.catalog == earlier.volume.catalog
+  var held = held_bytes(earlier, path, 0, size, at => not slots.has_copy(path, at))
+  held[0] += copied_bytes(slots, path, 0, size)
+  for number, was in earlier.report().devices {
+    device = fs.report().devices[number]
+    bytes_read = was.activity.bytes_read + held[number]
+    expect device.activity == Activity { ..was.activity, bytes_read }
+    expect device.is_awake == was.is_awake and device.room == was.room
+    expect idle_since(fs, number) == idle_since(earlier, number)
+  }
+}
+
 fn run_history(take rng: Rng, hardware: Hardware, policy: Policy) {
   var fs = FileSystem.new(hardware, policy)
   var model = Model { items: Map.of_pairs([("", Item.folder)]) }
@@ -307,6 +345,9 @@ fn run_history(take rng: Rng, hardware: Hardware, policy: Policy) {
 
     earlier = copy fs
     before = fs.report()
+    is_skipped = call is :save(path, bytes)
+      and can_compare(earlier, model, slots, path, bytes)
+      and model.read(path) == bytes
     var changed = model
     makes_sense = changed.apply(call)
     perform(edit fs, call, model) catch e {
@@ -317,7 +358,15 @@ fn run_history(take rng: Rng, hardware: Hardware, policy: Policy) {
           if agrees(fs, changed) { model = changed }
         }
         Problem(problem) => {
-          expect fs.report() == before and fs.volume.catalog == earlier.volume.catalog
+          // A save may have been compared before it was refused.
+          was = if call is :save(path, bytes) and can_compare(earlier, model, slots, path, bytes) {
+            with_reads_of(before, fs, bytes.size)
+          } else {
+            before
+          }
+
+          expect fs.report() == was and fs.volume.catalog == earlier.volume.catalog
+          expect not is_skipped
           match problem {
             :full => { expect (bytes_written(call) else 0) > room(before) }
             :catalog_full => { expect makes_sense and would_overflow(earlier, call) }
@@ -332,6 +381,12 @@ fn run_history(take rng: Rng, hardware: Hardware, policy: Policy) {
 
     model = changed
     expect makes_sense and agrees(fs, model)
+    expect fs.report().saves_skipped == before.saves_skipped + Int(is_skipped)
+    if is_skipped and call is :save(path, bytes) {
+      check_skipped(earlier, fs, slots, path, bytes.size)
+      continue
+    }
+
     expect not would_overflow(earlier, call)
     check_spin_ups(call, before, fs.report())
     if call is :send_home {

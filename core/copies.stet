@@ -8,6 +8,7 @@ part terms/copies, proofs/copies
 import sorted { SortedMap }
 import ./catalog { Catalog }
 import ./changes { Id }
+import ./extents { Extent }
 import ./rack { PowerLost, Rack }
 import ./ranking { Block, Ranking }
 import ./sparse_bytes { SparseBytes }
@@ -224,6 +225,34 @@ fn Copies.drop(edit self, block: Block) {
 
   _ = @contents.remove(block)
   @ranking.forget(block)
+}
+
+// Returns where those of a file's bytes that have no copy are stored.
+pub fn Copies.uncopied(self, catalog: Catalog, id: Id) -> List<Extent> {
+  file = catalog.node(id)
+  var found = List<Extent>(), start = 0
+  for block in @copied_blocks(id, 0, file.size) {
+    found.append(file.extents.within(start, block))
+    start = min(block + @block_bytes, file.size)
+  }
+
+  found.append(file.extents.within(start, file.size))
+  found
+}
+
+// Whether each of a file's copies holds its part of `bytes`. That doesn't count as reading them.
+pub fn Copies.matches(self, edit volume: Volume, id: Id, bytes: [u8]) -> Bool fails PowerLost {
+  var found = List<u8>()
+  for block in @copied_blocks(id, 0, bytes.size) {
+    size = min(@block_bytes, bytes.size - block)
+    volume.count_slot_use(bytes_read: size)
+    held = @contents.get((id, block)) else panic("it was just listed")
+    found.clear()
+    held.read(0, size, edit found)
+    if found != bytes[block..block + size] { return false }
+  }
+
+  true
 }
 
 // Puts bytes that a file has been given in those of its blocks that have a copy.

@@ -201,6 +201,17 @@ pub fn Extents.within(self, start: Size, end: Size) -> List<Extent> {
   found
 }
 
+// Whether any of the file's first `size` bytes is in a hole.
+pub fn Extents.has_hole(self, size: Size) -> Bool {
+  var end = 0
+  for extent in @within(0, size) {
+    if extent.start > end { return true }
+    end = extent.end
+  }
+
+  end < size
+}
+
 // Makes a range a hole, and returns where its bytes were.
 pub fn Extents.clear(edit self, start: Size, end: Size) -> List<Extent> {
   claim every offset: Int {

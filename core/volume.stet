@@ -13,6 +13,9 @@ import ./journal { Journal, JournalSize }
 import ./placement { Availability }
 import ./rack { Damage, Rack, always_on }
 
+// A comparison reads this much of an extent at a time, so that it can stop soon after a difference.
+const comparison_bytes = 64 << 10
+
 // When a device's idle time began, on the rack's clock, and how many bytes have been written to it
 // as their home since then.
 type Idle { since: Duration, bytes_written: Int = 0 }
@@ -409,6 +412,23 @@ pub fn Volume.read(edit self, extent: Extent, edit out: List<u8>) {
 
   @wake(extent.device)
   @rack.read(extent.device, extent.address, extent.size(), edit out)
+}
+
+// Whether an extent holds its part of a file's `bytes`. Its device has to be awake, and isn't kept
+// so.
+pub fn Volume.matches(edit self, extent: Extent, bytes: [u8]) -> Bool {
+  require extent.end <= bytes.size
+
+  var held = List<u8>(), start = extent.start
+  while start < extent.end {
+    piece = extent.clip(start, min(start + comparison_bytes, extent.end))
+    held.clear()
+    @rack.read(piece.device, piece.address, piece.size(), edit held)
+    if held != bytes[start..piece.end] { return false }
+    start = piece.end
+  }
+
+  true
 }
 
 // Fills an extent that `allocate` gave. Its device has to be awake.

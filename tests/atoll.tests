@@ -12,6 +12,27 @@ pub fn open(hardware: Hardware = four_disks(), policy: Policy = Policy {}) -> Fi
   fs
 }
 
+// No two bytes of a file of up to 250 are alike, and none is zero.
+pub fn contents(size: Size) -> List<u8> { List.filled_by(size, at => u8(1 + at % 250)) }
+
+// Each file is given as its path and its size. They're all at home, and the disks are asleep.
+pub fn with_files(
+  hardware: Hardware,
+  files: [(Str, Size)],
+  policy: Policy = Policy {},
+) -> FileSystem {
+  var fs = open(hardware, policy)
+  for (path, size) in files { fs.save(path, contents(size)) }
+  fs.send_home()
+  fs.pass_time(1h)
+  fs
+}
+
+pub fn awake_disks(fs: FileSystem) -> List<Int> {
+  devices = fs.report().devices
+  List.filled_by(4, at => at + 1).filter(disk => devices[disk].is_awake)
+}
+
 // Returns 20 bytes, which differ for each number.
 pub fn reading(number: Int) -> Text { "{number.zero_pad(19)}\n" }
 

@@ -1,25 +1,8 @@
 // Copies of what's read, on the always-on device.
 import sleepfs { Damage, FileSystem, Hardware, Policy, PowerLost }
-import ./atoll { four_disks, reading }
+import ./atoll { awake_disks, contents, four_disks, reading, with_files }
 
 fn small_office() -> Hardware { Hardware { ..four_disks(), block_bytes: 100, slots: 4 } }
-
-// No two bytes of a file of up to 250 are alike, and none is zero.
-fn contents(size: Size) -> List<u8> { List.filled_by(size, at => u8(1 + at % 250)) }
-
-// Each file is given as its path and its size. They're all at home, and the disks are asleep.
-fn with_files(hardware: Hardware, files: [(Str, Size)], policy: Policy = Policy {}) -> FileSystem {
-  var fs = atoll.open(hardware, policy)
-  for (path, size) in files { fs.save(path, contents(size)) }
-  fs.send_home()
-  fs.pass_time(1h)
-  fs
-}
-
-fn awake_disks(fs: FileSystem) -> List<Int> {
-  devices = fs.report().devices
-  List.filled_by(4, at => at + 1).filter(disk => devices[disk].is_awake)
-}
 
 fn copied(fs: FileSystem, path: Str) -> Size { fs.info(path).copied_bytes }
 

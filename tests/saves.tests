@@ -1,0 +1,102 @@
+// Saves that change nothing.
+import sleepfs { FileSystem, Hardware, Policy }
+import ./atoll { contents, four_disks, with_files }
+
+fn skipped(fs: FileSystem) -> Int { fs.report().saves_skipped }
+
+// These are by device.
+fn bytes_read(fs: FileSystem) -> List<Int> {
+  fs.report().devices.map(device => device.activity.bytes_read)
+}
+
+fn bytes_written(fs: FileSystem) -> List<Int> {
+  fs.report().devices.map(device => device.activity.bytes_written)
+}
+
+fn load_and_rest(edit fs: FileSystem, path: Str) {
+  _ = fs.load(path)
+  fs.pass_time(1h)
+}
+
+test "an unchanged register that's saved every hour takes one spin-up, to load it" {
+  var fs = with_files(four_disks(), [("boats/register", 20_000_000)])
+  (before, register) = (copy fs, contents(20_000_000))
+  load_and_rest(edit fs, "boats/register")
+  for _ in 0..24 {
+    fs.save("boats/register", register)
+    expect fs.report().parked_bytes == 0
+    fs.pass_time(1h)
+  }
+
+  expect skipped(fs) == 24 and bytes_written(fs)[1..] == bytes_written(before)[1..]
+  expect fs.report().spin_ups - before.report().spin_ups == 1
+  expect fs.report().reads_from_copies == 0
+}
+
+test "parked bytes are compared where they are, whatever the limit on one read" {
+  var fs = atoll.open(policy: each(Policy {}, Policy { max_read_bytes: 10 }))
+  fs.save("catch/a", contents(100))
+  before = copy fs
+  fs.save("catch/a", contents(100))
+  expect bytes_read(fs)[0] == bytes_read(before)[0] + 100
+  expect bytes_written(fs) == bytes_written(before) and fs.report().joules > before.report().joules
+  expect fs.report().devices[0].parked_bytes == 100 and fs.report().slots_in_use == 0
+  fs.restart()
+  expect skipped(fs) == 1 and fs.info("catch/a").size == 100
+  for at in 0..100 by 10 {
+    expect fs.read("catch/a", at, 10) == contents(100)[at..at + 10]
+  }
+}
+
+test "a save that differs in a byte or in its size isn't skipped, and nor is a write" {
+  var fs = with_files(four_disks(), [("catch/a", 1000)])
+  load_and_rest(edit fs, "catch/a")
+  padded = concat([contents(999), [0]])
+  for bytes in [concat([contents(999), [255]]), contents(999), padded] {
+    fs.save("catch/a", bytes)
+    expect skipped(fs) == 0 and fs.load("catch/a") == bytes
+  }
+
+  fs.save("catch/a", padded)
+  expect skipped(fs) == 1
+  before = bytes_written(fs)[0]
+  fs.write("catch/a", 0, padded)
+  fs.append("catch/a", "")
+  expect skipped(fs) == 1 and bytes_written(fs)[0] > before + 1000
+}
+
+test "a save that creates its file or fills a hole isn't skipped" {
+  var fs = atoll.open()
+  for count in [0, 1] {
+    fs.save("catch/a", "")
+    expect skipped(fs) == count and fs.info("catch/a").size == 0
+  }
+
+  fs.resize("catch/a", 100)
+  for count in [1, 2] {
+    fs.save("catch/a", List.filled(100, u8(0)))
+    expect skipped(fs) == count and fs.report().parked_bytes == 100
+  }
+}
+
+test "a skipped save needs no free room" {
+  var fs = FileSystem.new(Hardware { disk_bytes: [100], parking_bytes: 0 })
+  for _ in 0..2 { fs.save("a", contents(100)) }
+  expect skipped(fs) == 1
+  expect fs.save("a", "n".repeat(100)) fails :full
+  expect skipped(fs) == 1 and fs.load("a") == contents(100)
+}
+
+test "a skipped save is a use of its file" {
+  var fs = with_files(four_disks(), [("catch/a", 2000), ("boats/b", 1000)])
+  before = fs.report()
+  load_and_rest(edit fs, "boats/b")
+  for _ in 0..4 {
+    _ = fs.load("catch/a")
+    fs.save("boats/b", contents(1000))
+    fs.pass_time(1h)
+  }
+
+  expect skipped(fs) == 4 and fs.report().spin_ups - before.spin_ups == 2
+  expect fs.regroup() == [["/boats/b", "/catch/a"]]
+}
