@@ -62,6 +62,16 @@ fn random_read(edit rng: Rng, model: Model) -> Call {
   :read(path, rng.below(model.read(path).size), 1 + draw(edit rng, 0, [0, 10, 40]))
 }
 
+// Saves what a file has, or that with one byte changed.
+fn random_resave(edit rng: Rng, model: Model) -> Call {
+  files = paths.filter(path => model.contents(path) is not none)
+  if files.is_empty() { return :pass_time(30s) }
+  path = files[rng.below(files.size)]
+  var bytes = model.read(path)
+  if not bytes.is_empty() and rng.chance(0.4) { bytes[rng.below(bytes.size)] ^= 1 }
+  :save(path, bytes)
+}
+
 // This reads a copy, so that looking doesn't wake the real disks.
 fn agrees(fs: FileSystem, model: Model) -> Bool {
   var probe = copy fs, stored = 0
@@ -330,7 +340,7 @@ fn run_history(take rng: Rng, hardware: Hardware, policy: Policy) {
   var fs = FileSystem.new(hardware, policy)
   var model = Model { items: Map.of_pairs([("", Item.folder)]) }
   var slots = SlotModel { block_bytes: hardware.block_bytes, slots: hardware.slots }
-  for _ in 0..200 {
+  for _ in 0..240 {
     check_copies(fs, model, slots)
     if rng.chance(if hardware.slots > 0 { 0.02 } else { 0.08 }) {
       damages: List<Damage> = [:lose_all, :keep_all, :tear(rng.below(1 << 30))]
@@ -339,6 +349,8 @@ fn run_history(take rng: Rng, hardware: Hardware, policy: Policy) {
 
     call = if hardware.slots > 0 and rng.chance(0.4) {
       random_read(edit rng, model)
+    } else if rng.chance(0.15) {
+      random_resave(edit rng, model)
     } else {
       random_call(edit rng, hardware.disk_bytes.size)
     }

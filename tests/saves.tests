@@ -1,6 +1,6 @@
 // Saves that change nothing.
-import sleepfs { FileSystem, Hardware, Policy }
-import ./atoll { contents, four_disks, with_files }
+import sleepfs { Damage, FileSystem, Hardware, Policy, PowerLost }
+import ./atoll { awake_disks, contents, four_disks, with_files }
 
 fn skipped(fs: FileSystem) -> Int { fs.report().saves_skipped }
 
@@ -99,4 +99,106 @@ test "a skipped save is a use of its file" {
 
   expect skipped(fs) == 4 and fs.report().spin_ups - before.spin_ups == 2
   expect fs.regroup() == [["/boats/b", "/catch/a"]]
+}
+
+test "a save that there's room to park is parked, and wakes no disk to compare" {
+  var fs = with_files(Hardware { ..four_disks(), block_bytes: 100 }, [("catch/a", 250)])
+  _ = fs.read("catch/a", 0, each(0, 200))
+  fs.pass_time(1h)
+  before = copy fs
+  fs.save("catch/a", contents(250))
+  expect awake_disks(fs) == [] and bytes_read(fs) == bytes_read(before)
+  expect skipped(fs) == 0 and fs.report().parked_bytes == 250
+  fs.save("catch/a", contents(250))
+  expect skipped(fs) == 1
+}
+
+test "a save that can't be stored wakes no disk to compare" {
+  var fs = FileSystem.new(Hardware { disk_bytes: [100], parking_bytes: 0 })
+  fs.save("a", contents(100))
+  fs.pass_time(1h)
+  before = fs.report()
+  expect fs.save("a", each(contents(100), List.filled(100, u8(1)))) fails :full
+  expect fs.report() == before
+  load_and_rest(edit fs, "a")
+  fs.save("a", contents(100))
+  expect skipped(fs) == 1 and not fs.report().devices[1].is_awake
+}
+
+test "comparing doesn't keep a disk spinning" {
+  var fs = with_files(Hardware { ..four_disks(), slots: 0 }, [("catch/a", 100)])
+  before = fs.report().devices[1].activity.time_awake
+  bytes = fs.load("catch/a")
+  for _ in 0..20 {
+    fs.save("catch/a", bytes)
+    fs.pass_time(15s)
+  }
+
+  expect skipped(fs) == 19 and fs.report().devices[1].activity.time_awake - before == 40s
+}
+
+test "comparing a copy doesn't make it a favorite, or put off its replacement" {
+  files: List<(Str, Size)> = [("catch/a", 1), ("catch/b", 1), ("catch/c", 1)]
+  var fs = with_files(Hardware { ..four_disks(), slots: 2 }, files)
+  for (path, _) in files[..2] { load_and_rest(edit fs, path) }
+  fs.save("catch/a", contents(1))
+  _ = fs.load("catch/c")
+  expect skipped(fs) == 1 and fs.list("catch").map(entry => entry.copied_bytes) == [0, 1, 1]
+}
+
+test "a difference is found anywhere in a large file, and ends the comparison" {
+  (at, looked_at) = each((0, 65_536), (65_535, 65_536), (65_536, 131_072), (149_999, 150_000))
+  var fs = atoll.open(), bytes = contents(150_000)
+  fs.save("catch/a", bytes)
+  if each(false, true) { _ = fs.load("catch/a") }
+  before = bytes_read(fs)[0]
+  bytes[at] = 0
+  fs.save("catch/a", bytes)
+  expect skipped(fs) == 0 and bytes_read(fs)[0] - before == looked_at
+  expect fs.load("catch/a") == bytes
+}
+
+test "a hole is filled wherever it is, even in a block that has a copy" {
+  var fs = atoll.open()
+  hole = each(0..3)
+  for at in 0..3 {
+    if at != hole { fs.write("catch/a", at, "x") }
+  }
+
+  fs.resize("catch/a", 3)
+  bytes = fs.load("catch/a")
+  fs.save("catch/a", bytes)
+  expect skipped(fs) == 0 and fs.report().parked_bytes == 3
+}
+
+test "a save that follows a power cut is safe, whether or not it's skipped" {
+  var office = with_files(four_disks(), [("catch/a", 150)])
+  damage = each<Damage>(:lose_all, :keep_all, :tear(1))
+  other = "n".repeat(150).bytes
+  var has_returned = false, steps = 0
+  while not has_returned {
+    var fs = copy office
+    fs.cut_power_after(steps, damage)
+    has_returned = true
+    for _ in 0..2 {
+      fs.save("catch/a", other) catch PowerLost(_) { has_returned = false }
+    }
+
+    fs.restart()
+    expect skipped(fs) == Int(has_returned)
+    fs.save("catch/a", other)
+    fs.restart()
+    expect fs.load("catch/a") == other
+    steps += 1
+  }
+}
+
+test "nothing is skipped while the power is off, and a folder isn't an empty file" {
+  var fs = with_files(four_disks(), [("catch/a", 0)])
+  expect fs.save("catch", "") fails :not_a_file
+  fs.cut_power_after(0)
+  expect fs.make_folder("nets") fails PowerLost {}
+  expect fs.save("catch/a", "") fails PowerLost {}
+  fs.restart()
+  expect skipped(fs) == 0
 }
