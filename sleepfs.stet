@@ -15,7 +15,7 @@ import ./core/grouping
 import ./core/joining { Joiner }
 import ./core/journal
 import ./core/lookup
-import ./core/placement
+import ./core/placement { Availability }
 import ./core/problems
 import ./core/rack as racks { Rack, always_on }
 import ./core/rehoming
@@ -504,22 +504,51 @@ fn FileSystem.store(edit self, path: Str, position: Position, bytes: [u8]) {
   devices = @volume.availability()
   file = @destination(path, bytes.size)
   prove placement.awake_room(devices) == @awake_room()
+  plan = @plan(devices, file, position, bytes.size)
+  @carry_out(plan, file, position, bytes)
+  proof {
+    if file.changes is [:add(_, _, link, _)] {
+      lookup.vacancy_is_filled(old @volume.catalog, @volume.catalog, path, link)
+    }
+
+    lookup.paths_are_kept(old @volume.catalog, @volume.catalog)
+  }
+}
+
+// A write that can no longer be refused. Its extents are set aside until it's carried out, or
+// they're released.
+type Plan { shares: List<Size>, extents: List<Extent>, changes: List<Change> }
+
+fn FileSystem.plan(
+  edit self,
+  devices: [Availability],
+  file: Destination,
+  position: Position,
+  size: Size,
+) -> Plan fails Problem {
   offset = position.offset(file.size)
-  if Size.of(offset + bytes.size) is none { fail Problem.too_large }
-  shares = placement.share_out(devices, file.home, bytes.size) else fail Problem.full
+  if Size.of(offset + size) is none { fail Problem.too_large }
+  shares = placement.share_out(devices, file.home, size) else fail Problem.full
   extents = @volume.allocate_shares(shares, offset)
-  changes = file.changes_for(extents, position, bytes.size)
+  changes = file.changes_for(extents, position, size)
   if not @volume.can_commit(changes) {
     @volume.release(extents)
     fail Problem.catalog_full
   }
 
+  Plan { shares, extents, changes }
+}
+
+fn FileSystem.carry_out(edit self, plan: Plan, file: Destination, position: Position, bytes: [u8])
+    fails PowerLost {
+  Plan { shares, extents, changes } = plan
+  offset = position.offset(file.size)
   for device, share in shares {
     invariant @volume.is_planned(extents)
       and @volume.has_files_of(old @volume)
       and identical(@volume.catalog, old @volume.catalog)
 
-    if share > 0 and not devices[device].is_awake { @volume.wake(u8(device)) }
+    if share > 0 { @volume.wake(u8(device)) }
   }
 
   @volume.write_all(extents, offset, bytes)
@@ -534,14 +563,6 @@ fn FileSystem.store(edit self, path: Str, position: Position, bytes: [u8]) {
     bytes,
     position.size_after(file.size, bytes.size),
   )
-  proof {
-    if file.changes is [:add(_, _, link, _)] {
-      lookup.vacancy_is_filled(written.catalog, @volume.catalog, path, link)
-    }
-
-    prove @volume.catalog.keeps_names_of(written.catalog)
-    lookup.paths_are_kept(written.catalog, @volume.catalog)
-  }
 
   if position is :whole_file { @copies.cut(file.id, bytes.size) }
   spec cut = @copies
