@@ -346,7 +346,8 @@ pub fn FileSystem.append(edit self, path: Str, bytes: [u8]) fails Problem | Powe
 }
 
 // Replaces all of a file, which is created if it's missing. If the file has just these bytes and no
-// holes, nothing is stored, provided that they can be compared without waking a disk.
+// holes, nothing is stored. But comparing wakes a disk only if the awake devices have no room for
+// the save, so bytes that are on a sleeping disk and have no copy are usually stored again.
 pub fn FileSystem.save(edit self, path: Str, bytes: [u8]) fails Problem | PowerLost {
   spec id = (old self).file_for(path)
 
@@ -360,8 +361,18 @@ pub fn FileSystem.save(edit self, path: Str, bytes: [u8]) fails Problem | PowerL
   file = @destination(path, bytes.size)
   if @could_be_unchanged(file, bytes.size) {
     uncopied = @copies.uncopied(@volume.catalog, file.id)
-    is_in_reach = uncopied.all(extent => @volume.rack.is_awake(extent.device))
-    if is_in_reach and @matches(file.id, uncopied, bytes) { return @skip_save(file.id) }
+    asleep = @sleeping_disks(uncopied)
+    if asleep.is_empty() {
+      if @matches(file.id, uncopied, bytes) { return @skip_save(file.id) }
+    } else if @plan_with_woken(asleep, file, bytes.size) is some(plan) {
+      for disk in asleep { @volume.wake(disk) }
+      if not @matches(file.id, uncopied, bytes) {
+        return @carry_out(plan, file, :whole_file, bytes)
+      }
+
+      @volume.release(plan.extents)
+      return @skip_save(file.id)
+    }
   }
 
   @store(path, :whole_file, bytes)
@@ -372,6 +383,23 @@ fn FileSystem.could_be_unchanged(self, file: Destination, size: Size) -> Bool {
   file.changes.is_empty()
     and file.size == size
     and not @volume.catalog.node(file.id).extents.has_hole(size)
+}
+
+// Returns the sleeping disks that hold any of some extents, from the least room up.
+fn FileSystem.sleeping_disks(self, extents: [Extent]) -> List<u8> {
+  var disks = List<u8>()
+  for extent in extents {
+    if not @volume.rack.is_awake(extent.device) { _ = disks.push_unique(extent.device) }
+  }
+
+  disks.sorted_by(disk => @volume.room(disk))
+}
+
+// Plans a save as it would be stored once some disks had been woken to compare it. Returns none if
+// they mustn't be, as there's room for the save without one of them, or it would then be refused.
+fn FileSystem.plan_with_woken(edit self, disks: [u8], file: Destination, size: Size) -> Plan? {
+  devices = try placement.with_woken(@volume.availability(), disks, size)
+  @plan(devices, file, :whole_file, size) catch Problem(_) { none }
 }
 
 // Compares some bytes with a file's copies, and then with the rest of it, which is on awake

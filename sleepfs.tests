@@ -298,13 +298,27 @@ fn check_copies(fs: FileSystem, model: Model, slots: SlotModel) {
   }
 }
 
-// Whether a save is over a file of its size with no holes, and no sleeping disk has to be looked
-// at.
-fn can_compare(fs: FileSystem, model: Model, slots: SlotModel, path: Str, bytes: [u8]) -> Bool {
-  contents = model.contents(path) else return false
-  if contents.size != bytes.size or contents.has(none) { return false }
+// Returns the file system with the disks awake that a save needs to look at, or none if the call
+// isn't compared. Those may wake only if all but the roomiest leave it short of room, and it isn't
+// refused.
+fn ready_to_compare(fs: FileSystem, model: Model, slots: SlotModel, call: Call) -> FileSystem? {
+  :save(path, bytes) = call else return none
+  contents = try model.contents(path)
+  if contents.size != bytes.size or contents.has(none) { return none }
   held = held_bytes(fs, path, 0, bytes.size, at => not slots.has_copy(path, at))
-  every at, device in fs.report().devices { device.is_awake or held[at] == 0 }
+  var ready = copy fs, most_room: Size? = none
+  ready.cut_power_after(1 << 40)
+  for at, device in fs.report().devices {
+    if device.is_awake or held[at] == 0 { continue }
+    ready.volume.wake(u8(at))
+    most_room = max(device.room, most_room else 0)
+  }
+
+  last_room = most_room else return ready
+  awake_room = ready.report().devices.filter(device => device.is_awake).sum(device => device.room)
+  if awake_room - last_room >= bytes.size { return none }
+  if bytes.size > room(fs.report()) or would_overflow(ready, call) { return none }
+  ready
 }
 
 // Returns an earlier report, with the bytes that have been read since and their energy.
@@ -357,9 +371,8 @@ fn run_history(take rng: Rng, hardware: Hardware, policy: Policy) {
 
     earlier = copy fs
     before = fs.report()
-    is_skipped = call is :save(path, bytes)
-      and can_compare(earlier, model, slots, path, bytes)
-      and model.read(path) == bytes
+    compared = ready_to_compare(earlier, model, slots, call)
+    is_skipped = compared is not none and call is :save(path, bytes) and model.read(path) == bytes
     var changed = model
     makes_sense = changed.apply(call)
     perform(edit fs, call, model) catch e {
@@ -371,7 +384,7 @@ fn run_history(take rng: Rng, hardware: Hardware, policy: Policy) {
         }
         Problem(problem) => {
           // A save may have been compared before it was refused.
-          was = if call is :save(path, bytes) and can_compare(earlier, model, slots, path, bytes) {
+          was = if compared is not none and call is :save(_, bytes) {
             with_reads_of(before, fs, bytes.size)
           } else {
             before
@@ -394,12 +407,12 @@ fn run_history(take rng: Rng, hardware: Hardware, policy: Policy) {
     model = changed
     expect makes_sense and agrees(fs, model)
     expect fs.report().saves_skipped == before.saves_skipped + Int(is_skipped)
-    if is_skipped and call is :save(path, bytes) {
-      check_skipped(earlier, fs, slots, path, bytes.size)
+    if is_skipped and compared is some(ready) and call is :save(path, bytes) {
+      check_skipped(ready, fs, slots, path, bytes.size)
       continue
     }
 
-    expect not would_overflow(earlier, call)
+    expect not would_overflow(compared else earlier, call)
     check_spin_ups(call, before, fs.report())
     if call is :send_home {
       check_sent_home(earlier, fs)

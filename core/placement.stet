@@ -45,6 +45,21 @@ pub fn share_out(devices: [Availability], home: u8, size: Size) -> List<Size>? {
   shares
 }
 
+// Returns the devices as they'd be after some disks were woken in turn for a write, or none if one
+// of those would wake when the others that are awake have room for it.
+pub fn with_woken(
+  take devices: List<Availability>,
+  disks: [u8],
+  size: Size,
+) -> List<Availability>? {
+  for disk in disks {
+    if devices.sum(device => if device.is_awake { device.room } else { 0 }) >= size { return none }
+    devices[disk].is_awake = true
+  }
+
+  devices
+}
+
 // Returns the room on each device that's awake or has to be woken, and 0 for the others. It wakes
 // as few disks as it can, and the home disk if that will do.
 fn usable_rooms(devices: [Availability], home: u8, size: Size) -> List<Size> {

@@ -14,6 +14,13 @@ test share_out {
   [awake(1), asleep(2), asleep(1)], 1, 5 => none
 }
 
+test with_woken {
+  [awake(4), asleep(0), asleep(9)], [1], 5    => [awake(4), awake(0), asleep(9)]
+  [awake(5), asleep(0), asleep(9)], [1], 5    => none
+  [awake(2), asleep(2), asleep(9)], [1, 2], 5 => [awake(2), awake(2), awake(9)]
+  [awake(2), asleep(3), asleep(9)], [1, 2], 5 => none
+}
+
 type Room = Int where 0 <= it <= 6
 
 test "a write wakes as few disks as it can" (first: Room, disks: [(Bool, Room); 4], size: u8) {

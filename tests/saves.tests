@@ -113,6 +113,42 @@ test "a save that there's room to park is parked, and wakes no disk to compare" 
   expect skipped(fs) == 1
 }
 
+test "a save that there's no room to park wakes its file's disk to compare" {
+  var fs = with_files(Hardware { ..four_disks(), parking_bytes: 99 }, [("catch/a", 100)])
+  (before, is_same) = (copy fs, each(true, false))
+  bytes = if is_same { contents(100) } else { List.filled(100, u8(1)) }
+  fs.save("catch/a", bytes)
+  expect awake_disks(fs) == [1] and skipped(fs) == Int(is_same)
+  expect (bytes_written(fs) == bytes_written(before)) == is_same
+  expect fs.report().devices[1].room == before.report().devices[1].room
+  expect fs.report().parked_bytes == 0 and fs.load("catch/a") == bytes
+}
+
+test "a full disk wakes to compare, and another only if the bytes differ" {
+  var fs = FileSystem.new(Hardware { disk_bytes: [100, 100], parking_bytes: 0 })
+  fs.save("a", contents(100))
+  fs.pass_time(1h)
+  (bytes, count, spin_ups) = each((contents(100), 1, 2), (List.filled(100, u8(1)), 0, 3))
+  fs.save("a", bytes)
+  expect skipped(fs) == count and fs.report().spin_ups == spin_ups and fs.load("a") == bytes
+}
+
+test "bytes that differ go to the disk that woke to compare them, and their home sleeps on" {
+  var fs = with_files(Hardware { ..four_disks(), parking_bytes: 0 }, [("catch/a", 100)])
+  fs.set_home("catch/a", 2)
+  fs.save("catch/a", "n".repeat(100))
+  expect awake_disks(fs) == [1] and fs.report().devices[1].parked_bytes == 100
+}
+
+test "a second disk doesn't wake to compare if the first has room for the save" {
+  var fs = with_files(Hardware { ..four_disks(), parking_bytes: 0 }, [("catch/a", 50)])
+  fs.set_home("catch/a", 2)
+  fs.append("catch/a", contents(100)[50..])
+  fs.pass_time(1h)
+  fs.save("catch/a", contents(100))
+  expect awake_disks(fs) == [2] and skipped(fs) == 0 and fs.report().parked_bytes == 0
+}
+
 test "a save that can't be stored wakes no disk to compare" {
   var fs = FileSystem.new(Hardware { disk_bytes: [100], parking_bytes: 0 })
   fs.save("a", contents(100))
