@@ -8,9 +8,9 @@ pub module
 import ./core/batches { Delays }
 import ./core/catalog { Catalog, Node, root }
 import ./core/changes { Change, Id, size_after_all, size_after_places }
-import ./core/copies { Copies }
+import ./core/copies as copying { Copies }
 import ./core/energy
-import ./core/extents { Extent, Spot, covers_just, occupants }
+import ./core/extents { Extent, Spot, any_occupies, covers_just, occupants }
 import ./core/grouping
 import ./core/joining { Joiner }
 import ./core/journal
@@ -29,7 +29,7 @@ pub type PowerDraw = energy.PowerDraw
 pub type Activity = energy.Activity
 pub type Kind = changes.Kind
 pub type JournalSize = journal.JournalSize
-pub type BlockSize = copies.BlockSize
+pub type BlockSize = copying.BlockSize
 
 // With this limit, the bytes of all the devices can be added up in a Size.
 pub type Capacity = Int where 0 <= it <= 1 << 47
@@ -132,6 +132,8 @@ pub type FileSystem {
   claim every pub method except [read, load, write, append, save, resize, remove, restart] {
     identical(@copies, old @copies)
   }
+  // Writes at an offset and appends are never skipped, and a restart keeps the count.
+  claim every pub method except [save] { @saves_skipped == old @saves_skipped }
   // A path goes on leading to the same file.
   claim every pub method except [rename, remove, restart] {
     if @volume.rack.has_power() { lookup.keeps_paths(old @volume.catalog, @volume.catalog) }
@@ -153,6 +155,13 @@ spec fn FileSystem.has_uncopied_bytes_on(
   end: Int,
 ) -> Bool {
   @find(path) is some(id) and @copies.needs(@volume.catalog, device, id, start, end)
+}
+
+// Whether the file at a path has just these bytes, and no hole.
+spec fn FileSystem.has_saved(self, path: Str, bytes: [u8]) -> Bool {
+  @find(path) is some(id)
+    and @volume.has_contents(id, bytes)
+    and @volume.catalog.stores(id, 0, bytes.size)
 }
 
 // The file that a write to a path changes or creates.
@@ -323,7 +332,7 @@ pub fn FileSystem.write(edit self, path: Str, offset: Size, bytes: [u8]) fails P
     @find(path) == id and @volume.has_written(old @volume, id, offset, bytes, size)
   }
 
-  claim before Rack.spin_up(_, _) { (old self).awake_room() < bytes.size }
+  claim before Rack.spin_up(_, _) { (old @volume).awake_room() < bytes.size }
   claim if fails Problem { Rack.spin_up never called }
 
   @store(path, :at(offset), bytes)
@@ -339,7 +348,7 @@ pub fn FileSystem.append(edit self, path: Str, bytes: [u8]) fails Problem | Powe
       and @volume.has_written(old @volume, id, old_size, bytes, old_size + bytes.size)
   }
 
-  claim before Rack.spin_up(_, _) { (old self).awake_room() < bytes.size }
+  claim before Rack.spin_up(_, _) { (old @volume).awake_room() < bytes.size }
   claim if fails Problem { Rack.spin_up never called }
 
   @store(path, :at_end, bytes)
@@ -355,67 +364,163 @@ pub fn FileSystem.save(edit self, path: Str, bytes: [u8]) fails Problem | PowerL
     @find(path) == id and @volume.has_written(old @volume, id, 0, bytes, bytes.size)
   }
 
-  claim before Rack.spin_up(_, _) { (old self).awake_room() < bytes.size }
+  claim before Rack.spin_up(_, _) { (old @volume).awake_room() < bytes.size }
   claim if fails Problem { Rack.spin_up never called }
 
-  file = @destination(path, bytes.size)
-  if @could_be_unchanged(file, bytes.size) {
-    uncopied = @copies.uncopied(@volume.catalog, file.id)
-    asleep = @sleeping_disks(uncopied)
-    if asleep.is_empty() {
-      if @matches(file.id, uncopied, bytes) { return @skip_save(file.id) }
-    } else if @plan_with_woken(asleep, file, bytes.size) is some(plan) {
-      for disk in asleep { @volume.wake(disk) }
-      if not @matches(file.id, uncopied, bytes) {
-        return @carry_out(plan, file, :whole_file, bytes)
-      }
+  // Only a save that has nothing to change is counted as skipped. It writes nothing, and leaves
+  // each byte where it was and each copy as it was.
+  claim if @saves_skipped != old @saves_skipped {
+    succeeds and @saves_skipped == old @saves_skipped + 1 and (old self).has_saved(path, bytes)
+  }
 
-      @volume.release(plan.extents)
-      return @skip_save(file.id)
+  claim if @saves_skipped != old @saves_skipped {
+    Rack.write never called and Copies.write never called
+  }
+
+  claim if @saves_skipped != old @saves_skipped {
+    identical(@volume.catalog, old @volume.catalog) and identical(@copies, old @copies)
+  }
+
+  // If that can be seen without waking a disk, it's skipped however little room there is, and keeps
+  // no disk spinning.
+  claim if (old self).has_saved(path, bytes) and (old @copies).is_in_reach(old @volume, id) {
+    not (fails Problem.full or fails Problem.catalog_full)
+      and if succeeds {
+        @saves_skipped > old @saves_skipped
+          and every disk: u8 { @volume.leaves_alone(old @volume, disk) }
+      }
+  }
+
+  file = @destination(path, bytes.size)
+  match compare(edit @volume, @copies, file, bytes) {
+    :same => {
+      @saves_skipped += 1
+      @volume.note_use(file.id, :writing, @policy.together_within)
+    }
+    :unplanned => {
+      proof volumes.awake_room_stays(old @volume, @volume)
+      @store(path, :whole_file, bytes)
+    }
+    :planned(plan) => {
+      carry_out(edit @volume, edit @copies, @policy, plan, file, :whole_file, bytes)
+      proof lookup.paths_are_kept(old @volume.catalog, @volume.catalog)
+    }
+  }
+}
+
+// A save that isn't known to be the same as its file has to be stored. It has a plan already if
+// disks were woken to compare it, since it mustn't then be refused.
+type Comparison = same | unplanned | planned(Plan)
+
+fn compare(edit volume: Volume, copies: Copies, file: Destination, bytes: [u8]) -> Comparison
+    fails PowerLost {
+  spec is_same = file.changes.is_empty()
+    and (old volume).has_contents(file.id, bytes)
+    and (old volume).catalog.stores(file.id, 0, bytes.size)
+
+  proved require volume.is_ready() and copies.agrees_with(volume)
+  proved require file.size == volume.catalog.size_of(file.id)
+  claim if succeeds {
+    volume.has_files_of(old volume) and identical(volume.catalog, old volume.catalog)
+  } else {
+    not volume.rack.has_power()
+  }
+
+  claim if succeeds {
+    match result {
+      :same => volume.is_ready() and is_same
+      :unplanned => volume.is_ready() and volume.has_devices_of(old volume)
+      :planned(plan) => file.changes.is_empty()
+        and volume.is_planned(plan.extents)
+        and plan.is_for(file, :whole_file, bytes.size)
+        and (old volume).awake_room() < bytes.size
     }
   }
 
-  @store(path, :whole_file, bytes)
-}
+  claim if succeeds and is_same and copies.is_in_reach(old volume, file.id) {
+    result is :same and every disk: u8 { volume.leaves_alone(old volume, disk) }
+  }
 
-// Whether the file exists, has this size and has no hole for a save to fill.
-fn FileSystem.could_be_unchanged(self, file: Destination, size: Size) -> Bool {
-  file.changes.is_empty()
-    and file.size == size
-    and not @volume.catalog.node(file.id).extents.has_hole(size)
+  claim before Rack.spin_up(_, _) { (old volume).awake_room() < bytes.size }
+  claim if succeeds and result is :unplanned { Rack.spin_up never called }
+  claim Rack.write never called
+
+  if not file.changes.is_empty() or file.size != bytes.size { return :unplanned }
+  if volume.catalog.node(file.id).extents.has_hole(file.size) { return :unplanned }
+  uncopied = copies.uncopied(volume.catalog, file.id)
+  asleep = sleeping_disks(volume, uncopied)
+  if asleep.is_empty() {
+    return if matches(edit volume, copies, file.id, uncopied, bytes) { :same } else { :unplanned }
+  }
+
+  prove not copies.is_in_reach(volume, file.id) by {
+    prove every extent in uncopied {
+      volume.catalog.is_on(extent.device, file.id, extent.start)
+        and not copies.has_byte(file.id, extent.start)
+    }
+  }
+
+  // No disk wakes if there's room for the save without it, or if the save would then be refused.
+  devices = volume.availability()
+  prove placement.awake_room(devices) == volume.awake_room()
+  woken = placement.with_woken(devices, asleep, bytes.size) else return :unplanned
+  plan = plan_write(edit volume, woken, file, :whole_file, bytes.size) catch Problem(_) {
+    return :unplanned
+  }
+
+  for disk in asleep {
+    invariant volume.is_planned(plan.extents)
+      and volume.has_files_of(old volume)
+      and identical(volume.catalog, old volume.catalog)
+
+    volume.wake(disk)
+  }
+
+  if not matches(edit volume, copies, file.id, uncopied, bytes) { return :planned(plan) }
+  spec compared = volume
+  volume.release(plan.extents)
+  prove every spot: Spot {
+    compared.is_set_aside(spot) == any_occupies(plan.extents, spot)
+  }
+
+  :same
 }
 
 // Returns the sleeping disks that hold any of some extents, from the least room up.
-fn FileSystem.sleeping_disks(self, extents: [Extent]) -> List<u8> {
+fn sleeping_disks(volume: Volume, extents: [Extent]) -> List<u8> {
+  claim result.is_empty() == every extent in extents { volume.is_awake(extent.device) }
+
   var disks = List<u8>()
   for extent in extents {
-    if not @volume.rack.is_awake(extent.device) { _ = disks.push_unique(extent.device) }
+    if not volume.rack.is_awake(extent.device) { _ = disks.push_unique(extent.device) }
   }
 
-  disks.sorted_by(disk => @volume.room(disk))
-}
-
-// Plans a save as it would be stored once some disks had been woken to compare it. Returns none if
-// they mustn't be, as there's room for the save without one of them, or it would then be refused.
-fn FileSystem.plan_with_woken(edit self, disks: [u8], file: Destination, size: Size) -> Plan? {
-  devices = try placement.with_woken(@volume.availability(), disks, size)
-  @plan(devices, file, :whole_file, size) catch Problem(_) { none }
+  disks.sorted_by(disk => volume.room(disk))
 }
 
 // Compares some bytes with a file's copies, and then with the rest of it, which is on awake
 // devices.
-fn FileSystem.matches(edit self, id: Id, uncopied: [Extent], bytes: [u8]) -> Bool {
-  if not @copies.matches(edit @volume, id, bytes) { return false }
-  for extent in uncopied {
-    if not @volume.matches(extent, bytes) { return false }
+fn matches(edit volume: Volume, copies: Copies, id: Id, uncopied: [Extent], bytes: [u8]) -> Bool {
+  proved require volume.rack.has_power() and copies.agrees_with(volume)
+  proved require volume.catalog.size_of(id) == bytes.size
+  proved require volume.catalog.stores(id, 0, bytes.size)
+  proved require copies.are_uncopied(volume.catalog, id, bytes.size, uncopied)
+  claim if succeeds { result == (old volume).has_contents(id, bytes) }
+  claim if succeeds {
+    volume.has_only_looked_since(old volume)
+  } else {
+    not volume.rack.has_power()
+  }
+
+  if not copies.matches(edit volume, id, bytes) { return false }
+  for done, extent in uncopied {
+    invariant volume.has_only_looked_since(old volume)
+    invariant every earlier in uncopied[..done] { (old volume).holds(earlier, 0, bytes) }
+
+    if not volume.matches(extent, bytes) { return false }
   }
 
   true
-}
-
-fn FileSystem.skip_save(edit self, id: Id) {
-  @saves_skipped += 1
-  @volume.note_use(id, :writing, @policy.together_within)
 }
 
 // Cuts a file short, or extends it with zeros.
@@ -448,6 +553,37 @@ spec fn Position.size_after(self, file_size: Size, count: Int) -> Int {
 // The file that a write is for. If it's new, `changes` has the one that creates it.
 type Destination { id: Id, home: u8, size: Size, changes: List<Change> }
 
+// Whether some changes give the file the extents of a write of `size` bytes, and do nothing else.
+spec fn Destination.is_written_by(
+  self,
+  changes: [Change],
+  extents: [Extent],
+  position: Position,
+  size: Size,
+) -> Bool {
+  offset = position.offset(@size)
+  (every spot: Spot {
+    changes.count(change => change.fills(spot)) == occupants(extents, spot)
+  })
+    and @changes.is_prefix_of(changes)
+    and (every at in @changes.size..changes.size { changes[at].leaves_names() })
+    and size_after_all(changes, @id, @size) == position.size_after(@size, size)
+    and (every other: Id {
+      every was: Int { other == @id or size_after_all(changes, other, was) == was }
+    })
+    and (every at in offset..offset + size {
+      any change in changes { change.displaces(@id, at) }
+    })
+    and every change in changes {
+      match change {
+        :add(_, _, _, _) => true
+        :resize(id, end) => id == @id and end == size and position is :whole_file
+        :place(id, extent) => id == @id and extents.has(extent)
+        else => false
+      }
+    }
+}
+
 // The changes that give the file the extents of a write, which is of `size` bytes.
 fn Destination.changes_for(
   self,
@@ -459,29 +595,7 @@ fn Destination.changes_for(
 
   proved require covers_just(extents, offset, offset + size)
   proved require @changes.is_empty() or @changes is [:add(_, _, _, _)]
-  claim every spot: Spot {
-    result.count(change => change.fills(spot)) == occupants(extents, spot)
-  }
-
-  claim @changes.is_prefix_of(result)
-    and every at in @changes.size..result.size { result[at].leaves_names() }
-  claim size_after_all(result, @id, @size) == position.size_after(@size, size)
-  claim every other: Id {
-    every was: Int { other == @id or size_after_all(result, other, was) == was }
-  }
-
-  claim every at in offset..offset + size {
-    any change in result { change.displaces(@id, at) }
-  }
-
-  claim every change in result {
-    match change {
-      :add(_, _, _, _) => true
-      :resize(id, end) => id == @id and end == size and position is :whole_file
-      :place(id, extent) => id == @id and extents.has(extent)
-      else => false
-    }
-  }
+  claim @is_written_by(result, extents, position, size)
 
   var changes = @changes + extents.map(extent => Change.place(@id, extent))
 
@@ -526,14 +640,14 @@ fn FileSystem.store(edit self, path: Str, position: Position, bytes: [u8]) {
     @volume.has_files_of(old @volume) and identical(@copies, old @copies)
   }
 
-  claim before Rack.spin_up(_, _) { (old self).awake_room() < bytes.size }
+  claim before Rack.spin_up(_, _) { (old @volume).awake_room() < bytes.size }
   claim if fails Problem { Rack.spin_up never called }
 
   devices = @volume.availability()
   file = @destination(path, bytes.size)
-  prove placement.awake_room(devices) == @awake_room()
-  plan = @plan(devices, file, position, bytes.size)
-  @carry_out(plan, file, position, bytes)
+  prove placement.awake_room(devices) == @volume.awake_room()
+  plan = plan_write(edit @volume, devices, file, position, bytes.size)
+  carry_out(edit @volume, edit @copies, @policy, plan, file, position, bytes)
   proof {
     if file.changes is [:add(_, _, link, _)] {
       lookup.vacancy_is_filled(old @volume.catalog, @volume.catalog, path, link)
@@ -547,44 +661,97 @@ fn FileSystem.store(edit self, path: Str, position: Position, bytes: [u8]) {
 // they're released.
 type Plan { shares: List<Size>, extents: List<Extent>, changes: List<Change> }
 
-fn FileSystem.plan(
-  edit self,
+spec fn Plan.is_for(self, file: Destination, position: Position, size: Size) -> Bool {
+  offset = position.offset(file.size)
+  offset + size <= 1 << 56
+    and covers_just(@extents, offset, offset + size)
+    and file.is_written_by(@changes, @extents, position, size)
+}
+
+fn plan_write(
+  edit volume: Volume,
   devices: [Availability],
   file: Destination,
   position: Position,
   size: Size,
 ) -> Plan fails Problem {
+  proved require volume.is_ready()
+    and (file.changes.is_empty() or file.changes is [:add(_, _, _, _)])
+  claim if succeeds {
+    volume.is_planned(result.extents) and result.is_for(file, position, size)
+  } else {
+    volume.is_ready()
+  }
+
+  claim volume.is_untouched_since(old volume) and volume.has_files_of(old volume)
+  claim volume.has_devices_of(old volume)
+  claim if succeeds and placement.awake_room(devices) >= size {
+    every at, share in result.shares { at < devices.size and (devices[at].is_awake or share == 0) }
+  }
+
   offset = position.offset(file.size)
   if Size.of(offset + size) is none { fail Problem.too_large }
   shares = placement.share_out(devices, file.home, size) else fail Problem.full
-  extents = @volume.allocate_shares(shares, offset)
+  extents = volume.allocate_shares(shares, offset)
   changes = file.changes_for(extents, position, size)
-  if not @volume.can_commit(changes) {
-    @volume.release(extents)
+  if not volume.can_commit(changes) {
+    volume.release(extents)
     fail Problem.catalog_full
   }
 
   Plan { shares, extents, changes }
 }
 
-fn FileSystem.carry_out(edit self, plan: Plan, file: Destination, position: Position, bytes: [u8])
-    fails PowerLost {
+fn carry_out(
+  edit volume: Volume,
+  edit copies: Copies,
+  policy: Policy,
+  plan: Plan,
+  file: Destination,
+  position: Position,
+  bytes: [u8],
+) fails PowerLost {
+  proved require volume.is_planned(plan.extents) and plan.is_for(file, position, bytes.size)
+  proved require file.size == volume.catalog.size_of(file.id) and copies.agrees_with(volume)
+  claim if succeeds {
+    volume.is_ready()
+      and copies.agrees_with(volume)
+      and volume.has_written(
+        old volume,
+        file.id,
+        position.offset(file.size),
+        bytes,
+        position.size_after(file.size, bytes.size),
+      )
+  } else {
+    not volume.rack.has_power()
+  }
+
+  claim if succeeds {
+    volume.catalog.follows_names(old volume.catalog, plan.changes)
+  }
+
+  claim before Rack.spin_up(_, disk) {
+    (plan.shares.get(disk) else 0) > 0 and not (old volume).is_awake(disk)
+  }
+
   Plan { shares, extents, changes } = plan
   offset = position.offset(file.size)
   for device, share in shares {
-    invariant @volume.is_planned(extents)
-      and @volume.has_files_of(old @volume)
-      and identical(@volume.catalog, old @volume.catalog)
+    invariant volume.is_planned(extents)
+      and volume.has_files_of(old volume)
+      and identical(volume.catalog, old volume.catalog)
+    invariant every disk: u8 { volume.is_awake(disk) or not (old volume).is_awake(disk) }
 
-    if share > 0 { @volume.wake(u8(device)) }
+    if share > 0 { volume.wake(u8(device)) }
   }
 
-  @volume.write_all(extents, offset, bytes)
-  spec written = @volume
-  @volume.commit(changes)
+  volume.write_all(extents, offset, bytes)
+  spec written = volume
+  volume.commit(changes)
   proof volumes.commit_writes(
     written,
-    @volume,
+    volume,
     changes,
     file.id,
     offset,
@@ -592,15 +759,15 @@ fn FileSystem.carry_out(edit self, plan: Plan, file: Destination, position: Posi
     position.size_after(file.size, bytes.size),
   )
 
-  if position is :whole_file { @copies.cut(file.id, bytes.size) }
-  spec cut = @copies
-  @copies.write(edit @volume, file.id, offset, bytes)
-  proof copies.follow_a_write(
-    old @copies,
+  if position is :whole_file { copies.cut(file.id, bytes.size) }
+  spec cut = copies
+  copies.write(edit volume, file.id, offset, bytes)
+  proof copying.follow_a_write(
+    old copies,
     cut,
-    @copies,
-    old @volume,
-    @volume,
+    copies,
+    old volume,
+    volume,
     file.id,
     offset,
     bytes,
@@ -608,16 +775,10 @@ fn FileSystem.carry_out(edit self, plan: Plan, file: Destination, position: Posi
   )
   home_share = shares[file.home]
   if home_share > 0 {
-    @volume.count_write(file.home, home_share, @policy.batch_bytes)
+    volume.count_write(file.home, home_share, policy.batch_bytes)
   }
 
-  @volume.note_use(file.id, :writing, @policy.together_within)
-}
-
-// The bytes that no file uses, on all the devices that are awake.
-spec fn FileSystem.awake_room(self) -> Int {
-  range_list(0, @volume.rack.device_count())
-    .sum(at => if @volume.rack.is_awake(u8(at)) { @volume.unused_bytes(u8(at)) } else { 0 })
+  volume.note_use(file.id, :writing, policy.together_within)
 }
 
 fn FileSystem.destination(self, path: Str, size: Size) -> Destination {

@@ -229,26 +229,59 @@ fn Copies.drop(edit self, block: Block) {
 
 // Returns where those of a file's bytes that have no copy are stored.
 pub fn Copies.uncopied(self, catalog: Catalog, id: Id) -> List<Extent> {
+  claim @are_uncopied(catalog, id, catalog.size_of(id), result)
+
   file = catalog.node(id)
   var found = List<Extent>(), start = 0
-  for block in @copied_blocks(id, 0, file.size) {
+  blocks = @copied_blocks(id, 0, file.size)
+  for done, block in blocks {
+    invariant start == if done == 0 { 0 } else { min(blocks[done - 1] + @block_bytes, file.size) }
+    invariant @are_uncopied(catalog, id, start, found)
+
+    prove every at in start..block { not @has_byte(id, at) }
     found.append(file.extents.within(start, block))
     start = min(block + @block_bytes, file.size)
   }
 
+  prove every at in start..file.size { not @has_byte(id, at) }
   found.append(file.extents.within(start, file.size))
   found
 }
 
 // Whether each of a file's copies holds its part of `bytes`. That doesn't count as reading them.
 pub fn Copies.matches(self, edit volume: Volume, id: Id, bytes: [u8]) -> Bool fails PowerLost {
+  proved require volume.rack.has_power() and @agrees_with(volume)
+  claim if succeeds {
+    result == every at, byte in bytes { not @has_byte(id, at) or (old volume).byte(id, at) == byte }
+  }
+
+  claim if succeeds {
+    volume.has_only_looked_since(old volume)
+  } else {
+    not volume.rack.has_power()
+  }
+
   var found = List<u8>()
-  for block in @copied_blocks(id, 0, bytes.size) {
+  blocks = @copied_blocks(id, 0, bytes.size)
+  for done, block in blocks {
+    invariant volume.has_only_looked_since(old volume)
+    invariant every earlier in blocks[..done] {
+      every at in earlier..min(earlier + @block_bytes, bytes.size) {
+        (old volume).byte(id, at) == bytes[at]
+      }
+    }
+
     size = min(@block_bytes, bytes.size - block)
     volume.count_slot_use(bytes_read: size)
     held = @contents.get((id, block)) else panic("it was just listed")
     found.clear()
     held.read(0, size, edit found)
+    prove every at in block..block + size {
+      @has_byte(id, at) and found[at - block] == (old volume).byte(id, at)
+    } by {
+      prove @has_block(id, block) and @byte(id, block, at) == (old volume).byte(id, at)
+    }
+
     if found != bytes[block..block + size] { return false }
   }
 

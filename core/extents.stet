@@ -203,12 +203,20 @@ pub fn Extents.within(self, start: Size, end: Size) -> List<Extent> {
 
 // Whether any of the file's first `size` bytes is in a hole.
 pub fn Extents.has_hole(self, size: Size) -> Bool {
+  claim result == any offset in 0..size { @spot(offset) is none }
+
   var end = 0
-  for extent in @within(0, size) {
+  extents = @within(0, size)
+  for done, extent in extents {
+    invariant end == if done == 0 { 0 } else { extents[done - 1].end }
+    invariant every offset in 0..end { @spot(offset) is not none }
+
+    prove if extent.start > end { @spot(end) is none }
     if extent.start > end { return true }
     end = extent.end
   }
 
+  prove if end < size { @spot(end) is none }
   end < size
 }
 

@@ -32,6 +32,8 @@ type Device {
 type Supply = steady | failing(Size, Damage) | off  // The number is how many steps are left.
 
 pub type Rack { devices: List<Device>, supply: Supply = :steady, pub readonly now: Duration = 0s }
+  // So every device's number fits in a u8.
+  claim @devices.size <= 256
   // A disk's count of spin-ups goes up by one when it wakes, and at no other time.
   claim every pub method {
     @devices.size == old @devices.size and every at, device in @devices {

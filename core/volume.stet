@@ -418,9 +418,14 @@ pub fn Volume.read(edit self, extent: Extent, edit out: List<u8>) {
 // so.
 pub fn Volume.matches(edit self, extent: Extent, bytes: [u8]) -> Bool {
   require extent.end <= bytes.size
+  claim if succeeds { result == (old self).holds(extent, 0, bytes) }
+  claim if succeeds { @has_only_looked_since(old self) }
 
   var held = List<u8>(), start = extent.start
   while start < extent.end {
+    invariant extent.start <= start <= extent.end and @has_only_looked_since(old self)
+    invariant every at in extent.start..start { (old self).byte_at(extent.spot(at)) == bytes[at] }
+
     piece = extent.clip(start, min(start + comparison_bytes, extent.end))
     held.clear()
     @rack.read(piece.device, piece.address, piece.size(), edit held)

@@ -99,3 +99,14 @@ proof fn room_is_unused(volume: Volume, device: u8) {
     prove not volume.is_set_aside(Spot { device, address })
   }
 }
+
+pub proof fn awake_room_stays(was: Volume, now: Volume) {
+  require identical(now.catalog, was.catalog) and now.has_devices_of(was)
+  claim now.awake_room() == was.awake_room()
+
+  prove every device: u8 { now.unused_bytes(device) == was.unused_bytes(device) } by {
+    prove every address: Int {
+      now.can_store(Spot { device, address }) == was.can_store(Spot { device, address })
+    }
+  }
+}

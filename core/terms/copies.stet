@@ -51,6 +51,31 @@ pub spec fn Copies.needs(self, catalog: Catalog, device: u8, id: Id, start: Int,
   any at in start..end { catalog.is_on(device, id, at) and not @has_byte(id, at) }
 }
 
+// Whether each byte that a file stores has a copy, or is on a device that's awake.
+pub spec fn Copies.is_in_reach(self, volume: Volume, id: Id) -> Bool {
+  every disk: u8 {
+    volume.is_awake(disk) or not @needs(volume.catalog, disk, id, 0, 1 << 56)
+  }
+}
+
+// Whether some extents say where just those of a file's bytes before `end` are that have no copy.
+pub spec fn Copies.are_uncopied(
+  self,
+  catalog: Catalog,
+  id: Id,
+  end: Int,
+  extents: [Extent],
+) -> Bool {
+  (every extent in extents {
+    extent.end <= end and every at in extent.start..extent.end {
+      catalog.spot(id, at) == extent.spot(at) and not @has_byte(id, at)
+    }
+  })
+    and every at in 0..end {
+      catalog.spot(id, at) is none or @has_byte(id, at) or any extent in extents { extent.has(at) }
+    }
+}
+
 // Whether these are some earlier copies, with nothing of a file from `size` on.
 pub spec fn Copies.is_cut(self, was: Copies, file: Id, size: Int) -> Bool {
   @block_bytes == was.block_bytes and every id: Id {

@@ -119,6 +119,28 @@ pub spec fn Volume.is_only_read_since(self, was: Volume) -> Bool {
   @is_ready() and @has_files_of(was) and identical(@catalog, was.catalog)
 }
 
+// Whether the devices have at most been read, which has woken none and kept none awake.
+pub spec fn Volume.has_only_looked_since(self, was: Volume) -> Bool {
+  identical(self, Volume { ..was, rack: @rack })
+    and @rack.has_power() == was.rack.has_power()
+    and @has_devices_of(was)
+    and @rack.has_bytes_of(was.rack)
+    and @has_files_of(was)
+    and every spot: Spot { @is_set_aside(spot) == was.is_set_aside(spot) }
+}
+
+// Whether each device has the same storage in both, and is awake in both or in neither.
+pub spec fn Volume.has_devices_of(self, other: Volume) -> Bool {
+  @journal_size == other.journal_size
+    and @rack.has_sizes_of(other.rack)
+    and every device: u8 { @is_awake(device) == other.is_awake(device) }
+}
+
+// Whether a file is just these bytes.
+pub spec fn Volume.has_contents(self, id: Id, bytes: [u8]) -> Bool {
+  @catalog.size_of(id) == bytes.size and every at, byte in bytes { @byte(id, at) == byte }
+}
+
 // How each of the file system's calls finds the volume, unless the power is off.
 pub spec fn Volume.is_ready(self) -> Bool { @rack.has_power() and @is_settled() }
 
@@ -142,6 +164,12 @@ pub spec fn Volume.unused_bytes(self, device: u8) -> Int {
   range_list(0, address_limit).count(
     address => @can_store(Spot { device, address }) and not @catalog.uses(Spot { device, address })
   )
+}
+
+// The bytes that no file uses, on all the devices that are awake.
+pub spec fn Volume.awake_room(self) -> Int {
+  range_list(0, @rack.device_count())
+    .sum(at => if @rack.is_awake(u8(at)) { @unused_bytes(u8(at)) } else { 0 })
 }
 
 // Whether some extents have all the space that's set aside, each a part of its own.
