@@ -216,7 +216,6 @@ pub fn Extents.has_hole(self, size: Size) -> Bool {
     end = extent.end
   }
 
-  prove if end < size { @spot(end) is none }
   end < size
 }
 

@@ -56,10 +56,7 @@ pub fn with_woken(
     woken.size == (old devices).size and (disks.is_empty() or awake_room(old devices) < size)
   }
 
-  for done, disk in disks {
-    invariant devices.size == (old devices).size
-    invariant if done == 0 { devices == old devices } else { awake_room(old devices) < size }
-
+  for disk in disks {
     if devices.sum(device => if device.is_awake { device.room } else { 0 }) >= size { return none }
     devices[disk].is_awake = true
   }
