@@ -3,7 +3,7 @@
 A file system for simulated disks that sleep, as a Stet package. Folders are kept on a small device
 that's always on. A write for a sleeping disk is parked on a device that's already awake, and goes
 home later in a batch. What's read is copied to the always-on device, so that reading it again wakes
-no disk. Files that are used together are moved to one disk.
+no disk. A save that changes nothing is skipped. Files that are used together are moved to one disk.
 
 Add it to a program with `stet add PATH/TO/THIS/FOLDER office/sleepfs`, and then:
 
@@ -45,7 +45,7 @@ too: **call `pass_time`**, or no disk ever sleeps, and nothing goes home or is j
 | `send_home` | Sends parked bytes home now, as when the sun is out | Their homes, old or new, and hosts |
 | `compact` | Joins the pieces of files, parked or at home, to make room in the catalog | Disks, only where that makes room |
 | `pass_time` | Moves the clock, sends batches, joins pieces, does the upkeep and lets disks sleep | Disks, for a large batch or the upkeep, and seldom for a join |
-| `report` | Gives spin-ups, time, energy and room for each device, and the use of copies | Nothing |
+| `report` | Gives spin-ups, time, energy and room for each device, the use of copies, and the saves skipped | Nothing |
 | `cut_power_after`, `restart` | Simulate a power cut, and recover from it | Nothing |
 
 `Hardware` sets the devices' sizes and what they draw. `Policy` sets the idle timeout (40 s), the
@@ -56,9 +56,9 @@ fails with `:read_too_large`, so read a very large file in ranges.
 While a disk spins, its writes go straight home, but they keep it spinning only if they add up to a
 batch or there's no room to park them.
 
-A call that fails with a `Problem`, such as `:missing` or `:full`, has changed nothing. One that
-fails with `PowerLost` has made all of its change to your files or none, as you'll see after
-`restart`. NOTES.md has the finer rules.
+A call that fails with a `Problem`, such as `:missing` or `:full`, has changed nothing, but for
+the bytes read and their energy if it's a save that was compared. One that fails with `PowerLost` has
+made all of its change to your files or none, as you'll see after `restart`. NOTES.md has the finer rules.
 
 ## Copies of what's read
 
@@ -77,6 +77,20 @@ of what you use all day.
 
 `Entry.copied_bytes` says how much of a file has a copy. The report has `slots_in_use`, and
 `reads_from_copies` for the reads that returned bytes from copies alone.
+
+## Saves that change nothing
+
+`save` compares its bytes with the file's. If the size and every byte are the same, and the file has no
+hole, it's skipped: it succeeds, needs no free room and writes nothing. It's still a use of the file for
+grouping, and `Report.saves_skipped` counts it. `write` and `append` are never skipped.
+
+Comparing looks at copies and at devices that are awake. It isn't a read, so it makes no copy, keeps no
+disk spinning and has no limit, but the bytes that it looks at count in their devices' bytes read.
+
+**An unchanged file isn't always skipped.** If some of its bytes are on a sleeping disk and have no copy,
+the save wakes that disk only if the awake devices have no room for it, and only if it could be stored
+should the bytes differ. Otherwise it's stored or refused like any other. So a program that loads a file
+and then saves it on a timer has its saves skipped for as long as the copies last.
 
 ## When a disk is full
 
@@ -135,7 +149,7 @@ Kept together: /boats/register.txt, /catch/landings.csv, /permits/issued.txt
 write takes about 5 µs of real time, its share of the batches included, and a restart under 2 s. The
 upkeep and `send_home` look at every file that's left parked, which takes about 25 ms for 50,000.
 A large read that makes copies takes about twice the real time of one that doesn't, and full slots take
-up to 64 MiB of memory by default.
+up to 64 MiB of memory by default. Skipping a save of 2 GiB takes about 0.3 s, a tenth of storing it.
 
 ## What's proved
 
@@ -161,6 +175,15 @@ and they stop at `restart`: that it brings your files back is only tested.
   call that's refused doesn't.
 - Only tested: that copies are made at all, which blocks get them and keep them, which is replaced, that
   a restart drops them, and what `info` and `report` say of them.
+
+**A save is skipped only if it would change nothing.**
+- A save is counted as skipped only if it succeeds, and its file was there with just those bytes and no
+  hole. No other call changes that count, not even `restart`.
+- A skipped save writes to no device, and leaves each byte where it was and each copy as it was.
+- If each of such a file's bytes has a copy or is on a device that's awake, the save is never refused for
+  lack of room. If it returns, it was skipped, and it neither woke a disk nor began one's idle time afresh.
+- Only tested: that it's skipped when it may wake a disk to compare, that it's a use of the file, the
+  bytes that it's counted as reading, and that the report shows the count.
 
 **Space is never lost, or used twice.**
 - After each call, every byte of storage outside the slots is either free or holds one byte of one file.
@@ -189,7 +212,8 @@ the emptying of the always-on device has parked it somewhere else.
   for and that has no copy. So a read whose bytes all have copies does neither.
 - Making or updating a copy wakes no disk, and fails only if the power does.
 - A write wakes a disk only if it's larger than all the storage that no file uses on the awake
-  devices, and never if it's refused. That it wakes no more of them than it needs is only tested.
+  devices, and never if it's refused. That covers comparing a save. That it wakes no more of them than it
+  needs is only tested.
 - When a write is shared among devices, the shares add up and each one fits. That fails only if all
   the devices together have too little room.
 - The step of `pass_time` that relieves the catalog wakes a disk only if the lines that joining could
@@ -220,6 +244,8 @@ are in core/proofs/.
   read wakes and how much it reads, and what `send_home` reports and leaves.
 - **Copies are made and replaced by the rules.** Histories with drawn slots and blocks compare them with
   a plain list after each step, and read each file back both with its copies and without.
+- **Saves are skipped by the rules.** The histories often save what a file has, or that with one byte
+  changed. They work out which are skipped, and which devices each of those wakes and reads.
 - **A restart forgets the last hour's uses at most.** An office with drawn uses, removals and power
   cuts is compared with a twin that never loses power. The catalog takes as many files as ever.
 - **No file is left parked beside a disk with room for it, and files come to rest.** In drawn offices
