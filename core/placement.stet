@@ -52,6 +52,7 @@ pub fn with_woken(
   disks: [u8],
   size: Size,
 ) -> List<Availability>? {
+  require disks.all(disk => disk < devices.size)
   claim if result is some(woken) {
     woken.size == (old devices).size and (disks.is_empty() or awake_room(old devices) < size)
   }
