@@ -153,8 +153,9 @@ up to 64 MiB of memory by default. Skipping a save of 2 GiB takes about 0.3 s, a
 
 ## What's proved
 
-The proofs are about calls that return, from one power cut to the next. They don't rule out a panic,
-and they stop at `restart`: that it brings your files back is only tested.
+The proofs are about calls that return, from one power cut to the next. They don't rule out a panic, or
+a call that takes too much time or memory. That `restart` brings your files back after a power cut is
+only tested. REVIEWS.md lists the bugs that are known.
 
 **Reads return the newest bytes.**
 - `write`, `append` and `save` leave just their bytes in the file at that path, and give it the right
@@ -162,8 +163,8 @@ and they stop at `restart`: that it brings your files back is only tested.
 - `read` and `load` return what the file holds, wherever that's parked or copied, with zeros for its
   holes. They never return more than the limit, and fail with `:read_too_large` only if they would. One
   that's refused changes nothing at all, so it wakes no disk and isn't a use of the file.
-- No other call changes a file's bytes or its size, whatever batches, joins and new homes it makes, and nor does
-  a call that's refused. A path goes on leading to the same file until a `rename` or a `remove`.
+- No other call changes a file's bytes or its size, even if it moves them, and nor does a call that's
+  refused. A path goes on leading to the same file until a `rename` or a `remove`.
 - proved.stet puts those together for a write, the passing of time and a read.
 - Only tested: that a call which makes sense isn't refused, where paths lead after a `rename` or a
   `remove`, and what `list` and `info` say.
@@ -171,8 +172,8 @@ and they stop at `restart`: that it brings your files back is only tested.
 **A copy is never out of date, or the only place where a byte is kept.**
 - After each call, every copy is of a block that its file still reaches, and has just the bytes that are
   stored for that block, with zeros for its holes.
-- Only reading, writing, resizing, removing and restarting change the copies, or which is next to go. A
-  call that's refused doesn't.
+- Only reading, writing, resizing, removing and restarting change the copies, or which of them will be
+  replaced next. A call that's refused doesn't.
 - Only tested: that copies are made at all, which blocks get them and keep them, which is replaced, that
   a restart drops them, and what `info` and `report` say of them.
 
@@ -180,50 +181,53 @@ and they stop at `restart`: that it brings your files back is only tested.
 - A save is counted as skipped only if it succeeds, and its file was there with just those bytes and no
   hole. No other call changes that count, not even `restart`.
 - A skipped save writes to no device, and leaves each byte where it was and each copy as it was.
-- If each of such a file's bytes has a copy or is on a device that's awake, the save is never refused for
-  lack of room. If it returns, it was skipped, and it neither woke a disk nor began one's idle time afresh.
-- Only tested: that it's skipped when it may wake a disk to compare, that it's a use of the file, the
-  bytes that it's counted as reading, and that the report shows the count.
+- Saving an unchanged file with no holes is never refused for lack of room, if each of its bytes has a
+  copy or is on a device that's awake. When that save succeeds, it was skipped, woke no disk and kept
+  none spinning.
+- Only tested: when an unchanged file on a sleeping disk is skipped, that a skipped save is a use of the
+  file, the bytes that it's counted as reading, and that the report shows the count.
 
 **Space is never lost, or used twice.**
-- After each call, every byte of storage outside the slots is either free or holds one byte of one file.
-  The allocator never hands out a byte that's in use, and nothing writes over one or releases it.
+- After each call, every byte of the disks and the parking is either free or holds one byte of one file.
+  A byte that's in use is never given out again, written over or released.
 - `restart` checks as it runs that no two of the files' bytes share a place, and panics if they do.
 
 **Parked data is released only after its new copy is safe.** That's its home copy, unless a join or
-the emptying of the always-on device has parked it somewhere else.
+the emptying of the always-on device has parked it somewhere else. The journal is the record, on the
+always-on device, that `restart` rebuilds the catalog from.
 - A batch or a join releases the old space only after its copying has ended with no failure, every
   device has been synced, and the journal has been written and synced.
 - Once every device has been synced, a power cut changes no byte of any.
 - By the time that the journal is written, each new place holds the file's own bytes, and the journal
   is given just those places.
-- When the journal appends to its log, it writes the encoding of the changes that it's given, and
-  that decodes to the same changes. A save that finishes leaves the log that it follows as it was.
-  The frames' headers and checksums, the snapshot that's written in their place when the log is full,
-  and reading them back after a power cut, are only tested.
-- That a batch takes bytes to their home, that `send_home` leaves no range that would fit there, and
-  which files get new homes, are only tested.
+- The changes that are added to the journal decode to the same changes, and adding them leaves its
+  earlier entries as they were.
+- Only tested: the entries' headers and checksums, and the snapshot of the catalog that replaces them
+  when the journal is full.
+- Also only tested: that a batch takes bytes to their home, that `send_home` leaves no range that would
+  fit there, and which files get new homes.
 
-**Disks wake only when they have to.**
+**Disks wake only when they have to.** That's proved for the calls and steps below. When batches, the
+upkeep, `send_home` and `compact` wake a disk is only tested.
 - Listing a folder never wakes a disk. Nor do `info`, `make_folder`, `rename`, `remove`, `resize`,
   `set_home`, `regroup` and `restart`.
 - Nor does saving the counts of how files are used, which also leaves the catalog's room as it was.
-- `read` and `load` wake a disk, or begin its idle time afresh, only if it holds a byte that they ask
-  for and that has no copy. So a read whose bytes all have copies does neither.
+- `read` and `load` wake a disk, or keep it spinning, only if it holds a byte that they ask for and that
+  has no copy. So a read whose bytes all have copies does neither.
 - Making or updating a copy wakes no disk, and fails only if the power does.
-- A write wakes a disk only if it's larger than all the storage that no file uses on the awake
-  devices, and never if it's refused. That covers comparing a save. That it wakes no more of them than it
-  needs is only tested.
+- `write`, `append` and `save` wake a disk only if the awake devices together have too little free room
+  for their bytes, and never if they're refused. That they wake as few as will do is only tested, and
+  isn't always so for a save: to compare, it may also wake each disk that holds a part of its file.
 - When a write is shared among devices, the shares add up and each one fits. That fails only if all
   the devices together have too little room.
-- The step of `pass_time` that relieves the catalog wakes a disk only if the lines that joining could
-  save take more of it than is left. The counts behind that are proved too: of the places where two
-  pieces touch, and of what the files, folders and pieces take. That a snapshot is really that size,
-  that a wake does make room, and that the step joins anything at all, are only tested.
-- The join before a disk sleeps wakes no other.
-- Counting a write begins a disk's idle time afresh exactly when the count reaches the batch size or
-  is more than the free parking. Which bytes are counted, and that the disk then sleeps on time, are
-  only tested.
+- `pass_time` wakes a disk to join pieces only if joining all that touch would free more of the catalog
+  than is left. Its counts of those pieces, and of the catalog's room, are proved too. That the saved
+  catalog is really that size, that a wake does make room, and that anything is joined at all, are only
+  tested.
+- Joining pieces just before a disk sleeps wakes no other.
+- Writes that go straight home begin that disk's idle time afresh exactly when they add up to
+  `batch_bytes`, or to more than the free parking. Which bytes are counted, and that the disk then sleeps
+  on time, are only tested.
 - A simulated disk's count of spin-ups goes up by one exactly when it wakes, and the time that passes
   while it's awake is added to its spinning time, which nothing else changes. The report's totals and
   energy are only tested.
