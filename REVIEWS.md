@@ -91,3 +91,66 @@ README.md or NOTES.md names each of these gaps, but they could hurt a user.
    `ccbbbbcccbbcccccbcbbcbbbcbbccbbc` followed by 33 b's. Restart, remove both, and restart twice. Then
    `cut_power_after(1, :tear(49))`, make the folder abc, and restart. It takes malice, and isn't an
    accident that I'd expect.
+
+## 2027-01-09, at 40f7a3e
+
+The code is as it was for the review above, so I looked where that didn't: at offices with thousands of
+files, over weeks and months. I used callers that aren't committed. About 3,400 drawn offices, with up to
+10,000 files on up to 255 crowded disks and with torn writes in the upkeep, gave no wrong byte and no
+panic. In several hundred runs of rotating logs with small catalogs, none was refused for a full catalog.
+Settings at their limits did no harm, a year of hourly saves of 5 MB took 90 MB of memory, and README.md's
+example prints what it shows after `stet add`. I didn't try the bugs above again.
+
+The top folders are catch, boats, permits and lagoon, made in that order. Settings are the defaults
+unless given, and MB is a million bytes.
+
+### Bugs, worst first
+
+1. **If files that are used together outgrow one disk, the upkeep keeps moving nearly all of them.**
+   - Input: four disks of 100 MB. Save 400 files of 100,000 bytes in each folder, `send_home`, and let 12
+     hours pass. Each day for 30 days, append 100 bytes to every file, a folder at a time and in the order
+     that they were made, and let 24 hours pass.
+   - Right: the files are grouped once, and then the few that a full disk can no longer hold move. The
+     habits never change, only 4.8 MB is appended in all, and 60% of the disks is free.
+   - Seen: from day 4, every second upkeep gives 1,597 of the 1,600 files a new home and copies all
+     160 MB. It never settles. The disks are written 2,377 MB in the month, against 168 MB with no grouping.
+     With disks of 1 GB, 4,000 files of 400,000 bytes and appends of 200, it's 1.6 GB every second day.
+
+2. **On nearly full disks, files go on moving for weeks or months after the last read or write.**
+   - Input: four disks of 131 MB. For i from 0 to 999, save `100_000 * (1 + i % 9)` bytes in folder
+     `i % 4`, which fills 95% of them, and `send_home`. Three times, let an hour pass and load every file
+     in that order, as a backup would. Then only let days pass.
+   - Right: they come to rest after an upkeep or two. Rule 16 says that once reads and writes stop, files
+     stop moving and disks stop waking, and nothing has changed between these upkeeps.
+   - Seen: files move on each of 19 days, with 75 spin-ups and 3.2 GB copied for 500 MB of files. With
+     disks of 127 MB it's 59 days. With 126 MB it's 124 days, 486 spin-ups and 11.9 GB. They do stop then.
+
+3. **Updating a large file in place takes minutes if its disk is full.**
+   - Input: one disk of 200 MB. Save 200 MB as table, and let an hour pass. For a week, read 64 bytes at a
+     random multiple of 64, write 64 bytes there, and let a second pass.
+   - Right: it takes about as long as with a disk of 201 MB, which is 20 s. Only 64 bytes are ever parked
+     by a step's write.
+   - Seen: it took 317 s. With a catalog of 256 MiB, three days took 164 s against 8 s.
+
+4. **Each step of time can take half a second, beside a crowded catalog and a disk with many gaps.**
+   - Input: disks of 40,002,000 bytes and 500 GB. In catch, save 2,000 logs of one byte and then 40,000
+     files of 1,000 bytes. Save one byte as boats/b, and `send_home`. Remove every second one of the
+     40,000, let a minute pass, load boats/b and append 1 MB to each log. Save files of one byte in boats
+     until the catalog is full, and remove 1,000 of them. Then call `pass_time(10m)` 144 times.
+   - Right: it takes under a second, as no batch is sent until the upkeep. README.md says that steps of
+     time stay quick beside tens of thousands of parked files that their home can't take.
+   - Seen: it took 73 s, with just 2,000 such files. If 20,000 are removed in place of 1,000, it takes 76 ms.
+
+5. **A file that lies whole on another disk is copied to a home that it has outgrown, and back again.**
+   - Input: a disk of 500 MB and three of 500 GB. Save 1,000 bytes as catch/survey, `send_home`, and let an
+     hour pass. Save 600 MB over it, which all goes to disk 2. Then let a day pass.
+   - Right: disk 2 becomes its home "and nothing is copied", as README.md says of the upkeep and of
+     `send_home`. Calling `send_home` first does just that, with no spin-up.
+   - Seen: 500 MB is copied to disk 1, and then back to disk 2 by the upkeep, with three spin-ups.
+
+### For the owner to decide
+
+1. **Should a settled group move to join one new file?** NOTES.md says that "the smaller moves", which is
+   so of the two files, but not of their groups. In the office, catch has 40 files of 20 MB, which are a
+   group on disk 1 after three hourly rounds of appends. boats/r has 21 MB. Load it with the first of the
+   40, three times, an hour apart. The next upkeep copies all 800 MB to disk 2, where moving r would copy 21 MB.
