@@ -16,7 +16,8 @@
 2. Listing a folder never wakes a disk.
 3. A write wakes a disk only when the devices that are awake have no room for it.
 4. Parked data is released only after its home copy is safe, or another parked copy is.
-5. A power cut loses nothing that I was told is written, and never leaves half a change.
+5. A power cut loses nothing that I was told is written, and never leaves half a change, whatever the
+   catalog's size.
 6. A change that's refused changes nothing, and I can always remove a file to make room.
 7. The report counts every spin-up, and all the time that a disk spends spinning.
 8. A trickle of writes that there's room to park never keeps a disk from sleeping.
@@ -95,6 +96,8 @@
 - A skipped save counts as a write for grouping. Like any use, it's saved by a later `pass_time`.
 - If three upkeeps have copied bytes, but failed to get a file to the home that they chose for its
   group, that file is left out of regrouping until it's next read or written.
+- What a restart reads, and the memory that it takes, go by what was stored in the catalog since the
+  restart before last, however large `catalog_bytes` is and wherever a write was torn.
 - A restart leaves every disk asleep, and calls off a power cut that was still to come. The top
   folders' turns go on from the home of the newest one that's there.
 - The catalog can fill three eighths of `catalog_bytes`. A file or a folder takes 44 bytes and its

@@ -2,9 +2,9 @@
 //
 // The journal has two halves. The one in use starts with a snapshot of the catalog, and goes on
 // with a frame for each later set of changes. When it fills up, a new snapshot with the next
-// generation number starts the other half. A frame is a CRC-32 of the rest of it, its generation,
-// the size of its contents and those contents, so one that's torn or left from an older generation
-// ends the log.
+// generation number starts the other half. A frame is a header and its contents, which each have a
+// CRC-32, so one that's torn or left from an older generation ends the log. A torn write can leave
+// any old bytes where a header is due, so its size is believed only once its own CRC has passed.
 //
 // The habits are kept here too, at the start of a frame's contents. A snapshot has as many of them
 // as the catalog leaves room for, and a later frame may have those that have changed.
@@ -15,7 +15,10 @@ import ./changes { Change, decode_all, encode_all, encoding }
 import ./habits { Habits }
 import ./rack { Rack, always_on }
 
-const header_bytes = 4 + 8 + 8
+// A header has a CRC of the rest of it, the contents' CRC, the generation and the contents' size.
+const generation_bytes = 7
+const size_bytes = 5
+const header_bytes = 4 + 4 + generation_bytes + size_bytes
 
 // Habits come after this tag, which no change has, and their size.
 const habits_tag = 'u'
@@ -35,7 +38,7 @@ pub type Journal {
 // It keeps to the addresses below this.
 pub spec fn Journal.limit(self) -> Int { 2 * @half_size }
 
-type Frame { generation: Size, contents: List<u8> }
+type Header { contents_crc: u32, generation: Size, size: Size }
 
 pub fn Journal.create(edit rack: Rack, size: JournalSize, catalog: Catalog) -> Journal {
   claim if succeeds { result.limit() <= size }
@@ -53,8 +56,9 @@ pub fn Journal.recover(edit rack: Rack, size: JournalSize) -> (Journal, Catalog,
   half_size = size / 2
   var newest = 0
   for start in [0, half_size] {
-    if read_frame(edit rack, start, half_size) is some(frame) {
-      newest = max(newest, frame.generation)
+    header = read_header(edit rack, start, half_size) else continue
+    if read_contents(edit rack, start, header) is not none {
+      newest = max(newest, header.generation)
     }
   }
 
@@ -64,13 +68,14 @@ pub fn Journal.recover(edit rack: Rack, size: JournalSize) -> (Journal, Catalog,
 
   var journal = Journal { half_size, generation: newest }
   var catalog = Catalog.new(rack.device_count()), habits = Habits.new()
-  while read_frame(edit rack, journal.end(), half_size - journal.used) is some(frame) {
-    if frame.generation != newest { break }
-    replay(frame.contents, edit catalog, edit habits) catch _ {
+  while read_header(edit rack, journal.end(), half_size - journal.used) is some(header) {
+    if header.generation != newest { break }
+    contents = read_contents(edit rack, journal.end(), header) else break
+    replay(contents, edit catalog, edit habits) catch _ {
       panic("a frame that passed its CRC is sound")
     }
 
-    journal.used += header_bytes + frame.contents.size
+    journal.used += header_bytes + header.size
   }
 
   // From here on, a new file may be given the id of one that was removed.
@@ -207,9 +212,9 @@ fn Journal.append(edit self, edit rack: Rack, take frame: List<u8>) {
   }
 
   size = frame.size
-  frame.store_le64(4, u64(@generation))
-  frame.store_le64(12, u64(size - header_bytes))
-  frame.store_le32(0, crc.crc32(0, frame[4..]))
+  contents_crc = crc.crc32(0, frame[header_bytes..])
+  header = Header { contents_crc, generation: @generation, size: size - header_bytes }
+  frame[..header_bytes].copy_from(header.encode())
 
   // The next header is blanked. What an older generation left there has names and numbers that
   // users chose, which could be made to pass for a frame.
@@ -221,15 +226,30 @@ fn Journal.append(edit self, edit rack: Rack, take frame: List<u8>) {
 
 fn Journal.end(self) -> Size { @generation % 2 * @half_size + @used }
 
-// Returns none unless there's a whole frame at the address, in at most `limit` bytes.
-fn read_frame(edit rack: Rack, address: Size, limit: Size) -> Frame? {
+fn Header.encode(self) -> [u8; header_bytes] {
+  var bytes = [u8(0); header_bytes]
+  bytes.store_le32(4, @contents_crc)
+  bytes[8..][..generation_bytes].copy_from(u64(@generation).le_bytes()[..generation_bytes])
+  bytes[8 + generation_bytes..].copy_from(u64(@size).le_bytes()[..size_bytes])
+  bytes.store_le32(0, crc.crc32(0, bytes[4..]))
+  bytes
+}
+
+// Returns none unless there's a whole header at the address, for a frame of at most `limit` bytes.
+fn read_header(edit rack: Rack, address: Size, limit: Size) -> Header? {
   if limit < header_bytes { return none }
-  var header = List<u8>(), contents = List<u8>()
-  rack.read(always_on, address, header_bytes, edit header)
-  generation = try Size.of(header.load_le64(4))
-  size = try Size.of(header.load_le64(12))
+  var bytes = List<u8>()
+  rack.read(always_on, address, header_bytes, edit bytes)
+  if crc.crc32(0, bytes[4..]) != bytes.load_le32(0) { return none }
+  generation = Int(bytes[8..][..generation_bytes].load_le64_padded())
+  size = Int(bytes[8 + generation_bytes..].load_le64_padded())
   if size > limit - header_bytes { return none }
-  rack.read(always_on, address + header_bytes, size, edit contents)
-  if crc.crc32(crc.crc32(0, header[4..]), contents) != header.load_le32(0) { return none }
-  Frame { generation, contents }
+  Header { contents_crc: bytes.load_le32(4), generation, size }
+}
+
+// Returns none unless the frame at the address was written whole.
+fn read_contents(edit rack: Rack, address: Size, header: Header) -> List<u8>? {
+  var contents = List<u8>()
+  rack.read(always_on, address + header_bytes, header.size, edit contents)
+  if crc.crc32(0, contents) == header.contents_crc { contents } else { none }
 }
