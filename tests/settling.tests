@@ -1,4 +1,5 @@
 // Files that are used together come to rest, in offices with many files and little room.
+import random { Rng }
 import sleepfs { Capacity, FileSystem, Hardware }
 import ./atoll { folders }
 
@@ -37,4 +38,38 @@ test "files that are used together and have outgrown one disk settle" {
   }
 
   expect written_to_disks(fs) - written < 500 * mb
+}
+
+// Its files are at home in drawn folders, and fill about `percent` of the four disks.
+fn drawn_office(edit rng: Rng, percent: Int) -> (FileSystem, List<Text>) {
+  sizes = List.filled_by(30 + rng.below(120), _ => 100 * (1 + rng.below(9)))
+  (least, spread) = (sizes.sum() * 25 / percent + 1, rng.below(2) * rng.below(sizes.sum() / 20))
+  disk_bytes: List<Capacity> = List.filled_by(4, _ => least + rng.below(1 + spread))
+  var fs = atoll.open(Hardware { disk_bytes, slots: 0 }), paths = List<Text>()
+  for number, size in sizes {
+    paths.push("{folders[rng.below(4)]}/{number}")
+    fs.save(paths[number], List.filled(size, u8(1)))
+  }
+
+  fs.send_home()
+  (fs, paths)
+}
+
+// A full disk has to give up a few files, and their group may follow to a disk with more room.
+test "with steady habits, three weeks' upkeeps make under two moves for each file" (seed: Int) {
+  var rng = random.new(seed), moved = 0
+  var (fs, paths) = drawn_office(edit rng, 30 + rng.below(55))
+  if rng.chance(0.5) { rng.shuffle(edit paths) }
+  session_size = 10 + rng.below(200)
+  for day in 1..=28 {
+    for session in paths.chunks(session_size) {
+      for path in session { fs.append(path, "x") }
+      fs.pass_time(5m)
+    }
+
+    count = count_moves(edit fs, paths, 24h - fs.report().elapsed + (day - 1) * 24h)
+    if day >= 8 { moved += count }
+  }
+
+  expect moved < 2 * paths.size
 }
