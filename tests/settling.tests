@@ -40,12 +40,55 @@ test "files that are used together and have outgrown one disk settle" {
   expect written_to_disks(fs) - written < 500 * mb
 }
 
+// Has 500 MB in 1,000 files, which three backups have just read.
+fn after_backups(disk_bytes: Capacity) -> (FileSystem, List<Text>) {
+  var fs = office(disk_bytes)
+  paths = List.filled_by(1000, number => "{folders[number % 4]}/{number}")
+  for number, path in paths {
+    fs.save(path, List.filled(100_000 * (1 + number % 9), u8(1)))
+  }
+
+  fs.send_home()
+  back_up(edit fs, paths)
+  (fs, paths)
+}
+
+fn back_up(edit fs: FileSystem, paths: [Text]) {
+  for _ in 0..3 {
+    fs.pass_time(1h)
+    for path in paths { _ = fs.load(path) }
+  }
+}
+
+test "on nearly full disks, files stop moving within four upkeeps, whatever a diary does" {
+  set_time_limit(120s)
+  var (fs, paths) = after_backups(each(131, 127, 126) * mb)
+  has_diary = each(false, true)
+  for day in 1..=130 {
+    spin_ups = fs.report().spin_ups
+    fs.pass_time(1h)
+    if has_diary { fs.save("diary", "x".repeat(1 + day % 2)) }
+    moved = count_moves(edit fs, paths, 23h)
+    if day > 4 {
+      expect moved == 0 and (has_diary or fs.report().spin_ups == spin_ups)
+    }
+  }
+}
+
+test "where there's room, one upkeep brings them all together" {
+  var (fs, paths) = after_backups(500_000 * mb)
+  fs.pass_time(24h)
+  expect Set.of(homes(fs, paths)).size == 1 and fs.report().parked_bytes == 0
+  expect fs.regroup().map(group => group.size) == [1000]
+}
+
 // Its files are at home in drawn folders, and fill about `percent` of the four disks.
 fn drawn_office(edit rng: Rng, percent: Int) -> (FileSystem, List<Text>) {
   sizes = List.filled_by(30 + rng.below(120), _ => 100 * (1 + rng.below(9)))
   (least, spread) = (sizes.sum() * 25 / percent + 1, rng.below(2) * rng.below(sizes.sum() / 20))
   disk_bytes: List<Capacity> = List.filled_by(4, _ => least + rng.below(1 + spread))
-  var fs = atoll.open(Hardware { disk_bytes, slots: 0 }), paths = List<Text>()
+  var fs = atoll.open(Hardware { disk_bytes, slots: 0 })
+  var paths = List<Text>()
   for number, size in sizes {
     paths.push("{folders[rng.below(4)]}/{number}")
     fs.save(paths[number], List.filled(size, u8(1)))
