@@ -604,9 +604,11 @@ fn homes(fs: FileSystem) -> Map<Id, u8> {
 }
 
 fn check_comes_to_rest(take fs: FileSystem, has_restarts: Bool) {
-  for _ in 0..12 {
+  for upkeep in 1..=12 {
+    before = homes(fs)
     check_upkeep(edit fs)
     if has_restarts { fs.restart() }
+    if upkeep > 4 { expect homes(fs) == before }
   }
 
   (work, settled_homes) = (disk_work(fs), homes(fs))

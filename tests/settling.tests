@@ -1,7 +1,7 @@
 // Files that are used together come to rest, in offices with many files and little room.
 import random { Rng }
-import sleepfs { Capacity, FileSystem, Hardware }
-import ./atoll { folders }
+import sleepfs { Capacity, FileSystem, Hardware, Problem }
+import ./atoll { fill_catalog, folders }
 
 const mb = 1_000_000
 
@@ -87,7 +87,7 @@ fn drawn_office(edit rng: Rng, percent: Int) -> (FileSystem, List<Text>) {
   sizes = List.filled_by(30 + rng.below(120), _ => 100 * (1 + rng.below(9)))
   (least, spread) = (sizes.sum() * 25 / percent + 1, rng.below(2) * rng.below(sizes.sum() / 20))
   disk_bytes: List<Capacity> = List.filled_by(4, _ => least + rng.below(1 + spread))
-  var fs = atoll.open(Hardware { disk_bytes, slots: 0 })
+  var fs = atoll.open(Hardware { disk_bytes, catalog_bytes: 80_000, slots: 0 })
   var paths = List<Text>()
   for number, size in sizes {
     paths.push("{folders[rng.below(4)]}/{number}")
@@ -115,4 +115,51 @@ test "with steady habits, three weeks' upkeeps make under two moves for each fil
   }
 
   expect moved < 2 * paths.size
+}
+
+// In half of these offices the catalog is nearly full too, so that some moves can't be made.
+test "once they're no longer used, files stop moving within four upkeeps" (seed: Int) {
+  var rng = random.new(seed)
+  var (fs, paths) = drawn_office(edit rng, 100 - rng.below(1 + rng.below(30)))
+  (has_diary, has_restarts) = (rng.chance(0.5), rng.chance(0.3))
+  fs.save("diary", "x")
+  if rng.chance(0.5) {
+    spare = "s".repeat(1 + rng.below(1000))
+    fs.make_folder(spare)
+    fill_catalog(edit fs)
+    fs.remove(spare)
+  }
+
+  if rng.chance(0.5) { rng.shuffle(edit paths) }
+  back_up(edit fs, paths)
+  for day in 1..=20 {
+    fs.pass_time(1h)
+    if has_restarts { fs.restart() }
+    if has_diary {
+      fs.save("diary", "x".repeat(1 + day % 2)) catch Problem(_) {}
+    }
+
+    moved = count_moves(edit fs, paths, 23h)
+    if day > 4 { expect moved == 0 }
+  }
+}
+
+// Each disk but the last is full, so a small file can join its companion on the next disk only once
+// that disk's own small file has left.
+test "moves that each make room for another don't take an upkeep each" {
+  var fs = FileSystem.new(Hardware { disk_bytes: List.filled(8, 30) }), paths = List<Text>()
+  for disk in 1..=8 {
+    fs.make_folder("{disk}")
+    fs.save("{disk}/large", "l".repeat(20))
+    if disk < 8 { fs.save("{disk}/small", "s".repeat(10)) }
+    fs.pass_time(1h)
+  }
+
+  fs.send_home()
+  for disk in 1..8 {
+    paths.push("{disk}/small")
+    back_up(edit fs, ["{disk}/small", "{disk + 1}/large"])
+  }
+
+  expect count_moves(edit fs, paths, 24h) == 7 and fs.report().parked_bytes == 0
 }
