@@ -89,10 +89,11 @@
   fit at home at first move one at a time, so each that's copied counts as a batch in the report.
 - When the always-on device's parking is over half full, it's emptied onto disks that are spinning.
 - Two files belong together once they've been used within `together_within` of each other three
-  times, in at least a quarter of each one's reads, or of its reads and writes. The smaller moves, if
-  there's room beside the bytes that are stuck on that disk. That can undo a `set_home`. A file is
-  compared only with the six that were used just before it, so two with six others between them aren't
-  paired directly.
+  times, in at least a quarter of each one's reads, or of its reads and writes. A file is compared only
+  with the six that were used just before it, so two with six others between them aren't paired directly.
+- Files that belong together and share a home are a group, which regrouping moves whole or not at all.
+  When files of two groups belong together, the group with fewer bytes moves if there's room for it
+  beside the bytes that are stuck on that disk, or else the other does. That can undo a `set_home`.
 - A skipped save counts as a write for grouping. Like any use, it's saved by a later `pass_time`.
 - If three upkeeps have copied bytes, but failed to get a file to the home that they chose for its
   group, that file is left out of regrouping until it's next read or written.

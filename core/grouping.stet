@@ -1,5 +1,6 @@
 // Gives files that are used together one home, so that one spin-up serves them all.
 import ./changes { Change, Id }
+import ./usage { Pair }
 import ./volume as volumes { Volume }
 
 // Its files all have the same home, and store `size` bytes between them.
@@ -14,14 +15,16 @@ type Plan {
 // Each move is a file and its new home.
 pub data Outcome { groups: List<List<Id>>, moves: List<(Id, u8)> }
 
-// Joins the pairs of files that are used together, in order, as far as the disks have room. Only
-// the catalog changes, so no disk wakes. The bytes follow in later batches.
+// Joins the pairs of files that are used together, as far as the disks have room. Only the catalog
+// changes, so no disk wakes. The bytes follow in later batches.
 pub fn regroup(edit volume: Volume) -> Outcome {
   proved require volume.is_ready()
   claim volume.is_rearranged(old volume, succeeds)
 
+  // The pairs that share a home come first, so that a move never parts a group that has settled.
   var plan = Plan { rooms: volume.rooms_after_batches() }
-  for pair in volume.habits.pairs() {
+  pairs = volume.habits.pairs().sorted_by(pair => is_apart(volume, pair))
+  for pair in pairs {
     first = plan.group(volume, pair.first)
     second = plan.group(volume, pair.second)
     if first != second { plan.join(first, second) }
@@ -42,6 +45,10 @@ pub fn regroup(edit volume: Volume) -> Outcome {
 
   groups = plan.groups.filter(group => group.files.size > 1).map(group => group.files)
   Outcome { groups, moves }
+}
+
+fn is_apart(volume: Volume, pair: Pair) -> Bool {
+  volume.catalog.node(pair.first).home != volume.catalog.node(pair.second).home
 }
 
 // Returns the index of a file's group, which at first has only that file.

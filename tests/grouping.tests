@@ -61,6 +61,14 @@ test "the larger file moves if the smaller can't, and a disk isn't given more th
   expect homes(fs) == [1, 1, 3] and fs.send_home() == 0
 }
 
+test "a file joins a larger group that has settled, though it's larger than each of its files" {
+  var fs = office([100, 100, 100], [15, 20, 0])
+  fs.save("a/notes", "n".repeat(15))
+  for _ in 0..3 { _ = session(edit fs, ["a/log", "a/notes"]) }
+  for _ in 0..4 { _ = session(edit fs, ["a/log", "b/log"]) }
+  expect fs.regroup() == [["/a/log", "/a/notes", "/b/log"]] and homes(fs) == [1, 1, 3]
+}
+
 test "files that are written together are grouped" {
   var fs = office([100, 100, 100], [10, 30, 20])
   for _ in 0..3 {
