@@ -31,7 +31,8 @@
 15. After the upkeep or `send_home`, no file is left parked while one disk has room for all of it and
     the catalog has room for the move. The upkeep may use only as much of that room as its other
     batches do, and `send_home` may use it all.
-16. Once reads and writes stop, files stop moving and disks stop waking.
+16. Once reads and writes stop, files stop moving and disks stop waking. While only time passes, files
+    stop moving to join groups within four upkeeps, and using an unrelated file doesn't keep them moving.
 17. A read gives the same bytes with copies as without, whatever was written, moved or removed before it.
 18. A read whose bytes all have copies wakes no disk, and keeps none spinning.
 19. Making or updating a copy never wakes a disk, or causes a call to be refused.
@@ -93,10 +94,12 @@
   with the six that were used just before it, so two with six others between them aren't paired directly.
 - Files that belong together and share a home are a group, which regrouping moves whole or not at all.
   When files of two groups belong together, the group with fewer bytes moves if there's room for it
-  beside the bytes that are stuck on that disk, or else the other does. That can undo a `set_home`.
+  beside the bytes that are stuck on that disk, or else the other does. That's repeated until no more
+  can be joined, and can undo a `set_home`.
 - A skipped save counts as a write for grouping. Like any use, it's saved by a later `pass_time`.
-- If three upkeeps have copied bytes, but failed to get a file to the home that they chose for its
-  group, that file is left out of regrouping until it's next read or written.
+- The upkeep leaves two files apart if, since either was last read or written, three upkeeps have moved
+  any files to join groups. After four upkeeps in a row with no use, change or restart, it doesn't
+  regroup until there is one. `regroup` has neither limit.
 - What a restart reads, and the memory that it takes, go by what was stored in the catalog since the
   restart before last, however large `catalog_bytes` is and wherever a write was torn.
 - A restart leaves every disk asleep, and calls off a power cut that was still to come. The top

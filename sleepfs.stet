@@ -100,6 +100,9 @@ pub data Report {
   devices: List<DeviceReport>,  // The always-on device is first, so a disk's number is its index.
 }
 
+// While only time passes, no more upkeeps than this regroup files.
+const quiet_limit = 4
+
 pub type FileSystem {
   hardware: Hardware,
   policy: Policy,
@@ -110,6 +113,7 @@ pub type FileSystem {
   delays: Delays = Delays.new(),
   joiner: Joiner = Joiner.new(),
   last_turn: u8 = 0,  // The home that the newest top folder was given, or 0 if there's been none.
+  quiet_upkeeps: Int = 0,  // Those since the latest use, change or restart.
 }
   // No space leaks, so a device's room is all of its storage that no file uses.
   claim if @volume.rack.has_power() { @volume.is_settled() }
@@ -292,6 +296,7 @@ pub fn FileSystem.read(edit self, path: Str, offset: Size, size: Size) -> List<u
   id = lookup.existing_file(@catalog(), path)
   end = max(offset, min(offset + size, @volume.catalog.node(id).size))
   if end - offset > @policy.max_read_bytes { fail Problem.read_too_large }
+  @quiet_upkeeps = 0
   @volume.note_use(id, :reading, @policy.together_within)
   @copies.read(edit @volume, id, offset, end)
 }
@@ -406,6 +411,8 @@ pub fn FileSystem.save(edit self, path: Str, bytes: [u8]) fails Problem | PowerL
       proof lookup.paths_are_kept(old @volume.catalog, @volume.catalog)
     }
   }
+
+  @quiet_upkeeps = 0
 }
 
 // A save that isn't known to be the same as its file has to be stored. It has a plan already if
@@ -648,6 +655,7 @@ fn FileSystem.store(edit self, path: Str, position: Position, bytes: [u8]) {
   prove placement.awake_room(devices) == @volume.awake_room()
   plan = plan_write(edit @volume, devices, file, position, bytes.size)
   carry_out(edit @volume, edit @copies, @policy, plan, file, position, bytes)
+  @quiet_upkeeps = 0
   proof {
     if file.changes is [:add(_, _, link, _)] {
       lookup.vacancy_is_filled(old @volume.catalog, @volume.catalog, path, link)
@@ -836,19 +844,12 @@ fn FileSystem.do_upkeep(edit self) {
   proved require @volume.is_ready()
   claim @volume.is_rearranged(old @volume, succeeds)
 
-  moves = grouping.regroup(edit @volume).moves
-  batches_before = @sent.batches
+  @quiet_upkeeps += 1
+  if @quiet_upkeeps <= quiet_limit and grouping.regroup(edit @volume, :upkeep).has_moved {
+    @volume.note_try()
+  }
+
   rehoming.send_all_home(edit @volume, :spare_room, edit @delays, edit @sent)
-
-  // Regrouping can ask for a move that turns out not to fit. Trying again costs nothing if nothing
-  // was copied. Otherwise the same bytes could go to and fro at every upkeep, so it's counted.
-  if @sent.batches == batches_before { return }
-  failed = moves.filter(((id, home)) => {
-    file = @volume.catalog.node(id)
-    file.home != home or file.parked_bytes > 0
-  })
-
-  @volume.note_failed_moves(failed.map(move => move.0))
 }
 
 fn FileSystem.idle_until(edit self, end: Duration) {
@@ -874,7 +875,7 @@ pub fn FileSystem.regroup(edit self) -> ignorable List<List<Text>> fails PowerLo
   claim @volume.is_rearranged(old @volume, succeeds)
 
   @check_power()
-  groups = grouping.regroup(edit @volume).groups
+  groups = grouping.regroup(edit @volume, :by_hand).groups
   groups.map(ids => ids.map(id => lookup.path_of(@volume.catalog, id)).sorted()).sorted()
 }
 
@@ -936,6 +937,7 @@ pub fn FileSystem.restart(edit self) {
   @volume.restart() catch _ { panic("no power cut is due just after a restart") }
   @copies.drop_all()
   @delays = Delays.new()
+  @quiet_upkeeps = 0
   @last_turn = newest_top_folder(@volume.catalog)?.home else 0
 }
 
@@ -959,6 +961,7 @@ fn FileSystem.change(edit self, change: Change) {
 
   if not @volume.can_commit([change]) { fail Problem.catalog_full }
   @volume.commit([change])
+  @quiet_upkeeps = 0
   match change {
     :resize(id, size) => @copies.cut(id, size)
     :remove(id) => @copies.cut(id, 0)

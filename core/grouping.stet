@@ -12,22 +12,31 @@ type Plan {
   rooms: List<Int>,  // By device, as it will be when the plan is carried out.
 }
 
-// Each move is a file and its new home.
-pub data Outcome { groups: List<List<Id>>, moves: List<(Id, u8)> }
+// The upkeep leaves apart the files that have come to rest.
+pub type Occasion = upkeep | by_hand
+
+pub data Outcome { groups: List<List<Id>>, has_moved: Bool }
 
 // Joins the pairs of files that are used together, as far as the disks have room. Only the catalog
 // changes, so no disk wakes. The bytes follow in later batches.
-pub fn regroup(edit volume: Volume) -> Outcome {
+pub fn regroup(edit volume: Volume, occasion: Occasion) -> Outcome {
   proved require volume.is_ready()
   claim volume.is_rearranged(old volume, succeeds)
 
+  var pairs = volume.habits.pairs()
+  if occasion is :upkeep {
+    pairs.retain(pair => not (is_apart(volume, pair) and volume.habits.is_at_rest(pair)))
+  }
+
   // The pairs that share a home come first, so that a move never parts a group that has settled.
+  pairs.sort_by(pair => is_apart(volume, pair))
+
+  // One move can free some room that another needs.
   var plan = Plan { rooms: volume.rooms_after_batches() }
-  pairs = volume.habits.pairs().sorted_by(pair => is_apart(volume, pair))
-  for pair in pairs {
-    first = plan.group(volume, pair.first)
-    second = plan.group(volume, pair.second)
-    if first != second { plan.join(first, second) }
+  loop {
+    count = pairs.size
+    pairs.retain(pair => not plan.join(volume, pair))
+    if pairs.size == count { break }
   }
 
   var moves = List<(Id, u8)>()
@@ -44,7 +53,7 @@ pub fn regroup(edit volume: Volume) -> Outcome {
   }
 
   groups = plan.groups.filter(group => group.files.size > 1).map(group => group.files)
-  Outcome { groups, moves }
+  Outcome { groups, has_moved: not moves.is_empty() }
 }
 
 fn is_apart(volume: Volume, pair: Pair) -> Bool {
@@ -61,15 +70,22 @@ fn Plan.group(edit self, volume: Volume, id: Id) -> Size {
   @groups.size - 1
 }
 
-// Moves the smaller group if it can, or else the larger. If neither fits, they stay apart.
-fn Plan.join(edit self, a: Size, b: Size) {
+// Moves the smaller group if it can, or else the larger. Returns false if neither fits.
+fn Plan.join(edit self, volume: Volume, pair: Pair) -> Bool {
+  a = @group(volume, pair.first)
+  b = @group(volume, pair.second)
+  if a == b { return true }
   (smaller, larger) = if @groups[a].size < @groups[b].size { (a, b) } else { (b, a) }
-  if not (@move(smaller, @groups[larger].home) or @move(larger, @groups[smaller].home)) { return }
+  if not (@move(smaller, @groups[larger].home) or @move(larger, @groups[smaller].home)) {
+    return false
+  }
+
   (fewer, more) = if @groups[a].files.size < @groups[b].files.size { (a, b) } else { (b, a) }
   files = @groups[fewer].files.take()
   for id in files { @group_of[id] = more }
   @groups[more].files.append(files)
   @groups[more].size += @groups[fewer].size
+  true
 }
 
 fn Plan.move(edit self, index: Size, home: u8) -> Bool {

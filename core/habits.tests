@@ -5,12 +5,10 @@ test "savings add up to the habits, and the closest keep to their room" (seed: I
   files = List.filled_by(1 + rng.below(40), _ => Id(rng.below(1 << (1 + rng.below(56)))))
   for _ in 0..rng.below(1000) {
     now += rng.below(30) * 1s
-    (id, other) = (files[rng.below(files.size)], files[rng.below(files.size)])
+    if rng.chance(0.2) { habits.note_try(now) }
+    id = files[rng.below(files.size)]
     habits.note(id, if rng.chance(0.5) { :reading } else { :writing }, now, 1m)
     if rng.chance(0.1) { recalled.recall(habits.take_unsaved()) }
-    if rng.chance(0.2) and habits.pairs().any(pair => pair.first == other) {
-      habits.note_failed_move(other, now)
-    }
   }
 
   recalled.recall(habits.take_unsaved())
@@ -31,19 +29,24 @@ test "savings add up to the habits, and the closest keep to their room" (seed: I
   }
 }
 
-test "after three failed moves, a file is in no pair until it's next used" {
+test "after three tries, a pair is at rest until both of its files have been used" {
   var habits = Habits.new()
   for hour in 1..=3 {
     for file in [1, 2] { habits.note(Id(file), :writing, hour * 1h, 1m) }
   }
 
   _ = habits.take_unsaved()
+  pair = habits.pairs()[0]
   for _ in 0..3 {
-    expect habits.pairs().size == 1
-    habits.note_failed_move(Id(2), 4h)
+    expect not habits.is_at_rest(pair)
+    habits.note_try(4h)
   }
 
-  expect habits.pairs().is_empty() and habits.is_saving_due(4h)
-  habits.note(Id(2), :reading, 5h, 1m)
-  expect habits.pairs().size == 1
+  expect habits.is_saving_due(4h)
+  for file in [3, 2, 1] {
+    expect habits.is_at_rest(pair)
+    habits.note(Id(file), :reading, 5h, 1m)
+  }
+
+  expect not habits.is_at_rest(pair)
 }

@@ -329,11 +329,11 @@ pub fn Volume.note_use(edit self, id: Id, access: Access, window: Duration) {
 
 pub fn Volume.forget_uses(edit self, id: Id) { @habits.forget(id) }
 
-// They're saved at once, or a power cut after each upkeep would have them tried for ever.
-pub fn Volume.note_failed_moves(edit self, files: [Id]) {
+// It's saved at once, or a power cut after each upkeep would have the tries go on for ever.
+pub fn Volume.note_try(edit self) {
   claim Rack.spin_up never called
 
-  for id in files { @habits.note_failed_move(id, @rack.now) }
+  @habits.note_try(@rack.now)
   @remember_uses(@rack.now)
 }
 

@@ -69,6 +69,31 @@ test "a file joins a larger group that has settled, though it's larger than each
   expect fs.regroup() == [["/a/log", "/a/notes", "/b/log"]] and homes(fs) == [1, 1, 3]
 }
 
+test "files that have waited for room are grouped once there is some" {
+  var fs = office([25, 40, 20], [10, 30, 20])
+  fs.save("b/old", "x")
+  for _ in 0..3 { _ = session(edit fs, ["a/log", "b/log"]) }
+  for _ in 0..10 { fs.pass_time(24h) }
+  expect homes(fs) == [1, 2, 3]
+  if each(true, false) { fs.remove("b/old") } else { fs.save("b/old", "") }
+  fs.pass_time(24h)
+  expect homes(fs) == [2, 2, 3]
+}
+
+test "the upkeep undoes a new home three times at most between uses, and regrouping always does" {
+  var fs = office([100, 100, 100], [10, 30, 20])
+  fs.set_home("a/log", 2)
+  for _ in 0..3 { _ = session(edit fs, ["a/log", "b/log"]) }
+  for home in [2, 2, 2, 1] {
+    fs.set_home("a/log", 1)
+    fs.pass_time(24h)
+    fs.restart()
+    expect fs.info("a/log").home == home
+  }
+
+  expect fs.regroup() == [["/a/log", "/b/log"]]
+}
+
 test "files that are written together are grouped" {
   var fs = office([100, 100, 100], [10, 30, 20])
   for _ in 0..3 {
