@@ -72,6 +72,16 @@ test "copies follow a file that's written, cut, extended and renamed" {
   expect fs.report().slots_in_use == 0
 }
 
+test "a save copies the blocks that it adds, if the whole file had copies and still can" {
+  var fs = atoll.open(Hardware { ..four_disks(), block_bytes: 10, slots: 3 })
+  (read_size, size, is_save, copied_bytes) =
+    each((15, 25, true, 25), (15, 35, true, 20), (15, 25, false, 20), (10, 25, true, 10))
+  fs.save("catch/a", contents(15))
+  _ = fs.read("catch/a", 0, read_size)
+  if is_save { fs.save("catch/a", contents(size)) } else { fs.append("catch/a", contents(10)) }
+  expect copied(fs, "catch/a") == copied_bytes and awake_disks(fs) == []
+}
+
 test "a block isn't copied while some of its bytes are on a sleeping disk" {
   var fs = with_files(small_office(), [("catch/a", 50), ("boats/b", 10)])
   whole = contents(80)

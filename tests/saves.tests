@@ -33,6 +33,23 @@ test "an unchanged register that's saved every hour takes one spin-up, to load i
   expect fs.report().reads_from_copies == 0
 }
 
+test "its saves are still skipped after an edit has grown it into a new block" {
+  var fs = with_files(four_disks(), [("boats/register", 20_000_000)])
+  load_and_rest(edit fs, "boats/register")
+  register = contents(20_054_017)
+  fs.save("boats/register", register)
+  fs.pass_time(1h)
+  before = copy fs
+  for _ in 0..24 {
+    fs.save("boats/register", register)
+    fs.pass_time(1h)
+  }
+
+  expect skipped(fs) == 24 and bytes_written(fs)[1..] == bytes_written(before)[1..]
+  expect fs.report().spin_ups == before.report().spin_ups
+  expect fs.report().slots_in_use == 307 and fs.report().reads_from_copies == 0
+}
+
 test "parked bytes are compared where they are, whatever the limit on one read" {
   var fs = atoll.open(policy: each(Policy {}, Policy { max_read_bytes: 10 }))
   fs.save("catch/a", contents(100))
