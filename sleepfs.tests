@@ -62,13 +62,14 @@ fn random_read(edit rng: Rng, model: Model) -> Call {
   :read(path, rng.below(model.read(path).size), 1 + draw(edit rng, 0, [0, 10, 40]))
 }
 
-// Saves what a file has, or that with one byte changed.
+// Saves what a file has, or that with one byte changed or with more at its end.
 fn random_resave(edit rng: Rng, model: Model) -> Call {
   files = paths.filter(path => model.contents(path) is not none)
   if files.is_empty() { return :pass_time(30s) }
   path = files[rng.below(files.size)]
   var bytes = model.read(path)
   if not bytes.is_empty() and rng.chance(0.4) { bytes[rng.below(bytes.size)] ^= 1 }
+  if rng.chance(0.2) { bytes.grow_by(1 + rng.below(12), 1) }
   :save(path, bytes)
 }
 
@@ -402,6 +403,10 @@ fn run_history(take rng: Rng, hardware: Hardware, policy: Policy) {
 
       expect agrees(fs, model)
       continue
+    }
+
+    if call is :save(path, bytes) and not is_skipped {
+      slots.save(path, model.read(path).size, bytes.size, before.elapsed)
     }
 
     model = changed

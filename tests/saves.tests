@@ -1,4 +1,5 @@
 // Saves that change nothing.
+import random
 import sleepfs { Damage, FileSystem, Hardware, Policy, PowerLost }
 import ./atoll { awake_disks, contents, four_disks, with_files }
 
@@ -48,6 +49,28 @@ test "its saves are still skipped after an edit has grown it into a new block" {
   expect skipped(fs) == 24 and bytes_written(fs)[1..] == bytes_written(before)[1..]
   expect fs.report().spin_ups == before.report().spin_ups
   expect fs.report().slots_in_use == 307 and fs.report().reads_from_copies == 0
+}
+
+test "a loaded file that fits in the slots has each unchanged save skipped, whatever its edits" (
+  seed: Int,
+) {
+  var rng = random.new(seed)
+  (block_bytes, slots) = (1 + rng.below(20), 1 + rng.below(10))
+  var bytes = contents(1 + rng.below(block_bytes * slots))
+  var fs = with_files(Hardware { ..four_disks(), block_bytes, slots }, [("catch/a", bytes.size)])
+  load_and_rest(edit fs, "catch/a")
+  for _ in 0..20 {
+    size = 1 + rng.below(block_bytes * slots)
+    bytes = rng.bytes(size)
+    fs.save("catch/a", bytes)
+    fs.send_home()
+    fs.pass_time(1h)
+    before = copy fs
+    fs.save("catch/a", bytes)
+    expect skipped(fs) == skipped(before) + 1 and awake_disks(fs) == []
+  }
+
+  expect fs.load("catch/a") == bytes and awake_disks(fs) == []
 }
 
 test "parked bytes are compared where they are, whatever the limit on one read" {

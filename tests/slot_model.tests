@@ -39,20 +39,37 @@ pub fn SlotModel.read(
   for number in others {
     range: (Size, Size) = (number * @block_bytes, (number + 1) * @block_bytes)
     if not can_copy(range.0, range.1) { continue }
-    if @copies.size == @slots {
-      takes_favorite = F64(@copies.count(copied => copied.is_favorite)) > 0.75 * F64(@slots)
-      at = @copies.find_where(copied => copied.is_favorite == takes_favorite) else panic("one is")
-      _ = @copies.remove(at)
-    }
-
-    @copies.push(Copied { path, number, made: now })
+    @make(path, number, now)
     made.push(range)
   }
 
   made
 }
 
-// Follows any other call that succeeded, given the files that it left.
+fn SlotModel.make(edit self, path: Str, number: Size, now: Duration) {
+  if @copies.size == @slots {
+    takes_favorite = F64(@copies.count(copied => copied.is_favorite)) > 0.75 * F64(@slots)
+    at = @copies.find_where(copied => copied.is_favorite == takes_favorite) else panic("one is")
+    _ = @copies.remove(at)
+  }
+
+  @copies.push(Copied { path, number, made: now })
+}
+
+// Makes the copies of a save that was stored over a file of `old_size` bytes.
+pub fn SlotModel.save(edit self, path: Str, old_size: Size, size: Size, now: Duration) {
+  if old_size == 0 or any offset in 0..old_size { not @has_copy(path, offset) } { return }
+  var added = List<Size>(), blocks = List<Size>()
+  for offset in 0..size {
+    _ = blocks.push_unique(offset / @block_bytes)
+    if not @has_copy(path, offset) { _ = added.push_unique(offset / @block_bytes) }
+  }
+
+  if blocks.size > @slots { return }
+  for number in added { @make(path, number, now) }
+}
+
+// Follows any call but a read that succeeded, given the files that it left.
 pub fn SlotModel.follow(edit self, call: Call, files: Model) {
   if call is :rename(from, to) {
     for edit copied in @copies {
