@@ -35,7 +35,8 @@
     stop moving to join groups within four upkeeps, and using an unrelated file doesn't keep them moving.
 17. A read gives the same bytes with copies as without, whatever was written, moved or removed before it.
 18. A read whose bytes all have copies wakes no disk, and keeps none spinning.
-19. Making or updating a copy never wakes a disk, or causes a call to be refused.
+19. Making or updating a copy never wakes a disk, or causes a call to be refused. One that a save makes
+    has the file's newest bytes.
 20. A copy is never the only place where a byte is kept.
 21. Once a save returns, the file has exactly the bytes that I gave it, and a power cut won't lose them,
     whether or not it was skipped.
@@ -73,9 +74,13 @@
   taken, a new copy replaces the favorite that was read longest ago if favorites have more than three
   quarters of them, and otherwise the other copy that was. Making a copy counts as reading it, after the
   copies that the same call reads. So a call may replace a copy that it has just read or made.
-- Writes and resizes keep copies up to date, but make none and don't count as reading one. A block loses
-  its copy when the file no longer reaches it or is removed, and at a restart, but not when a cut leaves
-  it all holes. Moving bytes or renaming a file changes no copy, and nor does a call that's refused.
+- A save that's stored over a file that isn't empty, and whose every block has a copy, copies the blocks
+  that it adds, in order, unless the file then has more blocks than there are slots. Those replace others
+  and become favorites as a read's copies do.
+- Other saves, writes, appends and resizes make no copies. They all keep copies up to date, which doesn't
+  count as reading one. A block loses its copy when the file no longer reaches it or is removed, and at a
+  restart, but not when a cut leaves it all holes. Moving bytes or renaming a file changes no copy, and
+  nor does a call that's refused.
 - The always-on device's counts have every byte that's read from a copy, and every byte that's written
   to one, which holes aren't. Those reads and writes are steps at which the power can be cut.
 - Folders at the top take the disks in turn as their homes, and others share their parent's. A new

@@ -69,7 +69,8 @@ from the catalog or the parking. With `slots: 0`, no copies are kept.
 A read takes what it can from copies, which neither wakes a disk nor keeps one spinning. It then copies
 the other blocks that it touched, where that wakes no disk, unless it touched more than there are slots.
 Writing and resizing keep copies up to date, so the end of a growing log can be read without a spin-up.
-A restart drops them all.
+A save over a file that isn't empty, and whose every block has a copy, also copies the blocks that it
+adds, unless the file then has more blocks than there are slots. A restart drops them all.
 
 A copy that's read a minute or more after it was made is a favorite. New copies replace favorites only
 while those have more than three quarters of the slots, so reading through the archive once leaves most
@@ -89,8 +90,19 @@ disk spinning and has no limit, but the bytes that it looks at count in their de
 
 **An unchanged file isn't always skipped.** If some of its bytes are on a sleeping disk and have no copy,
 the save wakes that disk only if the awake devices have no room for it, and only if it could be stored
-should the bytes differ. Otherwise it's stored or refused like any other. So a program that loads a file
-and then saves it on a timer has its saves skipped for as long as the copies last.
+should the bytes differ. Otherwise it's stored or refused like any other.
+
+So while a file's disk sleeps, and there's room to park it, **saves on a timer are skipped just when each
+of its bytes has a copy or is on a device that's awake,** and it has no hole. Loading the file copies all
+of it, and saves keep it so, even if they make it longer. It has to be loaded again after:
+
+- a restart, or a save of no bytes
+- a `write`, an `append` or a `resize` that takes it into a new block
+- a save that fills a block which was all holes, and had no copy
+- the replacement of any of its copies.
+
+Loading doesn't copy a file that has more blocks than there are slots (64 MiB by default). One with over a
+quarter of that may replace its own copies as they're made, if favorites have the other slots.
 
 ## When a disk is full
 

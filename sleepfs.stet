@@ -361,7 +361,8 @@ pub fn FileSystem.append(edit self, path: Str, bytes: [u8]) fails Problem | Powe
 
 // Replaces all of a file, which is created if it's missing. If the file has just these bytes and no
 // holes, nothing is stored. But comparing wakes a disk only if the awake devices have no room for
-// the save, so bytes that are on a sleeping disk and have no copy are usually stored again.
+// the save, so bytes that are on a sleeping disk and have no copy are usually stored again. If
+// all of the file had copies, the blocks that the save adds get them too.
 pub fn FileSystem.save(edit self, path: Str, bytes: [u8]) fails Problem | PowerLost {
   spec id = (old self).file_for(path)
 
@@ -781,6 +782,7 @@ fn carry_out(
     bytes,
     position.size_after(file.size, bytes.size),
   )
+  if position is :whole_file { copies.extend(edit volume, file.id, file.size, bytes) }
   home_share = shares[file.home]
   if home_share > 0 {
     volume.count_write(file.home, home_share, policy.batch_bytes)

@@ -168,6 +168,27 @@ fn Copies.gather(edit self, edit volume: Volume, id: Id, start: Size, end: Size)
   bytes
 }
 
+// Copies the blocks that a save has added to a file of `old_size` bytes, if that had some and each
+// has a copy, and the file has no more than there are slots.
+pub fn Copies.extend(edit self, edit volume: Volume, id: Id, old_size: Size, bytes: [u8])
+    fails PowerLost {
+  proved require volume.is_ready() and @agrees_with(volume) and volume.has_contents(id, bytes)
+  claim if succeeds {
+    volume.is_only_read_since(old volume) and @agrees_with(volume)
+  }
+
+  claim if fails { not volume.rack.has_power() }
+  claim Rack.spin_up never called
+
+  (old_count, count) = (old_size.ceil_div(@block_bytes), bytes.size.ceil_div(@block_bytes))
+  if not 0 < old_count < count <= @slots or @copied_bytes(id, old_size) < old_size { return }
+  for number in old_count..count {
+    invariant volume.is_only_read_since(old volume) and @agrees_with(volume)
+
+    @make(edit volume, id, number * @block_bytes, 0, bytes)
+  }
+}
+
 // Copies a block, unless it's all holes or that would wake a disk. The file's bytes from `offset`
 // on are `known`, so those needn't be read twice.
 fn Copies.make(edit self, edit volume: Volume, id: Id, block: Size, offset: Size, known: [u8]) {
