@@ -83,6 +83,31 @@ test "nor is any of it copied to a home that has a little room" {
   expect fs.report().spin_ups == before.spin_ups
 }
 
+fn written(fs: FileSystem) -> List<Int> {
+  fs.report().devices[1..].map(disk => disk.activity.bytes_written)
+}
+
+test "nor does a batch take any there, though it would be worth a spin-up" {
+  set_time_limit(120s)
+  disk_bytes: List<Capacity> = [500_000_000] + atoll.four_disks().disk_bytes[1..]
+  var fs = atoll.with_files(Hardware { disk_bytes }, [("catch/survey", 1000)])
+  fs.save("catch/survey", List.filled(600_000_000, u8(1)))
+  (spin_ups, before) = (fs.report().spin_ups, written(fs))
+  expect fs.report().devices[2].parked_bytes == 600_000_000
+  fs.pass_time(24h)
+  expect fs.report().spin_ups == spin_ups and written(fs) == before
+  expect homes(fs, ["catch/survey"]) == [2] and fs.report().parked_bytes == 0
+}
+
+test "two files that are given each other's homes still trade" {
+  var fs = with_files([1100, 1100], [("a", 1, 1000), ("b", 2, 1000)])
+  fs.set_home("a", 2)
+  fs.set_home("b", 1)
+  fs.pass_time(24h)
+  expect homes(fs, ["a", "b"]) == [2, 1] and fs.report().parked_bytes == 0
+  expect every path in ["a", "b"] { fs.load(path) == path.repeat(1000).bytes }
+}
+
 test "holes take no room, and the lowest disk wins a tie" {
   var fs = with_files([10, 12, 15, 15], [("a", 1, 10)])
   fs.write("a", 1 << 40, "bc")
