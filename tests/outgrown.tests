@@ -1,5 +1,6 @@
 // Files that would be left parked are given new homes.
-import sleepfs { Capacity, Damage, FileSystem, Hardware, PowerLost }
+import random
+import sleepfs { Capacity, Damage, FileSystem, Hardware, Policy, PowerLost }
 import ./atoll { fill_catalog }
 
 const log_bytes = "a".repeat(900) + "b".repeat(300)
@@ -52,8 +53,12 @@ test "a log that no disk has room for stays as it is, and wakes none" {
 }
 
 // Each file is given as its name, the disk that it's at home on and its size. The disks are asleep.
-fn with_files(disk_bytes: List<Capacity>, files: [(Str, Int, Size)]) -> FileSystem {
-  var fs = FileSystem.new(Hardware { disk_bytes })
+fn with_files(
+  disk_bytes: List<Capacity>,
+  files: [(Str, Int, Size)],
+  policy: Policy = Policy {},
+) -> FileSystem {
+  var fs = FileSystem.new(Hardware { disk_bytes }, policy)
   for (path, disk, size) in files {
     fs.save(path, "")
     fs.set_home(path, disk)
@@ -106,6 +111,65 @@ test "two files that are given each other's homes still trade" {
   fs.pass_time(24h)
   expect homes(fs, ["a", "b"]) == [2, 1] and fs.report().parked_bytes == 0
   expect every path in ["a", "b"] { fs.load(path) == path.repeat(1000).bytes }
+}
+
+// Files that lie whole on crowded disks are given drawn homes, which may or may not hold them.
+test "a whole file is copied once if it ends on another disk, and otherwise never" (seed: Int) {
+  var rng = random.new(seed)
+  disk_count = 2 + rng.below(3)
+  names = "abcdefghij"
+  files: List<(Str, Int, Size)> = List.filled_by(1 + rng.below(10), at => {
+    (names[at..at + 1], 1 + rng.below(disk_count), 1 + rng.below(60))
+  })
+
+  held = List.filled_by(disk_count, at => files.sum(file => file.2 * Int(file.1 == at + 1)))
+  disk_bytes: List<Capacity> = held.map(size => size + rng.below(1 + rng.below(80)))
+  var fs = with_files(disk_bytes, files, Policy { batch_bytes: 1 + rng.below(30) })
+  for (path, _, _) in files {
+    if rng.chance(0.6) { fs.set_home(path, 1 + rng.below(disk_count)) }
+  }
+
+  before = copy fs
+  for (path, _, _) in files {
+    if rng.chance(0.3) { _ = fs.load(path) }
+    fs.pass_time(rng.below(30) * 1s)
+  }
+
+  if rng.chance(0.5) { fs.send_home() } else { fs.pass_time(24h) }
+  moved = files.filter(((path, disk, _)) => fs.info(path).home != disk)
+  expect written(fs).sum() - written(before).sum() == moved.sum(file => file.2)
+  expect fs.report().parked_bytes == 0
+
+  // One that its home couldn't hold stays where it lies. If the homes can hold all, they all go.
+  devices = before.report().devices
+  given = List.filled_by(disk_count, at => {
+    files.sum(file => file.2 * Int(before.info(file.0).home == at + 1))
+  })
+
+  all_fit = every at, size in disk_bytes { max(held[at], given[at]) < size }
+  for (path, disk, size) in files {
+    home = before.info(path).home
+    if size > devices[home].room + devices[home].parked_bytes { expect fs.info(path).home == disk }
+    if all_fit { expect fs.info(path).home == home }
+  }
+}
+
+// The log has two small pieces on disk 2, and a large one. If that disk is full, and the catalog
+// needs the room, they're joined on disk 3.
+test "a join takes no piece of a file to a home that it has outgrown" {
+  (spare_bytes, is_crowded) = each((2, false), (2, true), (0, true))
+  disk_bytes: List<Capacity> = [50, 104 + spare_bytes, 2]
+  var fs = FileSystem.new(Hardware { disk_bytes, parking_bytes: 0 })
+  fs.set_home("", 2)
+  for (path, size) in [("log", 1), ("x", 1), ("log", 1), ("y", 1), ("log", 100)] {
+    fs.append(path, "x".repeat(size))
+  }
+
+  fs.set_home("log", 1)
+  if is_crowded { fill_catalog(edit fs) }
+  fs.restart()
+  fs.compact()
+  expect written(fs)[0] == 0 and written(fs).sum() == 104 + 2
 }
 
 test "holes take no room, and the lowest disk wins a tie" {
