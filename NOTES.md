@@ -85,6 +85,10 @@
   to one, which holes aren't. Those reads and writes are steps at which the power can be cut.
 - Folders at the top take the disks in turn as their homes, and others share their parent's. A new
   file takes its folder's home, or the disk with the most room if it wouldn't fit there.
+- A file that lies whole on one disk has outgrown its home if that couldn't hold it with no bytes parked
+  there. The upkeep and `send_home` make the disk that it lies on its home before they move anything.
+- A batch takes the files that lie whole on one disk after the others, a disk at a time and from the
+  smallest up. It takes a part of one only if there will be room for all that belongs on its home.
 - Where files compete for room in the upkeep or `send_home`, those that fit at home go first, from the
   fewest parked bytes up. Then the others get new homes, from the most parked bytes down, and the
   oldest first in a tie. Last, those that fit nowhere send home what they can. A file keeps its home

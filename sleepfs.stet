@@ -846,6 +846,8 @@ fn FileSystem.do_upkeep(edit self) {
   proved require @volume.is_ready()
   claim @volume.is_rearranged(old @volume, succeeds)
 
+  // Otherwise regrouping would take an outgrown file to be on a disk that can't hold it.
+  rehoming.settle_outgrown(edit @volume)
   @quiet_upkeeps += 1
   if @quiet_upkeeps <= quiet_limit and grouping.regroup(edit @volume, :upkeep).has_moved {
     @volume.note_try()

@@ -120,18 +120,27 @@ fn check_parked_bytes(fs: FileSystem) {
     pieces = node.extents.all()
     for piece in pieces { bytes_on[node.home][piece.device] += piece.size() }
     parked = pieces.filter(piece => piece.device != node.home).sum(piece => piece.size())
-    expect node.parked_bytes == parked
+    expect node.parked_bytes == parked and node.stored_bytes == stored_bytes(node)
     for at in 0..devices.size {
       held = pieces.filter(piece => piece.device == at).sum(piece => piece.size())
-      expected: Size? = if at == node.home or held == 0 { none } else { held }
-      expect catalog.parked_files(node.home, u8(at)).get(id) == expected
+      is_parked = at != node.home and held > 0
+      is_whole = is_parked and at > 0 and held == stored_bytes(node)
+      expected: Size? = if is_parked and not is_whole { held } else { none }
+      backlog = catalog.backlog(node.home, u8(at))
+      expect backlog.parts.get(id) == expected and (node.whole_on == u8(at)) == is_whole
+      expect backlog.whole_over(0).has(id) == is_whole
+      if is_whole { expect backlog.whole_of_size(held).has(id) }
     }
   }
 
   for at, device in devices {
     expect device.parked_bytes == bytes_on.sum(totals => totals[at]) - bytes_on[at][at]
     expect catalog.bytes_parked_for(u8(at)) == bytes_on[at].sum() - bytes_on[at][at]
-    for home, totals in bytes_on { expect catalog.bytes_on(u8(home), u8(at)) == totals[at] }
+    for home, totals in bytes_on {
+      backlog = catalog.backlog(u8(home), u8(at))
+      expect catalog.bytes_on(u8(home), u8(at)) == totals[at]
+      expect backlog.whole_bytes == backlog.whole_over(0).sum(id => catalog.node(id).stored_bytes)
+    }
   }
 }
 

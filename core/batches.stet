@@ -107,7 +107,7 @@ fn next_batch(
   claim is_planned(volume, result.moves) and (result.size > 0 or result.moves.is_empty())
   claim volume.is_untouched_since(old volume)
 
-  if min(bytes_to_collect(volume, home, :any_device), volume.room(home)) >= worth_waking {
+  if has_batch(volume, home, worth_waking) {
     route = Route { home, sources: :any_device, destination: home }
     batch = plan_at_least(edit volume, worth_waking, route, budget, edit delays)
     if batch.size > 0 { return batch }
@@ -167,6 +167,32 @@ fn bytes_to_collect(volume: Volume, home: u8, sources: Sources) -> Size {
   total
 }
 
+// Whether a file that lies whole on one disk may go home a part at a time, as when two nearly full
+// disks trade their files. Unless there will be room for it all, the part would have to come back.
+fn may_split(volume: Volume, home: u8) -> Bool {
+  volume.unclaimed_room(home) >= 0 and volume.rooms_after_batches()[home] >= 0
+}
+
+// Whether a home could take at least `size` bytes from all the devices, given room in the catalog.
+// It's asked at each step of time, so it goes by totals where `plan` would visit each file.
+fn has_batch(volume: Volume, home: u8, size: Size) -> Bool {
+  (parked, room) = (volume.catalog.bytes_parked_for(home), volume.room(home))
+  if min(parked, room) < size { return false }
+  if may_split(volume, home) { return true }
+  var total = parked
+  for device in 0..volume.rack.device_count() {
+    total -= volume.catalog.backlog(home, u8(device)).whole_bytes
+  }
+
+  for device in 0..volume.rack.device_count() {
+    if total >= size { break }
+    backlog = volume.catalog.backlog(home, u8(device))
+    total += backlog.whole_bytes_fitting(room - total, size - total)
+  }
+
+  total >= size
+}
+
 // Returns an empty batch unless there's one of at least `size` bytes.
 fn plan_at_least(
   edit volume: Volume,
@@ -198,14 +224,38 @@ fn plan(edit volume: Volume, route: Route, budget: Budget) -> Batch {
   if bytes_to_collect(volume, home, sources) == 0 { return batch }
   for device in 0..volume.rack.device_count() {
     if not is_source(volume, home, sources, u8(device)) { continue }
-    for at in 0..volume.catalog.parked_files(home, u8(device)).size {
+    for at in 0..volume.catalog.backlog(home, u8(device)).parts.size {
       if volume.room(destination) == 0 { return batch }
-      id = volume.catalog.parked_files(home, u8(device)).key_at(at)
+      id = volume.catalog.backlog(home, u8(device)).parts.key_at(at)
       if seen.add(id) { batch.add_file(edit volume, id, route, budget) }
     }
   }
 
+  for disk in 1..volume.rack.device_count() {
+    if is_source(volume, home, sources, u8(disk)) {
+      batch.add_whole_files(edit volume, u8(disk), route, budget)
+    }
+  }
+
   batch
+}
+
+// Adds the files that lie whole on a disk, from the smallest up.
+fn Batch.add_whole_files(edit self, edit volume: Volume, disk: u8, route: Route, budget: Budget) {
+  proved require is_planned(volume, @moves) and (@size > 0 or @moves.is_empty())
+  claim is_planned(volume, @moves) and (@size > 0 or @moves.is_empty())
+  claim volume.is_untouched_since(old volume)
+
+  var size = 0
+  while volume.catalog.backlog(route.home, disk).size_over(size) is some(next) {
+    size = next
+    for at in 0..volume.catalog.backlog(route.home, disk).whole_of_size(size).size {
+      room = volume.room(route.destination)
+      if room == 0 or (size > room and not may_split(volume, route.home)) { return }
+      id = volume.catalog.backlog(route.home, disk).whole_of_size(size).key_at(at)
+      @add_file(edit volume, id, route, budget)
+    }
+  }
 }
 
 fn Batch.add_file(edit self, edit volume: Volume, id: Id, route: Route, budget: Budget) {

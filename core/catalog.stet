@@ -3,10 +3,12 @@
 // It changes only by `apply`, so replaying the same changes after a power cut rebuilds it.
 part terms/catalog, proofs/catalog
 
+import ./backlog { Backlog }
 import ./changes {
   size_after_all, Change, Id, Kind, Link, add_bytes, place_bytes, resize_bytes, set_home_bytes,
 }
 import ./extents { Extent, Extents, Spot, any_occupies }
+import ./rack { always_on }
 
 pub const root = Id(0)
 
@@ -19,13 +21,15 @@ pub data Node {
   children: Map<Text, Id> = Map(),
   size: Size = 0,
   extents: Extents = Extents.new(),
+  stored_bytes: Size = 0,
   parked_bytes: Size = 0,
+  whole_on: u8? = none,  // The disk that has all of its bytes, if that isn't its home.
 }
 
 // The totals for all the files that have one disk as their home.
 type Household {
-  bytes_on: List<Size>,            // By device.
-  parked_on: List<Map<Id, Size>>,  // By device, each file's parked bytes, if it has any there.
+  bytes_on: List<Size>,      // By device.
+  parked_on: List<Backlog>,  // By device.
   parked_bytes: Size = 0,
 }
 
@@ -63,7 +67,7 @@ pub fn Catalog.new(device_count: Size) -> Catalog {
   top = Node { kind: :folder, link: Link { folder: root, name: "" }, home: 1 }
   empty = Household {
     bytes_on: List.filled(device_count, 0),
-    parked_on: List.filled(device_count, Map<Id, Size>()),
+    parked_on: List.filled(device_count, Backlog.new()),
   }
 
   Catalog { nodes: Map.of_pairs([(root, top)]), households: List.filled(device_count, empty) }
@@ -87,8 +91,8 @@ pub fn Catalog.bytes_parked_on(self, device: u8) -> Size {
 // How many of the bytes that belong on `home` are elsewhere.
 pub fn Catalog.bytes_parked_for(self, home: u8) -> Size { @households[home].parked_bytes }
 
-// The files that belong on `home` and have bytes parked on `device`, with how many.
-pub fn Catalog.parked_files(self, home: u8, device: u8) -> read Map<Id, Size> {
+// The files that belong on `home` and have bytes parked on `device`.
+pub fn Catalog.backlog(self, home: u8, device: u8) -> read Backlog {
   @households[home].parked_on[device]
 }
 
@@ -238,19 +242,25 @@ fn Catalog.count(edit self, id: Id, extents: [Extent], sign: Int) {
   if extents.is_empty() { return }
   edit file = @nodes[id]
   edit household = @households[file.home]
-  for extent in extents {
-    household.bytes_on[extent.device] += sign * extent.size()
-    if extent.device == file.home { continue }
-    file.parked_bytes += sign * extent.size()
-    household.count_parked(id, extent.device, sign * extent.size())
+  if file.whole_on.take() is some(disk) {
+    household.parked_on[disk].unmark_whole(id, file.stored_bytes)
   }
-}
 
-fn Household.count_parked(edit self, id: Id, device: u8, more: Int) {
-  @parked_bytes += more
-  edit files = @parked_on[device]
-  size = (files.get(id) else 0) + more
-  if size == 0 { _ = files.swap_remove(id) } else { files[id] = size }
+  for extent in extents {
+    more = sign * extent.size()
+    file.stored_bytes += more
+    household.bytes_on[extent.device] += more
+    if extent.device == file.home { continue }
+    file.parked_bytes += more
+    household.parked_bytes += more
+    household.parked_on[extent.device].count(id, more)
+  }
+
+  if file.parked_bytes < file.stored_bytes { return }
+  device = file.extents.first_device() else return
+  if device != always_on and household.parked_on[device].mark_whole(id, file.stored_bytes) {
+    file.whole_on = device
+  }
 }
 
 // What some changes to one file or folder would add to `snapshot_size`, or 0 for a removal. Those

@@ -17,7 +17,7 @@ test "parked bytes are counted by their home and by where they are" {
   _ = catalog.apply(:place(log, Extent { start: 0, end: 10, device: 1, address: 0 }))
   expect catalog.bytes_parked_for(1) == 0
   _ = catalog.apply(:place(log, Extent { start: 7, end: 12, device: 2, address: 0 }))
-  expect catalog.node(log).size == 12 and catalog.parked_files(1, 2).get(log) == 5
+  expect catalog.node(log).size == 12 and catalog.backlog(1, 2).parts.get(log) == 5
   expect catalog.bytes_on(1, 1) == 7 and catalog.bytes_on(1, 2) == 5
   _ = catalog.apply(:set_home(log, 2))
   expect catalog.bytes_homed(1) == 0 and catalog.bytes_homed(2) == 12
@@ -25,7 +25,7 @@ test "parked bytes are counted by their home and by where they are" {
   expect catalog.seams == 1 and catalog.files_with_seams.has(log)
   expect catalog.apply(:remove(log)).sum(extent => extent.size()) == 12
   expect catalog.seams == 0 and catalog.files_with_seams.is_empty()
-  expect catalog.bytes_homed(2) == 0 and catalog.parked_files(2, 1).is_empty()
+  expect catalog.bytes_homed(2) == 0 and catalog.backlog(2, 1) == Backlog.new()
   expect catalog.node(folder).children.is_empty()
 }
 

@@ -159,6 +159,8 @@ pub fn Extents.new() -> Extents {
 
 pub fn Extents.count(self) -> Size { @by_end.size }
 
+pub fn Extents.first_device(self) -> u8? { @by_end.first()?.value.device }
+
 pub proof fn Extents.is_empty_if_all_holes(self) {
   require every offset: Size { @spot(offset) is none }
   claim @count() == 0 and @seams == 0

@@ -1,7 +1,8 @@
 // Gives files that are used together one home, so that one spin-up serves them all.
-import ./changes { Change, Id }
+import ./changes { Id }
+import ./rehoming
 import ./usage { Pair }
-import ./volume as volumes { Volume }
+import ./volume { Volume }
 
 // Its files all have the same home, and store `size` bytes between them.
 type Group { files: List<Id>, home: u8, size: Size }
@@ -46,12 +47,7 @@ pub fn regroup(edit volume: Volume, occasion: Occasion) -> Outcome {
     }
   }
 
-  if not moves.is_empty() {
-    changes = moves.map(((id, home)) => Change.set_home(id, home))
-    volume.commit(changes)
-    proof volumes.commit_moves(old volume, volume, changes)
-  }
-
+  if not moves.is_empty() { rehoming.set_homes(edit volume, moves) }
   groups = plan.groups.filter(group => group.files.size > 1).map(group => group.files)
   Outcome { groups, has_moved: not moves.is_empty() }
 }
@@ -64,8 +60,7 @@ fn is_apart(volume: Volume, pair: Pair) -> Bool {
 fn Plan.group(edit self, volume: Volume, id: Id) -> Size {
   if @group_of.get(id) is some(index) { return index }
   file = volume.catalog.node(id)
-  size = file.extents.all().sum(extent => extent.size())
-  @groups.push(Group { files: [id], home: file.home, size })
+  @groups.push(Group { files: [id], home: file.home, size: file.stored_bytes })
   @group_of[id] = @groups.size - 1
   @groups.size - 1
 }

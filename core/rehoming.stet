@@ -9,6 +9,7 @@ pub fn send_all_home(edit volume: Volume, budget: Budget, edit delays: Delays, e
   proved require volume.is_ready()
   claim volume.is_rearranged(old volume, succeeds)
 
+  settle_outgrown(edit volume)
   loop {
     invariant volume.is_rearranged(old volume, true)
 
@@ -18,6 +19,36 @@ pub fn send_all_home(edit volume: Volume, budget: Budget, edit delays: Delays, e
     batches.send_home(edit volume, 1, budget, edit delays, edit tally)
     if not rehome(edit volume, parked_files(volume), budget, edit tally) { return }
   }
+}
+
+// Gives each file that lies whole on one disk, and has outgrown its home, that disk as its home.
+pub fn settle_outgrown(edit volume: Volume) {
+  proved require volume.is_ready()
+  claim volume.is_rearranged(old volume, succeeds)
+
+  // The room that one stays in may be what another was waiting for.
+  loop {
+    invariant volume.is_rearranged(old volume, true)
+
+    homes = outgrown_files(volume)
+    if homes.is_empty() { return }
+    set_homes(edit volume, homes)
+  }
+}
+
+// Returns each with the disk that it lies on.
+fn outgrown_files(volume: Volume) -> List<(Id, u8)> {
+  var files = List<(Id, u8)>()
+  for home in 1..volume.rack.device_count() {
+    if volume.unclaimed_room(u8(home)) >= 0 { continue }
+    room = volume.room_if_none_parked(u8(home))
+    for disk in 1..volume.rack.device_count() {
+      ids = volume.catalog.backlog(u8(home), u8(disk)).whole_over(room)
+      files.extend(ids.map(id => (id, u8(disk))))
+    }
+  }
+
+  files
 }
 
 // Sends home the files that fit there, those with the fewest parked bytes first.
@@ -60,7 +91,8 @@ fn parked_files(volume: Volume) -> List<Id> {
   for home in 1..volume.rack.device_count() {
     if volume.catalog.bytes_parked_for(u8(home)) == 0 { continue }
     for device in 0..volume.rack.device_count() {
-      ids.extend(volume.catalog.parked_files(u8(home), u8(device)).keys())
+      backlog = volume.catalog.backlog(u8(home), u8(device))
+      ids.extend(backlog.parts.keys() + backlog.whole_over(0))
     }
   }
 
@@ -88,7 +120,7 @@ fn rehome(edit volume: Volume, files: [Id], budget: Budget, edit tally: Tally) -
     invariant volume.is_rearranged(old volume, true)
 
     home = choose_home(edit volume, id, budget) else continue
-    if home != volume.catalog.node(id).home { set_home(edit volume, id, home) }
+    if home != volume.catalog.node(id).home { set_homes(edit volume, [(id, home)]) }
     batches.send_whole(edit volume, [id], budget, edit tally)
     has_moved = true
   }
@@ -96,12 +128,13 @@ fn rehome(edit volume: Volume, files: [Id], budget: Budget, edit tally: Tally) -
   has_moved
 }
 
-fn set_home(edit volume: Volume, id: Id, home: u8) {
+pub fn set_homes(edit volume: Volume, homes: [(Id, u8)]) {
   proved require volume.is_ready()
   claim volume.is_rearranged(old volume, succeeds)
 
-  volume.commit([:set_home(id, home)])
-  proof volumes.commit_moves(old volume, volume, [:set_home(id, home)])
+  changes = homes.map(((id, home)) => Change.set_home(id, home))
+  volume.commit(changes)
+  proof volumes.commit_moves(old volume, volume, changes)
 }
 
 // Returns the best disk that has room for a file, and that the catalog has room to move it to.

@@ -173,7 +173,8 @@ pub fn Volume.unclaimed_room(self, disk: u8) -> Int {
   @rack.capacity(disk) - @catalog.bytes_homed(disk)
 }
 
-// The same for every device, less the bytes that will stay parked on it as their own home is full.
+// The same for every device, less the bytes that may stay parked on it as their own home is full.
+// A file that lies whole there isn't split for such a home, so all of it may.
 pub fn Volume.rooms_after_batches(self) -> List<Int> {
   var rooms = List.filled_by(@rack.device_count(), at => @unclaimed_room(u8(at)))
   var open_homes = List.filled_by(rooms.size - 1, at => u8(at + 1))
@@ -181,11 +182,18 @@ pub fn Volume.rooms_after_batches(self) -> List<Int> {
     full = open_homes.swap_remove(at)
     excess = @catalog.bytes_parked_for(full) - @room(full)
     for device, edit room in rooms {
-      if device != full { room -= min(excess, @catalog.bytes_on(full, u8(device))) }
+      if device == full { continue }
+      whole_bytes = @catalog.backlog(full, u8(device)).whole_bytes
+      room -= min(excess + whole_bytes, @catalog.bytes_on(full, u8(device)))
     }
   }
 
   rooms
+}
+
+// A file that lies whole on another disk has outgrown its home if it's larger than this.
+pub fn Volume.room_if_none_parked(self, home: u8) -> Size {
+  @room(home) + @catalog.bytes_parked_on(home)
 }
 
 // Chooses a new file's home: `preferred` if that has room for it, or else the disk with the most.

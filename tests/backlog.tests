@@ -116,3 +116,22 @@ test "a backlog on a sleeping disk doesn't slow the batches that pass it by" {
 
   expect fs.report().parked_bytes == 10 * count and not fs.report().devices[2].is_awake
 }
+
+// Disk 1 has room for a batch, and for the small files, but for none of the large ones.
+test "nor do files that have outgrown their home, and the others still go in a batch" {
+  (small_count, large_count) = each((count, 1), (1, count / 10))
+  hardware = Hardware { disk_bytes: [3 * count, 1 << 30], parking_bytes: 0, slots: 0 }
+  var fs = FileSystem.new(hardware, Policy { batch_bytes: 2 * count })
+  fs.set_home("", 2)
+  for number in 0..large_count { park(edit fs, "large{number}", 3 * count + 1 + number) }
+  for number in 0..small_count { park(edit fs, "{number}", 1) }
+  for _ in 0..80_000 {
+    fs.append("log", "x")
+    fs.pass_time(1s)
+  }
+
+  expect fs.report().devices[1].activity.spin_ups == 0
+  park(edit fs, "batch", 2 * count - small_count)
+  fs.pass_time(0s)
+  expect fs.report().devices[1].room == count
+}
