@@ -121,6 +121,8 @@
 - Pieces are joined at home if that may be used and has the room, and otherwise stay parked. Those
   that reach home count as a batch in the report. As a last resort, when the catalog is still short
   of room, pieces leave a full home, and those of 4 MiB or more are copied. `compact` does the same.
+- A file that has outgrown its home is joined as if the disk that it lies whole on were its home. Pieces
+  go to the outgrown one only as that last resort, and if no other device can join them.
 - The batches that `pass_time` sends leave bytes parked if splitting them to fit at home would crowd
   the catalog. `send_home` may use all of the catalog's room. A range that would take too many lines
   stays parked whole. If that leaves no batch to send, it isn't tried again for ten minutes, except by

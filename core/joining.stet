@@ -124,7 +124,7 @@ fn join(edit volume: Volume, effort: Effort, edit tally: Tally) {
     invariant effort.may_wake
       or every move in moves { batches.needs_no_wake(old volume, move.0, move.1) }
 
-    home = volume.catalog.node(id).home
+    homes = homes_of(volume, id)
     pieces = volume.catalog.node(id).extents.all()
     var at = 0
     while at < pieces.size {
@@ -132,7 +132,7 @@ fn join(edit volume: Volume, effort: Effort, edit tally: Tally) {
       invariant effort.may_wake
         or every move in moves { batches.needs_no_wake(old volume, move.0, move.1) }
 
-      (device, count) = best_join(volume, effort, home, pieces[at..])
+      (device, count) = best_join(volume, effort, homes, pieces[at..])
       if count < 2 {
         at += 1
         continue
@@ -164,19 +164,31 @@ proof fn row_has_no_hole(row: [Extent]) {
   if row.size > 1 { row_has_no_hole(row[..row.size - 1]) }
 }
 
+// A file that has outgrown its home is joined as if it had its next one already.
+type Homes { home: u8, outgrown: u8? = none }
+
+fn homes_of(volume: Volume, id: Id) -> Homes {
+  home = volume.catalog.node(id).home
+  next = volume.next_home(id) else return Homes { home }
+  Homes { home: next, outgrown: home }
+}
+
 // Returns the device that can join the most of the first pieces, and how many. Their home is
-// preferred, then the device that they start on, and then one that's awake.
-fn best_join(volume: Volume, effort: Effort, home: u8, pieces: [Extent]) -> (u8, Size) {
+// preferred, then the device that they start on, and then one that's awake. A home that's outgrown
+// is used only if no other device can join any, and writes might otherwise be refused.
+fn best_join(volume: Volume, effort: Effort, homes: Homes, pieces: [Extent]) -> (u8, Size) {
   claim result.1 <= pieces.size
     and every at in 1..result.1 { pieces[at - 1].end == pieces[at].start }
   claim effort.may_wake or result.1 == 0 or are_awake(volume, result.0, pieces[..result.1])
 
+  Homes { home, outgrown } = homes
   choices = List.filled_by(volume.rack.device_count(), at => {
     (u8(at), joinable_count(volume, effort, home, pieces, u8(at)))
   })
 
   best = choices.max_by(((device, count)) => {
-    (count, device == home, device == pieces[0].device, volume.rack.is_awake(device))
+    is_fit = count > 1 and outgrown != device
+    (is_fit, count, device == home, device == pieces[0].device, volume.rack.is_awake(device))
   })
 
   best else panic("there's always a device")

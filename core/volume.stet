@@ -196,6 +196,13 @@ pub fn Volume.room_if_none_parked(self, home: u8) -> Size {
   @room(home) + @catalog.bytes_parked_on(home)
 }
 
+// Returns the disk that a file lies whole on, if it has outgrown its home.
+pub fn Volume.next_home(self, id: Id) -> u8? {
+  file = @catalog.node(id)
+  disk = try file.whole_on
+  if file.stored_bytes > @room_if_none_parked(file.home) { disk } else { none }
+}
+
 // Chooses a new file's home: `preferred` if that has room for it, or else the disk with the most.
 pub fn Volume.home_with_room(self, preferred: u8, size: Size) -> u8 {
   if @unclaimed_room(preferred) >= max(size, 1) { return preferred }

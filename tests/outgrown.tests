@@ -154,11 +154,9 @@ test "a whole file is copied once if it ends on another disk, and otherwise neve
   }
 }
 
-// The log has two small pieces on disk 2, and a large one. If that disk is full, and the catalog
-// needs the room, they're joined on disk 3.
-test "a join takes no piece of a file to a home that it has outgrown" {
-  (spare_bytes, is_crowded) = each((2, false), (2, true), (0, true))
-  disk_bytes: List<Capacity> = [50, 104 + spare_bytes, 2]
+// The log has outgrown disk 1. It lies on disk 2, in two small pieces and a large one.
+fn with_pieces(spare_bytes: Size, third_size: Capacity) -> FileSystem {
+  disk_bytes: List<Capacity> = [50, 104 + spare_bytes, third_size]
   var fs = FileSystem.new(Hardware { disk_bytes, parking_bytes: 0 })
   fs.set_home("", 2)
   for (path, size) in [("log", 1), ("x", 1), ("log", 1), ("y", 1), ("log", 100)] {
@@ -166,10 +164,27 @@ test "a join takes no piece of a file to a home that it has outgrown" {
   }
 
   fs.set_home("log", 1)
-  if is_crowded { fill_catalog(edit fs) }
   fs.restart()
+  fs
+}
+
+test "a join takes no piece of a file to a home that it has outgrown" {
+  (spare_bytes, is_crowded) = each((2, false), (2, true), (0, true))
+  var fs = with_pieces(spare_bytes, 2)
+  if is_crowded { fill_catalog(edit fs) }
   fs.compact()
   expect written(fs)[0] == 0 and written(fs).sum() == 104 + 2
+}
+
+test "unless the catalog is short of room, and no other device has any" {
+  var fs = with_pieces(0, 0)
+  fs.compact()
+  expect written(fs)[0] == 0
+  fill_catalog(edit fs)
+  expect fs.append("x", "x") fails :catalog_full
+  fs.pass_time(0s)
+  expect written(fs)[0] == 2
+  fs.append("x", "x")
 }
 
 test "holes take no room, and the lowest disk wins a tie" {
