@@ -113,7 +113,7 @@ pub type FileSystem {
   delays: Delays = Delays.new(),
   joiner: Joiner = Joiner.new(),
   last_turn: u8 = 0,  // The home that the newest top folder was given, or 0 if there's been none.
-  quiet_upkeeps: Int = 0,  // Those since the latest use, change or restart.
+  quiet_upkeeps: Size = 0,  // Those since the latest use, change or restart.
 }
   // No space leaks, so a device's room is all of its storage that no file uses.
   claim if @volume.rack.has_power() { @volume.is_settled() }
@@ -824,6 +824,10 @@ fn FileSystem.destination(self, path: Str, size: Size) -> Destination {
 pub fn FileSystem.pass_time(edit self, time: Duration) fails PowerLost {
   require time >= 0s
   claim @volume.is_rearranged(old @volume, succeeds)
+
+  // While only time passes, every upkeep is counted, and none after the fourth regroups files.
+  claim if succeeds { @quiet_upkeeps == old @quiet_upkeeps + FileSystem.do_upkeep.calls.size }
+  claim if old @quiet_upkeeps >= 4 { grouping.regroup never called }
 
   @check_power()
   end = @volume.rack.now + time
