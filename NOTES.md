@@ -1,15 +1,13 @@
 # Notes
 
 ## Open questions
-1. **May a save wake a disk just to compare?** The ticket skips every save that changes nothing, but
-   rule 3 lets a write wake a disk only when the awake devices have no room for it, and rule 3 wins. So
-   if a file has bytes with no copy on a sleeping disk, and there's room for the save without waking
-   that disk, it's stored and not skipped. That's so after a restart, for one, until the file is read.
-2. **May it do so when it couldn't be stored?** If the bytes turned out to differ, a refused call would
-   have woken a disk, against rule 6. So it's refused as before, even if its bytes are the same. It's
-   skipped once those disks are awake, or the bytes have copies.
-3. **Does rule 6 cover the report's bytes read?** I take it that it doesn't. A save that's compared and
-   then refused has looked at those bytes, so they count, with their energy. Nothing else changes.
+1. **May a join use a home that its file has outgrown?** No batch should take any of such a file there.
+   But if the catalog is short of room, and no other device can join its pieces, then writes would be
+   refused, against rule 9. Rule 9 wins, so those pieces still go there.
+2. **Should a large group follow one file that its full disk has given up?** Only the few that a full
+   disk can't hold should move, but files that belong together are to be grouped where there's room. I
+   take it that the group follows, if that file's new disk has room for all of it. That can move most
+   of a disk for one file's sake, though only to a disk with more room for the group.
 
 ## Rules that must always hold
 1. I always read the newest bytes that I wrote, wherever they're parked.
@@ -18,7 +16,8 @@
 4. Parked data is released only after its home copy is safe, or another parked copy is.
 5. A power cut loses nothing that I was told is written, and never leaves half a change, whatever the
    catalog's size.
-6. A change that's refused changes nothing, and I can always remove a file to make room.
+6. A change that's refused changes nothing, and I can always remove a file to make room. But the bytes
+   that a refused save looked at to compare still count in the report, with their energy.
 7. The report counts every spin-up, and all the time that a disk spends spinning.
 8. A trickle of writes that there's room to park never keeps a disk from sleeping.
 9. While time passes and the disks have room, my logs aren't refused just because they were written
@@ -57,7 +56,8 @@
   a time, and stops at the first part that differs.
 - To compare, a save wakes the disks that it needs, from the least room up, provided that the devices
   awake before each have no room for the save, and that it could be stored afterward. Otherwise it wakes
-  none of them. If the bytes then differ, they're placed as for any write with those disks awake.
+  none of them, and is stored or refused even if its bytes are the same. If they differ, they're placed
+  as for any write with those disks awake.
 - Writing no bytes creates a missing file, and doesn't extend one.
 - A disk's idle time begins afresh when it's woken or a read takes bytes from it, and when the bytes
   written to it as their home since that time began reach `batch_bytes`, or are more than the always-on

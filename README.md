@@ -111,15 +111,27 @@ disk has room for a file if its free bytes and those of the file that it holds c
 file stores, holes apart. If the file lies whole on one disk, that becomes its home and nothing is
 copied. Otherwise it goes to the disk with the most room for it, or the lowest number in a tie.
 
-If no disk has room for it, or the catalog has none for the move, it keeps its home, and its parked
+Until then, no batch takes any of a file that lies whole on one disk to a home that couldn't hold all of
+it, even once other parked bytes had left. The one exception is a join that the catalog needs, and that
+no other device has room for. A file that lies in several places may go partly home, and then move.
+
+If no disk has room for a file, or the catalog has none for the move, it keeps its home, and its parked
 bytes can still be read and written. Folders keep their homes. Files that are used together may be
 parted by a move, and are grouped again where there's room. `set_home` doesn't pin a file.
+
+## Which files move to join a group
+
+Files that are used together and share a home move as one, and the smaller of two such groups goes to
+the other if there's room. One upkeep joins all that it can. While only time passes, none after the
+fourth moves a file to join a group, and whatever else is in use, at most three move two files to bring them
+together, between one use of them and the next.
 
 ## What a restart remembers
 
 Besides your files and their homes, a restart keeps the counts of which files are used together.
 `pass_time` saves them on the always-on device, so a power cut loses the last hour's uses at most. A
-file that was removed is forgotten, and a new one starts with no companions.
+file that was removed is forgotten, and a new one starts with no companions. What a restart reads, and
+the memory that it takes, go by what was stored, and not by `Hardware.catalog_bytes`.
 
 The counts give way to files. They have whatever room the catalog isn't using, and a sixteenth of
 `Hardware.catalog_bytes` that it can't use. A file's counts take from 4 to about 130 bytes, so by
@@ -244,6 +256,9 @@ upkeep, `send_home` and `compact` wake a disk is only tested.
   while it's awake is added to its spinning time, which nothing else changes. The report's totals and
   energy are only tested.
 
+**Regrouping stops.** While only time passes, no upkeep after the fourth regroups files. Which files the
+earlier ones move, and that files settle while they or others are in use, are only tested.
+
 The claims are beside the code. Most of the terms that they use are in core/terms/, and the lemmas
 are in core/proofs/.
 
@@ -254,6 +269,7 @@ are in core/proofs/.
   policies. They include full disks, a full catalog, and power cuts that lose, keep or tear unsynced
   writes. Recovery is also tried with sound frames planted in the journal's unused bytes. A torn write
   is told by a CRC-32, which someone who picks both the file names and the tear could fool.
+- **A restart reads just what's stored,** with drawn tears and catalogs of up to 2^40 bytes.
 - **A call is refused only for a reason, and then changes nothing.** The histories work out the
   catalog's room from what's in it, and expect `:catalog_full` just when the change wouldn't fit.
   They also recount the parked bytes, compare each listing with the map, and check which disks each
@@ -261,20 +277,26 @@ are in core/proofs/.
 - **Copies are made and replaced by the rules.** Histories with drawn slots and blocks compare them with
   a plain list after each step, and read each file back both with its copies and without.
 - **Saves are skipped by the rules.** The histories often save what a file has, or that with one byte
-  changed. They work out which are skipped, and which devices each of those wakes and reads.
+  changed. They work out which are skipped, and which devices each of those wakes and reads. A loaded
+  file that fits in the slots is given drawn edits, and each unchanged save has to be skipped.
 - **A restart forgets the last hour's uses at most.** An office with drawn uses, removals and power
   cuts is compared with a twin that never loses power. The catalog takes as many files as ever.
 - **No file is left parked beside a disk with room for it, and files come to rest.** In drawn offices
   with crowded disks and catalogs, each file that the upkeep or `send_home` leaves is tried on every
   disk, and a lone file's new home is compared with the rule. With no more reads or writes, homes stop
   changing and disks stop waking.
+- **Groups settle.** In drawn offices, steady habits lead to few new homes after the first week, and
+  files that are no longer used get none after the fourth upkeep, beside a diary and through restarts.
+- **A file that lies whole on one disk isn't copied away and back.** With drawn homes on crowded disks,
+  each is copied once if it ends on another disk, and otherwise never.
 - **A trickle of writes lets a disk sleep.** Random trickles never make a spin outlast the timeout,
   and the time when a disk sleeps is compared with a plain count.
 - **Steady logs aren't refused, and joining changes no byte.** Logs are run for days at real size, and
   in random small offices with full disks, little parking and power cuts during joins. Those also
   check that compacting wakes a disk only to make room, and that spin-ups stop once the writes do.
   Time leaves the catalog with no line to spare only if compacting would too.
-- **Steps of time stay quick** beside tens of thousands of parked files that their home can't take.
+- **Steps of time stay quick** beside tens of thousands of parked files that their home can't take,
+  or that have outgrown it.
 - The range map, the allocator and the devices' bytes are each compared with a plain list.
 - The pairs of files that are used together, and the top folders' turns, are compared with plain
   counts. Grouping, batch sizes, sleep times and energy have worked examples.
