@@ -123,8 +123,8 @@ parted by a move, and are grouped again where there's room. `set_home` doesn't p
 
 Files that are used together and share a home move as one, and the smaller of two such groups goes to
 the other if there's room. One upkeep joins all that it can. While only time passes, none after the
-fourth moves a file to join a group, and whatever else is in use, at most three move two files to bring them
-together, between one use of them and the next.
+fourth moves a file to join a group. Whatever else is in use, at most three upkeeps move files to bring
+two together, until those two are used again.
 
 ## What a restart remembers
 
