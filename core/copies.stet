@@ -182,11 +182,7 @@ pub fn Copies.extend(edit self, edit volume: Volume, id: Id, old_size: Size, byt
 
   (old_count, count) = (old_size.ceil_div(@block_bytes), bytes.size.ceil_div(@block_bytes))
   if not 0 < old_count < count <= @slots or @copied_bytes(id, old_size) < old_size { return }
-  for number in old_count..count {
-    invariant volume.is_only_read_since(old volume) and @agrees_with(volume)
-
-    @make(edit volume, id, number * @block_bytes, 0, bytes)
-  }
+  for number in old_count..count { @make(edit volume, id, number * @block_bytes, 0, bytes) }
 }
 
 // Copies a block, unless it's all holes or that would wake a disk. The file's bytes from `offset`

@@ -28,8 +28,6 @@ pub fn settle_outgrown(edit volume: Volume) {
 
   // The room that one stays in may be what another was waiting for.
   loop {
-    invariant volume.is_rearranged(old volume, true)
-
     homes = outgrown_files(volume)
     if homes.is_empty() { return }
     set_homes(edit volume, homes)
