@@ -827,7 +827,10 @@ pub fn FileSystem.pass_time(edit self, time: Duration) fails PowerLost {
 
   // While only time passes, every upkeep is counted, and none after the fourth regroups files.
   claim FileSystem.do_upkeep.calls.size <= 1
-  claim if succeeds { @quiet_upkeeps == old @quiet_upkeeps + FileSystem.do_upkeep.calls.size }
+  claim if succeeds {
+    @quiet_upkeeps == old @quiet_upkeeps + FileSystem.do_upkeep.calls.size
+  }
+
   claim if old @quiet_upkeeps >= 4 { grouping.regroup never called }
 
   @check_power()
