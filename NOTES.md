@@ -1,45 +1,34 @@
 # Notes
 
-## Open questions
-1. **May a join use a home that its file has outgrown?** No batch should take any of such a file there.
-   But if the catalog is short of room, and no other device can join its pieces, then writes would be
-   refused, against rule 9. Rule 9 wins, so those pieces still go there.
-2. **Should a large group follow one file that its full disk has given up?** Only the few that a full
-   disk can't hold should move, but files that belong together are to be grouped where there's room. I
-   take it that the group follows, if that file's new disk has room for all of it. That can move most
-   of a disk for one file's sake, though only to a disk with more room for the group.
+There are no open questions about the spec.
 
 ## Rules that must always hold
-1. I always read the newest bytes that I wrote, wherever they're parked.
+1. I always read the newest bytes that I wrote, wherever they're parked, with copies or without, and
+   whatever was written, moved, joined or removed before.
 2. Listing a folder never wakes a disk.
 3. A write wakes a disk only when the devices that are awake have no room for it.
-4. Parked data is released only after its home copy is safe, or another parked copy is.
-5. A power cut loses nothing that I was told is written, and never leaves half a change, whatever the
-   catalog's size.
+4. Parked data is released only after its home copy is safe, or another parked copy is. The copy of a
+   block that was read is never the only place where a byte is kept.
+5. Once a write or a save returns, skipped or not, the file has the bytes that I gave it. A power cut
+   loses none of them and never leaves half a change, even during a join, whatever the catalog's size.
 6. A change that's refused changes nothing, and I can always remove a file to make room. But the bytes
    that a refused save looked at to compare still count in the report, with their energy.
 7. The report counts every spin-up, and all the time that a disk spends spinning.
 8. A trickle of writes that there's room to park never keeps a disk from sleeping.
 9. While time passes and the disks have room, my logs aren't refused just because they were written
    a little at a time.
-10. Joining pieces never changes a byte that I read, even if the power is cut in the middle of it.
-11. A disk never wakes for a join that makes no room, or just because there are many files.
-12. A read wakes only the disks that hold the bytes that I asked for.
-13. No two files share a byte of storage, and all the storage that no file uses is free.
-14. Remembering how files are used never costs me a file, a write or a spin-up.
-15. After the upkeep or `send_home`, no file is left parked while one disk has room for all of it and
+10. A disk never wakes for a join that makes no room, or just because there are many files.
+11. A read wakes a disk, or keeps it spinning, only if it holds a byte that I asked for and that has no
+    copy.
+12. No two files share a byte of storage, and all the storage that no file uses is free.
+13. Remembering how files are used never costs me a file, a write or a spin-up.
+14. After the upkeep or `send_home`, no file is left parked while one disk has room for all of it and
     the catalog has room for the move. The upkeep may use only as much of that room as its other
     batches do, and `send_home` may use it all.
-16. Once reads and writes stop, files stop moving and disks stop waking. While only time passes, files
+15. Once reads and writes stop, files stop moving and disks stop waking. While only time passes, files
     stop moving to join groups within four upkeeps, and using an unrelated file doesn't keep them moving.
-17. A read gives the same bytes with copies as without, whatever was written, moved or removed before it.
-18. A read whose bytes all have copies wakes no disk, and keeps none spinning.
-19. Making or updating a copy never wakes a disk, or causes a call to be refused. One that a save makes
-    has the file's newest bytes.
-20. A copy is never the only place where a byte is kept.
-21. Once a save returns, the file has exactly the bytes that I gave it, and a power cut won't lose them,
-    whether or not it was skipped.
-22. A skipped save writes nothing to any device.
+16. Making or updating a copy never wakes a disk, or causes a call to be refused.
+17. A skipped save writes nothing to any device.
 
 ## Other rules
 - Power cuts, with torn writes, are the only fault that's simulated. No byte is kept twice for safety.
@@ -105,6 +94,8 @@
   When files of two groups belong together, the group with fewer bytes moves if there's room for it
   beside the bytes that are stuck on that disk, or else the other does. That's repeated until no more
   can be joined, and can undo a `set_home`.
+- A group may follow one file that its full disk has given up, if that file's new disk has room for all
+  of it. That can move most of a disk for one file's sake.
 - A skipped save counts as a write for grouping. Like any use, it's saved by a later `pass_time`.
 - The upkeep leaves two files apart if, since either was last read or written, three upkeeps have moved
   any files to join groups. After four upkeeps in a row with no use, change or restart, it doesn't
@@ -121,8 +112,8 @@
 - Pieces are joined at home if that may be used and has the room, and otherwise stay parked. Those
   that reach home count as a batch in the report. As a last resort, when the catalog is still short
   of room, pieces leave a full home, and those of 4 MiB or more are copied. `compact` does the same.
-- A file that has outgrown its home is joined as if the disk that it lies whole on were its home. Pieces
-  go to the outgrown one only as that last resort, and if no other device can join them.
+- A file that has outgrown its home is joined as if the disk that it lies whole on were its home. Rule 9
+  outranks that, so pieces go to the outgrown one as that last resort, if no other device can join them.
 - The batches that `pass_time` sends leave bytes parked if splitting them to fit at home would crowd
   the catalog. `send_home` may use all of the catalog's room. A range that would take too many lines
   stays parked whole. If that leaves no batch to send, it isn't tried again for ten minutes, except by
