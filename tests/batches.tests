@@ -1,4 +1,5 @@
 import sleepfs { FileSystem, Hardware, Policy, PowerLost }
+import ./atoll { contents }
 
 // "catch" belongs on disk 1, and "boats" on disk 2.
 fn office(batch_bytes: Size = 100) -> FileSystem {
@@ -43,6 +44,20 @@ test "the daily upkeep sends home even one byte" {
   expect parked(fs) == [1, 0, 0]
   fs.pass_time(100h)
   expect parked(fs) == [0, 0, 0] and fs.report().devices[1].activity.time_awake == 40s
+}
+
+test "an upkeep that a power cut stops isn't made up" {
+  var fs = atoll.open()
+  fs.save("catch/a", contents(10))
+  fs.pass_time(23h)
+  fs.cut_power_after(0)
+  expect fs.pass_time(2h) fails PowerLost {}
+  fs.restart()
+  expect fs.report().elapsed == 24h
+  fs.pass_time(23h)
+  expect fs.report().parked_bytes == 10 and fs.report().spin_ups == 0
+  fs.pass_time(1h)
+  expect fs.report().parked_bytes == 0 and fs.report().spin_ups == 1
 }
 
 test "with no upkeep, a few bytes stay parked until they're sent for" {

@@ -82,6 +82,19 @@ test "a save copies the blocks that it adds, if the whole file had copies and st
   expect copied(fs, "catch/a") == copied_bytes and awake_disks(fs) == []
 }
 
+test "a save's new copies replace others, and a save over an empty file makes none" {
+  var fs = atoll.open(Hardware { ..four_disks(), block_bytes: 10, slots: 4 })
+  for (path, size) in [("catch/a", 10), ("catch/b", 10), ("catch/c", 15)] {
+    fs.save(path, contents(size))
+    _ = fs.load(path)
+  }
+
+  fs.save("catch/c", contents(25))
+  expect fs.list("catch").map(entry => entry.copied_bytes) == [0, 10, 25]
+  for size in [0, 25] { fs.save("catch/c", contents(size)) }
+  expect copied(fs, "catch/c") == 0
+}
+
 test "a block isn't copied while some of its bytes are on a sleeping disk" {
   var fs = with_files(small_office(), [("catch/a", 50), ("boats/b", 10)])
   whole = contents(80)
@@ -185,6 +198,22 @@ test "a power cut while a copied file is saved leaves all of the old bytes or al
   office.send_home()
   office.pass_time(1h)
   expect_read(edit office, "catch/a", 0, other, [])
+}
+
+test "a read from a copy can lose power, and a restart drops copies and calls off a cut" {
+  var fs = atoll.open()
+  fs.save("catch/a", contents(10))
+  fs.send_home()
+  _ = fs.load("catch/a")
+  fs.pass_time(1h)
+  fs.cut_power_after(0)
+  expect copied(fs, "catch/a") == 10
+  expect fs.load("catch/a") fails PowerLost {}
+  fs.restart()
+  fs.cut_power_after(0)
+  fs.restart()
+  expect copied(fs, "catch/a") == 0
+  expect fs.load("catch/a") == contents(10) and awake_disks(fs) == [1]
 }
 
 test "files that are read from copies are still grouped, and keep their copies as they move" {

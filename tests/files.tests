@@ -1,4 +1,5 @@
 import sleepfs { FileSystem, Hardware, PowerLost }
+import ./atoll { contents }
 
 // "catch" belongs on disk 1, and "boats" on disk 2.
 fn office(parking_bytes: Int = 4) -> FileSystem {
@@ -79,4 +80,13 @@ test "a power cut leaves a file as it was before a save or after it" {
   expect fs.save("catch/log", "new, on two disks") fails PowerLost {}
   fs.restart()
   expect ["old, but whole", "new, on two disks"].has(text(edit fs, "catch/log"))
+}
+
+test "writing no bytes creates a missing file, and doesn't extend one" {
+  var fs = atoll.open()
+  fs.write("catch/a", 50, "")
+  expect fs.info("catch/a").size == 0
+  fs.append("catch/a", contents(10))
+  fs.write("catch/a", 50, "")
+  expect fs.info("catch/a").size == 10 and fs.report().parked_bytes == 10
 }

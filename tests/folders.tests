@@ -1,5 +1,6 @@
 import random
 import sleepfs { FileSystem, Hardware, PowerLost, Problem }
+import ./atoll { awake_disks, contents }
 
 fn office() -> FileSystem {
   var fs = FileSystem.new(Hardware { disk_bytes: [1000, 1000], catalog_bytes: 1000 })
@@ -49,6 +50,27 @@ test "top folders take the disks in turn, whatever else is made, removed or refu
       else => fs.restart()
     } catch Problem(_) {}
   }
+}
+
+test "a folder's new home is for what's made in it later, and a file that's moved keeps its own" {
+  var fs = atoll.open()
+  fs.save("catch/a", contents(10))
+  fs.set_home("catch", 3)
+  fs.save("catch/b", contents(10))
+  fs.make_folder("catch/2027")
+  fs.rename("catch/a", "boats/a")
+  expect ["boats/a", "catch/b", "catch/2027"].map(path => fs.info(path).home) == [1, 3, 3]
+  fs.send_home()
+  expect awake_disks(fs) == [1, 3] and fs.report().spin_ups == 2
+}
+
+test "after a restart, the turns go on from the home that the newest top folder has by then" {
+  (has_restart, home) = each((false, 1), (true, 3))
+  var fs = atoll.open()
+  fs.set_home("lagoon", 2)
+  if has_restart { fs.restart() }
+  fs.make_folder("nets")
+  expect fs.info("nets").home == home
 }
 
 test "a folder moves with all that's in it, and stays moved after a restart" {

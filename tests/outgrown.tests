@@ -246,6 +246,24 @@ test "files that are parted are grouped again where there's room" {
   expect fs.report().parked_bytes == 0 and homes(fs, ["a", "b"]) == [2, u8(other_home)]
 }
 
+test "a group follows one file that its full disk has given up" {
+  var fs = FileSystem.new(Hardware { disk_bytes: [100, 500] })
+  paths = ["catch/a", "catch/b", "catch/c"]
+  fs.make_folder("catch")
+  for path in paths { fs.save(path, atoll.contents(30)) }
+  fs.send_home()
+  for _ in 0..3 {
+    fs.pass_time(1h)
+    for path in paths { _ = fs.load(path) }
+  }
+
+  fs.append("catch/a", atoll.contents(15))
+  fs.send_home()
+  expect homes(fs, paths) == [2, 1, 1]
+  fs.pass_time(24h)
+  expect homes(fs, paths) == [2, 2, 2] and fs.report().parked_bytes == 0
+}
+
 test "regrouping doesn't count on room that holds bytes which can't go home" {
   var fs = with_files([100, 100, 110], [("a", 1, 20), ("b", 2, 40), ("c", 3, 110)])
   _ = fs.load("b")
