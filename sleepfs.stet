@@ -7,19 +7,20 @@ pub module
 
 import ./core/batches { Delays }
 import ./core/catalog { Catalog, Node, root }
-import ./core/changes { Change, Id, size_after_all, size_after_places }
+import ./core/changes { Change, Id }
 import ./core/copies as copying { Copies }
 import ./core/energy
-import ./core/extents { Extent, Spot, any_occupies, covers_just, occupants }
 import ./core/grouping
 import ./core/joining { Joiner }
 import ./core/journal
 import ./core/lookup
-import ./core/placement { Availability }
+import ./core/placement
 import ./core/problems
 import ./core/rack as racks { Rack, always_on }
 import ./core/rehoming
+import ./core/saving
 import ./core/volume as volumes { Volume }
+import ./core/writing { Destination, Position, carry_out, plan_write }
 
 pub type Problem = problems.Problem
 pub type PowerLost = racks.PowerLost
@@ -196,18 +197,6 @@ pub fn FileSystem.info(self, path: Str) -> Entry fails Problem | PowerLost {
   claim Rack.spin_up never called
 
   @entry(lookup.existing(@catalog(), path))
-}
-
-fn FileSystem.entry(self, id: Id) -> Entry {
-  node = @volume.catalog.node(id)
-  Entry {
-    name: node.link.name,
-    kind: node.kind,
-    size: node.size,
-    home: node.home,
-    parked_bytes: node.parked_bytes,
-    copied_bytes: @copies.copied_bytes(id, node.size),
-  }
 }
 
 // Makes a folder in one that exists. The folders at the top are given the disks in turn as their
@@ -398,7 +387,7 @@ pub fn FileSystem.save(edit self, path: Str, bytes: [u8]) fails Problem | PowerL
   }
 
   file = @destination(path, bytes.size)
-  match compare(edit @volume, @copies, file, bytes) {
+  match saving.compare(edit @volume, @copies, file, bytes) {
     :same => {
       @saves_skipped += 1
       @volume.note_use(file.id, :writing, @policy.together_within)
@@ -408,127 +397,21 @@ pub fn FileSystem.save(edit self, path: Str, bytes: [u8]) fails Problem | PowerL
       @store(path, :whole_file, bytes)
     }
     :planned(plan) => {
-      carry_out(edit @volume, edit @copies, @policy, plan, file, :whole_file, bytes)
+      carry_out(
+        edit @volume,
+        edit @copies,
+        @policy.batch_bytes,
+        @policy.together_within,
+        plan,
+        file,
+        :whole_file,
+        bytes,
+      )
       proof lookup.paths_are_kept(old @volume.catalog, @volume.catalog)
     }
   }
 
   @quiet_upkeeps = 0
-}
-
-// A save that isn't known to be the same as its file has to be stored. It has a plan already if
-// disks were woken to compare it, since it mustn't then be refused.
-type Comparison = same | unplanned | planned(Plan)
-
-fn compare(edit volume: Volume, copies: Copies, file: Destination, bytes: [u8]) -> Comparison
-    fails PowerLost {
-  spec is_same = file.changes.is_empty()
-    and (old volume).has_contents(file.id, bytes)
-    and (old volume).catalog.stores(file.id, 0, bytes.size)
-
-  proved require volume.is_ready() and copies.agrees_with(volume)
-  proved require file.size == volume.catalog.size_of(file.id)
-  claim if succeeds {
-    volume.has_files_of(old volume) and identical(volume.catalog, old volume.catalog)
-  } else {
-    not volume.rack.has_power()
-  }
-
-  claim if succeeds {
-    match result {
-      :same => volume.is_ready() and is_same
-      :unplanned => volume.is_ready() and volume.has_devices_of(old volume)
-      :planned(plan) => file.changes.is_empty()
-        and volume.is_planned(plan.extents)
-        and plan.is_for(file, :whole_file, bytes.size)
-        and (old volume).awake_room() < bytes.size
-    }
-  }
-
-  claim if succeeds and is_same and copies.is_in_reach(old volume, file.id) {
-    result is :same and every disk: u8 { volume.leaves_alone(old volume, disk) }
-  }
-
-  claim before Rack.spin_up(_, _) { (old volume).awake_room() < bytes.size }
-  claim if succeeds and result is :unplanned { Rack.spin_up never called }
-  claim Rack.write never called
-
-  if not file.changes.is_empty() or file.size != bytes.size { return :unplanned }
-  if volume.catalog.node(file.id).extents.has_hole(file.size) { return :unplanned }
-  uncopied = copies.uncopied(volume.catalog, file.id)
-  asleep = sleeping_disks(volume, uncopied)
-  if asleep.is_empty() {
-    return if matches(edit volume, copies, file.id, uncopied, bytes) { :same } else { :unplanned }
-  }
-
-  prove not copies.is_in_reach(volume, file.id) by {
-    prove every extent in uncopied {
-      volume.catalog.is_on(extent.device, file.id, extent.start)
-        and not copies.has_byte(file.id, extent.start)
-    }
-  }
-
-  // No disk wakes if there's room for the save without it, or if the save would then be refused.
-  devices = volume.availability()
-  prove placement.awake_room(devices) == volume.awake_room()
-  woken = placement.with_woken(devices, asleep, bytes.size) else return :unplanned
-  plan = plan_write(edit volume, woken, file, :whole_file, bytes.size) catch Problem(_) {
-    return :unplanned
-  }
-
-  for disk in asleep {
-    invariant volume.is_planned(plan.extents)
-      and volume.has_files_of(old volume)
-      and identical(volume.catalog, old volume.catalog)
-
-    volume.wake(disk)
-  }
-
-  if not matches(edit volume, copies, file.id, uncopied, bytes) { return :planned(plan) }
-  spec compared = volume
-  volume.release(plan.extents)
-  prove every spot: Spot {
-    compared.is_set_aside(spot) == any_occupies(plan.extents, spot)
-  }
-
-  :same
-}
-
-// Returns the sleeping disks that hold any of some extents, from the least room up.
-fn sleeping_disks(volume: Volume, extents: [Extent]) -> List<u8> {
-  claim result.is_empty() == every extent in extents { volume.is_awake(extent.device) }
-
-  var disks = List<u8>()
-  for extent in extents {
-    if not volume.rack.is_awake(extent.device) { _ = disks.push_unique(extent.device) }
-  }
-
-  disks.sorted_by(disk => volume.room(disk))
-}
-
-// Compares some bytes with a file's copies, and then with the rest of it, which is on awake
-// devices.
-fn matches(edit volume: Volume, copies: Copies, id: Id, uncopied: [Extent], bytes: [u8]) -> Bool {
-  proved require volume.rack.has_power() and copies.agrees_with(volume)
-  proved require volume.catalog.size_of(id) == bytes.size
-  proved require volume.catalog.stores(id, 0, bytes.size)
-  proved require copies.are_uncopied(volume.catalog, id, bytes.size, uncopied)
-  claim if succeeds { result == (old volume).has_contents(id, bytes) }
-  claim if succeeds {
-    volume.has_only_looked_since(old volume)
-  } else {
-    not volume.rack.has_power()
-  }
-
-  if not copies.matches(edit volume, id, bytes) { return false }
-  for done, extent in uncopied {
-    invariant volume.has_only_looked_since(old volume)
-    invariant every earlier in uncopied[..done] { (old volume).holds(earlier, 0, bytes) }
-
-    if not volume.matches(extent, bytes) { return false }
-  }
-
-  true
 }
 
 // Cuts a file short, or extends it with zeros.
@@ -541,281 +424,6 @@ pub fn FileSystem.resize(edit self, path: Str, size: Size) fails Problem | Power
   id = lookup.existing_file(@catalog(), path)
   @change(:resize(id, size))
   proof volumes.commit_writes(old @volume, @volume, [:resize(id, size)], id, 0, [], size)
-}
-
-type Position = at(Size) | at_end | whole_file
-
-fn Position.offset(self, file_size: Size) -> Size {
-  match self {
-    :at(given) => given
-    :at_end => file_size
-    :whole_file => 0
-  }
-}
-
-spec fn Position.size_after(self, file_size: Size, count: Int) -> Int {
-  if self is :whole_file { return count }
-  if count == 0 { file_size } else { max(file_size, @offset(file_size) + count) }
-}
-
-// The file that a write is for. If it's new, `changes` has the one that creates it.
-type Destination { id: Id, home: u8, size: Size, changes: List<Change> }
-
-// Whether some changes give the file the extents of a write of `size` bytes, and do nothing else.
-spec fn Destination.is_written_by(
-  self,
-  changes: [Change],
-  extents: [Extent],
-  position: Position,
-  size: Size,
-) -> Bool {
-  offset = position.offset(@size)
-  (every spot: Spot {
-    changes.count(change => change.fills(spot)) == occupants(extents, spot)
-  })
-    and @changes.is_prefix_of(changes)
-    and (every at in @changes.size..changes.size { changes[at].leaves_names() })
-    and size_after_all(changes, @id, @size) == position.size_after(@size, size)
-    and (every other: Id {
-      every was: Int { other == @id or size_after_all(changes, other, was) == was }
-    })
-    and (every at in offset..offset + size {
-      any change in changes { change.displaces(@id, at) }
-    })
-    and every change in changes {
-      match change {
-        :add(_, _, _, _) => true
-        :resize(id, end) => id == @id and end == size and position is :whole_file
-        :place(id, extent) => id == @id and extents.has(extent)
-        else => false
-      }
-    }
-}
-
-// The changes that give the file the extents of a write, which is of `size` bytes.
-fn Destination.changes_for(
-  self,
-  extents: [Extent],
-  position: Position,
-  size: Size,
-) -> List<Change> {
-  spec offset = position.offset(@size)
-
-  proved require covers_just(extents, offset, offset + size)
-  proved require @changes.is_empty() or @changes is [:add(_, _, _, _)]
-  claim @is_written_by(result, extents, position, size)
-
-  var changes = @changes + extents.map(extent => Change.place(@id, extent))
-
-  prove every id: Id {
-    every was: Int {
-      size_after_all(changes, id, was)
-        == if id == @id and size > 0 { max(was, offset + size) } else { was }
-    }
-  } by {
-    size_after_places(@changes, @id, extents, id, was)
-  }
-
-  if position is :whole_file { changes.push(:resize(@id, size)) }
-  changes
-}
-
-spec fn FileSystem.has_stored(
-  self,
-  was: FileSystem,
-  path: Str,
-  position: Position,
-  bytes: [u8],
-) -> Bool {
-  id = was.file_for(path)
-  size = was.size_of(id)
-  @volume.has_written(
-    was.volume,
-    id,
-    position.offset(size),
-    bytes,
-    position.size_after(size, bytes.size),
-  )
-}
-
-fn FileSystem.store(edit self, path: Str, position: Position, bytes: [u8]) {
-  claim if succeeds {
-    @has_stored(old self, path, position, bytes) and @find(path) == (old self).file_for(path)
-  }
-
-  claim if @volume.rack.has_power() { @volume.catalog.keeps_names_of(old @volume.catalog) }
-  claim if fails and @volume.rack.has_power() {
-    @volume.has_files_of(old @volume) and identical(@copies, old @copies)
-  }
-
-  claim before Rack.spin_up(_, _) { (old @volume).awake_room() < bytes.size }
-  claim if fails Problem { Rack.spin_up never called }
-
-  devices = @volume.availability()
-  file = @destination(path, bytes.size)
-  prove placement.awake_room(devices) == @volume.awake_room()
-  plan = plan_write(edit @volume, devices, file, position, bytes.size)
-  carry_out(edit @volume, edit @copies, @policy, plan, file, position, bytes)
-  @quiet_upkeeps = 0
-  proof {
-    if file.changes is [:add(_, _, link, _)] {
-      lookup.vacancy_is_filled(old @volume.catalog, @volume.catalog, path, link)
-    }
-
-    lookup.paths_are_kept(old @volume.catalog, @volume.catalog)
-  }
-}
-
-// A write that can no longer be refused. Its extents are set aside until it's carried out, or
-// they're released.
-type Plan { shares: List<Size>, extents: List<Extent>, changes: List<Change> }
-
-spec fn Plan.is_for(self, file: Destination, position: Position, size: Size) -> Bool {
-  offset = position.offset(file.size)
-  offset + size <= 1 << 56
-    and covers_just(@extents, offset, offset + size)
-    and file.is_written_by(@changes, @extents, position, size)
-}
-
-fn plan_write(
-  edit volume: Volume,
-  devices: [Availability],
-  file: Destination,
-  position: Position,
-  size: Size,
-) -> Plan fails Problem {
-  proved require volume.is_ready()
-    and (file.changes.is_empty() or file.changes is [:add(_, _, _, _)])
-  claim if succeeds {
-    volume.is_planned(result.extents) and result.is_for(file, position, size)
-  } else {
-    volume.is_ready()
-  }
-
-  claim volume.is_untouched_since(old volume) and volume.has_files_of(old volume)
-  claim volume.has_devices_of(old volume)
-  claim if succeeds and placement.awake_room(devices) >= size {
-    every at, share in result.shares { at < devices.size and (devices[at].is_awake or share == 0) }
-  }
-
-  offset = position.offset(file.size)
-  if Size.of(offset + size) is none { fail Problem.too_large }
-  shares = placement.share_out(devices, file.home, size) else fail Problem.full
-  extents = volume.allocate_shares(shares, offset)
-  changes = file.changes_for(extents, position, size)
-  if not volume.can_commit(changes) {
-    volume.release(extents)
-    fail Problem.catalog_full
-  }
-
-  Plan { shares, extents, changes }
-}
-
-fn carry_out(
-  edit volume: Volume,
-  edit copies: Copies,
-  policy: Policy,
-  plan: Plan,
-  file: Destination,
-  position: Position,
-  bytes: [u8],
-) fails PowerLost {
-  proved require volume.is_planned(plan.extents) and plan.is_for(file, position, bytes.size)
-  proved require file.size == volume.catalog.size_of(file.id) and copies.agrees_with(volume)
-  claim if succeeds {
-    volume.is_ready()
-      and copies.agrees_with(volume)
-      and volume.has_written(
-        old volume,
-        file.id,
-        position.offset(file.size),
-        bytes,
-        position.size_after(file.size, bytes.size),
-      )
-  } else {
-    not volume.rack.has_power()
-  }
-
-  claim if succeeds {
-    volume.catalog.follows_names(old volume.catalog, plan.changes)
-  }
-
-  claim before Rack.spin_up(_, disk) {
-    (plan.shares.get(disk) else 0) > 0 and not (old volume).is_awake(disk)
-  }
-
-  Plan { shares, extents, changes } = plan
-  offset = position.offset(file.size)
-  for device, share in shares {
-    invariant volume.is_planned(extents)
-      and volume.has_files_of(old volume)
-      and identical(volume.catalog, old volume.catalog)
-    invariant every disk: u8 { volume.is_awake(disk) or not (old volume).is_awake(disk) }
-
-    if share > 0 { volume.wake(u8(device)) }
-  }
-
-  volume.write_all(extents, offset, bytes)
-  spec written = volume
-  volume.commit(changes)
-  proof volumes.commit_writes(
-    written,
-    volume,
-    changes,
-    file.id,
-    offset,
-    bytes,
-    position.size_after(file.size, bytes.size),
-  )
-
-  if position is :whole_file { copies.cut(file.id, bytes.size) }
-  spec cut = copies
-  copies.write(edit volume, file.id, offset, bytes)
-  proof copying.follow_a_write(
-    old copies,
-    cut,
-    copies,
-    old volume,
-    volume,
-    file.id,
-    offset,
-    bytes,
-    position.size_after(file.size, bytes.size),
-  )
-  if position is :whole_file { copies.extend(edit volume, file.id, file.size, bytes) }
-  home_share = shares[file.home]
-  if home_share > 0 {
-    volume.count_write(file.home, home_share, policy.batch_bytes)
-  }
-
-  volume.note_use(file.id, :writing, policy.together_within)
-}
-
-fn FileSystem.destination(self, path: Str, size: Size) -> Destination {
-  claim if succeeds {
-    @volume.rack.has_power() and result.id == @file_for(path) and result.size == @size_of(result.id)
-  }
-
-  claim if succeeds {
-    match result.changes {
-      [] => @find(path) is not none
-      [:add(id, _, link, _)] => id == result.id and lookup.is_vacancy(@volume.catalog, path, link)
-      else => false
-    }
-  }
-
-  match lookup.target(@catalog(), path) {
-    :found(id) => {
-      file = @volume.catalog.node(id)
-      if file.kind != :file { fail Problem.not_a_file }
-      Destination { id, home: file.home, size: file.size, changes: [] }
-    }
-    :vacant(link) => {
-      id = @volume.catalog.next_id
-      home = @volume.home_with_room(@volume.catalog.node(link.folder).home, size)
-      Destination { id, home, size: 0, changes: [:add(id, :file, link, home)] }
-    }
-  }
 }
 
 // Lets simulated time pass, which no other call does. This is when parked bytes go home to disks
@@ -848,36 +456,6 @@ pub fn FileSystem.pass_time(edit self, time: Duration) fails PowerLost {
 
   prove @volume.is_rearranged(old @volume, true)
   @idle_until(end)
-}
-
-fn FileSystem.do_upkeep(edit self) {
-  proved require @volume.is_ready()
-  claim @volume.is_rearranged(old @volume, succeeds)
-
-  // Otherwise regrouping would take an outgrown file to be on a disk that can't hold it.
-  rehoming.settle_outgrown(edit @volume)
-  @quiet_upkeeps += 1
-  if @quiet_upkeeps <= quiet_limit and grouping.regroup(edit @volume, :upkeep).has_moved {
-    @volume.note_try()
-  }
-
-  rehoming.send_all_home(edit @volume, :spare_room, edit @delays, edit @sent)
-}
-
-fn FileSystem.idle_until(edit self, end: Duration) {
-  proved require @volume.is_ready()
-  claim @volume.is_rearranged(old @volume, succeeds)
-
-  if not @volume.bedtimes(end, @policy.idle_timeout).is_empty() {
-    @joiner.tidy_before_sleep(edit @volume, edit @sent)
-  }
-
-  @volume.idle_until(end, @policy.idle_timeout)
-}
-
-fn FileSystem.next_upkeep(self) -> Duration? {
-  interval = try @policy.upkeep_interval
-  @volume.rack.now.round_down(interval) + interval
 }
 
 // Gives files that have been used together the same home, where there's room, and returns the paths
@@ -953,10 +531,7 @@ pub fn FileSystem.restart(edit self) {
   @last_turn = newest_top_folder(@volume.catalog)?.home else 0
 }
 
-fn newest_top_folder(catalog: Catalog) -> read Node? {
-  folders = catalog.node(root).children.values().filter(id => catalog.node(id).kind == :folder)
-  catalog.node(try folders.max())
-}
+// The rest of this file is private. It has the steps that the calls above share or are made of.
 
 // After a power cut, the catalog in memory may have a change that was never saved.
 fn FileSystem.catalog(self) -> read Catalog {
@@ -966,6 +541,18 @@ fn FileSystem.catalog(self) -> read Catalog {
 
 fn FileSystem.check_power(self) {
   if not @volume.rack.has_power() { fail PowerLost {} }
+}
+
+fn FileSystem.entry(self, id: Id) -> Entry {
+  node = @volume.catalog.node(id)
+  Entry {
+    name: node.link.name,
+    kind: node.kind,
+    size: node.size,
+    home: node.home,
+    parked_bytes: node.parked_bytes,
+    copied_bytes: @copies.copied_bytes(id, node.size),
+  }
 }
 
 fn FileSystem.change(edit self, change: Change) {
@@ -979,4 +566,121 @@ fn FileSystem.change(edit self, change: Change) {
     :remove(id) => @copies.cut(id, 0)
     else => {}
   }
+}
+
+fn FileSystem.destination(self, path: Str, size: Size) -> Destination {
+  claim if succeeds {
+    @volume.rack.has_power() and result.id == @file_for(path) and result.size == @size_of(result.id)
+  }
+
+  claim if succeeds {
+    match result.changes {
+      [] => @find(path) is not none
+      [:add(id, _, link, _)] => id == result.id and lookup.is_vacancy(@volume.catalog, path, link)
+      else => false
+    }
+  }
+
+  match lookup.target(@catalog(), path) {
+    :found(id) => {
+      file = @volume.catalog.node(id)
+      if file.kind != :file { fail Problem.not_a_file }
+      Destination { id, home: file.home, size: file.size, changes: [] }
+    }
+    :vacant(link) => {
+      id = @volume.catalog.next_id
+      home = @volume.home_with_room(@volume.catalog.node(link.folder).home, size)
+      Destination { id, home, size: 0, changes: [:add(id, :file, link, home)] }
+    }
+  }
+}
+
+spec fn FileSystem.has_stored(
+  self,
+  was: FileSystem,
+  path: Str,
+  position: Position,
+  bytes: [u8],
+) -> Bool {
+  id = was.file_for(path)
+  size = was.size_of(id)
+  @volume.has_written(
+    was.volume,
+    id,
+    position.offset(size),
+    bytes,
+    position.size_after(size, bytes.size),
+  )
+}
+
+fn FileSystem.store(edit self, path: Str, position: Position, bytes: [u8]) {
+  claim if succeeds {
+    @has_stored(old self, path, position, bytes) and @find(path) == (old self).file_for(path)
+  }
+
+  claim if @volume.rack.has_power() { @volume.catalog.keeps_names_of(old @volume.catalog) }
+  claim if fails and @volume.rack.has_power() {
+    @volume.has_files_of(old @volume) and identical(@copies, old @copies)
+  }
+
+  claim before Rack.spin_up(_, _) { (old @volume).awake_room() < bytes.size }
+  claim if fails Problem { Rack.spin_up never called }
+
+  devices = @volume.availability()
+  file = @destination(path, bytes.size)
+  prove placement.awake_room(devices) == @volume.awake_room()
+  plan = plan_write(edit @volume, devices, file, position, bytes.size)
+  carry_out(
+    edit @volume,
+    edit @copies,
+    @policy.batch_bytes,
+    @policy.together_within,
+    plan,
+    file,
+    position,
+    bytes,
+  )
+  @quiet_upkeeps = 0
+  proof {
+    if file.changes is [:add(_, _, link, _)] {
+      lookup.vacancy_is_filled(old @volume.catalog, @volume.catalog, path, link)
+    }
+
+    lookup.paths_are_kept(old @volume.catalog, @volume.catalog)
+  }
+}
+
+fn FileSystem.do_upkeep(edit self) {
+  proved require @volume.is_ready()
+  claim @volume.is_rearranged(old @volume, succeeds)
+
+  // Otherwise regrouping would take an outgrown file to be on a disk that can't hold it.
+  rehoming.settle_outgrown(edit @volume)
+  @quiet_upkeeps += 1
+  if @quiet_upkeeps <= quiet_limit and grouping.regroup(edit @volume, :upkeep).has_moved {
+    @volume.note_try()
+  }
+
+  rehoming.send_all_home(edit @volume, :spare_room, edit @delays, edit @sent)
+}
+
+fn FileSystem.idle_until(edit self, end: Duration) {
+  proved require @volume.is_ready()
+  claim @volume.is_rearranged(old @volume, succeeds)
+
+  if not @volume.bedtimes(end, @policy.idle_timeout).is_empty() {
+    @joiner.tidy_before_sleep(edit @volume, edit @sent)
+  }
+
+  @volume.idle_until(end, @policy.idle_timeout)
+}
+
+fn FileSystem.next_upkeep(self) -> Duration? {
+  interval = try @policy.upkeep_interval
+  @volume.rack.now.round_down(interval) + interval
+}
+
+fn newest_top_folder(catalog: Catalog) -> read Node? {
+  folders = catalog.node(root).children.values().filter(id => catalog.node(id).kind == :folder)
+  catalog.node(try folders.max())
 }
