@@ -14,13 +14,12 @@ import ./core/grouping
 import ./core/joining { Joiner }
 import ./core/journal
 import ./core/lookup
-import ./core/placement
 import ./core/problems
 import ./core/rack as racks { Rack, always_on }
 import ./core/rehoming
 import ./core/saving
 import ./core/volume as volumes { Volume }
-import ./core/writing { Destination, Position, carry_out, plan_write }
+import ./core/writing { Destination, Position }
 
 pub type Problem = problems.Problem
 pub type PowerLost = racks.PowerLost
@@ -387,31 +386,15 @@ pub fn FileSystem.save(edit self, path: Str, bytes: [u8]) fails Problem | PowerL
   }
 
   file = @destination(path, bytes.size)
-  match saving.compare(edit @volume, @copies, file, bytes) {
-    :same => {
+  match saving.save(edit @volume, edit @copies, file, bytes) {
+    :skipped => {
       @saves_skipped += 1
-      @volume.note_use(file.id, :writing, @policy.together_within)
+      @note_write(file, 0)
     }
-    :unplanned => {
-      proof volumes.awake_room_stays(old @volume, @volume)
-      @store(path, :whole_file, bytes)
-    }
-    :planned(plan) => {
-      carry_out(
-        edit @volume,
-        edit @copies,
-        @policy.batch_bytes,
-        @policy.together_within,
-        plan,
-        file,
-        :whole_file,
-        bytes,
-      )
-      proof lookup.paths_are_kept(old @volume.catalog, @volume.catalog)
-    }
+    :stored(bytes_at_home) => @note_write(file, bytes_at_home)
   }
 
-  @quiet_upkeeps = 0
+  proof writing.paths_follow(old @volume.catalog, @volume.catalog, path, file)
 }
 
 // Cuts a file short, or extends it with zeros.
@@ -573,13 +556,7 @@ fn FileSystem.destination(self, path: Str, size: Size) -> Destination {
     @volume.rack.has_power() and result.id == @file_for(path) and result.size == @size_of(result.id)
   }
 
-  claim if succeeds {
-    match result.changes {
-      [] => @find(path) is not none
-      [:add(id, _, link, _)] => id == result.id and lookup.is_vacancy(@volume.catalog, path, link)
-      else => false
-    }
-  }
+  claim if succeeds { result.is_at(@volume.catalog, path) }
 
   match lookup.target(@catalog(), path) {
     :found(id) => {
@@ -626,28 +603,20 @@ fn FileSystem.store(edit self, path: Str, position: Position, bytes: [u8]) {
   claim before Rack.spin_up(_, _) { (old @volume).awake_room() < bytes.size }
   claim if fails Problem { Rack.spin_up never called }
 
-  devices = @volume.availability()
   file = @destination(path, bytes.size)
-  prove placement.awake_room(devices) == @volume.awake_room()
-  plan = plan_write(edit @volume, devices, file, position, bytes.size)
-  carry_out(
-    edit @volume,
-    edit @copies,
-    @policy.batch_bytes,
-    @policy.together_within,
-    plan,
-    file,
-    position,
-    bytes,
-  )
-  @quiet_upkeeps = 0
-  proof {
-    if file.changes is [:add(_, _, link, _)] {
-      lookup.vacancy_is_filled(old @volume.catalog, @volume.catalog, path, link)
-    }
+  bytes_at_home = writing.write(edit @volume, edit @copies, file, position, bytes)
+  proof writing.paths_follow(old @volume.catalog, @volume.catalog, path, file)
+  @note_write(file, bytes_at_home)
+}
 
-    lookup.paths_are_kept(old @volume.catalog, @volume.catalog)
+// A write is a use of its file, and the bytes that went straight home may keep that disk spinning.
+fn FileSystem.note_write(edit self, file: Destination, bytes_at_home: Size) {
+  if bytes_at_home > 0 {
+    @volume.count_write(file.home, bytes_at_home, @policy.batch_bytes)
   }
+
+  @volume.note_use(file.id, :writing, @policy.together_within)
+  @quiet_upkeeps = 0
 }
 
 fn FileSystem.do_upkeep(edit self) {

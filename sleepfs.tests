@@ -4,6 +4,7 @@
 // They're beside sleepfs.stet so that they can see a file's pieces, which no public call shows.
 import random { Rng }
 import ./core/extents { Extent }
+import ./core/placement
 import ./tests/model { Call, Item, Model, parent_of }
 import ./tests/slot_model { SlotModel }
 

@@ -1,22 +1,92 @@
-// Compares a save with its file, so that one which changes nothing can be skipped.
+// Replaces all of a file's bytes, unless a comparison shows that it has them already.
 import ./changes { Id }
-import ./copies { Copies }
+import ./copies as copying { Copies }
 import ./extents { Extent, Spot, any_occupies }
 import ./placement
 import ./problems { Problem }
 import ./rack { PowerLost, Rack }
-import ./volume { Volume }
+import ./volume as volumes { Volume }
 import ./writing { Destination, Plan, plan_write }
+
+pub type Outcome = skipped | stored(Size)  // The number is how many bytes went straight home.
+
+pub fn save(edit volume: Volume, edit copies: Copies, file: Destination, bytes: [u8]) -> Outcome
+    fails Problem | PowerLost {
+  spec is_same = is_unchanged(old volume, file, bytes)
+  spec is_skipped = succeeds and result is :skipped
+
+  proved require volume.is_ready() and copies.agrees_with(volume)
+  proved require file.size == volume.catalog.size_of(file.id)
+    and (file.changes.is_empty() or file.changes is [:add(_, _, _, _)])
+  claim if succeeds {
+    volume.is_ready()
+      and copies.agrees_with(volume)
+      and volume.has_written(old volume, file.id, 0, bytes, bytes.size)
+      and volume.catalog.follows_names(old volume.catalog, file.changes)
+  }
+
+  claim if fails and volume.rack.has_power() {
+    volume.is_only_read_since(old volume) and identical(copies, old copies)
+  }
+
+  claim before Rack.spin_up(_, _) { (old volume).awake_room() < bytes.size }
+  claim if fails Problem { Rack.spin_up never called }
+  claim if is_skipped {
+    is_same and volume.is_only_read_since(old volume) and identical(copies, old copies)
+  }
+
+  claim if is_skipped { Rack.write never called and Copies.write never called }
+  claim if is_same and (old copies).is_in_reach(old volume, file.id) {
+    not fails Problem
+      and if succeeds {
+        is_skipped and every disk: u8 { volume.leaves_alone(old volume, disk) }
+      }
+  }
+
+  plan = match compare(edit volume, copies, file, bytes) {
+    :same => return :skipped
+    :planned(made) => made
+    :unplanned => {
+      proof volumes.awake_room_stays(old volume, volume)
+      devices = volume.availability()
+      prove placement.awake_room(devices) == volume.awake_room()
+      plan_write(edit volume, devices, file, :whole_file, bytes.size)
+    }
+  }
+
+  writing.carry_out(edit volume, plan, file, :whole_file, bytes)
+  copies.cut(file.id, bytes.size)
+  spec cut = copies
+  copies.write(edit volume, file.id, 0, bytes)
+  proof copying.follow_a_write(
+    old copies,
+    cut,
+    copies,
+    old volume,
+    volume,
+    file.id,
+    0,
+    bytes,
+    bytes.size,
+  )
+  copies.extend(edit volume, file.id, file.size, bytes)
+  :stored(plan.shares[file.home])
+}
+
+// Whether the file is there, with just these bytes and no hole.
+pub spec fn is_unchanged(volume: Volume, file: Destination, bytes: [u8]) -> Bool {
+  file.changes.is_empty()
+    and volume.has_contents(file.id, bytes)
+    and volume.catalog.stores(file.id, 0, bytes.size)
+}
 
 // A save that isn't known to be the same as its file has to be stored. It has a plan already if
 // disks were woken to compare it, since it mustn't then be refused.
-pub type Comparison = same | unplanned | planned(Plan)
+type Comparison = same | unplanned | planned(Plan)
 
-pub fn compare(edit volume: Volume, copies: Copies, file: Destination, bytes: [u8]) -> Comparison
+fn compare(edit volume: Volume, copies: Copies, file: Destination, bytes: [u8]) -> Comparison
     fails PowerLost {
-  spec is_same = file.changes.is_empty()
-    and (old volume).has_contents(file.id, bytes)
-    and (old volume).catalog.stores(file.id, 0, bytes.size)
+  spec is_same = is_unchanged(old volume, file, bytes)
 
   proved require volume.is_ready() and copies.agrees_with(volume)
   proved require file.size == volume.catalog.size_of(file.id)

@@ -1,9 +1,11 @@
 // Stores the bytes of a write.
 //
 // A write is planned in full before any device is touched, so one that's refused wakes no disk.
+import ./catalog { Catalog }
 import ./changes { Change, Id, size_after_all, size_after_places }
 import ./copies as copying { Copies }
 import ./extents { Extent, Spot, covers_just, occupants }
+import ./lookup
 import ./placement { Availability }
 import ./problems { Problem }
 import ./rack { PowerLost, Rack }
@@ -26,6 +28,25 @@ pub spec fn Position.size_after(self, file_size: Size, count: Int) -> Int {
 
 // The file that a write is for. If it's new, `changes` has the one that creates it.
 pub data Destination { id: Id, home: u8, size: Size, changes: List<Change> }
+
+// Whether a path leads to the file, or to the unused name that it's about to be given.
+pub spec fn Destination.is_at(self, catalog: Catalog, path: Str) -> Bool {
+  match @changes {
+    [] => lookup.find(catalog, path) == @id
+    [:add(id, _, link, _)] => id == @id and lookup.is_vacancy(catalog, path, link)
+    else => false
+  }
+}
+
+// After a write, its path leads to its file, and the others lead where they did.
+pub proof fn paths_follow(was: Catalog, now: Catalog, path: Str, file: Destination) {
+  require file.is_at(was, path) and now.follows_names(was, file.changes)
+  claim now.keeps_names_of(was) and lookup.keeps_paths(was, now)
+  claim lookup.find(now, path) == file.id
+
+  if file.changes is [:add(_, _, link, _)] { lookup.vacancy_is_filled(was, now, path, link) }
+  lookup.paths_are_kept(was, now)
+}
 
 // Whether some changes give the file the extents of a write of `size` bytes, and do nothing else.
 spec fn Destination.is_written_by(
@@ -86,6 +107,54 @@ pub fn Destination.changes_for(
   changes
 }
 
+// Stores a write or an append, and keeps the file's copies up to date. Returns how many of the
+// bytes went straight home.
+pub fn write(
+  edit volume: Volume,
+  edit copies: Copies,
+  file: Destination,
+  position: Position,
+  bytes: [u8],
+) -> Size fails Problem | PowerLost {
+  spec size = position.size_after(file.size, bytes.size)
+
+  proved require volume.is_ready() and copies.agrees_with(volume) and position is not :whole_file
+  proved require file.size == volume.catalog.size_of(file.id)
+    and (file.changes.is_empty() or file.changes is [:add(_, _, _, _)])
+  claim if succeeds {
+    volume.is_ready()
+      and copies.agrees_with(volume)
+      and volume.has_written(old volume, file.id, position.offset(file.size), bytes, size)
+      and volume.catalog.follows_names(old volume.catalog, file.changes)
+  }
+
+  claim if fails and volume.rack.has_power() {
+    volume.is_only_read_since(old volume) and identical(copies, old copies)
+  }
+
+  claim before Rack.spin_up(_, _) { (old volume).awake_room() < bytes.size }
+  claim if fails Problem { Rack.spin_up never called }
+
+  offset = position.offset(file.size)
+  devices = volume.availability()
+  prove placement.awake_room(devices) == volume.awake_room()
+  plan = plan_write(edit volume, devices, file, position, bytes.size)
+  carry_out(edit volume, plan, file, position, bytes)
+  copies.write(edit volume, file.id, offset, bytes)
+  proof copying.follow_a_write(
+    old copies,
+    old copies,
+    copies,
+    old volume,
+    volume,
+    file.id,
+    offset,
+    bytes,
+    size,
+  )
+  plan.shares[file.home]
+}
+
 // A write that can no longer be refused. Its extents are set aside until it's carried out, or
 // they're released.
 pub data Plan { shares: List<Size>, extents: List<Extent>, changes: List<Change> }
@@ -131,21 +200,18 @@ pub fn plan_write(
   Plan { shares, extents, changes }
 }
 
+// Wakes the devices that have a share, writes the bytes there and commits them.
 pub fn carry_out(
   edit volume: Volume,
-  edit copies: Copies,
-  batch_bytes: Size,
-  together_within: Duration,
   plan: Plan,
   file: Destination,
   position: Position,
   bytes: [u8],
 ) fails PowerLost {
   proved require volume.is_planned(plan.extents) and plan.is_for(file, position, bytes.size)
-  proved require file.size == volume.catalog.size_of(file.id) and copies.agrees_with(volume)
+  proved require file.size == volume.catalog.size_of(file.id)
   claim if succeeds {
     volume.is_ready()
-      and copies.agrees_with(volume)
       and volume.has_written(
         old volume,
         file.id,
@@ -188,24 +254,4 @@ pub fn carry_out(
     bytes,
     position.size_after(file.size, bytes.size),
   )
-
-  if position is :whole_file { copies.cut(file.id, bytes.size) }
-  spec cut = copies
-  copies.write(edit volume, file.id, offset, bytes)
-  proof copying.follow_a_write(
-    old copies,
-    cut,
-    copies,
-    old volume,
-    volume,
-    file.id,
-    offset,
-    bytes,
-    position.size_after(file.size, bytes.size),
-  )
-  if position is :whole_file { copies.extend(edit volume, file.id, file.size, bytes) }
-  home_share = shares[file.home]
-  if home_share > 0 { volume.count_write(file.home, home_share, batch_bytes) }
-
-  volume.note_use(file.id, :writing, together_within)
 }
