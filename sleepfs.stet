@@ -17,6 +17,7 @@ import ./core/lookup
 import ./core/problems
 import ./core/rack as racks { Rack, always_on }
 import ./core/rehoming
+import ./core/resting
 import ./core/saving
 import ./core/volume as volumes { Volume }
 import ./core/writing { Destination, Position }
@@ -100,9 +101,6 @@ pub data Report {
   devices: List<DeviceReport>,  // The always-on device is first, so a disk's number is its index.
 }
 
-// While only time passes, no more upkeeps than this regroup files.
-const quiet_limit = 4
-
 pub type FileSystem {
   hardware: Hardware,
   policy: Policy,
@@ -113,7 +111,6 @@ pub type FileSystem {
   delays: Delays = Delays.new(),
   joiner: Joiner = Joiner.new(),
   last_turn: u8 = 0,  // The home that the newest top folder was given, or 0 if there's been none.
-  quiet_upkeeps: Size = 0,  // Those since the latest use, change or restart.
 }
   // No space leaks, so a device's room is all of its storage that no file uses.
   claim if @volume.rack.has_power() { @volume.is_settled() }
@@ -149,6 +146,8 @@ spec fn FileSystem.find(self, path: Str) -> Id? { lookup.find(@volume.catalog, p
 spec fn FileSystem.size_of(self, id: Id) -> Int { @volume.catalog.size_of(id) }
 
 spec fn FileSystem.byte(self, id: Id, offset: Int) -> u8 { @volume.byte(id, offset) }
+
+spec fn FileSystem.quiet_upkeeps(self) -> Int { @volume.habits.rest.quiet_upkeeps }
 
 // Whether a device holds any byte that has no copy, in a range of the file at a path.
 spec fn FileSystem.has_uncopied_bytes_on(
@@ -284,7 +283,6 @@ pub fn FileSystem.read(edit self, path: Str, offset: Size, size: Size) -> List<u
   id = lookup.existing_file(@catalog(), path)
   end = max(offset, min(offset + size, @volume.catalog.node(id).size))
   if end - offset > @policy.max_read_bytes { fail Problem.read_too_large }
-  @quiet_upkeeps = 0
   @volume.note_use(id, :reading, @policy.together_within)
   @copies.read(edit @volume, id, offset, end)
 }
@@ -419,10 +417,10 @@ pub fn FileSystem.pass_time(edit self, time: Duration) fails PowerLost {
   // While only time passes, every upkeep is counted, and none after the fourth regroups files.
   claim FileSystem.do_upkeep.calls.size <= 1
   claim if succeeds {
-    @quiet_upkeeps == old @quiet_upkeeps + FileSystem.do_upkeep.calls.size
+    @quiet_upkeeps() == (old self).quiet_upkeeps() + FileSystem.do_upkeep.calls.size
   }
 
-  claim if old @quiet_upkeeps >= 4 { grouping.regroup never called }
+  claim if (old self).quiet_upkeeps() >= 4 { grouping.plan never called }
 
   @check_power()
   end = @volume.rack.now + time
@@ -448,8 +446,9 @@ pub fn FileSystem.regroup(edit self) -> ignorable List<List<Text>> fails PowerLo
   claim @volume.is_rearranged(old @volume, succeeds)
 
   @check_power()
-  groups = grouping.regroup(edit @volume, :by_hand).groups
-  groups.map(ids => ids.map(id => lookup.path_of(@volume.catalog, id)).sorted()).sorted()
+  plan = grouping.plan(@volume, @volume.habits.pairs())
+  if not plan.new_homes.is_empty() { rehoming.set_homes(edit @volume, plan.new_homes) }
+  plan.groups.map(ids => ids.map(id => lookup.path_of(@volume.catalog, id)).sorted()).sorted()
 }
 
 // Sends all the parked bytes home now, waking whichever disks that takes, as you might when the sun
@@ -510,7 +509,6 @@ pub fn FileSystem.restart(edit self) {
   @volume.restart() catch _ { panic("no power cut is due just after a restart") }
   @copies.drop_all()
   @delays = Delays.new()
-  @quiet_upkeeps = 0
   @last_turn = newest_top_folder(@volume.catalog)?.home else 0
 }
 
@@ -543,7 +541,7 @@ fn FileSystem.change(edit self, change: Change) {
 
   if not @volume.can_commit([change]) { fail Problem.catalog_full }
   @volume.commit([change])
-  @quiet_upkeeps = 0
+  @volume.note_change()
   match change {
     :resize(id, size) => @copies.cut(id, size)
     :remove(id) => @copies.cut(id, 0)
@@ -616,7 +614,6 @@ fn FileSystem.note_write(edit self, file: Destination, bytes_at_home: Size) {
   }
 
   @volume.note_use(file.id, :writing, @policy.together_within)
-  @quiet_upkeeps = 0
 }
 
 fn FileSystem.do_upkeep(edit self) {
@@ -625,11 +622,7 @@ fn FileSystem.do_upkeep(edit self) {
 
   // Otherwise regrouping would take an outgrown file to be on a disk that can't hold it.
   rehoming.settle_outgrown(edit @volume)
-  @quiet_upkeeps += 1
-  if @quiet_upkeeps <= quiet_limit and grouping.regroup(edit @volume, :upkeep).has_moved {
-    @volume.note_try()
-  }
-
+  resting.regroup_unless_at_rest(edit @volume)
   rehoming.send_all_home(edit @volume, :spare_room, edit @delays, edit @sent)
 }
 

@@ -2,25 +2,22 @@
 //
 // Each saving has both lists of recent uses, and then some files' ids and counts, which replace any
 // that were saved before. Its numbers are varints, as it has to fit in what the catalog leaves. An
-// id shares its number with the file's count of tries.
+// id shares its number with the count that resting.stet keeps for the file.
 import cursor
 import leb128
 import ./changes { Id }
+import ./resting { Rest }
 import ./usage { Pair, Usage }
 
 // A power cut may lose the uses of this much time.
 const saving_delay = 1h
-
-// A move to a group can fail and be undone, so the same bytes could go to and fro for ever. A file
-// is at rest once this many upkeeps have moved files to groups since it was last used.
-const try_limit = 3
 
 pub type Habits {
   // Reads have their own history too, because they're what wakes disks. In the other, a file's
   // many writes could hide the company that it's read in.
   reads: Usage = Usage.new(),
   reads_and_writes: Usage = Usage.new(),
-  tries: Map<Id, Size> = Map(),
+  pub readonly rest: Rest = Rest.new(),
 
   // The files that may have changed since the last saving, and when the next is due.
   saving_due: Duration? = none,
@@ -33,26 +30,19 @@ pub fn Habits.new() -> Habits { Habits {} }
 
 pub fn Habits.note(edit self, id: Id, access: Access, now: Duration, window: Duration) {
   @save_by(id, now + saving_delay)
-  _ = @tries.swap_remove(id)
+  @rest.note_use(id)
   if access is :reading { @reads.note(id, now, window) }
   @reads_and_writes.note(id, now, window)
 }
 
-// Counts an upkeep that has moved files to groups. A saving is then due at once.
-pub fn Habits.note_try(edit self, now: Duration) {
-  for id in Set.of(@pairs().flat_map(pair => [pair.first, pair.second])) {
-    if @try_count(id) == try_limit { continue }
-    @tries.get_or_insert(id, 0) += 1
-    @save_by(id, now)
-  }
-}
+pub fn Habits.note_change(edit self) { @rest.note_change() }
 
-// Whether the upkeep should no longer move files to bring a pair together.
-pub fn Habits.is_at_rest(self, pair: Pair) -> Bool {
-  max(@try_count(pair.first), @try_count(pair.second)) == try_limit
-}
+pub fn Habits.note_upkeep(edit self) { @rest.note_upkeep() }
 
-fn Habits.try_count(self, id: Id) -> Size { @tries.get(id) else 0 }
+// If that changes a file's count, a saving is due at once.
+pub fn Habits.note_moving_upkeep(edit self, now: Duration) {
+  for id in @rest.note_moving_upkeep(@pairs()) { @save_by(id, now) }
+}
 
 fn Habits.save_by(edit self, id: Id, time: Duration) {
   // A use also changes the counts of the files that were used just before it.
@@ -65,7 +55,7 @@ fn Habits.save_by(edit self, id: Id, time: Duration) {
 }
 
 pub fn Habits.forget(edit self, id: Id) {
-  _ = @tries.swap_remove(id)
+  @rest.forget(id)
   _ = @unsaved.swap_remove(id)
   @reads.forget(id)
   @reads_and_writes.forget(id)
@@ -73,7 +63,7 @@ pub fn Habits.forget(edit self, id: Id) {
 
 // Forgets all the other files, even as companions, so that their ids can be given to new ones.
 pub fn Habits.keep_only(edit self, is_kept: fn(Id) -> Bool) {
-  @tries.retain((id, _) => is_kept(id))
+  @rest.keep_only(is_kept)
   @reads.keep_only(is_kept)
   @reads_and_writes.keep_only(is_kept)
 }
@@ -136,7 +126,7 @@ fn Habits.encode_recent(self) -> List<u8> {
 }
 
 fn Habits.put_file(self, edit out: List<u8>, id: Id, least_shared_uses: Size) {
-  leb128.put(edit out, u64(Int(id) * (try_limit + 1) + @try_count(id)))
+  leb128.put(edit out, u64(@rest.pack(id)))
   @reads.put_history(edit out, id, least_shared_uses)
   @reads_and_writes.put_history(edit out, id, least_shared_uses)
 }
@@ -148,9 +138,7 @@ pub fn Habits.recall(edit self, bytes: [u8]) fails cursor.Error {
   @reads.get_recent(edit input)
   @reads_and_writes.get_recent(edit input)
   while not input.is_at_end() {
-    number = Int(input.varint())
-    (id, count) = (Id(number / (try_limit + 1)), number % (try_limit + 1))
-    if count > 0 { @tries[id] = count } else { _ = @tries.swap_remove(id) }
+    id = @rest.unpack(Int(input.varint()))
     @reads.get_history(edit input, id)
     @reads_and_writes.get_history(edit input, id)
   }

@@ -5,7 +5,7 @@ test "savings add up to the habits, and the closest keep to their room" (seed: I
   files = List.filled_by(1 + rng.below(40), _ => Id(rng.below(1 << (1 + rng.below(56)))))
   for _ in 0..rng.below(1000) {
     now += rng.below(30) * 1s
-    if rng.chance(0.2) { habits.note_try(now) }
+    if rng.chance(0.2) { habits.note_moving_upkeep(now) }
     id = files[rng.below(files.size)]
     habits.note(id, if rng.chance(0.5) { :reading } else { :writing }, now, 1m)
     if rng.chance(0.1) { recalled.recall(habits.take_unsaved()) }
@@ -27,26 +27,4 @@ test "savings add up to the habits, and the closest keep to their room" (seed: I
   for id in files.filter(id => not kept.has(id)) {
     expect kept.all(other => habits.most_shared_uses(other) >= habits.most_shared_uses(id))
   }
-}
-
-test "after three tries, a pair is at rest until both of its files have been used" {
-  var habits = Habits.new()
-  for hour in 1..=3 {
-    for file in [1, 2] { habits.note(Id(file), :writing, hour * 1h, 1m) }
-  }
-
-  _ = habits.take_unsaved()
-  pair = habits.pairs()[0]
-  for _ in 0..3 {
-    expect not habits.is_at_rest(pair)
-    habits.note_try(4h)
-  }
-
-  expect habits.is_saving_due(4h)
-  for file in [3, 2, 1] {
-    expect habits.is_at_rest(pair)
-    habits.note(Id(file), :reading, 5h, 1m)
-  }
-
-  expect not habits.is_at_rest(pair)
 }

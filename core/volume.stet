@@ -344,12 +344,14 @@ pub fn Volume.note_use(edit self, id: Id, access: Access, window: Duration) {
 
 pub fn Volume.forget_uses(edit self, id: Id) { @habits.forget(id) }
 
-// It's saved at once, or a power cut after each upkeep would have the tries go on for ever.
-pub fn Volume.note_try(edit self) {
+pub fn Volume.note_change(edit self) { @habits.note_change() }
+
+pub fn Volume.note_upkeep(edit self) { @habits.note_upkeep() }
+
+pub fn Volume.note_moving_upkeep(edit self) {
   claim Rack.spin_up never called
 
-  @habits.note_try(@rack.now)
-  @remember_uses(@rack.now)
+  @habits.note_moving_upkeep(@rack.now)
 }
 
 // Makes safe the uses that a power cut at `time` mustn't lose.
