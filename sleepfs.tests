@@ -129,7 +129,7 @@ fn check_parked_bytes(fs: FileSystem) {
       is_whole = is_parked and at > 0 and held == stored_bytes(node)
       expected: Size? = if is_parked and not is_whole { held } else { none }
       backlog = catalog.backlog(node.home, u8(at))
-      expect backlog.parts.get(id) == expected and (node.whole_on == u8(at)) == is_whole
+      expect backlog.other_files.get(id) == expected and (node.whole_on == u8(at)) == is_whole
       expect backlog.whole_over(0).has(id) == is_whole
       if is_whole { expect backlog.whole_of_size(held).has(id) }
     }
@@ -186,7 +186,7 @@ fn would_overflow(fs: FileSystem, call: Call) -> Bool {
     :rename(from, to) => name_size(to) - name_size(from)
     :write(path, offset, bytes) => write_need(fs, path, :at(offset), bytes.size)
     :append(path, bytes) => write_need(fs, path, :at_end, bytes.size)
-    :save(path, bytes) => write_need(fs, path, :whole_file, bytes.size)
+    :save(path, bytes) => write_need(fs, path, :over_all, bytes.size)
     else => 0
   }
 

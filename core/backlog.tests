@@ -19,5 +19,5 @@ test "the whole files that fit are those of a plain sorted list" (sizes: List<Sm
   expect backlog.size_over(4) == sizes.filter(size => size > 4).min()
   for at, size in sizes { backlog.unmark_whole(Id(at), size) }
   expect backlog.size_over(0) is none and backlog.whole_bytes == 0
-  expect backlog.parts.values() == sizes.map(size => Size(size))
+  expect backlog.other_files.values() == sizes.map(size => Size(size))
 }

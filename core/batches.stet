@@ -224,9 +224,9 @@ fn plan(edit volume: Volume, route: Route, budget: Budget) -> Batch {
   if bytes_to_collect(volume, home, sources) == 0 { return batch }
   for device in 0..volume.rack.device_count() {
     if not is_source(volume, home, sources, u8(device)) { continue }
-    for at in 0..volume.catalog.backlog(home, u8(device)).parts.size {
+    for at in 0..volume.catalog.backlog(home, u8(device)).other_files.size {
       if volume.room(destination) == 0 { return batch }
-      id = volume.catalog.backlog(home, u8(device)).parts.key_at(at)
+      id = volume.catalog.backlog(home, u8(device)).other_files.key_at(at)
       if seen.add(id) { batch.add_file(edit volume, id, route, budget) }
     }
   }
@@ -272,32 +272,32 @@ fn Batch.add_file(edit self, edit volume: Volume, id: Id, route: Route, budget: 
   }
 }
 
-// Sends files home as one batch. Each goes whole, or not at all.
-pub fn send_whole(edit volume: Volume, files: [Id], budget: Budget, edit tally: Tally) {
+// Sends files home as one batch. Each has all of its parked bytes sent, or none.
+pub fn send_all_or_none(edit volume: Volume, files: [Id], budget: Budget, edit tally: Tally) {
   proved require volume.is_ready()
   claim volume.is_rearranged(old volume, succeeds)
 
   var batch = Batch {}
   for id in files {
-    _ = batch.add_whole(edit volume, id, volume.catalog.node(id).home, budget)
+    _ = batch.add_all_or_none(edit volume, id, volume.catalog.node(id).home, budget)
   }
 
   if batch.size > 0 { carry(edit volume, batch.moves, edit tally) }
 }
 
-// Whether `send_whole` would send a file if `disk` were its home.
-pub fn can_move_whole(edit volume: Volume, id: Id, disk: u8, budget: Budget) -> Bool {
+// Whether `send_all_or_none` would send a file if `disk` were its home.
+pub fn can_send_all(edit volume: Volume, id: Id, disk: u8, budget: Budget) -> Bool {
   proved require volume.is_ready()
   claim volume.is_ready() and volume.is_untouched_since(old volume)
 
   var batch = Batch {}
-  fits = batch.add_whole(edit volume, id, disk, budget)
+  fits = batch.add_all_or_none(edit volume, id, disk, budget)
   volume.release(batch.moves.map(move => move.1))
   fits
 }
 
 // Adds all of a file's bytes that aren't on `disk`, if that and the catalog have room for them.
-fn Batch.add_whole(edit self, edit volume: Volume, id: Id, disk: u8, budget: Budget) -> Bool {
+fn Batch.add_all_or_none(edit self, edit volume: Volume, id: Id, disk: u8, budget: Budget) -> Bool {
   proved require is_planned(volume, @moves) and (@size > 0 or @moves.is_empty())
   claim is_planned(volume, @moves) and (@size > 0 or @moves.is_empty())
   claim volume.is_untouched_since(old volume)

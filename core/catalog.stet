@@ -151,9 +151,9 @@ pub fn Catalog.apply(edit self, change: Change) -> List<Extent> {
     }
     :set_home(id, home) => {
       extents = @node(id).extents.all()
-      @count(id, extents, -1)
+      @note_extents(id, extents, -1)
       @nodes[id].home = home
-      @count(id, extents, 1)
+      @note_extents(id, extents, 1)
       []
     }
     :resize(id, size) => @resize(id, size)
@@ -209,7 +209,7 @@ fn Catalog.resize(edit self, id: Id, size: Size) -> List<Extent> {
   @snapshot_size += (file.extents.count() - count_before) * place_bytes
   @seams += file.extents.seams - seams_before
   note_seams(edit @files_with_seams, id, seams_before, file.extents.seams)
-  @count(id, displaced, -1)
+  @note_extents(id, displaced, -1)
   displaced
 }
 
@@ -225,8 +225,8 @@ fn Catalog.place(edit self, id: Id, extent: Extent) -> List<Extent> {
   @snapshot_size += (file.extents.count() - count_before) * place_bytes
   @seams += file.extents.seams - seams_before
   note_seams(edit @files_with_seams, id, seams_before, file.extents.seams)
-  @count(id, displaced, -1)
-  @count(id, [extent], 1)
+  @note_extents(id, displaced, -1)
+  @note_extents(id, [extent], 1)
   displaced
 }
 
@@ -235,32 +235,41 @@ fn note_seams(edit files_with_seams: Set<Id>, id: Id, before: Size, after: Size)
   if before > 0 and after == 0 { _ = files_with_seams.swap_remove(id) }
 }
 
-// Adds some of a file's extents to the totals, or with a sign of -1 takes them out.
-fn Catalog.count(edit self, id: Id, extents: [Extent], sign: Int) {
+// Takes account of some extents that a file has gained, or with a sign of -1 has lost.
+fn Catalog.note_extents(edit self, id: Id, extents: [Extent], sign: Int) {
   claim @has_extents_of(old self) and @keeps_names_of(old self)
 
   if extents.is_empty() { return }
   edit file = @nodes[id]
   edit household = @households[file.home]
-  if file.whole_on.take() is some(disk) {
-    household.parked_on[disk].unmark_whole(id, file.stored_bytes)
-  }
-
+  household.unmark_whole(id, edit file)
   for extent in extents {
-    more = sign * extent.size()
-    file.stored_bytes += more
-    household.bytes_on[extent.device] += more
-    if extent.device == file.home { continue }
-    file.parked_bytes += more
-    household.parked_bytes += more
-    household.parked_on[extent.device].count(id, more)
+    household.count(id, edit file, extent.device, sign * extent.size())
   }
 
+  household.mark_if_whole(id, edit file)
+}
+
+// Adds to the bytes that a file has on a device, in its own totals and in its home's.
+fn Household.count(edit self, id: Id, edit file: Node, device: u8, more: Int) {
+  file.stored_bytes += more
+  @bytes_on[device] += more
+  if device == file.home { return }
+  file.parked_bytes += more
+  @parked_bytes += more
+  @parked_on[device].count(id, more)
+}
+
+fn Household.mark_if_whole(edit self, id: Id, edit file: Node) {
   if file.parked_bytes < file.stored_bytes { return }
   device = file.extents.first_device() else return
-  if device != always_on and household.parked_on[device].mark_whole(id, file.stored_bytes) {
+  if device != always_on and @parked_on[device].mark_whole(id, file.stored_bytes) {
     file.whole_on = device
   }
+}
+
+fn Household.unmark_whole(edit self, id: Id, edit file: Node) {
+  if file.whole_on.take() is some(disk) { @parked_on[disk].unmark_whole(id, file.stored_bytes) }
 }
 
 // What some changes to one file or folder would add to `snapshot_size`, or 0 for a removal. Those

@@ -17,7 +17,7 @@ test "parked bytes are counted by their home and by where they are" {
   _ = catalog.apply(:place(log, Extent { start: 0, end: 10, device: 1, address: 0 }))
   expect catalog.bytes_parked_for(1) == 0
   _ = catalog.apply(:place(log, Extent { start: 7, end: 12, device: 2, address: 0 }))
-  expect catalog.node(log).size == 12 and catalog.backlog(1, 2).parts.get(log) == 5
+  expect catalog.node(log).size == 12 and catalog.backlog(1, 2).other_files.get(log) == 5
   expect catalog.bytes_on(1, 1) == 7 and catalog.bytes_on(1, 2) == 5
   _ = catalog.apply(:set_home(log, 2))
   expect catalog.bytes_homed(1) == 0 and catalog.bytes_homed(2) == 12

@@ -176,7 +176,7 @@ pub fn Extents.all(self) -> List<Extent> {
   @by_end.values()
 }
 
-// Returns each extent that has any of a range's bytes, whole and in order.
+// Returns each extent that has any of a range's bytes, uncut and in order.
 fn Extents.overlapping(self, start: Size, end: Size) -> List<Extent> {
   claim if start < end {
     are_all_between(@by_end, start + 1, end - 1, result)

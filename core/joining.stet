@@ -145,7 +145,7 @@ fn join(edit volume: Volume, effort: Effort, edit tally: Tally) {
           and (effort.may_wake or volume.is_awake(spot.device))
       }
 
-      moves.push((id, volume.allocate_whole(device, row[0].start, row[count - 1].end)))
+      moves.push((id, volume.allocate_run(device, row[0].start, row[count - 1].end)))
       at += count
     }
   }

@@ -3,8 +3,8 @@ import ./batches { Budget, Delays, Tally }
 import ./changes { Change, Id }
 import ./volume as volumes { Volume }
 
-// Files move whole for as long as any can, so that none is split between a full home and the disk
-// that it's about to be given.
+// Files move all or nothing for as long as any can, so that none is split between a full home and
+// the disk that it's about to be given.
 pub fn send_all_home(edit volume: Volume, budget: Budget, edit delays: Delays, edit tally: Tally) {
   proved require volume.is_ready()
   claim volume.is_rearranged(old volume, succeeds)
@@ -13,7 +13,7 @@ pub fn send_all_home(edit volume: Volume, budget: Budget, edit delays: Delays, e
   loop {
     invariant volume.is_rearranged(old volume, true)
 
-    send_whole_files(edit volume, budget, edit tally)
+    send_fitting_files(edit volume, budget, edit tally)
     if rehome(edit volume, files_left_behind(volume), budget, edit tally) { continue }
     delays = Delays.new()
     batches.send_home(edit volume, 1, budget, edit delays, edit tally)
@@ -50,7 +50,7 @@ fn outgrown_files(volume: Volume) -> List<(Id, u8)> {
 }
 
 // Sends home the files that fit there, those with the fewest parked bytes first.
-fn send_whole_files(edit volume: Volume, budget: Budget, edit tally: Tally) {
+fn send_fitting_files(edit volume: Volume, budget: Budget, edit tally: Tally) {
   proved require volume.is_ready()
   claim volume.is_rearranged(old volume, succeeds)
 
@@ -66,7 +66,7 @@ fn send_whole_files(edit volume: Volume, budget: Budget, edit tally: Tally) {
     for home, edit queue in queues {
       files = pop_fitting(edit queue, volume, volume.room(u8(home)))
       if files.is_empty() { continue }
-      batches.send_whole(edit volume, files, budget, edit tally)
+      batches.send_all_or_none(edit volume, files, budget, edit tally)
       has_tried = true
     }
   }
@@ -90,7 +90,7 @@ fn parked_files(volume: Volume) -> List<Id> {
     if volume.catalog.bytes_parked_for(u8(home)) == 0 { continue }
     for device in 0..volume.rack.device_count() {
       backlog = volume.catalog.backlog(u8(home), u8(device))
-      ids.extend(backlog.parts.keys() + backlog.whole_over(0))
+      ids.extend(backlog.other_files.keys() + backlog.whole_over(0))
     }
   }
 
@@ -119,7 +119,7 @@ fn rehome(edit volume: Volume, files: [Id], budget: Budget, edit tally: Tally) -
 
     home = choose_home(edit volume, id, budget) else continue
     if home != volume.catalog.node(id).home { set_homes(edit volume, [(id, home)]) }
-    batches.send_whole(edit volume, [id], budget, edit tally)
+    batches.send_all_or_none(edit volume, [id], budget, edit tally)
     has_moved = true
   }
 
@@ -141,7 +141,7 @@ fn choose_home(edit volume: Volume, id: Id, budget: Budget) -> u8? {
   claim volume.is_ready() and volume.is_untouched_since(old volume)
 
   for disk in disks_with_room(volume, id) {
-    if batches.can_move_whole(edit volume, id, disk, budget) { return disk }
+    if batches.can_send_all(edit volume, id, disk, budget) { return disk }
   }
 
   none

@@ -50,11 +50,11 @@ pub fn save(edit volume: Volume, edit copies: Copies, file: Destination, bytes: 
       proof volumes.awake_room_stays(old volume, volume)
       devices = volume.availability()
       prove placement.awake_room(devices) == volume.awake_room()
-      plan_write(edit volume, devices, file, :whole_file, bytes.size)
+      plan_write(edit volume, devices, file, :over_all, bytes.size)
     }
   }
 
-  writing.carry_out(edit volume, plan, file, :whole_file, bytes)
+  writing.carry_out(edit volume, plan, file, :over_all, bytes)
   copies.cut(file.id, bytes.size)
   spec cut = copies
   copies.write(edit volume, file.id, 0, bytes)
@@ -102,7 +102,7 @@ fn compare(edit volume: Volume, copies: Copies, file: Destination, bytes: [u8]) 
       :unplanned => volume.is_ready() and volume.has_devices_of(old volume)
       :planned(plan) => file.changes.is_empty()
         and volume.is_planned(plan.extents)
-        and plan.is_for(file, :whole_file, bytes.size)
+        and plan.is_for(file, :over_all, bytes.size)
         and (old volume).awake_room() < bytes.size
     }
   }
@@ -134,7 +134,7 @@ fn compare(edit volume: Volume, copies: Copies, file: Destination, bytes: [u8]) 
   devices = volume.availability()
   prove placement.awake_room(devices) == volume.awake_room()
   woken = placement.with_woken(devices, asleep, bytes.size) else return :unplanned
-  plan = plan_write(edit volume, woken, file, :whole_file, bytes.size) catch Problem(_) {
+  plan = plan_write(edit volume, woken, file, :over_all, bytes.size) catch Problem(_) {
     return :unplanned
   }
 

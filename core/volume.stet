@@ -43,7 +43,7 @@ pub type Volume {
   claim every pub method except [
     allocate,
     allocate_shares,
-    allocate_whole,
+    allocate_run,
     release,
     commit,
     restart,
@@ -269,7 +269,7 @@ fn Volume.allocate_first(edit self, device: u8, start: Size, end: Size) -> Exten
 }
 
 // Sets space aside for a range that fits in one of the device's free runs.
-pub fn Volume.allocate_whole(edit self, device: u8, start: Size, end: Size) -> Extent {
+pub fn Volume.allocate_run(edit self, device: u8, start: Size, end: Size) -> Extent {
   require end - start <= @longest_run(device)
   claim result.device == device and result.start == start and result.end == end
   claim every spot: Spot {

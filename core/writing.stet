@@ -11,18 +11,18 @@ import ./problems { Problem }
 import ./rack { PowerLost, Rack }
 import ./volume as volumes { Volume }
 
-pub type Position = at(Size) | at_end | whole_file
+pub type Position = at(Size) | at_end | over_all
 
 pub fn Position.offset(self, file_size: Size) -> Size {
   match self {
     :at(given) => given
     :at_end => file_size
-    :whole_file => 0
+    :over_all => 0
   }
 }
 
 pub spec fn Position.size_after(self, file_size: Size, count: Int) -> Int {
-  if self is :whole_file { return count }
+  if self is :over_all { return count }
   if count == 0 { file_size } else { max(file_size, @offset(file_size) + count) }
 }
 
@@ -72,7 +72,7 @@ spec fn Destination.is_written_by(
     and every change in changes {
       match change {
         :add(_, _, _, _) => true
-        :resize(id, end) => id == @id and end == size and position is :whole_file
+        :resize(id, end) => id == @id and end == size and position is :over_all
         :place(id, extent) => id == @id and extents.has(extent)
         else => false
       }
@@ -103,7 +103,7 @@ pub fn Destination.changes_for(
     size_after_places(@changes, @id, extents, id, was)
   }
 
-  if position is :whole_file { changes.push(:resize(@id, size)) }
+  if position is :over_all { changes.push(:resize(@id, size)) }
   changes
 }
 
@@ -118,7 +118,7 @@ pub fn write(
 ) -> Size fails Problem | PowerLost {
   spec size = position.size_after(file.size, bytes.size)
 
-  proved require volume.is_ready() and copies.agrees_with(volume) and position is not :whole_file
+  proved require volume.is_ready() and copies.agrees_with(volume) and position is not :over_all
   proved require file.size == volume.catalog.size_of(file.id)
     and (file.changes.is_empty() or file.changes is [:add(_, _, _, _)])
   claim if succeeds {
