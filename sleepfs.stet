@@ -11,6 +11,7 @@ import ./core/changes { Change, Id }
 import ./core/copies as copying { Copies }
 import ./core/energy
 import ./core/grouping
+import ./core/housing
 import ./core/joining { Joiner }
 import ./core/journal
 import ./core/lookup
@@ -564,7 +565,7 @@ fn FileSystem.destination(self, path: Str, size: Size) -> Destination {
     }
     :vacant(link) => {
       id = @volume.catalog.next_id
-      home = @volume.home_with_room(@volume.catalog.node(link.folder).home, size)
+      home = housing.home_for_new_file(@volume, @volume.catalog.node(link.folder).home, size)
       Destination { id, home, size: 0, changes: [:add(id, :file, link, home)] }
     }
   }

@@ -54,6 +54,16 @@ pub fn Backlog.whole_over(self, size: Size) -> List<Id> {
   ids
 }
 
+// Returns the whole files whose sizes are large enough, from the smallest up. It looks at only one
+// size that isn't.
+pub fn Backlog.largest_whole(self, is_large_enough: fn(Size) -> Bool) -> List<Id> {
+  for entry in @whole_files.iter().descending() {
+    if not is_large_enough(entry.key) { return @whole_over(entry.key) }
+  }
+
+  @whole_over(0)
+}
+
 // The bytes of the whole files that fit in `room` together, from the smallest up. It may stop
 // counting once it has `enough`.
 pub fn Backlog.whole_bytes_fitting(self, room: Size, enough: Int) -> Size {

@@ -16,6 +16,7 @@ test "the whole files that fit are those of a plain sorted list" (sizes: List<Sm
   }
 
   expect backlog.whole_over(4).size == sizes.count(size => size > 4)
+  expect backlog.largest_whole(size => size > 4) == backlog.whole_over(4)
   expect backlog.size_over(4) == sizes.filter(size => size > 4).min()
   for at, size in sizes { backlog.unmark_whole(Id(at), size) }
   expect backlog.size_over(0) is none and backlog.whole_bytes == 0

@@ -5,6 +5,7 @@
 import ./changes { Change, Id, place_bytes }
 import ./extents { Extent, Spot, occupants }
 import ./free_space { FreeSpace }
+import ./housing
 import ./journal { Journal }
 import ./rack { Rack, always_on }
 import ./volume as volumes { Volume }
@@ -167,18 +168,12 @@ fn bytes_to_collect(volume: Volume, home: u8, sources: Sources) -> Size {
   total
 }
 
-// Whether a file that lies whole on one disk may go home a part at a time, as when two nearly full
-// disks trade their files. Unless there will be room for it all, the part would have to come back.
-fn may_split(volume: Volume, home: u8) -> Bool {
-  volume.unclaimed_room(home) >= 0 and volume.rooms_after_batches()[home] >= 0
-}
-
 // Whether a home could take at least `size` bytes from all the devices, given room in the catalog.
 // It's asked at each step of time, so it goes by totals where `plan` would visit each file.
 fn has_batch(volume: Volume, home: u8, size: Size) -> Bool {
   (parked, room) = (volume.catalog.bytes_parked_for(home), volume.room(home))
   if min(parked, room) < size { return false }
-  if may_split(volume, home) { return true }
+  if housing.may_split(volume, home) { return true }
   var total = parked
   for device in 0..volume.rack.device_count() {
     total -= volume.catalog.backlog(home, u8(device)).whole_bytes
@@ -251,7 +246,7 @@ fn Batch.add_whole_files(edit self, edit volume: Volume, disk: u8, route: Route,
     size = next
     for at in 0..volume.catalog.backlog(route.home, disk).whole_of_size(size).size {
       room = volume.room(route.destination)
-      if room == 0 or (size > room and not may_split(volume, route.home)) { return }
+      if room == 0 or (size > room and not housing.may_split(volume, route.home)) { return }
       id = volume.catalog.backlog(route.home, disk).whole_of_size(size).key_at(at)
       @add_file(edit volume, id, route, budget)
     }

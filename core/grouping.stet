@@ -1,5 +1,6 @@
 // Chooses one home for files that are used together, so that one spin-up serves them all.
 import ./changes { Id }
+import ./housing
 import ./usage { Pair }
 import ./volume { Volume }
 
@@ -21,7 +22,7 @@ pub fn plan(volume: Volume, take pairs: List<Pair>) -> Regrouping {
   pairs.sort_by(pair => is_apart(volume, pair))
 
   // One move can free some room that another needs.
-  var draft = Draft { rooms: volume.rooms_after_batches() }
+  var draft = Draft { rooms: housing.rooms_after_batches(volume) }
   loop {
     count = pairs.size
     pairs.retain(pair => not draft.join(volume, pair))

@@ -6,6 +6,7 @@ import ./batches { Tally }
 import ./changes { Id, place_bytes }
 import ./extents { Extent }
 import ./free_space { FreeSpace }
+import ./housing
 import ./journal { Journal }
 import ./rack { Rack }
 import ./volume { Volume }
@@ -169,7 +170,7 @@ type Homes { home: u8, outgrown: u8? = none }
 
 fn homes_of(volume: Volume, id: Id) -> Homes {
   home = volume.catalog.node(id).home
-  next = volume.next_home(id) else return Homes { home }
+  next = housing.next_home(volume, id) else return Homes { home }
   Homes { home: next, outgrown: home }
 }
 

@@ -1,6 +1,7 @@
 // Sends every parked byte home, and gives a new home to each file that would be left parked.
 import ./batches { Budget, Delays, Tally }
 import ./changes { Change, Id }
+import ./housing
 import ./volume as volumes { Volume }
 
 // Files move all or nothing for as long as any can, so that none is split between a full home and
@@ -28,25 +29,10 @@ pub fn settle_outgrown(edit volume: Volume) {
 
   // The room that one stays in may be what another was waiting for.
   loop {
-    homes = outgrown_files(volume)
+    homes = housing.outgrown_files(volume)
     if homes.is_empty() { return }
     set_homes(edit volume, homes)
   }
-}
-
-// Returns each with the disk that it lies on.
-fn outgrown_files(volume: Volume) -> List<(Id, u8)> {
-  var files = List<(Id, u8)>()
-  for home in 1..volume.rack.device_count() {
-    if volume.unclaimed_room(u8(home)) >= 0 { continue }
-    room = volume.room_if_none_parked(u8(home))
-    for disk in 1..volume.rack.device_count() {
-      ids = volume.catalog.backlog(u8(home), u8(disk)).whole_over(room)
-      files.extend(ids.map(id => (id, u8(disk))))
-    }
-  }
-
-  files
 }
 
 // Sends home the files that fit there, those with the fewest parked bytes first.
@@ -100,7 +86,7 @@ fn parked_files(volume: Volume) -> List<Id> {
 // The parked files, but for those whose home will have room once batches have taken other bytes off
 // it a part at a time, as when two nearly full disks trade their files.
 fn files_left_behind(volume: Volume) -> List<Id> {
-  rooms = volume.rooms_after_batches()
+  rooms = housing.rooms_after_batches(volume)
   parked_files(volume).filter(id => {
     file = volume.catalog.node(id)
     rooms[file.home] < 0 or file.parked_bytes <= volume.room(file.home)
@@ -140,22 +126,9 @@ fn choose_home(edit volume: Volume, id: Id, budget: Budget) -> u8? {
   proved require volume.is_ready()
   claim volume.is_ready() and volume.is_untouched_since(old volume)
 
-  for disk in disks_with_room(volume, id) {
+  for disk in housing.disks_with_room(volume, id) {
     if batches.can_send_all(edit volume, id, disk, budget) { return disk }
   }
 
   none
-}
-
-// A file's own home comes first, then a disk that it lies whole on, and then those with most room.
-fn disks_with_room(volume: Volume, id: Id) -> List<u8> {
-  file = volume.catalog.node(id)
-  var held = List.filled(volume.rack.device_count(), 0)
-  for extent in file.extents.all() { held[extent.device] += extent.size() }
-  stored = held.sum()
-  rooms = List.filled_by(held.size, device => volume.room(u8(device)) + held[device])
-  disks = List.filled_by(held.size - 1, at => u8(at + 1))
-  disks
-    .filter(disk => rooms[disk] >= stored)
-    .sorted_by(disk => (disk != file.home, held[disk] < stored, -rooms[disk]))
 }

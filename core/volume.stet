@@ -2,6 +2,9 @@
 //
 // Bytes that the catalog points to are never overwritten. New ones go to free space and are synced,
 // then the journal says where they are, and only then is the space of the old ones released.
+//
+// It also holds the habits, which are saved with the catalog, and each disk's idle time, which its
+// reads and writes begin afresh. Where bytes belong is for its callers to choose.
 part terms/volume, proofs/volume
 
 import ./catalog { Catalog }
@@ -166,52 +169,6 @@ pub fn Volume.availability(self) -> List<Availability> {
   List.filled_by(@rack.device_count(), at => {
     Availability { is_awake: @rack.is_awake(u8(at)), room: @room(u8(at)) }
   })
-}
-
-// The room that a disk would have if every parked byte went home. It can be negative.
-pub fn Volume.unclaimed_room(self, disk: u8) -> Int {
-  @rack.capacity(disk) - @catalog.bytes_homed(disk)
-}
-
-// The same for every device, less the bytes that may stay parked on it as their own home is full.
-// A file that lies whole there isn't split for such a home, so all of it may.
-pub fn Volume.rooms_after_batches(self) -> List<Int> {
-  var rooms = List.filled_by(@rack.device_count(), at => @unclaimed_room(u8(at)))
-  var open_homes = List.filled_by(rooms.size - 1, at => u8(at + 1))
-  while open_homes.find_where(home => rooms[home] < 0) is some(at) {
-    full = open_homes.swap_remove(at)
-    excess = @catalog.bytes_parked_for(full) - @room(full)
-    for device, edit room in rooms {
-      if device == full { continue }
-      whole_bytes = @catalog.backlog(full, u8(device)).whole_bytes
-      room -= min(excess + whole_bytes, @catalog.bytes_on(full, u8(device)))
-    }
-  }
-
-  rooms
-}
-
-// A file that lies whole on another disk has outgrown its home if it's larger than this.
-pub fn Volume.room_if_none_parked(self, home: u8) -> Size {
-  @room(home) + @catalog.bytes_parked_on(home)
-}
-
-// Returns the disk that a file lies whole on, if it has outgrown its home.
-pub fn Volume.next_home(self, id: Id) -> u8? {
-  file = @catalog.node(id)
-  disk = try file.whole_on
-  if file.stored_bytes > @room_if_none_parked(file.home) { disk } else { none }
-}
-
-// Chooses a new file's home: `preferred` if that has room for it, or else the disk with the most.
-pub fn Volume.home_with_room(self, preferred: u8, size: Size) -> u8 {
-  if @unclaimed_room(preferred) >= max(size, 1) { return preferred }
-  var best = preferred
-  for disk in 1..@rack.device_count() {
-    if @unclaimed_room(u8(disk)) > @unclaimed_room(best) { best = u8(disk) }
-  }
-
-  best
 }
 
 // Sets space aside on a device for a range of a file, and appends it to `extents`. It has to be
