@@ -6,6 +6,7 @@
 pub module
 
 import ./core/batches { Delays }
+import ./core/carrying { Tally }
 import ./core/catalog { Catalog, Node, root }
 import ./core/changes { Change, Id }
 import ./core/copies as copying { Copies }
@@ -107,7 +108,7 @@ pub type FileSystem {
   policy: Policy,
   volume: Volume,
   copies: Copies,
-  sent: batches.Tally = batches.Tally {},
+  sent: Tally = Tally {},
   saves_skipped: Int = 0,
   delays: Delays = Delays.new(),
   joiner: Joiner = Joiner.new(),

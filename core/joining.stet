@@ -2,7 +2,7 @@
 //
 // Like any batch, a join is planned in full before a disk is touched. Each of its moves takes two
 // pieces or more to one free run, so no disk is woken unless that saves a line of the catalog.
-import ./batches { Tally }
+import ./carrying { Tally }
 import ./changes { Id, place_bytes }
 import ./extents { Extent }
 import ./free_space { FreeSpace }
@@ -121,17 +121,17 @@ fn join(edit volume: Volume, effort: Effort, edit tally: Tally) {
 
   var moves = List<(Id, Extent)>()
   for id in volume.catalog.files_with_seams.keys() {
-    invariant batches.is_planned(volume, moves) and volume.is_untouched_since(old volume)
+    invariant carrying.is_planned(volume, moves) and volume.is_untouched_since(old volume)
     invariant effort.may_wake
-      or every move in moves { batches.needs_no_wake(old volume, move.0, move.1) }
+      or every move in moves { carrying.needs_no_wake(old volume, move.0, move.1) }
 
     homes = homes_of(volume, id)
     pieces = volume.catalog.node(id).extents.all()
     var at = 0
     while at < pieces.size {
-      invariant batches.is_planned(volume, moves) and volume.is_untouched_since(old volume)
+      invariant carrying.is_planned(volume, moves) and volume.is_untouched_since(old volume)
       invariant effort.may_wake
-        or every move in moves { batches.needs_no_wake(old volume, move.0, move.1) }
+        or every move in moves { carrying.needs_no_wake(old volume, move.0, move.1) }
 
       (device, count) = best_join(volume, effort, homes, pieces[at..])
       if count < 2 {
@@ -151,7 +151,7 @@ fn join(edit volume: Volume, effort: Effort, edit tally: Tally) {
     }
   }
 
-  if not moves.is_empty() { batches.carry(edit volume, moves, edit tally) }
+  if not moves.is_empty() { carrying.carry(edit volume, moves, edit tally) }
 }
 
 // Pieces that touch have no hole among them.

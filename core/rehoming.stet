@@ -1,7 +1,9 @@
 // Sends every parked byte home, and gives a new home to each file that would be left parked.
-import ./batches { Budget, Delays, Tally }
+import ./batches { Delays }
+import ./carrying { Tally }
 import ./changes { Change, Id }
 import ./housing
+import ./planning { Budget }
 import ./volume as volumes { Volume }
 
 // Files move all or nothing for as long as any can, so that none is split between a full home and
