@@ -135,7 +135,7 @@ pub fn Catalog.apply(edit self, change: Change) -> List<Extent> {
       []
     }
     :remove(id) => {
-      displaced = @resize(id, 0)
+      displaced = @change_extents(id, :resize(id, 0))
       @unlink(id)
       proof @nodes[id].extents.is_empty_if_all_holes()
       @snapshot_size -= node_bytes + @node(id).link.name.size
@@ -156,8 +156,7 @@ pub fn Catalog.apply(edit self, change: Change) -> List<Extent> {
       @note_extents(id, extents, 1)
       []
     }
-    :resize(id, size) => @resize(id, size)
-    :place(id, extent) => @place(id, extent)
+    :resize(id, _) | :place(id, _) => @change_extents(id, change)
   }
 }
 
@@ -197,36 +196,34 @@ fn Catalog.unlink(edit self, id: Id) {
   _ = @nodes[link.folder].children.swap_remove(link.name)
 }
 
-fn Catalog.resize(edit self, id: Id, size: Size) -> List<Extent> {
-  claim @nodes.has(id) and @follows(old self, :resize(id, size)) and @keeps_names_of(old self)
-  claim (old self).would_displace(:resize(id, size), result)
+// Resizes a file or places an extent in it, and keeps the counts of its pieces and its bytes.
+fn Catalog.change_extents(edit self, id: Id, change: Change) -> List<Extent> {
+  proved require change is :resize(file, _) | :place(file, _) and file == id
+  claim @nodes.has(id) and @follows(old self, change) and @keeps_names_of(old self)
+  claim (old self).would_displace(change, result)
 
   edit file = @nodes[id]
   (count_before, seams_before) = (file.extents.count(), file.extents.seams)
-  displaced = file.extents.clear(size, file.size)
-  proof displaces_a_range(old self, :resize(id, size), id, size, file.size, displaced)
-  file.size = size
+  var displaced = List<Extent>()
+  match change {
+    :resize(_, size) => {
+      displaced = file.extents.clear(size, file.size)
+      proof displaces_a_range(old self, change, id, size, file.size, displaced)
+      file.size = size
+    }
+    :place(_, extent) => {
+      displaced = file.extents.put(extent)
+      proof displaces_a_range(old self, change, id, extent.start, extent.end, displaced)
+      file.size = max(file.size, extent.end)
+    }
+    else => panic("no other change is to a file's extents")
+  }
+
   @snapshot_size += (file.extents.count() - count_before) * place_bytes
   @seams += file.extents.seams - seams_before
   note_seams(edit @files_with_seams, id, seams_before, file.extents.seams)
   @note_extents(id, displaced, -1)
-  displaced
-}
-
-fn Catalog.place(edit self, id: Id, extent: Extent) -> List<Extent> {
-  claim @follows(old self, :place(id, extent)) and @keeps_names_of(old self)
-  claim (old self).would_displace(:place(id, extent), result)
-
-  edit file = @nodes[id]
-  (count_before, seams_before) = (file.extents.count(), file.extents.seams)
-  displaced = file.extents.put(extent)
-  proof displaces_a_range(old self, :place(id, extent), id, extent.start, extent.end, displaced)
-  file.size = max(file.size, extent.end)
-  @snapshot_size += (file.extents.count() - count_before) * place_bytes
-  @seams += file.extents.seams - seams_before
-  note_seams(edit @files_with_seams, id, seams_before, file.extents.seams)
-  @note_extents(id, displaced, -1)
-  @note_extents(id, [extent], 1)
+  if change is :place(_, extent) { @note_extents(id, [extent], 1) }
   displaced
 }
 
