@@ -15,10 +15,15 @@ import ./changes { Change, decode_all, encode_all, encoding }
 import ./habits { Habits }
 import ./rack { Rack, always_on }
 
-// A header has a CRC of the rest of it, the contents' CRC, the generation and the contents' size.
-const generation_bytes = 7
-const size_bytes = 5
-const header_bytes = 4 + 4 + generation_bytes + size_bytes
+// A header's fields are little-endian numbers. The first is a CRC of all the others.
+table Field     | start: Size | size: Size {
+  header_crc    | 0           | 4
+  contents_crc  | 4           | 4
+  generation    | 8           | 7
+  contents_size | 15          | 5
+}
+
+const header_bytes = 20
 
 // Habits come after this tag, which no change has, and their size.
 const habits_tag = 'u'
@@ -48,7 +53,7 @@ pub fn Journal.create(edit rack: Rack, size: JournalSize, catalog: Catalog) -> J
   journal
 }
 
-// Reads back the catalog and the habits as they were at the last frame that was written whole.
+// Reads back the catalog and the habits as they were at the last frame that was written in full.
 pub fn Journal.recover(edit rack: Rack, size: JournalSize) -> (Journal, Catalog, Habits) {
   claim if succeeds { result.0.limit() <= size }
   claim rack.has_sizes_of(old rack)
@@ -132,11 +137,7 @@ pub fn Journal.save(
 
   var frame = List.filled(header_bytes, u8(0))
   encode_all(changes, edit frame)
-  if frame.size <= @half_size - @used {
-    @append(edit rack, frame)
-  } else {
-    @start_generation(edit rack, catalog, habits)
-  }
+  @record(edit rack, frame, catalog, habits)
 }
 
 // Whether a save has left the log that recovery would fall back on as it is, and all the storage
@@ -168,6 +169,18 @@ pub fn Journal.remember(
 
   if not habits.is_saving_due(time) { return }
   frame = frame_with(habits.take_unsaved())
+  @record(edit rack, frame, catalog, habits)
+}
+
+// Appends a frame if it fits. Otherwise a new generation starts, with a snapshot that takes its
+// place.
+fn Journal.record(
+  edit self,
+  edit rack: Rack,
+  take frame: List<u8>,
+  catalog: Catalog,
+  habits: Habits,
+) {
   if frame.size <= @half_size - @used {
     @append(edit rack, frame)
   } else {
@@ -226,28 +239,44 @@ fn Journal.append(edit self, edit rack: Rack, take frame: List<u8>) {
 
 fn Journal.end(self) -> Size { @generation % 2 * @half_size + @used }
 
+fn Field.put(self, edit header: [u8], number: Int) {
+  header[@start..][..@size].copy_from(u64(number).le_bytes()[..@size])
+}
+
+fn Field.get(self, header: [u8]) -> Int { Int(header[@start..][..@size].load_le64_padded()) }
+
+fn header_crc(header: [u8]) -> u32 { crc.crc32(0, header[Field.header_crc.size..]) }
+
 fn Header.encode(self) -> [u8; header_bytes] {
   var bytes = [u8(0); header_bytes]
-  bytes.store_le32(4, @contents_crc)
-  bytes[8..][..generation_bytes].copy_from(u64(@generation).le_bytes()[..generation_bytes])
-  bytes[8 + generation_bytes..].copy_from(u64(@size).le_bytes()[..size_bytes])
-  bytes.store_le32(0, crc.crc32(0, bytes[4..]))
+  Field.contents_crc.put(edit bytes, @contents_crc)
+  Field.generation.put(edit bytes, @generation)
+  Field.contents_size.put(edit bytes, @size)
+  own_crc = header_crc(bytes)
+  Field.header_crc.put(edit bytes, own_crc)
   bytes
 }
 
-// Returns none unless there's a whole header at the address, for a frame of at most `limit` bytes.
+// Returns none unless the header's own CRC passes.
+fn Header.decode(bytes: [u8]) -> Header? {
+  if Field.header_crc.get(bytes) != header_crc(bytes) { return none }
+  Header {
+    contents_crc: u32(Field.contents_crc.get(bytes)),
+    generation: Field.generation.get(bytes),
+    size: Field.contents_size.get(bytes),
+  }
+}
+
+// Returns none unless there's a sound header at the address, for a frame of at most `limit` bytes.
 fn read_header(edit rack: Rack, address: Size, limit: Size) -> Header? {
   if limit < header_bytes { return none }
   var bytes = List<u8>()
   rack.read(always_on, address, header_bytes, edit bytes)
-  if crc.crc32(0, bytes[4..]) != bytes.load_le32(0) { return none }
-  generation = Int(bytes[8..][..generation_bytes].load_le64_padded())
-  size = Int(bytes[8 + generation_bytes..].load_le64_padded())
-  if size > limit - header_bytes { return none }
-  Header { contents_crc: bytes.load_le32(4), generation, size }
+  header = try Header.decode(bytes)
+  if header.size <= limit - header_bytes { header } else { none }
 }
 
-// Returns none unless the frame at the address was written whole.
+// Returns none unless the frame at the address was written in full.
 fn read_contents(edit rack: Rack, address: Size, header: Header) -> List<u8>? {
   var contents = List<u8>()
   rack.read(always_on, address + header_bytes, header.size, edit contents)

@@ -100,3 +100,14 @@ test "recovery finds just what was saved, whatever the rest of the journal holds
     }
   }
 }
+
+test "a header's fields fill it, and each reads back at its largest" {
+  var end = 0
+  for field in Field.all {
+    expect field.start == end
+    end += field.size
+  }
+
+  header = Header { contents_crc: 0xffff_ffff, generation: (1 << 56) - 1, size: (1 << 40) - 1 }
+  expect end == header_bytes and Header.decode(header.encode()) == header
+}
