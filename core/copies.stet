@@ -1,4 +1,5 @@
-// Keeps copies of the blocks that are read, so that reading them again wakes no disk.
+// Keeps copies of the blocks that are read, and of those that a save adds to a file which has them
+// all, so that reading them again wakes no disk.
 //
 // A copy is found by its file and its offset, and not by where the file's bytes are, so moving
 // those leaves it as it is. The slots are extra storage on the always-on device. Nothing in them

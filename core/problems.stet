@@ -1,4 +1,5 @@
-// Why a call was refused. A call that's refused changes nothing.
+// Why a call was refused. That changes nothing, except that the bytes which a save has read to
+// compare still count in the report, with their energy.
 pub table Problem | message: Str {
   bad_path        | "a path can't have a NUL, or a part that's \".\" or \"..\""
   missing         | "there's no such file or folder"

@@ -1,4 +1,5 @@
-// A device's contents. They start as zeros, and only the pages that are written take memory.
+// The contents of a device, or of one block's copy. They start as zeros, and only the pages that
+// are written take memory.
 
 const page_size = 1 << 16
 

@@ -11,8 +11,9 @@ const companion_limit = 16
 // A file's counts are halved when it has had this many uses, so that old habits fade.
 const fading_uses = 64
 
-// Two files belong together if they've been used together this often, and in at least a quarter of
-// the uses of each. Without the second test, a log that's written all day would join every group.
+// Two files belong together if they've been counted together this often, and in at least a quarter
+// of the uses of each. Without the second test, a log that's written all day would join every
+// group.
 const min_shared_uses = 3
 
 // The times of a use's first and latest read or write.
@@ -88,7 +89,7 @@ fn History.count_use(edit self) {
 }
 
 // This is the Misra-Gries count. When the list is full, a stranger costs each companion one use, so
-// the frequent ones stay and the others drop out.
+// the most frequent ones stay and the others drop out. Many strangers can keep a true one out.
 fn History.meet(edit self, id: Id) {
   if @companions.find_where(companion => companion.id == id) is some(at) {
     @companions[at].shared_uses += 1
