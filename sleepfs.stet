@@ -591,6 +591,7 @@ spec fn FileSystem.has_stored(
 }
 
 fn FileSystem.store(edit self, path: Str, position: Position, bytes: [u8]) {
+  proved require position is not :over_all
   claim if succeeds {
     @has_stored(old self, path, position, bytes) and @find(path) == (old self).file_for(path)
   }

@@ -30,6 +30,8 @@ pub fn Rest.new() -> Rest { Rest {} }
 pub fn regroup_unless_at_rest(edit volume: Volume) {
   proved require volume.is_ready()
   claim volume.is_rearranged(old volume, succeeds)
+  claim volume.habits.rest.quiet_upkeeps == (old volume).habits.rest.quiet_upkeeps + 1
+  claim if (old volume).habits.rest.quiet_upkeeps >= 4 { grouping.plan never called }
 
   volume.note_upkeep()
   if volume.habits.rest.quiet_upkeeps > quiet_limit { return }

@@ -315,6 +315,7 @@ pub fn Volume.note_moving_upkeep(edit self) {
 pub fn Volume.remember_uses(edit self, time: Duration) {
   claim Rack.spin_up never called
   claim @commits == old @commits and @catalog_room() == (old self).catalog_room()
+  claim identical(@habits.rest, old @habits.rest)
 
   @journal.remember(edit @rack, @catalog, edit @habits, time)
 }
