@@ -5,6 +5,8 @@
 import random { Rng }
 import ./core/extents { Extent }
 import ./core/placement
+import ./tests/draws { draw }
+import ./tests/gauges { disks_have_rested, written_to_disks }
 import ./tests/model { Call, Item, Model, parent_of }
 import ./tests/slot_model { SlotModel }
 
@@ -148,7 +150,7 @@ fn check_parked_bytes(fs: FileSystem) {
 
 fn room(report: Report) -> Int { report.devices.sum(device => device.room) }
 
-fn bytes_written(call: Call) -> Size? {
+fn write_size(call: Call) -> Size? {
   match call {
     :write(_, _, bytes) | :append(_, bytes) | :save(_, bytes) => bytes.size
     else => none
@@ -208,10 +210,12 @@ fn write_need(fs: FileSystem, path: Str, position: Position, size: Size) -> Int 
 fn check_sent_home(earlier: FileSystem, fs: FileSystem) {
   (before, after) = (earlier.report(), fs.report())
   sent = after.bytes_sent_home - before.bytes_sent_home
-  if homes(fs) == homes(earlier) { expect sent == before.parked_bytes - after.parked_bytes }
+  if homes_by_id(fs) == homes_by_id(earlier) {
+    expect sent == before.parked_bytes - after.parked_bytes
+  }
 
   // All else that the disks were given is from an always-on device that was over half full.
-  written = disk_work(fs).sum(work => work.1) - disk_work(earlier).sum(work => work.1)
+  written = written_to_disks(earlier, fs)
   flash = before.devices[0]
   expect 0 <= written - sent <= if flash.parked_bytes > flash.room { flash.parked_bytes } else { 0 }
   expect (after.batches_sent_home > before.batches_sent_home) == (sent > 0)
@@ -232,7 +236,7 @@ fn check_spin_ups(call: Call, before: Report, after: Report) {
   }
 
   if call is not :pass_time(_) { expect after.spin_ups == before.spin_ups + woken }
-  if bytes_written(call) is some(size) {
+  if write_size(call) is some(size) {
     awake_room = before.devices.filter(device => device.is_awake).sum(device => device.room)
     expect (woken > 0) == (size > awake_room)
   } else if call is not (:read(_, _, _) | :pass_time(_) | :send_home | :compact) {
@@ -405,7 +409,7 @@ fn run_history(take rng: Rng, hardware: Hardware, policy: Policy) {
           expect fs.report() == was and fs.volume.catalog == earlier.volume.catalog
           expect not is_skipped
           match problem {
-            :full => { expect (bytes_written(call) else 0) > room(before) }
+            :full => { expect (write_size(call) else 0) > room(before) }
             :catalog_full => { expect makes_sense and would_overflow(earlier, call) }
             else => { expect not makes_sense }
           }
@@ -454,12 +458,6 @@ test "it behaves like a map of paths, through power cuts and full disks" (seed: 
 }
 
 test "it does so with a catalog that's often full" (seed: Int) { run_on_three_disks(seed, 1400) }
-
-// Returns a number from `low` up to a limit that's drawn too, so that it's often `low` or near it.
-fn draw(edit rng: Rng, low: Int, limits: [Int]) -> Int {
-  limit = limits[rng.below(limits.size)]
-  low + rng.below(limit - low + 1)
-}
 
 // With `has_slots`, the copies are also compared with a plain list.
 fn run_on_any_hardware(seed: Int, has_slots: Bool) {
@@ -604,34 +602,28 @@ fn check_new_homes(before: FileSystem, after: FileSystem, has_catalog_room: Bool
     expect now.home == was.home or (was.parked_bytes > 0 and now.parked_bytes == 0)
     if was.parked_bytes > 0 and is_alone and has_catalog_room {
       expect now.home == expected_home(before, was)
-      if held_by(was, now.home) == stored_bytes(was) {
-        expect disk_work(after) == disk_work(before)
-      }
+      if held_by(was, now.home) == stored_bytes(was) { expect disks_have_rested(before, after) }
     }
   }
 }
 
-fn disk_work(fs: FileSystem) -> List<(Int, Int)> {
-  fs.report().devices[1..].map(disk => (disk.activity.spin_ups, disk.activity.bytes_written))
-}
-
-fn homes(fs: FileSystem) -> Map<Id, u8> {
+fn homes_by_id(fs: FileSystem) -> Map<Id, u8> {
   Map.of_pairs(fs.volume.catalog.nodes.map((id, node) => (id, node.home)))
 }
 
 fn check_comes_to_rest(take fs: FileSystem, has_restarts: Bool) {
   for upkeep in 1..=12 {
-    before = homes(fs)
+    before = homes_by_id(fs)
     check_upkeep(edit fs)
     if has_restarts { fs.restart() }
-    if upkeep > 4 { expect homes(fs) == before }
+    if upkeep > 4 { expect homes_by_id(fs) == before }
   }
 
-  (work, settled_homes) = (disk_work(fs), homes(fs))
+  settled = copy fs
   for _ in 0..4 {
     check_upkeep(edit fs)
     if has_restarts { fs.restart() }
-    expect disk_work(fs) == work and homes(fs) == settled_homes
+    expect disks_have_rested(settled, fs) and homes_by_id(fs) == homes_by_id(settled)
   }
 }
 

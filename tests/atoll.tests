@@ -1,4 +1,4 @@
-// The office's real hardware, for the tests that need its real size.
+// The office's real hardware, and the steps that the tests share to set an office up.
 import sleepfs { FileSystem, Hardware, Policy }
 
 pub fn four_disks() -> Hardware { Hardware { disk_bytes: List.filled(4, 500_000_000_000) } }
@@ -28,9 +28,16 @@ pub fn with_files(
   fs
 }
 
-pub fn awake_disks(fs: FileSystem) -> List<Int> {
-  devices = fs.report().devices
-  List.filled_by(4, at => at + 1).filter(disk => devices[disk].is_awake)
+pub fn load_all(edit fs: FileSystem, paths: [Text]) {
+  for path in paths { _ = fs.load(path) }
+}
+
+// Three times, lets an hour pass and loads the files in order, so that they belong together.
+pub fn use_together(edit fs: FileSystem, paths: [Text]) {
+  for _ in 0..3 {
+    fs.pass_time(1h)
+    load_all(edit fs, paths)
+  }
 }
 
 // Returns 20 bytes, which differ for each number.

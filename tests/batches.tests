@@ -1,8 +1,9 @@
 import sleepfs { FileSystem, Hardware, Policy, PowerLost }
 import ./atoll { contents }
+import ./gauges { bytes_parked, rooms }
 
 // "catch" belongs on disk 1, and "boats" on disk 2.
-fn office(batch_bytes: Size = 100) -> FileSystem {
+fn with_little_parking(batch_bytes: Size = 100) -> FileSystem {
   hardware = Hardware { disk_bytes: [40, 40], catalog_bytes: 2000, parking_bytes: 10, slots: 0 }
   var fs = FileSystem.new(hardware, Policy { batch_bytes })
   fs.make_folder("catch")
@@ -10,40 +11,38 @@ fn office(batch_bytes: Size = 100) -> FileSystem {
   fs
 }
 
-fn parked(fs: FileSystem) -> List<Int> { fs.report().devices.map(device => device.parked_bytes) }
-
 test "parked writes go home together, once their disk is awake for another reason" {
-  var fs = office()
+  var fs = with_little_parking()
   fs.save("catch/a", "one")
   fs.save("catch/b", "two")
   fs.pass_time(1h)
-  expect parked(fs) == [6, 0, 0] and fs.report().spin_ups == 0
+  expect bytes_parked(fs) == [6, 0, 0] and fs.report().spin_ups == 0
   fs.save("catch/c", "too large")
   fs.pass_time(0s)
   report = fs.report()
   expect report.spin_ups == 1 and report.batches_sent_home == 1 and report.bytes_sent_home == 6
-  expect report.devices.map(device => device.room) == [10, 25, 40]
+  expect rooms(fs) == [10, 25, 40]
   expect fs.load("catch/a") == "one".bytes and fs.load("catch/b") == "two".bytes
 }
 
 test "a disk is woken for a batch only when that's large enough" {
-  var fs = office(batch_bytes: 4)
+  var fs = with_little_parking(batch_bytes: 4)
   fs.append("catch/a", "123")
   fs.pass_time(1h)
   expect fs.report().spin_ups == 0
   fs.append("catch/a", "4")
   expect fs.report().spin_ups == 0
   fs.pass_time(1h)
-  expect fs.report().spin_ups == 1 and parked(fs) == [0, 0, 0]
+  expect fs.report().spin_ups == 1 and bytes_parked(fs) == [0, 0, 0]
 }
 
 test "the daily upkeep sends home even one byte" {
-  var fs = office()
+  var fs = with_little_parking()
   fs.save("catch/a", "1")
   fs.pass_time(24h - 1s)
-  expect parked(fs) == [1, 0, 0]
+  expect bytes_parked(fs) == [1, 0, 0]
   fs.pass_time(100h)
-  expect parked(fs) == [0, 0, 0] and fs.report().devices[1].activity.time_awake == 40s
+  expect bytes_parked(fs) == [0, 0, 0] and fs.report().devices[1].activity.time_awake == 40s
 }
 
 test "an upkeep that a power cut stops isn't made up" {
@@ -64,18 +63,18 @@ test "with no upkeep, a few bytes stay parked until they're sent for" {
   var fs = FileSystem.new(Hardware { disk_bytes: [40] }, Policy { upkeep_interval: none })
   fs.save("a", "1")
   fs.pass_time(1000h)
-  expect parked(fs) == [1, 0] and fs.send_home() == 0
+  expect bytes_parked(fs) == [1, 0] and fs.send_home() == 0
 }
 
 test "bytes that were overwritten while they were parked never go home" {
-  var fs = office()
+  var fs = with_little_parking()
   for text in ["1111", "2222", "3333"] { fs.write("catch/a", 0, text) }
   expect fs.send_home() == 0 and fs.report().bytes_sent_home == 4
   expect fs.load("catch/a") == "3333".bytes
 }
 
 test "what doesn't fit at home stays parked, and wakes no disk for nothing" {
-  var fs = office(batch_bytes: 1)
+  var fs = with_little_parking(batch_bytes: 1)
   fs.save("catch/a", "a".repeat(38))
   fs.pass_time(1h)
   fs.append("catch/a", "bcdef")
@@ -88,15 +87,15 @@ test "what doesn't fit at home stays parked, and wakes no disk for nothing" {
 }
 
 test "a crowded always-on device is emptied onto a disk that's spinning" {
-  var fs = office()
+  var fs = with_little_parking()
   fs.save("catch/a", "123456")
   fs.save("boats/b", "canoe")
   fs.pass_time(1h)
-  expect parked(fs) == [0, 0, 6] and fs.report().spin_ups == 1
+  expect bytes_parked(fs) == [0, 0, 6] and fs.report().spin_ups == 1
 }
 
 test "two files can trade homes with little room to spare" {
-  var fs = office()
+  var fs = with_little_parking()
   fs.save("catch/a", "a".repeat(39))
   fs.save("boats/b", "b".repeat(39))
   expect fs.send_home() == 0
@@ -109,7 +108,7 @@ test "two files can trade homes with little room to spare" {
 }
 
 test "a power cut at any step of a batch loses no parked byte" {
-  var fs = office()
+  var fs = with_little_parking()
   fs.save("boats/b", "an outrigger")
   fs.save("catch/a", "skipjack")
   fs.restart()

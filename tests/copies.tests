@@ -1,6 +1,7 @@
 // Copies of what's read, on the always-on device.
 import sleepfs { Damage, FileSystem, Hardware, Policy, PowerLost }
-import ./atoll { awake_disks, contents, four_disks, reading, with_files }
+import ./atoll { contents, four_disks, reading, with_files }
+import ./gauges { awake_disks }
 
 fn small_office() -> Hardware { Hardware { ..four_disks(), block_bytes: 100, slots: 4 } }
 

@@ -2,7 +2,7 @@ import sleepfs { FileSystem, Hardware, PowerLost }
 import ./atoll { contents }
 
 // "catch" belongs on disk 1, and "boats" on disk 2.
-fn office(parking_bytes: Int = 4) -> FileSystem {
+fn with_tiny_disks(parking_bytes: Int = 4) -> FileSystem {
   var fs = FileSystem.new(Hardware { disk_bytes: [20, 20], catalog_bytes: 2000, parking_bytes })
   fs.make_folder("catch")
   fs.make_folder("boats")
@@ -12,7 +12,7 @@ fn office(parking_bytes: Int = 4) -> FileSystem {
 fn text(edit fs: FileSystem, path: Str) -> Text { fs.load(path).utf8_lossy() }
 
 test "a read joins the newest bytes from wherever they are" {
-  var fs = office()
+  var fs = with_tiny_disks()
   fs.save("catch/log", "0123456789")
   fs.restart()
   fs.write("catch/log", 1, "ab")
@@ -25,7 +25,7 @@ test "a read joins the newest bytes from wherever they are" {
 }
 
 test "a read stops at the end of the file, and a gap reads as zeros" {
-  var fs = office()
+  var fs = with_tiny_disks()
   fs.write("log", 2, "ab")
   fs.resize("log", 3)
   fs.resize("log", 5)
@@ -37,7 +37,7 @@ test "a read stops at the end of the file, and a gap reads as zeros" {
 }
 
 test "a file can reach the largest size, and go no further" {
-  var fs = office()
+  var fs = with_tiny_disks()
   fs.write("log", (1 << 56) - 1, "z")
   expect fs.append("log", "z") fails :too_large
   fs.restart()
@@ -45,7 +45,7 @@ test "a file can reach the largest size, and go no further" {
 }
 
 test "files and folders aren't mistaken for each other" {
-  var fs = office()
+  var fs = with_tiny_disks()
   fs.save("log", "a")
   expect fs.save("catch", "a") fails :not_a_file
   expect fs.load("catch") fails :not_a_file
@@ -56,7 +56,7 @@ test "files and folders aren't mistaken for each other" {
 }
 
 test "every byte of every device can be used, and used again" {
-  var fs = office()
+  var fs = with_tiny_disks()
   fs.save("log", "x".repeat(44))
   expect fs.save("more", "y") fails :full
   expect fs.info("more") fails :missing
@@ -66,7 +66,7 @@ test "every byte of every device can be used, and used again" {
 }
 
 test "a new file gets another home if its folder's has no room for it" {
-  var fs = office()
+  var fs = with_tiny_disks()
   fs.save("catch/a", "x".repeat(15))
   fs.save("catch/b", "x".repeat(6))
   fs.save("catch/c", "x".repeat(5))
@@ -74,7 +74,7 @@ test "a new file gets another home if its folder's has no room for it" {
 }
 
 test "a power cut leaves a file as it was before a save or after it" {
-  var fs = office(parking_bytes: 0)
+  var fs = with_tiny_disks(parking_bytes: 0)
   fs.save("catch/log", "old, but whole")
   fs.cut_power_after(each(0..7), each(:lose_all, :keep_all, :tear(1), :tear(2)))
   expect fs.save("catch/log", "new, on two disks") fails PowerLost {}

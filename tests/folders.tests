@@ -1,8 +1,9 @@
 import random
 import sleepfs { FileSystem, Hardware, PowerLost, Problem }
-import ./atoll { awake_disks, contents }
+import ./atoll { contents }
+import ./gauges { awake_disks, homes }
 
-fn office() -> FileSystem {
+fn with_folders() -> FileSystem {
   var fs = FileSystem.new(Hardware { disk_bytes: [1000, 1000], catalog_bytes: 1000 })
   for path in ["permits", "catch", "catch/2027", "boats"] { fs.make_folder(path) }
   fs
@@ -11,13 +12,13 @@ fn office() -> FileSystem {
 fn names(fs: FileSystem, path: Str) -> List<Text> { fs.list(path).map(entry => entry.name) }
 
 test "a folder is listed in order, however its path is spelled" {
-  expect names(office(), each("", "/", "//")) == ["boats", "catch", "permits"]
-  expect names(office(), each("catch", "/catch/")) == ["2027"]
+  expect names(with_folders(), each("", "/", "//")) == ["boats", "catch", "permits"]
+  expect names(with_folders(), each("catch", "/catch/")) == ["2027"]
 }
 
 test "top folders take the disks in turn, and the others share their parent's" {
-  fs = office()
-  expect ["permits", "catch", "catch/2027", "boats"].map(path => fs.info(path).home) == [1, 2, 2, 1]
+  fs = with_folders()
+  expect homes(fs, ["permits", "catch", "catch/2027", "boats"]) == [1, 2, 2, 1]
 }
 
 test "a file at the top doesn't take a folder's turn" {
@@ -59,7 +60,7 @@ test "a folder's new home is for what's made in it later, and a file that's move
   fs.save("catch/b", contents(10))
   fs.make_folder("catch/2027")
   fs.rename("catch/a", "boats/a")
-  expect ["boats/a", "catch/b", "catch/2027"].map(path => fs.info(path).home) == [1, 3, 3]
+  expect homes(fs, ["boats/a", "catch/b", "catch/2027"]) == [1, 3, 3]
   fs.send_home()
   expect awake_disks(fs) == [1, 3] and fs.report().spin_ups == 2
 }
@@ -74,7 +75,7 @@ test "after a restart, the turns go on from the home that the newest top folder 
 }
 
 test "a folder moves with all that's in it, and stays moved after a restart" {
-  var fs = office()
+  var fs = with_folders()
   fs.rename("catch", "boats/landed")
   fs.remove("permits")
   fs.restart()
@@ -82,7 +83,7 @@ test "a folder moves with all that's in it, and stays moved after a restart" {
 }
 
 test "a change that makes no sense is refused" {
-  var fs = office()
+  var fs = with_folders()
   expect fs.make_folder(each("catch", "/")) fails :exists
   expect fs.make_folder("nets/old") fails :missing
   expect fs.make_folder(each("catch/..", "./a", "a\0")) fails :bad_path
@@ -91,11 +92,11 @@ test "a change that makes no sense is refused" {
   expect fs.rename("/", "top") fails :is_root
   expect fs.rename("catch", "boats") fails :exists
   expect fs.rename("catch", "catch/2027/all") fails :inside_itself
-  expect fs.list("/") == office().list("/")
+  expect fs.list("/") == with_folders().list("/")
 }
 
 test "a full catalog refuses a new name, until another is removed" {
-  var fs = office()
+  var fs = with_folders()
   long_name = "n".repeat(140)
   expect fs.make_folder(long_name) fails :catalog_full
   fs.remove("boats")
@@ -105,7 +106,7 @@ test "a full catalog refuses a new name, until another is removed" {
 }
 
 test "nothing answers between a power cut and a restart" {
-  var fs = office()
+  var fs = with_folders()
   fs.cut_power_after(0)
   expect fs.remove("boats") fails PowerLost {}
   expect fs.list("/") fails PowerLost {}

@@ -3,6 +3,7 @@ import random { Rng }
 import sim
 import sleepfs { FileSystem, Hardware, Policy, Problem }
 import ./atoll { folders }
+import ./draws { pick }
 
 // The catalog's bytes for each piece of a file.
 const line = 34
@@ -40,8 +41,6 @@ fn draw_office(seed: Int) -> Office {
 
 const sizes: List<Int> = [0, 100, 1000, 1 << 20]
 
-fn pick(edit rng: Rng, choices: [Int]) -> Int { choices[rng.below(choices.size)] }
-
 fn Office.append_to_each(edit self) {
   for edit log in @logs {
     size = 1 + @rng.below(20)
@@ -67,7 +66,7 @@ fn Office.run(edit self, rounds: Int) {
 }
 
 // Logs that each have a disk to themselves stay in one piece, so a file is also written backward.
-fn Office.fill_catalog(edit self) {
+fn Office.fill_with_pieces(edit self) {
   for offset in reverse 0..1000 {
     {
       @fs.write("catch/backward", offset, "x")
@@ -88,7 +87,7 @@ fn Office.expect_logs(edit self) {
 }
 
 // Measures the catalog's room in lines, by how long a name a copy of it will take.
-fn catalog_room(fs: FileSystem) -> Int {
+fn spare_lines(fs: FileSystem) -> Int {
   var probe = copy fs, name = "ruler", lines = 0
   loop {
     longer = name + "r".repeat(line)
@@ -106,14 +105,14 @@ test "logs are never refused while time passes and a disk has room" (seed: Int) 
 
 test "a catalog that's full of pieces gets room, by hand or as time passes" (seed: Int) {
   var office = draw_office(seed)
-  room_at_first = catalog_room(office.fs)
+  room_at_first = spare_lines(office.fs)
   office.run(office.rng.below(100))
-  office.fill_catalog()
+  office.fill_with_pieces()
   if office.rng.chance(0.5) { office.fs.restart() }
   if office.rng.chance(0.5) { office.fs.compact() } else { office.fs.pass_time(1s) }
 
   // Each file needs a line of its own. The pieces may keep half of the rest.
-  expect catalog_room(office.fs) >= (room_at_first - office.logs.size - 1) / 2
+  expect spare_lines(office.fs) >= (room_at_first - office.logs.size - 1) / 2
   office.expect_logs()
 }
 
@@ -122,17 +121,17 @@ test "compacting wakes a disk only if it makes room" (seed: Int) {
   office.run(office.rng.below(200))
   for _ in 0..3 {
     office.fs.restart()
-    room = catalog_room(office.fs)
+    room = spare_lines(office.fs)
     spin_ups = office.fs.report().spin_ups
     office.fs.compact()
-    expect office.fs.report().spin_ups == spin_ups or catalog_room(office.fs) > room
+    expect office.fs.report().spin_ups == spin_ups or spare_lines(office.fs) > room
   }
 }
 
 test "once the writes stop, so do the spin-ups" (seed: Int) {
   var office = draw_office(seed)
   office.run(office.rng.below(200))
-  office.fill_catalog()
+  office.fill_with_pieces()
   for _ in 0..10 { office.fs.pass_time(1h) }
   spin_ups = office.fs.report().spin_ups
   for _ in 0..10 { office.fs.pass_time(1h) }
@@ -142,7 +141,7 @@ test "once the writes stop, so do the spin-ups" (seed: Int) {
 test "a power cut in the middle of joining changes no byte" (seed: Int) {
   var office = draw_office(seed)
   office.run(office.rng.below(100))
-  office.fill_catalog()
+  office.fill_with_pieces()
 
   // Each try gets a little further, until one finishes.
   var is_cut = true, steps = 0

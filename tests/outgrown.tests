@@ -1,7 +1,8 @@
 // Files that would be left parked are given new homes.
 import random
 import sleepfs { Capacity, Damage, FileSystem, Hardware, Policy, PowerLost }
-import ./atoll { fill_catalog }
+import ./atoll { contents, fill_catalog, use_together }
+import ./gauges { awake_disks, bytes_written, disks_have_rested, homes, rooms, written_to_disks }
 
 const log_bytes = "a".repeat(900) + "b".repeat(300)
 
@@ -15,19 +16,13 @@ fn with_long_log(disk_bytes: List<Capacity>) -> FileSystem {
   fs
 }
 
-fn rooms(fs: FileSystem) -> List<Int> { fs.report().devices[1..].map(disk => disk.room) }
-
-fn awake(fs: FileSystem) -> List<Bool> { fs.report().devices[1..].map(disk => disk.is_awake) }
-
-fn homes(fs: FileSystem, paths: [Str]) -> List<u8> { paths.map(path => fs.info(path).home) }
-
 test "a log that outgrows its disk goes to the one with the most room" {
   var fs = with_long_log([1000, 5000, 3000])
   if each(true, false) { expect fs.send_home() == 0 } else { fs.pass_time(24h) }
   expect fs.report().parked_bytes == 0 and homes(fs, ["catch/log", "catch"]) == [2, 1]
-  expect rooms(fs) == [1000, 3800, 3000] and fs.report().bytes_sent_home == 900 + 1200
+  expect rooms(fs)[1..] == [1000, 3800, 3000] and fs.report().bytes_sent_home == 900 + 1200
   fs.pass_time(1h)
-  expect fs.load("catch/log") == log_bytes.bytes and awake(fs) == [false, true, false]
+  expect fs.load("catch/log") == log_bytes.bytes and awake_disks(fs) == [2]
 }
 
 test "a power cut at any step of that move loses nothing" (damage: Damage) {
@@ -53,7 +48,7 @@ test "a log that no disk has room for stays as it is, and wakes none" {
 }
 
 // Each file is given as its name, the disk that it's at home on and its size. The disks are asleep.
-fn with_files(
+fn with_files_on_disks(
   disk_bytes: List<Capacity>,
   files: [(Str, Int, Size)],
   policy: Policy = Policy {},
@@ -71,7 +66,7 @@ fn with_files(
 }
 
 test "a file that lies whole on one disk stays there, and nothing is copied" {
-  var fs = with_files([1000, 1000, 5000], [("a", 1, 1000), ("b", 2, 1000)])
+  var fs = with_files_on_disks([1000, 1000, 5000], [("a", 1, 1000), ("b", 2, 1000)])
   before = fs.report()
   fs.set_home("a", 2)
   fs.set_home("b", 1)
@@ -80,16 +75,12 @@ test "a file that lies whole on one disk stays there, and nothing is copied" {
 }
 
 test "nor is any of it copied to a home that has a little room" {
-  var fs = with_files([1000, 1000, 5000], [("a", 1, 900), ("b", 2, 1000)])
+  var fs = with_files_on_disks([1000, 1000, 5000], [("a", 1, 900), ("b", 2, 1000)])
   before = fs.report()
   fs.set_home("b", 1)
   if each(true, false) { fs.send_home() } else { fs.pass_time(24h) }
-  expect homes(fs, ["a", "b"]) == [1, 2] and rooms(fs) == [100, 0, 5000]
+  expect homes(fs, ["a", "b"]) == [1, 2] and rooms(fs)[1..] == [100, 0, 5000]
   expect fs.report().spin_ups == before.spin_ups
-}
-
-fn written(fs: FileSystem) -> List<Int> {
-  fs.report().devices[1..].map(disk => disk.activity.bytes_written)
 }
 
 test "nor does a batch take any there, though it would be worth a spin-up" {
@@ -97,15 +88,15 @@ test "nor does a batch take any there, though it would be worth a spin-up" {
   disk_bytes: List<Capacity> = [500_000_000] + atoll.four_disks().disk_bytes[1..]
   var fs = atoll.with_files(Hardware { disk_bytes }, [("catch/survey", 1000)])
   fs.save("catch/survey", List.filled(600_000_000, u8(1)))
-  (spin_ups, before) = (fs.report().spin_ups, written(fs))
+  before = copy fs
   expect fs.report().devices[2].parked_bytes == 600_000_000
   fs.pass_time(24h)
-  expect fs.report().spin_ups == spin_ups and written(fs) == before
+  expect disks_have_rested(before, fs)
   expect homes(fs, ["catch/survey"]) == [2] and fs.report().parked_bytes == 0
 }
 
 test "two files that are given each other's homes still trade" {
-  var fs = with_files([1100, 1100], [("a", 1, 1000), ("b", 2, 1000)])
+  var fs = with_files_on_disks([1100, 1100], [("a", 1, 1000), ("b", 2, 1000)])
   fs.set_home("a", 2)
   fs.set_home("b", 1)
   fs.pass_time(24h)
@@ -124,7 +115,7 @@ test "a whole file is copied once if it ends on another disk, and otherwise neve
 
   held = List.filled_by(disk_count, at => files.sum(file => file.2 * Int(file.1 == at + 1)))
   disk_bytes: List<Capacity> = held.map(size => size + rng.below(1 + rng.below(80)))
-  var fs = with_files(disk_bytes, files, Policy { batch_bytes: 1 + rng.below(30) })
+  var fs = with_files_on_disks(disk_bytes, files, Policy { batch_bytes: 1 + rng.below(30) })
   for (path, _, _) in files {
     if rng.chance(0.6) { fs.set_home(path, 1 + rng.below(disk_count)) }
   }
@@ -137,7 +128,7 @@ test "a whole file is copied once if it ends on another disk, and otherwise neve
 
   if rng.chance(0.5) { fs.send_home() } else { fs.pass_time(24h) }
   moved = files.filter(((path, disk, _)) => fs.info(path).home != disk)
-  expect written(fs).sum() - written(before).sum() == moved.sum(file => file.2)
+  expect written_to_disks(before, fs) == moved.sum(file => file.2)
   expect fs.report().parked_bytes == 0
 
   // One that its home couldn't hold stays where it lies. If the homes can hold all, they all go.
@@ -173,36 +164,36 @@ test "a join takes no piece of a file to a home that it has outgrown" {
   var fs = with_pieces(spare_bytes, 2)
   if is_crowded { fill_catalog(edit fs) }
   fs.compact()
-  expect written(fs)[0] == 0 and written(fs).sum() == 104 + 2
+  expect bytes_written(fs)[1] == 0 and bytes_written(fs)[1..].sum() == 104 + 2
 }
 
 test "unless the catalog is short of room, and no other device has any" {
   var fs = with_pieces(0, 0)
   fs.compact()
-  expect written(fs)[0] == 0
+  expect bytes_written(fs)[1] == 0
   fill_catalog(edit fs)
   expect fs.append("x", "x") fails :catalog_full
   fs.pass_time(0s)
-  expect written(fs)[0] == 2
+  expect bytes_written(fs)[1] == 2
   fs.append("x", "x")
 }
 
 test "holes take no room, and the lowest disk wins a tie" {
-  var fs = with_files([10, 12, 15, 15], [("a", 1, 10)])
+  var fs = with_files_on_disks([10, 12, 15, 15], [("a", 1, 10)])
   fs.write("a", 1 << 40, "bc")
   expect fs.send_home() == 0 and homes(fs, ["a"]) == [3]
 }
 
 test "a file keeps its home if other files' moves will make room there" {
   (size, other_home) = each((100, 3), (99, 1))
-  var fs = with_files([100, 100, 500], [("a", 1, size), ("b", 2, size)])
+  var fs = with_files_on_disks([100, 100, 500], [("a", 1, size), ("b", 2, size)])
   fs.set_home("a", 2)
   fs.set_home("b", other_home)
   expect fs.send_home() == 0 and homes(fs, ["a", "b"]) == [2, u8(other_home)]
 }
 
 test "the file with the most parked bytes moves first, which may let the others stay" {
-  var fs = with_files([100, 500], [("a", 1, 50), ("b", 1, 50)])
+  var fs = with_files_on_disks([100, 500], [("a", 1, 50), ("b", 1, 50)])
   fs.append("a", "a")
   fs.append("b", "bb")
   expect fs.send_home() == 0 and homes(fs, ["a", "b"]) == [1, 2]
@@ -210,7 +201,7 @@ test "the file with the most parked bytes moves first, which may let the others 
 
 test "a move that the catalog has no room for is made to the next disk, or not at all" {
   (third_size, home, parked_bytes) = each((0, 1, 1), (11, 3, 0))
-  var fs = with_files([10, 40, third_size], [("a", 1, 10), ("b", 2, 1)])
+  var fs = with_files_on_disks([10, 40, third_size], [("a", 1, 10), ("b", 2, 1)])
 
   // Disk 2 is left with the most room, all in gaps of one byte.
   _ = fs.load("b")
@@ -229,16 +220,9 @@ test "a move that the catalog has no room for is made to the next disk, or not a
   if parked_bytes > 0 { expect fs.report() == before }
 }
 
-fn use_together(edit fs: FileSystem, paths: [Str]) {
-  for _ in 0..3 {
-    for path in paths { _ = fs.load(path) }
-    fs.pass_time(1h)
-  }
-}
-
 test "files that are parted are grouped again where there's room" {
   (second_size, other_home) = each((95, 1), (105, 2))
-  var fs = with_files([90, second_size], [("a", 1, 80), ("b", 1, 10)])
+  var fs = with_files_on_disks([90, second_size], [("a", 1, 80), ("b", 1, 10)])
   use_together(edit fs, ["a", "b"])
   fs.append("a", "a".repeat(15))
   expect fs.send_home() == 0 and homes(fs, ["a", "b"]) == [2, 1]
@@ -248,16 +232,12 @@ test "files that are parted are grouped again where there's room" {
 
 test "a group follows one file that its full disk has given up" {
   var fs = FileSystem.new(Hardware { disk_bytes: [100, 500] })
-  paths = ["catch/a", "catch/b", "catch/c"]
+  paths: List<Text> = ["catch/a", "catch/b", "catch/c"]
   fs.make_folder("catch")
-  for path in paths { fs.save(path, atoll.contents(30)) }
+  for path in paths { fs.save(path, contents(30)) }
   fs.send_home()
-  for _ in 0..3 {
-    fs.pass_time(1h)
-    for path in paths { _ = fs.load(path) }
-  }
-
-  fs.append("catch/a", atoll.contents(15))
+  use_together(edit fs, paths)
+  fs.append("catch/a", contents(15))
   fs.send_home()
   expect homes(fs, paths) == [2, 1, 1]
   fs.pass_time(24h)
@@ -265,7 +245,7 @@ test "a group follows one file that its full disk has given up" {
 }
 
 test "regrouping doesn't count on room that holds bytes which can't go home" {
-  var fs = with_files([100, 100, 110], [("a", 1, 20), ("b", 2, 40), ("c", 3, 110)])
+  var fs = with_files_on_disks([100, 100, 110], [("a", 1, 20), ("b", 2, 40), ("c", 3, 110)])
   _ = fs.load("b")
   fs.append("c", "c".repeat(50))
   use_together(edit fs, ["a", "b"])

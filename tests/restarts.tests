@@ -1,7 +1,8 @@
 // What a restart remembers of how files are used.
-import random { Rng }
+import random
 import sleepfs { Damage, FileSystem, Hardware, Policy, PowerLost }
-import ./atoll { fill_catalog, four_disks }
+import ./atoll { fill_catalog, four_disks, load_all, use_together }
+import ./draws { pick }
 
 const both: List<Text> = ["/boats/b", "/catch/a"]
 
@@ -11,10 +12,6 @@ fn with_two_files(hardware: Hardware = four_disks()) -> FileSystem {
   fs.save("boats/b", "b".repeat(1000))
   fs.send_home()
   fs
-}
-
-fn load_all(edit fs: FileSystem, paths: [Text]) {
-  for path in paths { _ = fs.load(path) }
 }
 
 test "files are grouped in an office that loses power each evening" {
@@ -32,11 +29,7 @@ test "files are grouped in an office that loses power each evening" {
 
 fn with_a_habit() -> FileSystem {
   var fs = with_two_files()
-  for _ in 0..3 {
-    fs.pass_time(1h)
-    load_all(edit fs, both)
-  }
-
+  use_together(edit fs, both)
   fs.pass_time(2h)
   fs
 }
@@ -173,8 +166,6 @@ fn Twins.check_cut(self, steps: Size, damage: Damage) {
   allowed = @lately.last_items(if is_an_hour_later { 1 } else { @lately.size })
   expect allowed.any(earlier => groups(earlier) == found)
 }
-
-fn pick<T: Copy>(edit rng: Rng, choices: [T]) -> T { choices[rng.below(choices.size)] }
 
 // A restart frees the places that removed files still hold among others' companions. So that the
 // twins stay alike, files are removed only where there are too few to fill those.

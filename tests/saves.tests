@@ -1,18 +1,10 @@
 // Saves that change nothing.
 import random
 import sleepfs { Damage, FileSystem, Hardware, Policy, PowerLost }
-import ./atoll { awake_disks, contents, four_disks, with_files }
+import ./atoll { contents, four_disks, with_files }
+import ./gauges { awake_disks, bytes_read, bytes_written, disks_have_rested, written_to_disks }
 
 fn skipped(fs: FileSystem) -> Int { fs.report().saves_skipped }
-
-// These are by device.
-fn bytes_read(fs: FileSystem) -> List<Int> {
-  fs.report().devices.map(device => device.activity.bytes_read)
-}
-
-fn bytes_written(fs: FileSystem) -> List<Int> {
-  fs.report().devices.map(device => device.activity.bytes_written)
-}
 
 fn load_and_rest(edit fs: FileSystem, path: Str) {
   _ = fs.load(path)
@@ -29,7 +21,7 @@ test "an unchanged register that's saved every hour takes one spin-up, to load i
     fs.pass_time(1h)
   }
 
-  expect skipped(fs) == 24 and bytes_written(fs)[1..] == bytes_written(before)[1..]
+  expect skipped(fs) == 24 and written_to_disks(before, fs) == 0
   expect fs.report().spin_ups - before.report().spin_ups == 1
   expect fs.report().reads_from_copies == 0
 }
@@ -46,8 +38,7 @@ test "its saves are still skipped after an edit has grown it into a new block" {
     fs.pass_time(1h)
   }
 
-  expect skipped(fs) == 24 and bytes_written(fs)[1..] == bytes_written(before)[1..]
-  expect fs.report().spin_ups == before.report().spin_ups
+  expect skipped(fs) == 24 and disks_have_rested(before, fs)
   expect fs.report().slots_in_use == 307 and fs.report().reads_from_copies == 0
 }
 

@@ -1,15 +1,14 @@
 // Files that are used together come to rest, in offices with many files and little room.
 import random { Rng }
 import sleepfs { Capacity, FileSystem, Hardware, Problem }
-import ./atoll { fill_catalog, folders }
+import ./atoll { fill_catalog, folders, use_together }
+import ./gauges { homes, written_to_disks }
 
 const mb = 1_000_000
 
-fn office(disk_bytes: Capacity) -> FileSystem {
+fn on_four_disks_of(disk_bytes: Capacity) -> FileSystem {
   atoll.open(Hardware { disk_bytes: List.filled(4, disk_bytes) })
 }
-
-fn homes(fs: FileSystem, paths: [Text]) -> List<u8> { paths.map(path => fs.info(path).home) }
 
 // Lets time pass, and returns how many of the files have a new home after it.
 fn count_moves(edit fs: FileSystem, paths: [Text], time: Duration) -> Int {
@@ -20,44 +19,33 @@ fn count_moves(edit fs: FileSystem, paths: [Text], time: Duration) -> Int {
   count
 }
 
-fn written_to_disks(fs: FileSystem) -> Int {
-  fs.report().devices[1..].sum(disk => disk.activity.bytes_written)
-}
-
 test "files that are used together and have outgrown one disk settle" {
-  var fs = office(100 * mb)
+  var fs = on_four_disks_of(100 * mb)
   paths = List.filled_by(1600, number => "{folders[number / 400]}/{number}")
   for path in paths { fs.save(path, List.filled(100_000, u8(1))) }
   fs.send_home()
   fs.pass_time(12h)
-  written = written_to_disks(fs)
+  before = copy fs
   for day in 1..=30 {
     for path in paths { fs.append(path, List.filled(100, u8(2))) }
     moved = count_moves(edit fs, paths, 24h)
     if day >= 8 { expect moved <= 16 }
   }
 
-  expect written_to_disks(fs) - written < 500 * mb
+  expect written_to_disks(before, fs) < 500 * mb
 }
 
 // Has 500 MB in 1,000 files, which three backups have just read.
 fn after_backups(disk_bytes: Capacity) -> (FileSystem, List<Text>) {
-  var fs = office(disk_bytes)
+  var fs = on_four_disks_of(disk_bytes)
   paths = List.filled_by(1000, number => "{folders[number % 4]}/{number}")
   for number, path in paths {
     fs.save(path, List.filled(100_000 * (1 + number % 9), u8(1)))
   }
 
   fs.send_home()
-  back_up(edit fs, paths)
+  use_together(edit fs, paths)
   (fs, paths)
-}
-
-fn back_up(edit fs: FileSystem, paths: [Text]) {
-  for _ in 0..3 {
-    fs.pass_time(1h)
-    for path in paths { _ = fs.load(path) }
-  }
 }
 
 test "on nearly full disks, files stop moving within four upkeeps, whatever a diary does" {
@@ -83,7 +71,7 @@ test "where there's room, one upkeep brings them all together" {
 }
 
 // Its files are at home in drawn folders, and fill about `percent` of the four disks.
-fn drawn_office(edit rng: Rng, percent: Int) -> (FileSystem, List<Text>) {
+fn with_drawn_files(edit rng: Rng, percent: Int) -> (FileSystem, List<Text>) {
   sizes = List.filled_by(30 + rng.below(120), _ => 100 * (1 + rng.below(9)))
   (least, spread) = (sizes.sum() * 25 / percent + 1, rng.below(2) * rng.below(sizes.sum() / 20))
   disk_bytes: List<Capacity> = List.filled_by(4, _ => least + rng.below(1 + spread))
@@ -101,7 +89,7 @@ fn drawn_office(edit rng: Rng, percent: Int) -> (FileSystem, List<Text>) {
 // A full disk has to give up a few files, and their group may follow to a disk with more room.
 test "with steady habits, three weeks' upkeeps make under two moves for each file" (seed: Int) {
   var rng = random.new(seed), moved = 0
-  var (fs, paths) = drawn_office(edit rng, 30 + rng.below(55))
+  var (fs, paths) = with_drawn_files(edit rng, 30 + rng.below(55))
   if rng.chance(0.5) { rng.shuffle(edit paths) }
   session_size = 10 + rng.below(200)
   for day in 1..=28 {
@@ -120,7 +108,7 @@ test "with steady habits, three weeks' upkeeps make under two moves for each fil
 // In half of these offices the catalog is nearly full too, so that some moves can't be made.
 test "once they're no longer used, files stop moving within four upkeeps" (seed: Int) {
   var rng = random.new(seed)
-  var (fs, paths) = drawn_office(edit rng, 100 - rng.below(1 + rng.below(30)))
+  var (fs, paths) = with_drawn_files(edit rng, 100 - rng.below(1 + rng.below(30)))
   (has_diary, has_restarts) = (rng.chance(0.5), rng.chance(0.3))
   fs.save("diary", "x")
   if rng.chance(0.5) {
@@ -131,7 +119,7 @@ test "once they're no longer used, files stop moving within four upkeeps" (seed:
   }
 
   if rng.chance(0.5) { rng.shuffle(edit paths) }
-  back_up(edit fs, paths)
+  use_together(edit fs, paths)
   for day in 1..=20 {
     fs.pass_time(1h)
     if has_restarts { fs.restart() }
@@ -158,7 +146,7 @@ test "moves that each make room for another don't take an upkeep each" {
   fs.send_home()
   for disk in 1..8 {
     paths.push("{disk}/small")
-    back_up(edit fs, ["{disk}/small", "{disk + 1}/large"])
+    use_together(edit fs, ["{disk}/small", "{disk + 1}/large"])
   }
 
   expect count_moves(edit fs, paths, 24h) == 7 and fs.report().parked_bytes == 0

@@ -1,5 +1,6 @@
 import random
 import sleepfs { FileSystem, Hardware, Policy, PowerDraw }
+import ./gauges { awake_disks, bytes_parked }
 
 const free = PowerDraw {
   spin_up_joules: 0.0,
@@ -9,7 +10,7 @@ const free = PowerDraw {
 }
 
 // "catch/log" is at home on disk 1 and "boats/list" on disk 2, which have both just been woken.
-fn office() -> FileSystem {
+fn with_both_disks_awake() -> FileSystem {
   hardware = Hardware {
     disk_bytes: [100, 100],
     catalog_bytes: 2000,
@@ -29,10 +30,8 @@ fn office() -> FileSystem {
   fs
 }
 
-fn awake(fs: FileSystem) -> List<Bool> { fs.report().devices.map(device => device.is_awake) }
-
 test "each disk sleeps at its own time, and the energy adds up" {
-  var fs = office()
+  var fs = with_both_disks_awake()
   fs.pass_time(4s)
   _ = fs.load("catch/log")
   fs.pass_time(96s)
@@ -43,36 +42,36 @@ test "each disk sleeps at its own time, and the energy adds up" {
 }
 
 test "a write is parked on a disk that's spinning, but doesn't keep it awake" {
-  var fs = office()
+  var fs = with_both_disks_awake()
   fs.pass_time(5s)
   fs.append("boats/list", " list")  // This is too much to park, so it keeps disk 2 awake.
   fs.pass_time(9s)
-  expect awake(fs) == [true, false, true]
+  expect awake_disks(fs) == [2]
   fs.append("catch/log", " and tuna")
-  expect fs.report().devices.map(device => device.parked_bytes) == [0, 0, 9]
+  expect bytes_parked(fs) == [0, 0, 9]
   fs.pass_time(1s)
-  expect awake(fs) == [true, false, false] and fs.report().spin_ups == 3
+  expect awake_disks(fs) == [] and fs.report().spin_ups == 3
 }
 
 test "with every disk asleep, only a write that doesn't fit on the always-on device wakes one" {
-  var fs = office()
+  var fs = with_both_disks_awake()
   fs.pass_time(1h)
   fs.append("catch/log", "1234")
   expect fs.list("catch").size == 1 and fs.read("catch/log", 5, 4) == "1234".bytes
   fs.rename("boats/list", "catch/boats")
   fs.resize("catch/boats", 2)
   fs.remove("catch/boats")
-  expect awake(fs) == [true, false, false]
+  expect awake_disks(fs) == []
   fs.append("catch/log", "5")
-  expect awake(fs) == [true, true, false]
+  expect awake_disks(fs) == [1]
 }
 
 test "the longest wait ends" {
-  var fs = office()
+  var fs = with_both_disks_awake()
   for _ in 0..2 { fs.pass_time(Duration.from_seconds(Int.max_value())) }
   _ = fs.load("catch/log")
   fs.pass_time(1h)
-  expect awake(fs) == [true, false, false]
+  expect awake_disks(fs) == []
 }
 
 // The file's bytes are put on the disks by hand, so this knows where each is without looking.
@@ -95,7 +94,7 @@ test "a read of a file that's spread over the disks wakes just those that hold i
     fs.restart()
     _ = fs.read("chart", start, size)
     for disk in 1..=5 {
-      expect awake(fs)[disk] == holders[start..].first_items(size).has(disk)
+      expect awake_disks(fs).has(disk) == holders[start..].first_items(size).has(disk)
     }
   }
 }

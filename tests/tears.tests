@@ -1,10 +1,7 @@
 // What a restart costs after a torn write. Its time and its memory go by the bytes that it reads.
 import random { Rng }
 import sleepfs { FileSystem, Hardware, PowerLost, Problem }
-
-fn bytes_read(fs: FileSystem) -> Int { fs.report().devices[0].activity.bytes_read }
-
-fn bytes_written(fs: FileSystem) -> Int { fs.report().devices[0].activity.bytes_written }
+import ./gauges { bytes_read, bytes_written }
 
 test "a restart after a torn append reads little, however large the catalog" {
   line = "skipjack,42\n"
@@ -18,7 +15,7 @@ test "a restart after a torn append reads little, however large the catalog" {
       fs.cut_power_after(3, :tear(tear))
       expect fs.append("log", line) fails PowerLost {}
       fs.restart()
-      expect bytes_read(fs) - bytes_read(office) < 1_000_000
+      expect bytes_read(fs)[0] - bytes_read(office)[0] < 1_000_000
       log = fs.load("log")
       expect log == line.repeat(20).bytes or log == line.repeat(21).bytes
     }
@@ -56,19 +53,19 @@ test "a restart reads just what's stored and loses none of it, wherever a write 
       call = random.new(rng.below(1 << 40))
       before = copy fs
       random_change(edit fs, call, bits)
-      stored = bytes_written(fs) - written_at_restarts[written_at_restarts.size - 2]
+      stored = bytes_written(fs)[0] - written_at_restarts[written_at_restarts.size - 2]
       allowed = [files(before), files(fs)]
       for _ in 0..8 {
         var cut = copy before
         cut.cut_power_after(rng.below(5), :tear(rng.below(1 << 30)))
         random_change(edit cut, call, bits) catch PowerLost(_) {}
         cut.restart()
-        expect bytes_read(cut) - bytes_read(before) <= 2 * stored + 100
+        expect bytes_read(cut)[0] - bytes_read(before)[0] <= 2 * stored + 100
         expect allowed.has(files(cut))
       }
     }
 
-    written_at_restarts.push(bytes_written(fs))
+    written_at_restarts.push(bytes_written(fs)[0])
     fs.restart()
   }
 }
