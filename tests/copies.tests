@@ -1,6 +1,7 @@
 // Copies of what's read, on the always-on device.
 import sleepfs { Damage, FileSystem, Hardware, Policy, PowerLost }
 import ./atoll { contents, four_disks, reading, with_files }
+import ./cuts { cut_at_each_step }
 import ./gauges { awake_disks }
 
 fn small_office() -> Hardware { Hardware { ..four_disks(), block_bytes: 100, slots: 4 } }
@@ -182,17 +183,11 @@ test "a power cut while a copied file is saved leaves all of the old bytes or al
   expect_read(edit office, "catch/a", 0, contents(150), [1])
   damage = each<Damage>(:lose_all, :keep_all, :tear(1), :tear(2))
   other = "n".repeat(180).bytes
-  var has_returned = false, steps = 0
-  while not has_returned {
-    var fs = copy office
-    fs.cut_power_after(steps, damage)
-    has_returned = true
-    fs.save("catch/a", other) catch PowerLost(_) { has_returned = false }
-    fs.restart()
-    expect fs.report().slots_in_use == 0
-    found = fs.load("catch/a")
-    expect found == other or (found == contents(150) and not has_returned)
-    steps += 1
+  var trials = cut_at_each_step(office, damage, (edit fs) => fs.save("catch/a", other))
+  for edit trial in trials {
+    expect trial.fs.report().slots_in_use == 0
+    found = trial.fs.load("catch/a")
+    expect found == other or (found == contents(150) and not trial.has_returned)
   }
 
   office.save("catch/a", other)

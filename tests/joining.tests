@@ -3,6 +3,7 @@ import random { Rng }
 import sim
 import sleepfs { FileSystem, Hardware, Policy, Problem }
 import ./atoll { folders }
+import ./cuts { cut_at_steps }
 import ./draws { pick }
 
 // The catalog's bytes for each piece of a file.
@@ -142,24 +143,21 @@ test "a power cut in the middle of joining changes no byte" (seed: Int) {
   var office = draw_office(seed)
   office.run(office.rng.below(100))
   office.fill_with_pieces()
+  var gaps = random.new(seed)
+  trials = cut_at_steps(
+    office.fs,
+    () => (1 + gaps.below(20), sim.one_of([:lose_all, :keep_all, :tear(seed)])),
+    (edit fs) => if seed % 2 == 0 { fs.compact() } else { fs.pass_time(1s) },
+  )
 
-  // Each try gets a little further, until one finishes.
-  var is_cut = true, steps = 0
-  while is_cut {
-    var trial = copy office
-    trial.fs.cut_power_after(steps, sim.one_of([:lose_all, :keep_all, :tear(seed)]))
-    is_cut = false
-    (if seed % 2 == 0 { trial.fs.compact() } else { trial.fs.pass_time(1s) }) catch _ {
-      is_cut = true
-    }
-
-    trial.fs.restart()
-    trial.expect_logs()
+  for trial in trials {
+    rng = random.new(office.rng.below(1 << 40))
+    var restarted = Office { fs: trial.fs, logs: office.logs, rng }
+    restarted.expect_logs()
 
     // If space had been released too soon, this would write over it.
-    trial.fs.compact()
-    trial.run(3)
-    trial.expect_logs()
-    steps += 1 + office.rng.below(20)
+    restarted.fs.compact()
+    restarted.run(3)
+    restarted.expect_logs()
   }
 }

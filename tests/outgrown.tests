@@ -1,7 +1,8 @@
 // Files that would be left parked are given new homes.
 import random
-import sleepfs { Capacity, Damage, FileSystem, Hardware, Policy, PowerLost }
+import sleepfs { Capacity, Damage, FileSystem, Hardware, Policy }
 import ./atoll { contents, fill_catalog, use_together }
+import ./cuts { cut_at_each_step }
 import ./gauges { awake_disks, bytes_written, disks_have_rested, homes, rooms, written_to_disks }
 
 const log_bytes = "a".repeat(900) + "b".repeat(300)
@@ -26,16 +27,11 @@ test "a log that outgrows its disk goes to the one with the most room" {
 }
 
 test "a power cut at any step of that move loses nothing" (damage: Damage) {
-  var steps = 0, is_cut = true
-  while is_cut {
-    var fs = with_long_log([1000, 5000, 3000])
-    fs.cut_power_after(steps, damage)
-    is_cut = false
-    fs.send_home() catch PowerLost(_) { is_cut = true }
-    fs.restart()
-    expect fs.load("catch/log") == log_bytes.bytes
-    expect fs.send_home() == 0 and fs.load("catch/log") == log_bytes.bytes
-    steps += 1
+  office = with_long_log([1000, 5000, 3000])
+  var trials = cut_at_each_step(office, damage, (edit fs) => { fs.send_home() })
+  for edit trial in trials {
+    expect trial.fs.load("catch/log") == log_bytes.bytes
+    expect trial.fs.send_home() == 0 and trial.fs.load("catch/log") == log_bytes.bytes
   }
 }
 

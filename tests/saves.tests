@@ -2,6 +2,7 @@
 import random
 import sleepfs { Damage, FileSystem, Hardware, Policy, PowerLost }
 import ./atoll { contents, four_disks, with_files }
+import ./cuts { cut_at_each_step }
 import ./gauges { awake_disks, bytes_read, bytes_written, disks_have_rested, written_to_disks }
 
 fn skipped(fs: FileSystem) -> Int { fs.report().saves_skipped }
@@ -239,24 +240,18 @@ test "a hole is filled wherever it is, even in a block that has a copy" {
 }
 
 test "a save that follows a power cut is safe, whether or not it's skipped" {
-  var office = with_files(four_disks(), [("catch/a", 150)])
+  office = with_files(four_disks(), [("catch/a", 150)])
   damage = each<Damage>(:lose_all, :keep_all, :tear(1))
   other = "n".repeat(150).bytes
-  var has_returned = false, steps = 0
-  while not has_returned {
-    var fs = copy office
-    fs.cut_power_after(steps, damage)
-    has_returned = true
-    for _ in 0..2 {
-      fs.save("catch/a", other) catch PowerLost(_) { has_returned = false }
-    }
+  var trials = cut_at_each_step(office, damage, (edit fs) => {
+    for _ in 0..2 { fs.save("catch/a", other) }
+  })
 
-    fs.restart()
-    expect skipped(fs) == Int(has_returned)
-    fs.save("catch/a", other)
-    fs.restart()
-    expect fs.load("catch/a") == other
-    steps += 1
+  for edit trial in trials {
+    expect skipped(trial.fs) == Int(trial.has_returned)
+    trial.fs.save("catch/a", other)
+    trial.fs.restart()
+    expect trial.fs.load("catch/a") == other
   }
 }
 
