@@ -453,11 +453,13 @@ fn run_on_three_disks(seed: Int, catalog_bytes: Int) {
   run_history(random.new(seed), hardware, policy)
 }
 
-test "it behaves like a map of paths, through power cuts and full disks" (seed: Int) {
+test "the files match a map of paths, through power cuts and full disks" (seed: Int) {
   run_on_three_disks(seed, 10_000)
 }
 
-test "it does so with a catalog that's often full" (seed: Int) { run_on_three_disks(seed, 1400) }
+test "the files match a map of paths, with a catalog that's often full" (seed: Int) {
+  run_on_three_disks(seed, 1400)
+}
 
 // With `has_slots`, the copies are also compared with a plain list.
 fn run_on_any_hardware(seed: Int, has_slots: Bool) {
@@ -483,11 +485,15 @@ fn run_on_any_hardware(seed: Int, has_slots: Bool) {
   }
 }
 
-test "it does so on any hardware, with any policy" (seed: Int) { run_on_any_hardware(seed, false) }
+test "the files match a map of paths, on any hardware and with any policy" (seed: Int) {
+  run_on_any_hardware(seed, false)
+}
 
-test "it does so with any slots and blocks" (seed: Int) { run_on_any_hardware(seed, true) }
+test "the copies match a plain list, with any slots and blocks" (seed: Int) {
+  run_on_any_hardware(seed, true)
+}
 
-test "it does so with copies that compete for a few slots" (seed: Int) {
+test "the copies match a plain list, when they compete for a few slots" (seed: Int) {
   var rng = random.new(seed)
   (block_bytes, slots) = (2 + rng.below(10), 1 + rng.below(8))
   hardware = Hardware { disk_bytes: [200, 100, 60], parking_bytes: 16, block_bytes, slots }

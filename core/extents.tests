@@ -33,7 +33,7 @@ fn by_byte(extents: [Extent]) -> List<(Int, u8, Int)> {
   bytes
 }
 
-test "it agrees with a list that has an entry for each byte" (steps: List<Step>) {
+test "a file's extents agree with a list that has an entry for each byte" (steps: List<Step>) {
   var extents = Extents.new(), model = List<(Int, u8, Int)>()
   for step in steps {
     (start, end) = match step {

@@ -1,6 +1,8 @@
 type Offset = Int where 0 <= it <= 40
 
-test "it reads like one list, across the edge of a page" (writes: List<(Offset, [u8; 9])>) {
+test "sparse bytes read like one list, across the edge of a page" (
+  writes: List<(Offset, [u8; 9])>,
+) {
   base = (1 << 40) - 25
   var sparse = SparseBytes.new(), plain = [u8(0); 50]
   for (offset, bytes) in writes {

@@ -52,7 +52,7 @@ fn read_and_wait(edit fs: FileSystem, paths: [Text]) {
   fs.pass_time(1s)
 }
 
-test "nor do many small ones, wherever they're parked and whichever disks spin" {
+test "many small files that can't go home don't make time slow, whichever disks spin" {
   var fs = with_backlog(count)
   fs.remove("old")
   fill_catalog(edit fs)
@@ -61,7 +61,7 @@ test "nor do many small ones, wherever they're parked and whichever disks spin" 
   expect fs.report().parked_bytes == 2 * count
 }
 
-test "nor does a backlog that goes home a byte at a time" {
+test "a backlog that goes home a byte at a time doesn't make time slow" {
   var fs = with_backlog(5 * count)
   for size in reverse 0..2 * count by 2 {
     fs.resize("old", size)
@@ -118,7 +118,7 @@ test "a backlog on a sleeping disk doesn't slow the batches that pass it by" {
 }
 
 // Disk 1 has room for a batch, and for the small files, but for none of the large ones.
-test "nor do files that have outgrown their home, and the others still go in a batch" {
+test "outgrown files don't make time slow, and the others still go home in a batch" {
   (small_count, large_count) = each((count, 1), (1, count / 10))
   hardware = Hardware { disk_bytes: [3 * count, 1 << 30], parking_bytes: 0, slots: 0 }
   var fs = FileSystem.new(hardware, Policy { batch_bytes: 2 * count })

@@ -167,7 +167,7 @@ test "a read from a copy doesn't keep a disk spinning" {
   expect fs.report().devices[1].activity.time_awake - before == spin
 }
 
-test "nor does making one" {
+test "making a copy doesn't keep a disk spinning" {
   var fs = with_files(small_office(), [("catch/a", 50), ("catch/b", 1)])
   before = fs.report().devices[1].activity.time_awake
   _ = fs.load("catch/b")

@@ -51,7 +51,7 @@ test "three steady logs are never refused, with or without the upkeep" {
   }
 }
 
-test "they aren't refused beside 50,000 files" {
+test "three steady logs aren't refused beside 50,000 files" {
   set_time_limit(120s)
   var fs = with_many_files()
   for (spin_ups, _) in run_sensors_for_two_days(edit fs) { expect spin_ups <= 24 }

@@ -26,7 +26,7 @@ test "a log that outgrows its disk goes to the one with the most room" {
   expect fs.load("catch/log") == log_bytes.bytes and awake_disks(fs) == [2]
 }
 
-test "a power cut at any step of that move loses nothing" (damage: Damage) {
+test "a power cut at any step of a log's move to a new home loses nothing" (damage: Damage) {
   office = with_long_log([1000, 5000, 3000])
   var trials = cut_at_each_step(office, damage, (edit fs) => { fs.send_home() })
   for edit trial in trials {
@@ -70,7 +70,7 @@ test "a file that lies whole on one disk stays there, and nothing is copied" {
   expect fs.report().spin_ups == before.spin_ups
 }
 
-test "nor is any of it copied to a home that has a little room" {
+test "none of a whole file is copied to an outgrown home that has a little room" {
   var fs = with_files_on_disks([1000, 1000, 5000], [("a", 1, 900), ("b", 2, 1000)])
   before = fs.report()
   fs.set_home("b", 1)
@@ -79,7 +79,7 @@ test "nor is any of it copied to a home that has a little room" {
   expect fs.report().spin_ups == before.spin_ups
 }
 
-test "nor does a batch take any there, though it would be worth a spin-up" {
+test "no batch takes a whole file to an outgrown home, though it would be worth a spin-up" {
   set_time_limit(120s)
   disk_bytes: List<Capacity> = [500_000_000] + atoll.four_disks().disk_bytes[1..]
   var fs = atoll.with_files(Hardware { disk_bytes }, [("catch/survey", 1000)])
@@ -163,7 +163,7 @@ test "a join takes no piece of a file to a home that it has outgrown" {
   expect bytes_written(fs)[1] == 0 and bytes_written(fs)[1..].sum() == 104 + 2
 }
 
-test "unless the catalog is short of room, and no other device has any" {
+test "a join uses an outgrown home if the catalog is short of room, and no other device has any" {
   var fs = with_pieces(0, 0)
   fs.compact()
   expect bytes_written(fs)[1] == 0
@@ -174,7 +174,7 @@ test "unless the catalog is short of room, and no other device has any" {
   fs.append("x", "x")
 }
 
-test "holes take no room, and the lowest disk wins a tie" {
+test "a new home needs no room for a file's holes, and the lowest disk wins a tie" {
   var fs = with_files_on_disks([10, 12, 15, 15], [("a", 1, 10)])
   fs.write("a", 1 << 40, "bc")
   expect fs.send_home() == 0 and homes(fs, ["a"]) == [3]

@@ -11,12 +11,12 @@ test "a huge file can't be loaded, and can be read in ranges" {
   expect fs.read("catch/x", (1 << 40) - 5, 1 << 40) == [0, 0, 0, 0, 0]
 }
 
-test "the limit is 1 GiB by default, and its message says what to do" {
+test "the limit on one read is 1 GiB by default, and its message says what to do" {
   expect Policy {}.max_read_bytes == 1 << 30
   expect "{Problem.read_too_large}".contains("read in ranges")
 }
 
-test "what counts is what a read would return, and one that's refused wakes no disk" {
+test "the limit goes by what a read would return, and one that's refused wakes no disk" {
   var fs = atoll.open(policy: Policy { max_read_bytes: 100 })
   fs.save("catch/x", "x".repeat(101))
   fs.send_home()

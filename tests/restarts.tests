@@ -93,7 +93,7 @@ test "a small catalog that's full keeps the files that are used together" {
 }
 
 // Each pair has met once, when it was saved, so it takes two more uses.
-test "what was left out is saved once the catalog has room again" {
+test "the counts of uses that were left out are saved once the catalog has room again" {
   (has_waited, group_count) = each((false, 0), (true, 60))
   var fs = crowded_out(0)
   for entry in fs.list("").filter(entry => entry.name.starts_with("f")) { fs.remove(entry.name) }

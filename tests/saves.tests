@@ -27,7 +27,7 @@ test "an unchanged register that's saved every hour takes one spin-up, to load i
   expect fs.report().reads_from_copies == 0
 }
 
-test "its saves are still skipped after an edit has grown it into a new block" {
+test "a register's saves are still skipped after an edit has grown it into a new block" {
   var fs = with_files(four_disks(), [("boats/register", 20_000_000)])
   load_and_rest(edit fs, "boats/register")
   register = contents(20_054_017)

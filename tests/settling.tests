@@ -63,7 +63,7 @@ test "on nearly full disks, files stop moving within four upkeeps, whatever a di
   }
 }
 
-test "where there's room, one upkeep brings them all together" {
+test "where there's room, one upkeep brings together all the files that a backup reads" {
   var (fs, paths) = after_backups(500_000 * mb)
   fs.pass_time(24h)
   expect Set.of(homes(fs, paths)).size == 1 and fs.report().parked_bytes == 0

@@ -66,7 +66,7 @@ test "with every disk asleep, only a write that doesn't fit on the always-on dev
   expect awake_disks(fs) == [1]
 }
 
-test "the longest wait ends" {
+test "disks still sleep after the longest time that can pass" {
   var fs = with_both_disks_awake()
   for _ in 0..2 { fs.pass_time(Duration.from_seconds(Int.max_value())) }
   _ = fs.load("catch/log")
