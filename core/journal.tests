@@ -70,6 +70,14 @@ test "a change that was dropped never comes back" {
   }
 }
 
+// Returns the header that makes one change a sound frame, so that a test can forge one.
+pub fn header_for(generation: Size, change: Change) -> List<u8> {
+  var contents = List<u8>()
+  change.encode(edit contents)
+  header = Header { contents_crc: crc.crc32(0, contents), generation, size: contents.size }
+  copy header.encode()[..]
+}
+
 // Returns a sound frame that resizes the file.
 fn frame_of(generation: Size, size: Size) -> List<u8> {
   var device = with_one_file(), frame = List<u8>()

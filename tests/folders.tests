@@ -1,5 +1,8 @@
 import random
 import sleepfs { FileSystem, Hardware, PowerLost, Problem }
+import ../core/catalog { root }
+import ../core/changes { Change, Id, Link }
+import ../core/journal { header_for }
 import ./atoll { contents }
 import ./gauges { awake_disks, homes }
 
@@ -114,15 +117,45 @@ test "nothing answers between a power cut and a restart" {
   expect names(fs, "/") == ["boats", "catch", "permits"]
 }
 
-// In the third folder, this name has the checksum that makes the journal's record of it look like a
-// whole frame of the third generation. One of the lengths makes that generation end just before it.
+// Returns a name for a folder, and the ending of one for a file. If that ending is written over the
+// start of the frame that made the folder, in the journal's first generation, the frame passes for
+// one of the fifth. It's forged with the journal's own header, so a new layout can't leave it
+// stale.
+fn forged_names() -> (Text, Text) {
+  for number in 0..100_000 {
+    folder = "nets{number}"
+    made = Change.add(Id(2), :folder, Link { folder: root, name: folder }, 1)
+    (real, forged) = (header_for(1, made), header_for(5, made))
+    var size = forged.size
+    while forged[size - 1] == real[size - 1] { size -= 1 }
+    ending = forged[..size].utf8() else continue
+    if not (ending.has(0) or ending.has('/')) { return (folder, ending) }
+  }
+
+  panic("no name can be forged for this header")
+}
+
+// Each restart begins a generation, and the odd ones share a half of the journal. One length for
+// the file puts its name's ending on that frame, and one for the last folder makes the fifth
+// generation end just before it. Unless the journal blanks what follows, a restart then replays it.
 test "a restart doesn't mistake the name of a removed file for a change" {
-  var fs = FileSystem.new(Hardware { disk_bytes: [1000] })
-  for folder in ["a", "b", "c"] { fs.make_folder(folder) }
-  fs.save("c/report-ohdofhibjn.txt", "")
-  fs.remove("c/report-ohdofhibjn.txt")
-  long_name = "a".repeat(each(2..60))
-  fs.rename("a", long_name)
-  for _ in 0..3 { fs.restart() }
-  expect names(fs, "/") == [long_name, "b", "c"]
+  (folder, ending) = forged_names()
+  var first = FileSystem.new(Hardware { disk_bytes: [1000] })
+  first.save("p".repeat(100), "")
+  first.make_folder(folder)
+  first.remove(folder)
+  first.rename("p".repeat(100), "report")
+  for _ in 0..2 { first.restart() }
+  for file_length in 50..90 {
+    for folder_length in 100..140 {
+      var fs = copy first
+      (file, last_folder) = ("r".repeat(file_length) + ending, "f".repeat(folder_length))
+      fs.rename("report", file)
+      fs.restart()
+      fs.remove(file)
+      fs.make_folder(last_folder)
+      for _ in 0..2 { fs.restart() }
+      expect names(fs, "/") == [last_folder]
+    }
+  }
 }
