@@ -12,6 +12,11 @@ pub fn open(hardware: Hardware = four_disks(), policy: Policy = Policy {}) -> Fi
   fs
 }
 
+// Has one disk, and a catalog with room for about 40 extents.
+pub fn small_catalog(parking_bytes: Int) -> FileSystem {
+  FileSystem.new(Hardware { disk_bytes: [10_000], catalog_bytes: 4000, parking_bytes })
+}
+
 // No two bytes of a file of up to 250 are alike, and none is zero.
 pub fn contents(size: Size) -> List<u8> { List.filled_by(size, at => u8(1 + at % 250)) }
 

@@ -1,5 +1,5 @@
 import sleepfs { FileSystem, Hardware, Policy, PowerLost }
-import ./atoll { contents }
+import ./atoll { contents, fill_catalog }
 import ./gauges { bytes_parked, rooms }
 
 // "catch" belongs on disk 1, and "boats" on disk 2.
@@ -121,4 +121,70 @@ test "a power cut at any step of a batch loses no parked byte" {
   fs.save("boats/c", "#######")
   expect fs.load("catch/a") == "skipperk".bytes
   expect fs.send_home() == 0 and fs.load("catch/a") == "skipperk".bytes
+}
+
+// Disk 1's free space is all in gaps of one byte, and 20 files of 4 bytes are parked for it, on
+// disk 2 or on the always-on device.
+fn home_full_of_gaps(policy: Policy, is_on_disk: Bool) -> FileSystem {
+  (disk_size, parking_bytes) = if is_on_disk { (100, 0) } else { (0, 100) }
+  hardware = Hardware { disk_bytes: [160, disk_size], catalog_bytes: 36_000, parking_bytes }
+  var fs = FileSystem.new(hardware, policy)
+  for number in 0..160 {
+    fs.save("{number}", "x")
+    fs.send_home()
+  }
+
+  for number in 0..160 by 2 { fs.remove("{number}") }
+  fs.restart()
+  fs.set_home("", 2)
+  for number in 0..20 {
+    fs.save("parked{number}", "1234")
+    fs.set_home("parked{number}", 1)
+  }
+
+  fs.make_folder("f".repeat(3000))
+  fs
+}
+
+test "a batch doesn't split files so far that they'd have to be joined again" {
+  policy = each(Policy { batch_bytes: 4 }, Policy { upkeep_interval: 1h })
+  is_on_disk = each(true, false)
+  var fs = home_full_of_gaps(policy, is_on_disk)
+  for _ in 0..10 { fs.pass_time(1h) }
+  spin_ups = fs.report().spin_ups
+  for _ in 0..10 { fs.pass_time(1h) }
+  expect fs.report().spin_ups == spin_ups
+
+  // The upkeep lets a file stay on a disk that it lies whole on.
+  is_rehomed = is_on_disk and policy.upkeep_interval == 1h
+  expect (fs.report().parked_bytes == 0) == is_rehomed
+  expect fs.list("").any(entry => entry.home == 2 and entry.kind == :file) == is_rehomed
+
+  // By hand, it may use all of the catalog's room.
+  expect fs.send_home() == 0
+}
+
+test "bytes that reach home while the always-on device is emptied are reported" {
+  var fs = FileSystem.new(Hardware { disk_bytes: [20, 4], catalog_bytes: 4000, parking_bytes: 10 })
+  fs.save("old", "x".repeat(20))
+  fs.send_home()
+  fs.resize("old", 0)
+
+  // Disk 1 is left with a free run of 10 bytes, and five gaps of one.
+  for at in 0..10 {
+    fs.write(if at % 2 == 0 { "old" } else { "chart" }, at, "x")
+  }
+
+  fs.remove("old")
+  fs.restart()
+  fs.save("log", "0123456789")
+  fs.set_home("log", 2)
+  fs.append("log", "abcd")
+  fs.set_home("log", 1)
+  fill_catalog(edit fs)
+  _ = fs.load("chart")
+  before = fs.report()
+  expect fs.send_home() == 4
+  expect fs.report().bytes_sent_home == before.bytes_sent_home + 10
+  expect fs.report().batches_sent_home == before.batches_sent_home + 1
 }
