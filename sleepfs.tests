@@ -5,10 +5,16 @@
 import random { Rng }
 import ./core/extents { Extent }
 import ./core/placement
+import ./tests/audits {
+  catalog_room, check_none_left_parked, check_sent_home, entry_bytes, stored_bytes,
+}
 import ./tests/draws { draw }
-import ./tests/gauges { disks_have_rested, written_to_disks }
 import ./tests/model { Call, Item, Model, parent_of }
 import ./tests/slot_model { SlotModel }
+
+pub fn volume_of(fs: FileSystem) -> read Volume { fs.volume }
+
+pub fn hardware_of(fs: FileSystem) -> read Hardware { fs.hardware }
 
 fn perform(edit fs: FileSystem, call: Call, model: Model) {
   match call {
@@ -157,22 +163,6 @@ fn write_size(call: Call) -> Size? {
   }
 }
 
-// What NOTES.md says that a file or a folder takes of the catalog beside its name, and a range.
-const entry_bytes = 44
-const range_bytes = 34
-
-// Works out the catalog's room from what's in it, and not from its own counts. It may fill three
-// quarters of each half of the journal, less a frame's header and the top folder.
-fn catalog_room(fs: FileSystem) -> Int {
-  var left = (fs.hardware.catalog_bytes / 2 - 20) * 3 / 4 - 10
-  for id, node in fs.volume.catalog.nodes {
-    if id == root { continue }
-    left -= entry_bytes + node.link.name.size + range_bytes * node.extents.all().size
-  }
-
-  left
-}
-
 // Returns no pieces if the file is missing.
 fn pieces_of(fs: FileSystem, path: Str) -> List<Extent> {
   id = lookup.existing(fs.volume.catalog, path) catch _ { return [] }
@@ -203,30 +193,6 @@ fn write_need(fs: FileSystem, path: Str, position: Position, size: Size) -> Int 
   added = volume.allocate_shares(shares, position.offset(file.size))
   _ = catalog.apply_all(file.changes_for(added, position, size))
   catalog.snapshot_size - fs.volume.catalog.snapshot_size
-}
-
-// All that went home is reported. Each range that's left is tried on copies, to see that it can't
-// go.
-fn check_sent_home(earlier: FileSystem, fs: FileSystem) {
-  (before, after) = (earlier.report(), fs.report())
-  sent = after.bytes_sent_home - before.bytes_sent_home
-  if homes_by_id(fs) == homes_by_id(earlier) {
-    expect sent == before.parked_bytes - after.parked_bytes
-  }
-
-  // All else that the disks were given is from an always-on device that was over half full.
-  written = written_to_disks(earlier, fs)
-  flash = before.devices[0]
-  expect 0 <= written - sent <= if flash.parked_bytes > flash.room { flash.parked_bytes } else { 0 }
-  expect (after.batches_sent_home > before.batches_sent_home) == (sent > 0)
-  for id, node in fs.volume.catalog.nodes {
-    room_at_home = fs.volume.room(node.home)
-    if room_at_home == 0 { continue }
-    for (start, end) in ranges_off(node, node.home) {
-      part = (start, min(end, start + room_at_home))
-      expect move_need(fs, id, [part], node.home) > catalog_room(fs)
-    }
-  }
 }
 
 fn check_spin_ups(call: Call, before: Report, after: Report) {
@@ -498,188 +464,4 @@ test "the copies match a plain list, when they compete for a few slots" (seed: I
   (block_bytes, slots) = (2 + rng.below(10), 1 + rng.below(8))
   hardware = Hardware { disk_bytes: [200, 100, 60], parking_bytes: 16, block_bytes, slots }
   run_history(rng, hardware, Policy { idle_timeout: 20s, batch_bytes: 50, upkeep_interval: 10m })
-}
-
-// The files are as large as the disks' free runs, so some of their pieces can't be joined, and
-// which those are keeps changing. A folder's name takes up whatever room the catalog gains.
-test "a crowded catalog holds back no join or batch that it has room for" (seed: Int) {
-  var rng = random.new(seed)
-  disk_bytes: List<Capacity> = List.filled_by(1 + rng.below(3), _ => 40 + rng.below(100))
-  hardware = Hardware { disk_bytes, catalog_bytes: 4000, parking_bytes: rng.below(20) }
-  var fs = FileSystem.new(hardware, Policy { upkeep_interval: 10m }), name = "f"
-  fs.make_folder(name)
-  for _ in 0..300 {
-    path = paths[rng.below(4)]
-    bytes = List.filled(1 + rng.below(30), u8(1))
-    match rng.below(10) {
-      0..=2 => fs.append(path, bytes)
-      3 => fs.write(path, rng.below(60), bytes)
-      4 => fs.resize(path, rng.below(60))
-      5 => fs.pass_time(rng.below(600) * 1s)
-      6 => fs.set_home(path, 1 + rng.below(disk_bytes.size))
-      else => {
-        size = max(1, name.size + catalog_room(fs) - rng.below(3) * rng.below(100))
-        other = "f".repeat(size)
-        fs.rename(name, other)
-        name = other
-      }
-    } catch Problem(_) {}
-
-    var sent = copy fs
-    sent.send_home()
-    check_sent_home(fs, sent)
-    fs.pass_time(0s)
-    if catalog_room(fs) < range_bytes {
-      var compacted = copy fs
-      compacted.compact()
-      expect catalog_room(compacted) == catalog_room(fs)
-    }
-  }
-}
-
-// What a disk holds of a file, and all that the file stores.
-fn held_by(node: Node, disk: Int) -> Int {
-  node.extents.all().filter(piece => piece.device == disk).sum(piece => piece.size())
-}
-
-fn stored_bytes(node: Node) -> Int { node.extents.all().sum(piece => piece.size()) }
-
-fn room_for(fs: FileSystem, node: Node, disk: Int) -> Int {
-  fs.report().devices[disk].room + held_by(node, disk)
-}
-
-// Returns the ranges of a file that aren't on a disk, with those that touch as one.
-fn ranges_off(node: Node, disk: Int) -> List<(Size, Size)> {
-  var ranges = List<(Size, Size)>()
-  for piece in node.extents.all().filter(piece => piece.device != disk) {
-    if ranges.last() is some((start, end)) and end == piece.start {
-      ranges[ranges.size - 1] = (start, piece.end)
-    } else {
-      ranges.push((piece.start, piece.end))
-    }
-  }
-
-  ranges
-}
-
-// Moves ranges of a file in a copy of the catalog, and sees what that takes.
-fn move_need(fs: FileSystem, id: Id, ranges: [(Size, Size)], disk: u8) -> Int {
-  var volume = copy fs.volume, catalog = copy fs.volume.catalog, targets = List<Extent>()
-  for (start, end) in ranges { volume.allocate(disk, start, end, edit targets) }
-  _ = catalog.apply_all(targets.map(target => Change.place(id, target)))
-  catalog.snapshot_size - fs.volume.catalog.snapshot_size
-}
-
-// Each file that's still parked is tried on every disk that has room for it.
-fn check_none_left_parked(fs: FileSystem, max_growth: Int) {
-  for id, node in fs.volume.catalog.nodes {
-    if node.parked_bytes == 0 { continue }
-    for disk in 1..=fs.hardware.disk_bytes.size {
-      if room_for(fs, node, disk) < stored_bytes(node) { continue }
-      expect move_need(fs, id, ranges_off(node, disk), u8(disk)) > max_growth
-    }
-  }
-}
-
-// The upkeep may take half of the room that's left beyond what joining could free.
-fn check_upkeep(edit fs: FileSystem) {
-  fs.pass_time(1h - fs.report().elapsed + fs.report().elapsed.round_down(1h))
-  check_none_left_parked(fs, max(0, catalog_room(fs) - fs.volume.catalog.seams * range_bytes) / 2)
-}
-
-// Where the only file that's parked should be at home after `send_home`, given room in the catalog.
-fn expected_home(fs: FileSystem, node: Node) -> Int {
-  disks = List.filled_by(fs.hardware.disk_bytes.size, at => at + 1)
-  roomy = disks.filter(disk => room_for(fs, node, disk) >= stored_bytes(node))
-  if roomy.is_empty() or roomy.has(Int(node.home)) { return node.home }
-  if roomy.first_where(disk => held_by(node, disk) == stored_bytes(node)) is some(disk) {
-    return disk
-  }
-
-  roomy.sorted_by(disk => (-room_for(fs, node, disk), disk))[0]
-}
-
-// Only a parked file may get a new home, and then it's all there.
-fn check_new_homes(before: FileSystem, after: FileSystem, has_catalog_room: Bool) {
-  nodes = before.volume.catalog.nodes
-  is_alone = nodes.count((_, node) => node.parked_bytes > 0) == 1
-  for id, was in nodes {
-    now = after.volume.catalog.node(id)
-    expect now.home == was.home or (was.parked_bytes > 0 and now.parked_bytes == 0)
-    if was.parked_bytes > 0 and is_alone and has_catalog_room {
-      expect now.home == expected_home(before, was)
-      if held_by(was, now.home) == stored_bytes(was) { expect disks_have_rested(before, after) }
-    }
-  }
-}
-
-fn homes_by_id(fs: FileSystem) -> Map<Id, u8> {
-  Map.of_pairs(fs.volume.catalog.nodes.map((id, node) => (id, node.home)))
-}
-
-fn check_comes_to_rest(take fs: FileSystem, has_restarts: Bool) {
-  for upkeep in 1..=12 {
-    before = homes_by_id(fs)
-    check_upkeep(edit fs)
-    if has_restarts { fs.restart() }
-    if upkeep > 4 { expect homes_by_id(fs) == before }
-  }
-
-  settled = copy fs
-  for _ in 0..4 {
-    check_upkeep(edit fs)
-    if has_restarts { fs.restart() }
-    expect disks_have_rested(settled, fs) and homes_by_id(fs) == homes_by_id(settled)
-  }
-}
-
-// Files that are used together outgrow their disks and compete for the others. In half of the
-// offices, a folder's name takes up most of the catalog's room.
-fn run_crowded_office(seed: Int) {
-  var rng = random.new(seed), name = "f"
-  (is_catalog_full, file_count) = (rng.chance(0.5), 2 + rng.below(7))
-  disk_bytes: List<Capacity> = List.filled_by(2 + rng.below(3), _ => 20 + rng.below(100))
-  hardware = Hardware { disk_bytes, catalog_bytes: 40_000, parking_bytes: rng.below(60) }
-  var fs = FileSystem.new(hardware, Policy { upkeep_interval: 1h, batch_bytes: 1 + rng.below(200) })
-  fs.make_folder(name)
-  for step in 1..=100 {
-    path = "{rng.below(file_count)}"
-    bytes = List.filled(1 + rng.below(20), u8(1))
-    match rng.below(12) {
-      0..=2 => fs.append(path, bytes)
-      3 => fs.write(path, rng.below(80), bytes)
-      4 => fs.resize(path, rng.below(60))
-      5 => fs.set_home(path, 1 + rng.below(disk_bytes.size))
-      6 => fs.pass_time(rng.below(600) * 1s)
-      7 => check_upkeep(edit fs)
-      8 | 9 => {
-        other = "{rng.below(file_count)}"
-        for _ in 0..3 {
-          fs.pass_time(2m)
-          for used in [path, other] { _ = fs.read(used, 0, 1) }
-        }
-      }
-      else => if is_catalog_full {
-        longer = "f".repeat(max(1, name.size + catalog_room(fs) - rng.below(3) * rng.below(150)))
-        fs.rename(name, longer)
-        name = longer
-      }
-    } catch Problem(_) {}
-
-    var sent = copy fs
-    sent.send_home()
-    check_sent_home(fs, sent)
-    check_none_left_parked(sent, catalog_room(sent))
-    check_new_homes(fs, sent, not is_catalog_full)
-    if step % 20 == 0 { check_comes_to_rest(fs, rng.chance(0.5)) }
-  }
-}
-
-test "no file is left parked beside a disk with room for it, and files come to rest" (seed: Int) {
-  run_crowded_office(seed)
-}
-
-// In these, the catalog has room for only a part of what regrouping asks for.
-test "files come to rest though they can't be grouped" {
-  run_crowded_office(each(89, 2157, 4339, 6035, 6574, 6756, 8470, 8740, 10_334, 10_523))
 }
