@@ -1,4 +1,4 @@
-// The plain map of paths that sleepfs.tests compares the file system with.
+// The plain map of paths that the histories compare the file system with.
 
 // A byte that's none is in a hole.
 pub type Item = folder | file(List<u8?>)

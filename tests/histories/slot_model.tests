@@ -1,4 +1,4 @@
-// The plain list of copies that sleepfs.tests compares the file system's with.
+// The plain list of copies that the histories compare the file system's with.
 import ./model { Call, Model }
 
 pub data Copied { path: Text, number: Size, made: Duration, is_favorite: Bool = false }
