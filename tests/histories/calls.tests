@@ -1,10 +1,24 @@
 // Draws the calls of a history, and makes them.
 import random { Rng }
-import sleepfs { FileSystem }
-import ../draws { draw }
+import sleepfs { Damage, FileSystem, Hardware, PowerLost, Problem }
+import ../draws { draw, pick }
 import ./model { Call, Model }
 
-pub fn perform(edit fs: FileSystem, call: Call, model: Model) {
+pub type Outcome = succeeded | refused(Problem) | power_lost
+
+pub fn perform(edit fs: FileSystem, call: Call, model: Model) -> Outcome {
+  make_call(edit fs, call, model) catch e {
+    return match e {
+      Problem(problem) => :refused(problem)
+      PowerLost(_) => :power_lost
+    }
+  }
+
+  :succeeded
+}
+
+// The answers of reads and of regrouping are checked here, as nothing keeps them.
+fn make_call(edit fs: FileSystem, call: Call, model: Model) {
   match call {
     :write(path, offset, bytes) => fs.write(path, offset, bytes)
     :append(path, bytes) => fs.append(path, bytes)
@@ -28,10 +42,24 @@ pub fn perform(edit fs: FileSystem, call: Call, model: Model) {
   }
 }
 
+// A restart drops the copies, so cuts are rarer where there are slots to fill.
+pub fn maybe_cut_power(edit rng: Rng, edit fs: FileSystem, hardware: Hardware) {
+  if not rng.chance(if hardware.slots > 0 { 0.02 } else { 0.08 }) { return }
+  damages: List<Damage> = [:lose_all, :keep_all, :tear(rng.below(1 << 30))]
+  steps = rng.below(12)
+  fs.cut_power_after(steps, pick(edit rng, damages))
+}
+
+pub fn next_call(edit rng: Rng, model: Model, hardware: Hardware) -> Call {
+  if hardware.slots > 0 and rng.chance(0.4) { return random_read(edit rng, model) }
+  if rng.chance(0.15) { return random_resave(edit rng, model) }
+  random_call(edit rng, hardware.disk_bytes.size)
+}
+
 const paths: List<Text> = ["a", "b", "c", "d", "a/a", "a/b", "b/a", "a/a/a"]
 
-pub fn random_call(edit rng: Rng, disk_count: Size) -> Call {
-  path = paths[rng.below(paths.size)]
+fn random_call(edit rng: Rng, disk_count: Size) -> Call {
+  path = pick(edit rng, paths)
   longest = if rng.chance(0.2) { 50 } else { 8 }
   size = rng.below(longest)
   bytes = rng.bytes(size)
@@ -42,7 +70,7 @@ pub fn random_call(edit rng: Rng, disk_count: Size) -> Call {
     9 => :resize(path, rng.below(40))
     10..=12 => :read(path, rng.below(30), rng.below(40))
     13 | 14 => :make_folder(path)
-    15 => :rename(path, paths[rng.below(paths.size)])
+    15 => :rename(path, pick(edit rng, paths))
     16 | 17 => :remove(path)
     18 => :set_home(path, 1 + rng.below(disk_count))
     19 => :send_home
@@ -53,18 +81,18 @@ pub fn random_call(edit rng: Rng, disk_count: Size) -> Call {
 }
 
 // Copies take many reads of the same files to fill their slots and to become favorites.
-pub fn random_read(edit rng: Rng, model: Model) -> Call {
+fn random_read(edit rng: Rng, model: Model) -> Call {
   files = paths.filter(path => not model.read(path).is_empty())
   if files.is_empty() { return :pass_time(30s) }
-  path = files[rng.below(files.size)]
+  path = pick(edit rng, files)
   :read(path, rng.below(model.read(path).size), 1 + draw(edit rng, 0, [0, 10, 40]))
 }
 
 // Saves what a file has, or that with one byte changed or with more at its end.
-pub fn random_resave(edit rng: Rng, model: Model) -> Call {
+fn random_resave(edit rng: Rng, model: Model) -> Call {
   files = paths.filter(path => model.contents(path) is not none)
   if files.is_empty() { return :pass_time(30s) }
-  path = files[rng.below(files.size)]
+  path = pick(edit rng, files)
   var bytes = model.read(path)
   if not bytes.is_empty() and rng.chance(0.4) { bytes[rng.below(bytes.size)] ^= 1 }
   if rng.chance(0.2) { bytes.grow_by(1 + rng.below(12), 1) }

@@ -109,6 +109,13 @@ pub fn would_overflow(fs: FileSystem, call: Call) -> Bool {
   need > catalog_room(fs)
 }
 
+// What holds of every call that succeeds, but for a save.
+pub fn check_made(earlier: FileSystem, fs: FileSystem, call: Call) {
+  expect fs.report().saves_skipped == earlier.report().saves_skipped
+  expect not would_overflow(earlier, call)
+  check_spin_ups(call, earlier.report(), fs.report())
+}
+
 pub fn check_spin_ups(call: Call, before: Report, after: Report) {
   var woken = 0
   for at, device in after.devices {

@@ -1,95 +1,24 @@
 // Runs long random histories, with power cuts, on the file system and on a plain map of paths. The
 // devices are tiny, so that they and the catalog are often full.
 import random { Rng }
-import sleepfs { Damage, FileSystem, Hardware, Policy, PowerLost, Problem, volume_of }
-import ../audits { catalog_room, check_none_left_parked, check_sent_home }
+import sleepfs { Hardware, Policy }
 import ../draws { draw }
-import ./calls { perform, random_call, random_read, random_resave }
-import ./checks {
-  agrees, check_copies, check_read, check_spin_ups, total_room, would_overflow, write_size,
-}
-import ./comparisons { check_skipped, ready_to_compare, with_reads_of }
-import ./model { Item, Model }
-import ./slot_model { SlotModel }
+import ./calls { maybe_cut_power, next_call, perform }
+import ./verdicts { State, after_cut, after_refusal, after_success, check_state }
 
 fn run_history(take rng: Rng, hardware: Hardware, policy: Policy) {
-  var fs = FileSystem.new(hardware, policy)
-  var model = Model { items: Map.of_pairs([("", Item.folder)]) }
-  var slots = SlotModel { block_bytes: hardware.block_bytes, slots: hardware.slots }
+  var state = State.new(hardware, policy)
   for _ in 0..240 {
-    check_copies(fs, model, slots)
-    if rng.chance(if hardware.slots > 0 { 0.02 } else { 0.08 }) {
-      damages: List<Damage> = [:lose_all, :keep_all, :tear(rng.below(1 << 30))]
-      fs.cut_power_after(rng.below(12), damages[rng.below(3)])
+    var fs = copy state.fs
+    maybe_cut_power(edit rng, edit fs, hardware)
+    call = next_call(edit rng, state.model, hardware)
+    state = match perform(edit fs, call, state.model) {
+      :succeeded => after_success(state, call, fs)
+      :refused(problem) => after_refusal(state, call, problem, fs)
+      :power_lost => after_cut(state, call, fs)
     }
 
-    call = if hardware.slots > 0 and rng.chance(0.4) {
-      random_read(edit rng, model)
-    } else if rng.chance(0.15) {
-      random_resave(edit rng, model)
-    } else {
-      random_call(edit rng, hardware.disk_bytes.size)
-    }
-
-    earlier = copy fs
-    before = fs.report()
-    compared = ready_to_compare(earlier, model, slots, call)
-    is_skipped = compared is not none and call is :save(path, bytes) and model.read(path) == bytes
-    var changed = model
-    makes_sense = changed.apply(call)
-    perform(edit fs, call, model) catch e {
-      match e {
-        PowerLost(_) => {
-          fs.restart()
-          slots.copies.clear()
-          if agrees(fs, changed) { model = changed }
-        }
-        Problem(problem) => {
-          // A save may have been compared before it was refused.
-          was = if compared is not none and call is :save(_, bytes) {
-            with_reads_of(before, fs, bytes.size)
-          } else {
-            before
-          }
-
-          expect fs.report() == was and volume_of(fs).catalog == volume_of(earlier).catalog
-          expect not is_skipped
-          match problem {
-            :full => { expect (write_size(call) else 0) > total_room(before) }
-            :catalog_full => { expect makes_sense and would_overflow(earlier, call) }
-            else => { expect not makes_sense }
-          }
-        }
-      }
-
-      expect agrees(fs, model)
-      continue
-    }
-
-    if call is :save(path, bytes) and not is_skipped {
-      slots.save(path, model.read(path).size, bytes.size, before.elapsed)
-    }
-
-    model = changed
-    expect makes_sense and agrees(fs, model)
-    expect fs.report().saves_skipped == before.saves_skipped + Int(is_skipped)
-    if is_skipped and compared is some(ready) and call is :save(path, bytes) {
-      check_skipped(ready, fs, slots, path, bytes.size)
-      continue
-    }
-
-    expect not would_overflow(compared else earlier, call)
-    check_spin_ups(call, before, fs.report())
-    if call is :send_home {
-      check_sent_home(earlier, fs)
-      check_none_left_parked(fs, catalog_room(fs))
-    }
-
-    if call is :read(path, offset, size) {
-      check_read(earlier, fs, edit slots, path, offset, size)
-    } else {
-      slots.follow(call, model)
-    }
+    check_state(state)
   }
 }
 

@@ -69,7 +69,7 @@ pub fn SlotModel.save(edit self, path: Str, old_size: Size, size: Size, now: Dur
   for number in added { @make(path, number, now) }
 }
 
-// Follows any call but a read that succeeded, given the files that it left.
+// Follows the renames, cuts and removals of a call that succeeded, given the files that it left.
 pub fn SlotModel.follow(edit self, call: Call, files: Model) {
   if call is :rename(from, to) {
     for edit copied in @copies {
