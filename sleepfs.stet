@@ -514,7 +514,7 @@ pub fn FileSystem.restart(edit self) {
   @last_turn = newest_top_folder(@volume.catalog)?.home else 0
 }
 
-// The rest of this file is private. It has the steps that the calls above share or are made of.
+// The public calls end here. The rest of this file is their private steps.
 
 // After a power cut, the catalog in memory may have a change that was never saved.
 fn FileSystem.catalog(self) -> read Catalog {

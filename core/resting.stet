@@ -34,11 +34,12 @@ pub fn regroup_unless_at_rest(edit volume: Volume) {
   claim if (old volume).habits.rest.quiet_upkeeps >= 4 { grouping.plan never called }
 
   volume.note_upkeep()
-  if volume.habits.rest.quiet_upkeeps > quiet_limit { return }
+  rest = volume.habits.rest
+  if rest.quiet_upkeeps > quiet_limit { return }
+
+  // A resting pair that shares a home is kept, so that its group still moves as one.
   var pairs = volume.habits.pairs()
-  pairs.retain(
-    pair => not (grouping.is_apart(volume, pair) and volume.habits.rest.is_resting(pair))
-  )
+  pairs.retain(pair => not (grouping.is_apart(volume, pair) and rest.is_resting(pair)))
   new_homes = grouping.plan(volume, pairs).new_homes
   if new_homes.is_empty() { return }
   rehoming.set_homes(edit volume, new_homes)
