@@ -441,8 +441,9 @@ pub fn FileSystem.pass_time(edit self, time: Duration) fails PowerLost {
   @idle_until(end)
 }
 
-// Gives files that have been used together the same home, where there's room, and returns the paths
-// in each group. It wakes no disk. The bytes count as parked until they're sent to their new home.
+// Gives files that have been counted as used together the same home, where there's room, and
+// returns the paths in each group. It wakes no disk. The bytes count as parked until they're sent
+// to their new home.
 pub fn FileSystem.regroup(edit self) -> ignorable List<List<Text>> fails PowerLost {
   claim Rack.spin_up never called
   claim @volume.is_rearranged(old @volume, succeeds)
