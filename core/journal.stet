@@ -259,6 +259,8 @@ fn Header.encode(self) -> [u8; header_bytes] {
 
 // Returns none unless the header's own CRC passes.
 fn Header.decode(bytes: [u8]) -> Header? {
+  require bytes.size == header_bytes
+
   if Field.header_crc.get(bytes) != header_crc(bytes) { return none }
   Header {
     contents_crc: u32(Field.contents_crc.get(bytes)),
